@@ -1,0 +1,30 @@
+# Notes
+
+## Open questions
+The brief is silent on these, so each has an answer for now.
+
+- **Can the contractor overrule a workmate who refuses?** No. Sheep need both approvals, so a refusal ends the claim. The shearer may claim again.
+- **What if the workmate never answers?** After 48 hours the contractor may strike the claim out, which moves nothing. She can never approve it in their place.
+- **Can a mistyped run be corrected?** The contractor may rub a run out and write it again, but only for 15 minutes, and only if nobody has claimed from it. After that, only claims change it.
+- **What does "that run holds" mean?** The workmate's own count in that run, which is stricter than the whole shed's.
+
+## Rules that must always hold
+
+### Who may see and do what
+- **Someone who has only joined** sees nothing of the gang until the contractor says which shearer they are.
+- **A shearer** sees everyone's counts, usual pace and claims, but only their own rates and pay. They claim sheep for their own stand, withdraw their own claims, and answer claims on their own count.
+- **The contractor** sees everything. Only she keeps the gang, the rates and the days, writes up runs, gives the final word and signs a day off. She can't claim or agree for a shearer.
+
+### The tally
+1. The stands in a run always add up to the farmer's count. Claims only move sheep between stands.
+2. Nothing moves until the workmate has agreed and then the contractor has approved. Exactly the sheep that were claimed then move, once.
+3. A claim that's refused, withdrawn or struck out leaves the tally alone.
+4. Open claims never ask for more sheep than the workmate has in that run, so no count goes below zero.
+5. Only the shearer who would gain the sheep can claim them, and nobody claims from themselves.
+6. What a claim asks for never changes, and a settled claim is never reopened or removed.
+7. Nobody gives the final word on a claim that they're part of.
+8. A day can't be signed off with a claim open. Once it's signed off, its tally and its pay never change.
+
+### Pay
+9. A shearer's pay is their count times their rate for that sort of sheep. Sheep in dispute are paid to the stand that has them.
+10. No shearer can find out another's rates or pay.
