@@ -34,7 +34,7 @@ fn set_up_users(name: Str) -> Customer {
   Customer {
     people: [user],
     staff: [copy jo],
-    staff_only: ["/_calls/people/*", "/_calls/gang/*"],
+    staff_only: ["/_calls/people/*", "/_calls/gang/*", "/_calls/sign_ins/*"],
     refused: [(signed_out, "/_calls/account/me")],
     leavers: [(leaver, jo.new_call(Server.people.set_disabled(leaver_id, true)))],
   }

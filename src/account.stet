@@ -10,10 +10,16 @@ pub type UserName = state.UserName
 
 pub fn name_of(db: State, user_id: Str) -> Text { db.names.get(user_id) else "" }
 
-pub data Me { name: Text, is_contractor: Bool }
+// Someone who is neither the contractor nor a shearer is still waiting to be let in.
+pub data Me { name: Text, is_contractor: Bool, is_shearer: Bool }
 
 export query me(user: User, db: State) -> Me {
-  Me { name: name_of(db, user.id), is_contractor: roles.is_contractor(user.role) }
+  shearer = if db.sign_ins.get(user.id) is some(id) { db.shearers.get(id) } else { none }
+  Me {
+    name: shearer?.name else name_of(db, user.id),
+    is_contractor: roles.is_contractor(user.role),
+    is_shearer: shearer is not none,
+  }
 }
 
 // The page calls this twice: the first call mails a code, and the second brings it. Without that, a

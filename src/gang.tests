@@ -13,7 +13,7 @@ test "the contractor adds shearers, but not two with one name" with test_tabs {
       tab.click("Add to the gang")
     }
 
-    expect tab.texts(css("main li")) == ["Mere", "Tom"]
+    expect tab.texts(css("main li p")) == ["Mere", "Tom"]
     expect tab.is_visible("There's already a mere in the gang. Add an initial.")
   })
 }

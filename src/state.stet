@@ -15,12 +15,25 @@ pub type ShearerName = Text
 // Someone in the gang. They needn't have an account to be given a stand and be paid.
 pub data Shearer { name: ShearerName }
 
+pub data SignInIndexes { shearer: store.Index<Text> }
+
+pub SignInIndexes is store.Indexes<Text, Text> {
+  fn add_keys(edit self, _account_id: Text, shearer_id: Text) { @shearer.add_unique(shearer_id) }
+}
+
 pub type State {
   pub names: store.Table<Text, UserName> = store.Table(),  // by account
   pub shearers: store.Table<Text, Shearer> = store.Table(),
+
+  // The id of the shearer that each account signs in as.
+  pub sign_ins: store.Table<Text, Text, store.InMemory, SignInIndexes> = store.Table(),
 }
 
 pub State is store.Tables
+
+pub fn State.account_of(self, shearer_id: Str) -> Text? {
+  @sign_ins.find(it => it.shearer, shearer_id)?.0
+}
 
 pub const database = saved_state.Database<State>.new()
 
@@ -41,7 +54,7 @@ pub State is saved_state.Stored {
   // This runs after every change, whichever mutation, job or sign-up made it. If a rule is broken,
   // nothing is saved. Each `proved require` has `stet prove` show that no mutation can break one.
   fn rules(before: State, after: State, edit tx: saved_state.Tx) {
-    State { names, shearers } = after
+    State { names, shearers, sign_ins } = after
     by_contractor = is_contractor(tx.role)
 
     only_own_name = names.all_changes(before.names, (member_id, _, _) => member_id == tx.user_id)
@@ -50,5 +63,12 @@ pub State is saved_state.Stored {
     same_gang = shearers.all_changes(before.shearers, (_, _, _) => false)
     kept_gang = tx.keeps_rule("only the contractor keeps the gang", same_gang or by_contractor)
     proved require kept_gang
+
+    lets_others_in = sign_ins.all_changes(before.sign_ins, (account_id, _, _) => {
+      by_contractor and account_id != tx.user_id
+    })
+
+    kept_sign_ins = tx.keeps_rule("nobody chooses which shearer they sign in as", lets_others_in)
+    proved require kept_sign_ins
   }
 }

@@ -20,3 +20,9 @@ test "only the contractor keeps the gang" {
   expect is_allowed("jo", db => db.shearers.put("di", Shearer { name: "Di" }))
   expect not is_allowed("ann", db => db.shearers.put("di", Shearer { name: "Di" }))
 }
+
+test "nobody chooses which shearer they sign in as" {
+  expect is_allowed("jo", db => db.sign_ins.put("di", "shearer-di"))
+  expect not is_allowed(each("di", "ann"), db => db.sign_ins.put("di", "shearer-di"))
+  expect not is_allowed("jo", db => db.sign_ins.put("jo", "shearer-di"))
+}
