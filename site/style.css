@@ -10,6 +10,7 @@
 }
 
 .brand { font-family: var(--font-heading); font-size: 1.25rem; font-weight: 700 }
+.fields { display: grid; grid-auto-flow: column; grid-auto-columns: minmax(0, 1fr); gap: .75rem }
 form.short { max-width: 26rem }
 
 .sign-in { width: 100%; max-width: 24rem; margin: 12vh auto 2rem }

@@ -1,9 +1,10 @@
 // Who may see and do what. Queries and mutations ask these functions, and don't test the user
 // themselves. What's only for the contractor takes `Staff` instead.
 import calls
-import server/backend { User }
+import server/backend { Staff, User }
+import server/private_rows { Private }
 import ./roles
-import ./state { State }
+import ./state { Rates, State }
 
 // Someone who has been let in. Only this module can make one, so nothing can skip the check.
 pub check Viewer { pub readonly shearer_id: Text?, pub readonly is_contractor: Bool }
@@ -21,4 +22,24 @@ pub fn viewer(db: State, user: User) -> Viewer {
   }
 
   Viewer { shearer_id, is_contractor }
+}
+
+pub fn as_contractor(_: Staff) -> Viewer { Viewer { shearer_id: none, is_contractor: true } }
+
+// ## Pay
+
+const not_your_pay = "You can only see your own pay."
+
+// This is the only way to look inside a private row, as a claim in main.stet says.
+pub fn open_private<T>(viewer: Viewer, stored: Private<T>) -> read T? {
+  from stored
+  claim (result is not none) == (viewer.is_contractor or viewer.shearer_id == stored.owner)
+
+  if not viewer.is_contractor and viewer.shearer_id != stored.owner { return none }
+  stored.read(private_rows.read_as(stored.owner))
+}
+
+pub fn rates(db: State, viewer: Viewer, shearer_id: Str) -> Rates {
+  stored = db.rates.get(shearer_id) else fail calls.not_found()
+  open_private(viewer, stored) else fail calls.forbidden(not_your_pay)
 }

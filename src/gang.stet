@@ -1,28 +1,60 @@
-// The gang, which only the contractor keeps.
-import calls
+// The gang and its rates, which only the contractor keeps.
+import calls { Edit }
+import fields
 import unicode
 import server/backend { Staff, Tx }
-import ./state { Shearer, State }
+import server/private_rows { Private }
+import ../share/shed { Rate }
+import ./access { Viewer }
+import ./state { Rates, Shearer, ShearerName, State }
 
-pub type ShearerName = state.ShearerName
-
-pub data GangMember { key id: Text, name: Text }
-
-export query list(_: Staff, db: State) -> List<GangMember> {
-  db.shearers.all().map(row => GangMember { id: row.key(), name: row.value().name })
+pub data Details {
+  name: ShearerName,
+  ewes: Rate,
+  hoggets: Rate,
+  lambs: Rate,
+  has_left: Bool = false,
 }
 
-export mutation add(_: Staff, edit db: State, edit tx: Tx, name: ShearerName) -> Text {
-  check_name_is_free(db, name)
+pub data GangMember { key id: Text, details: Details }
+
+pub GangMember is fields.Fields
+
+export query list(staff: Staff, db: State) -> List<GangMember> {
+  viewer = access.as_contractor(staff)
+  db.shearers.all().keys().map(id => GangMember { id, details: details_of(db, viewer, id) })
+}
+
+export mutation add(_: Staff, edit db: State, edit tx: Tx, details: Details) -> Text {
   id = tx.new_id()
-  db.shearers.insert(id, Shearer { name })
+  save(edit db, id, details)
   id
 }
 
+export mutation update(staff: Staff, edit db: State, id: Text, change: Edit<Details>) -> Details {
+  details = change.over(details_of(db, access.as_contractor(staff), id))
+  save(edit db, id, details)
+  details
+}
+
+fn details_of(db: State, viewer: Viewer, id: Str) -> Details {
+  Shearer { name, has_left } = db.shearers.get(id) else fail calls.not_found()
+  Rates { ewes, hoggets, lambs } = access.rates(db, viewer, id)
+  Details { name, ewes, hoggets, lambs, has_left }
+}
+
+fn save(edit db: State, id: Str, details: Details) {
+  Details { name, ewes, hoggets, lambs, has_left } = details
+  check_name_is_free(db, id, name)
+  db.shearers.put(id, Shearer { name, has_left })
+  db.rates.put(id, Private(id, Rates { ewes, hoggets, lambs }))
+}
+
 // The tally shows nothing of a shearer but their name, so two can't share one.
-fn check_name_is_free(db: State, name: Str) {
-  wanted = unicode.name_key(name)
-  if db.shearers.all().values().any(other => unicode.name_key(other.name) == wanted) {
-    fail calls.invalid("There's already a {name} in the gang. Add an initial.", field: "name")
+fn check_name_is_free(db: State, id: Str, name: Str) {
+  for row in db.shearers.all() {
+    if row.key() != id and unicode.name_key(row.value().name) == unicode.name_key(name) {
+      fail calls.invalid("There's already a {name} in the gang. Add an initial.", field: "name")
+    }
   }
 }

@@ -1,25 +1,58 @@
-import test_tabs { css }
+import test_tabs { BrowserTab, css }
 import server/scenarios
 import ./account { contractor, joined }
 import ./main { play }
 
 with scenarios
 
-test "the contractor adds shearers, but not two with one name" with test_tabs {
+// Hoggets and lambs are 10 and 20 cents cheaper than ewes.
+pub fn hire(name: Str, ewes: Rate = 2.00) -> Text {
+  details = Details { name, ewes, hoggets: ewes - 0.10, lambs: ewes - 0.20 }
+  contractor().send(Server.gang.add(details))
+}
+
+fn add_by_form(tab: BrowserTab, name: Str, lambs: Str) {
+  tab.click("Add a shearer")
+  tab.type("Name", name)
+  tab.type("Per ewe", "2.5")
+  tab.type("Per hogget", "2.35")
+  tab.type("Per lamb", lambs)
+  tab.click("Save")
+}
+
+test "the contractor adds a shearer with their rates, and changes one" with test_tabs {
   play(() => {
     tab = contractor().open_tab("/gang")
-    for name in ["Mere", "Tom", "mere"] {
-      tab.type("Name", name)
-      tab.click("Add to the gang")
-    }
+    add_by_form(tab, "Mere", "2")
+    expect tab.texts(css("tbody td"))
+      == ["Mere", "$2.50", "$2.35", "$2.00", "No account yet", "Edit"]
+    tab.click("Edit Mere")
+    tab.type("Per lamb", "2.10")
+    tab.click("Has left the gang")
+    tab.click("Save")
+    expect tab.texts(css("tbody td"))[..4] == ["Mere (has left)", "$2.50", "$2.35", "$2.10"]
+  })
+}
 
-    expect tab.texts(css("main li p")) == ["Mere", "Tom"]
+test "a name that's taken and a rate of nothing are explained" with test_tabs {
+  play(() => {
+    _ = hire("Mere")
+    tab = contractor().open_tab("/gang")
+    add_by_form(tab, "mere", "0")
+    expect tab.is_visible("Enter a rate from 0.01 to 100.00.")
+    tab.type("Per lamb", "2")
+    tab.click("Save")
     expect tab.is_visible("There's already a mere in the gang. Add an initial.")
   })
 }
 
-test "nobody else can add one" {
+test "nobody else can read or change the gang" {
   play(() => {
-    expect joined("ann").send(Server.gang.add("Ann")) fails e and e.kind is :forbidden
+    (id, ann) = (hire("Ann"), joined("ann"))
+    details = copy contractor().send(Server.gang.list())[0].details
+    expect ann.send(Server.gang.list()) fails e and e.kind is :forbidden
+    expect ann.send(Server.gang.add(details)) fails e and e.kind is :forbidden
+    expect ann.send(Server.gang.update(id, Edit.of(details, details))) fails e
+      and e.kind is :forbidden
   })
 }

@@ -3,7 +3,7 @@ import server/scenarios { TestClient, becomes_true }
 import ./account { contractor, joined }
 import ./main { play }
 import ./people { id_of, invited }
-import ./gang
+import ./gang { hire }
 
 with scenarios
 
@@ -17,7 +17,7 @@ pub fn let_in_as(name: Str, shearer_id: Str) -> TestClient {
 test "a newcomer waits until the contractor says who they are" with test_tabs {
   play(() => {
     (jo, phone) = (contractor(), joined("mere").open_tab("/"))
-    _ = jo.send(Server.gang.add("Mere Walker"))
+    _ = hire("Mere Walker")
     expect phone.is_visible("Waiting to be let in")
 
     office = jo.open_tab("/gang")
@@ -35,7 +35,7 @@ test "a newcomer waits until the contractor says who they are" with test_tabs {
 test "one account is one shearer, and one shearer is one account" {
   play(() => {
     jo = contractor()
-    (mere, tom) = (jo.send(Server.gang.add("Mere")), jo.send(Server.gang.add("Tom")))
+    (mere, tom) = (hire("Mere"), hire("Tom"))
     _ = (let_in_as("mere", mere), joined("mal"))
     expect jo.send(Server.sign_ins.let_in(id_of(jo, "mal"), mere)) fails e
       and e.message == "Someone already signs in as Mere."
@@ -47,7 +47,7 @@ test "one account is one shearer, and one shearer is one account" {
 test "nobody can let themselves in as a shearer, not even the contractor" {
   play(() => {
     (jo, (mal, mal_id)) = (contractor(), invited("mal"))
-    mere = jo.send(Server.gang.add("Mere"))
+    mere = hire("Mere")
     expect mal.send(Server.sign_ins.let_in(mal_id, mere)) fails e and e.kind is :forbidden
     expect jo.send(Server.sign_ins.let_in(id_of(jo, "jo"), mere)) fails e and e.kind is :forbidden
   })
@@ -56,7 +56,7 @@ test "nobody can let themselves in as a shearer, not even the contractor" {
 test "withdrawing an invitation frees the shearer that it was for" {
   play(() => {
     jo = contractor()
-    mere = jo.send(Server.gang.add("Mere"))
+    mere = hire("Mere")
     jo.send(Server.people.invite("Mere", "typo@example.com", :shearer))
     jo.send(Server.sign_ins.let_in(id_of(jo, "typo"), mere))
     jo.send(Server.people.withdraw(id_of(jo, "typo")))

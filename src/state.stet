@@ -1,8 +1,10 @@
 // What the server saves. Rows are held in memory, and each change is synced to a log on disk before
 // the reply is sent.
 import server/members
+import server/private_rows { Private }
 import server/saved_state
 import server/store
+import ../share/shed { Flock, Rate }
 import ./roles { Role, is_contractor }
 
 // A form shows the message that follows each `where`.
@@ -13,7 +15,18 @@ pub type ShearerName = Text
   where not it.is_blank() and it.char_count() <= 30, "Enter a name of up to 30 characters."
 
 // Someone in the gang. They needn't have an account to be given a stand and be paid.
-pub data Shearer { name: ShearerName }
+pub data Shearer { name: ShearerName, has_left: Bool = false }
+
+// What a shearer is paid for each head.
+pub data Rates { ewes: Rate, hoggets: Rate, lambs: Rate }
+
+pub fn Rates.for_flock(self, flock: Flock) -> Rate {
+  match flock {
+    :ewes => @ewes
+    :hoggets => @hoggets
+    :lambs => @lambs
+  }
+}
 
 pub data SignInIndexes { shearer: store.Index<Text> }
 
@@ -27,6 +40,9 @@ pub type State {
 
   // The id of the shearer that each account signs in as.
   pub sign_ins: store.Table<Text, Text, store.InMemory, SignInIndexes> = store.Table(),
+
+  // By shearer, who is the row's owner.
+  pub rates: store.Table<Text, Private<Rates>> = store.Table(),
 }
 
 pub State is store.Tables
@@ -54,14 +70,16 @@ pub State is saved_state.Stored {
   // This runs after every change, whichever mutation, job or sign-up made it. If a rule is broken,
   // nothing is saved. Each `proved require` has `stet prove` show that no mutation can break one.
   fn rules(before: State, after: State, edit tx: saved_state.Tx) {
-    State { names, shearers, sign_ins } = after
+    State { names, shearers, sign_ins, rates } = after
     by_contractor = is_contractor(tx.role)
 
     only_own_name = names.all_changes(before.names, (member_id, _, _) => member_id == tx.user_id)
     tx.guard_rule("only the contractor can name someone else", only_own_name or by_contractor)
 
     same_gang = shearers.all_changes(before.shearers, (_, _, _) => false)
-    kept_gang = tx.keeps_rule("only the contractor keeps the gang", same_gang or by_contractor)
+      and rates.all_changes(before.rates, (_, _, _) => false)
+    kept_gang =
+      tx.keeps_rule("only the contractor keeps the gang and its rates", same_gang or by_contractor)
     proved require kept_gang
 
     lets_others_in = sign_ins.all_changes(before.sign_ins, (account_id, _, _) => {

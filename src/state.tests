@@ -16,9 +16,13 @@ test "only the contractor can name someone else" {
   expect not is_allowed("bo", db => db.names.put("ann", "Ann"))
 }
 
-test "only the contractor keeps the gang" {
+test "only the contractor keeps the gang and its rates" {
   expect is_allowed("jo", db => db.shearers.put("di", Shearer { name: "Di" }))
   expect not is_allowed("ann", db => db.shearers.put("di", Shearer { name: "Di" }))
+
+  raise = Private("shearer-ann", Rates { ewes: 9.00, hoggets: 9.00, lambs: 9.00 })
+  expect is_allowed("jo", db => db.rates.put("shearer-ann", raise))
+  expect not is_allowed("ann", db => db.rates.put("shearer-ann", raise))
 }
 
 test "nobody chooses which shearer they sign in as" {

@@ -1,29 +1,114 @@
-// The contractor's list of shearers.
-import ../../src/gang
+// The contractor's list of shearers, with their rates and their accounts.
+import editing { Draft }
+import extra/data_table
+import widgets/dialog
+import ../../share/shed { Rate }
+import ../../src/gang { Details, GangMember }
 import ../../src/sign_ins
-import ./layout { Field, Shell }
+import ./layout { Field, FormButtons, Shell }
 import ./sign_in_lists { Newcomers, SignsInAs }
+import ./words { dollars }
 
 view GangScreen() at "/gang" in Shell {
   live members = await Server.gang.list()
   live accounts = await Server.sign_ins.list()
+  var is_adding = false
+  var editing_id: Text? = none
+
+  live columns = [
+    data_table.column("details.name", "Shearer"),
+    data_table.column("details.ewes", "Ewes"),
+    data_table.column("details.hoggets", "Hoggets"),
+    data_table.column("details.lambs", "Lambs"),
+    data_table.column("account", "Signs in as", cell_class: "wrap", has_data: false),
+    data_table.actions_column("Edit", width: 72),
+  ]
+  live table = data_table.table(@members, member => member.id, @columns, is_paged: false)
 
   <title>"The gang"</title>
-  <h1>"The gang"</h1>
-  <ul class="list">
-    for member in @members {
-      <li><p>{member.name}</p><SignsInAs member={member} accounts={@accounts}/></li>
+  <header>
+    <hgroup>
+      <h1>"The gang"</h1>
+      <p>"Rates are per head. Each shearer sees only their own."</p>
+    </hgroup>
+    <button class="primary" on.click={@is_adding = true}>"Add a shearer"</button>
+  </header>
+  <data_table.Table table={@table} label="The gang" empty="There's nobody in the gang yet.">
+    view cell(member, field) {
+      Details { name, ewes, hoggets, lambs, has_left } = member.details
+      match field {
+        "details.name" => if has_left {
+          <span class="muted">"{name} (has left)"</span>
+        } else {
+          {name}
+        }
+        "details.ewes" => "{dollars(ewes)}"
+        "details.hoggets" => "{dollars(hoggets)}"
+        "details.lambs" => "{dollars(lambs)}"
+        "account" => <SignsInAs member={member} accounts={@accounts}/>
+        else => <button class="small" aria-label="Edit {name}" on.click={@editing_id = member.id}>
+          "Edit"
+        </button>
+      }
     }
-  </ul>
+  </data_table.Table>
   <Newcomers accounts={@accounts} gang={@members}/>
-  <form
-    class="short"
-    on.submit={
-      _ = await Server.gang.add(form)
-      form.reset()
-    }
-  >
-    <Field label="Name" name="name" required autocomplete="off"/>
-    <button class="primary">"Add to the gang"</button>
-  </form>
+
+  if @is_adding { <NewShearer on.close={@is_adding = false}/> }
+  if @members.first_where(member => @editing_id == member.id) is some(member) {
+    <ShearerEditor member={member} on.close={@editing_id = none}/>
+  }
+}
+
+view NewShearer(on.close) {
+  var draft = Draft<Details>.blank()
+
+  <dialog.Dialog aria-label="A new shearer" on.close={on.close()}>
+    <h2>"A new shearer"</h2>
+    <form
+      edits={edit @draft}
+      key={1}
+      on.submit={
+        _ = await Server.gang.add(form)
+        await on.close()
+      }
+    >
+      <ShearerFields details={edit @draft}/>
+      <FormButtons label="Save" on.cancel={on.close()}/>
+    </form>
+  </dialog.Dialog>
+}
+
+view ShearerEditor(member: GangMember, on.close) {
+  var draft = Draft.of(member.details)
+
+  <dialog.Dialog aria-label="Edit a shearer" on.close={on.close()}>
+    <h2>{member.details.name}</h2>
+    <form
+      edits={edit @draft}
+      key={member.id}
+      on.submit={
+        await Server.gang.update(member.id, form)
+        await on.close()
+      }
+    >
+      <ShearerFields details={edit @draft}/>
+      <p class="muted">"A new rate applies to every day that hasn't been signed off."</p>
+      <label><input type="checkbox" checked={edit @draft.has_left}/> "Has left the gang"</label>
+      <FormButtons label="Save" on.cancel={on.close()}/>
+    </form>
+  </dialog.Dialog>
+}
+
+view ShearerFields(edit details: Draft<Details>) {
+  <Field label="Name" value={edit @details.name} required autocomplete="off"/>
+  <div class="fields">
+    <RateField label="Per ewe" rate={edit @details.ewes}/>
+    <RateField label="Per hogget" rate={edit @details.hoggets}/>
+    <RateField label="Per lamb" rate={edit @details.lambs}/>
+  </div>
+}
+
+view RateField(label: Str, edit rate: Draft<Rate>) {
+  <Field label={label} value={edit @rate} inputmode="decimal" required data-never-store=""/>
 }

@@ -28,7 +28,7 @@ view Newcomer(newcomer: SignIn, choices: List<GangMember>) {
     <form class="row" on.submit={await Server.sign_ins.let_in(newcomer.account_id, form)}>
       <select name="shearer_id" aria-label="Who is {newcomer.email}?" required>
         <option value="">"Which shearer?"</option>
-        for member in choices { <option value={member.id}>{member.name}</option> }
+        for member in choices { <option value={member.id}>{member.details.name}</option> }
       </select>
       <button aria-label="Let {newcomer.email} in">"Let in"</button>
     </form>
@@ -43,7 +43,7 @@ pub view SignsInAs(member: GangMember, accounts: List<SignIn>) {
       class="link muted"
       aria-label="Shut out {account.email}"
       on.click={
-        question = "Stop {account.email} signing in as {member.name}?"
+        question = "Stop {account.email} signing in as {member.details.name}?"
         if await dialog.confirm(question, accept: "Shut out", is_destructive: true) {
           await Server.sign_ins.shut_out(account.account_id)
         }

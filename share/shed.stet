@@ -1,0 +1,11 @@
+// The words of the shed, which both the page and the server use.
+
+// The sort of sheep that a day's shearing is on. It decides the rate, and how fast people go.
+pub table Flock | label: Str {
+  ewes          | "Ewes"
+  hoggets       | "Hoggets"
+  lambs         | "Lambs"
+}
+
+pub type Dollars = Decimal(2)
+pub type Rate = Dollars where 0.01 <= it <= 100.00, "Enter a rate from 0.01 to 100.00."
