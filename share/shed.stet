@@ -9,3 +9,5 @@ pub table Flock | label: Str {
 
 pub type Dollars = Decimal(2)
 pub type Rate = Dollars where 0.01 <= it <= 100.00, "Enter a rate from 0.01 to 100.00."
+
+pub const max_stands = 12

@@ -20,3 +20,6 @@ form.short { max-width: 26rem }
 .sign-in-again > .row { order: -1 }
 .sign-in-again::backdrop { background: var(--background) }
 fieldset[name=code] { display: contents }
+
+.lineup li { justify-content: space-between }
+.lineup label { flex: 1 }

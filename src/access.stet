@@ -3,6 +3,7 @@
 import calls
 import server/backend { Staff, User }
 import server/private_rows { Private }
+import ./day { Day }
 import ./roles
 import ./state { Rates, State }
 
@@ -25,6 +26,25 @@ pub fn viewer(db: State, user: User) -> Viewer {
 }
 
 pub fn as_contractor(_: Staff) -> Viewer { Viewer { shearer_id: none, is_contractor: true } }
+
+// ## Days
+// Everyone who has been let in may see every day.
+
+pub fn day(db: State, _viewer: Viewer, id: Str) -> Day {
+  db.days.get(id) else fail calls.not_found(no_such_day)
+}
+
+// A day that can still be changed.
+pub fn open_day(db: State, id: Str) -> Day {
+  found = db.days.get(id) else fail calls.not_found(no_such_day)
+  if found.is_signed_off {
+    fail calls.invalid("This day has been signed off, so it can't change.")
+  }
+
+  found
+}
+
+const no_such_day = "That day has been removed."
 
 // ## Pay
 

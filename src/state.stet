@@ -5,6 +5,7 @@ import server/private_rows { Private }
 import server/saved_state
 import server/store
 import ../share/shed { Flock, Rate }
+import ./day { Day, DayIndexes }
 import ./roles { Role, is_contractor }
 
 // A form shows the message that follows each `where`.
@@ -41,6 +42,8 @@ pub type State {
   // The id of the shearer that each account signs in as.
   pub sign_ins: store.Table<Text, Text, store.InMemory, SignInIndexes> = store.Table(),
 
+  pub days: store.Table<Text, Day, store.InMemory, DayIndexes> = store.Table(),
+
   // By shearer, who is the row's owner.
   pub rates: store.Table<Text, Private<Rates>> = store.Table(),
 }
@@ -70,7 +73,7 @@ pub State is saved_state.Stored {
   // This runs after every change, whichever mutation, job or sign-up made it. If a rule is broken,
   // nothing is saved. Each `proved require` has `stet prove` show that no mutation can break one.
   fn rules(before: State, after: State, edit tx: saved_state.Tx) {
-    State { names, shearers, sign_ins, rates } = after
+    State { names, shearers, sign_ins, rates, days } = after
     by_contractor = is_contractor(tx.role)
 
     only_own_name = names.all_changes(before.names, (member_id, _, _) => member_id == tx.user_id)
@@ -88,5 +91,17 @@ pub State is saved_state.Stored {
 
     kept_sign_ins = tx.keeps_rule("nobody chooses which shearer they sign in as", lets_others_in)
     proved require kept_sign_ins
+
+    same_days = days.all_changes(before.days, (_, _, _) => false)
+    kept_days = tx.keeps_rule("only the contractor keeps the days", same_days or by_contractor)
+    proved require kept_days
+
+    stands_stay = days.all_changes(before.days, (_, old_day, new_day) => {
+      (some(was), some(now)) = (old_day, new_day) else return true
+      was.stands.size <= now.stands.size and now.stands[..was.stands.size] == was.stands
+    })
+
+    kept_stands = tx.keeps_rule("a stand is never handed to someone else", stands_stay)
+    proved require kept_stands
   }
 }

@@ -1,9 +1,28 @@
 // These tests break each rule in `State.rules` on purpose. The mutations never do, so nothing else
 // would notice if a rule were weakened or removed.
 
-// Returns whether the rules let `user_id` make this edit. Jo is the contractor.
+import time
+
+// Ann, Bo and Cy are on the three stands of Monday's shed. Jo is the contractor.
+fn sample_state() -> State {
+  var db = State {}
+  for name in ["ann", "bo", "cy"] {
+    db.shearers.put("shearer-{name}", Shearer { name: "Someone" })
+    db.sign_ins.put(name, "shearer-{name}")
+  }
+
+  db.days.put("monday", day_with(["ann", "bo", "cy"]))
+  db
+}
+
+fn day_with(names: [Str]) -> Day {
+  stands = names.map(name => "shearer-{name}")
+  Day { date: time.date(Moment.epoch()), farm: "Glenmore", flock: :ewes, stands }
+}
+
+// Returns whether the rules let `user_id` make this edit.
 fn is_allowed(user_id: Str, make_edit: fn(edit State)) -> Bool {
-  before = State {}
+  before = sample_state()
   role: Role = if user_id == "jo" { :contractor } else { :shearer }
   var after = copy before, tx = saved_state.fake_tx(user_id, Moment.epoch(), role.rank())
   make_edit(edit after)
@@ -29,4 +48,15 @@ test "nobody chooses which shearer they sign in as" {
   expect is_allowed("jo", db => db.sign_ins.put("di", "shearer-di"))
   expect not is_allowed(each("di", "ann"), db => db.sign_ins.put("di", "shearer-di"))
   expect not is_allowed("jo", db => db.sign_ins.put("jo", "shearer-di"))
+}
+
+test "only the contractor keeps the days" {
+  expect is_allowed("jo", db => db.days.put("tuesday", day_with(["ann"])))
+  expect not is_allowed("ann", db => db.days.put("tuesday", day_with(["ann"])))
+}
+
+test "a stand is never handed to someone else" {
+  expect is_allowed("jo", db => db.days.put("monday", day_with(["ann", "bo", "cy", "di"])))
+  expect not is_allowed("jo", db => db.days.put("monday", day_with(["bo", "ann", "cy"])))
+  expect not is_allowed("jo", db => db.days.put("monday", day_with(["ann", "bo"])))
 }

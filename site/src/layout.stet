@@ -34,6 +34,10 @@ pub view Shell(children: view()) in Layout {
     <header>
       <a class="brand" href="/">"Whose Sheep Were Those"</a>
       <nav>
+        if @me.is_contractor or @me.is_shearer {
+          <a href="/" aria-current={current("")}><Icon name={icons.tally_5}/>"Tally"</a>
+          <a href="/days" aria-current={current("days")}><Icon name={icons.calendar}/>"Days"</a>
+        }
         if @me.is_contractor {
           <a href="/gang" aria-current={current("gang")}><Icon name={icons.users}/>"Gang"</a>
           <a href="/people" aria-current={current("people")}>

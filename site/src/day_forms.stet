@@ -1,0 +1,93 @@
+// The contractor's form that starts a day.
+import editing { Draft }
+import locale
+import router
+import time
+import extra/sortable { Sortable }
+import widgets/dialog
+import ../../share/shed { Flock }
+import ../../src/days { Choice, Details }
+import ./layout { Field, FormButtons }
+
+pub fn today() -> time.Date { locale.local_date(Clock.now()) else time.date(Clock.now()) }
+
+pub view StartDayButton() {
+  var lineup: List<Choice>? = none
+
+  <button class="primary" on.click={@lineup = await Server.days.lineup()}>"Start a day"</button>
+  if @lineup is some(lineup) { <NewDay lineup={lineup} on.close={@lineup = none}/> }
+}
+
+view NewDay(lineup: List<Choice>, on.close) {
+  var date = today()
+  var draft = Draft<Details>.blank().preset((edit new) => {
+    new.date.set(@date)
+    new.flock.set(:ewes)
+  })
+
+  var choices = copy lineup
+  live stands = @choices.filter(choice => choice.is_on_board).map(choice => copy choice.id)
+
+  fn set_on_board(id: Str, is_on_board: Bool) {
+    for edit choice in @choices {
+      if choice.id == id { choice.is_on_board = is_on_board }
+    }
+  }
+
+  <dialog.Dialog aria-label="A new day" on.close={on.close()}>
+    <h2>"A new day"</h2>
+    <form
+      edits={edit @draft}
+      key={1}
+      on.submit={
+        id = await Server.days.start(@stands, form)
+        router.push("/days/{id}")
+      }
+    >
+      <DayFields details={edit @draft}/>
+      <p class="muted">
+        if lineup.is_empty() {
+          "Add your shearers under Gang first."
+        } else {
+          "Tick who is shearing, and drag them into their order along the board."
+        }
+      </p>
+      <Sortable
+        items={@choices}
+        id={choice => choice.id}
+        name={choice => choice.name}
+        label="Stands"
+        class="lineup"
+        on.move={value.apply(edit @choices, choice => choice.id)}
+      >
+        view row(choice) {
+          <label>
+            <input
+              type="checkbox"
+              checked={choice.is_on_board}
+              on.change={set_on_board(choice.id, checked)}
+            />
+            {choice.name}
+          </label>
+          <small class="muted">
+            if @stands.find(choice.id) is some(stand) { "Stand {stand + 1}" } else { "Away" }
+          </small>
+        }
+      </Sortable>
+      <FormButtons label="Start" on.cancel={on.close()}/>
+    </form>
+  </dialog.Dialog>
+}
+
+pub view DayFields(edit details: Draft<Details>) {
+  <Field label="Farm" value={edit @details.farm} required/>
+  <div class="fields">
+    <Field label="Date" type="date" value={edit @details.date} required/>
+    <label>
+      "Sheep"
+      <select value={edit @details.flock}>
+        for flock in Flock.all { <option value={flock.name}>{flock.label}</option> }
+      </select>
+    </label>
+  </div>
+}

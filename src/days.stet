@@ -1,0 +1,112 @@
+// The days of shearing. The contractor starts each one, and says who is on which stand.
+import calls { Edit }
+import fields
+import time
+import server/backend { Staff, Tx, User }
+import ../share/shed { Flock, max_stands }
+import ./access
+import ./day { Day, FarmName }
+import ./state { State }
+
+pub data Details { date: time.Date, farm: FarmName, flock: Flock }
+
+pub data ListedDay {
+  key id: Text,
+  date: time.Date,
+  farm: Text,
+  flock: Flock,
+  stands: Int,
+  is_signed_off: Bool,
+}
+
+pub ListedDay is fields.Fields
+
+pub fn details_of(day: Day) -> Details {
+  Details { date: day.date, farm: day.farm, flock: day.flock }
+}
+
+// The newest day is first.
+export query list(user: User, db: State) -> List<ListedDay> {
+  _ = access.viewer(db, user)
+  db.days.all_by(it => it.date).reversed().map(row => {
+    Day { date, farm, flock, stands, is_signed_off } = row.value()
+    ListedDay { id: row.key(), date, farm, flock, stands: stands.size, is_signed_off }
+  })
+}
+
+pub data Choice { key id: Text, name: Text, is_on_board: Bool }
+
+// Who could be given a stand. The last day's shearers come first, on the stands that they had.
+export query lineup(_: Staff, db: State) -> List<Choice> {
+  last_day = db.days.all_by(it => it.date).reversed().limit(1).values()
+  last_stands = last_day.first()?.stands else db.shearers.all().keys()
+  var choices = List<Choice>()
+  for row in db.shearers.all() {
+    (id, shearer) = (row.key(), row.value())
+    if shearer.has_left { continue }
+    choices.push(Choice { id, name: shearer.name, is_on_board: last_stands.has(id) })
+  }
+
+  choices.sorted_by(choice => last_stands.find(choice.id) else last_stands.size)
+}
+
+export mutation start(
+  _: Staff,
+  edit db: State,
+  edit tx: Tx,
+  stands: List<Text>,
+  details: Details,
+) -> Text {
+  check_date(details.date, tx.now)
+  check_stands(db, stands)
+  Details { date, farm, flock } = details
+  id = tx.new_id()
+  db.days.insert(id, Day { date, farm, flock, stands })
+  id
+}
+
+export mutation update(
+  _: Staff,
+  edit db: State,
+  edit tx: Tx,
+  id: Text,
+  change: Edit<Details>,
+) -> Details {
+  day = access.open_day(db, id)
+  Details { date, farm, flock } = change.over(details_of(day))
+  check_date(date, tx.now)
+  db.days.put(id, Day { ..day, date, farm, flock })
+  Details { date, farm, flock }
+}
+
+// For someone who arrives late. A stand is never taken away, since counts and claims refer to it.
+export mutation add_stand(_: Staff, edit db: State, id: Text, shearer_id: Text) {
+  var day = access.open_day(db, id)
+  day.stands.push(shearer_id)
+  check_stands(db, day.stands)
+  db.days.put(id, day)
+}
+
+export mutation remove(_: Staff, edit db: State, id: Text) {
+  _ = access.open_day(db, id)
+  db.days.remove(id)
+}
+
+// The server doesn't know where the shed is, so it allows for the clocks that are furthest ahead.
+fn check_date(date: time.Date, now: Moment) {
+  if date > time.date(now + 14h) {
+    fail calls.invalid("That day hasn't come yet.", field: "date")
+  }
+}
+
+fn check_stands(db: State, stands: [Text]) {
+  if stands.is_empty() { fail calls.invalid("Put at least one shearer on a stand.") }
+  if stands.size > max_stands {
+    fail calls.invalid("A shed can have up to {max_stands} stands.")
+  }
+
+  for stand, id in stands {
+    shearer = db.shearers.get(id) else fail calls.invalid("Choose shearers from the gang.")
+    if stands[..stand].has(id) { fail calls.invalid("{shearer.name} already has a stand.") }
+  }
+}

@@ -1,0 +1,58 @@
+import test_tabs { css }
+import server/scenarios
+import ./account { contractor, joined }
+import ./gang { hire }
+import ./main { play }
+
+with scenarios
+
+// A scene starts on Monday 2027-03-01.
+pub fn at_glenmore(date: Str = "2027-03-01", flock: Flock = :ewes) -> Details {
+  Details { date: time.Date.parse(date) else panic("that's a date"), farm: "Glenmore", flock }
+}
+
+test "a new day offers the last day's stands, and then the rest of the gang" {
+  play(() => {
+    (jo, mere, tom, _) = (contractor(), hire("Mere"), hire("Tom"), hire("Ana"))
+    expect jo.send(Server.days.lineup()).all(choice => choice.is_on_board)
+    _ = jo.send(Server.days.start([tom, mere], at_glenmore()))
+    _ = jo.send(Server.days.start([mere], at_glenmore("2027-02-01")))
+    expect jo.send(Server.days.lineup()).map(choice => (choice.name, choice.is_on_board))
+      == [("Tom", true), ("Mere", true), ("Ana", false)]
+  })
+}
+
+test "a day needs real shearers, each on one stand, and a date that has come" {
+  play(() => {
+    (jo, mere) = (contractor(), hire("Mere"))
+    expect jo.send(Server.days.start([], at_glenmore())) fails e and e.message.contains("at least")
+    expect jo.send(Server.days.start(["x"], at_glenmore())) fails e and e.kind is :invalid
+    expect jo.send(Server.days.start([mere], at_glenmore("2027-03-02"))) fails e
+      and e.message == "That day hasn't come yet."
+
+    id = jo.send(Server.days.start([mere], at_glenmore()))
+    expect jo.send(Server.days.add_stand(id, mere)) fails e
+      and e.message == "Mere already has a stand."
+  })
+}
+
+test "someone who hasn't been let in can't list the days" {
+  play(() => {
+    expect joined("mal").send(Server.days.list()) fails e and e.message.contains("let you in")
+  })
+}
+
+test "the contractor starts a day with the shearers that she ticks" with test_tabs {
+  play(() => {
+    (jo, _, _, _) = (contractor(), hire("Mere"), hire("Tom"), hire("Ana"))
+    tab = jo.open_tab("/days")
+    tab.click("Start a day")
+    tab.type("Farm", "Glenmore")
+    tab.type("Sheep", "Lambs")
+    tab.click("Tom")
+    expect tab.texts(css(".lineup small")) == ["Stand 1", "Away", "Stand 2"]
+    tab.click("Start")
+    tab.visit("/days")
+    expect tab.texts(css("tbody td")) == ["Mon, Mar 1, 2027", "Glenmore", "Lambs", "2", "Open"]
+  })
+}
