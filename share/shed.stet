@@ -11,3 +11,7 @@ pub type Dollars = Decimal(2)
 pub type Rate = Dollars where 0.01 <= it <= 100.00, "Enter a rate from 0.01 to 100.00."
 
 pub const max_stands = 12
+
+// A day has four runs of two hours.
+pub const runs_in_a_day = 4
+pub type RunNumber = Int where 1 <= it <= runs_in_a_day

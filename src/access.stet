@@ -1,10 +1,13 @@
 // Who may see and do what. Queries and mutations ask these functions, and don't test the user
 // themselves. What's only for the contractor takes `Staff` instead.
 import calls
-import server/backend { Staff, User }
+import server/backend { Staff, Tx, User }
 import server/private_rows { Private }
+import ../share/shed { RunNumber }
 import ./day { Day }
+import ./dispute { Party }
 import ./roles
+import ./run { Run }
 import ./state { Rates, State }
 
 // Someone who has been let in. Only this module can make one, so nothing can skip the check.
@@ -42,6 +45,17 @@ pub fn open_day(db: State, id: Str) -> Day {
   }
 
   found
+}
+
+// What the user is to a day that can still be changed.
+pub fn party(db: State, user: User, tx: Tx, day_id: Str) -> Party {
+  _ = viewer(db, user)
+  _ = open_day(db, day_id)
+  db.party_to(day_id, tx.user_id, tx.role)
+}
+
+pub fn run(db: State, day_id: Str, number: RunNumber) -> Run {
+  db.runs.get((day_id, number)) else fail calls.not_found("Run {number} hasn't been written up.")
 }
 
 const no_such_day = "That day has been removed."

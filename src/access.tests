@@ -31,8 +31,9 @@ test "only the contractor can tell what someone's email address is" with scenari
 }
 
 const only_for_contractors: List<Text> = [
-  "/_calls/people/*", "/_calls/gang/*", "/_calls/sign_ins/*", "/_calls/days/lineup",
-  "/_calls/days/start", "/_calls/days/update", "/_calls/days/add_stand", "/_calls/days/remove",
+  "/_calls/people/*", "/_calls/gang/*", "/_calls/sign_ins/*", "/_calls/runs/*",
+  "/_calls/days/lineup", "/_calls/days/start", "/_calls/days/update", "/_calls/days/add_stand",
+  "/_calls/days/remove",
 ]
 
 const not_for_newcomers = """

@@ -89,6 +89,10 @@ export mutation add_stand(_: Staff, edit db: State, id: Text, shearer_id: Text) 
 
 export mutation remove(_: Staff, edit db: State, id: Text) {
   _ = access.open_day(db, id)
+  if db.runs.count_under(id) > 0 {
+    fail calls.invalid("This day has counts, so it has to stay.")
+  }
+
   db.days.remove(id)
 }
 

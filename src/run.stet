@@ -3,6 +3,8 @@
 must only panic explicitly
 
 import calls
+import server/store
+import ../share/shed { RunNumber }
 import ./dispute { Dispute, Party, Stand, Step, Terms }
 
 // The record for two hours is about 200 lambs, so a larger number is a slip of the finger.
@@ -19,9 +21,23 @@ pub type Run {
     dispute.terms.claimant < @written.size and dispute.terms.workmate < @written.size
   }
   // Open claims never ask a stand for more sheep than it has.
+  // allow(slow-guard): A run has at most 12 stands, each with at most 10 claims.
   claim every stand in 0..@written.size {
     asked_of(@disputes, stand) <= @written[stand] + moved_to(@disputes, stand)
   }
+
+pub Run is store.Row
+
+pub data RunIndexes { open: store.Index<Text> }  // by day, for the runs that have an open claim
+
+pub RunIndexes is store.Indexes<(Text, RunNumber), Run> {
+  fn add_keys(edit self, key: (Text, RunNumber), run: Run) {
+    if run.has_open_dispute() { @open.add(key.0) }
+  }
+}
+
+// How long the contractor has to take back a run that she has mistyped.
+pub const time_to_rub_out = 15m
 
 // This keeps one shearer from burying a workmate in claims that have already been refused.
 const max_claims_each = 10

@@ -87,3 +87,8 @@ test "any story ends with the counts of a tally that's changed by hand" (events:
     expect run.counts() == by_hand and by_hand.all(count => count >= 0)
   }
 }
+
+// A run that no mutation need have made, for the tests of the store's rules.
+pub fn forged(written: List<HeadCount>, disputes: List<Dispute>) -> Run {
+  Run { farmer_count: written.sum(), written, written_at: dawn, disputes }
+}

@@ -4,9 +4,12 @@ import server/members
 import server/private_rows { Private }
 import server/saved_state
 import server/store
-import ../share/shed { Flock, Rate }
+import ../share/shed { Flock, Rate, RunNumber }
 import ./day { Day, DayIndexes }
+import ./dispute { Party }
 import ./roles { Role, is_contractor }
+import ./run { Run, RunIndexes }
+import ./run_rules
 
 // A form shows the message that follows each `where`.
 pub type UserName = Text
@@ -43,6 +46,7 @@ pub type State {
   pub sign_ins: store.Table<Text, Text, store.InMemory, SignInIndexes> = store.Table(),
 
   pub days: store.Table<Text, Day, store.InMemory, DayIndexes> = store.Table(),
+  pub runs: store.Table<(Text, RunNumber), Run, store.InMemory, RunIndexes> = store.Table(),
 
   // By shearer, who is the row's owner.
   pub rates: store.Table<Text, Private<Rates>> = store.Table(),
@@ -52,6 +56,23 @@ pub State is store.Tables
 
 pub fn State.account_of(self, shearer_id: Str) -> Text? {
   @sign_ins.find(it => it.shearer, shearer_id)?.0
+}
+
+pub fn State.party_to(self, day_id: Str, account_id: Str, rank: Int) -> Party {
+  // The rules and the code both call this, so only these claims would notice a mistake in it.
+  claim result.is_contractor == (rank >= Role.contractor.rank())
+  claim if result.stand is some(stand) {
+    @days.get(day_id) is some(day)
+      and stand < day.stands.size
+      and @sign_ins.get(account_id) == day.stands[stand]
+  }
+
+  stand = match (@days.get(day_id), @sign_ins.get(account_id)) {
+    (some(day), some(shearer_id)) => day.stands.find(shearer_id)
+    else => none
+  }
+
+  Party { stand, is_contractor: is_contractor(rank) }
 }
 
 pub const database = saved_state.Database<State>.new()
@@ -73,7 +94,7 @@ pub State is saved_state.Stored {
   // This runs after every change, whichever mutation, job or sign-up made it. If a rule is broken,
   // nothing is saved. Each `proved require` has `stet prove` show that no mutation can break one.
   fn rules(before: State, after: State, edit tx: saved_state.Tx) {
-    State { names, shearers, sign_ins, rates, days } = after
+    State { names, shearers, sign_ins, rates, days, runs } = after
     by_contractor = is_contractor(tx.role)
 
     only_own_name = names.all_changes(before.names, (member_id, _, _) => member_id == tx.user_id)
@@ -103,5 +124,48 @@ pub State is saved_state.Stored {
 
     kept_stands = tx.keeps_rule("a stand is never handed to someone else", stands_stay)
     proved require kept_stands
+
+    written_fairly = runs.all_changes(before.runs, ((day_id, _), old_run, new_run) => {
+      party = before.party_to(day_id, tx.user_id, tx.role)
+      run_rules.is_written_fairly(old_run, new_run, party, tx.now)
+    })
+
+    kept_counts = tx.keeps_rule("the contractor writes up a run, and it then stays", written_fairly)
+    proved require kept_counts
+
+    claimed_fairly = runs.all_changes(before.runs, ((day_id, _), old_run, new_run) => {
+      (some(was), some(now)) = (old_run, new_run) else return true
+      run_rules.is_claimed_fairly(was, now, before.party_to(day_id, tx.user_id, tx.role), tx.now)
+    })
+
+    kept_claims = tx.keeps_rule("a shearer only claims for their own stand", claimed_fairly)
+    proved require kept_claims
+
+    answered_fairly = runs.all_changes(before.runs, ((day_id, _), old_run, new_run) => {
+      (some(was), some(now)) = (old_run, new_run) else return true
+      run_rules.is_answered_fairly(was, now, before.party_to(day_id, tx.user_id, tx.role), tx.now)
+    })
+
+    kept_order = tx.keeps_rule("the workmate answers, and then the contractor", answered_fairly)
+    proved require kept_order
+  }
+
+  // These are also tested on all of the rows when a new release starts.
+  fn invariants(before: State, after: State, edit checks: saved_state.Checks) {
+    State { days, runs, .. } = after
+
+    runs_fit = runs.all_changes(before.runs, ((day_id, _), old_run, new_run) => {
+      run = new_run else return true
+      if old_run?.written.size == run.written.size { return true }
+      days.get(day_id) is some(day) and run.written.size <= day.stands.size
+    })
+
+    kept_runs_fit = checks.keeps_rule("each count belongs to a stand on a real day", runs_fit)
+    proved require kept_runs_fit
+
+    days_stay =
+      days.all_changes(before.days, (id, _, _) => days.has(id) or runs.count_under(id) == 0)
+    kept_days_stay = checks.keeps_rule("a day that has counts isn't removed", days_stay)
+    proved require kept_days_stay
   }
 }

@@ -2,8 +2,11 @@
 // would notice if a rule were weakened or removed.
 
 import time
+import ./dispute { Dispute, Sheep, Stage, Terms }
+import ./run { forged }
 
-// Ann, Bo and Cy are on the three stands of Monday's shed. Jo is the contractor.
+// Ann, Bo and Cy are on the three stands of Monday's shed. Jo is the contractor. Ann has a claim
+// that Bo has yet to answer in the first run, and one that he has agreed to in the second.
 fn sample_state() -> State {
   var db = State {}
   for name in ["ann", "bo", "cy"] {
@@ -12,7 +15,16 @@ fn sample_state() -> State {
   }
 
   db.days.put("monday", day_with(["ann", "bo", "cy"]))
+  db.runs.put(("monday", 1), forged([5, 5, 5], [anns(:with_workmate)]))
+  db.runs.put(("monday", 2), forged([5, 5, 5], [anns(:with_contractor)]))
+  db.runs.put(("monday", 3), forged([5, 5, 5], []))
   db
+}
+
+// Ann's claim on Bo's sheep.
+fn anns(stage: Stage, sheep: Sheep = 2) -> Dispute {
+  terms = Terms { claimant: 0, workmate: 1, sheep, reason: "Mine", made_at: Moment.epoch() }
+  Dispute { terms, stage }
 }
 
 fn day_with(names: [Str]) -> Day {
@@ -21,10 +33,10 @@ fn day_with(names: [Str]) -> Day {
 }
 
 // Returns whether the rules let `user_id` make this edit.
-fn is_allowed(user_id: Str, make_edit: fn(edit State)) -> Bool {
+fn is_allowed(user_id: Str, at: Duration = 0s, make_edit: fn(edit State)) -> Bool {
   before = sample_state()
   role: Role = if user_id == "jo" { :contractor } else { :shearer }
-  var after = copy before, tx = saved_state.fake_tx(user_id, Moment.epoch(), role.rank())
+  var after = copy before, tx = saved_state.fake_tx(user_id, Moment.epoch() + at, role.rank())
   make_edit(edit after)
   saved_state.run_rules(before, after, edit tx)
   tx.broken_rule is none
@@ -59,4 +71,44 @@ test "a stand is never handed to someone else" {
   expect is_allowed("jo", db => db.days.put("monday", day_with(["ann", "bo", "cy", "di"])))
   expect not is_allowed("jo", db => db.days.put("monday", day_with(["bo", "ann", "cy"])))
   expect not is_allowed("jo", db => db.days.put("monday", day_with(["ann", "bo"])))
+}
+
+fn may_leave(user_id: Str, run: RunNumber, disputes: List<Dispute>, at: Duration = 0s) -> Bool {
+  is_allowed(user_id, at, db => db.runs.put(("monday", run), forged([5, 5, 5], disputes)))
+}
+
+test "the contractor writes up a run, and it then stays" {
+  expect may_leave("jo", 4, []) and not may_leave("ann", 4, [])
+  expect not may_leave("jo", 4, [anns(:approved)])
+  expect not is_allowed("jo", db => db.runs.put(("monday", 3), forged([6, 4, 5], [])))
+  expect is_allowed("jo", 14m, db => db.runs.remove(("monday", 3)))
+  expect not is_allowed("jo", 15m, db => db.runs.remove(("monday", 3)))
+  expect not is_allowed("jo", db => db.runs.remove(("monday", 1)))
+}
+
+test "a shearer only claims for their own stand" {
+  expect may_leave("ann", 3, [anns(:with_workmate)])
+  expect not may_leave(each("bo", "cy", "jo", "mal"), 3, [anns(:with_workmate)])
+  expect not may_leave("ann", 3, [anns(each(:with_contractor, :approved))])
+}
+
+test "the workmate answers, and then the contractor" {
+  expect may_leave("bo", 1, [anns(:with_contractor)]) and may_leave("jo", 2, [anns(:approved)])
+  expect not may_leave(each("ann", "cy", "jo"), 1, [anns(:with_contractor)])
+  expect not may_leave(each("ann", "bo", "jo"), 1, [anns(:approved)])
+  expect not may_leave(each("ann", "bo", "cy"), 2, [anns(:approved)])
+}
+
+test "a claim can't be reworded, erased, withdrawn by another or struck out early" {
+  expect not may_leave("jo", 2, [anns(:approved, sheep: 3)])
+  expect not may_leave(each("ann", "bo", "jo"), 1, [])
+  expect may_leave("ann", 1, [anns(:withdrawn)]) and not may_leave("bo", 1, [anns(:withdrawn)])
+  expect may_leave("jo", 1, [anns(:struck_out)], at: 48h)
+  expect not may_leave("jo", 1, [anns(:struck_out)], at: 47h)
+}
+
+test "each count belongs to a stand on a real day" {
+  expect not is_allowed("jo", db => db.runs.put(("tuesday", 1), forged([5], [])))
+  expect not is_allowed("jo", db => db.runs.put(("monday", 4), forged([5, 5, 5, 5], [])))
+  expect not is_allowed("jo", db => db.days.remove("monday"))
 }

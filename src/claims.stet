@@ -1,0 +1,46 @@
+// Making a claim, and each step that follows. dispute.stet and run.stet decide what's allowed.
+import calls
+import server/backend { Tx, User }
+import ../share/shed { RunNumber }
+import ./access
+import ./dispute { Move, Reason, Remark, Sheep, Stand, Step, Terms }
+import ./state { State }
+
+// `number` is the claim's place in its run's list.
+pub data ClaimId { day_id: Text, run: RunNumber, number: Size }
+
+export mutation make(
+  user: User,
+  edit db: State,
+  edit tx: Tx,
+  day_id: Text,
+  run: RunNumber,
+  workmate: Stand,
+  sheep: Sheep,
+  reason: Reason,
+) -> ClaimId {
+  claimant = access.party(db, user, tx, day_id).stand
+    else fail calls.forbidden("Only a shearer who had a stand that day can claim sheep.")
+  if workmate == claimant { fail calls.invalid("Those sheep are already on your count.") }
+
+  saved = access.run(db, day_id, run)
+  terms = Terms { claimant, workmate, sheep, reason, made_at: tx.now }
+  db.runs.put((day_id, run), saved.with_dispute(terms))
+  ClaimId { day_id, run, number: saved.disputes.size }
+}
+
+// This needs no `Seen`. A claim's terms never change, and each move suits only the stages that it
+// was meant for, so a screen that's behind can't approve something that it didn't show.
+export mutation answer(
+  user: User,
+  edit db: State,
+  edit tx: Tx,
+  id: ClaimId,
+  move: Move,
+  remark: Remark = "",
+) {
+  party = access.party(db, user, tx, id.day_id)
+  saved = access.run(db, id.day_id, id.run)
+  step = Step { move, at: tx.now, remark }
+  db.runs.put((id.day_id, id.run), saved.with_step(id.number, party, step))
+}

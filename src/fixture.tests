@@ -1,0 +1,59 @@
+// The shed that most scenes start from.
+import server/scenarios { TestClient }
+import ../share/shed { RunNumber }
+import ./account { contractor }
+import ./claims { ClaimId }
+import ./days { at_glenmore }
+import ./dispute { Move, Sheep, Stand }
+import ./gang { hire }
+import ./run { HeadCount }
+import ./runs
+import ./sign_ins { let_in_as }
+
+pub const meres_stand = 0
+pub const toms_stand = 1
+pub const anas_stand = 2
+
+pub data Shed {
+  jo: TestClient,
+  mere: TestClient,
+  tom: TestClient,
+  ana: TestClient,
+  shearer_ids: List<Text>,  // by stand
+  day: Text,
+}
+
+// Ewes on Monday 2027-03-01, with two runs written up:
+//
+//     Mere  $2.00  40  44
+//     Tom   $2.50  52  45
+//     Ana   $1.75  31  30
+pub fn monday() -> Shed {
+  ids: List<Text> = [hire("Mere", 2.00), hire("Tom", 2.50), hire("Ana", 1.75)]
+  jo = contractor()
+  shed = Shed {
+    jo,
+    mere: let_in_as("mere", ids[0]),
+    tom: let_in_as("tom", ids[1]),
+    ana: let_in_as("ana", ids[2]),
+    shearer_ids: ids,
+    day: jo.send(Server.days.start(ids, at_glenmore())),
+  }
+
+  shed.write_up(shed.day, 1, [40, 52, 31])
+  shed.write_up(shed.day, 2, [44, 45, 30])
+  shed
+}
+
+pub fn Shed.write_up(self, day: Str, run: RunNumber, counts: List<HeadCount>) {
+  @jo.send(Server.runs.write_up(day, run, counts, counts.sum()))
+}
+
+// Claims sheep in the first run.
+pub fn Shed.ask(self, claimant: TestClient, workmate: Stand, sheep: Sheep) -> ClaimId {
+  claimant.send(Server.claims.make(@day, 1, workmate, sheep, "They went down the wrong chute."))
+}
+
+pub fn answer(person: TestClient, id: ClaimId, move: Move) {
+  person.send(Server.claims.answer(id, move, ""))
+}

@@ -1,0 +1,49 @@
+// How a saved run may change, for `State.rules`. These say the rules over again, without calling
+// the code that applies them, so that one slip can't change both.
+import ./dispute { Dispute, Party }
+import ./run { Run }
+
+pub fn is_written_fairly(before: Run?, after: Run?, party: Party, now: Moment) -> Bool {
+  match (before, after) {
+    (none, some(new)) => party.is_contractor and new.disputes.is_empty() and new.written_at == now
+    (some(gone), none) =>
+      party.is_contractor and gone.disputes.is_empty() and now - gone.written_at < 15m
+    (some(was), some(new)) => new.written == was.written
+      and new.farmer_count == was.farmer_count
+      and new.written_at == was.written_at
+    (none, none) => true
+  }
+}
+
+// Each claim that's new is the party's own, and has had no answer.
+pub fn is_claimed_fairly(before: Run, after: Run, party: Party, now: Moment) -> Bool {
+  every number in before.disputes.size..after.disputes.size {
+    Dispute { terms, stage, steps } = after.disputes[number]
+    party.stand == terms.claimant
+      and terms.made_at == now
+      and stage is :with_workmate
+      and steps.is_empty()
+  }
+}
+
+// Each earlier claim is still there, and is unchanged or has taken one step that's the party's.
+pub fn is_answered_fairly(before: Run, after: Run, party: Party, now: Moment) -> Bool {
+  before.disputes.size <= after.disputes.size and every number in 0..before.disputes.size {
+    is_fair_step(before.disputes[number], after.disputes[number], party, now)
+  }
+}
+
+fn is_fair_step(before: Dispute, after: Dispute, party: Party, now: Moment) -> Bool {
+  if after == before { return true }
+  terms = before.terms
+  (is_claimant, is_workmate) = (party.stand == terms.claimant, party.stand == terms.workmate)
+  is_umpire = party.is_contractor and not is_claimant and not is_workmate
+
+  after.terms == terms and match (before.stage, after.stage) {
+    (:with_workmate, :with_contractor | :refused) => is_workmate
+    (:with_contractor, :approved | :turned_down) => is_umpire
+    (:with_workmate | :with_contractor, :withdrawn) => is_claimant
+    (:with_workmate, :struck_out) => is_umpire and now - terms.made_at >= 48h
+    else => false
+  }
+}
