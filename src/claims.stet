@@ -2,8 +2,9 @@
 import calls
 import server/backend { Tx, User }
 import ../share/shed { RunNumber }
+import ../share/stages { Move }
 import ./access
-import ./dispute { Move, Reason, Remark, Sheep, Stand, Step, Terms }
+import ./dispute { Reason, Remark, Sheep, Stand, Step, Terms }
 import ./state { State }
 
 // `number` is the claim's place in its run's list.

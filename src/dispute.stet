@@ -1,6 +1,7 @@
 // One shearer's claim on a workmate's sheep, and the steps that it goes through. People call it a
 // claim, but that's Stet's word for something to prove, so the code calls it a dispute.
 import calls
+import ../share/stages { Move, Stage }
 
 // A place in a day's list of stands. People count those from 1, and this counts from 0.
 pub type Stand = Size
@@ -15,19 +16,6 @@ pub type Remark = Text where it.char_count() <= 280, "Keep it to 280 characters.
 // What's being asked for, which never changes.
 pub data Terms { claimant: Stand, workmate: Stand, sheep: Sheep, reason: Reason, made_at: Moment }
   where claimant != workmate
-
-pub type Stage =
-  | with_workmate
-  | with_contractor
-  | approved
-  | refused
-  | turned_down
-  | withdrawn
-  | struck_out
-
-pub fn Stage.is_open(self) -> Bool { self is :with_workmate | :with_contractor }
-
-pub type Move = agree | refuse | approve | turn_down | withdraw | strike_out
 
 pub data Step { move: Move, at: Moment, remark: Remark }
 pub data Dispute { terms: Terms, stage: Stage = :with_workmate, steps: List<Step> = [] }
@@ -49,7 +37,7 @@ table stage_after(stage: Stage, move: Move) -> Stage? {
 }
 
 // What someone is told if their move doesn't suit the stage, as when their screen is behind.
-table Stage.explanation(self) -> Str {
+table explanation(stage: Stage) -> Str {
   :with_workmate   => "The workmate has to agree before the contractor decides."
   :with_contractor => "This claim has been agreed to, and is now with the contractor."
   :approved        => "This claim has already been approved."
@@ -75,7 +63,7 @@ fn Terms.objection_to(self, party: Party, move: Move) -> Str? {
 
 fn Dispute.next_stage(self, party: Party, move: Move, now: Moment) -> Stage {
   if @terms.objection_to(party, move) is some(objection) { fail calls.forbidden(objection) }
-  next = stage_after(@stage, move) else fail calls.invalid(@stage.explanation())
+  next = stage_after(@stage, move) else fail calls.invalid(explanation(@stage))
   if move is :strike_out and now - @terms.made_at < time_to_answer {
     fail calls.invalid("The workmate has 48 hours to answer before you can strike a claim out.")
   }
@@ -118,4 +106,8 @@ pub fn Dispute.moved_to(self, stand: Stand) -> Int {
 // How many sheep this is still asking a stand for.
 pub fn Dispute.asked_of(self, stand: Stand) -> Int {
   if @stage.is_open() and stand == @terms.workmate { @terms.sheep } else { 0 }
+}
+
+pub fn Dispute.asked_by(self, stand: Stand) -> Int {
+  if @stage.is_open() and stand == @terms.claimant { @terms.sheep } else { 0 }
 }

@@ -1,10 +1,11 @@
 // The shed that most scenes start from.
 import server/scenarios { TestClient }
 import ../share/shed { RunNumber }
+import ../share/stages { Move }
 import ./account { contractor }
 import ./claims { ClaimId }
 import ./days { at_glenmore }
-import ./dispute { Move, Sheep, Stand }
+import ./dispute { Sheep, Stand }
 import ./gang { hire }
 import ./run { HeadCount }
 import ./runs

@@ -82,8 +82,12 @@ pub fn Run.count(self, stand: Stand) -> Int {
   if stand < @written.size { @written[stand] + moved_to(@disputes, stand) } else { 0 }
 }
 
+// How many sheep the open claims would take from a stand, and how many they'd give it.
+pub fn Run.losing(self, stand: Stand) -> Int { asked_of(@disputes, stand) }
+pub fn Run.gaining(self, stand: Stand) -> Int { @disputes.sum(it => it.asked_by(stand)) }
+
 // How many of a stand's sheep nobody is claiming.
-pub fn Run.unclaimed(self, stand: Stand) -> Int { @count(stand) - asked_of(@disputes, stand) }
+pub fn Run.unclaimed(self, stand: Stand) -> Int { @count(stand) - @losing(stand) }
 
 pub fn Run.has_open_dispute(self) -> Bool { @disputes.any(it => it.stage.is_open()) }
 

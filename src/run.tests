@@ -1,4 +1,5 @@
-import ./dispute { Move, Sheep }
+import ../share/stages { Move }
+import ./dispute { Sheep }
 
 const dawn = Moment.epoch()
 

@@ -54,6 +54,10 @@ pub type State {
 
 pub State is store.Tables
 
+pub fn State.shearer_name(self, id: Str) -> Text {
+  @shearers.get(id)?.name else panic("a shearer who has had a stand is never removed")
+}
+
 pub fn State.account_of(self, shearer_id: Str) -> Text? {
   @sign_ins.find(it => it.shearer, shearer_id)?.0
 }

@@ -2,7 +2,8 @@
 // would notice if a rule were weakened or removed.
 
 import time
-import ./dispute { Dispute, Sheep, Stage, Terms }
+import ../share/stages { Stage }
+import ./dispute { Dispute, Sheep, Terms }
 import ./run { forged }
 
 // Ann, Bo and Cy are on the three stands of Monday's shed. Jo is the contractor. Ann has a claim

@@ -1,0 +1,14 @@
+// Where a claim can be, and what people can do to it. src/dispute.stet says who may, and when.
+
+pub type Stage =
+  | with_workmate
+  | with_contractor
+  | approved
+  | refused      // by the workmate
+  | turned_down  // by the contractor
+  | withdrawn
+  | struck_out
+
+pub fn Stage.is_open(self) -> Bool { self is :with_workmate | :with_contractor }
+
+pub type Move = agree | refuse | approve | turn_down | withdraw | strike_out

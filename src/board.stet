@@ -1,0 +1,88 @@
+// One day's stands and claims, as one person sees them. The tally and the list of claims both draw
+// on this.
+import time
+import server/backend { User }
+import ../share/shed { RunNumber }
+import ../share/stages { Move, Stage }
+import ./access
+import ./claims { ClaimId }
+import ./day { Day }
+import ./dispute { Party, Stand }
+import ./pace
+import ./run { Run }
+import ./state { State }
+
+pub data Shearer { key stand: Size, name: Text, usual: Int?, is_me: Bool }
+
+// One of the two shearers in a claim, with their count in that run as it is now.
+pub data Side { shearer: Shearer, count: Int }
+
+pub data Answer { move: Move, at: Moment, remark: Text }
+
+pub data ClaimCard {
+  key id: ClaimId,
+  date: time.Date,
+  farm: Text,
+  claimant: Side,
+  workmate: Side,
+  sheep: Int,
+  reason: Text,
+  made_at: Moment,
+  stage: Stage,
+  answers: List<Answer>,
+  moves: List<Move>,  // what this person may do next
+}
+
+pub type Board {
+  day_id: Text,
+  party: Party,
+  pub readonly day: Day,
+  pub readonly shearers: List<Shearer>,    // by stand
+  pub readonly runs: Map<RunNumber, Run>,  // those that have been written up
+}
+
+pub fn Board.new(db: State, user: User, day_id: Str) -> Board {
+  day = access.day(db, access.viewer(db, user), day_id)
+  party = db.party_to(day_id, user.id, user.role)
+  var shearers = List<Shearer>(), runs = Map<RunNumber, Run>()
+  for stand, id in day.stands {
+    usual = pace.usual(db, id, day)
+    shearers.push(Shearer { stand, name: db.shearer_name(id), usual, is_me: party.stand == stand })
+  }
+
+  for row in db.runs.all().under(day_id) { runs[row.key().1] = row.value() }
+  Board { day_id, party, day, shearers, runs }
+}
+
+// Every claim of the day, by run and then in the order that they were made.
+pub fn Board.cards(self, now: Moment) -> List<ClaimCard> {
+  var cards = List<ClaimCard>()
+  for run_number, run in @runs {
+    for number, dispute in run.disputes {
+      terms = dispute.terms
+      cards.push(ClaimCard {
+        id: ClaimId { day_id: @day_id, run: run_number, number },
+        date: @day.date,
+        farm: @day.farm,
+        claimant: @side(run, terms.claimant),
+        workmate: @side(run, terms.workmate),
+        sheep: terms.sheep,
+        reason: terms.reason,
+        made_at: terms.made_at,
+        stage: dispute.stage,
+        answers: dispute.steps.map(step => Answer {
+          move: step.move,
+          at: step.at,
+          remark: step.remark,
+        }),
+        moves: dispute.moves_for(@party, now),
+      })
+    }
+  }
+
+  cards
+}
+
+fn Board.side(self, run: Run, stand: Stand) -> Side {
+  Side { shearer: @shearers[stand], count: run.count(stand) }
+}

@@ -1,0 +1,69 @@
+// A day's tally, which everyone who has been let in may see. Nothing here depends on anyone's pay.
+import server/backend { Now, User }
+import ../share/shed { RunNumber }
+import ./access
+import ./board { Board, ClaimCard, Shearer }
+import ./days
+import ./run { Run, time_to_rub_out }
+import ./state { State }
+
+// One stand in one run. `losing` and `gaining` are what open claims would take from it and give it.
+pub data Cell { count: Int, written: Int, losing: Int, gaining: Int }
+
+pub data TallyRun {
+  key number: RunNumber,
+  farmer_count: Int,
+  cells: List<Cell>,  // by stand, without any that was added after this run
+  written_at: Moment,
+  may_rub_out: Bool,
+}
+
+pub data Tally {
+  id: Text,
+  details: days.Details,
+  is_signed_off: Bool,
+  shearers: List<Shearer>,
+  runs: List<TallyRun>,
+  claims: List<ClaimCard>,
+  earlier_id: Text?,
+  later_id: Text?,
+  may_change: Bool,
+}
+
+// `id` is none for the latest day. The result is none if there are no days yet.
+export query of_day(user: User, db: State, now: Now, id: Text?) -> Tally? {
+  viewer = access.viewer(db, user)
+  in_order = db.days.all_by(it => it.date).keys()
+  day_id = id else try in_order.last()
+  board = Board(db, user, day_id)
+  place = in_order.find(day_id) else panic("every day has a date")
+  may_change = viewer.is_contractor and not board.day.is_signed_off
+  Tally {
+    id: day_id,
+    details: days.details_of(board.day),
+    is_signed_off: board.day.is_signed_off,
+    shearers: board.shearers,
+    runs: board.runs.map((number, run) => shown_run(number, run, may_change, now)),
+    claims: board.cards(now),
+    earlier_id: if place > 0 { in_order[place - 1] } else { none },
+    later_id: in_order.get(place + 1),
+    may_change,
+  }
+}
+
+fn shown_run(number: RunNumber, run: Run, may_change: Bool, now: Moment) -> TallyRun {
+  var cells = List<Cell>()
+  for stand, count in run.counts() {
+    written = run.written[stand]
+    cells.push(Cell { count, written, losing: run.losing(stand), gaining: run.gaining(stand) })
+  }
+
+  is_fresh = run.disputes.is_empty() and now - run.written_at < time_to_rub_out
+  TallyRun {
+    number,
+    farmer_count: run.farmer_count,
+    cells,
+    written_at: run.written_at,
+    may_rub_out: may_change and is_fresh,
+  }
+}

@@ -1,0 +1,122 @@
+import calls { Seen }
+import tasks
+import server/scenarios { TestClient, kill, start, wait }
+import ./account { joined }
+import ./days { at_glenmore }
+import ./fixture { Shed, answer, monday, toms_stand }
+import ./main { play }
+import ./claims
+import ./runs
+
+with scenarios
+
+pub fn tally_of(person: TestClient, day: Str) -> Tally {
+  person.send(Server.tally.of_day(Text(day))) else panic("it has an id")
+}
+
+fn first_run(shed: Shed) -> List<Int> {
+  tally_of(shed.ana, shed.day).runs[0].cells.map(cell => cell.count)
+}
+
+test "sheep move once both have approved, and stay moved after a restart" {
+  play(() => {
+    shed = monday()
+    id = shed.ask(shed.mere, toms_stand, 4)
+    answer(shed.tom, id, :agree)
+    expect first_run(shed) == [40, 52, 31]
+    answer(shed.jo, id, :approve)
+    kill()
+    start([])
+    expect first_run(shed) == [44, 48, 31]
+    expect answer(shed.jo, id, :approve) fails e and e.message.contains("already been approved")
+  })
+}
+
+test "an approval moves the sheep once, even if the server crashes or its disk fails" {
+  play(() => {
+    shed = monday()
+    id = shed.ask(shed.mere, toms_stand, 4)
+    answer(shed.tom, id, :agree)
+    same_call = shed.jo.with_header("idempotency-key", "final-word")
+    _ = simulate(() => same_call.post_call(Server.claims.answer(id, :approve, "")))
+    answer(same_call, id, :approve)
+    expect first_run(shed) == [44, 48, 31]
+  })
+}
+
+test "if an approval races a withdrawal, one wins and the tally follows it" {
+  play(() => {
+    simulate(only: [], () => {
+      shed = monday()
+      id = shed.ask(shed.mere, toms_stand, 4)
+      answer(shed.tom, id, :agree)
+      people = [shed.jo, shed.mere]
+      racing = [Server.claims.answer(id, :approve, ""), Server.claims.answer(id, :withdraw, "")]
+      won = tasks.map_index(2, i => people[i].post_call(racing[i]).status() < 300)
+      expect won[0] != won[1]
+      expect first_run(shed) == if won[0] { [44, 48, 31] } else { [40, 52, 31] }
+    })
+  })
+}
+
+test "a run can be rubbed out for 15 minutes, unless it's been claimed from" {
+  play(() => {
+    shed = monday()
+    _ = shed.ask(shed.mere, toms_stand, 4)
+    runs = copy tally_of(shed.jo, shed.day).runs
+    expect runs.map(run => run.may_rub_out) == [false, true]
+    expect shed.jo.send(Server.runs.rub_out(shed.day, 1, Seen.of(runs[0].written_at))) fails e
+      and e.message.contains("Someone has claimed")
+
+    rubbing_out = Server.runs.rub_out(shed.day, 2, Seen.of(runs[1].written_at))
+    expect shed.tom.send(rubbing_out) fails e and e.kind is :forbidden
+    wait(14m)
+    shed.jo.send(rubbing_out)
+    shed.write_up(shed.day, 2, [45, 44, 30])
+    expect shed.jo.send(rubbing_out) fails e and e.code == "changed_elsewhere"
+
+    wait(15m)
+    rewritten = copy tally_of(shed.jo, shed.day).runs[1]
+    expect not rewritten.may_rub_out
+    expect shed.jo.send(Server.runs.rub_out(shed.day, 2, Seen.of(rewritten.written_at))) fails e
+      and e.message.contains("15 minutes")
+  })
+}
+
+test "usual pace goes by a shearer's own earlier runs on the same sort of sheep" {
+  play(() => {
+    shed = monday()
+    (mere, tom) = (shed.shearer_ids[0], shed.shearer_ids[1])
+    friday = shed.jo.send(Server.days.start([tom, mere], at_glenmore("2027-02-26")))
+    shed.write_up(friday, 1, [47, 0])
+    shed.write_up(friday, 2, [49, 42])
+    shed.write_up(friday, 3, [9, 0])
+    lambs = shed.jo.send(Server.days.start([mere, tom], at_glenmore("2027-02-27", :lambs)))
+    shed.write_up(lambs, 1, [70, 80])
+
+    expect tally_of(shed.ana, shed.day).shearers.map(it => it.usual) == [some(42), some(47), none]
+    expect tally_of(shed.ana, friday).shearers.all(it => it.usual is none)
+  })
+}
+
+test "usual pace forgets all but the last 20 runs" {
+  play(() => {
+    shed = monday()
+    for date in 10..=21 {
+      day = shed.jo.send(Server.days.start([shed.shearer_ids[0]], at_glenmore("2027-02-{date}")))
+      for run in 1..=4 { shed.write_up(day, run, [date]) }
+    }
+
+    expect tally_of(shed.ana, shed.day).shearers[0].usual == 19
+  })
+}
+
+test "the latest day goes by its date, and a newcomer can't see it" {
+  play(() => {
+    shed = monday()
+    friday = shed.jo.send(Server.days.start(shed.shearer_ids, at_glenmore("2027-02-26")))
+    latest = shed.tom.send(Server.tally.of_day(none)) else never
+    expect latest.id == shed.day and latest.earlier_id == friday and latest.later_id is none
+    expect joined("mal").send(Server.tally.of_day(none)) fails e and e.kind is :forbidden
+  })
+}
