@@ -15,3 +15,10 @@ pub const max_stands = 12
 // A day has four runs of two hours.
 pub const runs_in_a_day = 4
 pub type RunNumber = Int where 1 <= it <= runs_in_a_day
+
+pub table run_hours(number: RunNumber) -> Str {
+  1 => "7:30–9:30"
+  2 => "10:00–12:00"
+  3 => "1:00–3:00"
+  4 => "3:30–5:30"
+}

@@ -1,15 +1,22 @@
 @import "stet/look";
 
-/* The page is ink on newsprint. */
+/* The page is ink on newsprint. Its one accent is raddle, the red that sheep are marked with, and
+   that's kept for sheep in dispute. */
 @palette { color: #4a443c; gray: warm; buttons: ink }
 
 :root {
   --font-heading: "Iowan Old Style", Charter, Georgia, "Liberation Serif", serif;
   --radius: 3px;
   --background: light-dark(#fbf8f1, #191714);
+  --raddle: light-dark(#c2350f, #ff8458);
+  --fleece: light-dark(#958c7d, #8f8778);
+  --face: light-dark(#2b2722, #e4dccd);
+  --pace: light-dark(#e9e2d1, #3a352d);
 }
 
 .brand { font-family: var(--font-heading); font-size: 1.25rem; font-weight: 700 }
+.emblem { width: 1.75rem; fill: var(--fleece) }
+.raddle { color: var(--raddle) }
 .fields { display: grid; grid-auto-flow: column; grid-auto-columns: minmax(0, 1fr); gap: .75rem }
 form.short { max-width: 26rem }
 

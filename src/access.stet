@@ -23,6 +23,7 @@ pub fn viewer(db: State, user: User) -> Viewer {
   (shearer_id, is_contractor) = (db.sign_ins.get(user.id), roles.is_contractor(user.role))
   if shearer_id is none and not is_contractor {
     fail calls.forbidden("You've joined. Now the contractor has to let you in.")
+      .with_code("waiting")
   }
 
   Viewer { shearer_id, is_contractor }

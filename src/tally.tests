@@ -1,9 +1,10 @@
 import calls { Seen }
 import tasks
-import server/scenarios { TestClient, kill, start, wait }
+import test_tabs { css }
+import server/scenarios { TestClient, becomes_true, kill, start, wait }
 import ./account { joined }
 import ./days { at_glenmore }
-import ./fixture { Shed, answer, monday, toms_stand }
+import ./fixture { Shed, answer, meres_stand, monday, toms_stand }
 import ./main { play }
 import ./claims
 import ./runs
@@ -118,5 +119,68 @@ test "the latest day goes by its date, and a newcomer can't see it" {
     latest = shed.tom.send(Server.tally.of_day(none)) else never
     expect latest.id == shed.day and latest.earlier_id == friday and latest.later_id is none
     expect joined("mal").send(Server.tally.of_day(none)) fails e and e.kind is :forbidden
+  })
+}
+
+// ## Through the page
+
+// Selects part of one stand's run. The first row is the headings, and the first cell is the name.
+pub fn in_cell(stand: Int, run: Int, part: Str) -> Text {
+  css(".board > :nth-child({stand + 2}) > :nth-child({run + 1}) {part}")
+}
+
+test "the graphic has a mark for each sheep, and totals that match the farmer's" with test_tabs {
+  play(() => {
+    tab = monday().ana.open_tab("/")
+    expect tab.texts(css("h1")) == ["242 ewes shorn at Glenmore"]
+    expect tab.is_visible("After 2 runs, Tom has the top tally, 97.")
+    expect tab.texts(css(".stand .who b")) == ["Mere", "Tom", "Ana (you)"]
+    expect tab.texts(css(".count b")) == ["40", "44", "52", "45", "31", "30"]
+    expect tab.texts(css(".stand .total")) == ["84", "97", "61"]
+    expect tab.texts(css(".farmer [role=cell]"))
+      == ["123", "119", "Not counted", "Not counted", "242"]
+    expect tab.count(in_cell(toms_stand, 1, ".counted")) == 52
+    expect tab.count(css(".board .counted")) == 242 and tab.count(css(".board .disputed")) == 0
+  })
+}
+
+test "disputed sheep are marked, with a note of who must answer next" with test_tabs {
+  play(() => {
+    shed = monday()
+    (id, refused) = (shed.ask(shed.mere, toms_stand, 4), shed.ask(shed.ana, toms_stand, 9))
+    answer(shed.tom, refused, :refuse)
+    tab = shed.ana.open_tab("/")
+    expect tab.texts(css("h1")) == ["242 ewes shorn at Glenmore, 4 in dispute"]
+    expect tab.count(in_cell(toms_stand, 1, ".counted")) == 48
+    expect tab.count(in_cell(toms_stand, 1, ".disputed")) == 4
+    expect tab.count(in_cell(meres_stand, 1, ".sought")) == 4
+    expect tab.count(css(".board .disputed, .board .sought")) == 8
+    expect tab.texts(css(".notes a")) == ["Asks Tom for 4.", "Mere claims 4. Tom to answer."]
+    expect shed.tom.open_tab("/").is_visible("Yours to answer.")
+
+    answer(shed.tom, id, :agree)
+    expect becomes_true(15s, () => tab.is_visible("Agreed. Contractor to decide."))
+    answer(shed.jo, id, :approve)
+    expect becomes_true(15s, () => tab.count(css(".notes")) == 0)
+    expect tab.texts(in_cell(toms_stand, 1, ".count > :not(button)")) == ["48", "written as 52"]
+    expect tab.texts(css(".stand .total")) == ["88", "93", "61"]
+    expect tab.count(css(".board .counted")) == 242
+  })
+}
+
+test "the usual pace covers as many places as the shearer usually fills" with test_tabs {
+  play(() => {
+    shed = monday()
+    friday = shed.jo.send(Server.days.start(shed.shearer_ids[..2], at_glenmore("2027-02-26")))
+    shed.write_up(friday, 1, [47, 47])
+    tab = shed.ana.open_tab("/")
+    expect tab.texts(css(".who small")) == ["usually 47", "usually 47", "no usual pace yet"]
+
+    // That's nine full columns of five, and two places of the tenth.
+    expect tab.attribute(in_cell(toms_stand, 2, ".pace"), "d") == "M0 0H160V26H144V65H0Z"
+    expect tab.count(css(".board .pace")) == 4
+
+    tab.click("Day before")
+    expect tab.is_visible("After 1 run, Mere and Tom share the top tally, 47.")
   })
 }

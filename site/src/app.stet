@@ -20,10 +20,23 @@ view ErrorPage(error: CallError) at else in Layout {
   // If a session has just ended, the layout is already offering a sign-in.
   if error.kind is :signed_out and not Server.session_ended {
     <SignInForm/>
+  } else if error.code == "waiting" {
+    <Waiting/>
   } else {
     <main class="flow narrow">
       <h1>{error.message}</h1>
       <a href="/">"Go to the tally"</a>
     </main>
   }
+}
+
+view Waiting() {
+  // The screen that was refused comes back by itself once they're let in.
+  task live { await Server.follow_changes() }
+
+  <main class="flow narrow">
+    <h1>"Waiting to be let in"</h1>
+    <p>"Tell the contractor that you've joined. The tally will show here once she lets you in."</p>
+    <p><button on.click={Server.sign_out("/")}>"Sign out"</button></p>
+  </main>
 }

@@ -4,6 +4,7 @@ import router
 import widgets/dialog
 import widgets/toasts
 import ../../src/account
+import ./marks { Sheep, SheepShape }
 import ./sign_in { SignInAgain }
 
 // Goes around every screen.
@@ -13,6 +14,7 @@ pub view Layout(children: view()) {
 
   // An invisible screen keeps its typing and its scroll position.
   <div class.signed-out={Server.session_ended}>children()</div>
+  <SheepShape/>
   <dialog.ConfirmDialog/>
   <toasts.ToastList/>
 
@@ -32,7 +34,7 @@ pub view Shell(children: view()) in Layout {
 
   <div class="shell">
     <header>
-      <a class="brand" href="/">"Whose Sheep Were Those"</a>
+      <a class="brand" href="/"><Sheep class="emblem"/>"Whose Sheep Were Those"</a>
       <nav>
         if @me.is_contractor or @me.is_shearer {
           <a href="/" aria-current={current("")}><Icon name={icons.tally_5}/>"Tally"</a>

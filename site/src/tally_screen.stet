@@ -1,18 +1,60 @@
-// The day's tally, which is the first screen.
+// A day's tally. The latest one is the first screen.
+import calls
+import icons { Icon }
 import ../../src/account
+import ../../src/tally { Tally }
+import ./day_forms { StartDayButton }
+import ./figures
+import ./graphic { Graphic }
 import ./layout { Shell }
+import ./words
 
 view LatestTally() at "/" in Shell {
   live me = await Server.account.me()
+  live latest = await Server.tally.of_day(none)
 
-  if @me.is_contractor or @me.is_shearer {
-    <p class="empty">"No shearing has been written up yet."</p>
+  if @latest is some(tally) {
+    <DayPage tally={tally} key={tally.id}/>
   } else {
     <div class="empty">
-      <h1>"Waiting to be let in"</h1>
-      <p>
-        "Tell the contractor that you've joined. The tally will show here once she lets you in."
-      </p>
+      <h1>"No shearing has been written up yet"</h1>
+      if @me.is_contractor { <StartDayButton/> }
     </div>
   }
+}
+
+view DayTally(id: Text) at "/days/{id}" in Shell {
+  live found = await Server.tally.of_day(id)
+
+  if @found is some(tally) { <DayPage tally={tally}/> }
+}
+
+view DayPage(tally: Tally) {
+  live in_dispute = figures.in_dispute(tally)
+
+  <title>"{tally.details.farm}, {words.day_name(tally.details.date)}"</title>
+  <div class="story">
+    <div>
+      <Dateline tally={tally}/>
+      <h1>
+        {figures.headline(tally)}
+        if @in_dispute > 0 { ", " <span class="raddle">"{@in_dispute} in dispute"</span> }
+      </h1>
+      <p class="summary">{figures.summary(tally)}</p>
+    </div>
+  </div>
+  <Graphic tally={tally}/>
+}
+
+view Dateline(tally: Tally) {
+  <div class="dateline">
+    <span>{words.day_name(tally.details.date)}</span>
+    if tally.is_signed_off { <span class="badge">"Signed off"</span> }
+    if tally.earlier_id is some(id) {
+      <a href="/days/{id}"><Icon name={icons.chevron_left}/>"Day before"</a>
+    }
+    if tally.later_id is some(id) {
+      <a href="/days/{id}">"Day after"<Icon name={icons.chevron_right}/></a>
+    }
+  </div>
 }

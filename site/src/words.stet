@@ -1,7 +1,8 @@
-// How the screens write figures and dates.
+// How the screens write figures, dates and the state of a claim.
 import locale
 import time
 import ../../share/shed { Dollars }
+import ../../src/board { ClaimCard }
 
 // A gang is paid in the dollars of wherever it works, so this names no currency.
 pub fn dollars(amount: Dollars) -> Text {
@@ -13,3 +14,18 @@ expect dollars(1234.05) == "$1,234.05" and dollars(0.00) == "$0.00"
 const weekdays: [Str] = ["Mon", "Tue", "Wed", "Thu", "Fri", "Sat", "Sun"]
 
 pub fn day_name(date: time.Date) -> Text { "{weekdays[date.weekday() - 1]}, {locale.date(date)}" }
+
+pub fn pace(usual: Int?) -> Text {
+  if usual is some(count) { "usually {count}" } else { "no usual pace yet" }
+}
+
+// This is for a claim that's still open.
+pub fn next_to_answer(card: ClaimCard) -> Text {
+  workmate = card.workmate.shearer
+  match card.stage {
+    :with_workmate if workmate.is_me => "Yours to answer."
+    :with_workmate => "{workmate.name} to answer."
+    _ if card.moves.has(:approve) => "Agreed. Yours to decide."
+    else => "Agreed. Contractor to decide."
+  }
+}

@@ -1,0 +1,44 @@
+// The figures and sentences that the tally's screen works out from a day.
+import locale
+import ../../share/shed { runs_in_a_day }
+import ../../src/tally { Tally, TallyRun }
+
+pub fn run(tally: Tally, number: Int) -> read TallyRun? {
+  tally.runs.first_where(it => it.number == number)
+}
+
+pub fn farmer_total(tally: Tally) -> Int { tally.runs.sum(it => it.farmer_count) }
+
+pub fn stand_total(tally: Tally, stand: Int) -> Int {
+  tally.runs.sum(it => it.cells.get(stand)?.count else 0)
+}
+
+pub fn in_dispute(tally: Tally) -> Int { tally.runs.sum(it => it.cells.sum(cell => cell.losing)) }
+
+// How far each thing in the drawing reaches, in sheep.
+pub fn extents(tally: Tally) -> List<Int> {
+  tally.runs.flat_map(it => it.cells.map(cell => cell.count + cell.gaining))
+    + tally.shearers.filter_map(shearer => shearer.usual)
+}
+
+pub fn headline(tally: Tally) -> Text {
+  (flock, farm) = (tally.details.flock, tally.details.farm)
+  if tally.runs.is_empty() { return "{flock.label} to shear at {farm}" }
+  "{farmer_total(tally).with_commas()} {flock.name} shorn at {farm}"
+}
+
+// The line under the headline, which says how far the day has got and who is ahead.
+pub fn summary(tally: Tally) -> Text {
+  if tally.runs.is_empty() { return "The first run hasn't been counted out yet." }
+  best = tally.shearers.map(it => stand_total(tally, it.stand)).max() else 0
+  leaders =
+    tally.shearers.filter(it => stand_total(tally, it.stand) == best).map(it => copy it.name)
+  verb = if leaders.size == 1 { "has" } else { "share" }
+  progress = if tally.runs.size == runs_in_a_day {
+    "all four runs"
+  } else {
+    tally.runs.size.with_noun("run", "runs")
+  }
+
+  "After {progress}, {locale.list(leaders)} {verb} the top tally, {best}."
+}

@@ -1,0 +1,104 @@
+// The day's tally as a newspaper would draw it: a row for each stand, split by run.
+import ../../share/shed { RunNumber, run_hours, runs_in_a_day }
+import ../../src/board { ClaimCard, Shearer }
+import ../../src/tally { Cell, Tally }
+import ./figures
+import ./marks { Legend, Marks, Scale }
+import ./words
+
+pub view Graphic(tally: Tally) {
+  live scale = Scale.fitting(figures.extents(tally))
+
+  <figure>
+    <Legend/>
+    <div class="board" role="table" aria-label="Sheep by stand and run">
+      <div class="heads" role="row">
+        <div role="columnheader">"Stand"</div>
+        for number in 1..=runs_in_a_day {
+          <div role="columnheader">"Run {number} " <small>{run_hours(number)}</small></div>
+        }
+        <div class="total" role="columnheader">"Day"</div>
+      </div>
+      for shearer in tally.shearers {
+        <StandRow tally={tally} shearer={shearer} scale={@scale}/>
+      }
+      <FarmerRow tally={tally}/>
+    </div>
+    <figcaption>
+      "Usual pace is the middle count of a shearer's last 20 runs on {tally.details.flock.name}, before this day."
+    </figcaption>
+  </figure>
+}
+
+view StandRow(tally: Tally, shearer: Shearer, scale: Scale) {
+  <div class="stand" role="row">
+    <div class="who" role="rowheader">
+      <span class="place">"{shearer.stand + 1}"</span>
+      <b>
+        {shearer.name} if shearer.is_me { <i>" (you)"</i> }
+      </b>
+      <small>{words.pace(shearer.usual)}</small>
+    </div>
+    for number in 1..=runs_in_a_day {
+      cell = figures.run(tally, number)?.cells.get(shearer.stand)
+      <div class="run" class.blank={cell is none} role="cell" data-run={number}>
+        if cell is some(counted) {
+          <RunCell tally={tally} shearer={shearer} number={number} cell={counted} scale={scale}/>
+        }
+      </div>
+    }
+    <div class="total" role="cell">"{figures.stand_total(tally, shearer.stand)}"</div>
+  </div>
+}
+
+view RunCell(tally: Tally, shearer: Shearer, number: RunNumber, cell: Cell, scale: Scale) {
+  live open = tally.claims.filter(card => card.id.run == number and card.stage.is_open())
+  live is_disputed = cell.losing + cell.gaining > 0
+
+  <p class="count">
+    <b>"{cell.count}"</b>
+    if cell.count != cell.written { <small>" written as {cell.written}"</small> }
+  </p>
+  <Marks
+    count={cell.count}
+    losing={cell.losing}
+    gaining={cell.gaining}
+    usual={shearer.usual}
+    scale={scale}
+    has_note={@is_disputed}
+  />
+  if @is_disputed {
+    <div class="notes">
+      for card in @open { <Note card={card} stand={shearer.stand}/> }
+    </div>
+  }
+}
+
+view Note(card: ClaimCard, stand: Int) {
+  if card.workmate.shearer.stand == stand {
+    <a href="#claim-{card.id.run}-{card.id.number}">
+      "{card.claimant.shearer.name} claims {card.sheep}. "
+      <b>{words.next_to_answer(card)}</b>
+    </a>
+  } else if card.claimant.shearer.stand == stand {
+    <a href="#claim-{card.id.run}-{card.id.number}">
+      "Asks {card.workmate.shearer.name} for {card.sheep}."
+    </a>
+  }
+}
+
+view FarmerRow(tally: Tally) {
+  <div class="farmer" role="row">
+    <div class="who" role="rowheader"><b>"Farmer's count"</b></div>
+    for number in 1..=runs_in_a_day {
+      <div class="run" role="cell" data-run={number}>
+        if figures.run(tally, number) is some(run) {
+          <b>"{run.farmer_count}"</b>
+        } else {
+          <small>"Not counted"</small>
+        }
+      </div>
+    }
+    <div class="total" role="cell">{figures.farmer_total(tally).with_commas()}</div>
+  </div>
+}
