@@ -28,5 +28,9 @@ form.short { max-width: 26rem }
 .sign-in-again::backdrop { background: var(--background) }
 fieldset[name=code] { display: contents }
 
+section.claims { border-top: 0; padding-top: .5rem }
+.claims > h2 { font: 700 .8125rem var(--font-sans); letter-spacing: .06em; text-transform: uppercase }
+.claims > div { display: grid; grid-template-columns: repeat(auto-fill, minmax(min(100%, 21rem), 1fr)); gap: 2rem }
+
 .lineup li { justify-content: space-between }
 .lineup label { flex: 1 }

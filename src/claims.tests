@@ -1,4 +1,5 @@
 import tasks
+import test_tabs { BrowserTab, css }
 import server/scenarios { anonymous, wait }
 import ./account { joined }
 import ./fixture { anas_stand, answer, meres_stand, monday, toms_stand }
@@ -79,5 +80,109 @@ test "of two shearers who race for the same sheep, only one gets to claim them" 
     replies = tasks.map_index(2, i => rivals[i].post_call(asking))
     expect replies.count(reply => reply.status() == 200) == 1
     expect replies.count(reply => reply.contains("only 11 that nobody is claiming")) == 1
+  })
+}
+
+// ## Through the page
+
+const meres_claim = "Mere claims 4 from Tom"
+
+fn fill_in_claim(tab: BrowserTab, sheep: Str) {
+  tab.click("Claim sheep")
+  tab.type("Run", "Run 1")
+  tab.type("From", "Tom")
+  tab.type("How many", sheep)
+  tab.type("Why are they yours?", "My gate was open.")
+}
+
+pub fn answer_by_form(tab: BrowserTab, verb: Str, title: Str, remark: Str = "") {
+  tab.click("{verb}: {title}")
+  tab.type("Anything to add? (optional)", remark)
+  tab.click(css("dialog button", text: verb))
+}
+
+test "a claim goes from the shearer to the workmate to the contractor" with test_tabs {
+  play(() => {
+    shed = monday()
+    (mere, tom, jo) = (shed.mere.open_tab("/"), shed.tom.open_tab("/"), shed.jo.open_tab("/"))
+    fill_in_claim(mere, "4")
+    expect mere.texts(css("dialog .comparison b")) == ["Mere 40 → 44", "Tom 52 → 48"]
+    mere.click("Send the claim")
+    wait(5s)
+    expect mere.texts(css("article button")) == ["Withdraw"]
+      and jo.count(css("article button")) == 0
+    expect tom.texts(css("article .comparison b")) == ["Mere 40 → 44", "Tom 52 → 48"]
+    expect tom.count(css("article .disputed")) == 4 and tom.count(css("article .sought")) == 4
+
+    answer_by_form(tom, "Agree", meres_claim, "Fair enough.")
+    wait(5s)
+    expect jo.texts(css("article q")) == ["My gate was open.", "Fair enough."]
+    expect jo.texts(css(".stand .total")) == ["84", "97", "61"]
+    answer_by_form(jo, "Approve", meres_claim)
+    wait(5s)
+    expect mere.texts(css(".trail b")) == ["Mere asked", "Tom agreed", "The contractor approved"]
+    expect mere.is_visible("4 moved to Mere.")
+    expect mere.texts(css(".stand .total")) == ["88", "93", "61"]
+  })
+}
+
+test "a refusal by either of them leaves the tally alone" with test_tabs {
+  play(() => {
+    shed = monday()
+    id = shed.ask(shed.mere, toms_stand, 4)
+    is_agreed = each(false, true)
+    if is_agreed { answer(shed.tom, id, :agree) }
+    tab = if is_agreed { shed.jo.open_tab("/") } else { shed.tom.open_tab("/") }
+    answer_by_form(tab, if is_agreed { "Turn down" } else { "Refuse" }, meres_claim)
+    expect tab.is_visible("Nothing moved.") and tab.count(css(".board .disputed")) == 0
+    expect tab.texts(css(".stand .total")) == ["84", "97", "61"]
+  })
+}
+
+test "asking for too many is explained, and the reason isn't lost" with test_tabs {
+  play(() => {
+    shed = monday()
+    _ = shed.ask(shed.ana, toms_stand, 10)
+    tab = shed.mere.open_tab("/")
+    fill_in_claim(tab, "43")
+    expect tab.is_visible("You can claim up to 42 of Tom's 52.")
+    tab.click("Send the claim")
+    expect tab.is_visible("That count has only 42 that nobody is claiming.")
+    expect tab.value("Why are they yours?") == "My gate was open."
+  })
+}
+
+test "a claim is made once, whatever the network does" with test_tabs {
+  play(() => {
+    tab = monday().mere.open_tab("/")
+    fill_in_claim(tab, "4")
+    tab.set_network(each(:lost_request(1), :lost_reply(1), :repeat(5s)))
+    tab.click("Send the claim")
+    wait(45s)
+    expect tab.texts(css("article h3")) == [meres_claim]
+  })
+}
+
+test "approving a claim that has just been withdrawn is explained" with test_tabs {
+  play(() => {
+    shed = monday()
+    id = shed.ask(shed.mere, toms_stand, 4)
+    answer(shed.tom, id, :agree)
+    tab = shed.jo.open_tab("/")
+    tab.click("Approve: {meres_claim}")
+    answer(shed.mere, id, :withdraw)
+    tab.click(css("dialog button", text: "Approve"))
+    expect tab.is_visible("This claim has been withdrawn.")
+  })
+}
+
+test "a claim can start from a workmate's run in the drawing" with test_tabs {
+  play(() => {
+    shed = monday()
+    tab = shed.mere.open_tab("/")
+    expect tab.count(css(".board button")) == 4
+    tab.click("Claim from Ana in run 2")
+    expect tab.texts(css("dialog .comparison b")) == ["Mere 44 → 45", "Ana 30 → 29"]
+    expect not shed.jo.open_tab("/").is_visible("Claim sheep")
   })
 }

@@ -27,6 +27,12 @@ figcaption { font-size: .75rem; color: var(--muted-foreground); text-align: star
 
 .count { display: flex; align-items: baseline; gap: .375rem; margin: 0 0 .125rem; font-size: .8125rem }
 
+/* This shortcut only shows under a pointer or the focus. A finger has the button above. */
+.run { position: relative }
+.stand button { position: absolute; inset: 0 0 auto auto; font-size: .75rem; opacity: 0 }
+.stand .run:hover button, .stand button:focus-visible { opacity: 1 }
+@media (hover: none) and (pointer: coarse), print { .stand button { display: none } }
+
 .notes { display: grid; gap: .125rem; padding-top: .1875rem; border-top: 1px solid var(--raddle) }
 .notes a { font: italic .8125rem/1.25 var(--font-heading); color: var(--raddle); text-decoration: none }
 .notes a:hover { text-decoration: underline }

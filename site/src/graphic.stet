@@ -2,11 +2,12 @@
 import ../../share/shed { RunNumber, run_hours, runs_in_a_day }
 import ../../src/board { ClaimCard, Shearer }
 import ../../src/tally { Cell, Tally }
+import ./claim_form { Target, claimable_runs }
 import ./figures
 import ./marks { Legend, Marks, Scale }
 import ./words
 
-pub view Graphic(tally: Tally) {
+pub view Graphic(tally: Tally, on.claim: Target) {
   live scale = Scale.fitting(figures.extents(tally))
 
   <figure>
@@ -20,7 +21,7 @@ pub view Graphic(tally: Tally) {
         <div class="total" role="columnheader">"Day"</div>
       </div>
       for shearer in tally.shearers {
-        <StandRow tally={tally} shearer={shearer} scale={@scale}/>
+        <StandRow tally={tally} shearer={shearer} scale={@scale} on.claim={on.claim(value)}/>
       }
       <FarmerRow tally={tally}/>
     </div>
@@ -30,7 +31,9 @@ pub view Graphic(tally: Tally) {
   </figure>
 }
 
-view StandRow(tally: Tally, shearer: Shearer, scale: Scale) {
+view StandRow(tally: Tally, shearer: Shearer, scale: Scale, on.claim: Target) {
+  live claimable = if shearer.is_me { [] } else { claimable_runs(tally).map(run => run.number) }
+
   <div class="stand" role="row">
     <div class="who" role="rowheader">
       <span class="place">"{shearer.stand + 1}"</span>
@@ -44,6 +47,15 @@ view StandRow(tally: Tally, shearer: Shearer, scale: Scale) {
       <div class="run" class.blank={cell is none} role="cell" data-run={number}>
         if cell is some(counted) {
           <RunCell tally={tally} shearer={shearer} number={number} cell={counted} scale={scale}/>
+          if @claimable.has(number) and counted.count > counted.losing {
+            <button
+              class="link"
+              aria-label="Claim from {shearer.name} in run {number}"
+              on.click={on.claim(Target { run: number, workmate: shearer.stand })}
+            >
+              "Claim"
+            </button>
+          }
         }
       </div>
     }

@@ -3,6 +3,8 @@ import calls
 import icons { Icon }
 import ../../src/account
 import ../../src/tally { Tally }
+import ./claim_form { ClaimForm, Target }
+import ./claim_list { AnswerForm, Answering, ClaimList }
 import ./day_forms { StartDayButton }
 import ./figures
 import ./graphic { Graphic }
@@ -31,6 +33,8 @@ view DayTally(id: Text) at "/days/{id}" in Shell {
 
 view DayPage(tally: Tally) {
   live in_dispute = figures.in_dispute(tally)
+  var claiming: Target? = none
+  var answering: Answering? = none
 
   <title>"{tally.details.farm}, {words.day_name(tally.details.date)}"</title>
   <div class="story">
@@ -42,8 +46,28 @@ view DayPage(tally: Tally) {
       </h1>
       <p class="summary">{figures.summary(tally)}</p>
     </div>
+    if claim_form.first_target(tally) is some(target) {
+      <button class="primary" on.click={@claiming = target}>"Claim sheep"</button>
+    }
   </div>
-  <Graphic tally={tally}/>
+  <Graphic tally={tally} on.claim={@claiming = value}/>
+  <ClaimList
+    title="Open claims"
+    cards={tally.claims.filter(card => card.stage.is_open())}
+    on.answer={@answering = value}
+  />
+  <ClaimList
+    title="Settled"
+    cards={tally.claims.filter(card => not card.stage.is_open())}
+    on.answer={@answering = value}
+  />
+
+  if @claiming is some(target) {
+    <ClaimForm tally={tally} target={target} on.close={@claiming = none}/>
+  }
+  if @answering is some(answering) {
+    <AnswerForm answering={answering} on.close={@answering = none}/>
+  }
 }
 
 view Dateline(tally: Tally) {

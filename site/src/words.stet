@@ -2,6 +2,7 @@
 import locale
 import time
 import ../../share/shed { Dollars }
+import ../../share/stages { Move }
 import ../../src/board { ClaimCard }
 
 // A gang is paid in the dollars of wherever it works, so this names no currency.
@@ -17,6 +18,20 @@ pub fn day_name(date: time.Date) -> Text { "{weekdays[date.weekday() - 1]}, {loc
 
 pub fn pace(usual: Int?) -> Text {
   if usual is some(count) { "usually {count}" } else { "no usual pace yet" }
+}
+
+pub fn claim_title(card: ClaimCard) -> Text {
+  verb = if card.stage.is_open() { "claims" } else { "claimed" }
+  "{card.claimant.shearer.name} {verb} {card.sheep} from {card.workmate.shearer.name}"
+}
+
+pub table verb(move: Move) -> Str {
+  :agree      => "Agree"
+  :refuse     => "Refuse"
+  :approve    => "Approve"
+  :turn_down  => "Turn down"
+  :withdraw   => "Withdraw"
+  :strike_out => "Strike out"
 }
 
 // This is for a claim that's still open.
