@@ -15,6 +15,7 @@ pub const max_stands = 12
 // A day has four runs of two hours.
 pub const runs_in_a_day = 4
 pub type RunNumber = Int where 1 <= it <= runs_in_a_day
+pub const run_numbers: List<RunNumber> = [1, 2, 3, 4]
 
 pub table run_hours(number: RunNumber) -> Str {
   1 => "7:30–9:30"

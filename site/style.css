@@ -18,6 +18,7 @@
 .emblem { width: 1.75rem; fill: var(--fleece) }
 .raddle { color: var(--raddle) }
 .fields { display: grid; grid-auto-flow: column; grid-auto-columns: minmax(0, 1fr); gap: .75rem }
+.stand-fields { display: grid; grid-template-columns: repeat(auto-fill, minmax(7rem, 1fr)); align-items: end; gap: .75rem }
 form.short { max-width: 26rem }
 
 .sign-in { width: 100%; max-width: 24rem; margin: 12vh auto 2rem }

@@ -1,6 +1,7 @@
 import test_tabs { css }
-import server/scenarios
+import server/scenarios { wait }
 import ./account { contractor, joined }
+import ./fixture { monday }
 import ./gang { hire }
 import ./main { play }
 
@@ -54,5 +55,35 @@ test "the contractor starts a day with the shearers that she ticks" with test_ta
     tab.click("Start")
     tab.visit("/days")
     expect tab.texts(css("tbody td")) == ["Mon, Mar 1, 2027", "Glenmore", "Lambs", "2", "Open"]
+  })
+}
+
+test "a shearer who arrives late gets a stand, with nothing in the earlier runs" with test_tabs {
+  play(() => {
+    (shed, _) = (monday(), hire("Wiri"))
+    tab = shed.jo.open_tab("/")
+    tab.click("More for this day")
+    tab.click("Add a stand")
+    expect tab.texts(css("dialog option")) == ["Wiri"]
+    tab.click("Add the stand")
+    shed.write_up(shed.day, 3, [1, 2, 3, 20])
+    wait(5s)
+    expect tab.texts(css(".stand .total")) == ["85", "99", "64", "20"]
+  })
+}
+
+test "the contractor corrects a day's farm, and removes a day that has no counts" with test_tabs {
+  play(() => {
+    (jo, mere) = (contractor(), hire("Mere"))
+    tab = jo.open_tab("/days/{jo.send(Server.days.start([mere], at_glenmore()))}")
+    tab.click("More for this day")
+    tab.click("Edit the day")
+    tab.type("Farm", "Ben Nevis")
+    tab.click("Save")
+    expect tab.texts(css("h1")) == ["Ewes to shear at Ben Nevis"]
+    tab.click("More for this day")
+    tab.click("Remove the day")
+    tab.click("Remove")
+    expect tab.address() == "/days" and jo.send(Server.days.list()).is_empty()
   })
 }

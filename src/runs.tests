@@ -1,3 +1,4 @@
+import test_tabs { css }
 import server/scenarios
 import ./fixture { monday, toms_stand }
 import ./main { play }
@@ -23,5 +24,37 @@ test "a day that has counts can't be removed" {
   play(() => {
     shed = monday()
     expect shed.jo.send(Server.days.remove(shed.day)) fails e and e.message.contains("has counts")
+  })
+}
+
+// ## Through the page
+
+test "the contractor writes up a run, and is told while it doesn't add up" with test_tabs {
+  play(() => {
+    tab = monday().jo.open_tab("/")
+    tab.click("Write up run 3")
+    for (field, count) in [("Mere", "41"), ("Tom", "50"), ("Ana", "0"), ("Farmer's count", "93")] {
+      tab.type(field, count)
+    }
+
+    expect tab.is_visible("The stands add up to 91, which is 2 fewer than the farmer.")
+    tab.click("Put it on the tally")
+    expect tab.is_visible("The stands add up to 91, but the farmer counted 93.")
+    tab.type("Ana", "2")
+    expect tab.is_visible("The stands add up to 93, which matches the farmer.")
+    tab.click("Put it on the tally")
+    expect tab.texts(css(".stand .total")) == ["125", "147", "63"]
+    expect tab.is_visible("Write up run 4")
+  })
+}
+
+test "the contractor rubs out a run, and a shearer isn't offered her tools" with test_tabs {
+  play(() => {
+    shed = monday()
+    tab = shed.jo.open_tab("/")
+    tab.click("Rub out run 1")
+    tab.click("Rub out")
+    expect tab.texts(css(".stand .total")) == ["44", "45", "30"]
+    expect shed.tom.open_tab("/").texts(css(".story button")) == ["Claim sheep"]
   })
 }

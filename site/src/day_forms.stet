@@ -1,4 +1,4 @@
-// The contractor's form that starts a day.
+// The contractor's forms that start a day and change one.
 import editing { Draft }
 import locale
 import router
@@ -7,6 +7,7 @@ import extra/sortable { Sortable }
 import widgets/dialog
 import ../../share/shed { Flock }
 import ../../src/days { Choice, Details }
+import ../../src/tally { Tally }
 import ./layout { Field, FormButtons }
 
 pub fn today() -> time.Date { locale.local_date(Clock.now()) else time.date(Clock.now()) }
@@ -79,7 +80,51 @@ view NewDay(lineup: List<Choice>, on.close) {
   </dialog.Dialog>
 }
 
-pub view DayFields(edit details: Draft<Details>) {
+pub view DayEditor(tally: Tally, on.close) {
+  var draft = Draft.of(tally.details)
+
+  <dialog.Dialog aria-label="Edit this day" on.close={on.close()}>
+    <h2>"Edit this day"</h2>
+    <form
+      edits={edit @draft}
+      key={tally.id}
+      on.submit={
+        await Server.days.update(tally.id, form)
+        await on.close()
+      }
+    >
+      <DayFields details={edit @draft}/>
+      <FormButtons label="Save" on.cancel={on.close()}/>
+    </form>
+  </dialog.Dialog>
+}
+
+pub view NewStand(tally: Tally, lineup: List<Choice>, on.close) {
+  live spare = lineup.filter(choice => not tally.shearers.any(it => it.name == choice.name))
+
+  <dialog.Dialog aria-label="Another stand" on.close={on.close()}>
+    <h2>"Stand {tally.shearers.size + 1}"</h2>
+    <form
+      on.submit={
+        await Server.days.add_stand(tally.id, form)
+        await on.close()
+      }
+    >
+      <label>
+        "Shearer"
+        <select name="shearer_id" required>
+          for choice in @spare { <option value={choice.id}>{choice.name}</option> }
+        </select>
+      </label>
+      if @spare.is_empty() {
+        <p class="muted">"The whole gang has a stand. Add someone new under Gang first."</p>
+      }
+      <FormButtons label="Add the stand" on.cancel={on.close()}/>
+    </form>
+  </dialog.Dialog>
+}
+
+view DayFields(edit details: Draft<Details>) {
   <Field label="Farm" value={edit @details.farm} required/>
   <div class="fields">
     <Field label="Date" type="date" value={edit @details.date} required/>

@@ -6,6 +6,7 @@ import ../../src/tally { Tally }
 import ./claim_form { ClaimForm, Target }
 import ./claim_list { AnswerForm, Answering, ClaimList }
 import ./day_forms { StartDayButton }
+import ./day_tools { DayTools }
 import ./figures
 import ./graphic { Graphic }
 import ./layout { Shell }
@@ -46,6 +47,7 @@ view DayPage(tally: Tally) {
       </h1>
       <p class="summary">{figures.summary(tally)}</p>
     </div>
+    if tally.may_change { <DayTools tally={tally}/> }
     if claim_form.first_target(tally) is some(target) {
       <button class="primary" on.click={@claiming = target}>"Claim sheep"</button>
     }

@@ -1,0 +1,71 @@
+// What the contractor can do to a day that hasn't been signed off.
+import calls
+import icons { Icon }
+import router
+import widgets/dialog
+import widgets/menus { Menu, MenuItem }
+import ../../share/shed { RunNumber, run_numbers }
+import ../../src/days { Choice }
+import ../../src/runs
+import ../../src/tally { Tally, TallyRun }
+import ./day_forms { DayEditor, NewStand }
+import ./figures
+import ./run_form { RunForm }
+
+type OpenForm = run(RunNumber) | details | new_stand(List<Choice>)
+
+pub view DayTools(tally: Tally) {
+  var open: OpenForm? = none
+  live unwritten = run_numbers.filter(number => figures.run(tally, number) is none)
+
+  action remove_day() {
+    skip if running
+
+    question = "Remove this day at {tally.details.farm}?"
+    if await dialog.confirm(question, accept: "Remove", is_destructive: true) {
+      await Server.days.remove(tally.id)
+      router.push("/days")
+    }
+  }
+
+  <div class="row">
+    for run in tally.runs if run.may_rub_out { <RubOut day_id={tally.id} run={run}/> }
+    if @unwritten.first() is some(number) {
+      <button class="primary" on.click={@open = :run(number)}>"Write up run {number}"</button>
+    }
+    <Menu aria-label="More for this day" class="icon">
+      view label() { <Icon name={icons.ellipsis}/> }
+      for i, number in @unwritten if i > 0 key number {
+        <MenuItem on.click={@open = :run(number)}>"Skip to run {number}"</MenuItem>
+      }
+      <MenuItem on.click={@open = :new_stand(await Server.days.lineup())}>"Add a stand"</MenuItem>
+      <MenuItem on.click={@open = :details}>"Edit the day"</MenuItem>
+      if tally.runs.is_empty() {
+        <MenuItem on.click={remove_day()}>"Remove the day"</MenuItem>
+      }
+    </Menu>
+  </div>
+
+  match @open {
+    some(:run(number)) => <RunForm tally={tally} number={number} on.close={@open = none}/>
+    some(:details) => <DayEditor tally={tally} on.close={@open = none}/>
+    some(:new_stand(lineup)) => <NewStand tally={tally} lineup={lineup} on.close={@open = none}/>
+    none => {}
+  }
+}
+
+view RubOut(day_id: Str, run: TallyRun) {
+  live decision = calls.deciding_on(run.written_at)
+
+  <button
+    class="ghost"
+    on.click={
+      question = "Rub out run {run.number}, and write it again?"
+      if await dialog.confirm(question, accept: "Rub out", is_destructive: true) {
+        await Server.runs.rub_out(day_id, run.number, @decision.seen)
+      }
+    }
+  >
+    "Rub out run {run.number}"
+  </button>
+}
