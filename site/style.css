@@ -17,6 +17,7 @@
 .brand { font-family: var(--font-heading); font-size: 1.25rem; font-weight: 700 }
 .emblem { width: 1.75rem; fill: var(--fleece) }
 .raddle { color: var(--raddle) }
+.waiting { min-width: 1.125rem; padding-inline: .25rem; border-radius: 1rem; background: var(--raddle); color: var(--background); font-size: .6875rem; font-weight: 700; line-height: 1.125rem; text-align: center }
 .fields { display: grid; grid-auto-flow: column; grid-auto-columns: minmax(0, 1fr); gap: .75rem }
 .stand-fields { display: grid; grid-template-columns: repeat(auto-fill, minmax(7rem, 1fr)); align-items: end; gap: .75rem }
 form.short { max-width: 26rem }

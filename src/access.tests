@@ -12,7 +12,7 @@ test "each route keeps users apart" with scenarios {
   set_time_limit(5m)
   access_test.run(play, set_up_users, [
     :shared("/_calls/account/join"), :shared("/_calls/reset/*"), :shared("/_calls/days/list"),
-    :shared("/_calls/tally/*"),
+    :shared("/_calls/tally/*"), :shared("/_calls/inbox/*"),
   ])
 }
 
@@ -39,6 +39,7 @@ const only_for_contractors: List<Text> = [
 
 const not_for_newcomers = """
   /_calls/* except /_calls/account/* /_calls/reset/* /_calls/session /_calls/sign_out /_calls/live
+  /_calls/inbox/count
   """
 
 // This is called for each of two users, on one server.

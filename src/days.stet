@@ -15,7 +15,8 @@ pub data ListedDay {
   date: time.Date,
   farm: Text,
   flock: Flock,
-  stands: Int,
+  sheep: Int,
+  open_claims: Int,
   is_signed_off: Bool,
 }
 
@@ -29,8 +30,11 @@ pub fn details_of(day: Day) -> Details {
 export query list(user: User, db: State) -> List<ListedDay> {
   _ = access.viewer(db, user)
   db.days.all_by(it => it.date).reversed().map(row => {
-    Day { date, farm, flock, stands, is_signed_off } = row.value()
-    ListedDay { id: row.key(), date, farm, flock, stands: stands.size, is_signed_off }
+    Day { date, farm, flock, is_signed_off, .. } = row.value()
+    runs = db.runs.all().under(row.key()).values()
+    sheep = runs.sum(run => run.farmer_count)
+    open_claims = runs.sum(run => run.disputes.count(it => it.stage.is_open()))
+    ListedDay { id: row.key(), date, farm, flock, sheep, open_claims, is_signed_off }
   })
 }
 

@@ -1,7 +1,7 @@
 import test_tabs { css }
 import server/scenarios { wait }
 import ./account { contractor, joined }
-import ./fixture { monday }
+import ./fixture { answer, monday, toms_stand }
 import ./gang { hire }
 import ./main { play }
 
@@ -53,8 +53,22 @@ test "the contractor starts a day with the shearers that she ticks" with test_ta
     tab.click("Tom")
     expect tab.texts(css(".lineup small")) == ["Stand 1", "Away", "Stand 2"]
     tab.click("Start")
-    tab.visit("/days")
-    expect tab.texts(css("tbody td")) == ["Mon, Mar 1, 2027", "Glenmore", "Lambs", "2", "Open"]
+    expect tab.texts(css("h1")) == ["Lambs to shear at Glenmore"]
+    expect tab.texts(css(".stand .who b")) == ["Mere", "Ana"]
+  })
+}
+
+test "the days are listed newest first, with their totals and open claims" with test_tabs {
+  play(() => {
+    shed = monday()
+    _ = shed.jo.send(Server.days.start(shed.shearer_ids, at_glenmore("2027-02-26", :lambs)))
+    _ = shed.ask(shed.mere, toms_stand, 4)
+    answer(shed.tom, shed.ask(shed.ana, toms_stand, 1), :refuse)
+    expect shed.ana.open_tab("/days").texts(css("tbody td")).chunks(5).map(row => row.join(" | "))
+      == [
+        "Mon, Mar 1, 2027 | Glenmore | Ewes | 242 | 1 open claim",
+        "Fri, Feb 26, 2027 | Glenmore | Lambs | 0 | Not signed off",
+      ]
   })
 }
 

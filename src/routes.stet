@@ -6,6 +6,7 @@ import ./account_mail
 import ./claims
 import ./days
 import ./gang
+import ./inbox
 import ./people
 import ./reset
 import ./runs
@@ -26,6 +27,7 @@ pub fn add(edit router: backend.Router) {
   claims.add_routes(edit router)
   days.add_routes(edit router)
   gang.add_routes(edit router)
+  inbox.add_routes(edit router)
   people.add_routes(edit router)
   reset.add_routes(edit router)
   runs.add_routes(edit router)

@@ -4,6 +4,7 @@ import calls { CallError }
 import site
 import ./layout { Layout }
 import ./account_screen
+import ./claims_screen
 import ./days_screen
 import ./gang_screen
 import ./people_screen

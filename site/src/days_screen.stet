@@ -13,7 +13,7 @@ view DaysScreen() at "/days" in Shell {
     data_table.column("date", "Day"),
     data_table.column("farm", "Farm"),
     data_table.column("flock", "Sort"),
-    data_table.column("stands", "Stands"),
+    data_table.column("sheep", "Shorn"),
     data_table.column("is_signed_off", "Standing"),
   ]
   live table = data_table.table(@all_days, day => day.id, @columns)
@@ -28,7 +28,11 @@ view DaysScreen() at "/days" in Shell {
       match field {
         "date" => <a class="row-link" href="/days/{day.id}">{day_name(day.date)}</a>
         "flock" => "{day.flock.label}"
-        "is_signed_off" => if day.is_signed_off { "Signed off" } else { "Open" }
+        "is_signed_off" if day.is_signed_off => "Signed off"
+        "is_signed_off" if day.open_claims == 0 => "Not signed off"
+        "is_signed_off" => <span class="raddle">
+          {day.open_claims.with_noun("open claim", "open claims")}
+        </span>
         else => "{@table.cell_text(day, field)}"
       }
     }

@@ -4,6 +4,7 @@ import router
 import widgets/dialog
 import widgets/toasts
 import ../../src/account
+import ../../src/inbox
 import ./marks { Sheep, SheepShape }
 import ./sign_in { SignInAgain }
 
@@ -28,6 +29,7 @@ pub view Narrow(children: view()) in Layout { <main class="flow narrow">children
 // Goes around the screens that need an account.
 pub view Shell(children: view()) in Layout {
   live me = await Server.account.me()
+  live waiting = await Server.inbox.count()
 
   // Shows what the rest of the gang has done meanwhile.
   task live { await Server.follow_changes() }
@@ -38,6 +40,13 @@ pub view Shell(children: view()) in Layout {
       <nav>
         if @me.is_contractor or @me.is_shearer {
           <a href="/" aria-current={current("")}><Icon name={icons.tally_5}/>"Tally"</a>
+          <a href="/claims" aria-current={current("claims")}>
+            <Icon name={icons.scale}/>
+            "Claims"
+            if @waiting > 0 {
+              <span class="waiting" title="Waiting for you">"{@waiting}"</span>
+            }
+          </a>
           <a href="/days" aria-current={current("days")}><Icon name={icons.calendar}/>"Days"</a>
         }
         if @me.is_contractor {

@@ -1,0 +1,39 @@
+// Claims from every day, with those that are waiting for this person first.
+import ../../src/inbox
+import ./claim_list { AnswerForm, Answering, ClaimList }
+import ./layout { Shell }
+
+view ClaimsScreen() at "/claims" in Shell {
+  live claims = await Server.inbox.list()
+  var answering: Answering? = none
+
+  <title>"Claims"</title>
+  <hgroup>
+    <h1>
+      if @claims.mine.is_empty() {
+        "Nothing is waiting for you"
+      } else {
+        "{@claims.mine.size.with_noun("claim is", "claims are")} waiting for you"
+      }
+    </h1>
+    <p>
+      "Sheep move once the shearer who would lose them has agreed, and the contractor has approved."
+    </p>
+  </hgroup>
+  <ClaimList title="Your turn" cards={@claims.mine} with_day={true} on.answer={@answering = value}/>
+  <ClaimList
+    title="Waiting for others"
+    cards={@claims.others}
+    with_day={true}
+    on.answer={@answering = value}
+  />
+  <ClaimList
+    title="Settled lately"
+    cards={@claims.settled}
+    with_day={true}
+    on.answer={@answering = value}
+  />
+  if @answering is some(answering) {
+    <AnswerForm answering={answering} on.close={@answering = none}/>
+  }
+}

@@ -1,0 +1,42 @@
+// Claims from every day, sorted by whose turn it is.
+import server/backend { Now, User }
+import ./access
+import ./board { Board, ClaimCard }
+import ./state { State }
+
+// The open claims have the oldest first, and the settled ones the newest.
+pub data Inbox { mine: List<ClaimCard>, others: List<ClaimCard>, settled: List<ClaimCard> }
+
+// Older claims are still on their own day's tally.
+const days_of_settled_claims = 7
+
+export query list(user: User, db: State, now: Now) -> Inbox {
+  open = open_cards(db, user, now)
+  recent_days = db.days.all_by(it => it.date).reversed().limit(days_of_settled_claims).keys()
+  settled = cards_of(db, user, recent_days, now).filter(card => not card.stage.is_open())
+  Inbox {
+    mine: open.filter(is_my_turn),
+    others: open.filter(card => not is_my_turn(card)),
+    settled: settled.sorted_by(card => card.answers.last()?.at else card.made_at).reversed(),
+  }
+}
+
+// How many claims are waiting for this person. Every screen asks, so it's 0 for a newcomer.
+export query count(user: User, db: State, now: Now) -> Int {
+  _ = access.viewer(db, user) catch _ { return 0 }
+  open_cards(db, user, now).count(is_my_turn)
+}
+
+fn is_my_turn(card: ClaimCard) -> Bool { card.moves.any(move => move is :agree | :approve) }
+
+fn open_cards(db: State, user: User, now: Moment) -> List<ClaimCard> {
+  _ = access.viewer(db, user)
+  var day_ids = Set<Text>()
+  for (day_id, _) in db.runs.all_by(it => it.open).keys() { day_ids.add(day_id) }
+  cards = cards_of(db, user, day_ids.into_list(), now)
+  cards.filter(card => card.stage.is_open()).sorted_by(card => card.made_at)
+}
+
+fn cards_of(db: State, user: User, day_ids: [Text], now: Moment) -> List<ClaimCard> {
+  day_ids.flat_map(day_id => Board(db, user, day_id).cards(now))
+}
