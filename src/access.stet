@@ -65,6 +65,16 @@ const no_such_day = "That day has been removed."
 
 const not_your_pay = "You can only see your own pay."
 
+// Returns the shearer whose pay is being asked for, which is the viewer's own if none is named.
+pub fn payee(db: State, viewer: Viewer, shearer_id: Text?) -> Text {
+  claim if succeeds { viewer.is_contractor or viewer.shearer_id == result }
+
+  id = shearer_id else (viewer.shearer_id else fail calls.not_found("You aren't paid by the head."))
+  if not viewer.is_contractor and viewer.shearer_id != id { fail calls.forbidden(not_your_pay) }
+  if not db.shearers.has(id) { fail calls.not_found("There's no such shearer.") }
+  id
+}
+
 // This is the only way to look inside a private row, as a claim in main.stet says.
 pub fn open_private<T>(viewer: Viewer, stored: Private<T>) -> read T? {
   from stored

@@ -1,23 +1,33 @@
+import calls { Edit, Seen }
 import server/access_test { Customer }
 import server/scenarios { anonymous }
 import server/two_worlds
 import ./account { contractor, joined }
+import ./days { at_glenmore }
+import ./fixture { answer, monday, toms_stand }
 import ./gang { hire }
 import ./main { play }
 import ./people { invited }
 import ./sign_ins { let_in_as }
+import ./runs
+import ./claims
 
-// This fails if a user can use what's only for the contractor. It finds each export by itself.
+// This fails if a shearer can see another's pay or use what's only for the contractor, or if a
+// newcomer can see anything. It finds each export by itself. The gang shares the tally and claims.
 test "each route keeps users apart" with scenarios {
   set_time_limit(5m)
   access_test.run(play, set_up_users, [
-    :shared("/_calls/account/join"), :shared("/_calls/reset/*"), :shared("/_calls/days/list"),
-    :shared("/_calls/tally/*"), :shared("/_calls/inbox/*"),
+    :shared("/_calls/account/join"),
+    :shared("/_calls/reset/*"),
+    :shared("/_calls/days/list"),
+    :shared("/_calls/tally/*"),
+    :shared("/_calls/inbox/*"),
+    :shared("/_calls/claims/*"),
   ])
 }
 
-// This plays a scene twice, changing only a secret, and fails if any route then sends an outsider
-// something different.
+// This and the next play a scene twice, changing only a secret, and fail if any route then sends an
+// outsider something different.
 test "only the contractor can tell what someone's email address is" with scenarios {
   set_time_limit(5m)
   two_worlds.run(play, worlds => {
@@ -31,8 +41,28 @@ test "only the contractor can tell what someone's email address is" with scenari
   })
 }
 
+test "nothing that Mere reads or does tells her Tom's rate" with scenarios {
+  set_time_limit(5m)
+  two_worlds.run(play, worlds => {
+    shed = monday()
+    tom = copy shed.jo.send(Server.gang.list())[toms_stand]
+    (low, high) =
+      (gang.Details { ..tom.details, ewes: 3.00 }, gang.Details { ..tom.details, ewes: 4.00 })
+    _ = worlds.secretly_either(
+      owner: shed.jo,
+      outsiders: [shed.mere, anonymous()],
+      () => shed.jo.post_call(Server.gang.update(tom.id, Edit.of(tom.details, low))),
+      () => shed.jo.post_call(Server.gang.update(tom.id, Edit.of(tom.details, high))),
+    )
+
+    id = shed.ask(shed.mere, toms_stand, 4)
+    answer(shed.tom, id, :agree)
+    answer(shed.jo, id, :approve)
+  })
+}
+
 const only_for_contractors: List<Text> = [
-  "/_calls/people/*", "/_calls/gang/*", "/_calls/sign_ins/*", "/_calls/runs/*",
+  "/_calls/people/*", "/_calls/gang/*", "/_calls/sign_ins/*", "/_calls/runs/*", "/_calls/pay/wages",
   "/_calls/days/lineup", "/_calls/days/start", "/_calls/days/update", "/_calls/days/add_stand",
   "/_calls/days/remove",
 ]
@@ -42,16 +72,23 @@ const not_for_newcomers = """
   /_calls/inbox/count
   """
 
-// This is called for each of two users, on one server.
+// This is called for each of two shearers, on one server.
 fn set_up_users(name: Str) -> Customer {
-  (user, signed_out, jo) = (let_in_as(name, hire(name)), joined("old-{name}"), contractor())
+  (newcomer, signed_out, jo) = (joined("new-{name}"), joined("old-{name}"), contractor())
   expect signed_out.post("/_calls/sign_out", "").status() == 204
   (leaver, leaver_id) = invited("left-{name}", :contractor)
+
+  stands: List<Text> = [hire(name), hire("mate of {name}")]
+  shearer = let_in_as(name, stands[0])
+  day = jo.send(Server.days.start(stands, at_glenmore()))
+  jo.send(Server.runs.write_up(day, 1, [2, 3], 5))
+  answer(shearer, shearer.send(Server.claims.make(day, 1, 1, 1, "Mine")), :withdraw)
+  _ = shearer.send(Server.claims.make(day, 1, 1, 2, "Mine"))
   Customer {
-    people: [user],
+    people: [shearer],
     staff: [copy jo],
     staff_only: only_for_contractors,
-    refused: [(signed_out, "/_calls/account/me"), (joined("new-{name}"), not_for_newcomers)],
+    refused: [(signed_out, "/_calls/account/me"), (newcomer, not_for_newcomers)],
     leavers: [(leaver, jo.new_call(Server.people.set_disabled(leaver_id, true)))],
   }
 }

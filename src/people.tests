@@ -21,7 +21,7 @@ pub fn id_of(staff: TestClient, name: Str) -> Text {
 
 test "the contractor invites another, demotes them, and disables them" with scenarios, test_tabs {
   play(() => {
-    (office, since) = (contractor().open_tab("/account"), checkpoint())
+    (office, since) = (contractor().open_tab("/gang"), checkpoint())
     office.click("Accounts")
     office.type("Their name", "ann")
     office.type("Their email", "ann@example.com")

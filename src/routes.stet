@@ -7,6 +7,7 @@ import ./claims
 import ./days
 import ./gang
 import ./inbox
+import ./pay
 import ./people
 import ./reset
 import ./runs
@@ -28,6 +29,7 @@ pub fn add(edit router: backend.Router) {
   days.add_routes(edit router)
   gang.add_routes(edit router)
   inbox.add_routes(edit router)
+  pay.add_routes(edit router)
   people.add_routes(edit router)
   reset.add_routes(edit router)
   runs.add_routes(edit router)

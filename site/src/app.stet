@@ -7,6 +7,7 @@ import ./account_screen
 import ./claims_screen
 import ./days_screen
 import ./gang_screen
+import ./pay_screens
 import ./people_screen
 import ./reset_screens
 import ./sign_in { SignInForm }

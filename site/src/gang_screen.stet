@@ -31,6 +31,7 @@ view GangScreen() at "/gang" in Shell {
       <h1>"The gang"</h1>
       <p>"Rates are per head. Each shearer sees only their own."</p>
     </hgroup>
+    <a class="button ghost" href="/people">"Accounts"</a>
     <button class="primary" on.click={@is_adding = true}>"Add a shearer"</button>
   </header>
   <data_table.Table table={@table} label="The gang" empty="There's nobody in the gang yet.">

@@ -37,26 +37,7 @@ pub view Shell(children: view()) in Layout {
   <div class="shell">
     <header>
       <a class="brand" href="/"><Sheep class="emblem"/>"Whose Sheep Were Those"</a>
-      <nav>
-        if @me.is_contractor or @me.is_shearer {
-          <a href="/" aria-current={current("")}><Icon name={icons.tally_5}/>"Tally"</a>
-          <a href="/claims" aria-current={current("claims")}>
-            <Icon name={icons.scale}/>
-            "Claims"
-            if @waiting > 0 {
-              <span class="waiting" title="Waiting for you">"{@waiting}"</span>
-            }
-          </a>
-          <a href="/days" aria-current={current("days")}><Icon name={icons.calendar}/>"Days"</a>
-        }
-        if @me.is_contractor {
-          <a href="/gang" aria-current={current("gang")}><Icon name={icons.users}/>"Gang"</a>
-          <a href="/people" aria-current={current("people")}>
-            <Icon name={icons.key_round}/>
-            "Accounts"
-          </a>
-        }
-      </nav>
+      <Sections me={@me} waiting={@waiting}/>
       <div class="row">
         <a href="/account" class="my-name">{@me.name}</a>
         <button class="ghost small" on.click={Server.sign_out("/")}>"Sign out"</button>
@@ -64,6 +45,29 @@ pub view Shell(children: view()) in Layout {
     </header>
     <main class="flow">children()</main>
   </div>
+}
+
+// `waiting` is how many claims are this person's to answer.
+view Sections(me: account.Me, waiting: Int) {
+  <nav>
+    if me.is_contractor or me.is_shearer {
+      <a href="/" aria-current={current("")}><Icon name={icons.tally_5}/>"Tally"</a>
+      <a href="/claims" aria-current={current("claims")}>
+        <Icon name={icons.scale}/>
+        "Claims"
+        if waiting > 0 {
+          <span class="waiting" title="Waiting for you">"{waiting}"</span>
+        }
+      </a>
+      <a href="/days" aria-current={current("days")}><Icon name={icons.calendar}/>"Days"</a>
+    }
+    if me.is_contractor {
+      <a href="/wages" aria-current={current("wages")}><Icon name={icons.banknote}/>"Wages"</a>
+      <a href="/gang" aria-current={current("gang")}><Icon name={icons.users}/>"Gang"</a>
+    } else if me.is_shearer {
+      <a href="/pay" aria-current={current("pay")}><Icon name={icons.banknote}/>"My pay"</a>
+    }
+  </nav>
 }
 
 // A link's `aria-current`, if it leads to the part of the app whose addresses begin with `section`.

@@ -1,0 +1,81 @@
+import test_tabs { BrowserTab, css }
+import server/scenarios { TestClient, wait }
+import ./account { joined }
+import ./days { at_glenmore }
+import ./fixture { answer, meres_stand, monday, toms_stand }
+import ./main { play }
+
+with scenarios
+
+pub fn earned(shearer: TestClient) -> Dollars {
+  shearer.send(Server.pay.sheet(none, none)).lines.sum(line => line.pay)
+}
+
+fn rows(tab: BrowserTab, columns: Int) -> List<Text> {
+  tab.texts(css("tbody td")).chunks(columns).map(row => row.join(" | "))
+}
+
+test "pay follows the sheep at each shearer's own rate, once a claim is approved" {
+  play(() => {
+    shed = monday()
+    id = shed.ask(shed.mere, toms_stand, 4)
+    answer(shed.tom, id, :agree)
+    expect earned(shed.mere) == 168.00 and earned(shed.tom) == 242.50
+    answer(shed.jo, id, :approve)
+    expect earned(shed.mere) == 176.00 and earned(shed.tom) == 232.50 and earned(shed.ana) == 106.75
+  })
+}
+
+test "a shearer can't get a workmate's pay, even for a week with nothing in it" {
+  play(() => {
+    shed = monday()
+    toms = Server.pay.sheet(shed.shearer_ids[toms_stand], each(none, time.Date.of(2020, 1, 1)))
+    expect shed.mere.send(toms) fails e and e.message == "You can only see your own pay."
+    expect joined("mal").send(toms) fails e and e.kind is :forbidden
+    expect shed.mere.send(Server.pay.wages(none)) fails e and e.kind is :forbidden
+    expect shed.jo.send(toms).name == "Tom" and shed.tom.send(toms).name == "Tom"
+  })
+}
+
+test "a shearer sees their week, and what the open claims could do to it" with test_tabs {
+  play(() => {
+    shed = monday()
+    _ = (shed.ask(shed.mere, toms_stand, 4), shed.ask(shed.tom, meres_stand, 1))
+    wait(168h)
+    for (date, flock) in [
+      ("2027-02-28", Flock.hoggets),
+      ("2027-03-07", :lambs),
+      ("2027-03-08", :ewes),
+    ] {
+      day = shed.jo.send(
+        Server.days.start([shed.shearer_ids[toms_stand]], at_glenmore(date, flock))
+      )
+      shed.write_up(day, 1, [10])
+    }
+
+    tab = shed.tom.open_tab("/pay")
+    expect tab.texts(css(".stats dd")) == ["$25.00", "10"]
+    tab.click("Earlier")
+    expect tab.texts(css(".stats dd")) == ["$265.50", "107", "$2.50", "$10.00"]
+    expect rows(tab, 6) == [
+      "Mon, Mar 1, 2027 | Glenmore | 97 ewes | $2.50 | $242.50 | 5 in dispute",
+      "Sun, Mar 7, 2027 | Glenmore | 10 lambs | $2.30 | $23.00 | May still change",
+    ]
+    tab.click("Earlier")
+    expect tab.texts(css(".stats dd")) == ["$24.00", "10"] and not tab.is_visible("Earlier")
+  })
+}
+
+test "the contractor sees the whole gang's wages, and each shearer's days" with test_tabs {
+  play(() => {
+    tab = monday().jo.open_tab("/wages")
+    expect tab.texts(css(".stats dd")) == ["$517.25", "242"]
+    expect rows(tab, 5) == [
+      "Mere | 1 | 84 | $168.00 | May still change",
+      "Tom | 1 | 97 | $242.50 | May still change",
+      "Ana | 1 | 61 | $106.75 | May still change",
+    ]
+    tab.click("Ana")
+    expect tab.is_visible("Ana's pay") and tab.texts(css(".stats dd")) == ["$106.75", "61"]
+  })
+}
