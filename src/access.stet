@@ -88,3 +88,10 @@ pub fn rates(db: State, viewer: Viewer, shearer_id: Str) -> Rates {
   stored = db.rates.get(shearer_id) else fail calls.not_found()
   open_private(viewer, stored) else fail calls.forbidden(not_your_pay)
 }
+
+// The rates that a day is paid at. Until it's signed off, those are today's.
+pub fn rates_on(db: State, viewer: Viewer, shearer_id: Str, day_id: Str) -> Rates {
+  if not db.is_signed_off(day_id) { return rates(db, viewer, shearer_id) }
+  stored = db.final_rates.get((day_id, shearer_id)) else fail calls.not_found()
+  open_private(viewer, stored) else fail calls.forbidden(not_your_pay)
+}

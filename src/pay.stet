@@ -90,7 +90,7 @@ fn line(db: State, viewer: Viewer, shearer_id: Str, day_id: Str, day: Day) -> Pa
   stand = day.stands.find(shearer_id) else panic("the index only has their days")
   runs = db.runs.all().under(day_id).values()
   sheep = runs.sum(run => run.count(stand))
-  rate = access.rates(db, viewer, shearer_id).for_flock(day.flock)
+  rate = access.rates_on(db, viewer, shearer_id, day_id).for_flock(day.flock)
   PayLine {
     day_id,
     date: day.date,

@@ -12,6 +12,7 @@ import ./people
 import ./reset
 import ./runs
 import ./sign_ins
+import ./sign_off
 import ./state { database }
 import ./tally
 
@@ -34,6 +35,7 @@ pub fn add(edit router: backend.Router) {
   reset.add_routes(edit router)
   runs.add_routes(edit router)
   sign_ins.add_routes(edit router)
+  sign_off.add_routes(edit router)
   tally.add_routes(edit router)
   backend.add_sign_out(edit router, database)
   router.background(() => account_mail.send_codes(database))

@@ -4,7 +4,7 @@ import server/members
 import server/private_rows { Private }
 import server/saved_state
 import server/store
-import ../share/shed { Flock, Rate, RunNumber }
+import ../share/shed { Flock, Rate, RunNumber, runs_in_a_day }
 import ./day { Day, DayIndexes }
 import ./dispute { Party }
 import ./roles { Role, is_contractor }
@@ -50,6 +50,9 @@ pub type State {
 
   // By shearer, who is the row's owner.
   pub rates: store.Table<Text, Private<Rates>> = store.Table(),
+
+  // The rates as they were when a day was signed off, by day and shearer.
+  pub final_rates: store.Table<(Text, Text), Private<Rates>> = store.Table(),
 }
 
 pub State is store.Tables
@@ -60,6 +63,19 @@ pub fn State.shearer_name(self, id: Str) -> Text {
 
 pub fn State.account_of(self, shearer_id: Str) -> Text? {
   @sign_ins.find(it => it.shearer, shearer_id)?.0
+}
+
+pub fn State.is_signed_off(self, day_id: Str) -> Bool { @days.get(day_id)?.is_signed_off == true }
+
+pub fn State.has_open_dispute(self, day_id: Str) -> Bool {
+  any number in 1..=runs_in_a_day { @runs.get((day_id, number))?.has_open_dispute() == true }
+}
+
+// Each stand's count for the whole day.
+pub fn State.stand_totals(self, day_id: Str) -> List<Int> {
+  runs = @runs.all().under(day_id).values()
+  stands = @days.get(day_id)?.stands.size else 0
+  List.filled_by(stands, stand => runs.sum(run => run.count(stand)))
 }
 
 pub fn State.party_to(self, day_id: Str, account_id: Str, rank: Int) -> Party {
@@ -98,7 +114,7 @@ pub State is saved_state.Stored {
   // This runs after every change, whichever mutation, job or sign-up made it. If a rule is broken,
   // nothing is saved. Each `proved require` has `stet prove` show that no mutation can break one.
   fn rules(before: State, after: State, edit tx: saved_state.Tx) {
-    State { names, shearers, sign_ins, rates, days, runs } = after
+    State { names, shearers, sign_ins, rates, final_rates, days, runs } = after
     by_contractor = is_contractor(tx.role)
 
     only_own_name = names.all_changes(before.names, (member_id, _, _) => member_id == tx.user_id)
@@ -152,6 +168,22 @@ pub State is saved_state.Stored {
 
     kept_order = tx.keeps_rule("the workmate answers, and then the contractor", answered_fairly)
     proved require kept_order
+
+    all_settled = days.all_changes(before.days, (day_id, _, _) => {
+      not after.is_signed_off(day_id) or not after.has_open_dispute(day_id)
+    })
+
+    kept_settled = tx.keeps_rule("a day isn't signed off with a claim open", all_settled)
+    proved require kept_settled
+
+    stays_final = days.all_changes(before.days, (day_id, _, _) => not before.is_signed_off(day_id))
+      and runs.all_changes(before.runs, ((day_id, _), _, _) => not before.is_signed_off(day_id))
+      and final_rates.all_changes(
+        before.final_rates,
+        ((day_id, _), _, _) => by_contractor and not before.is_signed_off(day_id),
+      )
+    kept_final = tx.keeps_rule("a day that's signed off never changes", stays_final)
+    proved require kept_final
   }
 
   // These are also tested on all of the rows when a new release starts.

@@ -7,7 +7,8 @@ import ./dispute { Dispute, Sheep, Terms }
 import ./run { forged }
 
 // Ann, Bo and Cy are on the three stands of Monday's shed. Jo is the contractor. Ann has a claim
-// that Bo has yet to answer in the first run, and one that he has agreed to in the second.
+// that Bo has yet to answer in the first run, and one that he has agreed to in the second. Friday
+// is signed off.
 fn sample_state() -> State {
   var db = State {}
   for name in ["ann", "bo", "cy"] {
@@ -19,6 +20,8 @@ fn sample_state() -> State {
   db.runs.put(("monday", 1), forged([5, 5, 5], [anns(:with_workmate)]))
   db.runs.put(("monday", 2), forged([5, 5, 5], [anns(:with_contractor)]))
   db.runs.put(("monday", 3), forged([5, 5, 5], []))
+  db.days.put("friday", Day { ..day_with(["ann", "bo"]), is_signed_off: true })
+  db.runs.put(("friday", 1), forged([5, 5], []))
   db
 }
 
@@ -112,4 +115,22 @@ test "each count belongs to a stand on a real day" {
   expect not is_allowed("jo", db => db.runs.put(("tuesday", 1), forged([5], [])))
   expect not is_allowed("jo", db => db.runs.put(("monday", 4), forged([5, 5, 5, 5], [])))
   expect not is_allowed("jo", db => db.days.remove("monday"))
+}
+
+test "a day isn't signed off with a claim open" {
+  signed = Day { ..day_with(["ann", "bo", "cy"]), is_signed_off: true }
+  expect is_allowed("jo", db => db.days.put("tuesday", signed))
+  expect not is_allowed("jo", db => db.days.put("monday", signed))
+}
+
+test "a day that's signed off never changes" {
+  expect not is_allowed("jo", db => db.days.put("friday", day_with(["ann", "bo"])))
+  expect not is_allowed("jo", db => db.runs.put(("friday", 2), forged([5, 5], [])))
+  expect not is_allowed(
+    "ann",
+    db => db.runs.put(("friday", 1), forged([5, 5], [anns(:with_workmate)])),
+  )
+
+  cut = Private("shearer-ann", Rates { ewes: 0.10, hoggets: 0.10, lambs: 0.10 })
+  expect not is_allowed("jo", db => db.final_rates.put(("friday", "shearer-ann"), cut))
 }

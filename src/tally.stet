@@ -23,6 +23,7 @@ pub data Tally {
   details: days.Details,
   is_signed_off: Bool,
   shearers: List<Shearer>,
+  totals: List<Int>,  // by stand
   runs: List<TallyRun>,
   claims: List<ClaimCard>,
   earlier_id: Text?,
@@ -43,6 +44,7 @@ export query of_day(user: User, db: State, now: Now, id: Text?) -> Tally? {
     details: days.details_of(board.day),
     is_signed_off: board.day.is_signed_off,
     shearers: board.shearers,
+    totals: db.stand_totals(day_id),
     runs: board.runs.map((number, run) => shown_run(number, run, may_change, now)),
     claims: board.cards(now),
     earlier_id: if place > 0 { in_order[place - 1] } else { none },

@@ -7,6 +7,7 @@ import widgets/menus { Menu, MenuItem }
 import ../../share/shed { RunNumber, run_numbers }
 import ../../src/days { Choice }
 import ../../src/runs
+import ../../src/sign_off
 import ../../src/tally { Tally, TallyRun }
 import ./day_forms { DayEditor, NewStand }
 import ./figures
@@ -30,6 +31,9 @@ pub view DayTools(tally: Tally) {
 
   <div class="row">
     for run in tally.runs if run.may_rub_out { <RubOut day_id={tally.id} run={run}/> }
+    if not tally.runs.is_empty() and figures.in_dispute(tally) == 0 {
+      <SignOff tally={tally} class.primary={@unwritten.is_empty()}/>
+    }
     if @unwritten.first() is some(number) {
       <button class="primary" on.click={@open = :run(number)}>"Write up run {number}"</button>
     }
@@ -52,6 +56,23 @@ pub view DayTools(tally: Tally) {
     some(:new_stand(lineup)) => <NewStand tally={tally} lineup={lineup} on.close={@open = none}/>
     none => {}
   }
+}
+
+view SignOff(tally: Tally, ...button) {
+  live decision = calls.deciding_on(tally.totals)
+
+  <button
+    on.click={
+      question = "Sign off {figures.farmer_total(tally)} sheep at {tally.details.farm}?"
+      detail = "The tally and the pay will be final, and nobody can claim from this day again."
+      if await dialog.confirm(question, detail, accept: "Sign it off") {
+        await Server.sign_off.sign(tally.id, @decision.seen)
+      }
+    }
+    ...
+  >
+    "Sign off"
+  </button>
 }
 
 view RubOut(day_id: Str, run: TallyRun) {

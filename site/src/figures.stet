@@ -9,10 +9,6 @@ pub fn run(tally: Tally, number: Int) -> read TallyRun? {
 
 pub fn farmer_total(tally: Tally) -> Int { tally.runs.sum(it => it.farmer_count) }
 
-pub fn stand_total(tally: Tally, stand: Int) -> Int {
-  tally.runs.sum(it => it.cells.get(stand)?.count else 0)
-}
-
 pub fn in_dispute(tally: Tally) -> Int { tally.runs.sum(it => it.cells.sum(cell => cell.losing)) }
 
 // How far each thing in the drawing reaches, in sheep.
@@ -30,9 +26,8 @@ pub fn headline(tally: Tally) -> Text {
 // The line under the headline, which says how far the day has got and who is ahead.
 pub fn summary(tally: Tally) -> Text {
   if tally.runs.is_empty() { return "The first run hasn't been counted out yet." }
-  best = tally.shearers.map(it => stand_total(tally, it.stand)).max() else 0
-  leaders =
-    tally.shearers.filter(it => stand_total(tally, it.stand) == best).map(it => copy it.name)
+  best = tally.totals.max() else 0
+  leaders = tally.shearers.filter(it => tally.totals[it.stand] == best).map(it => copy it.name)
   verb = if leaders.size == 1 { "has" } else { "share" }
   progress = if tally.runs.size == runs_in_a_day {
     "all four runs"

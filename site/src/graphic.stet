@@ -59,7 +59,7 @@ view StandRow(tally: Tally, shearer: Shearer, scale: Scale, on.claim: Target) {
         }
       </div>
     }
-    <div class="total" role="cell">"{figures.stand_total(tally, shearer.stand)}"</div>
+    <div class="total" role="cell">"{tally.totals[shearer.stand]}"</div>
   </div>
 }
 

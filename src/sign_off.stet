@@ -1,0 +1,25 @@
+// Signing off a day, which makes its tally and its pay final.
+import calls { Seen }
+import server/backend { Staff }
+import ./access
+import ./day { Day }
+import ./state { State }
+
+// `totals` is each stand's count for the day, as the contractor saw it.
+export mutation sign(_: Staff, edit db: State, day_id: Text, totals: Seen<List<Int>>) {
+  day = access.open_day(db, day_id)
+  if db.runs.count_under(day_id) == 0 { fail calls.invalid("This day has no counts to sign off.") }
+  if db.has_open_dispute(day_id) {
+    fail calls.invalid("This day has an open claim, which has to be settled first.")
+  }
+
+  totals.check_unchanged(db.stand_totals(day_id))
+
+  // Each row is copied as it is, so it stays private to the same shearer.
+  for shearer_id in day.stands {
+    rates = db.rates.get(shearer_id) else panic("every shearer has rates")
+    db.final_rates.put((day_id, shearer_id), rates)
+  }
+
+  db.days.put(day_id, Day { ..day, is_signed_off: true })
+}

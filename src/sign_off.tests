@@ -1,0 +1,76 @@
+import calls { Edit }
+import test_tabs { css }
+import server/scenarios { wait }
+import ./days { at_glenmore }
+import ./fixture { Shed, answer, monday, toms_stand }
+import ./gang { hire }
+import ./main { play }
+import ./pay { earned }
+import ./runs
+import ./tally { tally_of }
+
+with scenarios
+
+fn sign_as_written(shed: Shed) {
+  shed.jo.send(Server.sign_off.sign(shed.day, Seen.of([84, 97, 61])))
+}
+
+test "a day isn't signed off with a claim open, or on totals that have since moved" {
+  play(() => {
+    shed = monday()
+    id = shed.ask(shed.mere, toms_stand, 4)
+    expect sign_as_written(shed) fails e and e.message.contains("open claim")
+    answer(shed.tom, id, :agree)
+    expect sign_as_written(shed) fails e and e.message.contains("open claim")
+    answer(shed.jo, id, :approve)
+    expect sign_as_written(shed) fails e and e.code == "changed_elsewhere"
+
+    signing = Server.sign_off.sign(shed.day, Seen.of([88, 93, 61]))
+    expect shed.mere.send(signing) fails e and e.kind is :forbidden
+    shed.jo.send(signing)
+  })
+}
+
+test "nothing about a day can change once it's signed off" {
+  play(() => {
+    (shed, late) = (monday(), hire("Wiri"))
+    written_at = tally_of(shed.jo, shed.day).runs[0].written_at
+    sign_as_written(shed)
+    expect shed.ask(shed.mere, toms_stand, 4) fails e and e.message.contains("signed off")
+    to_lambs = Edit.of(at_glenmore(), at_glenmore(flock: :lambs))
+    expect shed.jo.send(Server.days.update(shed.day, to_lambs)) fails e
+      and e.message.contains("signed off")
+    for change in [
+      Server.runs.write_up(shed.day, 3, [1, 1, 1], 3),
+      Server.runs.rub_out(shed.day, 1, Seen.of(written_at)),
+      Server.days.add_stand(shed.day, late),
+      Server.days.remove(shed.day),
+    ] {
+      expect shed.jo.send(change) fails e and e.message.contains("signed off")
+    }
+  })
+}
+
+test "a new rate changes the pay for an open day, and not for one that's signed off" {
+  play(() => {
+    shed = monday()
+    sign_as_written(shed)
+    shed.write_up(shed.jo.send(Server.days.start(shed.shearer_ids, at_glenmore())), 1, [0, 10, 0])
+    tom = copy shed.jo.send(Server.gang.list())[toms_stand]
+    raise = Edit.of(tom.details, gang.Details { ..tom.details, ewes: 3.00 })
+    _ = shed.jo.send(Server.gang.update(tom.id, raise))
+    expect earned(shed.tom) == 272.50  // 97 at $2.50, and 10 at $3.00
+  })
+}
+
+test "the contractor signs off a day, and nobody is then offered a change" with test_tabs {
+  play(() => {
+    shed = monday()
+    (jo, mere) = (shed.jo.open_tab("/"), shed.mere.open_tab("/"))
+    jo.click("Sign off")
+    jo.click("Sign it off")
+    wait(5s)
+    expect mere.is_visible("Signed off") and mere.count(css("main button")) == 0
+    expect jo.count(css("main button")) == 0
+  })
+}
