@@ -36,3 +36,6 @@ section.claims { border-top: 0; padding-top: .5rem }
 
 .lineup li { justify-content: space-between }
 .lineup label { flex: 1 }
+
+.welcome { display: grid; gap: 1rem; max-width: 34rem; margin-top: 8vh }
+.welcome > svg { max-width: 22rem }

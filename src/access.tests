@@ -64,7 +64,7 @@ test "nothing that Mere reads or does tells her Tom's rate" with scenarios {
 const only_for_contractors: List<Text> = [
   "/_calls/people/*", "/_calls/gang/*", "/_calls/sign_ins/*", "/_calls/runs/*", "/_calls/pay/wages",
   "/_calls/days/lineup", "/_calls/days/start", "/_calls/days/update", "/_calls/days/add_stand",
-  "/_calls/days/remove", "/_calls/sign_off/*",
+  "/_calls/days/remove", "/_calls/sign_off/*", "/_calls/sample/*",
 ]
 
 const not_for_newcomers = """

@@ -12,6 +12,7 @@ pub data Day {
   flock: Flock,
   stands: List<Text>,  // the shearers' ids, in their order along the board
   is_signed_off: Bool = false,
+  is_sample: Bool = false,
 }
 
 pub data DayIndexes { date: store.Index<time.Date>, shearer: store.Index<(Text, time.Date)> }

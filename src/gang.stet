@@ -38,7 +38,7 @@ export mutation update(staff: Staff, edit db: State, id: Text, change: Edit<Deta
 }
 
 fn details_of(db: State, viewer: Viewer, id: Str) -> Details {
-  Shearer { name, has_left } = db.shearers.get(id) else fail calls.not_found()
+  Shearer { name, has_left, .. } = db.shearers.get(id) else fail calls.not_found()
   Rates { ewes, hoggets, lambs } = access.rates(db, viewer, id)
   Details { name, ewes, hoggets, lambs, has_left }
 }
@@ -46,7 +46,8 @@ fn details_of(db: State, viewer: Viewer, id: Str) -> Details {
 fn save(edit db: State, id: Str, details: Details) {
   Details { name, ewes, hoggets, lambs, has_left } = details
   check_name_is_free(db, id, name)
-  db.shearers.put(id, Shearer { name, has_left })
+  is_sample = db.shearers.get(id)?.is_sample == true
+  db.shearers.put(id, Shearer { name, has_left, is_sample })
   db.rates.put(id, Private(id, Rates { ewes, hoggets, lambs }))
 }
 

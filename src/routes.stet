@@ -11,6 +11,7 @@ import ./pay
 import ./people
 import ./reset
 import ./runs
+import ./sample
 import ./sign_ins
 import ./sign_off
 import ./state { database }
@@ -34,6 +35,7 @@ pub fn add(edit router: backend.Router) {
   people.add_routes(edit router)
   reset.add_routes(edit router)
   runs.add_routes(edit router)
+  sample.add_routes(edit router)
   sign_ins.add_routes(edit router)
   sign_off.add_routes(edit router)
   tally.add_routes(edit router)

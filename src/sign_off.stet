@@ -14,12 +14,6 @@ export mutation sign(_: Staff, edit db: State, day_id: Text, totals: Seen<List<I
   }
 
   totals.check_unchanged(db.stand_totals(day_id))
-
-  // Each row is copied as it is, so it stays private to the same shearer.
-  for shearer_id in day.stands {
-    rates = db.rates.get(shearer_id) else panic("every shearer has rates")
-    db.final_rates.put((day_id, shearer_id), rates)
-  }
-
+  db.fix_rates(day_id, day.stands)
   db.days.put(day_id, Day { ..day, is_signed_off: true })
 }

@@ -19,7 +19,7 @@ pub type ShearerName = Text
   where not it.is_blank() and it.char_count() <= 30, "Enter a name of up to 30 characters."
 
 // Someone in the gang. They needn't have an account to be given a stand and be paid.
-pub data Shearer { name: ShearerName, has_left: Bool = false }
+pub data Shearer { name: ShearerName, has_left: Bool = false, is_sample: Bool = false }
 
 // What a shearer is paid for each head.
 pub data Rates { ewes: Rate, hoggets: Rate, lambs: Rate }
@@ -76,6 +76,14 @@ pub fn State.stand_totals(self, day_id: Str) -> List<Int> {
   runs = @runs.all().under(day_id).values()
   stands = @days.get(day_id)?.stands.size else 0
   List.filled_by(stands, stand => runs.sum(run => run.count(stand)))
+}
+
+// Keeps today's rates for a day. Each row is copied whole, so it's private to the same shearer.
+pub fn State.fix_rates(edit self, day_id: Str, shearer_ids: [Text]) {
+  for shearer_id in shearer_ids {
+    rates = @rates.get(shearer_id) else panic("every shearer has rates")
+    @final_rates.put((day_id, shearer_id), rates)
+  }
 }
 
 pub fn State.party_to(self, day_id: Str, account_id: Str, rank: Int) -> Party {
@@ -137,6 +145,13 @@ pub State is saved_state.Stored {
     kept_days = tx.keeps_rule("only the contractor keeps the days", same_days or by_contractor)
     proved require kept_days
 
+    stays_real = days.all_changes(before.days, (_, old_day, new_day) => {
+      old_day?.is_sample != false or new_day?.is_sample != true
+    })
+
+    kept_real = tx.keeps_rule("a real day never becomes a sample", stays_real)
+    proved require kept_real
+
     stands_stay = days.all_changes(before.days, (_, old_day, new_day) => {
       (some(was), some(now)) = (old_day, new_day) else return true
       was.stands.size <= now.stands.size and now.stands[..was.stands.size] == was.stands
@@ -147,7 +162,8 @@ pub State is saved_state.Stored {
 
     written_fairly = runs.all_changes(before.runs, ((day_id, _), old_run, new_run) => {
       party = before.party_to(day_id, tx.user_id, tx.role)
-      run_rules.is_written_fairly(old_run, new_run, party, tx.now)
+      swaps_sample(before, after, day_id)
+        or run_rules.is_written_fairly(old_run, new_run, party, tx.now)
     })
 
     kept_counts = tx.keeps_rule("the contractor writes up a run, and it then stays", written_fairly)
@@ -176,11 +192,11 @@ pub State is saved_state.Stored {
     kept_settled = tx.keeps_rule("a day isn't signed off with a claim open", all_settled)
     proved require kept_settled
 
-    stays_final = days.all_changes(before.days, (day_id, _, _) => not before.is_signed_off(day_id))
-      and runs.all_changes(before.runs, ((day_id, _), _, _) => not before.is_signed_off(day_id))
+    stays_final = days.all_changes(before.days, (day_id, _, _) => may_touch(before, after, day_id))
+      and runs.all_changes(before.runs, ((day_id, _), _, _) => may_touch(before, after, day_id))
       and final_rates.all_changes(
         before.final_rates,
-        ((day_id, _), _, _) => by_contractor and not before.is_signed_off(day_id),
+        ((day_id, _), _, _) => by_contractor and may_touch(before, after, day_id),
       )
     kept_final = tx.keeps_rule("a day that's signed off never changes", stays_final)
     proved require kept_final
@@ -204,4 +220,16 @@ pub State is saved_state.Stored {
     kept_days_stay = checks.keeps_rule("a day that has counts isn't removed", days_stay)
     proved require kept_days_stay
   }
+}
+
+// Whether this change adds or removes a whole day of the sample.
+fn swaps_sample(before: State, after: State, day_id: Str) -> Bool {
+  match (before.days.get(day_id), after.days.get(day_id)) {
+    (none, some(day)) | (some(day), none) => day.is_sample
+    else => false
+  }
+}
+
+fn may_touch(before: State, after: State, day_id: Str) -> Bool {
+  not before.is_signed_off(day_id) or swaps_sample(before, after, day_id)
 }

@@ -134,3 +134,16 @@ test "a day that's signed off never changes" {
   cut = Private("shearer-ann", Rates { ewes: 0.10, hoggets: 0.10, lambs: 0.10 })
   expect not is_allowed("jo", db => db.final_rates.put(("friday", "shearer-ann"), cut))
 }
+
+test "only a sample day may come with its claims made, and a real day never becomes one" {
+  is_sample = each(false, true)
+  expect is_sample == is_allowed("jo", db => {
+    db.days.put("tuesday", Day { ..day_with(["ann", "bo"]), is_sample })
+    db.runs.put(("tuesday", 1), forged([5, 5], [anns(:approved)]))
+  })
+
+  expect not is_allowed("jo", db => db.days.put("monday", Day {
+    ..day_with(["ann", "bo", "cy"]),
+    is_sample: true,
+  }))
+}

@@ -22,6 +22,7 @@ pub data Tally {
   id: Text,
   details: days.Details,
   is_signed_off: Bool,
+  is_sample: Bool,
   shearers: List<Shearer>,
   totals: List<Int>,  // by stand
   runs: List<TallyRun>,
@@ -29,6 +30,7 @@ pub data Tally {
   earlier_id: Text?,
   later_id: Text?,
   may_change: Bool,
+  may_clear_sample: Bool,
 }
 
 // `id` is none for the latest day. The result is none if there are no days yet.
@@ -43,6 +45,7 @@ export query of_day(user: User, db: State, now: Now, id: Text?) -> Tally? {
     id: day_id,
     details: days.details_of(board.day),
     is_signed_off: board.day.is_signed_off,
+    is_sample: board.day.is_sample,
     shearers: board.shearers,
     totals: db.stand_totals(day_id),
     runs: board.runs.map((number, run) => shown_run(number, run, may_change, now)),
@@ -50,6 +53,7 @@ export query of_day(user: User, db: State, now: Now, id: Text?) -> Tally? {
     earlier_id: if place > 0 { in_order[place - 1] } else { none },
     later_id: in_order.get(place + 1),
     may_change,
+    may_clear_sample: viewer.is_contractor,
   }
 }
 

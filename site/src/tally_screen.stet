@@ -5,11 +5,11 @@ import ../../src/account
 import ../../src/tally { Tally }
 import ./claim_form { ClaimForm, Target }
 import ./claim_list { AnswerForm, Answering, ClaimList }
-import ./day_forms { StartDayButton }
 import ./day_tools { DayTools }
 import ./figures
 import ./graphic { Graphic }
 import ./layout { Shell }
+import ./welcome { NoDaysYet, SampleNotice }
 import ./words
 
 view LatestTally() at "/" in Shell {
@@ -19,10 +19,7 @@ view LatestTally() at "/" in Shell {
   if @latest is some(tally) {
     <DayPage tally={tally} key={tally.id}/>
   } else {
-    <div class="empty">
-      <h1>"No shearing has been written up yet"</h1>
-      if @me.is_contractor { <StartDayButton/> }
-    </div>
+    <NoDaysYet is_contractor={@me.is_contractor}/>
   }
 }
 
@@ -63,6 +60,7 @@ view DayPage(tally: Tally) {
     cards={tally.claims.filter(card => not card.stage.is_open())}
     on.answer={@answering = value}
   />
+  if tally.is_sample { <SampleNotice is_contractor={tally.may_clear_sample}/> }
 
   if @claiming is some(target) {
     <ClaimForm tally={tally} target={target} on.close={@claiming = none}/>
