@@ -11,31 +11,53 @@
   --raddle: light-dark(#c2350f, #ff8458);
   --fleece: light-dark(#958c7d, #8f8778);
   --face: light-dark(#2b2722, #e4dccd);
-  --pace: light-dark(#e9e2d1, #3a352d);
+  --pace: light-dark(#e7dfcb, #3a352d);
 }
 
-.brand { font-family: var(--font-heading); font-size: 1.25rem; font-weight: 700 }
-.emblem { width: 1.75rem; fill: var(--fleece) }
 .raddle { color: var(--raddle) }
-.waiting { min-width: 1.125rem; padding-inline: .25rem; border-radius: 1rem; background: var(--raddle); color: var(--background); font-size: .6875rem; font-weight: 700; line-height: 1.125rem; text-align: center }
+
+/* The bar along the top. On a phone its nav moves to the bottom. */
+.brand { font: 700 clamp(1rem, 4vw, 1.25rem) var(--font-heading); white-space: nowrap }
+.emblem { width: 1.75rem; fill: var(--fleece) }
+nav a { position: relative }
+.waiting {
+  position: absolute;
+  inset: 0 auto auto calc(50% + .375rem);
+  min-width: 1.125rem;
+  padding-inline: .25rem;
+  border-radius: 1rem;
+  background: var(--raddle);
+  color: var(--background);
+  font: 700 .6875rem/1.125rem var(--font-sans);
+  text-align: center;
+}
+@media (min-width: 48rem) { .waiting { position: static } }
+
+/* Forms */
+dialog h2 { font: 700 1.375rem/1.2 var(--font-heading) }
+dialog form > p { margin: 0 }
+form.short { max-width: 26rem }
 .fields { display: grid; grid-auto-flow: column; grid-auto-columns: minmax(0, 1fr); gap: .75rem }
 .stand-fields { display: grid; grid-template-columns: repeat(auto-fill, minmax(7rem, 1fr)); align-items: end; gap: .75rem }
-form.short { max-width: 26rem }
+.lineup { margin: 0 }
+.lineup li { justify-content: space-between }
+.lineup label { flex: 1 }
+.list .let-in { flex: none; width: auto }
 
-.sign-in { width: 100%; max-width: 24rem; margin: 12vh auto 2rem }
-.signed-out { visibility: hidden }
-.sign-in-again { width: 26rem; border: 0; background: none; box-shadow: none }
-.sign-in-again[open] { display: grid; gap: 1rem }
-.sign-in-again > .row { order: -1 }
-.sign-in-again::backdrop { background: var(--background) }
-fieldset[name=code] { display: contents }
-
+/* Lists of claims */
 section.claims { border-top: 0; padding-top: .5rem }
 .claims > h2 { font: 700 .8125rem var(--font-sans); letter-spacing: .06em; text-transform: uppercase }
 .claims > div { display: grid; grid-template-columns: repeat(auto-fill, minmax(min(100%, 21rem), 1fr)); gap: 2rem }
 
-.lineup li { justify-content: space-between }
-.lineup label { flex: 1 }
+.welcome { display: grid; gap: 1.25rem; max-width: 32rem; margin: 10vh auto 0 }
+.welcome > * { margin: 0 }
 
-.welcome { display: grid; gap: 1rem; max-width: 34rem; margin-top: 8vh }
-.welcome > svg { max-width: 22rem }
+/* Signing in */
+.sign-in { width: 100%; max-width: 24rem; margin: 8vh auto 2rem }
+.signed-out { visibility: hidden }
+.sign-in-again { width: 26rem; border: 0; background: none; box-shadow: none }
+.sign-in-again[open] { display: grid; gap: 1rem }
+.sign-in-again .sign-in { margin-block: 0 }
+.sign-in-again > .row { order: -1 }
+.sign-in-again::backdrop { background: var(--background) }
+fieldset[name=code] { display: contents }

@@ -12,7 +12,7 @@ import ./pace
 import ./run { Run }
 import ./state { State }
 
-pub data Shearer { key stand: Size, name: Text, usual: Int?, is_me: Bool }
+pub data Shearer { key stand: Size, name: Text, usual: Int?, is_me: Bool, has_account: Bool }
 
 // One of the two shearers in a claim, with their count in that run as it is now.
 pub data Side { shearer: Shearer, count: Int }
@@ -46,8 +46,13 @@ pub fn Board.new(db: State, user: User, day_id: Str) -> Board {
   party = db.party_to(day_id, user.id, user.role)
   var shearers = List<Shearer>(), runs = Map<RunNumber, Run>()
   for stand, id in day.stands {
-    usual = pace.usual(db, id, day)
-    shearers.push(Shearer { stand, name: db.shearer_name(id), usual, is_me: party.stand == stand })
+    shearers.push(Shearer {
+      stand,
+      name: db.shearer_name(id),
+      usual: pace.usual(db, id, day),
+      is_me: party.stand == stand,
+      has_account: db.account_of(id) is not none,
+    })
   }
 
   for row in db.runs.all().under(day_id) { runs[row.key().1] = row.value() }

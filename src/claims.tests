@@ -5,6 +5,7 @@ import ./account { joined }
 import ./fixture { anas_stand, answer, meres_stand, monday, toms_stand }
 import ./gang { hire }
 import ./main { play }
+import ./people { id_of }
 import ./sign_ins { let_in_as }
 import ./days
 
@@ -183,6 +184,22 @@ test "a claim can start from a workmate's run in the drawing" with test_tabs {
     expect tab.count(css(".board button")) == 4
     tab.click("Claim from Ana in run 2")
     expect tab.texts(css("dialog .comparison b")) == ["Mere 44 → 45", "Ana 30 → 29"]
+    tab.type("Run", "Run 1")
+    tab.click("Cancel")
+    tab.click("Claim from Tom in run 2")
+    expect tab.texts(css("dialog .comparison b")) == ["Mere 44 → 45", "Tom 45 → 44"]
     expect not shed.jo.open_tab("/").is_visible("Claim sheep")
+  })
+}
+
+test "a shearer is warned if their workmate has no account to answer with" with test_tabs {
+  play(() => {
+    shed = monday()
+    shed.jo.send(Server.sign_ins.shut_out(id_of(shed.jo, "tom")))
+    tab = shed.mere.open_tab("/")
+    tab.click("Claim sheep")
+    expect tab.is_visible("Tom has no account yet, and will need one to answer.")
+    expect answer(shed.tom, shed.ask(shed.mere, toms_stand, 1), :agree) fails e
+      and e.kind is :forbidden
   })
 }

@@ -56,3 +56,13 @@ test "a contractor can disable another, even the first, but not themselves" with
     expect ann.send(Server.people.set_disabled(ann_id, true)) fails e and e.kind is :forbidden
   })
 }
+
+test "making someone a contractor is asked about first" with scenarios, test_tabs {
+  play(() => {
+    ((ann, _), office) = (invited("ann"), contractor().open_tab("/people"))
+    office.click("Make ann@example.com contractor")
+    expect ann.send(Server.people.list()) fails e and e.kind is :forbidden
+    office.click("Promote")
+    expect ann.send(Server.people.list()).size == 2
+  })
+}

@@ -23,7 +23,7 @@ test "a newcomer waits until the contractor says who they are" with test_tabs {
     office = jo.open_tab("/gang")
     office.type("Who is mere@example.com?", "Mere Walker")
     office.click("Let mere@example.com in")
-    expect becomes_true(15s, () => phone.is_visible("Mere Walker"))
+    expect becomes_true(15s, () => phone.has_text(css("header"), "Mere Walker"))
     expect not phone.is_visible("Waiting to be let in")
 
     office.click("Shut out mere@example.com")

@@ -1,14 +1,29 @@
-article { display: flex; flex-direction: column; gap: .75rem; padding-top: .625rem; border-top: 1px solid var(--foreground); break-inside: avoid; scroll-margin-top: 5rem }
-article.open { border-top: 2px solid var(--raddle) }
-article:target h3 { color: var(--raddle) }
+article {
+  display: grid;
+  align-content: start;
+  gap: .75rem 2.5rem;
+  padding-top: .625rem;
+  border-top: 1px solid var(--foreground);
+  break-inside: avoid;
+  scroll-margin-top: 5rem;
+}
+article > * { margin: 0 }
 h3 { margin: 0; font: 700 1.25rem/1.2 var(--font-heading) }
 hgroup p { font-size: .8125rem }
 
-.comparison { display: grid; grid-template-columns: repeat(2, minmax(0, 15rem)); gap: 1.25rem; align-items: end }
-.comparison p { margin: 0 0 .25rem; font-size: .8125rem }
-.comparison small { font-size: .75rem; color: var(--muted-foreground); white-space: nowrap }
+/* An open claim takes a whole row, so that on a wide screen its drawing is large enough to judge. */
+article.open { grid-column: 1 / -1; border-top: 2px solid var(--raddle) }
+@media (min-width: 52rem) {
+  article.open { grid-template-columns: minmax(0, 2fr) minmax(0, 3fr) }
+  article.open > * { grid-column: 1 }
+  article.open > .comparison { grid-area: 1 / 2 / 4; padding-top: .25rem }
+}
 
-.trail { display: grid; gap: .375rem; margin: 0; padding: 0; list-style: none; font-size: .8125rem }
+.comparison { display: grid; grid-template-columns: repeat(2, minmax(0, 1fr)); align-content: start; gap: 1.25rem }
+.comparison p { display: grid; margin: 0 0 .25rem; font-size: .875rem; line-height: 1.3 }
+.comparison small { font-size: .75rem; color: var(--muted-foreground) }
+
+.trail { display: grid; gap: .375rem; padding: 0; list-style: none; font-size: .8125rem }
 .trail li { margin: 0 }
 q { display: block; font: italic 1rem/1.35 var(--font-heading); overflow-wrap: anywhere }
 

@@ -85,7 +85,6 @@ view SideOfClaim(side: Side, change: Int, scale: Scale) {
   <div>
     <p>
       <b>"{side.shearer.name} {side.count} → {side.count + change}"</b>
-      " "
       <small>{words.pace(side.shearer.usual)}</small>
     </p>
     <Marks

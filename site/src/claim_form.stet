@@ -94,6 +94,9 @@ view Preview(tally: Tally, target: Target, sheep: Int) {
     workmate={Side { shearer: workmate, count: theirs.count }}
     sheep={if 0 <= sheep <= unclaimed { sheep } else { 0 }}
   />
+  if not workmate.has_account {
+    <p class="muted">"{workmate.name} has no account yet, and will need one to answer."</p>
+  }
   if theirs.losing > 0 or sheep > unclaimed {
     <p class="muted">"You can claim up to {unclaimed} of {workmate.name}'s {theirs.count}."</p>
   }

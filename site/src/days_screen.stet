@@ -27,6 +27,7 @@ view DaysScreen() at "/days" in Shell {
     view cell(day, field) {
       match field {
         "date" => <a class="row-link" href="/days/{day.id}">{day_name(day.date)}</a>
+        "sheep" => "{day.sheep.with_commas()}"
         "flock" => "{day.flock.label}"
         "is_signed_off" if day.is_signed_off => "Signed off"
         "is_signed_off" if day.open_claims == 0 => "Not signed off"

@@ -20,7 +20,7 @@ view GangScreen() at "/gang" in Shell {
     data_table.column("details.ewes", "Ewes"),
     data_table.column("details.hoggets", "Hoggets"),
     data_table.column("details.lambs", "Lambs"),
-    data_table.column("account", "Signs in as", cell_class: "wrap", has_data: false),
+    data_table.column("account", "Signs in as", width: 320, cell_class: "wrap", has_data: false),
     data_table.actions_column("Edit", width: 72),
   ]
   live table = data_table.table(@members, member => member.id, @columns, is_paged: false)
@@ -34,6 +34,7 @@ view GangScreen() at "/gang" in Shell {
     <a class="button ghost" href="/people">"Accounts"</a>
     <button class="primary" on.click={@is_adding = true}>"Add a shearer"</button>
   </header>
+  <Newcomers accounts={@accounts} gang={@members}/>
   <data_table.Table table={@table} label="The gang" empty="There's nobody in the gang yet.">
     view cell(member, field) {
       Details { name, ewes, hoggets, lambs, has_left } = member.details
@@ -53,7 +54,6 @@ view GangScreen() at "/gang" in Shell {
       }
     }
   </data_table.Table>
-  <Newcomers accounts={@accounts} gang={@members}/>
 
   if @is_adding { <NewShearer on.close={@is_adding = false}/> }
   if @members.first_where(member => @editing_id == member.id) is some(member) {

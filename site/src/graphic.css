@@ -35,6 +35,7 @@ figcaption { font-size: .75rem; color: var(--muted-foreground); text-align: star
 
 .notes { display: grid; gap: .125rem; padding-top: .1875rem; border-top: 1px solid var(--raddle) }
 .notes a { font: italic .8125rem/1.25 var(--font-heading); color: var(--raddle); text-decoration: none }
+.notes b { display: inline-block }
 .notes a:hover { text-decoration: underline }
 
 /* On a phone, each stand's four runs fold into two rows under its name. */

@@ -39,7 +39,10 @@ pub view Shell(children: view()) in Layout {
       <a class="brand" href="/"><Sheep class="emblem"/>"Whose Sheep Were Those"</a>
       <Sections me={@me} waiting={@waiting}/>
       <div class="row">
-        <a href="/account" class="my-name">{@me.name}</a>
+        <a href="/account" class="button ghost small" aria-label="Your account">
+          <Icon name={icons.user_round}/>
+          <span class="wide-only">{@me.name}</span>
+        </a>
         <button class="ghost small" on.click={Server.sign_out("/")}>"Sign out"</button>
       </div>
     </header>

@@ -60,6 +60,13 @@ pub view Marks(
   </svg>
 }
 
+// A run that's only for show.
+pub view Flourish() {
+  <div class="flourish">
+    <Marks count={54} losing={4} gaining={0} usual={50} scale={Scale.fitting([])}/>
+  </div>
+}
+
 // Says what the marks mean.
 pub view Legend() {
   <ul class="legend">
@@ -82,7 +89,7 @@ pub view SheepShape() {
         <path d="M4 8h1v3.8H4zM8.4 8h1v3.8h-1z" fill="currentColor" stroke="none"/>
         <path d="M11.0 6.3A1.7 1.7 0 0 1 9.4 8.0A1.7 1.7 0 0 1 6.4 8.6A1.7 1.7 0 0 1 3.6 7.9A1.7 1.7 0 0 1 2.1 6.1A1.7 1.7 0 0 1 2.8 4.2A1.7 1.7 0 0 1 5.2 2.9A1.7 1.7 0 0 1 8.3 3.0A1.7 1.7 0 0 1 10.6 4.3A1.7 1.7 0 0 1 11.0 6.3Z"/>
         <path
-          d="M10 3.2L12 2.4C13.6 2.2 15 4.8 14.7 5.9C14.2 6.9 11.4 6.2 11.2 4.1Z"
+          d="M9 3.2L11.2 2C13 1.7 14.8 4.5 14.5 5.7C14 7 10.6 6.6 10.3 4.1Z"
           fill="currentColor"
           stroke="none"
         />

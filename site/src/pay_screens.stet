@@ -85,6 +85,7 @@ view WagesScreen(week: time.Date? = none) at "/wages" in Shell {
         "name" => <a class="row-link" href="/wages/{row.shearer_id}?week={@wages.week.monday}">
           {row.name}
         </a>
+        "sheep" => "{row.sheep.with_commas()}"
         "pay" => "{dollars(row.pay)}"
         "is_final" => "{standing(row.is_final)}"
         else => "{@table.cell_text(row, field)}"

@@ -1,5 +1,6 @@
 // The contractor's list of accounts. For anyone else the query is refused, and they get the error
 // page.
+import widgets/dialog
 import ../../src/people { Person }
 import ../../src/roles { Role }
 import ./layout { Field, Shell }
@@ -42,13 +43,14 @@ view PersonRow(person: Person) {
       <small>
         {person.role.name}
         if person.is_invited { ", invited" }
+        if person.is_disabled { ", disabled" }
       </small>
     </div>
     if person.may_change {
       for role in Role.all.filter(it => it != person.role) key role {
         <button
           aria-label="Make {person.email} {role.name}"
-          on.click={await Server.people.set_role(person.id, role)}
+          on.click={await give_role(person, role)}
         >
           "Make {role.name}"
         </button>
@@ -70,4 +72,15 @@ view PersonRow(person: Person) {
       }
     }
   </li>
+}
+
+// Pay that has been seen can't be unseen, so a promotion is asked about first.
+fn give_role(person: Person, role: Role) {
+  question = "Make {person.name} a contractor?"
+  detail = "They'll see everyone's pay, and can give the final word on claims."
+  if role is :contractor and not await dialog.confirm(question, detail, accept: "Promote") {
+    return
+  }
+
+  await Server.people.set_role(person.id, role)
 }

@@ -3,11 +3,13 @@ import calls
 import ../../share/joining { anyone_may_join }
 import ../../src/account
 import ./layout { Field }
+import ./marks { Flourish }
 
 pub view SignInForm() {
   var is_joining = false
 
   <div class="card stack sign-in">
+    <Flourish/>
     <hgroup>
       <h1>"Whose Sheep Were Those"</h1>
       <p>"The gang's tally, and a fair way to put it right."</p>

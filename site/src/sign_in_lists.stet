@@ -8,7 +8,7 @@ pub view Newcomers(accounts: List<SignIn>, gang: List<GangMember>) {
   live unclaimed = gang.filter(member => not accounts.any(it => it.shearer_id == member.id))
 
   if not @waiting.is_empty() {
-    <section>
+    <div class="card stack">
       <hgroup>
         <h2>"Waiting to be let in"</h2>
         <p>
@@ -18,14 +18,14 @@ pub view Newcomers(accounts: List<SignIn>, gang: List<GangMember>) {
       <ul class="list">
         for newcomer in @waiting { <Newcomer newcomer={newcomer} choices={@unclaimed}/> }
       </ul>
-    </section>
+    </div>
   }
 }
 
 view Newcomer(newcomer: SignIn, choices: List<GangMember>) {
   <li>
     <div>{newcomer.name} <small>{newcomer.email}</small></div>
-    <form class="row" on.submit={await Server.sign_ins.let_in(newcomer.account_id, form)}>
+    <form class="row let-in" on.submit={await Server.sign_ins.let_in(newcomer.account_id, form)}>
       <select name="shearer_id" aria-label="Who is {newcomer.email}?" required>
         <option value="">"Which shearer?"</option>
         for member in choices { <option value={member.id}>{member.details.name}</option> }

@@ -3,11 +3,11 @@ import router
 import widgets/dialog
 import ../../src/sample
 import ./day_forms { StartDayButton, today }
-import ./marks { Marks, Scale }
+import ./marks { Flourish }
 
 pub view NoDaysYet(is_contractor: Bool) {
   <div class="welcome">
-    <Marks count={52} losing={4} gaining={0} usual={48} scale={Scale.fitting([])}/>
+    <Flourish/>
     <h1>"The tally book is empty"</h1>
     if is_contractor {
       <p>
