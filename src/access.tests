@@ -1,7 +1,9 @@
 import calls { Edit, Seen }
 import server/access_test { Customer }
+import server/request_search
 import server/scenarios { anonymous }
 import server/two_worlds
+import ../share/stages { Move }
 import ./account { contractor, joined }
 import ./days { at_glenmore }
 import ./fixture { answer, monday, toms_stand }
@@ -61,6 +63,12 @@ test "nothing that Mere reads or does tells her Tom's rate" with scenarios {
   })
 }
 
+// This sends generated requests as each person, and fails if one breaks a rule or panics.
+test "no request breaks a rule" (seed: request_search.Seed) with scenarios {
+  set_time_limit(5m)
+  request_search.run(play, seed, set_up_users)
+}
+
 const only_for_contractors: List<Text> = [
   "/_calls/people/*", "/_calls/gang/*", "/_calls/sign_ins/*", "/_calls/runs/*", "/_calls/pay/wages",
   "/_calls/days/lineup", "/_calls/days/start", "/_calls/days/update", "/_calls/days/add_stand",
@@ -79,11 +87,18 @@ fn set_up_users(name: Str) -> Customer {
   (leaver, leaver_id) = invited("left-{name}", :contractor)
 
   stands: List<Text> = [hire(name), hire("mate of {name}")]
-  shearer = let_in_as(name, stands[0])
+  (shearer, mate) = (let_in_as(name, stands[0]), let_in_as("mate-{name}", stands[1]))
   day = jo.send(Server.days.start(stands, at_glenmore()))
   jo.send(Server.runs.write_up(day, 1, [2, 3], 5))
   answer(shearer, shearer.send(Server.claims.make(day, 1, 1, 1, "Mine")), :withdraw)
-  _ = shearer.send(Server.claims.make(day, 1, 1, 2, "Mine"))
+  for verdict in [Move.approve, :turn_down] {
+    id = shearer.send(Server.claims.make(day, 1, 1, 1, "Mine"))
+    answer(mate, id, :agree)
+    answer(jo, id, verdict)
+  }
+
+  answer(mate, shearer.send(Server.claims.make(day, 1, 1, 1, "Mine")), :refuse)
+  _ = shearer.send(Server.claims.make(day, 1, 1, 1, "Mine"))
   Customer {
     people: [shearer],
     staff: [copy jo],

@@ -119,6 +119,13 @@ pub fn Run.with_dispute(self, terms: Terms) -> Run {
 
 // `number` is the dispute's place in the list.
 pub fn Run.with_step(self, number: Size, party: Party, step: Step) -> Run {
+  // An agreed claim can always be approved, whatever else has happened in the run since.
+  claim if step.move is :approve
+      and party == Party { stand: none, is_contractor: true }
+      and @disputes.get(number)?.stage == :with_contractor {
+    succeeds
+  }
+
   // Only an approval moves sheep, and it moves just those that were claimed.
   claim if succeeds and step.move is not :approve {
     every stand: Stand { result.count(stand) == @count(stand) }

@@ -1,4 +1,4 @@
-// How a saved run may change, for `State.rules`. These say the rules over again, without calling
+// How a saved run may change, for rules.stet. These say the rules over again, without calling
 // the code that applies them, so that one slip can't change both.
 import ./dispute { Dispute, Party }
 import ./run { Run }

@@ -1,5 +1,5 @@
-// What the server saves. Rows are held in memory, and each change is synced to a log on disk before
-// the reply is sent.
+// What the server saves, and the rules that it follows, which rules.stet spells out. Rows are held
+// in memory, and each change is synced to a log on disk before the reply is sent.
 import server/members
 import server/private_rows { Private }
 import server/saved_state
@@ -8,8 +8,8 @@ import ../share/shed { Flock, Rate, RunNumber, runs_in_a_day }
 import ./day { Day, DayIndexes }
 import ./dispute { Party }
 import ./roles { Role, is_contractor }
+import ./rules
 import ./run { Run, RunIndexes }
-import ./run_rules
 
 // A form shows the message that follows each `where`.
 pub type UserName = Text
@@ -68,6 +68,12 @@ pub fn State.account_of(self, shearer_id: Str) -> Text? {
 pub fn State.is_signed_off(self, day_id: Str) -> Bool { @days.get(day_id)?.is_signed_off == true }
 
 pub fn State.has_open_dispute(self, day_id: Str) -> Bool {
+  // The rules and the code both call this, so only this claim would notice a mistake in it.
+  claim result == any number: RunNumber {
+    @runs.row((day_id, number)) is some(run)
+      and any dispute in run.disputes { dispute.stage is :with_workmate | :with_contractor }
+  }
+
   any number in 1..=runs_in_a_day { @runs.get((day_id, number))?.has_open_dispute() == true }
 }
 
@@ -122,114 +128,76 @@ pub State is saved_state.Stored {
   // This runs after every change, whichever mutation, job or sign-up made it. If a rule is broken,
   // nothing is saved. Each `proved require` has `stet prove` show that no mutation can break one.
   fn rules(before: State, after: State, edit tx: saved_state.Tx) {
-    State { names, shearers, sign_ins, rates, final_rates, days, runs } = after
-    by_contractor = is_contractor(tx.role)
+    // A new table won't compile until it's listed here, as a reminder to give it a rule.
+    State { names, shearers: _, sign_ins: _, rates: _, final_rates: _, days: _, runs: _ } = after
 
     only_own_name = names.all_changes(before.names, (member_id, _, _) => member_id == tx.user_id)
-    tx.guard_rule("only the contractor can name someone else", only_own_name or by_contractor)
+    tx.guard_rule(
+      "only the contractor can name someone else",
+      only_own_name or is_contractor(tx.role),
+    )
 
-    same_gang = shearers.all_changes(before.shearers, (_, _, _) => false)
-      and rates.all_changes(before.rates, (_, _, _) => false)
-    kept_gang =
-      tx.keeps_rule("only the contractor keeps the gang and its rates", same_gang or by_contractor)
-    proved require kept_gang
+    kept_books = tx.keeps_rule(
+      "only the contractor keeps the gang, its rates and the days",
+      rules.contractor_keeps_the_books(before, after, tx),
+    )
+    proved require kept_books
 
-    lets_others_in = sign_ins.all_changes(before.sign_ins, (account_id, _, _) => {
-      by_contractor and account_id != tx.user_id
-    })
-
-    kept_sign_ins = tx.keeps_rule("nobody chooses which shearer they sign in as", lets_others_in)
+    kept_sign_ins = tx.keeps_rule(
+      "nobody chooses which shearer they sign in as",
+      rules.nobody_lets_themselves_in(before, after, tx),
+    )
     proved require kept_sign_ins
 
-    same_days = days.all_changes(before.days, (_, _, _) => false)
-    kept_days = tx.keeps_rule("only the contractor keeps the days", same_days or by_contractor)
-    proved require kept_days
-
-    stays_real = days.all_changes(before.days, (_, old_day, new_day) => {
-      old_day?.is_sample != false or new_day?.is_sample != true
-    })
-
-    kept_real = tx.keeps_rule("a real day never becomes a sample", stays_real)
+    kept_real =
+      tx.keeps_rule("a real day never becomes a sample", rules.real_days_stay_real(before, after))
     proved require kept_real
 
-    stands_stay = days.all_changes(before.days, (_, old_day, new_day) => {
-      (some(was), some(now)) = (old_day, new_day) else return true
-      was.stands.size <= now.stands.size and now.stands[..was.stands.size] == was.stands
-    })
-
-    kept_stands = tx.keeps_rule("a stand is never handed to someone else", stands_stay)
+    kept_stands =
+      tx.keeps_rule("a stand is never handed to someone else", rules.stands_stay(before, after))
     proved require kept_stands
 
-    written_fairly = runs.all_changes(before.runs, ((day_id, _), old_run, new_run) => {
-      party = before.party_to(day_id, tx.user_id, tx.role)
-      swaps_sample(before, after, day_id)
-        or run_rules.is_written_fairly(old_run, new_run, party, tx.now)
-    })
-
-    kept_counts = tx.keeps_rule("the contractor writes up a run, and it then stays", written_fairly)
+    kept_counts = tx.keeps_rule(
+      "the contractor writes up a run, and it then stays",
+      rules.runs_are_written_fairly(before, after, tx),
+    )
     proved require kept_counts
 
-    claimed_fairly = runs.all_changes(before.runs, ((day_id, _), old_run, new_run) => {
-      (some(was), some(now)) = (old_run, new_run) else return true
-      run_rules.is_claimed_fairly(was, now, before.party_to(day_id, tx.user_id, tx.role), tx.now)
-    })
-
-    kept_claims = tx.keeps_rule("a shearer only claims for their own stand", claimed_fairly)
+    kept_claims = tx.keeps_rule(
+      "a shearer only claims for their own stand",
+      rules.claims_are_made_fairly(before, after, tx),
+    )
     proved require kept_claims
 
-    answered_fairly = runs.all_changes(before.runs, ((day_id, _), old_run, new_run) => {
-      (some(was), some(now)) = (old_run, new_run) else return true
-      run_rules.is_answered_fairly(was, now, before.party_to(day_id, tx.user_id, tx.role), tx.now)
-    })
-
-    kept_order = tx.keeps_rule("the workmate answers, and then the contractor", answered_fairly)
+    kept_order = tx.keeps_rule(
+      "the workmate answers, and then the contractor",
+      rules.claims_are_answered_fairly(before, after, tx),
+    )
     proved require kept_order
 
-    all_settled = days.all_changes(before.days, (day_id, _, _) => {
-      not after.is_signed_off(day_id) or not after.has_open_dispute(day_id)
-    })
-
-    kept_settled = tx.keeps_rule("a day isn't signed off with a claim open", all_settled)
+    kept_settled = tx.keeps_rule(
+      "a day isn't signed off with a claim open",
+      rules.signed_days_are_settled(before, after),
+    )
     proved require kept_settled
 
-    stays_final = days.all_changes(before.days, (day_id, _, _) => may_touch(before, after, day_id))
-      and runs.all_changes(before.runs, ((day_id, _), _, _) => may_touch(before, after, day_id))
-      and final_rates.all_changes(
-        before.final_rates,
-        ((day_id, _), _, _) => by_contractor and may_touch(before, after, day_id),
-      )
-    kept_final = tx.keeps_rule("a day that's signed off never changes", stays_final)
+    kept_final =
+      tx.keeps_rule("a day that's signed off never changes", rules.signed_days_stay(before, after))
     proved require kept_final
   }
 
   // These are also tested on all of the rows when a new release starts.
   fn invariants(before: State, after: State, edit checks: saved_state.Checks) {
-    State { days, runs, .. } = after
+    kept_runs = checks.keeps_rule(
+      "each count belongs to a stand on a real day",
+      rules.runs_fit_their_days(before, after),
+    )
+    proved require kept_runs
 
-    runs_fit = runs.all_changes(before.runs, ((day_id, _), old_run, new_run) => {
-      run = new_run else return true
-      if old_run?.written.size == run.written.size { return true }
-      days.get(day_id) is some(day) and run.written.size <= day.stands.size
-    })
-
-    kept_runs_fit = checks.keeps_rule("each count belongs to a stand on a real day", runs_fit)
-    proved require kept_runs_fit
-
-    days_stay =
-      days.all_changes(before.days, (id, _, _) => days.has(id) or runs.count_under(id) == 0)
-    kept_days_stay = checks.keeps_rule("a day that has counts isn't removed", days_stay)
-    proved require kept_days_stay
+    kept_days = checks.keeps_rule(
+      "a day that has counts isn't removed",
+      rules.days_with_runs_stay(before, after),
+    )
+    proved require kept_days
   }
-}
-
-// Whether this change adds or removes a whole day of the sample.
-fn swaps_sample(before: State, after: State, day_id: Str) -> Bool {
-  match (before.days.get(day_id), after.days.get(day_id)) {
-    (none, some(day)) | (some(day), none) => day.is_sample
-    else => false
-  }
-}
-
-fn may_touch(before: State, after: State, day_id: Str) -> Bool {
-  not before.is_signed_off(day_id) or swaps_sample(before, after, day_id)
 }

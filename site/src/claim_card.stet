@@ -9,7 +9,8 @@ import ./words
 pub view Card(card: ClaimCard, with_day: Bool = false, on.move: Move) {
   live is_open = card.stage.is_open()
 
-  <article id="claim-{card.id.run}-{card.id.number}" class.open={@is_open}>
+  // The notes in a day's drawing link to this id.
+  <article id={if not with_day { "claim-{card.id.run}-{card.id.number}" }} class.open={@is_open}>
     <hgroup>
       <h3>{words.claim_title(card)}</h3>
       <p>

@@ -1,0 +1,104 @@
+// What each of the rules in state.stet asks of a change to the saved rows.
+import server/saved_state { Tx }
+import ./roles { is_contractor }
+import ./run_rules
+import ./state { State }
+
+// ## The gang and the days
+
+pub fn contractor_keeps_the_books(before: State, after: State, tx: Tx) -> Bool {
+  is_contractor(tx.role)
+    or (after.shearers.all_changes(before.shearers, (_, _, _) => false)
+      and after.rates.all_changes(before.rates, (_, _, _) => false)
+      and after.final_rates.all_changes(before.final_rates, (_, _, _) => false)
+      and after.days.all_changes(before.days, (_, _, _) => false))
+}
+
+pub fn nobody_lets_themselves_in(before: State, after: State, tx: Tx) -> Bool {
+  after.sign_ins.all_changes(before.sign_ins, (account_id, _, _) => {
+    is_contractor(tx.role) and account_id != tx.user_id
+  })
+}
+
+pub fn stands_stay(before: State, after: State) -> Bool {
+  after.days.all_changes(before.days, (_, old_day, new_day) => {
+    (some(was), some(now)) = (old_day, new_day) else return true
+    was.stands.size <= now.stands.size and now.stands[..was.stands.size] == was.stands
+  })
+}
+
+pub fn days_with_runs_stay(before: State, after: State) -> Bool {
+  after.days.all_changes(
+    before.days,
+    (id, _, _) => after.days.has(id) or after.runs.count_under(id) == 0,
+  )
+}
+
+// ## Runs and claims
+
+pub fn runs_fit_their_days(before: State, after: State) -> Bool {
+  after.runs.all_changes(before.runs, ((day_id, _), old_run, new_run) => {
+    run = new_run else return true
+    if old_run?.written.size == run.written.size { return true }
+    after.days.get(day_id) is some(day) and run.written.size <= day.stands.size
+  })
+}
+
+pub fn runs_are_written_fairly(before: State, after: State, tx: Tx) -> Bool {
+  after.runs.all_changes(before.runs, ((day_id, _), old_run, new_run) => {
+    party = before.party_to(day_id, tx.user_id, tx.role)
+    swaps_sample(before, after, day_id)
+      or run_rules.is_written_fairly(old_run, new_run, party, tx.now)
+  })
+}
+
+pub fn claims_are_made_fairly(before: State, after: State, tx: Tx) -> Bool {
+  after.runs.all_changes(before.runs, ((day_id, _), old_run, new_run) => {
+    (some(was), some(now)) = (old_run, new_run) else return true
+    run_rules.is_claimed_fairly(was, now, before.party_to(day_id, tx.user_id, tx.role), tx.now)
+  })
+}
+
+pub fn claims_are_answered_fairly(before: State, after: State, tx: Tx) -> Bool {
+  after.runs.all_changes(before.runs, ((day_id, _), old_run, new_run) => {
+    (some(was), some(now)) = (old_run, new_run) else return true
+    run_rules.is_answered_fairly(was, now, before.party_to(day_id, tx.user_id, tx.role), tx.now)
+  })
+}
+
+// ## Signing off
+
+pub fn signed_days_are_settled(before: State, after: State) -> Bool {
+  after.days.all_changes(before.days, (day_id, _, _) => {
+    not after.is_signed_off(day_id) or not after.has_open_dispute(day_id)
+  })
+}
+
+pub fn signed_days_stay(before: State, after: State) -> Bool {
+  after.days.all_changes(before.days, (id, _, _) => may_change(before, after, id))
+    and after.runs.all_changes(before.runs, ((id, _), _, _) => may_change(before, after, id))
+    and after.final_rates.all_changes(
+      before.final_rates,
+      ((id, _), _, _) => may_change(before, after, id),
+    )
+}
+
+fn may_change(before: State, after: State, day_id: Str) -> Bool {
+  not before.is_signed_off(day_id) or swaps_sample(before, after, day_id)
+}
+
+// ## The sample
+
+// Whether this change adds or removes a whole day of the sample, which comes with its claims made.
+fn swaps_sample(before: State, after: State, day_id: Str) -> Bool {
+  match (before.days.get(day_id), after.days.get(day_id)) {
+    (none, some(day)) | (some(day), none) => day.is_sample
+    else => false
+  }
+}
+
+pub fn real_days_stay_real(before: State, after: State) -> Bool {
+  after.days.all_changes(before.days, (_, old_day, new_day) => {
+    old_day?.is_sample != false or new_day?.is_sample != true
+  })
+}
