@@ -6,6 +6,7 @@ The brief is silent on these, so each has an answer for now.
 - **Can the contractor overrule a workmate who refuses?** No. Sheep need both approvals, so a refusal ends the claim. The shearer may claim again.
 - **What if the workmate never answers?** After 48 hours the contractor may strike the claim out, which moves nothing. She can never approve it in their place.
 - **Can a mistyped run be corrected?** The contractor may rub a run out and write it again, but only for 15 minutes, and only if nobody has claimed from it. After that, only claims change it.
+- **How long do shearers have to claim?** Until the contractor signs the day off. She may do that as soon as no claim is open, and can't undo it.
 - **What does "that run holds" mean?** The workmate's own count in that run, which is stricter than the whole shed's.
 
 ## Rules that must always hold
@@ -28,3 +29,18 @@ The brief is silent on these, so each has an answer for now.
 ### Pay
 9. A shearer's pay is their count times their rate for that sort of sheep. Sheep in dispute are paid to the stand that has them.
 10. No shearer can find out another's rates or pay.
+
+Days from the sample are the one exception. They arrive with claims already made, and clearing the sample removes them whole.
+
+## Other rules
+- A day is at one farm, on ewes, hoggets or lambs, with up to 12 stands and four runs. Moving to another farm or flock starts another day, which may have the same date.
+- A day can't be dated later than it is anywhere on Earth. It can be removed until it has a run.
+- A shearer who arrives late gets a new stand, and can't claim from the runs before that. One who misses a run is written up as 0.
+- A count is at most 300. A shearer may make 10 claims on one run.
+- A shearer may withdraw their claim until the contractor has decided. A workmate can't take back an answer.
+- Usual pace is the middle count of a shearer's last 20 runs on the same sort of sheep, on earlier dates, leaving out runs of 0.
+- A new rate applies to every day that isn't signed off. Pay is shown by the week, from Monday.
+- A shearer needs no account to have a stand and be paid, but does to claim or answer. No two shearers share a name or an account.
+- A shearer who has left isn't offered a stand, but can still sign in until their account is disabled.
+- The Claims screen has every open claim, and the settled ones from the last seven days of shearing.
+- The sample loads only into an empty gang. Clearing it keeps any of its shearers who have a stand on a real day.
