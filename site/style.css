@@ -32,6 +32,9 @@ nav a { position: relative }
   text-align: center;
 }
 @media (min-width: 48rem) { .waiting { position: static } }
+.my-name { max-width: 10rem; overflow: hidden; text-overflow: ellipsis; white-space: nowrap }
+@media (max-width: 68rem) { .my-name { display: none } }
+@media (48rem <= width <= 58rem) { .shell nav svg { display: none } }
 
 /* Forms */
 dialog h2 { font: 700 1.375rem/1.2 var(--font-heading) }

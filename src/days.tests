@@ -43,7 +43,7 @@ test "someone who hasn't been let in can't list the days" {
   })
 }
 
-test "the contractor starts a day with the shearers that she ticks" with test_tabs {
+test "the contractor starts a day with the shearers that she ticks, in her order" with test_tabs {
   play(() => {
     (jo, _, _, _) = (contractor(), hire("Mere"), hire("Tom"), hire("Ana"))
     tab = jo.open_tab("/days")
@@ -52,9 +52,10 @@ test "the contractor starts a day with the shearers that she ticks" with test_ta
     tab.type("Sheep", "Lambs")
     tab.click("Tom")
     expect tab.texts(css(".lineup small")) == ["Stand 1", "Away", "Stand 2"]
+    tab.drag(css(".lineup li:nth-child(3) button"), css(".lineup li:nth-child(1)"))
     tab.click("Start")
     expect tab.texts(css("h1")) == ["Lambs to shear at Glenmore"]
-    expect tab.texts(css(".stand .who b")) == ["Mere", "Ana"]
+    expect tab.texts(css(".stand .who b")) == ["Ana", "Mere"]
   })
 }
 

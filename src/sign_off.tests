@@ -60,6 +60,9 @@ test "a new rate changes the pay for an open day, and not for one that's signed 
     raise = Edit.of(tom.details, gang.Details { ..tom.details, ewes: 3.00 })
     _ = shed.jo.send(Server.gang.update(tom.id, raise))
     expect earned(shed.tom) == 272.50  // 97 at $2.50, and 10 at $3.00
+    expect shed.tom.send(Server.pay.sheet(none, none)).lines.map(it => it.is_final) == [true, false]
+    wage = copy shed.jo.send(Server.pay.wages(none)).rows[toms_stand]
+    expect wage.pay == 272.50 and wage.days == 2 and not wage.is_final
   })
 }
 

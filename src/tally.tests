@@ -180,6 +180,14 @@ test "the usual pace covers as many places as the shearer usually fills" with te
     expect tab.attribute(in_cell(toms_stand, 2, ".pace"), "d") == "M0 0H160V26H144V65H0Z"
     expect tab.count(css(".board .pace")) == 4
 
+    _ = shed.ask(shed.ana, toms_stand, 35)
+    expect becomes_true(15s, () => tab.count(css("article")) == 1)
+    expect tab.texts(css("article .comparison small")) == ["no usual pace yet", "usually 47"]
+    expect tab.attribute(css("article .pace"), "d") == "M0 0H160V26H144V65H0Z"
+
+    // Ana's 31 and the 35 that she asks for need 14 columns, in everyone's row.
+    expect tab.attribute(in_cell(meres_stand, 2, "svg"), "viewBox") == "0 0 224 65"
+
     tab.click("Day before")
     expect tab.is_visible("After 1 run, Mere and Tom share the top tally, 47.")
   })

@@ -19,7 +19,7 @@ article.open { grid-column: 1 / -1; border-top: 2px solid var(--raddle) }
   article.open > .comparison { grid-area: 1 / 2 / 4; padding-top: .25rem }
 }
 
-.comparison { display: grid; grid-template-columns: repeat(2, minmax(0, 1fr)); align-content: start; gap: 1.25rem }
+.comparison { display: grid; grid-template-columns: repeat(2, minmax(0, 1fr)); align-content: start; align-items: end; gap: 1.25rem }
 .comparison p { display: grid; margin: 0 0 .25rem; font-size: .875rem; line-height: 1.3 }
 .comparison small { font-size: .75rem; color: var(--muted-foreground) }
 

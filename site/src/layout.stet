@@ -41,7 +41,7 @@ pub view Shell(children: view()) in Layout {
       <div class="row">
         <a href="/account" class="button ghost small" aria-label="Your account">
           <Icon name={icons.user_round}/>
-          <span class="wide-only">{@me.name}</span>
+          <span class="my-name">{@me.name}</span>
         </a>
         <button class="ghost small" on.click={Server.sign_out("/")}>"Sign out"</button>
       </div>
