@@ -1,12 +1,13 @@
 import tasks
 import test_tabs { BrowserTab, css }
-import server/scenarios { anonymous, wait }
+import server/scenarios { TestClient, anonymous, wait }
 import ./account { joined }
 import ./fixture { anas_stand, answer, meres_stand, monday, toms_stand }
 import ./gang { hire }
 import ./main { play }
 import ./people { id_of }
 import ./sign_ins { let_in_as }
+import ./tally { tally_of }
 import ./days
 
 with scenarios
@@ -81,6 +82,44 @@ test "of two shearers who race for the same sheep, only one gets to claim them" 
     replies = tasks.map_index(2, i => rivals[i].post_call(asking))
     expect replies.count(reply => reply.status() == 200) == 1
     expect replies.count(reply => reply.contains("only 11 that nobody is claiming")) == 1
+  })
+}
+
+// ## When an account stops being a shearer's
+
+// Makes a shearer's account a contractor's, and shuts it out as a shearer.
+fn promote(jo: TestClient, name: Str) {
+  jo.send(Server.people.set_role(id_of(jo, name), :contractor))
+  jo.send(Server.sign_ins.shut_out(id_of(jo, name)))
+}
+
+test "a shearer who becomes a contractor can decide others' claims, but not their own" {
+  play(() => {
+    shed = monday()
+    (own, others) = (shed.ask(shed.mere, toms_stand, 2), shed.ask(shed.ana, toms_stand, 5))
+    for id in [own, others] { answer(shed.tom, id, :agree) }
+    promote(shed.jo, "mere")
+    promote(shed.jo, "tom")
+    for person in [shed.mere, shed.tom] {
+      expect answer(person, own, :approve) fails e and e.message.contains("part of this claim")
+      expect answer(person, own, :turn_down) fails e and e.message.contains("part of this claim")
+    }
+
+    expect tally_of(shed.mere, shed.day).claims.map(it => it.moves.size) == [0, 2]
+    answer(shed.mere, others, :approve)
+    answer(shed.jo, own, :approve)
+    expect tally_of(shed.jo, shed.day).totals == [86, 90, 66]
+  })
+}
+
+test "a shearer who has become a contractor can't strike out a later claim on their count" {
+  play(() => {
+    shed = monday()
+    promote(shed.jo, "tom")
+    id = shed.ask(shed.mere, toms_stand, 2)
+    wait(48h)
+    expect answer(shed.tom, id, :strike_out) fails e and e.message.contains("part of this claim")
+    answer(shed.jo, id, :strike_out)
   })
 }
 

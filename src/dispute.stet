@@ -20,8 +20,11 @@ pub data Terms { claimant: Stand, workmate: Stand, sheep: Sheep, reason: Reason,
 pub data Step { move: Move, at: Moment, remark: Remark }
 pub data Dispute { terms: Terms, stage: Stage = :with_workmate, steps: List<Step> = [] }
 
-// What someone is to a day's shearing.
-pub data Party { stand: Stand?, is_contractor: Bool }
+// What someone is to a day's shearing. `past_stands` are those whose shearers they used to sign
+// in as.
+pub data Party { stand: Stand?, past_stands: List<Stand> = [], is_contractor: Bool }
+
+fn Party.has_been(self, stand: Stand) -> Bool { @stand == stand or @past_stands.has(stand) }
 
 // How long a workmate has to answer, before the contractor may strike the claim out.
 pub const time_to_answer = 48h
@@ -55,7 +58,7 @@ fn Terms.objection_to(self, party: Party, move: Move) -> Str? {
     :withdraw if not is_claimant => "Only the shearer who made a claim can withdraw it."
     :approve | :turn_down | :strike_out if not party.is_contractor =>
       "Only the contractor has the final word."
-    :approve | :turn_down | :strike_out if is_claimant or is_workmate =>
+    :approve | :turn_down | :strike_out if party.has_been(@claimant) or party.has_been(@workmate) =>
       "You're part of this claim, so another contractor has to decide it."
     else => none
   }
@@ -80,7 +83,10 @@ pub fn Dispute.moves_for(self, party: Party, now: Moment) -> List<Move> {
 }
 
 pub fn Dispute.after(self, party: Party, step: Step) -> Dispute {
-  spec is_outsider = party.stand != @terms.claimant and party.stand != @terms.workmate
+  spec is_outsider = every stand in [@terms.claimant, @terms.workmate] {
+    party.stand != stand and not party.past_stands.has(stand)
+  }
+
   claim if succeeds { result.terms == @terms and @stage.is_open() }
 
   // The two approvals come in order, each from the right person, who is never refused their turn.

@@ -29,6 +29,12 @@ test "a contractor who is part of a claim can't decide it" {
   expect moves(:with_contractor, Party { stand: 1, is_contractor: true }).is_empty()
 }
 
+test "nor can one who used to be either of its shearers" {
+  former = Party { ..contractor, past_stands: [2, each(0, 1)] }
+  expect moves(each(:with_workmate, :with_contractor), former, 100h).is_empty()
+  expect moves(:with_contractor, Party { ..contractor, past_stands: [2] }) == [:approve, :turn_down]
+}
+
 test "a claim that's ignored for 48 hours can be struck out, but still not approved" {
   expect moves(:with_workmate, contractor, 48h - 1s).is_empty()
   expect moves(:with_workmate, contractor, 48h) == [:strike_out]

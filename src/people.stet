@@ -71,7 +71,7 @@ export mutation withdraw(staff: Staff, edit db: State, edit tx: Tx, id: Text) {
   if id == tx.user_id { fail calls.forbidden("You can't remove your own account.") }
   members.withdraw_invitation(edit tx, id, members.as_staff(staff), database)
   db.names.remove(id)
-  db.sign_ins.remove(id)
+  db.end_sign_in(id)
 }
 
 export mutation set_role(staff: Staff, edit _db: State, edit tx: Tx, id: Text, role: Role) {

@@ -11,6 +11,7 @@ pub fn contractor_keeps_the_books(before: State, after: State, tx: Tx) -> Bool {
     or (after.shearers.all_changes(before.shearers, (_, _, _) => false)
       and after.rates.all_changes(before.rates, (_, _, _) => false)
       and after.final_rates.all_changes(before.final_rates, (_, _, _) => false)
+      and after.past_sign_ins.all_changes(before.past_sign_ins, (_, _, _) => false)
       and after.days.all_changes(before.days, (_, _, _) => false))
 }
 
@@ -18,6 +19,14 @@ pub fn nobody_lets_themselves_in(before: State, after: State, tx: Tx) -> Bool {
   after.sign_ins.all_changes(before.sign_ins, (account_id, _, _) => {
     is_contractor(tx.role) and account_id != tx.user_id
   })
+}
+
+// A sign-in that ends is added to the past ones, and stays there.
+pub fn sign_ins_are_remembered(before: State, after: State) -> Bool {
+  after.sign_ins.all_changes(before.sign_ins, (account_id, old_id, _) => {
+    shearer_id = old_id else return true
+    after.past_sign_ins.has((account_id, shearer_id))
+  }) and after.past_sign_ins.all_changes(before.past_sign_ins, (_, _, kept) => kept is not none)
 }
 
 pub fn stands_stay(before: State, after: State) -> Bool {

@@ -37,7 +37,8 @@ fn is_fair_step(before: Dispute, after: Dispute, party: Party, now: Moment) -> B
   if after == before { return true }
   terms = before.terms
   (is_claimant, is_workmate) = (party.stand == terms.claimant, party.stand == terms.workmate)
-  is_umpire = party.is_contractor and not is_claimant and not is_workmate
+  was_a_side = party.past_stands.has(terms.claimant) or party.past_stands.has(terms.workmate)
+  is_umpire = party.is_contractor and not is_claimant and not is_workmate and not was_a_side
 
   after.terms == terms and match (before.stage, after.stage) {
     (:with_workmate, :with_contractor | :refused) => is_workmate

@@ -83,7 +83,7 @@ fn remove_days(edit db: State) {
 fn remove_shearer(edit db: State, tx: Tx, id: Str) {
   if db.account_of(id) is some(account_id) {
     if account_id == tx.user_id { return }  // Nobody changes who they sign in as.
-    db.sign_ins.remove(account_id)
+    db.end_sign_in(account_id)
   }
 
   db.rates.remove(id)

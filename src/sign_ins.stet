@@ -35,7 +35,7 @@ export mutation let_in(_: Staff, edit db: State, edit tx: Tx, account_id: Text, 
 // For a mistake. The account goes back to waiting, and the shearer keeps their counts and claims.
 export mutation shut_out(_: Staff, edit db: State, edit tx: Tx, account_id: Text) {
   check_not_own(tx, account_id)
-  db.sign_ins.remove(account_id)
+  db.end_sign_in(account_id)
 }
 
 // Otherwise a contractor could be each side of a claim in turn, and then approve it.

@@ -45,6 +45,10 @@ pub type State {
   // The id of the shearer that each account signs in as.
   pub sign_ins: store.Table<Text, Text, store.InMemory, SignInIndexes> = store.Table(),
 
+  // Each account and a shearer that it used to sign in as, so that being shut out doesn't make
+  // someone a stranger to their own claims.
+  pub past_sign_ins: store.Table<(Text, Text), ()> = store.Table(),
+
   pub days: store.Table<Text, Day, store.InMemory, DayIndexes> = store.Table(),
   pub runs: store.Table<(Text, RunNumber), Run, store.InMemory, RunIndexes> = store.Table(),
 
@@ -63,6 +67,12 @@ pub fn State.shearer_name(self, id: Str) -> Text {
 
 pub fn State.account_of(self, shearer_id: Str) -> Text? {
   @sign_ins.find(it => it.shearer, shearer_id)?.0
+}
+
+pub fn State.end_sign_in(edit self, account_id: Str) {
+  shearer_id = @sign_ins.get(account_id) else return
+  @past_sign_ins.put((account_id, shearer_id), ())
+  @sign_ins.remove(account_id)
 }
 
 pub fn State.is_signed_off(self, day_id: Str) -> Bool { @days.get(day_id)?.is_signed_off == true }
@@ -101,12 +111,21 @@ pub fn State.party_to(self, day_id: Str, account_id: Str, rank: Int) -> Party {
       and @sign_ins.get(account_id) == day.stands[stand]
   }
 
-  stand = match (@days.get(day_id), @sign_ins.get(account_id)) {
-    (some(day), some(shearer_id)) => day.stands.find(shearer_id)
-    else => none
+  claim if @days.get(day_id) is some(day) {
+    every stand, shearer_id in day.stands {
+      (result.stand is not none or @sign_ins.get(account_id) != shearer_id)
+        and result.past_stands.has(stand) == @past_sign_ins.has((account_id, shearer_id))
+    }
   }
 
-  Party { stand, is_contractor: is_contractor(rank) }
+  var party = Party { stand: none, is_contractor: is_contractor(rank) }
+  day = @days.get(day_id) else return party
+  if @sign_ins.get(account_id) is some(shearer_id) { party.stand = day.stands.find(shearer_id) }
+  for stand, shearer_id in day.stands {
+    if @past_sign_ins.has((account_id, shearer_id)) { party.past_stands.push(stand) }
+  }
+
+  party
 }
 
 pub const database = saved_state.Database<State>.new()
@@ -129,7 +148,16 @@ pub State is saved_state.Stored {
   // nothing is saved. Each `proved require` has `stet prove` show that no mutation can break one.
   fn rules(before: State, after: State, edit tx: saved_state.Tx) {
     // A new table won't compile until it's listed here, as a reminder to give it a rule.
-    State { names, shearers: _, sign_ins: _, rates: _, final_rates: _, days: _, runs: _ } = after
+    State {
+      names,
+      shearers: _,
+      sign_ins: _,
+      past_sign_ins: _,
+      rates: _,
+      final_rates: _,
+      days: _,
+      runs: _,
+    } = after
 
     only_own_name = names.all_changes(before.names, (member_id, _, _) => member_id == tx.user_id)
     tx.guard_rule(
@@ -148,6 +176,12 @@ pub State is saved_state.Stored {
       rules.nobody_lets_themselves_in(before, after, tx),
     )
     proved require kept_sign_ins
+
+    kept_past = tx.keeps_rule(
+      "it's never forgotten who an account has signed in as",
+      rules.sign_ins_are_remembered(before, after),
+    )
+    proved require kept_past
 
     kept_real =
       tx.keeps_rule("a real day never becomes a sample", rules.real_days_stay_real(before, after))

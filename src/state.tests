@@ -8,12 +8,13 @@ import ./run { forged }
 
 // Ann, Bo and Cy are on the three stands of Monday's shed. Jo is the contractor. Ann has a claim
 // that Bo has yet to answer in the first run, and one that he has agreed to in the second. Friday
-// is signed off.
+// is signed off. Three other contractors, such as "was-ann", each used to sign in as a shearer.
 fn sample_state() -> State {
   var db = State {}
   for name in ["ann", "bo", "cy"] {
     db.shearers.put("shearer-{name}", Shearer { name: "Someone" })
     db.sign_ins.put(name, "shearer-{name}")
+    db.past_sign_ins.put(("was-{name}", "shearer-{name}"), ())
   }
 
   db.days.put("monday", day_with(["ann", "bo", "cy"]))
@@ -39,7 +40,7 @@ fn day_with(names: [Str]) -> Day {
 // Returns whether the rules let `user_id` make this edit.
 fn is_allowed(user_id: Str, at: Duration = 0s, make_edit: fn(edit State)) -> Bool {
   before = sample_state()
-  role: Role = if user_id == "jo" { :contractor } else { :shearer }
+  role: Role = if user_id == "jo" or user_id.starts_with("was-") { :contractor } else { :shearer }
   var after = copy before, tx = saved_state.fake_tx(user_id, Moment.epoch() + at, role.rank())
   make_edit(edit after)
   saved_state.run_rules(before, after, edit tx)
@@ -64,6 +65,14 @@ test "nobody chooses which shearer they sign in as" {
   expect is_allowed("jo", db => db.sign_ins.put("di", "shearer-di"))
   expect not is_allowed(each("di", "ann"), db => db.sign_ins.put("di", "shearer-di"))
   expect not is_allowed("jo", db => db.sign_ins.put("jo", "shearer-di"))
+}
+
+test "it's never forgotten who an account has signed in as" {
+  expect is_allowed("jo", db => db.end_sign_in("ann"))
+  expect not is_allowed("jo", db => db.sign_ins.remove("ann"))
+  expect not is_allowed("jo", db => db.sign_ins.put("ann", "shearer-di"))
+  expect not is_allowed("jo", db => db.past_sign_ins.remove(("was-ann", "shearer-ann")))
+  expect not is_allowed("bo", db => db.past_sign_ins.put(("jo", "shearer-ann"), ()))
 }
 
 test "only the contractor keeps the days" {
@@ -101,6 +110,13 @@ test "the workmate answers, and then the contractor" {
   expect not may_leave(each("ann", "cy", "jo"), 1, [anns(:with_contractor)])
   expect not may_leave(each("ann", "bo", "jo"), 1, [anns(:approved)])
   expect not may_leave(each("ann", "bo", "cy"), 2, [anns(:approved)])
+}
+
+test "nobody gives the final word on a claim that they've been part of" {
+  for (user_id, is_outsider) in [("was-ann", false), ("was-bo", false), ("was-cy", true)] {
+    expect may_leave(user_id, 2, [anns(each(:approved, :turned_down))]) == is_outsider
+    expect may_leave(user_id, 1, [anns(:struck_out)], at: 48h) == is_outsider
+  }
 }
 
 test "a claim can't be reworded, erased, withdrawn by another or struck out early" {
