@@ -25,7 +25,7 @@ export mutation make(
   if workmate == claimant { fail calls.invalid("Those sheep are already on your count.") }
 
   saved = access.run(db, day_id, run)
-  terms = Terms { claimant, workmate, sheep, reason, made_at: tx.now }
+  terms = Terms { claimant, workmate, sheep, reason, made_at: tx.now, made_by: tx.user_id }
   db.runs.put((day_id, run), saved.with_dispute(terms))
   ClaimId { day_id, run, number: saved.disputes.size }
 }
@@ -42,6 +42,6 @@ export mutation answer(
 ) {
   party = access.party(db, user, tx, id.day_id)
   saved = access.run(db, id.day_id, id.run)
-  step = Step { move, at: tx.now, remark }
+  step = Step { move, at: tx.now, remark, made_by: tx.user_id }
   db.runs.put((id.day_id, id.run), saved.with_step(id.number, party, step))
 }

@@ -123,6 +123,28 @@ test "a shearer who has become a contractor can't strike out a later claim on th
   })
 }
 
+test "an account that's let in as the workmate can't agree to its own claim" with test_tabs {
+  play(() => {
+    shed = monday()
+    (jo, id) = (shed.jo, shed.ask(shed.mere, toms_stand, 2))
+    for name in ["mere", "tom"] { jo.send(Server.sign_ins.shut_out(id_of(jo, name))) }
+    jo.send(Server.sign_ins.let_in(id_of(jo, "mere"), shed.shearer_ids[toms_stand]))
+    expect answer(shed.mere, id, each(:agree, :refuse)) fails e
+      and e.message == "You made this claim, so you can't answer it."
+    tab = shed.mere.open_tab("/")
+    expect tab.texts(css("article .next")) == ["Tom to answer."]
+      and tab.count(css("article button")) == 0
+
+    // The two accounts had been mixed up. Now that they're put right, a new claim goes through.
+    jo.send(Server.sign_ins.let_in(id_of(jo, "tom"), shed.shearer_ids[meres_stand]))
+    answer(shed.tom, id, :withdraw)
+    again = shed.ask(shed.tom, toms_stand, 3)
+    answer(shed.mere, again, :agree)
+    answer(jo, again, :approve)
+    expect tally_of(jo, shed.day).totals == [87, 94, 61]
+  })
+}
+
 // ## Through the page
 
 const meres_claim = "Mere claims 4 from Tom"

@@ -13,18 +13,37 @@ pub type Reason = Text
 
 pub type Remark = Text where it.char_count() <= 280, "Keep it to 280 characters."
 
-// What's being asked for, which never changes.
-pub data Terms { claimant: Stand, workmate: Stand, sheep: Sheep, reason: Reason, made_at: Moment }
-  where claimant != workmate
+// The account that did something. It's none in the sample, and in what the first release saved.
+pub type Author = Text?
 
-pub data Step { move: Move, at: Moment, remark: Remark }
+// What's being asked for, which never changes.
+pub data Terms {
+  claimant: Stand,
+  workmate: Stand,
+  sheep: Sheep,
+  reason: Reason,
+  made_at: Moment,
+  made_by: Author = none,
+} where claimant != workmate
+
+pub data Step { move: Move, at: Moment, remark: Remark, made_by: Author = none }
 pub data Dispute { terms: Terms, stage: Stage = :with_workmate, steps: List<Step> = [] }
 
 // What someone is to a day's shearing. `past_stands` are those whose shearers they used to sign
 // in as.
-pub data Party { stand: Stand?, past_stands: List<Stand> = [], is_contractor: Bool }
+pub data Party {
+  account_id: Text,
+  stand: Stand?,
+  past_stands: List<Stand> = [],
+  is_contractor: Bool,
+}
 
 fn Party.has_been(self, stand: Stand) -> Bool { @stand == stand or @past_stands.has(stand) }
+
+// Whether they may be the one who did something for a stand.
+fn Party.may_have_acted(self, author: Author, stand: Stand) -> Bool {
+  if author is some(account_id) { account_id == @account_id } else { @has_been(stand) }
+}
 
 // How long a workmate has to answer, before the contractor may strike the claim out.
 pub const time_to_answer = 48h
@@ -50,22 +69,30 @@ table explanation(stage: Stage) -> Str {
   :struck_out      => "This claim has been struck out."
 }
 
-// Returns why the move isn't this party's to make, or none if it is.
-fn Terms.objection_to(self, party: Party, move: Move) -> Str? {
-  (is_claimant, is_workmate) = (party.stand == @claimant, party.stand == @workmate)
+// Returns why the move isn't this party's to make, or none if it is. An account can be let in as
+// another shearer while a claim is open, so what it has already done counts as well as its stand.
+fn Dispute.objection_to(self, party: Party, move: Move) -> Str? {
+  Terms { claimant, workmate, made_by, .. } = @terms
+  has_asked = party.may_have_acted(made_by, claimant)
+  has_agreed =
+    @steps.any(step => step.move is :agree and party.may_have_acted(step.made_by, workmate))
+  is_part = has_asked or has_agreed or party.has_been(claimant) or party.has_been(workmate)
   match move {
-    :agree | :refuse if not is_workmate => "Only the shearer who would lose the sheep can answer."
-    :withdraw if not is_claimant => "Only the shearer who made a claim can withdraw it."
+    :agree | :refuse if party.stand != workmate =>
+      "Only the shearer who would lose the sheep can answer."
+    :agree | :refuse if has_asked => "You made this claim, so you can't answer it."
+    :withdraw if party.stand != claimant => "Only the shearer who made a claim can withdraw it."
+    :withdraw if has_agreed => "You agreed to this claim, so you can't withdraw it."
     :approve | :turn_down | :strike_out if not party.is_contractor =>
       "Only the contractor has the final word."
-    :approve | :turn_down | :strike_out if party.has_been(@claimant) or party.has_been(@workmate) =>
+    :approve | :turn_down | :strike_out if is_part =>
       "You're part of this claim, so another contractor has to decide it."
     else => none
   }
 }
 
 fn Dispute.next_stage(self, party: Party, move: Move, now: Moment) -> Stage {
-  if @terms.objection_to(party, move) is some(objection) { fail calls.forbidden(objection) }
+  if @objection_to(party, move) is some(objection) { fail calls.forbidden(objection) }
   next = stage_after(@stage, move) else fail calls.invalid(explanation(@stage))
   if move is :strike_out and now - @terms.made_at < time_to_answer {
     fail calls.invalid("The workmate has 48 hours to answer before you can strike a claim out.")
@@ -83,7 +110,20 @@ pub fn Dispute.moves_for(self, party: Party, now: Moment) -> List<Move> {
 }
 
 pub fn Dispute.after(self, party: Party, step: Step) -> Dispute {
-  spec is_outsider = every stand in [@terms.claimant, @terms.workmate] {
+  spec claimant = @terms.claimant
+  spec workmate = @terms.workmate
+  spec made_by = @terms.made_by
+  spec has_asked = if made_by is none {
+    party.past_stands.has(claimant)
+  } else {
+    made_by == party.account_id
+  }
+
+  spec has_agreed = any earlier in @steps {
+    earlier.move is :agree and earlier.made_by == party.account_id
+  }
+
+  spec is_outsider = every stand in [claimant, workmate] {
     party.stand != stand and not party.past_stands.has(stand)
   }
 
@@ -91,12 +131,21 @@ pub fn Dispute.after(self, party: Party, step: Step) -> Dispute {
 
   // The two approvals come in order, each from the right person, who is never refused their turn.
   claim (succeeds and result.stage is :with_contractor)
-    == (step.move is :agree and @stage is :with_workmate and party.stand == @terms.workmate)
+    == (step.move is :agree
+      and @stage is :with_workmate
+      and party.stand == workmate
+      and not has_asked)
   claim (succeeds and result.stage is :approved)
     == (step.move is :approve
       and @stage is :with_contractor
       and party.is_contractor
-      and is_outsider)
+      and is_outsider
+      and not has_asked
+      and not has_agreed)
+
+  // Nobody has a say twice, whoever they sign in as by then. All that an asker can do is withdraw.
+  claim if succeeds and made_by == party.account_id { result.stage is :withdrawn }
+  claim if has_agreed and @stage is not :with_workmate { fails }
 
   stage = @next_stage(party, step.move, step.at)
   Dispute { terms: @terms, stage, steps: @steps + [step] }

@@ -1,7 +1,7 @@
-const claimant = Party { stand: 0, is_contractor: false }
-const workmate = Party { stand: 1, is_contractor: false }
-const bystander = Party { stand: 2, is_contractor: false }
-const contractor = Party { stand: none, is_contractor: true }
+const claimant = Party { account_id: "ann", stand: 0, is_contractor: false }
+const workmate = Party { account_id: "bo", stand: 1, is_contractor: false }
+const bystander = Party { account_id: "cy", stand: 2, is_contractor: false }
+const contractor = Party { account_id: "jo", stand: none, is_contractor: true }
 
 fn at_stage(stage: Stage) -> Dispute {
   terms = Terms { claimant: 0, workmate: 1, sheep: 3, reason: "Mine", made_at: Moment.epoch() }
@@ -25,14 +25,33 @@ test "an agreed claim is the contractor's to decide" {
 }
 
 test "a contractor who is part of a claim can't decide it" {
-  expect moves(:with_contractor, Party { stand: 0, is_contractor: true }) == [:withdraw]
-  expect moves(:with_contractor, Party { stand: 1, is_contractor: true }).is_empty()
+  expect moves(:with_contractor, Party { ..claimant, is_contractor: true }) == [:withdraw]
+  expect moves(:with_contractor, Party { ..workmate, is_contractor: true }).is_empty()
 }
 
 test "nor can one who used to be either of its shearers" {
   former = Party { ..contractor, past_stands: [2, each(0, 1)] }
   expect moves(each(:with_workmate, :with_contractor), former, 100h).is_empty()
   expect moves(:with_contractor, Party { ..contractor, past_stands: [2] }) == [:approve, :turn_down]
+}
+
+test "whoever asked can't answer as the workmate, and whoever answered can't withdraw" {
+  now = Moment.epoch()
+  var asked = at_stage(:with_workmate)
+  asked.terms.made_by = each(some("ann"), none)
+  ann_as_bo = Party { ..claimant, stand: 1, past_stands: [0] }
+  expect asked.moves_for(ann_as_bo, now).is_empty()
+
+  agreed = asked.after(workmate, Step {
+    move: :agree,
+    at: now,
+    remark: "",
+    made_by: each(some("bo"), none),
+  })
+
+  bo_as_ann = Party { ..workmate, stand: 0, past_stands: [1] }
+  expect agreed.moves_for(bo_as_ann, now).is_empty()
+  expect agreed.moves_for(Party { ..claimant, account_id: "ann's new one" }, now) == [:withdraw]
 }
 
 test "a claim that's ignored for 48 hours can be struck out, but still not approved" {

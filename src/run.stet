@@ -119,10 +119,13 @@ pub fn Run.with_dispute(self, terms: Terms) -> Run {
 
 // `number` is the dispute's place in the list.
 pub fn Run.with_step(self, number: Size, party: Party, step: Step) -> Run {
-  // An agreed claim can always be approved, whatever else has happened in the run since.
+  // A contractor who has had no part in an agreed claim can always approve it, whatever else has
+  // happened in the run since.
   claim if step.move is :approve
-      and party == Party { stand: none, is_contractor: true }
-      and @disputes.get(number)?.stage == :with_contractor {
+      and party == Party { account_id: party.account_id, stand: none, is_contractor: true }
+      and @disputes.get(number) is some(Dispute { terms, stage: :with_contractor, steps })
+      and terms.made_by != party.account_id
+      and steps.all(earlier => earlier.made_by != party.account_id) {
     succeeds
   }
 

@@ -13,9 +13,13 @@ fn terms(claimant: Stand, workmate: Stand, sheep: Sheep) -> Terms {
 fn after(run: Run, number: Size, move: Move) -> Run {
   Terms { claimant, workmate, .. } = run.disputes[number].terms
   party = match move {
-    :agree | :refuse => Party { stand: workmate, is_contractor: false }
-    :withdraw => Party { stand: claimant, is_contractor: false }
-    else => Party { stand: none, is_contractor: true }
+    :agree | :refuse => Party {
+      account_id: "shearer {workmate}",
+      stand: workmate,
+      is_contractor: false,
+    }
+    :withdraw => Party { account_id: "shearer {claimant}", stand: claimant, is_contractor: false }
+    else => Party { account_id: "jo", stand: none, is_contractor: true }
   }
 
   run.with_step(number, party, Step { move, at: dawn + 72h, remark: "" })

@@ -21,6 +21,7 @@ pub fn is_claimed_fairly(before: Run, after: Run, party: Party, now: Moment) -> 
     Dispute { terms, stage, steps } = after.disputes[number]
     party.stand == terms.claimant
       and terms.made_at == now
+      and terms.made_by == party.account_id
       and stage is :with_workmate
       and steps.is_empty()
   }
@@ -38,12 +39,15 @@ fn is_fair_step(before: Dispute, after: Dispute, party: Party, now: Moment) -> B
   terms = before.terms
   (is_claimant, is_workmate) = (party.stand == terms.claimant, party.stand == terms.workmate)
   was_a_side = party.past_stands.has(terms.claimant) or party.past_stands.has(terms.workmate)
-  is_umpire = party.is_contractor and not is_claimant and not is_workmate and not was_a_side
+  has_asked = terms.made_by == party.account_id
+  has_agreed = before.steps.any(step => step.move is :agree and step.made_by == party.account_id)
+  is_part = is_claimant or is_workmate or was_a_side or has_asked or has_agreed
+  is_umpire = party.is_contractor and not is_part
 
   after.terms == terms and match (before.stage, after.stage) {
-    (:with_workmate, :with_contractor | :refused) => is_workmate
+    (:with_workmate, :with_contractor | :refused) => is_workmate and not has_asked
     (:with_contractor, :approved | :turned_down) => is_umpire
-    (:with_workmate | :with_contractor, :withdrawn) => is_claimant
+    (:with_workmate | :with_contractor, :withdrawn) => is_claimant and not has_agreed
     (:with_workmate, :struck_out) => is_umpire and now - terms.made_at >= 48h
     else => false
   }

@@ -104,8 +104,12 @@ fn asked(
 
 fn answered(run: Run, number: Size, move: Move, remark: Remark, at: Moment) -> Run {
   party = match move {
-    :agree | :refuse => Party { stand: run.disputes[number].terms.workmate, is_contractor: false }
-    else => Party { stand: none, is_contractor: true }
+    :agree | :refuse => Party {
+      account_id: "",
+      stand: run.disputes[number].terms.workmate,
+      is_contractor: false,
+    }
+    else => Party { account_id: "", stand: none, is_contractor: true }
   }
 
   run.with_step(number, party, Step { move, at, remark })

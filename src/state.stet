@@ -104,6 +104,7 @@ pub fn State.fix_rates(edit self, day_id: Str, shearer_ids: [Text]) {
 
 pub fn State.party_to(self, day_id: Str, account_id: Str, rank: Int) -> Party {
   // The rules and the code both call this, so only these claims would notice a mistake in it.
+  claim result.account_id == account_id
   claim result.is_contractor == (rank >= Role.contractor.rank())
   claim if result.stand is some(stand) {
     @days.get(day_id) is some(day)
@@ -118,7 +119,7 @@ pub fn State.party_to(self, day_id: Str, account_id: Str, rank: Int) -> Party {
     }
   }
 
-  var party = Party { stand: none, is_contractor: is_contractor(rank) }
+  var party = Party { account_id, stand: none, is_contractor: is_contractor(rank) }
   day = @days.get(day_id) else return party
   if @sign_ins.get(account_id) is some(shearer_id) { party.stand = day.stands.find(shearer_id) }
   for stand, shearer_id in day.stands {

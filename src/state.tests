@@ -28,7 +28,15 @@ fn sample_state() -> State {
 
 // Ann's claim on Bo's sheep.
 fn anns(stage: Stage, sheep: Sheep = 2) -> Dispute {
-  terms = Terms { claimant: 0, workmate: 1, sheep, reason: "Mine", made_at: Moment.epoch() }
+  terms = Terms {
+    claimant: 0,
+    workmate: 1,
+    sheep,
+    reason: "Mine",
+    made_at: Moment.epoch(),
+    made_by: "ann",
+  }
+
   Dispute { terms, stage }
 }
 
@@ -39,7 +47,15 @@ fn day_with(names: [Str]) -> Day {
 
 // Returns whether the rules let `user_id` make this edit.
 fn is_allowed(user_id: Str, at: Duration = 0s, make_edit: fn(edit State)) -> Bool {
-  before = sample_state()
+  is_allowed_in(sample_state(), user_id, at, make_edit)
+}
+
+fn is_allowed_in(
+  before: State,
+  user_id: Str,
+  at: Duration = 0s,
+  make_edit: fn(edit State),
+) -> Bool {
   role: Role = if user_id == "jo" or user_id.starts_with("was-") { :contractor } else { :shearer }
   var after = copy before, tx = saved_state.fake_tx(user_id, Moment.epoch() + at, role.rank())
   make_edit(edit after)
@@ -103,6 +119,10 @@ test "a shearer only claims for their own stand" {
   expect may_leave("ann", 3, [anns(:with_workmate)])
   expect not may_leave(each("bo", "cy", "jo", "mal"), 3, [anns(:with_workmate)])
   expect not may_leave("ann", 3, [anns(each(:with_contractor, :approved))])
+
+  var in_another_name = anns(:with_workmate)
+  in_another_name.terms.made_by = each(some("cy"), none)
+  expect not may_leave("ann", 3, [in_another_name])
 }
 
 test "the workmate answers, and then the contractor" {
@@ -117,6 +137,16 @@ test "nobody gives the final word on a claim that they've been part of" {
     expect may_leave(user_id, 2, [anns(each(:approved, :turned_down))]) == is_outsider
     expect may_leave(user_id, 1, [anns(:struck_out)], at: 48h) == is_outsider
   }
+}
+
+test "whoever made a claim can't answer it, even as the workmate" {
+  var swapped = sample_state()
+  for name in ["ann", "bo"] { swapped.end_sign_in(name) }
+  user_id = each("ann", "di")
+  swapped.sign_ins.put(user_id, "shearer-bo")
+  answered = forged([5, 5, 5], [anns(each(:with_contractor, :refused))])
+  expect is_allowed_in(swapped, user_id, db => db.runs.put(("monday", 1), answered))
+    == (user_id == "di")
 }
 
 test "a claim can't be reworded, erased, withdrawn by another or struck out early" {

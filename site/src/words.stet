@@ -36,10 +36,9 @@ pub table verb(move: Move) -> Str {
 
 // This is for a claim that's still open.
 pub fn next_to_answer(card: ClaimCard) -> Text {
-  workmate = card.workmate.shearer
   match card.stage {
-    :with_workmate if workmate.is_me => "Yours to answer."
-    :with_workmate => "{workmate.name} to answer."
+    :with_workmate if card.moves.has(:agree) => "Yours to answer."
+    :with_workmate => "{card.workmate.shearer.name} to answer."
     _ if card.moves.has(:approve) => "Agreed. Yours to decide."
     else => "Agreed. Contractor to decide."
   }
