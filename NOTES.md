@@ -22,7 +22,7 @@ The brief is silent on these, so each has an answer for now.
 3. A claim that's refused, withdrawn or struck out leaves the tally alone.
 4. Open claims never ask for more sheep than the workmate has in that run, so no count goes below zero.
 5. Only the shearer who would gain the sheep can claim them, and nobody claims from themselves.
-6. What a claim asks for never changes, and a settled claim is never reopened or removed.
+6. What a claim asks for never changes, and a settled claim is never reopened or removed. Each answer goes on its record, with who gave it and when, and is never edited.
 7. Nobody gives the final word on a claim that they're part of. That's any account that signs in as either of its shearers, or ever did. Nor does an account answer a claim that it made, or withdraw one that it agreed to, whoever it has since been let in as.
 8. A day can't be signed off with a claim open. Once it's signed off, its tally and its pay never change.
 

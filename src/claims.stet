@@ -4,7 +4,7 @@ import server/backend { Tx, User }
 import ../share/shed { RunNumber }
 import ../share/stages { Move }
 import ./access
-import ./dispute { Reason, Remark, Sheep, Stand, Step, Terms }
+import ./dispute { Dispute, Reason, Remark, Sheep, Stand, Step, Terms }
 import ./state { State }
 
 // `number` is the claim's place in its run's list.
@@ -20,6 +20,17 @@ export mutation make(
   sheep: Sheep,
   reason: Reason,
 ) -> ClaimId {
+  // What's saved is what was asked for.
+  claim if succeeds {
+    result.day_id == day_id
+      and result.run == run
+      and saved_dispute(old db, result) is none
+      and saved_dispute(db, result) is some(Dispute { terms, .. })
+      and terms.workmate == workmate
+      and terms.sheep == sheep
+      and terms.reason == reason
+  }
+
   claimant = access.party(db, user, tx, day_id).stand
     else fail calls.forbidden("Only a shearer who had a stand that day can claim sheep.")
   if workmate == claimant { fail calls.invalid("Those sheep are already on your count.") }
@@ -40,8 +51,23 @@ export mutation answer(
   move: Move,
   remark: Remark = "",
 ) {
+  // The move and the words that go on record are the ones that were sent, and for that claim alone.
+  claim if succeeds {
+    saved_dispute(db, id)?.steps.last() is some(step)
+      and step.move == move
+      and step.remark == remark
+  }
+
+  claim every other: ClaimId {
+    other == id or saved_dispute(db, other) == saved_dispute(old db, other)
+  }
+
   party = access.party(db, user, tx, id.day_id)
   saved = access.run(db, id.day_id, id.run)
   step = Step { move, at: tx.now, remark, made_by: tx.user_id }
   db.runs.put((id.day_id, id.run), saved.with_step(id.number, party, step))
+}
+
+spec fn saved_dispute(db: State, id: ClaimId) -> Dispute? {
+  try db.runs.row((id.day_id, id.run))?.disputes.get(id.number)
 }

@@ -201,6 +201,31 @@ test "a refusal by either of them leaves the tally alone" with test_tabs {
   })
 }
 
+test "a claim's card says who gave each answer" with test_tabs {
+  play(() => {
+    shed = monday()
+    (refused, turned_down) = (shed.ask(shed.mere, toms_stand, 1), shed.ask(shed.tom, anas_stand, 2))
+    (withdrawn, ignored) = (shed.ask(shed.ana, meres_stand, 3), shed.ask(shed.ana, toms_stand, 4))
+    answer(shed.tom, refused, :refuse)
+    answer(shed.ana, turned_down, :agree)
+    answer(shed.jo, turned_down, :turn_down)
+    answer(shed.ana, withdrawn, :withdraw)
+    wait(48h)
+    answer(shed.jo, ignored, :strike_out)
+    expect shed.mere.open_tab("/").texts(css(".trail b")) == [
+      "Mere asked",
+      "Tom refused",
+      "Tom asked",
+      "Ana agreed",
+      "The contractor turned it down",
+      "Ana asked",
+      "Ana withdrew it",
+      "Ana asked",
+      "The contractor struck it out, unanswered",
+    ]
+  })
+}
+
 test "asking for too many is explained, and the reason isn't lost" with test_tabs {
   play(() => {
     shed = monday()

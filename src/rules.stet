@@ -75,6 +75,13 @@ pub fn claims_are_answered_fairly(before: State, after: State, tx: Tx) -> Bool {
   })
 }
 
+pub fn answers_are_recorded_truly(before: State, after: State, tx: Tx) -> Bool {
+  after.runs.all_changes(before.runs, (_, old_run, new_run) => {
+    (some(was), some(now)) = (old_run, new_run) else return true
+    run_rules.is_recorded_truly(was, now, tx.user_id, tx.now)
+  })
+}
+
 // ## Signing off
 
 pub fn signed_days_are_settled(before: State, after: State) -> Bool {

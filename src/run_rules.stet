@@ -1,5 +1,6 @@
 // How a saved run may change, for rules.stet. These say the rules over again, without calling
 // the code that applies them, so that one slip can't change both.
+import ../share/stages { Move, Stage }
 import ./dispute { Dispute, Party }
 import ./run { Run }
 
@@ -51,4 +52,29 @@ fn is_fair_step(before: Dispute, after: Dispute, party: Party, now: Moment) -> B
     (:with_workmate, :struck_out) => is_umpire and now - terms.made_at >= 48h
     else => false
   }
+}
+
+// A claim's list of answers grows by one when its stage changes, and changes in no other way.
+pub fn is_recorded_truly(before: Run, after: Run, account_id: Str, now: Moment) -> Bool {
+  every number in 0..min(before.disputes.size, after.disputes.size) {
+    is_true_record(before.disputes[number], after.disputes[number], account_id, now)
+  }
+}
+
+fn is_true_record(before: Dispute, after: Dispute, account_id: Str, now: Moment) -> Bool {
+  if after.stage == before.stage { return after.steps == before.steps }
+  step = after.steps.last() else return false
+  after.steps[..after.steps.size - 1] == before.steps
+    and outcome(step.move) == after.stage
+    and step.made_by == account_id
+    and step.at == now
+}
+
+table outcome(move: Move) -> Stage {
+  :agree      => :with_contractor
+  :refuse     => :refused
+  :approve    => :approved
+  :turn_down  => :turned_down
+  :withdraw   => :withdrawn
+  :strike_out => :struck_out
 }

@@ -210,6 +210,12 @@ pub State is saved_state.Stored {
     )
     proved require kept_order
 
+    kept_record = tx.keeps_rule(
+      "a claim's answers say who did what, and when",
+      rules.answers_are_recorded_truly(before, after, tx),
+    )
+    proved require kept_record
+
     kept_settled = tx.keeps_rule(
       "a day isn't signed off with a claim open",
       rules.signed_days_are_settled(before, after),

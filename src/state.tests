@@ -2,8 +2,8 @@
 // would notice if a rule were weakened or removed.
 
 import time
-import ../share/stages { Stage }
-import ./dispute { Dispute, Sheep, Terms }
+import ../share/stages { Move, Stage }
+import ./dispute { Dispute, Sheep, Step, Terms }
 import ./run { forged }
 
 // Ann, Bo and Cy are on the three stands of Monday's shed. Jo is the contractor. Ann has a claim
@@ -19,7 +19,7 @@ fn sample_state() -> State {
 
   db.days.put("monday", day_with(["ann", "bo", "cy"]))
   db.runs.put(("monday", 1), forged([5, 5, 5], [anns(:with_workmate)]))
-  db.runs.put(("monday", 2), forged([5, 5, 5], [anns(:with_contractor)]))
+  db.runs.put(("monday", 2), forged([5, 5, 5], [agreed()]))
   db.runs.put(("monday", 3), forged([5, 5, 5], []))
   db.days.put("friday", Day { ..day_with(["ann", "bo"]), is_signed_off: true })
   db.runs.put(("friday", 1), forged([5, 5], []))
@@ -39,6 +39,24 @@ fn anns(stage: Stage, sheep: Sheep = 2) -> Dispute {
 
   Dispute { terms, stage }
 }
+
+// The claim once `user_id` has taken it to this stage, with a true record of that.
+fn moved(dispute: Dispute, user_id: Str, stage: Stage, at: Duration = 0s) -> Dispute {
+  move: Move = match stage {
+    :with_contractor => :agree
+    :refused => :refuse
+    :approved => :approve
+    :turned_down => :turn_down
+    :withdrawn => :withdraw
+    :struck_out => :strike_out
+    :with_workmate => panic("no move leads there")
+  }
+
+  step = Step { move, at: Moment.epoch() + at, remark: "Fair enough.", made_by: user_id }
+  Dispute { ..dispute, stage, steps: dispute.steps + [step] }
+}
+
+fn agreed() -> Dispute { moved(anns(:with_workmate), "bo", :with_contractor) }
 
 fn day_with(names: [Str]) -> Day {
   stands = names.map(name => "shearer-{name}")
@@ -106,6 +124,11 @@ fn may_leave(user_id: Str, run: RunNumber, disputes: List<Dispute>, at: Duration
   is_allowed(user_id, at, db => db.runs.put(("monday", run), forged([5, 5, 5], disputes)))
 }
 
+fn may_move(user_id: Str, run: RunNumber, stage: Stage, at: Duration = 0s) -> Bool {
+  saved = if run == 1 { anns(:with_workmate) } else { agreed() }
+  may_leave(user_id, run, [moved(saved, user_id, stage, at)], at)
+}
+
 test "the contractor writes up a run, and it then stays" {
   expect may_leave("jo", 4, []) and not may_leave("ann", 4, [])
   expect not may_leave("jo", 4, [anns(:approved)])
@@ -126,16 +149,16 @@ test "a shearer only claims for their own stand" {
 }
 
 test "the workmate answers, and then the contractor" {
-  expect may_leave("bo", 1, [anns(:with_contractor)]) and may_leave("jo", 2, [anns(:approved)])
-  expect not may_leave(each("ann", "cy", "jo"), 1, [anns(:with_contractor)])
-  expect not may_leave(each("ann", "bo", "jo"), 1, [anns(:approved)])
-  expect not may_leave(each("ann", "bo", "cy"), 2, [anns(:approved)])
+  expect may_move("bo", 1, :with_contractor) and may_move("jo", 2, :approved)
+  expect not may_move(each("ann", "cy", "jo"), 1, :with_contractor)
+  expect not may_move(each("ann", "bo", "jo"), 1, :approved)
+  expect not may_move(each("ann", "bo", "cy"), 2, :approved)
 }
 
 test "nobody gives the final word on a claim that they've been part of" {
   for (user_id, is_outsider) in [("was-ann", false), ("was-bo", false), ("was-cy", true)] {
-    expect may_leave(user_id, 2, [anns(each(:approved, :turned_down))]) == is_outsider
-    expect may_leave(user_id, 1, [anns(:struck_out)], at: 48h) == is_outsider
+    expect may_move(user_id, 2, each(:approved, :turned_down)) == is_outsider
+    expect may_move(user_id, 1, :struck_out, at: 48h) == is_outsider
   }
 }
 
@@ -144,17 +167,41 @@ test "whoever made a claim can't answer it, even as the workmate" {
   for name in ["ann", "bo"] { swapped.end_sign_in(name) }
   user_id = each("ann", "di")
   swapped.sign_ins.put(user_id, "shearer-bo")
-  answered = forged([5, 5, 5], [anns(each(:with_contractor, :refused))])
+  answered =
+    forged([5, 5, 5], [moved(anns(:with_workmate), user_id, each(:with_contractor, :refused))])
   expect is_allowed_in(swapped, user_id, db => db.runs.put(("monday", 1), answered))
     == (user_id == "di")
 }
 
 test "a claim can't be reworded, erased, withdrawn by another or struck out early" {
-  expect not may_leave("jo", 2, [anns(:approved, sheep: 3)])
+  reworded = Dispute { ..agreed(), terms: anns(:with_contractor, sheep: 3).terms }
+  expect not may_leave("jo", 2, [moved(reworded, "jo", :approved)])
   expect not may_leave(each("ann", "bo", "jo"), 1, [])
-  expect may_leave("ann", 1, [anns(:withdrawn)]) and not may_leave("bo", 1, [anns(:withdrawn)])
-  expect may_leave("jo", 1, [anns(:struck_out)], at: 48h)
-  expect not may_leave("jo", 1, [anns(:struck_out)], at: 47h)
+  expect may_move("ann", 1, :withdrawn) and not may_move("bo", 1, :withdrawn)
+  expect may_move("jo", 1, :struck_out, at: 48h)
+  expect not may_move("jo", 1, :struck_out, at: 47h)
+}
+
+test "a claim's answers say who did what, and when" {
+  var approved = moved(agreed(), "jo", :approved)
+  expect may_leave("jo", 2, [approved])
+  match each(0..7) {
+    0 => approved.steps.truncate(1)
+    1 => approved.steps[1].move = :turn_down
+    2 => approved.steps[1].made_by = "was-cy"
+    3 => approved.steps[1].at = Moment.epoch() + 1h
+    4 => approved.steps[0].remark = "I never said this."
+    5 => approved.steps = [approved.steps[1]]
+    else => approved.steps = approved.steps + [approved.steps[1]]
+  }
+
+  expect not may_leave("jo", 2, [approved])
+}
+
+test "an answer isn't reworded afterwards, even by whoever gave it" {
+  var reworded = agreed()
+  reworded.steps[0].remark = "I never said this."
+  expect not may_leave(each("bo", "jo"), 2, [reworded])
 }
 
 test "each count belongs to a stand on a real day" {
