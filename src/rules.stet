@@ -99,6 +99,27 @@ pub fn signed_days_stay(before: State, after: State) -> Bool {
     )
 }
 
+// Signing off saves each stand's rates as they were at that moment, and nothing else saves any.
+pub fn rates_are_fixed_at_signing(before: State, after: State) -> Bool {
+  after.days.all_changes(before.days, (day_id, _, new_day) => {
+    day = new_day else return true
+    if not is_signed_now(before, after, day_id) { return true }
+
+    // The sample's shearers arrive in the same change as its days.
+    rates = if swaps_sample(before, after, day_id) { after.rates } else { before.rates }
+    day.stands.all(shearer_id => {
+      rates.has(shearer_id) and after.final_rates.get((day_id, shearer_id)) == rates.get(shearer_id)
+    })
+  })
+    and after.final_rates.all_changes(before.final_rates, ((day_id, _), _, saved) => {
+      saved is none or is_signed_now(before, after, day_id)
+    })
+}
+
+fn is_signed_now(before: State, after: State, day_id: Str) -> Bool {
+  after.is_signed_off(day_id) and not before.is_signed_off(day_id)
+}
+
 fn may_change(before: State, after: State, day_id: Str) -> Bool {
   not before.is_signed_off(day_id) or swaps_sample(before, after, day_id)
 }

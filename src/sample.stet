@@ -11,7 +11,10 @@ import ./state { Rates, Shearer, State }
 
 // `today` is the date where the contractor is.
 export mutation load(_: Staff, edit db: State, edit tx: Tx, today: time.Date) {
-  if db.shearers.size() > 0 or db.days.size() > 0 or db.runs.size() > 0 {
+  if db.shearers.size() > 0
+      or db.days.size() > 0
+      or db.runs.size() > 0
+      or db.final_rates.size() > 0 {
     fail calls.invalid("The sample can only be loaded before you've added a gang of your own.")
   }
 
@@ -95,14 +98,23 @@ fn remove_shearer(edit db: State, tx: Tx, id: Str) {
 spec fn is_all_sample(db: State) -> Bool {
   every id: Text {
     if db.days.row(id) is some(day) {
-      day.is_sample and not (day.is_signed_off and db.has_open_dispute(id))
+      day.is_sample
+        and (not day.is_signed_off
+          or (not db.has_open_dispute(id) and has_todays_rates(db, id, day)))
     }
   }
+    and every key: (Text, Text) { not db.final_rates.has(key) or db.is_signed_off(key.0) }
     and every key: (Text, RunNumber) {
       if db.runs.row(key) is some(run) {
         db.days.row(key.0) is some(day) and run.written.size <= day.stands.size
       }
     }
+}
+
+spec fn has_todays_rates(db: State, day_id: Str, day: Day) -> Bool {
+  every id in day.stands {
+    db.rates.has(id) and db.final_rates.row((day_id, id)) == db.rates.row(id)
+  }
 }
 
 spec fn has_only_lost_samples(before: State, after: State) -> Bool {

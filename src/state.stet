@@ -96,10 +96,25 @@ pub fn State.stand_totals(self, day_id: Str) -> List<Int> {
 
 // Keeps today's rates for a day. Each row is copied whole, so it's private to the same shearer.
 pub fn State.fix_rates(edit self, day_id: Str, shearer_ids: [Text]) {
-  for shearer_id in shearer_ids {
+  claim has_fixed_rates(old self, self, day_id, shearer_ids)
+
+  for done, shearer_id in shearer_ids {
+    invariant has_fixed_rates(old self, self, day_id, shearer_ids[..done])
+
     rates = @rates.get(shearer_id) else panic("every shearer has rates")
     @final_rates.put((day_id, shearer_id), rates)
   }
+}
+
+spec fn has_fixed_rates(before: State, after: State, day_id: Str, shearer_ids: [Text]) -> Bool {
+  identical(after, State { ..before, final_rates: after.final_rates })
+    and every id in shearer_ids {
+      before.rates.has(id) and after.final_rates.row((day_id, id)) == before.rates.row(id)
+    }
+    and every key: (Text, Text) {
+      (key.0 == day_id and shearer_ids.has(key.1))
+        or after.final_rates.row(key) == before.final_rates.row(key)
+    }
 }
 
 pub fn State.party_to(self, day_id: Str, account_id: Str, rank: Int) -> Party {
@@ -221,6 +236,12 @@ pub State is saved_state.Stored {
       rules.signed_days_are_settled(before, after),
     )
     proved require kept_settled
+
+    kept_rates = tx.keeps_rule(
+      "signing off saves the rates that applied then, for every stand",
+      rules.rates_are_fixed_at_signing(before, after),
+    )
+    proved require kept_rates
 
     kept_final =
       tx.keeps_rule("a day that's signed off never changes", rules.signed_days_stay(before, after))

@@ -13,6 +13,7 @@ fn sample_state() -> State {
   var db = State {}
   for name in ["ann", "bo", "cy"] {
     db.shearers.put("shearer-{name}", Shearer { name: "Someone" })
+    db.rates.put("shearer-{name}", rates_of(name, 2.00))
     db.sign_ins.put(name, "shearer-{name}")
     db.past_sign_ins.put(("was-{name}", "shearer-{name}"), ())
   }
@@ -23,6 +24,7 @@ fn sample_state() -> State {
   db.runs.put(("monday", 3), forged([5, 5, 5], []))
   db.days.put("friday", Day { ..day_with(["ann", "bo"]), is_signed_off: true })
   db.runs.put(("friday", 1), forged([5, 5], []))
+  db.fix_rates("friday", day_with(["ann", "bo"]).stands)
   db
 }
 
@@ -57,6 +59,10 @@ fn moved(dispute: Dispute, user_id: Str, stage: Stage, at: Duration = 0s) -> Dis
 }
 
 fn agreed() -> Dispute { moved(anns(:with_workmate), "bo", :with_contractor) }
+
+fn rates_of(name: Str, lambs: Rate) -> Private<Rates> {
+  Private("shearer-{name}", Rates { ewes: 2.00, hoggets: 2.00, lambs })
+}
 
 fn day_with(names: [Str]) -> Day {
   stands = names.map(name => "shearer-{name}")
@@ -210,10 +216,34 @@ test "each count belongs to a stand on a real day" {
   expect not is_allowed("jo", db => db.days.remove("monday"))
 }
 
+fn sign_off(edit db: State, day_id: Str) {
+  day = Day { ..day_with(["ann", "bo", "cy"]), is_signed_off: true }
+  db.fix_rates(day_id, day.stands)
+  db.days.put(day_id, day)
+}
+
 test "a day isn't signed off with a claim open" {
-  signed = Day { ..day_with(["ann", "bo", "cy"]), is_signed_off: true }
-  expect is_allowed("jo", db => db.days.put("tuesday", signed))
-  expect not is_allowed("jo", db => db.days.put("monday", signed))
+  expect is_allowed("jo", db => sign_off(edit db, "tuesday"))
+  expect not is_allowed("jo", db => sign_off(edit db, "monday"))
+}
+
+test "signing off saves the rates that applied then, for every stand" {
+  expect not is_allowed("jo", db => {
+    sign_off(edit db, "tuesday")
+    db.final_rates.remove(("tuesday", each("shearer-ann", "shearer-cy")))
+  })
+
+  expect not is_allowed("jo", db => {
+    sign_off(edit db, "tuesday")
+    db.final_rates.put(("tuesday", "shearer-bo"), rates_of("bo", 1.99))
+  })
+
+  expect not is_allowed("jo", db => {
+    db.rates.put("shearer-bo", rates_of("bo", 1.99))
+    sign_off(edit db, "tuesday")
+  })
+
+  expect not is_allowed("jo", db => db.fix_rates("monday", ["shearer-bo"]))
 }
 
 test "a day that's signed off never changes" {
