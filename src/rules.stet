@@ -29,6 +29,14 @@ pub fn sign_ins_are_remembered(before: State, after: State) -> Bool {
   }) and after.past_sign_ins.all_changes(before.past_sign_ins, (_, _, kept) => kept is not none)
 }
 
+pub fn rates_are_owned(before: State, after: State) -> Bool {
+  after.rates.all_changes(before.rates, (id, _, rates) => rates is none or rates?.owner == id)
+    and after.final_rates.all_changes(
+      before.final_rates,
+      ((_, id), _, rates) => rates is none or rates?.owner == id,
+    )
+}
+
 pub fn stands_stay(before: State, after: State) -> Bool {
   after.days.all_changes(before.days, (_, old_day, new_day) => {
     (some(was), some(now)) = (old_day, new_day) else return true

@@ -8,6 +8,7 @@ import ../share/shed { RunNumber, run_numbers }
 import ./day { Day }
 import ./sample_days { Hand, SampleDay }
 import ./state { Rates, Shearer, State }
+import ./valid
 
 // `today` is the date where the contractor is.
 export mutation load(_: Staff, edit db: State, edit tx: Tx, today: time.Date) {
@@ -23,9 +24,15 @@ export mutation load(_: Staff, edit db: State, edit tx: Tx, today: time.Date) {
   }
 
   var stands = List<Text>()
-  for hand in Hand.all { stands.push(add_shearer(edit db, edit tx, hand)) }
+  for hand in Hand.all {
+    invariant is_gang(db, stands) and (not valid.is_valid(old db) or valid.is_valid(db))
+
+    stands.push(add_shearer(edit db, edit tx, hand))
+  }
+
   for sample in sample_days.week_up_to(today, tx.now) {
-    invariant is_all_sample(db)
+    invariant is_all_sample(db) and is_gang(db, stands)
+    invariant if valid.is_valid(old db) { valid.is_valid(db) }
 
     add_day(edit db, tx.new_id(), stands, sample)
   }
@@ -40,8 +47,9 @@ fn add_shearer(edit db: State, edit tx: Tx, hand: Hand) -> Text {
 }
 
 fn add_day(edit db: State, id: Str, stands: [Text], sample: SampleDay) {
-  proved require is_all_sample(db)
-  claim is_all_sample(db)
+  proved require is_all_sample(db) and is_gang(db, stands)
+  claim is_all_sample(db) and is_gang(db, stands)
+  claim if valid.is_valid(old db) { valid.is_valid(db) }
 
   SampleDay { date, farm, flock, runs, is_signed_off } = sample
   day = Day { date, farm, flock, stands, is_sample: true }
@@ -65,7 +73,7 @@ fn add_day(edit db: State, id: Str, stands: [Text], sample: SampleDay) {
 export mutation clear(_: Staff, edit db: State, edit tx: Tx) {
   remove_days(edit db)
   for id in db.shearers.all().keys() {
-    is_unused = db.days.all_by(it => it.shearer).under(id).count() == 0
+    is_unused = not db.has_had_stand(id)
     if db.shearers.get(id)?.is_sample == true and is_unused { remove_shearer(edit db, tx, id) }
   }
 }
@@ -111,6 +119,10 @@ spec fn is_all_sample(db: State) -> Bool {
     }
 }
 
+spec fn is_gang(db: State, stands: [Text]) -> Bool {
+  valid.has_one_stand_each(stands) and every id in stands { db.shearers.has(id) }
+}
+
 spec fn has_todays_rates(db: State, day_id: Str, day: Day) -> Bool {
   every id in day.stands {
     db.rates.has(id) and db.final_rates.row((day_id, id)) == db.rates.row(id)
@@ -125,8 +137,11 @@ spec fn has_only_lost_samples(before: State, after: State) -> Bool {
       after.runs.row(key) == if is_lost(before, after, key.0) { none } else { before.runs.row(key) }
     }
     and every key: (Text, Text) {
-      is_lost(before, after, key.0) or after.final_rates.row(key) == before.final_rates.row(key)
+      after.final_rates.row(key)
+        == if is_lost(before, after, key.0) { none } else { before.final_rates.row(key) }
     }
+    and identical(after.shearers, before.shearers)
+    and identical(after.rates, before.rates)
 }
 
 spec fn is_lost(before: State, after: State, id: Str) -> Bool {

@@ -10,6 +10,7 @@ import ./dispute { Party }
 import ./roles { Role, is_contractor }
 import ./rules
 import ./run { Run, RunIndexes }
+import ./valid
 
 // A form shows the message that follows each `where`.
 pub type UserName = Text
@@ -73,6 +74,12 @@ pub fn State.end_sign_in(edit self, account_id: Str) {
   shearer_id = @sign_ins.get(account_id) else return
   @past_sign_ins.put((account_id, shearer_id), ())
   @sign_ins.remove(account_id)
+}
+
+pub fn State.has_had_stand(self, shearer_id: Str) -> Bool {
+  claim result == any id: Text { @days.row(id) is some(day) and day.stands.has(shearer_id) }
+
+  @days.all().values().any(day => day.stands.has(shearer_id))
 }
 
 pub fn State.is_signed_off(self, day_id: Str) -> Bool { @days.get(day_id)?.is_signed_off == true }
@@ -246,6 +253,10 @@ pub State is saved_state.Stored {
     kept_final =
       tx.keeps_rule("a day that's signed off never changes", rules.signed_days_stay(before, after))
     proved require kept_final
+
+    if not tx.skips_proof {
+      proved require if valid.is_valid(before) { valid.is_valid(after) }
+    }
   }
 
   // These are also tested on all of the rows when a new release starts.
@@ -261,5 +272,18 @@ pub State is saved_state.Stored {
       rules.days_with_runs_stay(before, after),
     )
     proved require kept_days
+
+    // The last line of `rules` proves that no mutation breaks these two.
+    checks.guard_rule(
+      "rates belong to the shearer that they're kept under",
+      rules.rates_are_owned(before, after),
+    )
+
+    // A start goes from no rows to all of them, and then this reads them all.
+    do_agree = before.shearers.size() > 0 or valid.rows_agree(after)
+    checks.guard_rule("the saved rows agree with one another", do_agree)
+    proved require if valid.is_valid(before) and do_agree and checks.have_passed() {
+      valid.is_valid(after)
+    }
   }
 }

@@ -101,6 +101,30 @@ test "only the contractor keeps the gang and its rates" {
   expect not is_allowed("ann", db => db.rates.put("shearer-ann", raise))
 }
 
+test "rates belong to the shearer that they're kept under" {
+  expect not is_allowed("jo", db => db.rates.put("shearer-ann", rates_of("bo", 2.00)))
+  expect not is_allowed("jo", db => {
+    sign_off(edit db, "tuesday")
+    db.final_rates.put(("tuesday", "shearer-di"), rates_of("bo", 2.00))
+  })
+}
+
+test "a release doesn't start on rows that disagree" {
+  var db = sample_state()
+  expect valid.rows_agree(db)
+  match each(0..7) {
+    0 => db.rates.put("shearer-ann", rates_of("bo", 2.00))
+    1 => db.final_rates.put(("friday", "shearer-ann"), rates_of("bo", 2.00))
+    2 => db.runs.put(("friday", 2), forged([5, 5, 5], []))
+    3 => db.rates.remove("shearer-cy")
+    4 => db.shearers.remove("shearer-cy")
+    5 => db.final_rates.remove(("friday", "shearer-bo"))
+    else => db.days.put("tuesday", day_with(["ann", "bo", "ann"]))
+  }
+
+  expect not valid.rows_agree(db)
+}
+
 test "nobody chooses which shearer they sign in as" {
   expect is_allowed("jo", db => db.sign_ins.put("di", "shearer-di"))
   expect not is_allowed(each("di", "ann"), db => db.sign_ins.put("di", "shearer-di"))
