@@ -7,6 +7,7 @@ import ../share/shed { Flock, max_stands }
 import ./access
 import ./day { Day, FarmName }
 import ./state { State }
+import ./totals
 
 pub data Details { date: time.Date, farm: FarmName, flock: Flock }
 
@@ -31,8 +32,7 @@ export query list(user: User, db: State) -> List<ListedDay> {
   _ = access.viewer(db, user)
   db.days.all_by(it => it.date).reversed().map(row => {
     Day { date, farm, flock, is_signed_off, .. } = row.value()
-    runs = db.runs.all().under(row.key()).values()
-    sheep = runs.sum(run => run.farmer_count)
+    (sheep, runs) = (totals.for_shed(db, row.key()), totals.runs_of(db, row.key()))
     open_claims = runs.sum(run => run.disputes.count(it => it.stage.is_open()))
     ListedDay { id: row.key(), date, farm, flock, sheep, open_claims, is_signed_off }
   })

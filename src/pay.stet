@@ -8,6 +8,7 @@ import ../share/shed { Dollars, Flock }
 import ./access { Viewer }
 import ./day { Day }
 import ./state { State }
+import ./totals
 
 // `earlier` and `later` are days in the nearest weeks that had any shearing.
 pub data Week { monday: time.Date, earlier: time.Date?, later: time.Date? }
@@ -88,8 +89,7 @@ fn lines(db: State, viewer: Viewer, shearer_id: Str, monday: time.Date) -> List<
 
 fn line(db: State, viewer: Viewer, shearer_id: Str, day_id: Str, day: Day) -> PayLine {
   stand = day.stands.find(shearer_id) else panic("the index only has their days")
-  runs = db.runs.all().under(day_id).values()
-  sheep = runs.sum(run => run.count(stand))
+  (sheep, runs) = (totals.for_stand(db, day_id, stand), totals.runs_of(db, day_id))
   rate = access.rates_on(db, viewer, shearer_id, day_id).for_flock(day.flock)
   PayLine {
     day_id,

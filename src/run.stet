@@ -47,6 +47,9 @@ fn asked_of(disputes: [Dispute], stand: Stand) -> Int { disputes.sum(it => it.as
 
 pub fn Run.write_up(written: List<HeadCount>, farmer_count: Int, now: Moment) -> Run {
   claim succeeds == (written.sum() == farmer_count)
+  claim if succeeds {
+    every stand: Stand { result.count(stand) == (written.get(stand) else 0) }
+  }
 
   total = written.sum()
   if total != farmer_count {

@@ -18,6 +18,12 @@ export mutation write_up(
   counts: List<HeadCount>,
   farmer_count: FarmerCount,
 ) {
+  claim if succeeds {
+    db.runs.row((day_id, number)) is some(run)
+      and run.written == counts
+      and run.farmer_count == farmer_count
+  }
+
   day = access.open_day(db, day_id)
   if db.runs.has((day_id, number)) {
     fail calls.invalid("Run {number} has already been written up.")

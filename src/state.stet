@@ -94,13 +94,6 @@ pub fn State.has_open_dispute(self, day_id: Str) -> Bool {
   any number in 1..=runs_in_a_day { @runs.get((day_id, number))?.has_open_dispute() == true }
 }
 
-// Each stand's count for the whole day.
-pub fn State.stand_totals(self, day_id: Str) -> List<Int> {
-  runs = @runs.all().under(day_id).values()
-  stands = @days.get(day_id)?.stands.size else 0
-  List.filled_by(stands, stand => runs.sum(run => run.count(stand)))
-}
-
 // Keeps today's rates for a day. Each row is copied whole, so it's private to the same shearer.
 pub fn State.fix_rates(edit self, day_id: Str, shearer_ids: [Text]) {
   claim has_fixed_rates(old self, self, day_id, shearer_ids)

@@ -6,6 +6,7 @@ import ./board { Board, ClaimCard, Shearer }
 import ./days
 import ./run { Run, time_to_rub_out }
 import ./state { State }
+import ./totals
 
 // One stand in one run. `losing` and `gaining` are what open claims would take from it and give it.
 pub data Cell { count: Int, written: Int, losing: Int, gaining: Int }
@@ -35,6 +36,12 @@ pub data Tally {
 
 // `id` is none for the latest day. The result is none if there are no days yet.
 export query of_day(user: User, db: State, now: Now, id: Text?) -> Tally? {
+  claim if succeeds and result is some(tally) {
+    (id is none or id == tally.id)
+      and tally.totals.sum() == totals.farmers_count(db, tally.id)
+      and every stand, total in tally.totals { total == totals.shorn(db, tally.id, stand) }
+  }
+
   viewer = access.viewer(db, user)
   in_order = db.days.all_by(it => it.date).keys()
   day_id = id else try in_order.last()
@@ -47,7 +54,7 @@ export query of_day(user: User, db: State, now: Now, id: Text?) -> Tally? {
     is_signed_off: board.day.is_signed_off,
     is_sample: board.day.is_sample,
     shearers: board.shearers,
-    totals: db.stand_totals(day_id),
+    totals: totals.by_stand(db, day_id),
     runs: board.runs.map((number, run) => shown_run(number, run, may_change, now)),
     claims: board.cards(now),
     earlier_id: if place > 0 { in_order[place - 1] } else { none },
@@ -58,6 +65,10 @@ export query of_day(user: User, db: State, now: Now, id: Text?) -> Tally? {
 }
 
 fn shown_run(number: RunNumber, run: Run, may_change: Bool, now: Moment) -> TallyRun {
+  claim result.farmer_count == run.farmer_count
+    and result.cells.sum(it => it.count) == run.farmer_count
+  claim every stand, cell in result.cells { cell.count == run.count(stand) }
+
   var cells = List<Cell>()
   for stand, count in run.counts() {
     written = run.written[stand]
