@@ -7,6 +7,7 @@ import server/backend { Now, Staff, User }
 import ../share/shed { Dollars, Flock }
 import ./access { Viewer }
 import ./day { Day }
+import ./pay_rules
 import ./state { State }
 import ./totals
 
@@ -39,10 +40,16 @@ export query sheet(
   shearer_id: Text?,
   week_of: time.Date?,
 ) -> PaySheet {
+  claim if succeeds {
+    (if shearer_id is none { db.sign_ins.row(user.id) } else { shearer_id }) is some(payee)
+      and pay_rules.is_weeks_pay(db, payee, result.week.monday, result.lines)
+  }
+
   viewer = access.viewer(db, user)
   id = access.payee(db, viewer, shearer_id)
   week = week_around(db, week_of, now)
-  PaySheet { name: db.shearer_name(id), week, lines: lines(db, viewer, id, week.monday) }
+  days = days_in_week(db, week.monday)
+  PaySheet { name: db.shearer_name(id), week, lines: lines(db, viewer, id, days) }
 }
 
 pub data Wage {
@@ -60,35 +67,79 @@ pub Wage is fields.Fields
 
 // Everyone who had a stand in that week.
 export query wages(staff: Staff, db: State, now: Now, week_of: time.Date?) -> Wages {
-  (viewer, week) = (access.as_contractor(staff), week_around(db, week_of, now))
-  rows = db.shearers.all().keys().filter_map(shearer_id => {
-    worked = lines(db, viewer, shearer_id, week.monday)
-    if worked.is_empty() { return none }
-    Wage {
-      shearer_id,
-      name: db.shearer_name(shearer_id),
-      days: worked.size,
-      sheep: worked.sum(it => it.sheep),
-      pay: worked.sum(it => it.pay),
-      is_final: worked.all(it => it.is_final),
-    }
-  })
-
-  Wages { week, rows }
-}
-
-fn lines(db: State, viewer: Viewer, shearer_id: Str, monday: time.Date) -> List<PayLine> {
-  their_days = db.days.all_by(it => it.shearer).from((shearer_id, monday))
-  var found = List<PayLine>()
-  for row in their_days.through((shearer_id, sunday_after(monday))) {
-    found.push(line(db, viewer, shearer_id, row.key(), row.value()))
+  claim if succeeds {
+    pay_rules.is_weeks_wages(db, result.week.monday, result.rows)
   }
 
-  found
+  (viewer, week) = (access.as_contractor(staff), week_around(db, week_of, now))
+  shorn = days_in_week(db, week.monday)
+  rows =
+    db.shearers.all().keys().map(shearer_id => wage(db, viewer, shearer_id, week.monday, shorn))
+  Wages { week, rows: rows.filter(row => row.days > 0) }
+}
+
+fn wage(
+  db: State,
+  viewer: Viewer,
+  shearer_id: Str,
+  monday: time.Date,
+  days: [(Text, Day)],
+) -> Wage {
+  proved require pay_rules.is_week(db, monday, days)
+  claim if succeeds {
+    result.shearer_id == shearer_id and pay_rules.is_wage(db, monday, result)
+  }
+
+  claim if succeeds and pay_rules.has_worked(db, shearer_id, monday) { result.days > 0 }
+
+  worked = lines(db, viewer, shearer_id, days)
+  row = Wage {
+    shearer_id,
+    name: db.shearer_name(shearer_id),
+    days: worked.size,
+    sheep: worked.sum(it => it.sheep),
+    pay: worked.sum(it => it.pay),
+    is_final: worked.all(it => it.is_final),
+  }
+
+  prove pay_rules.is_weeks_pay(db, shearer_id, monday, worked) and pay_rules.adds_up(worked, row)
+  row
+}
+
+// These are in order of date, each with its id.
+fn days_in_week(db: State, monday: time.Date) -> List<(Text, Day)> {
+  claim if succeeds { pay_rules.is_week(db, monday, result) }
+
+  sunday = sunday_after(monday)
+  every_day = db.days.all().to_list()
+  prove every id: Text {
+    if db.days.row(id) is some(day) {
+      any entry in every_day { entry.0 == id and entry.1 == day }
+    }
+  }
+
+  days = every_day.filter(((_, day)) => monday <= day.date <= sunday)
+  prove pay_rules.is_week(db, monday, days)
+  days.sorted_by(((_, day)) => day.date)
+}
+
+fn lines(db: State, viewer: Viewer, shearer_id: Str, days: [(Text, Day)]) -> List<PayLine> {
+  claim every monday: time.Date {
+    if succeeds and pay_rules.is_week(db, monday, days) {
+      pay_rules.is_weeks_pay(db, shearer_id, monday, result)
+    }
+  }
+
+  their_days = days.filter(((_, day)) => day.stands.has(shearer_id))
+  their_days.map(((day_id, day)) => line(db, viewer, shearer_id, day_id, day))
 }
 
 fn line(db: State, viewer: Viewer, shearer_id: Str, day_id: Str, day: Day) -> PayLine {
-  stand = day.stands.find(shearer_id) else panic("the index only has their days")
+  claim if succeeds and db.days.row(day_id) == day {
+    result.day_id == day_id and pay_rules.is_days_pay(db, shearer_id, result)
+  }
+
+  stand = day.stands.find(shearer_id) else panic("these are the days that they had a stand")
   (sheep, runs) = (totals.for_stand(db, day_id, stand), totals.runs_of(db, day_id))
   rate = access.rates_on(db, viewer, shearer_id, day_id).for_flock(day.flock)
   PayLine {

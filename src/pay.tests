@@ -26,6 +26,24 @@ test "pay follows the sheep at each shearer's own rate, once a claim is approved
   })
 }
 
+test "a week's lines are in order of date, with one for each flock on a date" {
+  play(() => {
+    shed = monday()
+    wait(72h)
+    for (date, flock) in [
+      ("2027-03-03", Flock.lambs),
+      ("2027-03-02", :hoggets),
+      ("2027-03-03", :ewes),
+    ] {
+      day = shed.jo.send(Server.days.start(shed.shearer_ids.reversed(), at_glenmore(date, flock)))
+      shed.write_up(day, 4, [1, 2, 10])
+    }
+
+    paid = shed.mere.send(Server.pay.sheet(none, none)).lines.map(it => "{it.date.day}: {it.pay}")
+    expect paid == ["1: 168.00", "2: 19.00", "3: 18.00", "3: 20.00"]
+  })
+}
+
 test "a shearer can't get a workmate's pay, even for a week with nothing in it" {
   play(() => {
     shed = monday()

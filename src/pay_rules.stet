@@ -1,0 +1,92 @@
+// What a shearer is owed, for the claims in pay.stet. This says it over again from the saved rows,
+// without calling the code that works it out. None of it runs.
+import time
+import server/private_rows
+import ./day { Day }
+import ./pay { PayLine, Wage }
+import ./state { State }
+import ./totals
+
+// There's one line for each day of the week on which they had a stand, and no other.
+pub spec fn is_weeks_pay(db: State, shearer_id: Str, monday: time.Date, lines: [PayLine]) -> Bool {
+  every line in lines {
+    is_days_pay(db, shearer_id, line) and is_in_week(line.date, monday)
+  }
+    and lines.all_distinct(line => line.day_id)
+    and every day_id: Text {
+      if db.days.row(day_id) is some(day)
+          and day.stands.has(shearer_id)
+          and is_in_week(day.date, monday) {
+        any line in lines { line.day_id == day_id }
+      }
+    }
+}
+
+// Everyone who had a stand that week has one row, which adds up their days.
+pub spec fn is_weeks_wages(db: State, monday: time.Date, rows: [Wage]) -> Bool {
+  every row in rows { is_wage(db, monday, row) }
+    and rows.all_distinct(row => row.shearer_id)
+    and every id: Text {
+      if db.shearers.has(id) and has_worked(db, id, monday) {
+        any row in rows { row.shearer_id == id }
+      }
+    }
+}
+
+pub spec fn is_wage(db: State, monday: time.Date, row: Wage) -> Bool {
+  any lines: List<PayLine> {
+    is_weeks_pay(db, row.shearer_id, monday, lines) and adds_up(lines, row)
+  }
+}
+
+pub spec fn adds_up(lines: [PayLine], row: Wage) -> Bool {
+  row.sheep == lines.sum(it => it.sheep) and row.pay == lines.sum(it => it.pay)
+}
+
+pub spec fn has_worked(db: State, shearer_id: Str, monday: time.Date) -> Bool {
+  any day_id: Text {
+    db.days.row(day_id) is some(day) and day.stands.has(shearer_id) and is_in_week(day.date, monday)
+  }
+}
+
+// These are the week's days, each of them once.
+pub spec fn is_week(db: State, monday: time.Date, days: [(Text, Day)]) -> Bool {
+  every (id, day) in days { db.days.row(id) == day and is_in_week(day.date, monday) }
+    and days.all_distinct(entry => entry.0)
+    and every id: Text {
+      if db.days.row(id) is some(day) and is_in_week(day.date, monday) {
+        any entry in days { entry.0 == id }
+      }
+    }
+}
+
+pub spec fn is_in_week(date: time.Date, monday: time.Date) -> Bool {
+  monday.plus_days(6) is some(sunday) and monday <= date <= sunday
+}
+
+// Their count times their rate.
+pub spec fn is_days_pay(db: State, shearer_id: Str, line: PayLine) -> Bool {
+  db.days.row(line.day_id) is some(day)
+    and day.stands.find(shearer_id) is some(stand)
+    and line.date == day.date
+    and line.is_final == day.is_signed_off
+    and line.sheep == totals.shorn(db, line.day_id, stand)
+    and line.rate.units == cents_a_head(db, shearer_id, line.day_id, day)
+    and line.pay.units == line.rate.units * line.sheep
+}
+
+// A day that's signed off is paid at the rates that were saved with it, and any other at today's.
+spec fn cents_a_head(db: State, shearer_id: Str, day_id: Str, day: Day) -> Int? {
+  stored = try if day.is_signed_off {
+    db.final_rates.row((day_id, shearer_id))
+  } else {
+    db.rates.row(shearer_id)
+  }
+
+  rates = try stored.read(private_rows.read_as(stored.owner))
+  match day.flock {
+    :ewes => rates.ewes.units
+    :hoggets => rates.hoggets.units
+    :lambs => rates.lambs.units
+  }
+}
