@@ -63,7 +63,7 @@ const no_such_day = "That day has been removed."
 
 // ## Pay
 
-const not_your_pay = "You can only see your own pay."
+pub const not_your_pay = "You can only see your own pay."
 
 // Returns the shearer whose pay is being asked for, which is the viewer's own if none is named.
 pub fn payee(db: State, viewer: Viewer, shearer_id: Text?) -> Text {
@@ -89,9 +89,14 @@ pub fn rates(db: State, viewer: Viewer, shearer_id: Str) -> Rates {
   open_private(viewer, stored) else fail calls.forbidden(not_your_pay)
 }
 
-// The rates that a day is paid at. Until it's signed off, those are today's.
-pub fn rates_on(db: State, viewer: Viewer, shearer_id: Str, day_id: Str) -> Rates {
-  if not db.is_signed_off(day_id) { return rates(db, viewer, shearer_id) }
-  stored = db.final_rates.get((day_id, shearer_id)) else fail calls.not_found()
-  open_private(viewer, stored) else fail calls.forbidden(not_your_pay)
+// The rates that a day is paid at, which are today's until it's signed off. Returns none if they
+// aren't the viewer's to see.
+pub fn rates_on(db: State, viewer: Viewer, shearer_id: Str, day_id: Str) -> Rates? {
+  stored = try if db.is_signed_off(day_id) {
+    db.final_rates.get((day_id, shearer_id))
+  } else {
+    db.rates.get(shearer_id)
+  }
+
+  copy try open_private(viewer, stored)
 }

@@ -3,6 +3,7 @@ import server/access_test { Customer }
 import server/request_search
 import server/scenarios { anonymous }
 import server/two_worlds
+import ../share/shed { Flock }
 import ../share/stages { Move }
 import ./account { contractor, joined }
 import ./days { at_glenmore }
@@ -13,6 +14,7 @@ import ./people { invited }
 import ./sign_ins { let_in_as }
 import ./runs
 import ./claims
+import ./sign_off
 
 // This fails if a shearer can see another's pay or use what's only for the contractor, or if a
 // newcomer can see anything. It finds each export by itself. The gang shares the tally and claims.
@@ -28,8 +30,8 @@ test "each route keeps users apart" with scenarios {
   ])
 }
 
-// This and the next play a scene twice, changing only a secret, and fail if any route then sends an
-// outsider something different.
+// This and the next two play a scene twice, changing only a secret, and fail if any route then
+// sends an outsider something different.
 test "only the contractor can tell what someone's email address is" with scenarios {
   set_time_limit(5m)
   two_worlds.run(play, worlds => {
@@ -60,6 +62,30 @@ test "nothing that Mere reads or does tells her Tom's rate" with scenarios {
     id = shed.ask(shed.mere, toms_stand, 4)
     answer(shed.tom, id, :agree)
     answer(shed.jo, id, :approve)
+  })
+}
+
+test "nor the rates that were saved for him when a day was signed off" with scenarios {
+  set_time_limit(5m)
+  flock = each(Flock.ewes, :hoggets, :lambs)
+  two_worlds.run(play, worlds => {
+    shed = monday()
+    jo = shed.jo
+    _ = jo.send(Server.days.update(shed.day, Edit.of(at_glenmore(), at_glenmore(flock: flock))))
+    tom = copy jo.send(Server.gang.list())[toms_stand]
+    low = gang.Details { ..tom.details, ewes: 1.10, hoggets: 1.20, lambs: 1.30 }
+    high = gang.Details { ..tom.details, ewes: 4.10, hoggets: 4.20, lambs: 4.30 }
+    _ = worlds.secretly_either(
+      owner: jo,
+      outsiders: [shed.mere, anonymous()],
+      () => jo.post_call(Server.gang.update(tom.id, Edit.of(tom.details, low))),
+      () => jo.post_call(Server.gang.update(tom.id, Edit.of(tom.details, high))),
+    )
+
+    id = shed.ask(shed.mere, toms_stand, 4)
+    answer(shed.tom, id, :agree)
+    answer(jo, id, :approve)
+    jo.send(Server.sign_off.sign(shed.day, Seen.of([88, 93, 61])))
   })
 }
 

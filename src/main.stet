@@ -13,12 +13,19 @@ import server/http
 import server/private_rows
 import server/saved_state
 import ./access
+import ./gang
+import ./pay
 import ./people
+import ./privacy
 import ./routes
 import ./state { database }
 
 // Only access.open_private can look inside a shearer's rates.
 claim never uses private_rows.read_as except [access.open_private]
+
+// These are the only exports that have it do so. All but pay.sheet are for the contractor, and
+// privacy.stet proves that one keeps a workmate's rates out of its reply.
+claim never uses access.open_private except [pay.sheet, pay.wages, gang.list, gang.update]
 
 fn main() {
   system.private_file_modes()  // so that this machine's other users can't read what it saves

@@ -107,10 +107,9 @@ fn wage(
 }
 
 // These are in order of date, each with its id.
-fn days_in_week(db: State, monday: time.Date) -> List<(Text, Day)> {
-  claim if succeeds { pay_rules.is_week(db, monday, result) }
+pub fn days_in_week(db: State, monday: time.Date) -> List<(Text, Day)> {
+  claim pay_rules.is_week(db, monday, result)
 
-  sunday = sunday_after(monday)
   every_day = db.days.all().to_list()
   prove every id: Text {
     if db.days.row(id) is some(day) {
@@ -118,7 +117,7 @@ fn days_in_week(db: State, monday: time.Date) -> List<(Text, Day)> {
     }
   }
 
-  days = every_day.filter(((_, day)) => monday <= day.date <= sunday)
+  days = every_day.filter(((_, day)) => day.date.monday() == monday)
   prove pay_rules.is_week(db, monday, days)
   days.sorted_by(((_, day)) => day.date)
 }
@@ -131,17 +130,27 @@ fn lines(db: State, viewer: Viewer, shearer_id: Str, days: [(Text, Day)]) -> Lis
   }
 
   their_days = days.filter(((_, day)) => day.stands.has(shearer_id))
-  their_days.map(((day_id, day)) => line(db, viewer, shearer_id, day_id, day))
+  visible_lines(db, viewer, shearer_id, their_days)
+    .map(it => it else fail calls.forbidden(access.not_your_pay))
 }
 
-fn line(db: State, viewer: Viewer, shearer_id: Str, day_id: Str, day: Day) -> PayLine {
-  claim if succeeds and db.days.row(day_id) == day {
-    result.day_id == day_id and pay_rules.is_days_pay(db, shearer_id, result)
+pub fn visible_lines(
+  db: State,
+  viewer: Viewer,
+  shearer_id: Str,
+  days: [(Text, Day)],
+) -> List<PayLine?> {
+  days.map(((day_id, day)) => line(db, viewer, shearer_id, day_id, day))
+}
+
+fn line(db: State, viewer: Viewer, shearer_id: Str, day_id: Str, day: Day) -> PayLine? {
+  claim if result is some(paid) and db.days.row(day_id) == day {
+    paid.day_id == day_id and pay_rules.is_days_pay(db, shearer_id, paid)
   }
 
   stand = day.stands.find(shearer_id) else panic("these are the days that they had a stand")
   (sheep, runs) = (totals.for_stand(db, day_id, stand), totals.runs_of(db, day_id))
-  rate = access.rates_on(db, viewer, shearer_id, day_id).for_flock(day.flock)
+  rate = (try access.rates_on(db, viewer, shearer_id, day_id)).for_flock(day.flock)
   PayLine {
     day_id,
     date: day.date,
@@ -156,17 +165,13 @@ fn line(db: State, viewer: Viewer, shearer_id: Str, day_id: Str, day: Day) -> Pa
   }
 }
 
-fn week_around(db: State, date: time.Date?, now: Moment) -> Week {
+pub fn week_around(db: State, date: time.Date?, now: Moment) -> Week {
   dates = db.days.all_by(it => it.date).map(row => row.value().date)
   chosen = date else (dates.last() else time.date(now))
   monday = chosen.monday()
   Week {
     monday,
     earlier: dates.last_where(it => it < monday),
-    later: dates.first_where(it => it > sunday_after(monday)),
+    later: dates.first_where(it => it.monday() > monday),
   }
-}
-
-fn sunday_after(monday: time.Date) -> time.Date {
-  monday.plus_days(6) else fail calls.not_found("The calendar ends before that week does.")
 }

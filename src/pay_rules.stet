@@ -60,9 +60,7 @@ pub spec fn is_week(db: State, monday: time.Date, days: [(Text, Day)]) -> Bool {
     }
 }
 
-pub spec fn is_in_week(date: time.Date, monday: time.Date) -> Bool {
-  monday.plus_days(6) is some(sunday) and monday <= date <= sunday
-}
+pub spec fn is_in_week(date: time.Date, monday: time.Date) -> Bool { date.monday() == monday }
 
 // Their count times their rate.
 pub spec fn is_days_pay(db: State, shearer_id: Str, line: PayLine) -> Bool {
