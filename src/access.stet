@@ -13,8 +13,12 @@ import ./state { Rates, State }
 // Someone who has been let in. Only this module can make one, so nothing can skip the check.
 pub check Viewer { pub readonly shearer_id: Text?, pub readonly is_contractor: Bool }
 
+pub spec fn is_let_in(db: State, user: User) -> Bool {
+  db.sign_ins.has(user.id) or user.role >= roles.Role.contractor.rank()
+}
+
 pub fn viewer(db: State, user: User) -> Viewer {
-  claim succeeds == (db.sign_ins.has(user.id) or user.role >= roles.Role.contractor.rank())
+  claim succeeds == is_let_in(db, user)
   claim if succeeds {
     result.shearer_id == db.sign_ins.get(user.id)
       and result.is_contractor == (user.role >= roles.Role.contractor.rank())

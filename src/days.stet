@@ -29,6 +29,8 @@ pub fn details_of(day: Day) -> Details {
 
 // The newest day is first.
 export query list(user: User, db: State) -> List<ListedDay> {
+  claim if succeeds { access.is_let_in(db, user) }
+
   _ = access.viewer(db, user)
   db.days.all_by(it => it.date).reversed().map(row => {
     Day { date, farm, flock, is_signed_off, .. } = row.value()

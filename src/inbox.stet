@@ -11,6 +11,8 @@ pub data Inbox { mine: List<ClaimCard>, others: List<ClaimCard>, settled: List<C
 const days_of_settled_claims = 7
 
 export query list(user: User, db: State, now: Now) -> Inbox {
+  claim if succeeds { access.is_let_in(db, user) }
+
   open = open_cards(db, user, now)
   recent_days = db.days.all_by(it => it.date).reversed().limit(days_of_settled_claims).keys()
   settled = cards_of(db, user, recent_days, now).filter(card => not card.stage.is_open())
@@ -23,6 +25,8 @@ export query list(user: User, db: State, now: Now) -> Inbox {
 
 // How many claims are waiting for this person. Every screen asks, so it's 0 for a newcomer.
 export query count(user: User, db: State, now: Now) -> Int {
+  claim if not access.is_let_in(db, user) { succeeds and result == 0 }
+
   _ = access.viewer(db, user) catch _ { return 0 }
   open_cards(db, user, now).count(is_my_turn)
 }

@@ -10,6 +10,7 @@ import ./day { Day }
 import ./pay_rules
 import ./state { State }
 import ./totals
+import ./valid
 
 // `earlier` and `later` are days in the nearest weeks that had any shearing.
 pub data Week { monday: time.Date, earlier: time.Date?, later: time.Date? }
@@ -40,9 +41,19 @@ export query sheet(
   shearer_id: Text?,
   week_of: time.Date?,
 ) -> PaySheet {
+  claim if succeeds { access.is_let_in(db, user) }
+  claim if succeeds and week_of is some(date) { result.week.monday == date.monday() }
   claim if succeeds {
     (if shearer_id is none { db.sign_ins.row(user.id) } else { shearer_id }) is some(payee)
       and pay_rules.is_weeks_pay(db, payee, result.week.monday, result.lines)
+  }
+
+  // Keeping pay private never keeps a shearer from their own.
+  claim if valid.is_valid(db)
+      and db.sign_ins.row(user.id) is some(own)
+      and db.shearers.has(own)
+      and (shearer_id is none or shearer_id == own) {
+    succeeds
   }
 
   viewer = access.viewer(db, user)
@@ -67,6 +78,7 @@ pub Wage is fields.Fields
 
 // Everyone who had a stand in that week.
 export query wages(staff: Staff, db: State, now: Now, week_of: time.Date?) -> Wages {
+  claim if succeeds and week_of is some(date) { result.week.monday == date.monday() }
   claim if succeeds {
     pay_rules.is_weeks_wages(db, result.week.monday, result.rows)
   }
@@ -129,11 +141,19 @@ fn lines(db: State, viewer: Viewer, shearer_id: Str, days: [(Text, Day)]) -> Lis
     }
   }
 
+  claim if valid.is_valid(db)
+      and viewer.shearer_id == shearer_id
+      and days.all(((id, day)) => db.days.row(id) == day) {
+    succeeds
+  }
+
   their_days = days.filter(((_, day)) => day.stands.has(shearer_id))
   visible_lines(db, viewer, shearer_id, their_days)
     .map(it => it else fail calls.forbidden(access.not_your_pay))
 }
 
+// A line is none if its rate isn't the viewer's to see. This doesn't refuse, since the proof in
+// privacy.stet can't follow a failure out of the `map` that reads the rates.
 pub fn visible_lines(
   db: State,
   viewer: Viewer,
@@ -144,6 +164,10 @@ pub fn visible_lines(
 }
 
 fn line(db: State, viewer: Viewer, shearer_id: Str, day_id: Str, day: Day) -> PayLine? {
+  claim if valid.is_valid(db) and db.days.row(day_id) == day and viewer.shearer_id == shearer_id {
+    result is not none
+  }
+
   claim if result is some(paid) and db.days.row(day_id) == day {
     paid.day_id == day_id and pay_rules.is_days_pay(db, shearer_id, paid)
   }

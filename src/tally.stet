@@ -36,6 +36,7 @@ pub data Tally {
 
 // `id` is none for the latest day. The result is none if there are no days yet.
 export query of_day(user: User, db: State, now: Now, id: Text?) -> Tally? {
+  claim if succeeds { access.is_let_in(db, user) }
   claim if succeeds and result is some(tally) {
     (id is none or id == tally.id)
       and tally.totals.sum() == totals.farmers_count(db, tally.id)
