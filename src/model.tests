@@ -1,0 +1,226 @@
+// Plays generated stories on the server and on a tally book that's kept by hand. The book is
+// written from NOTES.md, and uses none of the server's code.
+import calls { Edit, Seen }
+import server/scenarios { TestClient, kill, start, wait }
+import ../share/shed { Dollars }
+import ../share/stages { Move, Stage }
+import ./claims { ClaimId }
+import ./fixture { Shed, answer, monday }
+import ./main { play }
+import ./pay { earned }
+import ./people { id_of }
+import ./tally { tally_of }
+import ./gang
+import ./sign_ins
+import ./sign_off
+
+type Stand = Int where 0 <= it <= 2
+type Person = Int where 0 <= it <= 2  // Mere, Tom or Ana. Jo comes after them.
+type Sheep = Int where 1 <= it <= 30
+
+type Event =
+  | ask(Person, Stand, Sheep)
+  | move_on(u8)           // Someone takes one of the steps that they may.
+  | swap(Person, Person)  // Two accounts are each let in as the other's shearer.
+  | promote(Person)       // and shut out
+  | raise(Stand)
+  | two_days_pass
+  | sign_off
+  | crash
+
+type Story = List<Event> where it.size <= 16
+
+data Account { stand: Int?, has_been: List<Int>, is_contractor: Bool = false }
+
+data Claim {
+  claimant: Int,
+  workmate: Int,
+  sheep: Int,
+  asked_by: Int,
+  agreed_by: Int? = none,
+  stage: Stage = :with_workmate,
+  is_overdue: Bool = false,
+}
+
+data Book {
+  accounts: List<Account> = [
+    Account { stand: 0, has_been: [0] },
+    Account { stand: 1, has_been: [1] },
+    Account { stand: 2, has_been: [2] },
+    Account { stand: none, has_been: [], is_contractor: true },
+  ],
+  first_run: List<Int> = [40, 52, 31],
+  rates: List<Dollars> = [2.00, 2.50, 1.75],
+  claims: List<Claim> = [],
+  is_signed_off: Bool = false,
+}
+
+const names: [Str] = ["mere", "tom", "ana"]
+const second_run = [44, 45, 30]
+
+fn Book.totals(self) -> List<Int> { List.filled_by(3, at => @first_run[at] + second_run[at]) }
+fn Claim.is_open(self) -> Bool { @stage is :with_workmate | :with_contractor }
+
+fn Book.may(self, person: Int, it: Claim, move: Move) -> Bool {
+  Account { stand, has_been, is_contractor } = @accounts[person]
+  is_umpire = is_contractor and not has_been.has(it.claimant) and not has_been.has(it.workmate)
+  match move {
+    :agree | :refuse =>
+      it.stage is :with_workmate and stand == it.workmate and person != it.asked_by
+    :withdraw => it.is_open() and stand == it.claimant and it.agreed_by != person
+    :approve | :turn_down => it.stage is :with_contractor and is_umpire
+    :strike_out => it.stage is :with_workmate and it.is_overdue and is_umpire
+  }
+}
+
+fn Book.record(edit self, person: Int, number: Int, move: Move) {
+  edit it = @claims[number]
+  it.stage = match move {
+    :agree => :with_contractor
+    :refuse => :refused
+    :approve => :approved
+    :turn_down => :turned_down
+    :withdraw => :withdrawn
+    :strike_out => :struck_out
+  }
+
+  if move is :agree { it.agreed_by = person }
+  if move is :approve {
+    @first_run[it.claimant] += it.sheep
+    @first_run[it.workmate] -= it.sheep
+  }
+}
+
+fn client(shed: Shed, person: Int) -> TestClient {
+  [shed.mere, shed.tom, shed.ana, shed.jo][person]
+}
+
+fn goes_through(call: fn() fails calls.CallError) -> Bool {
+  call() catch refusal {
+    expect refusal.kind is :forbidden | :invalid
+    return false
+  }
+
+  true
+}
+
+fn ask(edit book: Book, shed: Shed, person: Int, workmate: Int, sheep: Sheep) {
+  is_made = goes_through(() => { _ = shed.ask(client(shed, person), workmate, sheep) })
+  claimant = book.accounts[person].stand else {
+    expect not is_made
+    return
+  }
+
+  sought = book.claims.filter(it => it.is_open() and it.workmate == workmate).sum(it => it.sheep)
+  expect is_made
+    == (not book.is_signed_off
+      and claimant != workmate
+      and sought + sheep <= book.first_run[workmate]
+      and book.claims.count(it => it.claimant == claimant) < 10)
+  if is_made {
+    book.claims.push(Claim { claimant, workmate, sheep, asked_by: person })
+  }
+}
+
+// Everyone tries each step that they may not take on the oldest open claim, and then one is taken.
+fn move_on(edit book: Book, shed: Shed, pick: Int) {
+  number = book.claims.find_where(it => it.is_open()) else return
+  id = ClaimId { day_id: shed.day, run: 1, number }
+  var allowed = List<(Int, Move)>()
+  for person in 0..4 {
+    for move in Move.all {
+      if book.may(person, book.claims[number], move) {
+        allowed.push((person, move))
+      } else {
+        expect not goes_through(() => answer(client(shed, person), id, move))
+      }
+    }
+  }
+
+  if allowed.is_empty() { return }
+
+  // Half of the picks are a yes, so that sheep often move.
+  yes = allowed.first_where(((_, move)) => move is :agree | :approve)
+  (person, move) = (if pick % 2 == 0 { yes } else { none }) else allowed[pick / 2 % allowed.size]
+  answer(client(shed, person), id, move)
+  book.record(person, number, move)
+}
+
+fn let_in(edit book: Book, shed: Shed, changes: [(Int, Int?)]) {
+  jo = shed.jo
+  for (person, _) in changes { jo.send(Server.sign_ins.shut_out(id_of(jo, names[person]))) }
+  for (person, stand) in changes {
+    book.accounts[person].stand = stand
+    at = stand else continue
+    book.accounts[person].has_been.push(at)
+    jo.send(Server.sign_ins.let_in(id_of(jo, names[person]), shed.shearer_ids[at]))
+  }
+}
+
+fn take_place(edit book: Book, shed: Shed, event: Event) {
+  jo = shed.jo
+  match event {
+    :ask(person, workmate, sheep) => ask(edit book, shed, person, workmate, sheep)
+    :move_on(pick) => move_on(edit book, shed, pick)
+    :swap(one, other) => if one != other {
+      swapped = [(Int(one), book.accounts[other].stand), (Int(other), book.accounts[one].stand)]
+      let_in(edit book, shed, swapped)
+    }
+    :promote(person) => {
+      jo.send(Server.people.set_role(id_of(jo, names[person]), :contractor))
+      book.accounts[person].is_contractor = true
+      let_in(edit book, shed, [(person, none)])
+    }
+    :raise(stand) => {
+      member = copy jo.send(Server.gang.list())[stand]
+      raised = gang.Details { ..member.details, ewes: member.details.ewes + 0.05 }
+      _ = jo.send(Server.gang.update(member.id, Edit.of(member.details, raised)))
+      if not book.is_signed_off { book.rates[stand] += 0.05 }
+    }
+    :two_days_pass => {
+      wait(48h)
+      for edit it in book.claims { it.is_overdue = true }
+    }
+    :sign_off => {
+      is_signed =
+        goes_through(() => jo.send(Server.sign_off.sign(shed.day, Seen.of(book.totals()))))
+      expect is_signed == (not book.is_signed_off and not book.claims.any(it => it.is_open()))
+      if is_signed { book.is_signed_off = true }
+    }
+    :crash => {
+      kill()
+      start([])
+    }
+  }
+}
+
+fn compare(book: Book, shed: Shed) {
+  pay: List<Dollars> = List.filled_by(3, stand => book.rates[stand] * book.totals()[stand])
+  expect shed.jo.send(Server.pay.wages(none)).rows.map(row => row.pay) == pay
+  for person, account in book.accounts {
+    if account.stand is some(stand) { expect earned(client(shed, person)) == pay[stand] }
+    if account.stand is none and not account.is_contractor { continue }
+    tally = tally_of(client(shed, person), shed.day)
+    expect tally.totals == book.totals()
+    expect tally.runs[0].cells.map(cell => cell.count) == book.first_run
+    expect tally.claims.map(card => card.stage) == book.claims.map(it => it.stage)
+    for number, card in tally.claims {
+      expect card.moves == Move.all.filter(move => book.may(person, book.claims[number], move))
+    }
+  }
+}
+
+test "the server agrees with a tally book that's kept by hand" (story: Story) with scenarios {
+  set_time_limit(5m)
+  play(() => {
+    shed = monday()
+    var book = Book {}
+
+    // These give the story something to argue over.
+    opening: List<Event> = [:ask(0, 1, 30), :move_on(0), :ask(2, 0, 3)]
+    for event in opening + story {
+      take_place(edit book, shed, event)
+      compare(book, shed)
+    }
+  })
+}
