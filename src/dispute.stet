@@ -127,7 +127,9 @@ pub fn Dispute.after(self, party: Party, step: Step) -> Dispute {
     party.stand != stand and not party.past_stands.has(stand)
   }
 
-  claim if succeeds { result.terms == @terms and @stage.is_open() }
+  claim if succeeds {
+    result.terms == @terms and result.steps == @steps + [step] and @stage.is_open()
+  }
 
   // The two approvals come in order, each from the right person, who is never refused their turn.
   claim (succeeds and result.stage is :with_contractor)

@@ -6,6 +6,7 @@ import calls
 import server/store
 import ../share/shed { RunNumber }
 import ./dispute { Dispute, Party, Stand, Step, Terms }
+import ./run_rules
 
 // The record for two hours is about 200 lambs, so a larger number is a slip of the finger.
 pub type HeadCount = Int where 0 <= it <= 300, "Enter a count from 0 to 300."
@@ -144,6 +145,12 @@ pub fn Run.with_step(self, number: Size, party: Party, step: Step) -> Run {
       and every stand: Stand {
         stand == terms.claimant or stand == terms.workmate or result.count(stand) == @count(stand)
       }
+  }
+
+  // These are what the store's rules ask. Proving them here keeps those proofs short.
+  claim if succeeds { run_rules.is_answered_fairly(self, result, party, step.at) }
+  claim if succeeds and step.made_by == party.account_id {
+    run_rules.is_recorded_truly(self, result, party.account_id, step.at)
   }
 
   dispute = @disputes.get(number) else fail calls.not_found("There's no such claim.")

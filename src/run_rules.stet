@@ -1,7 +1,7 @@
 // How a saved run may change, for rules.stet. These say the rules over again, without calling
 // the code that applies them, so that one slip can't change both.
 import ../share/stages { Move, Stage }
-import ./dispute { Dispute, Party }
+import ./dispute { Author, Dispute, Party, Stand }
 import ./run { Run }
 
 pub fn is_written_fairly(before: Run?, after: Run?, party: Party, now: Moment) -> Bool {
@@ -40,8 +40,9 @@ fn is_fair_step(before: Dispute, after: Dispute, party: Party, now: Moment) -> B
   terms = before.terms
   (is_claimant, is_workmate) = (party.stand == terms.claimant, party.stand == terms.workmate)
   was_a_side = party.past_stands.has(terms.claimant) or party.past_stands.has(terms.workmate)
-  has_asked = terms.made_by == party.account_id
-  has_agreed = before.steps.any(step => step.move is :agree and step.made_by == party.account_id)
+  has_asked = is_author(party, terms.made_by, terms.claimant)
+  has_agreed =
+    before.steps.any(step => step.move is :agree and is_author(party, step.made_by, terms.workmate))
   is_part = is_claimant or is_workmate or was_a_side or has_asked or has_agreed
   is_umpire = party.is_contractor and not is_part
 
@@ -52,6 +53,11 @@ fn is_fair_step(before: Dispute, after: Dispute, party: Party, now: Moment) -> B
     (:with_workmate, :struck_out) => is_umpire and now - terms.made_at >= 48h
     else => false
   }
+}
+
+// If no account was recorded, it could be any that used to be on that stand.
+fn is_author(party: Party, author: Author, stand: Stand) -> Bool {
+  author == party.account_id or (author is none and party.past_stands.has(stand))
 }
 
 // A claim's list of answers grows by one when its stage changes, and changes in no other way.

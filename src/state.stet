@@ -266,7 +266,7 @@ pub State is saved_state.Stored {
     )
     proved require kept_days
 
-    // The last line of `rules` proves that no mutation breaks these two.
+    // That no mutation makes a state invalid is proved at the end of `rules`.
     checks.guard_rule(
       "rates belong to the shearer that they're kept under",
       rules.rates_are_owned(before, after),

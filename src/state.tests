@@ -193,13 +193,26 @@ test "nobody gives the final word on a claim that they've been part of" {
 }
 
 test "whoever made a claim can't answer it, even as the workmate" {
-  var swapped = sample_state()
+  var swapped = sample_state(), asked = anns(:with_workmate)
+  asked.terms.made_by = each(some("ann"), none)
+  swapped.runs.put(("monday", 1), forged([5, 5, 5], [asked]))
   for name in ["ann", "bo"] { swapped.end_sign_in(name) }
   user_id = each("ann", "di")
   swapped.sign_ins.put(user_id, "shearer-bo")
-  answered =
-    forged([5, 5, 5], [moved(anns(:with_workmate), user_id, each(:with_contractor, :refused))])
+  answered = forged([5, 5, 5], [moved(asked, user_id, each(:with_contractor, :refused))])
   expect is_allowed_in(swapped, user_id, db => db.runs.put(("monday", 1), answered))
+    == (user_id == "di")
+}
+
+test "whoever agreed to a claim can't withdraw it, even as the claimant" {
+  var swapped = sample_state(), saved = agreed()
+  saved.steps[0].made_by = each(some("bo"), none)
+  swapped.runs.put(("monday", 2), forged([5, 5, 5], [saved]))
+  for name in ["ann", "bo"] { swapped.end_sign_in(name) }
+  user_id = each("bo", "di")
+  swapped.sign_ins.put(user_id, "shearer-ann")
+  withdrawn = forged([5, 5, 5], [moved(saved, user_id, :withdrawn)])
+  expect is_allowed_in(swapped, user_id, db => db.runs.put(("monday", 2), withdrawn))
     == (user_id == "di")
 }
 
