@@ -5,6 +5,7 @@ The brief is silent on these, so each has an answer for now.
 
 - **Can the contractor overrule a workmate who refuses?** No. Sheep need both approvals, so a refusal ends the claim. The shearer may claim again.
 - **What if the workmate never answers?** After 48 hours the contractor may strike the claim out, which moves nothing. She can never approve it in their place.
+- **May a shearer who has become a contractor decide claims on their old stand?** Never, even one that's made later, and even if they were only let in as that shearer by mistake. Another contractor has to.
 - **Can a mistyped run be corrected?** The contractor may rub a run out and write it again, but only for 15 minutes, and only if nobody has claimed from it. After that, only claims change it.
 - **How long do shearers have to claim?** Until the contractor signs the day off. She may do that as soon as no claim is open, and can't undo it.
 - **What does "that run holds" mean?** The workmate's own count in that run, which is stricter than the whole shed's.
@@ -21,13 +22,13 @@ The brief is silent on these, so each has an answer for now.
 2. Nothing moves until the workmate has agreed and then the contractor has approved. Exactly the sheep that were claimed then move, once.
 3. A claim that's refused, withdrawn or struck out leaves the tally alone.
 4. Open claims never ask for more sheep than the workmate has in that run, so no count goes below zero.
-5. Only the shearer who would gain the sheep can claim them, and nobody claims from themselves.
+5. Only the shearer who would gain the sheep can claim them, and nobody claims from themselves. Nobody has two stands on a day.
 6. What a claim asks for never changes, and a settled claim is never reopened or removed. Each answer goes on its record, with who gave it and when, and is never edited.
 7. Nobody gives the final word on a claim that they're part of. That's any account that signs in as either of its shearers, or ever did. Nor does an account answer a claim that it made, or withdraw one that it agreed to, whoever it has since been let in as.
 8. A day can't be signed off with a claim open. Once it's signed off, its tally and its pay never change.
 
 ### Pay
-9. A shearer's pay is their count times their rate for that sort of sheep. Sheep in dispute are paid to the stand that has them.
+9. A shearer's pay is their count times their rate for that sort of sheep. Sheep in dispute are paid to the stand that has them. A day that's signed off is paid at the rates that applied at that moment.
 10. No shearer can find out another's rates or pay.
 
 Days from the sample are the one exception. They arrive with claims already made, and clearing the sample removes them whole.

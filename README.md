@@ -12,30 +12,54 @@ A tally book for a shearing gang. The contractor writes up each run against the 
 4. Under **Gang**, say which shearer each account is. In the sample, Mere has a claim to answer.
 
 ## What's proved
-`stet prove` shows these for every mutation, taking Stet's own libraries on trust.
+`stet prove` shows all of this, taking Stet's own libraries on trust, including who they say is calling. A proof says nothing of a call that panics, which saves nothing.
 
+### For every mutation, including any that's added later
 - The counts in a run add up to the farmer's count, and none is below zero.
 - Open claims never ask a stand for more sheep than it has in that run.
-- A claim is made by the account that's on the stand that would gain. It's approved only after the workmate's account has agreed, and only by a contractor who isn't part of it.
+- A claim is made by the account that's on the stand that would gain. It's approved only after the workmate's account has agreed, and that's never the account that made it.
+- The final word is a contractor's, and never that of an account that signs in as either shearer, or ever did.
 - An approval moves exactly the sheep that were claimed. Asking, agreeing and refusing move none.
 - A claim's terms never change, and a settled claim stays settled.
+- Each step of a claim adds one answer to its record, with that move, the account and the time. No answer is edited or removed.
 - A run's written counts are never edited. A run can only be rubbed out in its first 15 minutes, and before any claim.
-- A day isn't signed off with a claim open. After that, its runs and its saved rates never change.
+- A day isn't signed off with a claim open. Signing off saves every stand's rates as they were at that moment, and after that its runs and those rates never change.
+- Each row of rates is owned by the shearer that it's kept under. Nobody has two stands on a day, and every stand has a shearer and a rate.
 - Only a contractor changes the gang, the rates and the days, and nobody chooses which shearer they sign in as.
 
 The sample is the exception. Its days are added with their claims already made, and can be removed whole. That a real day never becomes a sample is proved.
 
-Rates are private rows, which only one function can open. That's proved to open them just for their shearer or a contractor. That no reply gives them away is only tested.
+The first release didn't record which account made a claim or an answer, or who had been shut out. So a sign-in that ended under that release isn't known. For its claims and the sample's, any account that's known to have been the shearer counts as the author.
+
+### For today's queries and mutations
+- A day's totals are each stand's counts in its runs, and add up to the farmer's counts.
+- A pay sheet has one line for each day of the week on which that shearer had a stand. Each pays their count times their rate for that sort of sheep, which is the saved rate once the day is signed off. The wages add up those lines, for everyone who had a stand.
+- Changing a shearer's rates, today's or a signed-off day's, makes no difference to what a workmate gets from the tally, the days, the claims, their pay or their own name, or from making or answering a claim. That includes refusals. A shearer is never refused their own pay.
+- Someone who has only joined gets no tally, days, claims or pay.
+- Writing up a run, making a claim and answering one save what was sent.
+
+The proof about rates covers the calls that are listed in src/privacy.stet, and not how long they take. The compiler checks that only the pay sheet and three of the contractor's calls can open a row of rates. That those three don't copy a rate to somewhere public is only tested.
+
+## What's checked as it runs
+That only a contractor sets someone else's name is checked at each change, and isn't proved. Rows that another release saved are checked when a new one starts: that rates have the right owners, and that runs, stands, shearers and rates fit together.
 
 ## What's only tested
-Everything on the page, including the drawing. Day totals, usual pace, the sums in pay and the lists of claims. That a newcomer sees nothing, and that a mutation saves just what was asked for. Races, lost replies, crashes and restarts. `stet test --scripts` runs it all, and opens the built page in Chromium.
+- Everything on the page, including the drawing, the wording of a claim's answers and the sums of a pay sheet.
+- Usual pace, the lists of days and claims, the sheep shown as in dispute, and that the tally sends each run and claim as it's saved.
+- That the contractor's other changes save just what was asked for.
+- That a fair request is accepted. It's proved that a run takes a fair claim and each approval, but not that the mutations get that far.
+- That only a contractor can tell someone's email address.
+- Races, lost replies, crashes and restarts.
+
+src/model.tests also plays generated stories against a tally book that's kept by hand. `stet test --scripts` runs it all, and opens the built page in Chromium.
 
 ## Whom it trusts
-The contractor types the counts and says which account is whose. So she could pose as a shearer with a second account, and nothing here would stop her. She can make others contractors, and any of them can then demote or disable the rest.
+The contractor types the counts and says which account is whose. The rules tell accounts apart, and not people, so she could pose as a shearer with a second account, and nothing here would stop her. An account that she lets in as a shearer sees that shearer's pay. She can make others contractors, and any of them can then demote or disable the rest.
 
 ## The code
 - src/dispute.stet and src/run.stet are the heart of it: a claim's steps, and a run's counts. `claim` is a word of Stet's, so there a shearer's claim is called a dispute.
 - src/state.stet has the saved tables and their rules, and src/access.stet says who may see what.
+- src/rules.stet, run_rules.stet, valid.stet, pay_rules.stet and privacy.stet spell out what's proved.
 - site/src/ is the page. graphic.stet and marks.stet draw the tally.
 
 The page uses Stet's look, data tables, sortable list, dialogs, menus, toasts and icons. The tally isn't an extra/data_table, since it's one drawing on a shared scale, with rows in the order of the stands and a phone layout of its own. Shearers are picked from a plain select and not a combobox, since a gang is a dozen names.
