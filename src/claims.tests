@@ -1,3 +1,4 @@
+import calls { Seen }
 import tasks
 import test_tabs { BrowserTab, css }
 import server/scenarios { TestClient, anonymous, wait }
@@ -9,6 +10,7 @@ import ./people { id_of }
 import ./sign_ins { let_in_as }
 import ./tally { tally_of }
 import ./days
+import ./runs
 
 with scenarios
 
@@ -260,6 +262,26 @@ test "approving a claim that has just been withdrawn is explained" with test_tab
     answer(shed.mere, id, :withdraw)
     tab.click(css("dialog button", text: "Approve"))
     expect tab.is_visible("This claim has been withdrawn.")
+  })
+}
+
+test "a claim isn't sent unawares on a run that has just been put right" with test_tabs {
+  play(() => {
+    shed = monday()
+    tab = shed.mere.open_tab("/")
+    fill_in_claim(tab, "4")
+    written_at = tally_of(shed.jo, shed.day).runs[0].written_at
+    shed.jo.send(Server.runs.rub_out(shed.day, 1, Seen.of(written_at)))
+    wait(5s)
+    shed.write_up(shed.day, 1, [44, 48, 31])
+    wait(5s)
+    tab.click("Send the claim")
+    expect tally_of(shed.jo, shed.day).claims.is_empty()
+
+    // She has now been told, and may still think that she's owed more.
+    expect tab.texts(css("dialog .comparison b")) == ["Mere 44 → 48", "Tom 48 → 44"]
+    tab.click("Send the claim")
+    expect tab.texts(css("article q")) == ["My gate was open."]
   })
 }
 

@@ -77,3 +77,20 @@ test "the contractor signs off a day, and nobody is then offered a change" with 
     expect jo.count(css("main button")) == 0
   })
 }
+
+test "a day isn't signed off at the rate for a flock that she wasn't shown" with test_tabs {
+  play(() => {
+    shed = monday()
+    tab = shed.jo.open_tab("/")
+    tab.click("Sign off")
+    to_lambs = Edit.of(at_glenmore(), at_glenmore(flock: :lambs))
+    _ = shed.jo.send(Server.days.update(shed.day, to_lambs))
+    tab.click("Sign it off")
+    expect not tally_of(shed.jo, shed.day).is_signed_off
+
+    expect tab.texts(css("h1")) == ["242 lambs shorn at Glenmore"]
+    tab.click("Sign off")
+    tab.click("Sign it off")
+    expect tally_of(shed.jo, shed.day).is_signed_off
+  })
+}
