@@ -1,0 +1,107 @@
+// Someone starts on a decision, another person changes the shed, and the first then presses the
+// button. Add a Decision for each new button that deletes or decides.
+import calls { Edit, Seen }
+import test_tabs { BrowserTab, css }
+import server/scenarios { wait }
+import ./days { at_glenmore }
+import ./fixture { Shed, anas_stand, monday, toms_stand }
+import ./gang { hire }
+import ./main { play }
+import ./people { id_of }
+import ./tally { tally_of }
+import ./runs
+import ./sign_ins
+
+type Decision = sign_off | remove_day | rub_out | claim_sheep | shut_out
+type Change = other_flock | other_date | late_stand | rewritten_run | swapped_accounts
+
+// Whether they'd now be deciding on something other than what they were shown.
+table is_overtaken(decision: Decision, change: Change) -> Bool {
+  :sign_off or :remove_day              | :other_flock or :other_date => true
+  :sign_off                             | :late_stand                 => true
+  :sign_off or :rub_out or :claim_sheep | :rewritten_run              => true
+  :shut_out                             | :swapped_accounts           => true
+  _                                     | _                           => false
+}
+
+// Goes as far as the last button, and returns its label.
+fn begin(tab: BrowserTab, decision: Decision) -> Str {
+  match decision {
+    :sign_off => {
+      tab.click("Sign off")
+      "Sign it off"
+    }
+    :remove_day => {
+      tab.click("More for this day")
+      tab.click("Remove the day")
+      "Remove"
+    }
+    :rub_out => {
+      tab.click("Rub out run 1")
+      "Rub out"
+    }
+    :claim_sheep => {
+      tab.click("Claim from Tom in run 1")
+      tab.type("Why are they yours?", "My gate was open.")
+      "Send the claim"
+    }
+    :shut_out => {
+      tab.visit("/gang")
+      tab.click("Shut out tom@example.com")
+      "Shut out"
+    }
+  }
+}
+
+fn has_happened(shed: Shed, day: Str, decision: Decision) -> Bool {
+  jo = shed.jo
+  match decision {
+    :sign_off => tally_of(jo, day).is_signed_off
+    :remove_day => not jo.send(Server.days.list()).any(it => it.id == day)
+    :rub_out => tally_of(jo, day).runs.size < 2
+    :claim_sheep => not tally_of(jo, day).claims.is_empty()
+    :shut_out => jo.send(Server.sign_ins.list()).any(it => it.shearer_id is none)
+  }
+}
+
+fn make(shed: Shed, day: Str, change: Change) {
+  jo = shed.jo
+  match change {
+    :other_flock => edit_day(shed, day, at_glenmore(flock: :lambs))
+    :other_date => edit_day(shed, day, at_glenmore("2027-02-28"))
+    :late_stand => jo.send(Server.days.add_stand(day, hire("Wiri")))
+    :rewritten_run => {
+      written_at = tally_of(jo, shed.day).runs[0].written_at
+      jo.send(Server.runs.rub_out(shed.day, 1, Seen.of(written_at)))
+      shed.write_up(shed.day, 1, [44, 48, 31])
+    }
+    :swapped_accounts => {
+      for name in ["tom", "ana"] { jo.send(Server.sign_ins.shut_out(id_of(jo, name))) }
+      jo.send(Server.sign_ins.let_in(id_of(jo, "tom"), shed.shearer_ids[anas_stand]))
+      jo.send(Server.sign_ins.let_in(id_of(jo, "ana"), shed.shearer_ids[toms_stand]))
+    }
+  }
+}
+
+fn edit_day(shed: Shed, day: Str, details: days.Details) {
+  _ = shed.jo.send(Server.days.update(day, Edit.of(at_glenmore(), details)))
+}
+
+test "a decision goes through unless what it's about has changed" with scenarios, test_tabs {
+  set_time_limit(5m)
+  (decision, change) = (each(Decision.all), each(Change.all))
+  has_page_caught_up = each(false, true)
+  play(() => {
+    shed = monday()
+    empty_day = shed.jo.send(Server.days.start(shed.shearer_ids, at_glenmore()))
+    day = if decision is :remove_day { empty_day } else { shed.day }
+    tab = (if decision is :claim_sheep { shed.mere } else { shed.jo }).open_tab("/days/{day}")
+    button = css("dialog button", text: begin(tab, decision))
+    make(shed, day, change)
+    if has_page_caught_up { wait(10s) }
+
+    // A question is taken away if what it was about has left the screen.
+    if tab.is_visible(button) { tab.click(button) }
+    expect has_happened(shed, day, decision) != is_overtaken(decision, change)
+  })
+}
