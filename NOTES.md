@@ -37,6 +37,7 @@ Days from the sample are the one exception. They arrive with claims already made
 - A day is at one farm, on ewes, hoggets or lambs, with up to 12 stands and four runs. Moving to another farm or flock starts another day, which may have the same date.
 - A day can't be dated later than it is anywhere on Earth. It can be removed until it has a run.
 - A shearer who arrives late gets a new stand, and can't claim from the runs before that. One who misses a run is written up as 0.
+- Claiming, signing off, rubbing out, removing a day and shutting an account out are refused if someone has changed what they were about since it was shown. The person can look and try again.
 - A count is at most 300. A shearer may make 10 claims on one run.
 - A shearer may withdraw their claim until the contractor has decided. A workmate can't take back an answer.
 - Usual pace is the middle count of a shearer's last 20 runs on the same sort of sheep, on earlier dates, leaving out runs of 0.

@@ -1,17 +1,18 @@
 import calls { Edit, Seen }
 import server/access_test { Customer }
 import server/request_search
-import server/scenarios { anonymous }
+import server/scenarios { TestClient, anonymous }
 import server/two_worlds
 import ../share/shed { Flock }
 import ../share/stages { Move }
 import ./account { contractor, joined }
 import ./days { at_glenmore }
-import ./fixture { answer, monday, toms_stand }
+import ./fixture { answer, first_run_as_seen, monday, monday_as_seen, toms_stand }
 import ./gang { hire }
 import ./main { play }
 import ./people { invited }
 import ./sign_ins { let_in_as }
+import ./tally { tally_of }
 import ./runs
 import ./claims
 import ./sign_off
@@ -85,7 +86,7 @@ test "nor the rates that were saved for him when a day was signed off" with scen
     id = shed.ask(shed.mere, toms_stand, 4)
     answer(shed.tom, id, :agree)
     answer(jo, id, :approve)
-    jo.send(Server.sign_off.sign(shed.day, Seen.of([88, 93, 61])))
+    jo.send(Server.sign_off.sign(shed.day, monday_as_seen([88, 93, 61], flock: flock)))
   })
 }
 
@@ -106,6 +107,18 @@ const not_for_newcomers = """
   /_calls/inbox/count
   """
 
+// Generated requests can't guess what the contractor has seen, so they need these to copy.
+fn make_each_decision(jo: TestClient, stands: [Text]) {
+  day = jo.send(Server.days.start(stands, at_glenmore()))
+  jo.send(Server.runs.write_up(day, 1, [2, 3], 5))
+  jo.send(Server.sign_off.sign(day, monday_as_seen([2, 3])))
+
+  mistake = jo.send(Server.days.start(stands, at_glenmore()))
+  jo.send(Server.runs.write_up(mistake, 1, [2, 3], 5))
+  jo.send(Server.runs.rub_out(mistake, 1, Seen.of(tally_of(jo, mistake).runs[0].written_at)))
+  jo.send(Server.days.remove(mistake, Seen.of(at_glenmore())))
+}
+
 // This is called for each of two shearers, on one server.
 fn set_up_users(name: Str) -> Customer {
   (newcomer, signed_out, jo) = (joined("new-{name}"), joined("old-{name}"), contractor())
@@ -114,17 +127,19 @@ fn set_up_users(name: Str) -> Customer {
 
   stands: List<Text> = [hire(name), hire("mate of {name}")]
   (shearer, mate) = (let_in_as(name, stands[0]), let_in_as("mate-{name}", stands[1]))
+  make_each_decision(jo, stands)
   day = jo.send(Server.days.start(stands, at_glenmore()))
   jo.send(Server.runs.write_up(day, 1, [2, 3], 5))
-  answer(shearer, shearer.send(Server.claims.make(day, 1, 1, 1, "Mine")), :withdraw)
+  asking = Server.claims.make(day, 1, first_run_as_seen(shearer, day), 1, 1, "Mine")
+  answer(shearer, shearer.send(asking), :withdraw)
   for verdict in [Move.approve, :turn_down] {
-    id = shearer.send(Server.claims.make(day, 1, 1, 1, "Mine"))
+    id = shearer.send(asking)
     answer(mate, id, :agree)
     answer(jo, id, verdict)
   }
 
-  answer(mate, shearer.send(Server.claims.make(day, 1, 1, 1, "Mine")), :refuse)
-  _ = shearer.send(Server.claims.make(day, 1, 1, 1, "Mine"))
+  answer(mate, shearer.send(asking), :refuse)
+  _ = shearer.send(asking)
   Customer {
     people: [shearer],
     staff: [copy jo],

@@ -1,5 +1,5 @@
 // Making a claim, and each step that follows. dispute.stet and run.stet decide what's allowed.
-import calls
+import calls { Seen }
 import server/backend { Tx, User }
 import ../share/shed { RunNumber }
 import ../share/stages { Move }
@@ -10,12 +10,15 @@ import ./state { State }
 // `number` is the claim's place in its run's list.
 pub data ClaimId { day_id: Text, run: RunNumber, number: Size }
 
+// `written_at` is that of the run that they saw, or none if it had been rubbed out. One that has
+// since been written again may already give them these sheep.
 export mutation make(
   user: User,
   edit db: State,
   edit tx: Tx,
   day_id: Text,
   run: RunNumber,
+  written_at: Seen<Moment?>,
   workmate: Stand,
   sheep: Sheep,
   reason: Reason,
@@ -29,6 +32,7 @@ export mutation make(
       and terms.workmate == workmate
       and terms.sheep == sheep
       and terms.reason == reason
+      and db.runs.row((day_id, run))?.written_at == written_at.value
   }
 
   claimant = access.party(db, user, tx, day_id).stand
@@ -36,6 +40,7 @@ export mutation make(
   if workmate == claimant { fail calls.invalid("Those sheep are already on your count.") }
 
   saved = access.run(db, day_id, run)
+  written_at.check_unchanged(saved.written_at)
   terms = Terms { claimant, workmate, sheep, reason, made_at: tx.now, made_by: tx.user_id }
   db.runs.put((day_id, run), saved.with_dispute(terms))
   ClaimId { day_id, run, number: saved.disputes.size }

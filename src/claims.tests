@@ -3,11 +3,11 @@ import tasks
 import test_tabs { BrowserTab, css }
 import server/scenarios { TestClient, anonymous, wait }
 import ./account { joined }
-import ./fixture { anas_stand, answer, meres_stand, monday, toms_stand }
+import ./fixture { anas_stand, answer, first_run_as_seen, meres_stand, monday, toms_stand }
 import ./gang { hire }
 import ./main { play }
 import ./people { id_of }
-import ./sign_ins { let_in_as }
+import ./sign_ins { let_in_as, turn_out }
 import ./tally { tally_of }
 import ./days
 import ./runs
@@ -40,8 +40,9 @@ test "a claim needs a stand, a workmate and a run that's been written up" {
     shed = monday()
     expect shed.ask(shed.tom, toms_stand, 1) fails e and e.message.contains("already on your count")
     expect shed.ask(shed.tom, 7, 1) fails e and e.message == "They weren't on a stand in that run."
-    expect shed.tom.send(Server.claims.make(shed.day, 3, meres_stand, 1, "Mine")) fails e
-      and e.message == "Run 3 hasn't been written up."
+    expect shed.tom.send(
+      Server.claims.make(shed.day, 3, Seen.of(none), meres_stand, 1, "Mine")
+    ) fails e and e.message == "Run 3 hasn't been written up."
 
     late_id = hire("Wiri")
     late = let_in_as("wiri", late_id)
@@ -79,8 +80,8 @@ test "the contractor can strike out a claim only once it's been ignored for 48 h
 test "of two shearers who race for the same sheep, only one gets to claim them" {
   play(() => {
     shed = monday()
-    (rivals, asking) =
-      ([shed.mere, shed.tom], Server.claims.make(shed.day, 1, anas_stand, 20, "Mine"))
+    (rivals, seen) = ([shed.mere, shed.tom], first_run_as_seen(shed.mere, shed.day))
+    asking = Server.claims.make(shed.day, 1, seen, anas_stand, 20, "Mine")
     replies = tasks.map_index(2, i => rivals[i].post_call(asking))
     expect replies.count(reply => reply.status() == 200) == 1
     expect replies.count(reply => reply.contains("only 11 that nobody is claiming")) == 1
@@ -92,7 +93,7 @@ test "of two shearers who race for the same sheep, only one gets to claim them" 
 // Makes a shearer's account a contractor's, and shuts it out as a shearer.
 fn promote(jo: TestClient, name: Str) {
   jo.send(Server.people.set_role(id_of(jo, name), :contractor))
-  jo.send(Server.sign_ins.shut_out(id_of(jo, name)))
+  turn_out(jo, name)
 }
 
 test "a shearer who becomes a contractor can decide others' claims, but not their own" {
@@ -129,7 +130,7 @@ test "an account that's let in as the workmate can't agree to its own claim" wit
   play(() => {
     shed = monday()
     (jo, id) = (shed.jo, shed.ask(shed.mere, toms_stand, 2))
-    for name in ["mere", "tom"] { jo.send(Server.sign_ins.shut_out(id_of(jo, name))) }
+    for name in ["mere", "tom"] { turn_out(jo, name) }
     jo.send(Server.sign_ins.let_in(id_of(jo, "mere"), shed.shearer_ids[toms_stand]))
     expect answer(shed.mere, id, each(:agree, :refuse)) fails e
       and e.message == "You made this claim, so you can't answer it."
@@ -273,6 +274,7 @@ test "a claim isn't sent unawares on a run that has just been put right" with te
     written_at = tally_of(shed.jo, shed.day).runs[0].written_at
     shed.jo.send(Server.runs.rub_out(shed.day, 1, Seen.of(written_at)))
     wait(5s)
+    expect tab.texts(css("dialog option")).has("Run 1 (rubbed out)")
     shed.write_up(shed.day, 1, [44, 48, 31])
     wait(5s)
     tab.click("Send the claim")
@@ -303,7 +305,7 @@ test "a claim can start from a workmate's run in the drawing" with test_tabs {
 test "a shearer is warned if their workmate has no account to answer with" with test_tabs {
   play(() => {
     shed = monday()
-    shed.jo.send(Server.sign_ins.shut_out(id_of(shed.jo, "tom")))
+    turn_out(shed.jo, "tom")
     tab = shed.mere.open_tab("/")
     tab.click("Claim sheep")
     expect tab.is_visible("Tom has no account yet, and will need one to answer.")

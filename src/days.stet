@@ -1,5 +1,5 @@
 // The days of shearing. The contractor starts each one, and says who is on which stand.
-import calls { Edit }
+import calls { Edit, Seen }
 import fields
 import time
 import server/backend { Staff, Tx, User }
@@ -93,8 +93,8 @@ export mutation add_stand(_: Staff, edit db: State, id: Text, shearer_id: Text) 
   db.days.put(id, day)
 }
 
-export mutation remove(_: Staff, edit db: State, id: Text) {
-  _ = access.open_day(db, id)
+export mutation remove(_: Staff, edit db: State, id: Text, seen: Seen<Details>) {
+  seen.check_unchanged(details_of(access.open_day(db, id)))
   if db.runs.count_under(id) > 0 {
     fail calls.invalid("This day has counts, so it has to stay.")
   }

@@ -10,7 +10,7 @@ import ./main { play }
 import ./people { id_of }
 import ./tally { tally_of }
 import ./runs
-import ./sign_ins
+import ./sign_ins { turn_out }
 
 type Decision = sign_off | remove_day | rub_out | claim_sheep | shut_out
 type Change = other_flock | other_date | late_stand | rewritten_run | swapped_accounts
@@ -76,7 +76,7 @@ fn make(shed: Shed, day: Str, change: Change) {
       shed.write_up(shed.day, 1, [44, 48, 31])
     }
     :swapped_accounts => {
-      for name in ["tom", "ana"] { jo.send(Server.sign_ins.shut_out(id_of(jo, name))) }
+      for name in ["tom", "ana"] { turn_out(jo, name) }
       jo.send(Server.sign_ins.let_in(id_of(jo, "tom"), shed.shearer_ids[anas_stand]))
       jo.send(Server.sign_ins.let_in(id_of(jo, "ana"), shed.shearer_ids[toms_stand]))
     }

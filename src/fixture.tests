@@ -1,6 +1,7 @@
 // The shed that most scenes start from.
+import calls { Seen }
 import server/scenarios { TestClient }
-import ../share/shed { RunNumber }
+import ../share/shed { Flock, RunNumber }
 import ../share/stages { Move }
 import ./account { contractor }
 import ./claims { ClaimId }
@@ -10,6 +11,8 @@ import ./gang { hire }
 import ./run { HeadCount }
 import ./runs
 import ./sign_ins { let_in_as }
+import ./sign_off { Summary }
+import ./tally { tally_of }
 
 pub const meres_stand = 0
 pub const toms_stand = 1
@@ -52,7 +55,19 @@ pub fn Shed.write_up(self, day: Str, run: RunNumber, counts: List<HeadCount>) {
 
 // Claims sheep in the first run.
 pub fn Shed.ask(self, claimant: TestClient, workmate: Stand, sheep: Sheep) -> ClaimId {
-  claimant.send(Server.claims.make(@day, 1, workmate, sheep, "They went down the wrong chute."))
+  seen = first_run_as_seen(@jo, @day)
+  claimant.send(
+    Server.claims.make(@day, 1, seen, workmate, sheep, "They went down the wrong chute.")
+  )
+}
+
+pub fn first_run_as_seen(person: TestClient, day: Str) -> Seen<Moment?> {
+  Seen.of(some(tally_of(person, day).runs[0].written_at))
+}
+
+// Monday as the contractor sees it when she signs it off.
+pub fn monday_as_seen(totals: List<Int>, flock: Flock = :ewes) -> Seen<Summary> {
+  Seen.of(Summary { details: at_glenmore(flock: flock), totals })
 }
 
 pub fn answer(person: TestClient, id: ClaimId, move: Move) {

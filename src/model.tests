@@ -1,17 +1,17 @@
 // Plays generated stories on the server and on a tally book that's kept by hand. The book is
 // written from NOTES.md, and uses none of the server's code.
-import calls { Edit, Seen }
+import calls { Edit }
 import server/scenarios { TestClient, kill, start, wait }
 import ../share/shed { Dollars }
 import ../share/stages { Move, Stage }
 import ./claims { ClaimId }
-import ./fixture { Shed, answer, monday }
+import ./fixture { Shed, answer, monday, monday_as_seen }
 import ./main { play }
 import ./pay { earned }
 import ./people { id_of }
 import ./tally { tally_of }
 import ./gang
-import ./sign_ins
+import ./sign_ins { turn_out }
 import ./sign_off
 
 type Stand = Int where 0 <= it <= 2
@@ -148,7 +148,7 @@ fn move_on(edit book: Book, shed: Shed, pick: Int) {
 
 fn let_in(edit book: Book, shed: Shed, changes: [(Int, Int?)]) {
   jo = shed.jo
-  for (person, _) in changes { jo.send(Server.sign_ins.shut_out(id_of(jo, names[person]))) }
+  for (person, _) in changes { turn_out(jo, names[person]) }
   for (person, stand) in changes {
     book.accounts[person].stand = stand
     at = stand else continue
@@ -183,7 +183,7 @@ fn take_place(edit book: Book, shed: Shed, event: Event) {
     }
     :sign_off => {
       is_signed =
-        goes_through(() => jo.send(Server.sign_off.sign(shed.day, Seen.of(book.totals()))))
+        goes_through(() => jo.send(Server.sign_off.sign(shed.day, monday_as_seen(book.totals()))))
       expect is_signed == (not book.is_signed_off and not book.claims.any(it => it.is_open()))
       if is_signed { book.is_signed_off = true }
     }

@@ -1,6 +1,7 @@
 // Proves that nothing a shearer asks for depends on anyone else's rates. Each proof makes a call,
 // replaces one row of someone else's rates with any other, and makes the call again. Nothing runs
 // these. Add one for each new export that takes the State and isn't only for the contractor.
+import calls { Seen }
 import time
 import server/backend { Now, Tx, User }
 import server/private_rows { Private }
@@ -142,6 +143,7 @@ pub fn claiming_keeps_it(
   secret: Secret,
   day_id: Text,
   run: RunNumber,
+  seen: Seen<Moment?>,
   workmate: Stand,
   sheep: Sheep,
   reason: Reason,
@@ -151,10 +153,11 @@ pub fn claiming_keeps_it(
   if may_know(db, user, secret) { return proof_only(true) }
   var one = copy db, other = copy db, one_tx = copy tx, other_tx = copy tx
   change(edit other, secret)
-  first =
-    outcome(() => claims.make(user, edit one, edit one_tx, day_id, run, workmate, sheep, reason))
+  first = outcome(
+    () => claims.make(user, edit one, edit one_tx, day_id, run, seen, workmate, sheep, reason)
+  )
   second = outcome(
-    () => claims.make(user, edit other, edit other_tx, day_id, run, workmate, sheep, reason)
+    () => claims.make(user, edit other, edit other_tx, day_id, run, seen, workmate, sheep, reason)
   )
   change(edit one, secret)
   proof_only(identical(first, second) and identical(one, other))

@@ -2,7 +2,7 @@ import test_tabs { css }
 import server/scenarios
 import ./fixture { monday, toms_stand }
 import ./main { play }
-import ./days
+import ./days { at_glenmore }
 
 with scenarios
 
@@ -23,7 +23,8 @@ test "a run is written up once, by the contractor, and has to match the farmer's
 test "a day that has counts can't be removed" {
   play(() => {
     shed = monday()
-    expect shed.jo.send(Server.days.remove(shed.day)) fails e and e.message.contains("has counts")
+    expect shed.jo.send(Server.days.remove(shed.day, Seen.of(at_glenmore()))) fails e
+      and e.message.contains("has counts")
   })
 }
 

@@ -1,6 +1,6 @@
 // Which account is which shearer. Anyone can join, but sees nothing until the contractor has said
 // who they are.
-import calls
+import calls { Seen }
 import server/backend { Staff, Tx }
 import ./account
 import ./roles
@@ -33,8 +33,15 @@ export mutation let_in(_: Staff, edit db: State, edit tx: Tx, account_id: Text, 
 }
 
 // For a mistake. The account goes back to waiting, and the shearer keeps their counts and claims.
-export mutation shut_out(_: Staff, edit db: State, edit tx: Tx, account_id: Text) {
+export mutation shut_out(
+  _: Staff,
+  edit db: State,
+  edit tx: Tx,
+  account_id: Text,
+  shearer_id: Seen<Text?>,
+) {
   check_not_own(tx, account_id)
+  shearer_id.check_unchanged(db.sign_ins.get(account_id))
   db.end_sign_in(account_id)
 }
 

@@ -14,6 +14,13 @@ pub fn let_in_as(name: Str, shearer_id: Str) -> TestClient {
   newcomer
 }
 
+// Shuts someone out, as whichever shearer they sign in as.
+pub fn turn_out(jo: TestClient, name: Str) {
+  id = id_of(jo, name)
+  shearer_id = jo.send(Server.sign_ins.list()).first_where(it => it.account_id == id)?.shearer_id
+  jo.send(Server.sign_ins.shut_out(id, Seen.of(shearer_id)))
+}
+
 test "a newcomer waits until the contractor says who they are" with test_tabs {
   play(() => {
     (jo, phone) = (contractor(), joined("mere").open_tab("/"))

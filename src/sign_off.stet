@@ -3,18 +3,36 @@ import calls { Seen }
 import server/backend { Staff }
 import ./access
 import ./day { Day }
+import ./days
 import ./state { State }
 import ./totals
 
-// `seen` is each stand's count for the day, as the contractor saw it.
-export mutation sign(_: Staff, edit db: State, day_id: Text, seen: Seen<List<Int>>) {
+// What the contractor puts her name to. The sort of sheep decides the rate, and the date decides
+// which week pays it.
+pub data Summary { details: days.Details, totals: List<Int> }
+
+export mutation sign(_: Staff, edit db: State, day_id: Text, seen: Seen<Summary>) {
+  // What becomes final is what she saw.
+  spec shown = seen.value
+  claim if succeeds {
+    db.days.row(day_id) is some(signed)
+      and signed.is_signed_off
+      and (signed.date, signed.flock) == (shown.details.date, shown.details.flock)
+      and signed.stands.size == shown.totals.size
+      and every stand, total in shown.totals { total == totals.shorn(db, day_id, stand) }
+  }
+
   day = access.open_day(db, day_id)
   if db.runs.count_under(day_id) == 0 { fail calls.invalid("This day has no counts to sign off.") }
   if db.has_open_dispute(day_id) {
     fail calls.invalid("This day has an open claim, which has to be settled first.")
   }
 
-  seen.check_unchanged(totals.by_stand(db, day_id))
+  seen.check_unchanged(Summary {
+    details: days.details_of(day),
+    totals: totals.by_stand(db, day_id),
+  })
+
   db.fix_rates(day_id, day.stands)
   db.days.put(day_id, Day { ..day, is_signed_off: true })
 }

@@ -2,7 +2,7 @@ import calls { Edit }
 import test_tabs { css }
 import server/scenarios { wait }
 import ./days { at_glenmore }
-import ./fixture { Shed, answer, monday, toms_stand }
+import ./fixture { Shed, answer, monday, monday_as_seen, toms_stand }
 import ./gang { hire }
 import ./main { play }
 import ./pay { earned }
@@ -12,7 +12,7 @@ import ./tally { tally_of }
 with scenarios
 
 fn sign_as_written(shed: Shed) {
-  shed.jo.send(Server.sign_off.sign(shed.day, Seen.of([84, 97, 61])))
+  shed.jo.send(Server.sign_off.sign(shed.day, monday_as_seen([84, 97, 61])))
 }
 
 test "a day isn't signed off with a claim open, or on totals that have since moved" {
@@ -25,7 +25,7 @@ test "a day isn't signed off with a claim open, or on totals that have since mov
     answer(shed.jo, id, :approve)
     expect sign_as_written(shed) fails e and e.code == "changed_elsewhere"
 
-    signing = Server.sign_off.sign(shed.day, Seen.of([88, 93, 61]))
+    signing = Server.sign_off.sign(shed.day, monday_as_seen([88, 93, 61]))
     expect shed.mere.send(signing) fails e and e.kind is :forbidden
     shed.jo.send(signing)
   })
@@ -44,7 +44,7 @@ test "nothing about a day can change once it's signed off" {
       Server.runs.write_up(shed.day, 3, [1, 1, 1], 3),
       Server.runs.rub_out(shed.day, 1, Seen.of(written_at)),
       Server.days.add_stand(shed.day, late),
-      Server.days.remove(shed.day),
+      Server.days.remove(shed.day, Seen.of(at_glenmore())),
     ] {
       expect shed.jo.send(change) fails e and e.message.contains("signed off")
     }

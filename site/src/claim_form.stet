@@ -1,4 +1,5 @@
 // The form in which a shearer claims sheep, with a drawing of what they're asking for.
+import calls
 import widgets/dialog
 import widgets/toasts
 import ../../share/shed { RunNumber, run_hours }
@@ -30,6 +31,8 @@ pub view ClaimForm(tally: Tally, target: Target, on.close) {
   var run = target.run
   var workmate = target.workmate
   var sheep: Int? = 1
+  live written_at = figures.run(tally, @run)?.written_at
+  live decision = calls.deciding_on(@written_at)
 
   <dialog.Dialog aria-label="Claim sheep" on.close={on.close()}>
     <h2>"Claim sheep"</h2>
@@ -37,7 +40,7 @@ pub view ClaimForm(tally: Tally, target: Target, on.close) {
     <form
       key={tally.id}
       on.submit={
-        _ = await Server.claims.make(tally.id, @run, @workmate, form)
+        _ = await Server.claims.make(tally.id, @run, @decision.seen, @workmate, form)
         toasts.show("Your claim is with {tally.shearers[@workmate].name}.")
         await on.close()
       }
@@ -49,6 +52,7 @@ pub view ClaimForm(tally: Tally, target: Target, on.close) {
             for choice in claimable_runs(tally) {
               <option value={choice.number}>"Run {choice.number}"</option>
             }
+            if @written_at is none { <option value={@run}>"Run {@run} (rubbed out)"</option> }
           </select>
         </label>
         <label>

@@ -7,7 +7,7 @@ import widgets/menus { Menu, MenuItem }
 import ../../share/shed { RunNumber, run_numbers }
 import ../../src/days { Choice }
 import ../../src/runs
-import ../../src/sign_off
+import ../../src/sign_off { Summary }
 import ../../src/tally { Tally, TallyRun }
 import ./day_forms { DayEditor, NewStand }
 import ./figures
@@ -18,13 +18,14 @@ type OpenForm = run(RunNumber) | details | new_stand(List<Choice>)
 pub view DayTools(tally: Tally) {
   var open: OpenForm? = none
   live unwritten = run_numbers.filter(number => figures.run(tally, number) is none)
+  live removal = calls.deciding_on(tally.details)
 
   action remove_day() {
     skip if running
 
     question = "Remove this day at {tally.details.farm}?"
     if await dialog.confirm(question, accept: "Remove", is_destructive: true) {
-      await Server.days.remove(tally.id)
+      await Server.days.remove(tally.id, @removal.seen)
       router.push("/days")
     }
   }
@@ -59,7 +60,7 @@ pub view DayTools(tally: Tally) {
 }
 
 view SignOff(tally: Tally, ...button) {
-  live decision = calls.deciding_on(tally.totals)
+  live decision = calls.deciding_on(Summary { details: tally.details, totals: tally.totals })
 
   <button
     on.click={

@@ -1,4 +1,5 @@
 // The parts of the gang's screen that say which account is which shearer.
+import calls { Seen }
 import widgets/dialog
 import ../../src/gang { GangMember }
 import ../../src/sign_ins { SignIn }
@@ -45,7 +46,8 @@ pub view SignsInAs(member: GangMember, accounts: List<SignIn>) {
       on.click={
         question = "Stop {account.email} signing in as {member.details.name}?"
         if await dialog.confirm(question, accept: "Shut out", is_destructive: true) {
-          await Server.sign_ins.shut_out(account.account_id)
+          // allow(unchecked-edit): The question has just named this account and this shearer.
+          await Server.sign_ins.shut_out(account.account_id, Seen.of(account.shearer_id))
         }
       }
     >
