@@ -148,6 +148,23 @@ test "an account that's let in as the workmate can't agree to its own claim" wit
   })
 }
 
+test "an answer from an account that has been shut out isn't passed off as Tom's" with test_tabs {
+  play(() => {
+    shed = monday()
+    (jo, id, toms_id) = (shed.jo, shed.ask(shed.mere, toms_stand, 4), shed.shearer_ids[toms_stand])
+    turn_out(jo, "tom")
+    answer(let_in_as("mal", toms_id), id, :agree)
+    turn_out(jo, "mal")
+    jo.send(Server.sign_ins.let_in(id_of(jo, "tom"), toms_id))
+    expect shed.tom.open_tab("/").texts(css(".trail b"))
+      == ["Mere asked", "Someone who no longer signs in as Tom agreed"]
+
+    tab = jo.open_tab("/claims")
+    tab.click("Approve: {meres_claim}")
+    expect tab.is_visible("Whoever agreed no longer signs in as Tom, so check with Tom first.")
+  })
+}
+
 // ## Through the page
 
 const meres_claim = "Mere claims 4 from Tom"
