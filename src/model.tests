@@ -1,6 +1,7 @@
 // Plays generated stories on the server and on a tally book that's kept by hand. The book is
 // written from NOTES.md, and uses none of the server's code.
 import calls { Edit }
+import test_tabs { css }
 import server/scenarios { TestClient, kill, start, wait }
 import ../share/shed { Dollars }
 import ../share/stages { Move, Stage }
@@ -38,6 +39,7 @@ data Claim {
   sheep: Int,
   asked_by: Int,
   agreed_by: Int? = none,
+  answers: List<(Int, Move)> = [],  // with who gave each
   stage: Stage = :with_workmate,
   is_overdue: Bool = false,
 }
@@ -84,6 +86,7 @@ fn Book.record(edit self, person: Int, number: Int, move: Move) {
     :strike_out => :struck_out
   }
 
+  it.answers.push((person, move))
   if move is :agree { it.agreed_by = person }
   if move is :approve {
     @first_run[it.claimant] += it.sheep
@@ -210,7 +213,32 @@ fn compare(book: Book, shed: Shed) {
   }
 }
 
-test "the server agrees with a tally book that's kept by hand" (story: Story) with scenarios {
+// A shearer's name only goes on what was done by the account that's theirs today.
+fn Book.name_for(self, person: Int, stand: Int) -> Text {
+  name = ["Mere", "Tom", "Ana"][stand]
+  if @accounts[person].stand == stand { name } else { "Someone who no longer signs in as {name}" }
+}
+
+fn Book.trail(self, it: Claim) -> List<Text> {
+  ["{@name_for(it.asked_by, it.claimant)} asked"] + it.answers.map(((person, move)) => match move {
+    :agree => "{@name_for(person, it.workmate)} agreed"
+    :refuse => "{@name_for(person, it.workmate)} refused"
+    :withdraw => "{@name_for(person, it.claimant)} withdrew it"
+    :approve => "The contractor approved"
+    :turn_down => "The contractor turned it down"
+    :strike_out => "The contractor struck it out, unanswered"
+  })
+}
+
+fn compare_cards(book: Book, shed: Shed) {
+  tab = shed.jo.open_tab("/")
+  for number, it in book.claims {
+    expect tab.texts(css("#claim-1-{number} .trail b")) == book.trail(it)
+  }
+}
+
+test "the server agrees with a tally book that's kept by hand" (story: Story)
+    with scenarios, test_tabs {
   set_time_limit(5m)
   play(() => {
     shed = monday()
@@ -222,5 +250,7 @@ test "the server agrees with a tally book that's kept by hand" (story: Story) wi
       take_place(edit book, shed, event)
       compare(book, shed)
     }
+
+    compare_cards(book, shed)
   })
 }
