@@ -40,6 +40,7 @@ Days from the sample are the one exception. They arrive with claims already made
 - Claiming, signing off, rubbing out, removing a day and shutting an account out are refused if someone has changed what they were about since it was shown. The person can look and try again.
 - A count is at most 300. A shearer may make 10 claims on one run.
 - A shearer may withdraw their claim until the contractor has decided. A workmate can't take back an answer.
+- A claim's card names a shearer only for what their present account did. Otherwise it says "Someone who no longer signs in as Tom", and the contractor is warned before she approves on such a word.
 - Usual pace is the middle count of a shearer's last 20 runs on the same sort of sheep, on earlier dates, leaving out runs of 0.
 - A new rate applies to every day that isn't signed off. Pay is shown by the week, from Monday.
 - A shearer needs no account to have a stand and be paid, but does to claim or answer. No two shearers share a name or an account.

@@ -7,7 +7,7 @@ import ../share/stages { Move, Stage }
 import ./access
 import ./claims { ClaimId }
 import ./day { Day }
-import ./dispute { Party, Stand }
+import ./dispute { Author, Party, Stand, Step, Terms }
 import ./pace
 import ./run { Run }
 import ./state { State }
@@ -17,7 +17,9 @@ pub data Shearer { key stand: Size, name: Text, usual: Int?, is_me: Bool, has_ac
 // One of the two shearers in a claim, with their count in that run as it is now.
 pub data Side { shearer: Shearer, count: Int }
 
-pub data Answer { move: Move, at: Moment, remark: Text }
+// A former account is one that acted for a shearer, and no longer signs in as them. It may never
+// have been theirs, so the page doesn't put their name to what it did.
+pub data Answer { move: Move, at: Moment, remark: Text, is_by_former_account: Bool }
 
 pub data ClaimCard {
   key id: ClaimId,
@@ -28,6 +30,7 @@ pub data ClaimCard {
   sheep: Int,
   reason: Text,
   made_at: Moment,
+  is_by_former_account: Bool,
   stage: Stage,
   answers: List<Answer>,
   moves: List<Move>,  // what this person may do next
@@ -36,6 +39,7 @@ pub data ClaimCard {
 pub type Board {
   day_id: Text,
   party: Party,
+  account_ids: List<Text?>,  // by stand
   pub readonly day: Day,
   pub readonly shearers: List<Shearer>,    // by stand
   pub readonly runs: Map<RunNumber, Run>,  // those that have been written up
@@ -44,6 +48,7 @@ pub type Board {
 pub fn Board.new(db: State, user: User, day_id: Str) -> Board {
   day = access.day(db, access.viewer(db, user), day_id)
   party = db.party_to(day_id, user.id, user.role)
+  account_ids = day.stands.map(id => db.account_of(id))
   var shearers = List<Shearer>(), runs = Map<RunNumber, Run>()
   for stand, id in day.stands {
     shearers.push(Shearer {
@@ -51,12 +56,12 @@ pub fn Board.new(db: State, user: User, day_id: Str) -> Board {
       name: db.shearer_name(id),
       usual: pace.usual(db, id, day),
       is_me: party.stand == stand,
-      has_account: db.account_of(id) is not none,
+      has_account: account_ids[stand] is not none,
     })
   }
 
   for row in db.runs.all().under(day_id) { runs[row.key().1] = row.value() }
-  Board { day_id, party, day, shearers, runs }
+  Board { day_id, party, account_ids, day, shearers, runs }
 }
 
 // Every claim of the day, by run and then in the order that they were made.
@@ -74,18 +79,29 @@ pub fn Board.cards(self, now: Moment) -> List<ClaimCard> {
         sheep: terms.sheep,
         reason: terms.reason,
         made_at: terms.made_at,
+        is_by_former_account: @is_former_account(terms.made_by, terms.claimant),
         stage: dispute.stage,
-        answers: dispute.steps.map(step => Answer {
-          move: step.move,
-          at: step.at,
-          remark: step.remark,
-        }),
+        answers: dispute.steps.map(step => @answer(terms, step)),
         moves: dispute.moves_for(@party, now),
       })
     }
   }
 
   cards
+}
+
+fn Board.answer(self, terms: Terms, step: Step) -> Answer {
+  is_by_former_account = match step.move {
+    :agree | :refuse => @is_former_account(step.made_by, terms.workmate)
+    :withdraw => @is_former_account(step.made_by, terms.claimant)
+    :approve | :turn_down | :strike_out => false
+  }
+
+  Answer { move: step.move, at: step.at, remark: step.remark, is_by_former_account }
+}
+
+fn Board.is_former_account(self, author: Author, stand: Stand) -> Bool {
+  author is not none and author != @account_ids[stand]
 }
 
 fn Board.side(self, run: Run, stand: Stand) -> Side {

@@ -25,7 +25,11 @@ pub view Card(card: ClaimCard, with_day: Bool = false, on.move: Move) {
       <Comparison claimant={card.claimant} workmate={card.workmate} sheep={card.sheep}/>
     }
     <ol class="trail">
-      <Entry text="{card.claimant.shearer.name} asked" at={card.made_at} remark={card.reason}/>
+      <Entry
+        text="{speaker(card.claimant, card.is_by_former_account)} asked"
+        at={card.made_at}
+        remark={card.reason}
+      />
       for i, answer in card.answers key i {
         <Entry text={answer_text(card, answer)} at={answer.at} remark={answer.remark}/>
       }
@@ -61,14 +65,20 @@ view Entry(text: Str, at: Moment, remark: Str) {
 }
 
 fn answer_text(card: ClaimCard, answer: Answer) -> Text {
+  is_former = answer.is_by_former_account
   match answer.move {
-    :agree => "{card.workmate.shearer.name} agreed"
-    :refuse => "{card.workmate.shearer.name} refused"
-    :withdraw => "{card.claimant.shearer.name} withdrew it"
+    :agree => "{speaker(card.workmate, is_former)} agreed"
+    :refuse => "{speaker(card.workmate, is_former)} refused"
+    :withdraw => "{speaker(card.claimant, is_former)} withdrew it"
     :approve => "The contractor approved"
     :turn_down => "The contractor turned it down"
     :strike_out => "The contractor struck it out, unanswered"
   }
+}
+
+fn speaker(side: Side, is_former_account: Bool) -> Text {
+  name = side.shearer.name
+  if is_former_account { "Someone who no longer signs in as {name}" } else { name }
 }
 
 // What moving `sheep` would do to the two counts.
