@@ -7,6 +7,9 @@ import ./fixture { monday }
 import ./gang
 import ./main { play }
 import ./sign_ins { let_in_as }
+import ./tally { tally_of }
+import ./pay { earned }
+import ./runs
 
 with scenarios
 
@@ -54,5 +57,20 @@ test "clearing the sample keeps real days, and whoever shore on them" {
     jo.send(Server.sample.clear())
     expect jo.send(Server.days.list()).map(day => copy day.id) == [real]
     expect jo.send(Server.gang.list()).map(member => copy member.details.name) == ["Tama", "Wiri"]
+  })
+}
+
+test "nobody is paid for the sample's sheep along with real ones, or judged by its pace" {
+  play(() => {
+    (ids, jo) = (load_sample(), contractor())
+    mere = let_in_as("mere", ids[0])
+    expect earned(mere) == 416.50
+
+    real = jo.send(Server.days.start([ids[0], gang.hire("Wiri", 2.00)], at_glenmore()))
+    jo.send(Server.runs.write_up(real, 1, [10, 10], 20))
+    expect jo.send(Server.pay.wages(none)).rows.map(row => "{row.name} {row.pay}")
+      == ["Mere 24.50", "Wiri 20.00"]
+    expect earned(mere) == 24.50
+    expect tally_of(jo, real).shearers[0].usual is none
   })
 }
