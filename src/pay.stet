@@ -48,6 +48,11 @@ export query sheet(
       and pay_rules.is_weeks_pay(db, payee, result.week.monday, result.lines)
   }
 
+  // Invented sheep are never paid once there are real ones.
+  claim if succeeds and pay_rules.has_real_day(db) {
+    every line in result.lines { db.days.row(line.day_id)?.is_sample == false }
+  }
+
   // Keeping pay private never keeps a shearer from their own.
   claim if valid.is_valid(db)
       and db.sign_ins.row(user.id) is some(own)

@@ -62,6 +62,10 @@ pub spec fn is_week(db: State, monday: time.Date, days: [(Text, Day)]) -> Bool {
 
 pub spec fn is_in_week(date: time.Date, monday: time.Date) -> Bool { date.monday() == monday }
 
+pub spec fn has_real_day(db: State) -> Bool {
+  any id: Text { db.days.row(id)?.is_sample == false }
+}
+
 // Their count times their rate.
 pub spec fn is_days_pay(db: State, shearer_id: Str, line: PayLine) -> Bool {
   db.days.row(line.day_id) is some(day)

@@ -1,5 +1,6 @@
 import test_tabs { css }
 import server/scenarios { TestClient }
+import ../share/shed { Flock }
 import ./account { contractor, joined }
 import ./claims { answer_by_form }
 import ./days { at_glenmore }
@@ -9,6 +10,7 @@ import ./main { play }
 import ./sign_ins { let_in_as }
 import ./tally { tally_of }
 import ./pay { earned }
+import ./run { HeadCount }
 import ./runs
 
 with scenarios
@@ -72,5 +74,49 @@ test "nobody is paid for the sample's sheep along with real ones, or judged by i
       == ["Mere 24.50", "Wiri 20.00"]
     expect earned(mere) == 24.50
     expect tally_of(jo, real).shearers[0].usual is none
+  })
+}
+
+type DaysAgo = Int where 0 <= it <= 9
+data RealDay { days_ago: DaysAgo, flock: Flock, meres: HeadCount, wiris: HeadCount }
+type RealDays = List<RealDay> where 1 <= it.size <= 3
+
+// Everything that says what someone has shorn or is owed.
+fn figures(jo: TestClient, day_ids: [Text]) -> List<Text> {
+  var found = List<Text>()
+  for week in [none, some(today), today.plus_days(-7), today.plus_days(-14)] {
+    wages = jo.send(Server.pay.wages(week))
+    found.push(
+      "{wages.week.monday}, {wages.week.earlier else today}, {wages.week.later else today}"
+    )
+    for row in wages.rows {
+      lines = jo.send(Server.pay.sheet(row.shearer_id, week)).lines
+      found.push("{row.name}: {row.sheep} for {row.pay}, or {lines.sum(it => it.pay)}")
+    }
+  }
+
+  for id in day_ids {
+    for shearer in tally_of(jo, id).shearers { found.push("usually {shearer.usual else 0}") }
+  }
+
+  found
+}
+
+test "once there's a real day, clearing the sample changes no pay or pace" (real: RealDays) {
+  set_time_limit(2m)
+  play(() => {
+    (ids, jo) = (load_sample(), contractor())
+    stands: List<Text> = [ids[0], gang.hire("Wiri")]
+    var day_ids = List<Text>()
+    for RealDay { days_ago, flock, meres, wiris } in real {
+      date = today.plus_days(-days_ago) else panic("that's a date")
+      id = jo.send(Server.days.start(stands, at_glenmore("{date}", flock)))
+      jo.send(Server.runs.write_up(id, 1, [meres, wiris], meres + wiris))
+      day_ids.push(id)
+    }
+
+    with_sample = figures(jo, day_ids)
+    jo.send(Server.sample.clear())
+    expect with_sample == figures(jo, day_ids)
   })
 }
