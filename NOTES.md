@@ -46,4 +46,5 @@ Days from the sample are the one exception. They arrive with claims already made
 - A shearer needs no account to have a stand and be paid, but does to claim or answer. No two shearers share a name or an account.
 - A shearer who has left isn't offered a stand, but can still sign in until their account is disabled.
 - The Claims screen has every open claim, and the settled ones from the last seven days of shearing.
+- The sample's days are left out of everyone's pay as soon as there's a real day, and never count towards a real day's usual pace.
 - The sample loads only into an empty gang. Clearing it keeps any of its shearers who have a stand on a real day.

@@ -11,7 +11,7 @@ pub fn usual(db: State, shearer_id: Str, day: Day) -> Int? {
   their_days = db.days.all_by(it => it.shearer).under(shearer_id).before((shearer_id, day.date))
   for row in their_days.reversed() {
     earlier = row.value()
-    if earlier.flock != day.flock { continue }
+    if earlier.flock != day.flock or (earlier.is_sample and not day.is_sample) { continue }
     stand = earlier.stands.find(shearer_id) else panic("the index only has their days")
     for run in db.runs.all().under(row.key()).reversed().values() {
       // A count of nothing means that they were away, and says nothing of their pace.

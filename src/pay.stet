@@ -127,6 +127,21 @@ fn wage(
 pub fn days_in_week(db: State, monday: time.Date) -> List<(Text, Day)> {
   claim pay_rules.is_week(db, monday, result)
 
+  days = paid_days(db).filter(((_, day)) => day.date.monday() == monday)
+  prove pay_rules.is_week(db, monday, days)
+  days.sorted_by(((_, day)) => day.date)
+}
+
+// The sample has pay to look at, but only until there are real sheep for it to be mixed up with.
+fn paid_days(db: State) -> List<(Text, Day)> {
+  claim result.all_distinct(entry => entry.0)
+  claim every (id, day) in result { db.days.row(id) == day and pay_rules.is_paid(db, day) }
+  claim every id: Text {
+    if db.days.row(id) is some(day) and pay_rules.is_paid(db, day) {
+      any entry in result { entry.0 == id and entry.1 == day }
+    }
+  }
+
   every_day = db.days.all().to_list()
   prove every id: Text {
     if db.days.row(id) is some(day) {
@@ -134,9 +149,8 @@ pub fn days_in_week(db: State, monday: time.Date) -> List<(Text, Day)> {
     }
   }
 
-  days = every_day.filter(((_, day)) => day.date.monday() == monday)
-  prove pay_rules.is_week(db, monday, days)
-  days.sorted_by(((_, day)) => day.date)
+  has_real_day = every_day.any(((_, day)) => not day.is_sample)
+  every_day.filter(((_, day)) => not (day.is_sample and has_real_day))
 }
 
 fn lines(db: State, viewer: Viewer, shearer_id: Str, days: [(Text, Day)]) -> List<PayLine> {
@@ -195,7 +209,7 @@ fn line(db: State, viewer: Viewer, shearer_id: Str, day_id: Str, day: Day) -> Pa
 }
 
 pub fn week_around(db: State, date: time.Date?, now: Moment) -> Week {
-  dates = db.days.all_by(it => it.date).map(row => row.value().date)
+  dates = paid_days(db).map(((_, day)) => day.date).sorted()
   chosen = date else (dates.last() else time.date(now))
   monday = chosen.monday()
   Week {

@@ -10,13 +10,15 @@ import ./totals
 // There's one line for each day of the week on which they had a stand, and no other.
 pub spec fn is_weeks_pay(db: State, shearer_id: Str, monday: time.Date, lines: [PayLine]) -> Bool {
   every line in lines {
-    is_days_pay(db, shearer_id, line) and is_in_week(line.date, monday)
+    is_days_pay(db, shearer_id, line)
+      and db.days.row(line.day_id) is some(day)
+      and is_due(db, day, monday)
   }
     and lines.all_distinct(line => line.day_id)
     and every day_id: Text {
       if db.days.row(day_id) is some(day)
           and day.stands.has(shearer_id)
-          and is_in_week(day.date, monday) {
+          and is_due(db, day, monday) {
         any line in lines { line.day_id == day_id }
       }
     }
@@ -45,22 +47,27 @@ pub spec fn adds_up(lines: [PayLine], row: Wage) -> Bool {
 
 pub spec fn has_worked(db: State, shearer_id: Str, monday: time.Date) -> Bool {
   any day_id: Text {
-    db.days.row(day_id) is some(day) and day.stands.has(shearer_id) and is_in_week(day.date, monday)
+    db.days.row(day_id) is some(day) and day.stands.has(shearer_id) and is_due(db, day, monday)
   }
 }
 
 // These are the week's days, each of them once.
 pub spec fn is_week(db: State, monday: time.Date, days: [(Text, Day)]) -> Bool {
-  every (id, day) in days { db.days.row(id) == day and is_in_week(day.date, monday) }
+  every (id, day) in days { db.days.row(id) == day and is_due(db, day, monday) }
     and days.all_distinct(entry => entry.0)
     and every id: Text {
-      if db.days.row(id) is some(day) and is_in_week(day.date, monday) {
+      if db.days.row(id) is some(day) and is_due(db, day, monday) {
         any entry in days { entry.0 == id }
       }
     }
 }
 
-pub spec fn is_in_week(date: time.Date, monday: time.Date) -> Bool { date.monday() == monday }
+// Whether that week pays for a day.
+pub spec fn is_due(db: State, day: Day, monday: time.Date) -> Bool {
+  day.date.monday() == monday and is_paid(db, day)
+}
+
+pub spec fn is_paid(db: State, day: Day) -> Bool { not day.is_sample or not has_real_day(db) }
 
 pub spec fn has_real_day(db: State) -> Bool {
   any id: Text { db.days.row(id)?.is_sample == false }

@@ -38,6 +38,7 @@ pub view SampleNotice(is_contractor: Bool) {
   <p class="muted">
     "This day is part of the sample. "
     if is_contractor {
+      "Its pay is left out of the wages once you start a day of your own. "
       "To try it as a shearer, create a second account, and let that in under Gang. "
       <button class="link" on.click={clear()}>"Clear the sample"</button>
     }
