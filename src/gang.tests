@@ -46,6 +46,13 @@ test "a name that's taken and a rate of nothing are explained" with test_tabs {
   })
 }
 
+test "a slip of the space bar doesn't make a second Tom B" {
+  play(() => {
+    _ = hire("Tom B")
+    expect hire("Tom  B") fails e and e.message.contains("in the gang. Add an initial.")
+  })
+}
+
 test "nobody else can read or change the gang" {
   play(() => {
     (id, ann) = (hire("Ann"), joined("ann"))
