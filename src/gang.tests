@@ -63,3 +63,15 @@ test "nobody else can read or change the gang" {
       and e.kind is :forbidden
   })
 }
+
+// Each of these is drawn as one space between two words, or as nothing at a name's end.
+const gaps: [Str] = [" ", "  ", "\t", "\n", "\u{a0}", " \u{200b}", "\u{ad} ", " \u{200e} "]
+
+test "names that are drawn alike count as one, and others don't" {
+  (gap, ending) = (each(gaps), each(gaps))
+  var db = State {}
+  db.shearers.put("tom", Shearer { name: "Tom B" })
+  expect check_name_is_free(db, "new", "tom{gap}b{ending}") fails _
+  expect check_name_is_free(db, "tom", "tom{gap}b{ending}") succeeds
+  expect check_name_is_free(db, "new", each("Tom{gap}C", "Tomb{ending}", "Tōm{gap}B")) succeeds
+}
