@@ -43,7 +43,7 @@ Days from the sample are the one exception. They arrive with claims already made
 - A claim's card names a shearer only for what their present account did. Otherwise it says "Someone who no longer signs in as Tom", and the contractor is warned before she approves on such a word.
 - Usual pace is the middle count of a shearer's last 20 runs on the same sort of sheep, on earlier dates, leaving out runs of 0.
 - A new rate applies to every day that isn't signed off. Pay is shown by the week, from Monday.
-- A shearer needs no account to have a stand and be paid, but does to claim or answer. No two shearers share a name or an account.
+- A shearer needs no account to have a stand and be paid, but does to claim or answer. No two shearers share an account, or a name, whatever its case and spacing.
 - A shearer who has left isn't offered a stand, but can still sign in until their account is disabled.
 - The Claims screen has every open claim, and the settled ones from the last seven days of shearing.
 - The sample's days are left out of everyone's pay as soon as there's a real day, and never count towards a real day's usual pace.

@@ -54,8 +54,18 @@ fn save(edit db: State, id: Str, details: Details) {
 // The tally shows nothing of a shearer but their name, so two can't share one.
 fn check_name_is_free(db: State, id: Str, name: Str) {
   for row in db.shearers.all() {
-    if row.key() != id and unicode.name_key(row.value().name) == unicode.name_key(name) {
+    if row.key() != id and as_drawn(row.value().name) == as_drawn(name) {
       fail calls.invalid("There's already a {name} in the gang. Add an initial.", field: "name")
     }
   }
+}
+
+// A page draws any gap as one space, and some characters not at all. Case is ignored too.
+fn as_drawn(name: Str) -> Text {
+  var visible = ""
+  for c in name.chars {
+    if not unicode.is_default_ignorable(c) { visible.push_char(c) }
+  }
+
+  unicode.name_key(unicode.words(visible).join(" "))
 }
