@@ -142,8 +142,11 @@ fn swaps_sample(before: State, after: State, day_id: Str) -> Bool {
   }
 }
 
-pub fn real_days_stay_real(before: State, after: State) -> Bool {
-  after.days.all_changes(before.days, (_, old_day, new_day) => {
-    old_day?.is_sample != false or new_day?.is_sample != true
+// The other rules let the sample off, so this keeps real days from getting in or out that way.
+pub fn sample_stays_apart(before: State, after: State) -> Bool {
+  after.days.all_changes(before.days, (_, old_day, new_day) => match (old_day, new_day) {
+    (some(was), some(now)) => now.is_sample == was.is_sample
+    (none, some(new)) => not new.is_sample or before.shearers.size() == 0
+    else => true
   })
 }

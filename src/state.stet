@@ -199,9 +199,11 @@ pub State is saved_state.Stored {
     )
     proved require kept_past
 
-    kept_real =
-      tx.keeps_rule("a real day never becomes a sample", rules.real_days_stay_real(before, after))
-    proved require kept_real
+    kept_apart = tx.keeps_rule(
+      "the sample only comes into an empty gang, and no day joins it or leaves it",
+      rules.sample_stays_apart(before, after),
+    )
+    proved require kept_apart
 
     kept_stands =
       tx.keeps_rule("a stand is never handed to someone else", rules.stands_stay(before, after))

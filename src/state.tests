@@ -295,15 +295,28 @@ test "a day that's signed off never changes" {
   expect not is_allowed("jo", db => db.final_rates.put(("friday", "shearer-ann"), cut))
 }
 
-test "only a sample day may come with its claims made, and a real day never becomes one" {
-  is_sample = each(false, true)
-  expect is_sample == is_allowed("jo", db => {
-    db.days.put("tuesday", Day { ..day_with(["ann", "bo"]), is_sample })
-    db.runs.put(("tuesday", 1), forged([5, 5], [anns(:approved)]))
-  })
+// Adds a day on which a claim has been approved, though nobody agreed to it.
+fn add_settled_day(edit db: State, is_sample: Bool) {
+  db.days.put("tuesday", Day { ..day_with(["ann", "bo"]), is_sample })
+  db.runs.put(("tuesday", 1), forged([5, 5], [anns(:approved)]))
+}
 
-  expect not is_allowed("jo", db => db.days.put("monday", Day {
-    ..day_with(["ann", "bo", "cy"]),
-    is_sample: true,
-  }))
+test "only a sample day may come with its claims made, and only into an empty gang" {
+  is_sample = each(false, true)
+  expect not is_allowed("jo", db => add_settled_day(edit db, is_sample))
+  expect is_sample == is_allowed_in(State {}, "jo", db => {
+    for name in ["ann", "bo"] {
+      db.shearers.put("shearer-{name}", Shearer { name: "Someone", is_sample })
+      db.rates.put("shearer-{name}", rates_of(name, 2.00))
+    }
+
+    add_settled_day(edit db, is_sample)
+  })
+}
+
+test "a real day never becomes a sample, nor a sample day real" {
+  is_sample = each(false, true)
+  var before = sample_state()
+  add_settled_day(edit before, is_sample)
+  expect not is_allowed_in(before, "jo", db => add_settled_day(edit db, not is_sample))
 }
