@@ -26,12 +26,16 @@ export query list(staff: Staff, db: State) -> List<GangMember> {
 }
 
 export mutation add(_: Staff, edit db: State, edit tx: Tx, details: Details) -> Text {
+  claim if succeeds { has_saved(old db, db, result, details) }
+
   id = tx.new_id()
   save(edit db, id, details)
   id
 }
 
 export mutation update(staff: Staff, edit db: State, id: Text, change: Edit<Details>) -> Details {
+  claim if succeeds { has_saved(old db, db, id, result) }
+
   details = change.over(details_of(db, access.as_contractor(staff), id))
   save(edit db, id, details)
   details
@@ -49,6 +53,17 @@ fn save(edit db: State, id: Str, details: Details) {
   is_sample = db.shearers.get(id)?.is_sample == true
   db.shearers.put(id, Shearer { name, has_left, is_sample })
   db.rates.put(id, Private(id, Rates { ewes, hoggets, lambs }))
+}
+
+// Each rate is saved as that shearer's, for its own sort of sheep, and goes nowhere else.
+spec fn has_saved(before: State, after: State, id: Str, details: Details) -> Bool {
+  identical(after, State { ..before, shearers: after.shearers, rates: after.rates })
+    and after.shearers.differs_only_at(before.shearers, id)
+    and after.rates.differs_only_at(before.rates, id)
+    and after.shearers.row(id)?.name == details.name
+    and after.rates.row(id) is some(stored)
+    and stored.read(private_rows.read_as(id)) is some(rates)
+    and (rates.ewes, rates.hoggets, rates.lambs) == (details.ewes, details.hoggets, details.lambs)
 }
 
 // The tally shows nothing of a shearer but their name, so two can't share one.

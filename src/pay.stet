@@ -45,6 +45,7 @@ export query sheet(
   claim if succeeds and week_of is some(date) { result.week.monday == date.monday() }
   claim if succeeds {
     (if shearer_id is none { db.sign_ins.row(user.id) } else { shearer_id }) is some(payee)
+      and result.name == db.shearers.row(payee)?.name
       and pay_rules.is_weeks_pay(db, payee, result.week.monday, result.lines)
   }
 
@@ -56,7 +57,6 @@ export query sheet(
   // Keeping pay private never keeps a shearer from their own.
   claim if valid.is_valid(db)
       and db.sign_ins.row(user.id) is some(own)
-      and db.shearers.has(own)
       and (shearer_id is none or shearer_id == own) {
     succeeds
   }

@@ -36,13 +36,16 @@ pub spec fn is_weeks_wages(db: State, monday: time.Date, rows: [Wage]) -> Bool {
 }
 
 pub spec fn is_wage(db: State, monday: time.Date, row: Wage) -> Bool {
-  any lines: List<PayLine> {
+  row.name == db.shearers.row(row.shearer_id)?.name and any lines: List<PayLine> {
     is_weeks_pay(db, row.shearer_id, monday, lines) and adds_up(lines, row)
   }
 }
 
 pub spec fn adds_up(lines: [PayLine], row: Wage) -> Bool {
-  row.sheep == lines.sum(it => it.sheep) and row.pay == lines.sum(it => it.pay)
+  row.sheep == lines.sum(it => it.sheep)
+    and row.pay == lines.sum(it => it.pay)
+    and row.days == lines.size
+    and row.is_final == lines.all(it => it.is_final)
 }
 
 pub spec fn has_worked(db: State, shearer_id: Str, monday: time.Date) -> Bool {
@@ -77,7 +80,7 @@ pub spec fn has_real_day(db: State) -> Bool {
 pub spec fn is_days_pay(db: State, shearer_id: Str, line: PayLine) -> Bool {
   db.days.row(line.day_id) is some(day)
     and day.stands.find(shearer_id) is some(stand)
-    and line.date == day.date
+    and (line.date, line.flock) == (day.date, day.flock)
     and line.is_final == day.is_signed_off
     and line.sheep == totals.shorn(db, line.day_id, stand)
     and line.rate.units == cents_a_head(db, shearer_id, line.day_id, day)

@@ -112,13 +112,14 @@ test "rates belong to the shearer that they're kept under" {
 test "a release doesn't start on rows that disagree" {
   var db = sample_state()
   expect valid.rows_agree(db)
-  match each(0..7) {
+  match each(0..8) {
     0 => db.rates.put("shearer-ann", rates_of("bo", 2.00))
     1 => db.final_rates.put(("friday", "shearer-ann"), rates_of("bo", 2.00))
     2 => db.runs.put(("friday", 2), forged([5, 5, 5], []))
     3 => db.rates.remove("shearer-cy")
     4 => db.shearers.remove("shearer-cy")
     5 => db.final_rates.remove(("friday", "shearer-bo"))
+    6 => db.sign_ins.put("di", "shearer-di")
     else => db.days.put("tuesday", day_with(["ann", "bo", "ann"]))
   }
 

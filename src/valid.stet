@@ -5,7 +5,7 @@ import ./day { Day }
 import ./state { State }
 
 pub spec fn is_valid(db: State) -> Bool {
-  has_owned_rates(db) and has_fitting_runs(db) and has_paid_stands(db)
+  has_owned_rates(db) and has_fitting_runs(db) and has_paid_stands(db) and has_known_sign_ins(db)
 }
 
 pub proof fn new_state_is_valid() { claim is_valid(State {}) }
@@ -36,6 +36,13 @@ spec fn has_paid_stands(db: State) -> Bool {
   }
 }
 
+// An account only gets in as someone in the gang, where the contractor can see it and shut it out.
+spec fn has_known_sign_ins(db: State) -> Bool {
+  every account_id: Text {
+    if db.sign_ins.row(account_id) is some(shearer_id) { db.shearers.has(shearer_id) }
+  }
+}
+
 pub fn has_one_stand_each(stands: [Text]) -> Bool {
   every later in 0..stands.size {
     every earlier in 0..later { stands[earlier] != stands[later] }
@@ -58,6 +65,7 @@ pub fn rows_agree(db: State) -> Bool {
       .to_list()
       .all(((key, run)) => db.days.get(key.0) is some(day) and run.written.size <= day.stands.size)
     and db.shearers.all().keys().all(id => db.rates.has(id))
+    and db.sign_ins.all().to_list().all(((_, id)) => db.shearers.has(id))
     and db.days.all()
       .to_list()
       .all(((id, day)) => has_one_stand_each(day.stands) and can_pay(db, id, day))
