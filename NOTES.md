@@ -6,7 +6,11 @@ The brief is silent on these, so each has an answer for now.
 - **Can the contractor overrule a workmate who refuses?** No. Sheep need both approvals, so a refusal ends the claim. The shearer may claim again.
 - **What if the workmate never answers?** After 48 hours the contractor may strike the claim out, which moves nothing. She can never approve it in their place.
 - **May a shearer who has become a contractor decide claims on their old stand?** Never, even one that's made later, and even if they were only let in as that shearer by mistake. Another contractor has to.
-- **Can a mistyped run be corrected?** The contractor may rub a run out and write it again, but only for 15 minutes, and only if nobody has claimed from it. After that, only claims change it.
+- **Does an agreement stand once its account has been shut out?** Yes, with a warning to the contractor, since the shearer may only have changed accounts. So sheep can still move on the word of an account that was let in by mistake, or of the contractor's own second one. The alternative is that she has to turn such a claim down.
+- **Can a mistyped run be corrected?** The contractor may rub a run out and write it again, but only for 15 minutes, and only if nobody has claimed from it. After that, only claims change it, and they can't mend a wrong farmer's count. So a shearer whom a slip favors can lock it in, by making a claim and withdrawing it. The alternative is that withdrawn claims don't count, and go with the run.
+- **Should rubbing out leave a trace?** It leaves none. The run can be written again at any later time, with any counts, and has another 15 minutes. That can move sheep with no claim. The alternative is to show the earlier counts beside the new.
+- **May a contractor keep the books for a day on which they have a stand?** Yes. They can write up their own count, set their own rate and sign the day off, though they can't decide their own claims. The alternative needs a second contractor in the shed.
+- **May real work go on a sample day?** Yes, but it's treated as sample: it's left out of real pay, and cleared with the rest, even once it's signed off. The alternative is to keep real shearers off those days.
 - **How long do shearers have to claim?** Until the contractor signs the day off. She may do that as soon as no claim is open, and can't undo it.
 - **What does "that run holds" mean?** The workmate's own count in that run, which is stricter than the whole shed's.
 
@@ -31,7 +35,7 @@ The brief is silent on these, so each has an answer for now.
 9. A shearer's pay is their count times their rate for that sort of sheep. Sheep in dispute are paid to the stand that has them. A day that's signed off is paid at the rates that applied at that moment.
 10. No shearer can find out another's rates or pay.
 
-Days from the sample are the one exception. They arrive with claims already made, and clearing the sample removes them whole.
+Days from the sample are the one exception. They arrive with claims already made, and clearing the sample removes them whole. They never become real days, and are left out of everyone's pay as soon as there's a real one.
 
 ## Other rules
 - A day is at one farm, on ewes, hoggets or lambs, with up to 12 stands and four runs. Moving to another farm or flock starts another day, which may have the same date.
@@ -41,10 +45,9 @@ Days from the sample are the one exception. They arrive with claims already made
 - A count is at most 300. A shearer may make 10 claims on one run.
 - A shearer may withdraw their claim until the contractor has decided. A workmate can't take back an answer.
 - A claim's card names a shearer only for what their present account did. Otherwise it says "Someone who no longer signs in as Tom", and the contractor is warned before she approves on such a word.
-- Usual pace is the middle count of a shearer's last 20 runs on the same sort of sheep, on earlier dates, leaving out runs of 0.
+- Usual pace is the middle count of a shearer's last 20 runs on the same sort of sheep, on earlier dates, leaving out runs of 0. For a real day it leaves out the sample's too.
 - A new rate applies to every day that isn't signed off. Pay is shown by the week, from Monday.
 - A shearer needs no account to have a stand and be paid, but does to claim or answer. No two shearers share an account, or a name, whatever its case and spacing.
 - A shearer who has left isn't offered a stand, but can still sign in until their account is disabled.
 - The Claims screen has every open claim, and the settled ones from the last seven days of shearing.
-- The sample's days are left out of everyone's pay as soon as there's a real day, and never count towards a real day's usual pace.
 - The sample loads only into an empty gang. Clearing it keeps any of its shearers who have a stand on a real day.

@@ -24,27 +24,29 @@ A tally book for a shearing gang. The contractor writes up each run against the 
 - Each step of a claim adds one answer to its record, with that move, the account and the time. No answer is edited or removed.
 - A run's written counts are never edited. A run can only be rubbed out in its first 15 minutes, and before any claim.
 - A day isn't signed off with a claim open. Signing off saves every stand's rates as they were at that moment, and after that its runs and those rates never change.
-- Each row of rates is owned by the shearer that it's kept under. Nobody has two stands on a day, and every stand has a shearer and a rate.
+- Each row of rates is owned by the shearer that it's kept under. Nobody has two stands on a day, every stand has a shearer and a rate, and an account only signs in as someone who is in the gang.
 - Only a contractor changes the gang, the rates and the days, and nobody chooses which shearer they sign in as.
 
-The sample is the exception. Its days are added with their claims already made, and can be removed whole. That a real day never becomes a sample is proved.
+The sample is the exception. Its days are added with their claims already made, and can be removed whole. It's proved that they only come into an empty gang, and that no day changes from sample to real or back.
 
 The first release didn't record which account made a claim or an answer, or who had been shut out. So a sign-in that ended under that release isn't known. For its claims and the sample's, any account that's known to have been the shearer counts as the author.
 
 ### For today's queries and mutations
 - A day's totals are each stand's counts in its runs, and add up to the farmer's counts.
-- A pay sheet has one line for each day of the week on which that shearer had a stand. Each pays their count times their rate for that sort of sheep, which is the saved rate once the day is signed off. The wages add up those lines, for everyone who had a stand.
+- A pay sheet has one line for each day of the week on which that shearer had a stand. Each pays their count times their rate for that sort of sheep, which is the saved rate once the day is signed off. The wages add up those lines, under the right name, for everyone who had a stand. Once there's a real day, the sample's have no lines.
 - Changing a shearer's rates, today's or a signed-off day's, makes no difference to what a workmate gets from the tally, the days, the claims, their pay or their own name, or from making or answering a claim. That includes refusals. A shearer is never refused their own pay.
 - Someone who has only joined gets no tally, days, claims or pay.
-- Writing up a run, making a claim and answering one save what was sent.
+- Writing up a run, making a claim, answering one and adding a shearer save what was sent. Editing a shearer saves the name and rates that its reply has.
+- A day is only signed off with the date, the sort of sheep and the totals that the call says were shown. A claim is only made on the writing of the run that it names.
 
-The proof about rates covers the calls that are listed in src/privacy.stet, and not how long they take. The compiler checks that only the pay sheet and three of the contractor's calls can open a row of rates. That those three don't copy a rate to somewhere public is only tested.
+The proof about rates covers the calls that are listed in src/privacy.stet, and not how long they take. The compiler checks that only the pay sheet and three of the contractor's calls can open a row of rates. Two of those only read, and the third is proved to change nothing but one shearer's details and their private rates. That it puts no rate in those details is only tested.
 
 ## What's checked as it runs
-That only a contractor sets someone else's name is checked at each change, and isn't proved. Rows that another release saved are checked when a new one starts: that rates have the right owners, and that runs, stands, shearers and rates fit together.
+That only a contractor sets someone else's name is checked at each change, and isn't proved. Rows that another release saved are checked when a new one starts: that rates have the right owners, and that runs, stands, shearers, sign-ins and rates fit together.
 
 ## What's only tested
 - Everything on the page, including the drawing, the wording of a claim's answers and the sums of a pay sheet.
+- That the page sends what it showed, that a card doesn't put a shearer's name to another account's answer, and that no two shearers' names are drawn alike.
 - Usual pace, the lists of days and claims, the sheep shown as in dispute, and that the tally sends each run and claim as it's saved.
 - That the contractor's other changes save just what was asked for.
 - That a fair request is accepted. It's proved that a run takes a fair claim and each approval, but not that the mutations get that far.
@@ -54,7 +56,7 @@ That only a contractor sets someone else's name is checked at each change, and i
 src/model.tests also plays generated stories against a tally book that's kept by hand. `stet test --scripts` runs it all, and opens the built page in Chromium.
 
 ## Whom it trusts
-The contractor types the counts and says which account is whose. The rules tell accounts apart, and not people, so she could pose as a shearer with a second account, and nothing here would stop her. An account that she lets in as a shearer sees that shearer's pay. She can make others contractors, and any of them can then demote or disable the rest.
+The contractor types the counts and says which account is whose. The rules tell accounts apart, and not people, so she could pose as a shearer with a second account, and nothing here would stop her. Once the real shearer is let back in, the claim's card shows that it wasn't their account. An account that she lets in as a shearer sees that shearer's pay. She can make others contractors, and any of them can then demote or disable the rest.
 
 ## The code
 - src/dispute.stet and src/run.stet are the heart of it: a claim's steps, and a run's counts. `claim` is a word of Stet's, so there a shearer's claim is called a dispute.

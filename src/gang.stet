@@ -55,7 +55,7 @@ fn save(edit db: State, id: Str, details: Details) {
   db.rates.put(id, Private(id, Rates { ewes, hoggets, lambs }))
 }
 
-// Each rate is saved as that shearer's, for its own sort of sheep, and goes nowhere else.
+// Each rate is saved as that shearer's, for its own sort of sheep, and nobody else's rows change.
 spec fn has_saved(before: State, after: State, id: Str, details: Details) -> Bool {
   identical(after, State { ..before, shearers: after.shearers, rates: after.rates })
     and after.shearers.differs_only_at(before.shearers, id)
