@@ -3,32 +3,25 @@
 ## Open questions
 The brief is silent on these, so each has an answer for now.
 
-- **Can the contractor overrule a workmate who refuses?** No. Sheep need both approvals, so a refusal ends the claim. The shearer may claim again.
-- **What if the workmate never answers?** After 48 hours the contractor may strike the claim out, which moves nothing. She can never approve it in their place.
-- **May a shearer who has become a contractor decide claims on their old stand?** Never, even one that's made later, and even if they were only let in as that shearer by mistake. Another contractor has to.
 - **Does an agreement stand once its account has been shut out?** Yes, with a warning to the contractor, since the shearer may only have changed accounts. So sheep can still move on the word of an account that was let in by mistake, or of the contractor's own second one. The alternative is that she has to turn such a claim down.
-- **Can a mistyped run be corrected?** The contractor may rub a run out and write it again, but only for 15 minutes, and only if nobody has claimed from it. After that, only claims change it, and they can't mend a wrong farmer's count. So a shearer whom a slip favors can lock it in, by making a claim and withdrawing it. The alternative is that withdrawn claims don't count, and go with the run.
 - **Should rubbing out leave a trace?** It leaves none. The run can be written again at any later time, with any counts, and has another 15 minutes. That can move sheep with no claim. The alternative is to show the earlier counts beside the new.
-- **May a contractor keep the books for a day on which they have a stand?** Yes. They can write up their own count, set their own rate and sign the day off, though they can't decide their own claims. The alternative needs a second contractor in the shed.
 - **May real work go on a sample day?** Yes, but it's treated as sample: it's left out of real pay, and cleared with the rest, even once it's signed off. The alternative is to keep real shearers off those days.
-- **How long do shearers have to claim?** Until the contractor signs the day off. She may do that as soon as no claim is open, and can't undo it.
-- **What does "that run holds" mean?** The workmate's own count in that run, which is stricter than the whole shed's.
 
 ## Rules that must always hold
 
 ### Who may see and do what
 - **Someone who has only joined** sees nothing of the gang until the contractor says which shearer they are.
 - **A shearer** sees everyone's counts, usual pace and claims, but only their own rates and pay. They claim sheep for their own stand, withdraw their own claims, and answer claims on their own count.
-- **The contractor** sees everything. Only she keeps the gang, the rates and the days, writes up runs, gives the final word and signs a day off. She can't claim or agree for a shearer.
+- **The contractor** sees everything. Only she keeps the gang, the rates and the days, writes up runs, gives the final word and signs a day off. She can't claim or agree for a shearer, or overrule one who refuses.
 
 ### The tally
 1. The stands in a run always add up to the farmer's count. Claims only move sheep between stands.
 2. Nothing moves until the workmate has agreed and then the contractor has approved. Exactly the sheep that were claimed then move, once.
 3. A claim that's refused, withdrawn or struck out leaves the tally alone.
-4. Open claims never ask for more sheep than the workmate has in that run, so no count goes below zero.
+4. Open claims never ask for more sheep than the workmate's own count in that run, so no count goes below zero.
 5. Only the shearer who would gain the sheep can claim them, and nobody claims from themselves. Nobody has two stands on a day.
 6. What a claim asks for never changes, and a settled claim is never reopened or removed. Each answer goes on its record, with who gave it and when, and is never edited.
-7. Nobody gives the final word on a claim that they're part of. That's any account that signs in as either of its shearers, or ever did. Nor does an account answer a claim that it made, or withdraw one that it agreed to, whoever it has since been let in as.
+7. Nobody gives the final word on a claim that they're part of. That's any account that signs in as either of its shearers, or ever did, even by mistake or before the claim was made. Another contractor has to decide it. Nor does an account answer a claim that it made, or withdraw one that it agreed to, whoever it has since been let in as.
 8. A day can't be signed off with a claim open. Once it's signed off, its tally and its pay never change.
 
 ### Pay
@@ -42,7 +35,11 @@ Days from the sample are the one exception. They arrive with claims already made
 - A day can't be dated later than it is anywhere on Earth. It can be removed until it has a run.
 - A shearer who arrives late gets a new stand, and can't claim from the runs before that. One who misses a run is written up as 0.
 - Claiming, signing off, rubbing out, removing a day and shutting an account out are refused if someone has changed what they were about since it was shown. The person can look and try again.
-- A count is at most 300. A shearer may make 10 claims on one run.
+- A written count is at most 300, though claims can take a count higher. A shearer may make 10 claims on one run.
+- The contractor may rub a run out, but only for 15 minutes, and only if nobody has claimed from it, even with a claim that they withdrew. After that, only claims change it, and they can't mend a wrong farmer's count.
+- Shearers may claim until the contractor signs the day off. She may do that as soon as no claim is open, and can't undo it.
+- A refusal ends a claim, and the shearer may claim again. If the workmate hasn't answered after 48 hours, the contractor may strike the claim out.
+- A contractor who has a stand may still write up their own count, set their own rate and sign the day off.
 - A shearer may withdraw their claim until the contractor has decided. A workmate can't take back an answer.
 - A claim's card names a shearer only for what their present account did. Otherwise it says "Someone who no longer signs in as Tom", and the contractor is warned before she approves on such a word.
 - Usual pace is the middle count of a shearer's last 20 runs on the same sort of sheep, on earlier dates, leaving out runs of 0. For a real day it leaves out the sample's too.
