@@ -3,7 +3,9 @@ import tasks
 import test_tabs { BrowserTab, css }
 import server/scenarios { TestClient, anonymous, wait }
 import ./account { joined }
-import ./fixture { anas_stand, answer, first_run_as_seen, meres_stand, monday, toms_stand }
+import ./fixture {
+  Shed, after_first_run, anas_stand, answer, first_run_as_seen, meres_stand, monday, toms_stand,
+}
 import ./gang { hire }
 import ./main { play }
 import ./people { id_of }
@@ -11,6 +13,7 @@ import ./sign_ins { let_in_as, turn_out }
 import ./tally { tally_of }
 import ./days
 import ./runs
+import ./pay
 
 with scenarios
 
@@ -162,6 +165,66 @@ test "an answer from an account that has been shut out isn't passed off as Tom's
     tab = jo.open_tab("/claims")
     tab.click("Approve: {meres_claim}")
     expect tab.is_visible("Whoever agreed no longer signs in as Tom, so check with Tom first.")
+  })
+}
+
+fn wages(shed: Shed) -> List<Text> {
+  shed.jo.send(Server.pay.wages(none)).rows.map(row => "{row.sheep} for {row.pay}")
+}
+
+test "Tom loses no sheep on the word of an account that has been shut out" with test_tabs {
+  play(() => {
+    shed = after_first_run()
+    (jo, toms_id) = (shed.jo, shed.shearer_ids[toms_stand])
+    turn_out(jo, "tom")
+    answer(let_in_as("mal", toms_id), shed.ask(shed.mere, toms_stand, 4), :agree)
+    tab = jo.open_tab("/claims")
+    tab.click("Approve: {meres_claim}")
+    turn_out(jo, "mal")
+    jo.send(Server.sign_ins.let_in(id_of(jo, "tom"), toms_id))
+    tab.click(css("dialog button", text: "Approve"))
+    expect tally_of(jo, shed.day).totals == [40, 52, 31]
+    expect tab.has_text(css("dialog"), "no longer signs in as the workmate")
+
+    tab.click("Cancel")
+    wait(5s)
+    expect tab.texts(css("article button")) == ["Turn down"] and tab.texts(css(".waiting")) == ["1"]
+    expect tab.is_visible("1 claim is waiting for you")
+    answer_by_form(tab, "Turn down", meres_claim)
+    again = shed.ask(shed.mere, toms_stand, 4)
+    answer(shed.tom, again, :agree)
+    answer(jo, again, :approve)
+    expect wages(shed) == ["44 for 88.00", "48 for 120.00", "31 for 54.25"]
+  })
+}
+
+test "an agreement counts just while its account is Tom's, even if that's disabled" {
+  play(() => {
+    shed = after_first_run()
+    (jo, id, account) = (shed.jo, shed.ask(shed.mere, toms_stand, 4), id_of(shed.jo, "tom"))
+    answer(shed.tom, id, :agree)
+    for name in ["tom", "ana"] { turn_out(jo, name) }
+    jo.send(Server.sign_ins.let_in(account, shed.shearer_ids[anas_stand]))
+    expect answer(jo, id, :approve) fails e and e.message.contains("no longer signs in")
+
+    turn_out(jo, "tom")
+    jo.send(Server.sign_ins.let_in(account, shed.shearer_ids[toms_stand]))
+    jo.send(Server.people.set_disabled(account, true))
+    answer(jo, id, :approve)
+    expect tally_of(jo, shed.day).totals == [44, 48, 31]
+  })
+}
+
+test "a claim whose asker has been shut out says so, and can be approved" with test_tabs {
+  play(() => {
+    shed = after_first_run()
+    answer(shed.tom, shed.ask(shed.mere, toms_stand, 4), :agree)
+    turn_out(shed.jo, "mere")
+    tab = shed.jo.open_tab("/")
+    expect tab.texts(css(".trail b"))
+      == ["Someone who no longer signs in as Mere asked", "Tom agreed"]
+    answer_by_form(tab, "Approve", meres_claim)
+    expect tab.texts(css(".stand .total")) == ["44", "48", "31"]
   })
 }
 

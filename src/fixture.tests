@@ -33,6 +33,13 @@ pub data Shed {
 //     Tom   $2.50  52  45
 //     Ana   $1.75  31  30
 pub fn monday() -> Shed {
+  shed = after_first_run()
+  shed.write_up(shed.day, 2, [44, 45, 30])
+  shed
+}
+
+// The same day, before its second run.
+pub fn after_first_run() -> Shed {
   ids: List<Text> = [hire("Mere", 2.00), hire("Tom", 2.50), hire("Ana", 1.75)]
   jo = contractor()
   shed = Shed {
@@ -45,7 +52,6 @@ pub fn monday() -> Shed {
   }
 
   shed.write_up(shed.day, 1, [40, 52, 31])
-  shed.write_up(shed.day, 2, [44, 45, 30])
   shed
 }
 

@@ -8,7 +8,7 @@ import ./fixture { monday }
 import ./gang
 import ./main { play }
 import ./sign_ins { let_in_as }
-import ./tally { tally_of }
+import ./tally { in_cell, tally_of }
 import ./pay { earned }
 import ./run { HeadCount }
 import ./runs
@@ -30,6 +30,7 @@ test "the sample has claims that can be taken the rest of the way" with test_tab
     jo.click("Load the sample")
     expect jo.texts(css("h1")) == ["676 ewes shorn at Glenmore Station, 10 in dispute"]
     answer_by_form(jo, "Approve", "Col claims 6 from Isla")
+    expect [2, 3].flat_map(stand => jo.texts(in_cell(stand, 2, ".count b"))) == ["47", "44"]
 
     mere = let_in_as("mere", contractor().send(Server.gang.list())[0].id).open_tab("/")
     answer_by_form(mere, "Agree", "Tama claims 4 from Mere")
