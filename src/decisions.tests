@@ -4,15 +4,16 @@ import calls { Edit, Seen }
 import test_tabs { BrowserTab, css }
 import server/scenarios { wait }
 import ./days { at_glenmore }
-import ./fixture { Shed, anas_stand, monday, toms_stand }
+import ./fixture { Shed, anas_stand, answer, monday, toms_stand }
 import ./gang { hire }
 import ./main { play }
 import ./people { id_of }
 import ./tally { tally_of }
+import ./claims
 import ./runs
 import ./sign_ins { turn_out }
 
-type Decision = sign_off | remove_day | rub_out | claim_sheep | shut_out
+type Decision = sign_off | remove_day | rub_out | claim_sheep | approve | shut_out
 type Change = other_flock | other_date | late_stand | rewritten_run | swapped_accounts
 
 // Whether they'd now be deciding on something other than what they were shown.
@@ -20,7 +21,7 @@ table is_overtaken(decision: Decision, change: Change) -> Bool {
   :sign_off or :remove_day              | :other_flock or :other_date => true
   :sign_off                             | :late_stand                 => true
   :sign_off or :rub_out or :claim_sheep | :rewritten_run              => true
-  :shut_out                             | :swapped_accounts           => true
+  :approve or :shut_out                 | :swapped_accounts           => true
   _                                     | _                           => false
 }
 
@@ -45,6 +46,10 @@ fn begin(tab: BrowserTab, decision: Decision) -> Str {
       tab.type("Why are they yours?", "My gate was open.")
       "Send the claim"
     }
+    :approve => {
+      tab.click("Approve: Mere claims 4 from Tom")
+      "Approve"
+    }
     :shut_out => {
       tab.visit("/gang")
       tab.click("Shut out tom@example.com")
@@ -60,6 +65,7 @@ fn has_happened(shed: Shed, day: Str, decision: Decision) -> Bool {
     :remove_day => not jo.send(Server.days.list()).any(it => it.id == day)
     :rub_out => tally_of(jo, day).runs.size < 2
     :claim_sheep => not tally_of(jo, day).claims.is_empty()
+    :approve => tally_of(jo, day).claims[0].stage is :approved
     :shut_out => jo.send(Server.sign_ins.list()).any(it => it.shearer_id is none)
   }
 }
@@ -87,12 +93,20 @@ fn edit_day(shed: Shed, day: Str, details: days.Details) {
   _ = shed.jo.send(Server.days.update(day, Edit.of(at_glenmore(), details)))
 }
 
+// It's in the second run, so that the first can still be rubbed out.
+fn agree_to_a_claim(shed: Shed) {
+  seen = Seen.of(some(tally_of(shed.mere, shed.day).runs[1].written_at))
+  id = shed.mere.send(Server.claims.make(shed.day, 2, seen, toms_stand, 4, "Mine"))
+  answer(shed.tom, id, :agree)
+}
+
 test "a decision goes through unless what it's about has changed" with scenarios, test_tabs {
   set_time_limit(5m)
   (decision, change) = (each(Decision.all), each(Change.all))
   has_page_caught_up = each(false, true)
   play(() => {
     shed = monday()
+    if decision is :approve { agree_to_a_claim(shed) }
     empty_day = shed.jo.send(Server.days.start(shed.shearer_ids, at_glenmore()))
     day = if decision is :remove_day { empty_day } else { shed.day }
     tab = (if decision is :claim_sheep { shed.mere } else { shed.jo }).open_tab("/days/{day}")

@@ -12,6 +12,7 @@ import ./pay { earned }
 import ./people { id_of }
 import ./tally { tally_of }
 import ./gang
+import ./inbox
 import ./sign_ins { turn_out }
 import ./sign_off
 
@@ -70,7 +71,11 @@ fn Book.may(self, person: Int, it: Claim, move: Move) -> Bool {
     :agree | :refuse =>
       it.stage is :with_workmate and stand == it.workmate and person != it.asked_by
     :withdraw => it.is_open() and stand == it.claimant and it.agreed_by != person
-    :approve | :turn_down => it.stage is :with_contractor and is_umpire
+    :approve => it.stage is :with_contractor
+      and is_umpire
+      and it.agreed_by is some(agreer)
+      and @accounts[agreer].stand == it.workmate
+    :turn_down => it.stage is :with_contractor and is_umpire
     :strike_out => it.stage is :with_workmate and it.is_overdue and is_umpire
   }
 }
@@ -210,6 +215,9 @@ fn compare(book: Book, shed: Shed) {
     for number, card in tally.claims {
       expect card.moves == Move.all.filter(move => book.may(person, book.claims[number], move))
     }
+
+    expect client(shed, person).send(Server.inbox.count())
+      == book.claims.count(it => book.may(person, it, :agree) or book.may(person, it, :turn_down))
   }
 }
 

@@ -1,5 +1,6 @@
 // What each of the rules in state.stet asks of a change to the saved rows.
 import server/saved_state { Tx }
+import ./dispute { Dispute }
 import ./roles { is_contractor }
 import ./run_rules
 import ./state { State }
@@ -80,6 +81,26 @@ pub fn claims_are_answered_fairly(before: State, after: State, tx: Tx) -> Bool {
   after.runs.all_changes(before.runs, ((day_id, _), old_run, new_run) => {
     (some(was), some(now)) = (old_run, new_run) else return true
     run_rules.is_answered_fairly(was, now, before.party_to(day_id, tx.user_id, tx.role), tx.now)
+  })
+}
+
+// The account that agreed is the workmate's as the claim is approved, if one was recorded.
+pub fn sheep_move_on_the_workmates_word(before: State, after: State) -> Bool {
+  after.runs.all_changes(before.runs, ((day_id, _), old_run, new_run) => {
+    (some(was), some(now)) = (old_run, new_run) else return true
+    every number in 0..min(was.disputes.size, now.disputes.size) {
+      was.disputes[number].stage is :approved
+        or now.disputes[number].stage is not :approved
+        or has_workmates_word(before, day_id, was.disputes[number])
+    }
+  })
+}
+
+fn has_workmates_word(db: State, day_id: Str, dispute: Dispute) -> Bool {
+  dispute.steps.all(step => {
+    (:agree, some(account_id)) = (step.move, step.made_by) else return true
+    db.sign_ins.get(account_id) is some(shearer_id)
+      and db.days.get(day_id)?.stands.get(dispute.terms.workmate) == shearer_id
   })
 }
 

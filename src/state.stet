@@ -227,6 +227,12 @@ pub State is saved_state.Stored {
     )
     proved require kept_order
 
+    kept_word = tx.keeps_rule(
+      "sheep move only on the word of the account that's the workmate's at the time",
+      rules.sheep_move_on_the_workmates_word(before, after),
+    )
+    proved require kept_word
+
     kept_record = tx.keeps_rule(
       "a claim's answers say who did what, and when",
       rules.answers_are_recorded_truly(before, after, tx),

@@ -217,6 +217,21 @@ test "whoever agreed to a claim can't withdraw it, even as the claimant" {
     == (user_id == "di")
 }
 
+test "sheep move only on the word of the account that's the workmate's at the time" {
+  var before = sample_state(), saved = agreed()
+  is_recorded = each(false, true)
+  if not is_recorded { saved.steps[0].made_by = none }
+  before.runs.put(("monday", 2), forged([5, 5, 5], [saved]))
+  for name in ["bo", "cy"] { before.end_sign_in(name) }
+  (account_id, name) = each(("bo", "bo"), ("bo", "cy"), ("di", "bo"))
+  before.sign_ins.put(account_id, "shearer-{name}")
+
+  stage: Stage = each(:approved, :turned_down)
+  decided = forged([5, 5, 5], [moved(saved, "jo", stage)])
+  expect is_allowed_in(before, "jo", db => db.runs.put(("monday", 2), decided))
+    == (stage is :turned_down or not is_recorded or (account_id, name) == ("bo", "bo"))
+}
+
 test "a claim can't be reworded, erased, withdrawn by another or struck out early" {
   reworded = Dispute { ..agreed(), terms: anns(:with_contractor, sheep: 3).terms }
   expect not may_leave("jo", 2, [moved(reworded, "jo", :approved)])
