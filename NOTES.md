@@ -3,7 +3,6 @@
 ## Open questions
 The brief is silent on these, so each has an answer for now.
 
-- **Does an agreement stand once its account has been shut out?** Yes, with a warning to the contractor, since the shearer may only have changed accounts. So sheep can still move on the word of an account that was let in by mistake, or of the contractor's own second one. The alternative is that she has to turn such a claim down.
 - **Should rubbing out leave a trace?** It leaves none. The run can be written again at any later time, with any counts, and has another 15 minutes. That can move sheep with no claim. The alternative is to show the earlier counts beside the new.
 - **May real work go on a sample day?** Yes, but it's treated as sample: it's left out of real pay, and cleared with the rest, even once it's signed off. The alternative is to keep real shearers off those days.
 
@@ -16,7 +15,7 @@ The brief is silent on these, so each has an answer for now.
 
 ### The tally
 1. The stands in a run always add up to the farmer's count. Claims only move sheep between stands.
-2. Nothing moves until the workmate has agreed and then the contractor has approved. Exactly the sheep that were claimed then move, once.
+2. Nothing moves until the workmate has agreed and then the contractor has approved. The account that agreed has to be the workmate's at the moment of approval, unless none was recorded. Exactly the sheep that were claimed then move, once.
 3. A claim that's refused, withdrawn or struck out leaves the tally alone.
 4. Open claims never ask for more sheep than the workmate's own count in that run, so no count goes below zero.
 5. Only the shearer who would gain the sheep can claim them, and nobody claims from themselves. Nobody has two stands on a day.
@@ -41,7 +40,8 @@ Days from the sample are the one exception. They arrive with claims already made
 - A refusal ends a claim, and the shearer may claim again. If the workmate hasn't answered after 48 hours, the contractor may strike the claim out.
 - A contractor who has a stand may still write up their own count, set their own rate and sign the day off.
 - A shearer may withdraw their claim until the contractor has decided. A workmate can't take back an answer.
-- A claim's card names a shearer only for what their present account did. Otherwise it says "Someone who no longer signs in as Tom", and the contractor is warned before she approves on such a word.
+- A claim's card names a shearer only for what their present account did. Otherwise it says "Someone who no longer signs in as Tom". That's the only warning if the asker has been shut out, and their claim can still be approved.
+- While the account that agreed doesn't sign in as the workmate, the claim still waits for the contractor, but can only be turned down or withdrawn. Letting that account back in as the workmate restores its agreement, and disabling it doesn't undo one.
 - Usual pace is the middle count of a shearer's last 20 runs on the same sort of sheep, on earlier dates, leaving out runs of 0. For a real day it leaves out the sample's too.
 - A new rate applies to every day that isn't signed off. Pay is shown by the week, from Monday.
 - A shearer needs no account to have a stand and be paid, but does to claim or answer. No two shearers share an account, or a name, whatever its case and spacing.

@@ -17,7 +17,7 @@ A tally book for a shearing gang. The contractor writes up each run against the 
 ### For every mutation, including any that's added later
 - The counts in a run add up to the farmer's count, and none is below zero.
 - Open claims never ask a stand for more sheep than it has in that run.
-- A claim is made by the account that's on the stand that would gain. It's approved only after the workmate's account has agreed, and that's never the account that made it.
+- A claim is made by the account that's on the stand that would gain. It's approved only after the workmate's account has agreed, and that's never the account that made it. The account that agreed still signs in as the workmate when the claim is approved, if it was recorded.
 - The final word is a contractor's, and never that of an account that signs in as either shearer, or ever did.
 - An approval moves exactly the sheep that were claimed. Asking, agreeing and refusing move none.
 - A claim's terms never change, and a settled claim stays settled.
@@ -56,7 +56,7 @@ That only a contractor sets someone else's name is checked at each change, and i
 src/model.tests also plays generated stories against a tally book that's kept by hand. `stet test --scripts` runs it all, and opens the built page in Chromium.
 
 ## Whom it trusts
-The contractor types the counts and says which account is whose. The rules tell accounts apart, and not people, so she could pose as a shearer with a second account, and nothing here would stop her. Once the real shearer is let back in, the claim's card shows that it wasn't their account. An account that she lets in as a shearer sees that shearer's pay. She can make others contractors, and any of them can then demote or disable the rest.
+The contractor types the counts and says which account is whose. The rules tell accounts apart, and not people, so she could pose as a shearer with a second account, and nothing here would stop her. She would have to approve while that account was still let in as them. Once the real shearer is let back in, the claim's card shows that it wasn't their account. An account that she lets in as a shearer sees that shearer's pay. She can make others contractors, and any of them can then demote or disable the rest.
 
 ## The code
 - src/dispute.stet and src/run.stet are the heart of it: a claim's steps, and a run's counts. `claim` is a word of Stet's, so there a shearer's claim is called a dispute.

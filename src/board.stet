@@ -32,6 +32,7 @@ pub data ClaimCard {
   made_at: Moment,
   is_by_former_account: Bool,
   stage: Stage,
+  has_lapsed: Bool,  // It was agreed to by an account that's no longer the workmate's.
   answers: List<Answer>,
   moves: List<Move>,  // what this person may do next
 }
@@ -48,7 +49,7 @@ pub type Board {
 pub fn Board.new(db: State, user: User, day_id: Str) -> Board {
   day = access.day(db, access.viewer(db, user), day_id)
   party = db.party_to(day_id, user.id, user.role)
-  account_ids = day.stands.map(id => db.account_of(id))
+  account_ids = db.accounts_on(day)
   var shearers = List<Shearer>(), runs = Map<RunNumber, Run>()
   for stand, id in day.stands {
     shearers.push(Shearer {
@@ -81,8 +82,9 @@ pub fn Board.cards(self, now: Moment) -> List<ClaimCard> {
         made_at: terms.made_at,
         is_by_former_account: @is_former_account(terms.made_by, terms.claimant),
         stage: dispute.stage,
+        has_lapsed: dispute.has_lapsed(@account_ids),
         answers: dispute.steps.map(step => @answer(terms, step)),
-        moves: dispute.moves_for(@party, now),
+        moves: dispute.moves_for(@party, @account_ids, now),
       })
     }
   }

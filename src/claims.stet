@@ -69,8 +69,9 @@ export mutation answer(
 
   party = access.party(db, user, tx, id.day_id)
   saved = access.run(db, id.day_id, id.run)
+  account_ids = db.accounts_on(access.open_day(db, id.day_id))
   step = Step { move, at: tx.now, remark, made_by: tx.user_id }
-  db.runs.put((id.day_id, id.run), saved.with_step(id.number, party, step))
+  db.runs.put((id.day_id, id.run), saved.with_step(id.number, party, account_ids, step))
 }
 
 spec fn saved_dispute(db: State, id: ClaimId) -> Dispute? {

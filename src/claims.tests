@@ -111,6 +111,9 @@ test "a shearer who becomes a contractor can decide others' claims, but not thei
       expect answer(person, own, :turn_down) fails e and e.message.contains("part of this claim")
     }
 
+    // Tom's agreements only count while he signs in as Tom.
+    expect tally_of(shed.mere, shed.day).claims.map(it => it.moves.size) == [0, 1]
+    shed.jo.send(Server.sign_ins.let_in(id_of(shed.jo, "tom"), shed.shearer_ids[toms_stand]))
     expect tally_of(shed.mere, shed.day).claims.map(it => it.moves.size) == [0, 2]
     answer(shed.mere, others, :approve)
     answer(shed.jo, own, :approve)
@@ -163,8 +166,15 @@ test "an answer from an account that has been shut out isn't passed off as Tom's
       == ["Mere asked", "Someone who no longer signs in as Tom agreed"]
 
     tab = jo.open_tab("/claims")
-    tab.click("Approve: {meres_claim}")
-    expect tab.is_visible("Whoever agreed no longer signs in as Tom, so check with Tom first.")
+    expect tab.texts(css(".lapsed")) == [
+      "This can't be approved, since whoever agreed no longer signs in as Tom. Once it's turned down or withdrawn, Mere can claim again.",
+    ]
+    expect tab.texts(css(".next")) == ["No longer agreed. Yours to turn down."]
+
+    meres = shed.mere.open_tab("/")
+    expect meres.is_visible("Mere claims 4. No longer agreed. With the contractor.")
+    answer_by_form(meres, "Withdraw", meres_claim)
+    expect meres.is_visible("Nothing moved.") and meres.count(css(".lapsed")) == 0
   })
 }
 

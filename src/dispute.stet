@@ -45,6 +45,16 @@ fn Party.may_have_acted(self, author: Author, stand: Stand) -> Bool {
   if author is some(account_id) { account_id == @account_id } else { @has_been(stand) }
 }
 
+// Whether the account that agreed is no longer the workmate's. `account_ids` is who signs in as
+// each stand's shearer now.
+pub fn Dispute.has_lapsed(self, account_ids: [Text?]) -> Bool {
+  workmates = account_ids.get(@terms.workmate) else none
+  @stage is :with_contractor
+    and @steps.any(
+      step => step.move is :agree and step.made_by is not none and step.made_by != workmates
+    )
+}
+
 // How long a workmate has to answer, before the contractor may strike the claim out.
 pub const time_to_answer = 48h
 
@@ -91,25 +101,31 @@ fn Dispute.objection_to(self, party: Party, move: Move) -> Str? {
   }
 }
 
-fn Dispute.next_stage(self, party: Party, move: Move, now: Moment) -> Stage {
+fn Dispute.next_stage(self, party: Party, account_ids: [Text?], move: Move, now: Moment) -> Stage {
   if @objection_to(party, move) is some(objection) { fail calls.forbidden(objection) }
   next = stage_after(@stage, move) else fail calls.invalid(explanation(@stage))
   if move is :strike_out and now - @terms.made_at < time_to_answer {
     fail calls.invalid("The workmate has 48 hours to answer before you can strike a claim out.")
   }
 
+  if move is :approve and @has_lapsed(account_ids) {
+    fail calls.invalid(
+      "Whoever agreed no longer signs in as the workmate, so this can't be approved. Turn it down, and the shearer can claim again."
+    )
+  }
+
   next
 }
 
 // The page offers just these, so it can't disagree with the server.
-pub fn Dispute.moves_for(self, party: Party, now: Moment) -> List<Move> {
+pub fn Dispute.moves_for(self, party: Party, account_ids: [Text?], now: Moment) -> List<Move> {
   Move.all.filter(move => {
-    _ = @next_stage(party, move, now) catch _ { return false }
+    _ = @next_stage(party, account_ids, move, now) catch _ { return false }
     true
   })
 }
 
-pub fn Dispute.after(self, party: Party, step: Step) -> Dispute {
+pub fn Dispute.after(self, party: Party, account_ids: [Text?], step: Step) -> Dispute {
   spec claimant = @terms.claimant
   spec workmate = @terms.workmate
   spec made_by = @terms.made_by
@@ -121,6 +137,12 @@ pub fn Dispute.after(self, party: Party, step: Step) -> Dispute {
 
   spec has_agreed = any earlier in @steps {
     earlier.move is :agree and earlier.made_by == party.account_id
+  }
+
+  spec has_workmates_word = every earlier in @steps {
+    if earlier.move is :agree and earlier.made_by is not none {
+      workmate < account_ids.size and account_ids[workmate] == earlier.made_by
+    }
   }
 
   spec is_outsider = every stand in [claimant, workmate] {
@@ -140,6 +162,7 @@ pub fn Dispute.after(self, party: Party, step: Step) -> Dispute {
   claim (succeeds and result.stage is :approved)
     == (step.move is :approve
       and @stage is :with_contractor
+      and has_workmates_word
       and party.is_contractor
       and is_outsider
       and not has_asked
@@ -149,7 +172,7 @@ pub fn Dispute.after(self, party: Party, step: Step) -> Dispute {
   claim if succeeds and made_by == party.account_id { result.stage is :withdrawn }
   claim if has_agreed and @stage is not :with_workmate { fails }
 
-  stage = @next_stage(party, step.move, step.at)
+  stage = @next_stage(party, account_ids, step.move, step.at)
   Dispute { terms: @terms, stage, steps: @steps + [step] }
 }
 

@@ -2,6 +2,7 @@ const claimant = Party { account_id: "ann", stand: 0, is_contractor: false }
 const workmate = Party { account_id: "bo", stand: 1, is_contractor: false }
 const bystander = Party { account_id: "cy", stand: 2, is_contractor: false }
 const contractor = Party { account_id: "jo", stand: none, is_contractor: true }
+const account_ids: List<Text?> = ["ann", "bo", "cy"]
 
 fn at_stage(stage: Stage) -> Dispute {
   terms = Terms { claimant: 0, workmate: 1, sheep: 3, reason: "Mine", made_at: Moment.epoch() }
@@ -9,7 +10,7 @@ fn at_stage(stage: Stage) -> Dispute {
 }
 
 fn moves(stage: Stage, party: Party, age: Duration = 1h) -> List<Move> {
-  at_stage(stage).moves_for(party, Moment.epoch() + age)
+  at_stage(stage).moves_for(party, account_ids, Moment.epoch() + age)
 }
 
 test "a new claim is the workmate's to answer" {
@@ -40,9 +41,9 @@ test "whoever asked can't answer as the workmate, and whoever answered can't wit
   var asked = at_stage(:with_workmate)
   asked.terms.made_by = each(some("ann"), none)
   ann_as_bo = Party { ..claimant, stand: 1, past_stands: [0] }
-  expect asked.moves_for(ann_as_bo, now).is_empty()
+  expect asked.moves_for(ann_as_bo, account_ids, now).is_empty()
 
-  agreed = asked.after(workmate, Step {
+  agreed = asked.after(workmate, account_ids, Step {
     move: :agree,
     at: now,
     remark: "",
@@ -50,8 +51,9 @@ test "whoever asked can't answer as the workmate, and whoever answered can't wit
   })
 
   bo_as_ann = Party { ..workmate, stand: 0, past_stands: [1] }
-  expect agreed.moves_for(bo_as_ann, now).is_empty()
-  expect agreed.moves_for(Party { ..claimant, account_id: "ann's new one" }, now) == [:withdraw]
+  expect agreed.moves_for(bo_as_ann, account_ids, now).is_empty()
+  expect agreed.moves_for(Party { ..claimant, account_id: "ann's new one" }, account_ids, now)
+    == [:withdraw]
 }
 
 test "a claim that's ignored for 48 hours can be struck out, but still not approved" {

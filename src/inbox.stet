@@ -31,7 +31,7 @@ export query count(user: User, db: State, now: Now) -> Int {
   open_cards(db, user, now).count(is_my_turn)
 }
 
-fn is_my_turn(card: ClaimCard) -> Bool { card.moves.any(move => move is :agree | :approve) }
+fn is_my_turn(card: ClaimCard) -> Bool { card.moves.any(move => move is :agree | :turn_down) }
 
 fn open_cards(db: State, user: User, now: Moment) -> List<ClaimCard> {
   _ = access.viewer(db, user)

@@ -121,15 +121,17 @@ pub fn Run.with_dispute(self, terms: Terms) -> Run {
   Run { ..self, disputes: @disputes + [Dispute { terms }] }
 }
 
-// `number` is the dispute's place in the list.
-pub fn Run.with_step(self, number: Size, party: Party, step: Step) -> Run {
-  // A contractor who has had no part in an agreed claim can always approve it, whatever else has
-  // happened in the run since.
+// `number` is the dispute's place in the list, and `account_ids` is who signs in on each stand.
+pub fn Run.with_step(self, number: Size, party: Party, account_ids: [Text?], step: Step) -> Run {
+  // A contractor who has had no part in an agreed claim can approve it while the agreement is
+  // the workmate's, whatever else has happened in the run since.
   claim if step.move is :approve
       and party == Party { account_id: party.account_id, stand: none, is_contractor: true }
       and @disputes.get(number) is some(Dispute { terms, stage: :with_contractor, steps })
       and terms.made_by != party.account_id
-      and steps.all(earlier => earlier.made_by != party.account_id) {
+      and steps.all(earlier => earlier.made_by != party.account_id)
+      and terms.workmate < account_ids.size
+      and steps.all(it => it.made_by is none or it.made_by == account_ids[terms.workmate]) {
     succeeds
   }
 
@@ -155,6 +157,6 @@ pub fn Run.with_step(self, number: Size, party: Party, step: Step) -> Run {
 
   dispute = @disputes.get(number) else fail calls.not_found("There's no such claim.")
   var disputes = copy @disputes
-  disputes[number] = dispute.after(party, step)
+  disputes[number] = dispute.after(party, account_ids, step)
   Run { ..self, disputes }
 }

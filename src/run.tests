@@ -22,7 +22,7 @@ fn after(run: Run, number: Size, move: Move) -> Run {
     else => Party { account_id: "jo", stand: none, is_contractor: true }
   }
 
-  run.with_step(number, party, Step { move, at: dawn + 72h, remark: "" })
+  run.with_step(number, party, [], Step { move, at: dawn + 72h, remark: "" })
 }
 
 test "a run has to match the farmer's count" {

@@ -112,5 +112,5 @@ fn answered(run: Run, number: Size, move: Move, remark: Remark, at: Moment) -> R
     else => Party { account_id: "", stand: none, is_contractor: true }
   }
 
-  run.with_step(number, party, Step { move, at, remark })
+  run.with_step(number, party, [], Step { move, at, remark })
 }

@@ -70,6 +70,16 @@ pub fn State.account_of(self, shearer_id: Str) -> Text? {
   @sign_ins.find(it => it.shearer, shearer_id)?.0
 }
 
+// By stand.
+pub fn State.accounts_on(self, day: Day) -> List<Text?> {
+  claim result.size == day.stands.size
+  claim every stand, found in result {
+    if found is some(account_id) { @sign_ins.row(account_id) == day.stands[stand] }
+  }
+
+  day.stands.map(id => @account_of(id))
+}
+
 pub fn State.end_sign_in(edit self, account_id: Str) {
   shearer_id = @sign_ins.get(account_id) else return
   @past_sign_ins.put((account_id, shearer_id), ())

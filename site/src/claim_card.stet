@@ -34,6 +34,12 @@ pub view Card(card: ClaimCard, with_day: Bool = false, on.move: Move) {
         <Entry text={answer_text(card, answer)} at={answer.at} remark={answer.remark}/>
       }
     </ol>
+    if card.has_lapsed {
+      <p class="lapsed">
+        "This can't be approved, since whoever agreed no longer signs in as {card.workmate.shearer.name}. "
+        "Once it's turned down or withdrawn, {card.claimant.shearer.name} can claim again."
+      </p>
+    }
     <footer>
       if @is_open {
         <p class="next">{words.next_to_answer(card)}</p>

@@ -42,10 +42,6 @@ pub view AnswerForm(answering: Answering, on.close) {
       <h2>{words.claim_title(@card)}</h2>
       <p>{consequence(@card, answering.move)}</p>
     </hgroup>
-    if answering.move is :approve and @card.answers.any(it => it.is_by_former_account) {
-      name = @card.workmate.shearer.name
-      <p><b>"Whoever agreed no longer signs in as {name}, so check with {name} first."</b></p>
-    }
     <form
       key={@card.id}
       on.submit={
