@@ -59,6 +59,11 @@ pub fn Shed.write_up(self, day: Str, run: RunNumber, counts: List<HeadCount>) {
   @jo.send(Server.runs.write_up(day, run, counts, counts.sum()))
 }
 
+pub fn Shed.rub_out(self, day: Str, run: RunNumber) {
+  seen = tally_of(@jo, day).runs.first_where(it => it.number == run)?.written_at
+  @jo.send(Server.runs.rub_out(day, run, Seen.of(seen else panic("it's been written up"))))
+}
+
 // Claims sheep in the first run.
 pub fn Shed.ask(self, claimant: TestClient, workmate: Stand, sheep: Sheep) -> ClaimId {
   seen = first_run_as_seen(@jo, @day)

@@ -1,0 +1,94 @@
+// What's left on show when a run is rubbed out.
+import calls { Seen }
+import test_tabs { BrowserTab, css }
+import server/scenarios { kill, start, wait }
+import ./days { at_glenmore }
+import ./fixture { Shed, after_first_run, anas_stand, meres_stand, monday_as_seen, toms_stand }
+import ./gang { hire }
+import ./main { play }
+import ./pay { earned }
+import ./runs
+import ./sign_off
+import ./tally { in_cell, tally_of }
+
+with scenarios
+
+// The run, the counts, the farmer's count, and when it was written and rubbed out.
+fn writings(tab: BrowserTab) -> List<Text> {
+  tab.texts(css(".rubbed-out tbody td")).chunks(5).map(row => row.join(" | "))
+}
+
+fn notes(tab: BrowserTab, stand: Int) -> List<Text> { tab.texts(in_cell(stand, 2, ".earlier")) }
+
+test "a run that's rubbed out and written again a week later stays on show" with test_tabs {
+  play(() => {
+    shed = after_first_run()
+    shed.write_up(shed.day, 2, [44, 45, 30])
+    wait(5m)
+    shed.rub_out(shed.day, 2)
+    kept: List<Text> = [
+      "Run 2 | Mere 44, Tom 45, Ana 30 | 119 | Mar 1, 2027, 9:00 AM | Mar 1, 2027, 9:05 AM",
+    ]
+    tab = shed.tom.open_tab("/")
+    expect writings(tab) == kept and tab.texts(css(".stand .total")) == ["40", "52", "31"]
+    tab.close()
+
+    wait(168h)
+    shed.write_up(shed.day, 2, [80, 9, 30])
+    shed.jo.send(Server.sign_off.sign(shed.day, monday_as_seen([120, 61, 61])))
+    kill()
+    start([])
+    later = shed.tom.open_tab("/")
+    expect writings(later) == kept
+    expect notes(later, meres_stand) == ["44 rubbed out"]
+      and notes(later, toms_stand) == ["45 rubbed out"]
+      and notes(later, anas_stand).is_empty()
+    expect later.texts(css(".stand .total, .farmer .total")) == ["120", "61", "61", "242"]
+    expect earned(shed.tom) == 152.50
+  })
+}
+
+test "each writing is kept with the stands that it had" with test_tabs {
+  play(() => {
+    shed = after_first_run()
+    shed.write_up(shed.day, 2, [44, 45, 30])
+    shed.rub_out(shed.day, 2)
+    shed.jo.send(Server.days.add_stand(shed.day, hire("Kim")))
+    wait(1m)
+    shed.write_up(shed.day, 2, [44, 54, 30, 20])
+    shed.rub_out(shed.day, 2)
+    shed.write_up(shed.day, 2, [44, 45, 30, 20])
+    tab = shed.ana.open_tab("/")
+    expect writings(tab) == [
+      "Run 2 | Mere 44, Tom 45, Ana 30 | 119 | Mar 1, 2027, 9:00 AM | Mar 1, 2027, 9:00 AM",
+      "Run 2 | Mere 44, Tom 54, Ana 30, Kim 20 | 148 | Mar 1, 2027, 9:01 AM | Mar 1, 2027, 9:01 AM",
+    ]
+    expect notes(tab, toms_stand) == ["54 rubbed out"] and tab.count(css(".earlier")) == 1
+    expect tab.texts(css(".farmer .total")) == ["262"]
+  })
+}
+
+test "a day whose only run was rubbed out stays, and can be signed off" with test_tabs {
+  play(() => {
+    shed = after_first_run()
+    shed.rub_out(shed.day, 1)
+    expect shed.jo.send(Server.days.remove(shed.day, Seen.of(at_glenmore()))) fails e
+      and e.message.contains("has counts")
+
+    tab = shed.jo.open_tab("/")
+    tab.click("More for this day")
+    expect tab.is_visible("Edit the day") and not tab.is_visible("Remove the day")
+    tab.press("escape")
+    tab.click("Sign off")
+    tab.click("Sign it off")
+    expect tab.is_visible("Signed off") and tab.texts(css("h1")) == ["0 ewes shorn at Glenmore"]
+    expect tab.is_visible("Every count that was written has been rubbed out.")
+    expect shed.jo.send(Server.pay.wages(none)).rows.map(row => "{row.name} {row.pay}")
+      == ["Mere 0.00", "Tom 0.00", "Ana 0.00"]
+
+    empty = shed.jo.send(Server.days.start(shed.shearer_ids, at_glenmore()))
+    expect shed.jo.send(Server.sign_off.sign(empty, monday_as_seen([0, 0, 0]))) fails e
+      and e.message == "This day has no counts to sign off."
+    shed.jo.send(Server.days.remove(empty, Seen.of(at_glenmore())))
+  })
+}
