@@ -48,7 +48,7 @@ pub fn stands_stay(before: State, after: State) -> Bool {
 pub fn days_with_runs_stay(before: State, after: State) -> Bool {
   after.days.all_changes(
     before.days,
-    (id, _, _) => after.days.has(id) or after.runs.count_under(id) == 0,
+    (id, _, _) => after.days.has(id) or (after.runs.count_under(id) == 0 and after.rubbed_out.count_under(id) == 0),
   )
 }
 
@@ -67,6 +67,28 @@ pub fn runs_are_written_fairly(before: State, after: State, tx: Tx) -> Bool {
     party = before.party_to(day_id, tx.user_id, tx.role)
     swaps_sample(before, after, day_id)
       or run_rules.is_written_fairly(old_run, new_run, party, tx.now)
+  })
+}
+
+pub fn rubbed_out_runs_are_kept(before: State, after: State, tx: Tx) -> Bool {
+  after.runs.all_changes(before.runs, ((day_id, number), old_run, new_run) => {
+    (some(gone), none) = (old_run, new_run) else return true
+    swaps_sample(before, after, day_id)
+      or (after.rubbed_out.get((day_id, before.rubbed_out.count_under(day_id))) is some(kept)
+        and kept.number == number
+        and run_rules.is_kept_truly(gone, kept, tx.now))
+  })
+}
+
+pub fn rubbed_out_runs_are_true(before: State, after: State, tx: Tx) -> Bool {
+  after.rubbed_out.all_changes(before.rubbed_out, ((day_id, _), old_row, new_row) => {
+    match (old_row, new_row) {
+      (none, some(kept)) => before.runs.get((day_id, kept.number)) is some(gone)
+        and not after.runs.has((day_id, kept.number))
+        and run_rules.is_kept_truly(gone, kept, tx.now)
+      (some(_), none) => swaps_sample(before, after, day_id)
+      else => false
+    }
   })
 }
 

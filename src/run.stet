@@ -37,6 +37,15 @@ pub RunIndexes is store.Indexes<(Text, RunNumber), Run> {
   }
 }
 
+// A writing of a run that was rubbed out. It stays on show, and counts toward nothing.
+pub data RubbedOut {
+  number: RunNumber,
+  farmer_count: Int,
+  written: List<HeadCount>,  // by stand
+  written_at: Moment,
+  rubbed_out_at: Moment,
+}
+
 // How long the contractor has to take back a run that she has mistyped.
 pub const time_to_rub_out = 15m
 

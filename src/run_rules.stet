@@ -2,7 +2,7 @@
 // the code that applies them, so that one slip can't change both.
 import ../share/stages { Move, Stage }
 import ./dispute { Author, Dispute, Party, Stand }
-import ./run { Run }
+import ./run { RubbedOut, Run }
 
 pub fn is_written_fairly(before: Run?, after: Run?, party: Party, now: Moment) -> Bool {
   match (before, after) {
@@ -14,6 +14,13 @@ pub fn is_written_fairly(before: Run?, after: Run?, party: Party, now: Moment) -
       and new.written_at == was.written_at
     (none, none) => true
   }
+}
+
+pub fn is_kept_truly(gone: Run, kept: RubbedOut, now: Moment) -> Bool {
+  kept.written == gone.written
+    and kept.farmer_count == gone.farmer_count
+    and kept.written_at == gone.written_at
+    and kept.rubbed_out_at == now
 }
 
 // Each claim that's new is the party's own, and has had no answer.

@@ -9,7 +9,7 @@ import ./day { Day, DayIndexes }
 import ./dispute { Party }
 import ./roles { Role, is_contractor }
 import ./rules
-import ./run { Run, RunIndexes }
+import ./run { RubbedOut, Run, RunIndexes }
 import ./valid
 
 // A form shows the message that follows each `where`.
@@ -52,6 +52,9 @@ pub type State {
 
   pub days: store.Table<Text, Day, store.InMemory, DayIndexes> = store.Table(),
   pub runs: store.Table<(Text, RunNumber), Run, store.InMemory, RunIndexes> = store.Table(),
+
+  // By day, and then by how many had been rubbed out of that day before.
+  pub rubbed_out: store.Table<(Text, Int), RubbedOut> = store.Table(),
 
   // By shearer, who is the row's owner.
   pub rates: store.Table<Text, Private<Rates>> = store.Table(),
@@ -183,6 +186,7 @@ pub State is saved_state.Stored {
       final_rates: _,
       days: _,
       runs: _,
+      rubbed_out: _,
     } = after
 
     only_own_name = names.all_changes(before.names, (member_id, _, _) => member_id == tx.user_id)
@@ -224,6 +228,18 @@ pub State is saved_state.Stored {
       rules.runs_are_written_fairly(before, after, tx),
     )
     proved require kept_counts
+
+    kept_writings = tx.keeps_rule(
+      "a run that's rubbed out is kept as it was written",
+      rules.rubbed_out_runs_are_kept(before, after, tx),
+    )
+    proved require kept_writings
+
+    kept_rubbed_out = tx.keeps_rule(
+      "what was rubbed out is never invented, edited or removed",
+      rules.rubbed_out_runs_are_true(before, after, tx),
+    )
+    proved require kept_rubbed_out
 
     kept_claims = tx.keeps_rule(
       "a shearer only claims for their own stand",

@@ -164,9 +164,60 @@ test "the contractor writes up a run, and it then stays" {
   expect may_leave("jo", 4, []) and not may_leave("ann", 4, [])
   expect not may_leave("jo", 4, [anns(:approved)])
   expect not is_allowed("jo", db => db.runs.put(("monday", 3), forged([6, 4, 5], [])))
-  expect is_allowed("jo", 14m, db => db.runs.remove(("monday", 3)))
-  expect not is_allowed("jo", 15m, db => db.runs.remove(("monday", 3)))
-  expect not is_allowed("jo", db => db.runs.remove(("monday", 1)))
+  expect is_allowed("jo", 14m, db => rub_out(edit db, 3, at: 14m))
+  expect not is_allowed("jo", 15m, db => rub_out(edit db, 3, at: 15m))
+  expect not is_allowed("jo", db => rub_out(edit db, 1))
+  expect not is_allowed("ann", db => rub_out(edit db, 3))
+}
+
+// One of Monday's runs, as it should be kept.
+fn as_rubbed_out(number: RunNumber, at: Duration = 0s) -> RubbedOut {
+  RubbedOut {
+    number,
+    farmer_count: 15,
+    written: [5, 5, 5],
+    written_at: Moment.epoch(),
+    rubbed_out_at: Moment.epoch() + at,
+  }
+}
+
+fn rub_out(edit db: State, number: RunNumber, at: Duration = 0s) {
+  db.runs.remove(("monday", number))
+  db.rubbed_out.put(("monday", 0), as_rubbed_out(number, at))
+}
+
+test "a run that's rubbed out is kept as it was written" {
+  expect not is_allowed("jo", db => db.runs.remove(("monday", 3)))
+
+  var kept = as_rubbed_out(3)
+  match each(0..5) {
+    0 => kept.number = 2
+    1 => kept.farmer_count = 16
+    2 => kept.written = [6, 4, 5]
+    3 => kept.written_at = Moment.epoch() - 1h
+    else => kept.rubbed_out_at = Moment.epoch() + 1h
+  }
+
+  expect not is_allowed("jo", db => {
+    db.runs.remove(("monday", 3))
+    db.rubbed_out.put(("monday", 0), kept)
+  })
+}
+
+test "what was rubbed out is never invented, edited or removed, and keeps its day" {
+  expect not is_allowed("jo", db => db.rubbed_out.put(("monday", 0), as_rubbed_out(each(3, 4))))
+
+  var before = sample_state()
+  before.days.put("tuesday", day_with(["ann", "bo", "cy"]))
+  expect is_allowed_in(before, "jo", db => db.days.remove("tuesday"))
+  key = ("tuesday", 0)
+  before.rubbed_out.put(key, as_rubbed_out(1))
+  expect not is_allowed_in(before, "jo", db => db.rubbed_out.put(key, as_rubbed_out(2)))
+  expect not is_allowed_in(before, "jo", db => db.days.remove("tuesday"))
+  expect not is_allowed_in(before, "jo", db => {
+    db.rubbed_out.remove(key)
+    if each(false, true) { db.days.remove("tuesday") }
+  })
 }
 
 test "a shearer only claims for their own stand" {
