@@ -3,7 +3,6 @@
 ## Open questions
 The brief is silent on these, so each has an answer for now.
 
-- **Should rubbing out leave a trace?** It leaves none. The run can be written again at any later time, with any counts, and has another 15 minutes. That can move sheep with no claim. The alternative is to show the earlier counts beside the new.
 - **May real work go on a sample day?** Yes, but it's treated as sample: it's left out of real pay, and cleared with the rest, even once it's signed off. The alternative is to keep real shearers off those days.
 
 ## Rules that must always hold
@@ -22,20 +21,22 @@ The brief is silent on these, so each has an answer for now.
 6. What a claim asks for never changes, and a settled claim is never reopened or removed. Each answer goes on its record, with who gave it and when, and is never edited.
 7. Nobody gives the final word on a claim that they're part of. That's any account that signs in as either of its shearers, or ever did, even by mistake or before the claim was made. Another contractor has to decide it. Nor does an account answer a claim that it made, or withdraw one that it agreed to, whoever it has since been let in as.
 8. A day can't be signed off with a claim open. Once it's signed off, its tally and its pay never change.
+9. A count that's been written stays on show, unchanged, even if its run is rubbed out. Rubbed-out counts never count toward totals, pay or pace.
 
 ### Pay
-9. A shearer's pay is their count times their rate for that sort of sheep. Sheep in dispute are paid to the stand that has them. A day that's signed off is paid at the rates that applied at that moment.
-10. No shearer can find out another's rates or pay.
+10. A shearer's pay is their count times their rate for that sort of sheep. Sheep in dispute are paid to the stand that has them. A day that's signed off is paid at the rates that applied at that moment.
+11. No shearer can find out another's rates or pay.
 
 Days from the sample are the one exception. They arrive with claims already made, and clearing the sample removes them whole. They never become real days, and are left out of everyone's pay as soon as there's a real one.
 
 ## Other rules
 - A day is at one farm, on ewes, hoggets or lambs, with up to 12 stands and four runs. Moving to another farm or flock starts another day, which may have the same date.
-- A day can't be dated later than it is anywhere on Earth. It can be removed until it has a run.
+- A day can't be dated later than it is anywhere on Earth. It can be removed until a run has been written up, and signed off from then on, even if every run has been rubbed out.
 - A shearer who arrives late gets a new stand, and can't claim from the runs before that. One who misses a run is written up as 0.
 - Claiming, signing off, rubbing out, removing a day and shutting an account out are refused if someone has changed what they were about since it was shown. The person can look and try again.
 - A written count is at most 300, though claims can take a count higher. A shearer may make 10 claims on one run.
 - The contractor may rub a run out, but only for 15 minutes, and only if nobody has claimed from it, even with a claim that they withdrew. After that, only claims change it, and they can't mend a wrong farmer's count.
+- A run that's rubbed out can be written again at any later time, with any counts, and then has another 15 minutes. Its day lists each rubbed-out writing, in the order that they were written. Where a stand's written count differs from one of those, the drawing notes each earlier figure once.
 - Shearers may claim until the contractor signs the day off. She may do that as soon as no claim is open, and can't undo it.
 - A refusal ends a claim, and the shearer may claim again. If the workmate hasn't answered after 48 hours, the contractor may strike the claim out.
 - A contractor who has a stand may still write up their own count, set their own rate and sign the day off.

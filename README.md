@@ -22,7 +22,7 @@ A tally book for a shearing gang. The contractor writes up each run against the 
 - An approval moves exactly the sheep that were claimed. Asking, agreeing and refusing move none.
 - A claim's terms never change, and a settled claim stays settled.
 - Each step of a claim adds one answer to its record, with that move, the account and the time. No answer is edited or removed.
-- A run's written counts are never edited. A run can only be rubbed out in its first 15 minutes, and before any claim.
+- A run's written counts are never edited. A run can only be rubbed out in its first 15 minutes, and before any claim. Its writing is then kept as it was, with the time, and is never edited or removed. Nor is its day removed.
 - A day isn't signed off with a claim open. Signing off saves every stand's rates as they were at that moment, and after that its runs and those rates never change.
 - Each row of rates is owned by the shearer that it's kept under. Nobody has two stands on a day, every stand has a shearer and a rate, and an account only signs in as someone who is in the gang.
 - Only a contractor changes the gang, the rates and the days, and nobody chooses which shearer they sign in as.

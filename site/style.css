@@ -47,10 +47,11 @@ form.short { max-width: 26rem }
 .lineup label { flex: 1 }
 .list .let-in { flex: none; width: auto }
 
-/* Lists of claims */
-section.claims { border-top: 0; padding-top: .5rem }
-.claims > h2 { font: 700 .8125rem var(--font-sans); letter-spacing: .06em; text-transform: uppercase }
+/* The lists of claims, and of what was rubbed out */
+section.claims, section.rubbed-out { border-top: 0; padding-top: .5rem }
+.claims > h2, .rubbed-out > h2 { font: 700 .8125rem var(--font-sans); letter-spacing: .06em; text-transform: uppercase }
 .claims > div { display: grid; grid-template-columns: repeat(auto-fill, minmax(min(100%, 21rem), 1fr)); gap: 2rem }
+.rubbed-out td.counts { white-space: normal }
 
 .welcome { display: grid; gap: 1.25rem; max-width: 32rem; margin: 10vh auto 0 }
 .welcome > * { margin: 0 }

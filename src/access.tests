@@ -116,7 +116,9 @@ fn make_each_decision(jo: TestClient, stands: [Text]) {
   mistake = jo.send(Server.days.start(stands, at_glenmore()))
   jo.send(Server.runs.write_up(mistake, 1, [2, 3], 5))
   jo.send(Server.runs.rub_out(mistake, 1, Seen.of(tally_of(jo, mistake).runs[0].written_at)))
-  jo.send(Server.days.remove(mistake, Seen.of(at_glenmore())))
+
+  empty = jo.send(Server.days.start(stands, at_glenmore()))
+  jo.send(Server.days.remove(empty, Seen.of(at_glenmore())))
 }
 
 // This is called for each of two shearers, on one server.

@@ -95,7 +95,7 @@ export mutation add_stand(_: Staff, edit db: State, id: Text, shearer_id: Text) 
 
 export mutation remove(_: Staff, edit db: State, id: Text, seen: Seen<Details>) {
   seen.check_unchanged(details_of(access.open_day(db, id)))
-  if db.runs.count_under(id) > 0 {
+  if db.has_counts(id) {
     fail calls.invalid("This day has counts, so it has to stay.")
   }
 

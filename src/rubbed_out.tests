@@ -40,8 +40,8 @@ test "a run that's rubbed out and written again a week later stays on show" with
     start([])
     later = shed.tom.open_tab("/")
     expect writings(later) == kept
-    expect notes(later, meres_stand) == ["44 rubbed out"]
-      and notes(later, toms_stand) == ["45 rubbed out"]
+    expect notes(later, meres_stand) == ["44 before rubbing out"]
+      and notes(later, toms_stand) == ["45 before rubbing out"]
       and notes(later, anas_stand).is_empty()
     expect later.texts(css(".stand .total, .farmer .total")) == ["120", "61", "61", "242"]
     expect earned(shed.tom) == 152.50
@@ -63,7 +63,7 @@ test "each writing is kept with the stands that it had" with test_tabs {
       "Run 2 | Mere 44, Tom 45, Ana 30 | 119 | Mar 1, 2027, 9:00 AM | Mar 1, 2027, 9:00 AM",
       "Run 2 | Mere 44, Tom 54, Ana 30, Kim 20 | 148 | Mar 1, 2027, 9:01 AM | Mar 1, 2027, 9:01 AM",
     ]
-    expect notes(tab, toms_stand) == ["54 rubbed out"] and tab.count(css(".earlier")) == 1
+    expect notes(tab, toms_stand) == ["54 before rubbing out"] and tab.count(css(".earlier")) == 1
     expect tab.texts(css(".farmer .total")) == ["262"]
   })
 }

@@ -3,7 +3,7 @@ import calls { Seen }
 import server/backend { Staff, Tx }
 import ../share/shed { RunNumber }
 import ./access
-import ./run { HeadCount, Run, time_to_rub_out }
+import ./run { HeadCount, RubbedOut, Run, time_to_rub_out }
 import ./state { State }
 
 pub type FarmerCount = Int where 0 <= it, "Enter the farmer's count."
@@ -60,4 +60,11 @@ export mutation rub_out(
   }
 
   db.runs.remove((day_id, number))
+  db.rubbed_out.insert((day_id, db.rubbed_out.count_under(day_id)), RubbedOut {
+    number,
+    farmer_count: run.farmer_count,
+    written: run.written,
+    written_at: run.written_at,
+    rubbed_out_at: tx.now,
+  })
 }

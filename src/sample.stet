@@ -86,6 +86,7 @@ fn remove_days(edit db: State) {
 
     if db.days.get(id)?.is_sample != true { continue }
     _ = db.runs.remove_range(:under(id))
+    _ = db.rubbed_out.remove_range(:under(id))
     _ = db.final_rates.remove_range(:under(id))
     db.days.remove(id)
   }
@@ -135,6 +136,10 @@ spec fn has_only_lost_samples(before: State, after: State) -> Bool {
   }
     and every key: (Text, RunNumber) {
       after.runs.row(key) == if is_lost(before, after, key.0) { none } else { before.runs.row(key) }
+    }
+    and every key: (Text, Int) {
+      after.rubbed_out.row(key)
+        == if is_lost(before, after, key.0) { none } else { before.rubbed_out.row(key) }
     }
     and every key: (Text, Text) {
       after.final_rates.row(key)

@@ -1,3 +1,4 @@
+import calls { Seen }
 import test_tabs { css }
 import server/scenarios { TestClient }
 import ../share/shed { Flock }
@@ -60,6 +61,23 @@ test "clearing the sample keeps real days, and whoever shore on them" {
     jo.send(Server.sample.clear())
     expect jo.send(Server.days.list()).map(day => copy day.id) == [real]
     expect jo.send(Server.gang.list()).map(member => copy member.details.name) == ["Tama", "Wiri"]
+  })
+}
+
+test "clearing the sample takes what was rubbed out of its days, and not of real ones" {
+  play(() => {
+    (ids, jo) = (load_sample(), contractor())
+    sample_day = copy jo.send(Server.days.list())[0].id
+    real = jo.send(Server.days.start(ids, at_glenmore()))
+    for day in [sample_day, real] {
+      jo.send(Server.runs.write_up(day, 4, [1, 2, 3, 4, 5], 15))
+      written_at = tally_of(jo, day).runs.last()?.written_at else never
+      jo.send(Server.runs.rub_out(day, 4, Seen.of(written_at)))
+    }
+
+    jo.send(Server.sample.clear())
+    expect jo.send(Server.days.list()).map(day => copy day.id) == [real]
+    expect tally_of(jo, real).rubbed_out.map(run => run.farmer_count) == [15]
   })
 }
 

@@ -23,7 +23,7 @@ export mutation sign(_: Staff, edit db: State, day_id: Text, seen: Seen<Summary>
   }
 
   day = access.open_day(db, day_id)
-  if db.runs.count_under(day_id) == 0 { fail calls.invalid("This day has no counts to sign off.") }
+  if not db.has_counts(day_id) { fail calls.invalid("This day has no counts to sign off.") }
   if db.has_open_dispute(day_id) {
     fail calls.invalid("This day has an open claim, which has to be settled first.")
   }

@@ -97,6 +97,11 @@ pub fn State.has_had_stand(self, shearer_id: Str) -> Bool {
 
 pub fn State.is_signed_off(self, day_id: Str) -> Bool { @days.get(day_id)?.is_signed_off == true }
 
+// Whether a run has ever been written up, even if it was then rubbed out.
+pub fn State.has_counts(self, day_id: Str) -> Bool {
+  @runs.count_under(day_id) > 0 or @rubbed_out.count_under(day_id) > 0
+}
+
 pub fn State.has_open_dispute(self, day_id: Str) -> Bool {
   // The rules and the code both call this, so only this claim would notice a mistake in it.
   claim result == any number: RunNumber {

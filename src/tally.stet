@@ -1,10 +1,11 @@
 // A day's tally, which everyone who has been let in may see. Nothing here depends on anyone's pay.
+import fields
 import server/backend { Now, User }
 import ../share/shed { RunNumber }
 import ./access
 import ./board { Board, ClaimCard, Shearer }
 import ./days
-import ./run { Run, time_to_rub_out }
+import ./run { HeadCount, RubbedOut, Run, time_to_rub_out }
 import ./state { State }
 import ./totals
 
@@ -19,6 +20,17 @@ pub data TallyRun {
   may_rub_out: Bool,
 }
 
+pub data RubbedOutRun {
+  key id: Int,
+  number: RunNumber,
+  farmer_count: Int,
+  written: List<HeadCount>,  // by stand, without any that was added after it
+  written_at: Moment,
+  rubbed_out_at: Moment,
+}
+
+pub RubbedOutRun is fields.Fields
+
 pub data Tally {
   id: Text,
   details: days.Details,
@@ -27,6 +39,7 @@ pub data Tally {
   shearers: List<Shearer>,
   totals: List<Int>,  // by stand
   runs: List<TallyRun>,
+  rubbed_out: List<RubbedOutRun>,  // in the order that they were written
   claims: List<ClaimCard>,
   earlier_id: Text?,
   later_id: Text?,
@@ -57,6 +70,7 @@ export query of_day(user: User, db: State, now: Now, id: Text?) -> Tally? {
     shearers: board.shearers,
     totals: totals.by_stand(db, day_id),
     runs: board.runs.map((number, run) => shown_run(number, run, may_change, now)),
+    rubbed_out: rubbed_out_of(db, day_id),
     claims: board.cards(now),
     earlier_id: if place > 0 { in_order[place - 1] } else { none },
     later_id: in_order.get(place + 1),
@@ -84,4 +98,14 @@ fn shown_run(number: RunNumber, run: Run, may_change: Bool, now: Moment) -> Tall
     written_at: run.written_at,
     may_rub_out: may_change and is_fresh,
   }
+}
+
+fn rubbed_out_of(db: State, day_id: Str) -> List<RubbedOutRun> {
+  saved = db.rubbed_out.all().under(day_id).to_list()
+  saved.map(((key, run)) => shown_rubbed_out(key.1, run)).sorted_by(run => run.written_at)
+}
+
+fn shown_rubbed_out(id: Int, run: RubbedOut) -> RubbedOutRun {
+  RubbedOut { number, farmer_count, written, written_at, rubbed_out_at } = run
+  RubbedOutRun { id, number, farmer_count, written, written_at, rubbed_out_at }
 }

@@ -32,7 +32,7 @@ pub view DayTools(tally: Tally) {
 
   <div class="row">
     for run in tally.runs if run.may_rub_out { <RubOut day_id={tally.id} run={run}/> }
-    if not tally.runs.is_empty() and figures.in_dispute(tally) == 0 {
+    if figures.has_counts(tally) and figures.in_dispute(tally) == 0 {
       <SignOff tally={tally} class.primary={@unwritten.is_empty()}/>
     }
     if @unwritten.first() is some(number) {
@@ -45,7 +45,7 @@ pub view DayTools(tally: Tally) {
       }
       <MenuItem on.click={@open = :new_stand(await Server.days.lineup())}>"Add a stand"</MenuItem>
       <MenuItem on.click={@open = :details}>"Edit the day"</MenuItem>
-      if tally.runs.is_empty() {
+      if not figures.has_counts(tally) {
         <MenuItem on.click={remove_day()}>"Remove the day"</MenuItem>
       }
     </Menu>
@@ -83,7 +83,8 @@ view RubOut(day_id: Str, run: TallyRun) {
     class="ghost"
     on.click={
       question = "Rub out run {run.number}, and write it again?"
-      if await dialog.confirm(question, accept: "Rub out", is_destructive: true) {
+      detail = "What was written will no longer count, but everyone will still see it."
+      if await dialog.confirm(question, detail, accept: "Rub out", is_destructive: true) {
         await Server.runs.rub_out(day_id, run.number, @decision.seen)
       }
     }

@@ -7,6 +7,15 @@ pub fn run(tally: Tally, number: Int) -> read TallyRun? {
   tally.runs.first_where(it => it.number == number)
 }
 
+// Whether a run has ever been written up, even if it was then rubbed out.
+pub fn has_counts(tally: Tally) -> Bool { not tally.runs.is_empty() or not tally.rubbed_out.is_empty() }
+
+// The other counts that a stand had in a run before it was rubbed out, oldest first and each once.
+pub fn earlier_counts(tally: Tally, number: Int, stand: Int, written: Int) -> List<Int> {
+  counts = tally.rubbed_out.filter(it => it.number == number).filter_map(it => it.written.get(stand))
+  Set.of(counts.map(count => Int(count)).filter(count => count != written)).into_list()
+}
+
 pub fn farmer_total(tally: Tally) -> Int { tally.runs.sum(it => it.farmer_count) }
 
 pub fn in_dispute(tally: Tally) -> Int { tally.runs.sum(it => it.cells.sum(cell => cell.losing)) }
@@ -19,13 +28,14 @@ pub fn extents(tally: Tally) -> List<Int> {
 
 pub fn headline(tally: Tally) -> Text {
   (flock, farm) = (tally.details.flock, tally.details.farm)
-  if tally.runs.is_empty() { return "{flock.label} to shear at {farm}" }
+  if tally.runs.is_empty() and not tally.is_signed_off { return "{flock.label} to shear at {farm}" }
   "{farmer_total(tally).with_commas()} {flock.name} shorn at {farm}"
 }
 
 // The line under the headline, which says how far the day has got and who is ahead.
 pub fn summary(tally: Tally) -> Text {
-  if tally.runs.is_empty() { return "The first run hasn't been counted out yet." }
+  if not has_counts(tally) { return "The first run hasn't been counted out yet." }
+  if tally.runs.is_empty() { return "Every count that was written has been rubbed out." }
   best = tally.totals.max() else 0
   leaders = tally.shearers.filter(it => tally.totals[it.stand] == best).map(it => copy it.name)
   verb = if leaders.size == 1 { "has" } else { "share" }

@@ -38,6 +38,8 @@ figcaption { font-size: .75rem; color: var(--muted-foreground); text-align: star
 .notes b { display: inline-block }
 .notes a:hover { text-decoration: underline }
 
+.earlier { display: block; margin-top: .1875rem; line-height: 1.25 }
+
 /* On a phone, each stand's four runs fold into two rows under its name. */
 @media screen and (max-width: 52rem) {
   .board > div { grid-template-columns: repeat(2, minmax(0, 1fr)); gap: .5rem 1rem }

@@ -1,4 +1,5 @@
 // The day's tally as a newspaper would draw it: a row for each stand, split by run.
+import locale
 import ../../share/shed { RunNumber, run_hours, runs_in_a_day }
 import ../../src/board { ClaimCard, Shearer }
 import ../../src/tally { Cell, Tally }
@@ -66,6 +67,7 @@ view StandRow(tally: Tally, shearer: Shearer, scale: Scale, on.claim: Target) {
 view RunCell(tally: Tally, shearer: Shearer, number: RunNumber, cell: Cell, scale: Scale) {
   live open = tally.claims.filter(card => card.id.run == number and card.stage.is_open())
   live is_disputed = cell.losing + cell.gaining > 0
+  live earlier = figures.earlier_counts(tally, number, shearer.stand, cell.written)
 
   <p class="count">
     <b>"{cell.count}"</b>
@@ -83,6 +85,9 @@ view RunCell(tally: Tally, shearer: Shearer, number: RunNumber, cell: Cell, scal
     <div class="notes">
       for card in @open { <Note card={card} stand={shearer.stand}/> }
     </div>
+  }
+  if not @earlier.is_empty() {
+    <small class="earlier">"{locale.list(@earlier.map(count => "{count}"))} before rubbing out"</small>
   }
 }
 

@@ -9,6 +9,7 @@ import ./day_tools { DayTools }
 import ./figures
 import ./graphic { Graphic }
 import ./layout { Shell }
+import ./rubbed_out_list { RubbedOutList }
 import ./welcome { NoDaysYet, SampleNotice }
 import ./words
 
@@ -60,6 +61,7 @@ view DayPage(tally: Tally) {
     cards={tally.claims.filter(card => not card.stage.is_open())}
     on.answer={@answering = value}
   />
+  if not tally.rubbed_out.is_empty() { <RubbedOutList tally={tally}/> }
   if tally.is_sample { <SampleNotice is_contractor={tally.may_clear_sample}/> }
 
   if @claiming is some(target) {
