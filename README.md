@@ -33,6 +33,7 @@ The first release didn't record which account made a claim or an answer, or who 
 
 ### For today's queries and mutations
 - A day's totals are each stand's counts in its runs, and add up to the farmer's counts.
+- A day's tally is sent with every count that was written on it, as it was written, including those that were rubbed out.
 - A pay sheet has one line for each day of the week on which that shearer had a stand. Each pays their count times their rate for that sort of sheep, which is the saved rate once the day is signed off. The wages add up those lines, under the right name, for everyone who had a stand. Once there's a real day, the sample's have no lines.
 - Changing a shearer's rates, today's or a signed-off day's, makes no difference to what a workmate gets from the tally, the days, the claims, their pay or their own name, or from making or answering a claim. That includes refusals. A shearer is never refused their own pay.
 - Someone who has only joined gets no tally, days, claims or pay.
@@ -47,7 +48,7 @@ That only a contractor sets someone else's name is checked at each change, and i
 ## What's only tested
 - Everything on the page, including the drawing, the wording of a claim's answers and the sums of a pay sheet.
 - That the page sends what it showed, that a card doesn't put a shearer's name to another account's answer, and that no two shearers' names are drawn alike.
-- Usual pace, the lists of days and claims, the sheep shown as in dispute, and that the tally sends each run and claim as it's saved.
+- Usual pace, the lists of days and claims, the sheep shown as in dispute, the order of what was rubbed out, and that the tally sends each claim as it's saved.
 - That the contractor's other changes save just what was asked for.
 - That a fair request is accepted. It's proved that a run takes a fair claim and each approval, but not that the mutations get that far.
 - That only a contractor can tell someone's email address.

@@ -2,7 +2,7 @@
 // on this.
 import time
 import server/backend { User }
-import ../share/shed { RunNumber }
+import ../share/shed { RunNumber, run_numbers }
 import ../share/stages { Move, Stage }
 import ./access
 import ./claims { ClaimId }
@@ -47,6 +47,10 @@ pub type Board {
 }
 
 pub fn Board.new(db: State, user: User, day_id: Str) -> Board {
+  claim if succeeds {
+    every number: RunNumber { result.runs.get(number) == db.runs.row((day_id, number)) }
+  }
+
   day = access.day(db, access.viewer(db, user), day_id)
   party = db.party_to(day_id, user.id, user.role)
   account_ids = db.accounts_on(day)
@@ -61,7 +65,10 @@ pub fn Board.new(db: State, user: User, day_id: Str) -> Board {
     })
   }
 
-  for row in db.runs.all().under(day_id) { runs[row.key().1] = row.value() }
+  for number in run_numbers {
+    if db.runs.get((day_id, number)) is some(run) { runs[number] = run }
+  }
+
   Board { day_id, party, account_ids, day, shearers, runs }
 }
 

@@ -1,12 +1,19 @@
 // What's left on show when a run is rubbed out.
 import calls { Seen }
+import tasks
 import test_tabs { BrowserTab, css }
 import server/scenarios { kill, start, wait }
+import ../share/shed { RunNumber }
 import ./days { at_glenmore }
-import ./fixture { Shed, after_first_run, anas_stand, meres_stand, monday_as_seen, toms_stand }
+import ./fixture {
+  Shed, after_first_run, anas_stand, answer, meres_stand, monday_as_seen, toms_stand,
+}
 import ./gang { hire }
 import ./main { play }
 import ./pay { earned }
+import ./people { invited }
+import ./run { HeadCount }
+import ./claims
 import ./runs
 import ./sign_off
 import ./tally { in_cell, tally_of }
@@ -90,5 +97,73 @@ test "a day whose only run was rubbed out stays, and can be signed off" with tes
     expect shed.jo.send(Server.sign_off.sign(empty, monday_as_seen([0, 0, 0]))) fails e
       and e.message == "This day has no counts to sign off."
     shed.jo.send(Server.days.remove(empty, Seen.of(at_glenmore())))
+  })
+}
+
+test "a rubbed-out run sets nobody's pace, and a note goes by what was written" with test_tabs {
+  play(() => {
+    shed = after_first_run()
+    for toms in [HeadCount(45), 47, 45] {
+      shed.write_up(shed.day, 2, [44, toms, 30])
+      shed.rub_out(shed.day, 2)
+    }
+
+    wait(24h)
+    tuesday = shed.jo.send(Server.days.start(shed.shearer_ids, at_glenmore("2027-03-02")))
+    tally = tally_of(shed.ana, tuesday)
+    expect tally.shearers.map(it => it.usual) == [some(40), some(52), some(31)]
+    expect tally.rubbed_out.is_empty()
+
+    // A claim then moves Ana off the 30 that she was always written as.
+    shed.write_up(shed.day, 2, [43, 46, 30])
+    seen = Seen.of(some(tally_of(shed.tom, shed.day).runs[1].written_at))
+    id = shed.tom.send(Server.claims.make(shed.day, 2, seen, anas_stand, 1, "Mine"))
+    answer(shed.ana, id, :agree)
+    answer(shed.jo, id, :approve)
+    tab = shed.ana.open_tab("/days/{shed.day}")
+    expect notes(tab, toms_stand) == ["45 and 47 before rubbing out"]
+    expect notes(tab, anas_stand).is_empty() and tab.count(css(".earlier")) == 2
+  })
+}
+
+test "of two who rub out the same run at once, one does, and it's kept once" {
+  play(() => {
+    shed = after_first_run()
+    written_at = tally_of(shed.jo, shed.day).runs[0].written_at
+    (contractors, rubbing) = (
+      [shed.jo, invited("bo", :contractor).0],
+      Server.runs.rub_out(shed.day, 1, Seen.of(written_at)),
+    )
+    done = tasks.map_index(2, i => contractors[i].post_call(rubbing).status() < 300)
+    expect done[0] != done[1] and tally_of(shed.tom, shed.day).rubbed_out.size == 1
+  })
+}
+
+// Writes the run if it's blank, and otherwise rubs it out.
+data Turn { run: RunNumber, toms: HeadCount }
+type Turns = List<Turn> where it.size <= 12
+data Writing { run: RunNumber, counts: List<HeadCount>, is_rubbed_out: Bool = false }
+
+test "every writing is either on the tally or listed, oldest first" (turns: Turns) {
+  set_time_limit(2m)
+  play(() => {
+    shed = after_first_run()
+    var book: List<Writing> = [Writing { run: 1, counts: [40, 52, 31] }]
+    for Turn { run, toms } in turns {
+      wait(1m)
+      if book.find_where(it => it.run == run and not it.is_rubbed_out) is some(at) {
+        shed.rub_out(shed.day, run)
+        book[at].is_rubbed_out = true
+      } else {
+        shed.write_up(shed.day, run, [7, toms, 0])
+        book.push(Writing { run, counts: [7, toms, 0] })
+      }
+    }
+
+    tally = tally_of(shed.tom, shed.day)
+    expect tally.rubbed_out.map(it => (it.number, it.written))
+      == book.filter(it => it.is_rubbed_out).map(it => (it.run, it.counts))
+    toms_total = book.filter(it => not it.is_rubbed_out).sum(it => Int(it.counts[toms_stand]))
+    expect tally.totals[toms_stand] == toms_total and earned(shed.tom).units == 250 * toms_total
   })
 }

@@ -56,6 +56,11 @@ export query of_day(user: User, db: State, now: Now, id: Text?) -> Tally? {
       and every stand, total in tally.totals { total == totals.shorn(db, tally.id, stand) }
   }
 
+  // Every count that was written on the day is sent as it was written, rubbed out or not.
+  claim if succeeds and result is some(tally) {
+    has_every_run(db, tally.id, tally.runs) and has_all_rubbed_out(db, tally.id, tally.rubbed_out)
+  }
+
   viewer = access.viewer(db, user)
   in_order = db.days.all_by(it => it.date).keys()
   day_id = id else try in_order.last()
@@ -83,6 +88,7 @@ fn shown_run(number: RunNumber, run: Run, may_change: Bool, now: Moment) -> Tall
   claim result.farmer_count == run.farmer_count
     and result.cells.sum(it => it.count) == run.farmer_count
   claim every stand, cell in result.cells { cell.count == run.count(stand) }
+  claim result.number == number and is_as_written(result, run)
 
   var cells = List<Cell>()
   for stand, count in run.counts() {
@@ -101,6 +107,8 @@ fn shown_run(number: RunNumber, run: Run, may_change: Bool, now: Moment) -> Tall
 }
 
 fn rubbed_out_of(db: State, day_id: Str) -> List<RubbedOutRun> {
+  claim has_all_rubbed_out(db, day_id, result)
+
   saved = db.rubbed_out.all().under(day_id).to_list()
   saved.map(((key, run)) => shown_rubbed_out(key.1, run)).sorted_by(run => run.written_at)
 }
@@ -108,4 +116,32 @@ fn rubbed_out_of(db: State, day_id: Str) -> List<RubbedOutRun> {
 fn shown_rubbed_out(id: Int, run: RubbedOut) -> RubbedOutRun {
   RubbedOut { number, farmer_count, written, written_at, rubbed_out_at } = run
   RubbedOutRun { id, number, farmer_count, written, written_at, rubbed_out_at }
+}
+
+// ## What the claims mean by being on show
+
+spec fn has_every_run(db: State, day_id: Str, shown: [TallyRun]) -> Bool {
+  every number: RunNumber {
+    if db.runs.row((day_id, number)) is some(run) {
+      any it in shown { it.number == number and is_as_written(it, run) }
+    }
+  }
+}
+
+spec fn is_as_written(shown: TallyRun, run: Run) -> Bool {
+  shown.farmer_count == run.farmer_count
+    and shown.cells.size == run.written.size
+    and every stand, cell in shown.cells { cell.written == run.written[stand] }
+}
+
+spec fn has_all_rubbed_out(db: State, day_id: Str, shown: [RubbedOutRun]) -> Bool {
+  every id: Int {
+    if db.rubbed_out.row((day_id, id)) is some(run) {
+      any it in shown {
+        (it.id, it.number, it.farmer_count) == (id, run.number, run.farmer_count)
+          and it.written == run.written
+          and (it.written_at, it.rubbed_out_at) == (run.written_at, run.rubbed_out_at)
+      }
+    }
+  }
 }
