@@ -53,6 +53,37 @@ test "only the contractor loads the sample, and never over a real gang" {
   })
 }
 
+test "a real shearer can't be given a stand on a sample day" with test_tabs {
+  play(() => {
+    (ids, jo, kim) = (load_sample(), contractor(), gang.hire("Kim", 2.50))
+    tab = jo.open_tab("/")
+    tab.click("More for this day")
+    tab.click("Add a stand")
+    expect tab.texts(css("dialog option")).is_empty()
+    expect tab.has_text(css("dialog"), "Start a real day")
+    sample_day = copy jo.send(Server.days.list())[0].id
+    expect jo.send(Server.days.add_stand(sample_day, kim)) fails e
+      and e.message.contains("Start a real day")
+
+    real = jo.send(Server.days.start([kim, ids[0]], at_glenmore()))
+    jo.send(Server.runs.write_up(real, 1, [50, 0], 50))
+    expect earned(let_in_as("kim", kim)) == 125.00
+    tab.visit("/days/{real}")
+    tab.click("More for this day")
+    tab.click("Add a stand")
+    expect tab.texts(css("dialog option")) == ["Tama", "Col", "Isla", "Josie"]
+  })
+}
+
+test "a phone's first screen says that a day is a sample" with test_tabs {
+  play(() => {
+    tab = let_in_as("mere", load_sample()[0]).open_tab("/")
+    tab.resize(390, 700)
+    notice = tab.bounding_box(css("p", text: "This day is part of the sample."))
+    expect notice.y + notice.height <= tab.bounding_box(css("figure")).y < 600.0
+  })
+}
+
 test "clearing the sample keeps real days, and whoever shore on them" {
   play(() => {
     (ids, jo) = (load_sample(), contractor())
