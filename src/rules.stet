@@ -193,3 +193,22 @@ pub fn sample_stays_apart(before: State, after: State) -> Bool {
     else => true
   })
 }
+
+// The sample's days go unpaid, so only its own shearers are given a stand on one. Stands that an
+// earlier release gave to others stay.
+pub fn sample_days_take_no_outsiders(before: State, after: State) -> Bool {
+  after.days.all_changes(before.days, (_, old_day, new_day) => {
+    day = new_day else return true
+    not day.is_sample
+      or day.stands.all(id => old_day?.stands.has(id) == true or after.shearers.get(id)?.is_sample == true)
+  })
+}
+
+// Otherwise a real shearer could get round that by being marked as one of the sample's.
+pub fn sample_shearers_stay_apart(before: State, after: State) -> Bool {
+  after.shearers.all_changes(before.shearers, (_, old_row, new_row) => match (old_row, new_row) {
+    (some(was), some(now)) => now.is_sample == was.is_sample
+    (none, some(new)) => not new.is_sample or before.shearers.size() == 0
+    else => true
+  })
+}

@@ -108,6 +108,7 @@ spec fn is_all_sample(db: State) -> Bool {
   every id: Text {
     if db.days.row(id) is some(day) {
       day.is_sample
+        and is_gang(db, day.stands)
         and (not day.is_signed_off
           or (not db.has_open_dispute(id) and has_todays_rates(db, id, day)))
     }
@@ -121,7 +122,7 @@ spec fn is_all_sample(db: State) -> Bool {
 }
 
 spec fn is_gang(db: State, stands: [Text]) -> Bool {
-  valid.has_one_stand_each(stands) and every id in stands { db.shearers.has(id) }
+  valid.has_one_stand_each(stands) and every id in stands { db.shearers.row(id)?.is_sample == true }
 }
 
 spec fn has_todays_rates(db: State, day_id: Str, day: Day) -> Bool {

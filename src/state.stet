@@ -224,6 +224,18 @@ pub State is saved_state.Stored {
     )
     proved require kept_apart
 
+    kept_outsiders_off = tx.keeps_rule(
+      "only the sample's shearers are given a stand on its days",
+      rules.sample_days_take_no_outsiders(before, after),
+    )
+    proved require kept_outsiders_off
+
+    kept_gangs_apart = tx.keeps_rule(
+      "no shearer joins the sample or leaves it",
+      rules.sample_shearers_stay_apart(before, after),
+    )
+    proved require kept_gangs_apart
+
     kept_stands =
       tx.keeps_rule("a stand is never handed to someone else", rules.stands_stay(before, after))
     proved require kept_stands

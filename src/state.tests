@@ -387,3 +387,23 @@ test "a real day never becomes a sample, nor a sample day real" {
   add_settled_day(edit before, is_sample)
   expect not is_allowed_in(before, "jo", db => add_settled_day(edit db, not is_sample))
 }
+
+test "only the sample's shearers are given a stand on its days, and earlier stands stay" {
+  var before = sample_state()
+  add_settled_day(edit before, is_sample: true)
+  is_sample = each(false, true)
+  before.shearers.put("shearer-cy", Shearer { name: "Someone", is_sample })
+  with_cy = Day { ..day_with(["ann", "bo", "cy"]), is_sample: true }
+  expect is_allowed_in(before, "jo", db => db.days.put("tuesday", with_cy)) == is_sample
+
+  renamed = Day { ..day_with(["ann", "bo"]), is_sample: true, farm: "Ben Nevis" }
+  expect is_allowed_in(before, "jo", db => db.days.put("tuesday", renamed))
+}
+
+test "no shearer joins the sample or leaves it" {
+  var before = sample_state()
+  before.shearers.put("shearer-cy", Shearer { name: "Someone", is_sample: true })
+  (name, is_sample) = each(("ann", true), ("cy", false), ("di", true))
+  marked = Shearer { name: "Someone", is_sample }
+  expect not is_allowed_in(before, "jo", db => db.shearers.put("shearer-{name}", marked))
+}
