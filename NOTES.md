@@ -1,9 +1,7 @@
 # Notes
 
 ## Open questions
-The brief is silent on these, so each has an answer for now.
-
-- **May real work go on a sample day?** Yes, but it's treated as sample: it's left out of real pay, and cleared with the rest, even once it's signed off. The alternative is to keep real shearers off those days.
+None.
 
 ## Rules that must always hold
 
@@ -27,7 +25,10 @@ The brief is silent on these, so each has an answer for now.
 10. A shearer's pay is their count times their rate for that sort of sheep. Sheep in dispute are paid to the stand that has them. A day that's signed off is paid at the rates that applied at that moment.
 11. No shearer can find out another's rates or pay.
 
-Days from the sample are the one exception. They arrive with claims already made, and clearing the sample removes them whole. They never become real days, and are left out of everyone's pay as soon as there's a real one.
+### The sample
+12. No shearer from outside the sample is ever given a stand on a sample day. A stand that an earlier release gave stays.
+
+Days from the sample are the one exception to the other rules. They arrive with claims already made, and clearing the sample removes them whole. They never become real days, and are left out of everyone's pay as soon as there's a real one. That goes for whatever is written on them later, even once they're signed off.
 
 ## Other rules
 - A day is at one farm, on ewes, hoggets or lambs, with up to 12 stands and four runs. Moving to another farm or flock starts another day, which may have the same date.

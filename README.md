@@ -27,7 +27,7 @@ A tally book for a shearing gang. The contractor writes up each run against the 
 - Each row of rates is owned by the shearer that it's kept under. Nobody has two stands on a day, every stand has a shearer and a rate, and an account only signs in as someone who is in the gang.
 - Only a contractor changes the gang, the rates and the days, and nobody chooses which shearer they sign in as.
 
-The sample is the exception. Its days are added with their claims already made, and can be removed whole. It's proved that they only come into an empty gang, and that no day changes from sample to real or back.
+The sample is the exception. Its days are added with their claims already made, and can be removed whole. It's proved that they only come into an empty gang, that no day or shearer changes from sample to real or back, and that only the sample's shearers are given a stand on its days.
 
 The first release didn't record which account made a claim or an answer, or who had been shut out. So a sign-in that ended under that release isn't known. For its claims and the sample's, any account that's known to have been the shearer counts as the author.
 

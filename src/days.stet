@@ -3,10 +3,10 @@ import calls { Edit, Seen }
 import fields
 import time
 import server/backend { Staff, Tx, User }
-import ../share/shed { Flock, max_stands }
+import ../share/shed { Flock, max_stands, sample_is_closed }
 import ./access
 import ./day { Day, FarmName }
-import ./state { State }
+import ./state { Shearer, State }
 import ./totals
 
 pub data Details { date: time.Date, farm: FarmName, flock: Flock }
@@ -40,7 +40,7 @@ export query list(user: User, db: State) -> List<ListedDay> {
   })
 }
 
-pub data Choice { key id: Text, name: Text, is_on_board: Bool }
+pub data Choice { key id: Text, name: Text, is_on_board: Bool, is_sample: Bool }
 
 // Who could be given a stand. The last day's shearers come first, on the stands that they had.
 export query lineup(_: Staff, db: State) -> List<Choice> {
@@ -48,9 +48,9 @@ export query lineup(_: Staff, db: State) -> List<Choice> {
   last_stands = last_day.first()?.stands else db.shearers.all().keys()
   var choices = List<Choice>()
   for row in db.shearers.all() {
-    (id, shearer) = (row.key(), row.value())
-    if shearer.has_left { continue }
-    choices.push(Choice { id, name: shearer.name, is_on_board: last_stands.has(id) })
+    (id, Shearer { name, has_left, is_sample }) = (row.key(), row.value())
+    if has_left { continue }
+    choices.push(Choice { id, name, is_on_board: last_stands.has(id), is_sample })
   }
 
   choices.sorted_by(choice => last_stands.find(choice.id) else last_stands.size)
@@ -88,6 +88,10 @@ export mutation update(
 // For someone who arrives late. A stand is never taken away, since counts and claims refer to it.
 export mutation add_stand(_: Staff, edit db: State, id: Text, shearer_id: Text) {
   var day = access.open_day(db, id)
+  if day.is_sample and db.shearers.get(shearer_id)?.is_sample != true {
+    fail calls.invalid(sample_is_closed)
+  }
+
   day.stands.push(shearer_id)
   check_stands(db, day.stands)
   db.days.put(id, day)

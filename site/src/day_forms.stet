@@ -5,7 +5,7 @@ import router
 import time
 import extra/sortable { Sortable }
 import widgets/dialog
-import ../../share/shed { Flock }
+import ../../share/shed { Flock, sample_is_closed }
 import ../../src/days { Choice, Details }
 import ../../src/tally { Tally }
 import ./layout { Field, FormButtons }
@@ -100,7 +100,9 @@ pub view DayEditor(tally: Tally, on.close) {
 }
 
 pub view NewStand(tally: Tally, lineup: List<Choice>, on.close) {
-  live spare = lineup.filter(choice => not tally.shearers.any(it => it.name == choice.name))
+  live spare = lineup.filter(choice => {
+    (choice.is_sample or not tally.is_sample) and not tally.shearers.any(it => it.name == choice.name)
+  })
 
   <dialog.Dialog aria-label="Another stand" on.close={on.close()}>
     <h2>"Stand {tally.shearers.size + 1}"</h2>
@@ -116,7 +118,9 @@ pub view NewStand(tally: Tally, lineup: List<Choice>, on.close) {
           for choice in @spare { <option value={choice.id}>{choice.name}</option> }
         </select>
       </label>
-      if @spare.is_empty() {
+      if tally.is_sample {
+        <p class="muted">{sample_is_closed}</p>
+      } else if @spare.is_empty() {
         <p class="muted">"The whole gang has a stand. Add someone new under Gang first."</p>
       }
       <FormButtons label="Add the stand" on.cancel={on.close()}/>

@@ -50,6 +50,7 @@ view DayPage(tally: Tally) {
       <button class="primary" on.click={@claiming = target}>"Claim sheep"</button>
     }
   </div>
+  if tally.is_sample { <SampleNotice is_contractor={tally.may_clear_sample}/> }
   <Graphic tally={tally} on.claim={@claiming = value}/>
   <ClaimList
     title="Open claims"
@@ -62,7 +63,6 @@ view DayPage(tally: Tally) {
     on.answer={@answering = value}
   />
   if not tally.rubbed_out.is_empty() { <RubbedOutList tally={tally}/> }
-  if tally.is_sample { <SampleNotice is_contractor={tally.may_clear_sample}/> }
 
   if @claiming is some(target) {
     <ClaimForm tally={tally} target={target} on.close={@claiming = none}/>
