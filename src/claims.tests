@@ -403,3 +403,26 @@ test "a shearer is warned if their workmate has no account to answer with" with 
       and e.kind is :forbidden
   })
 }
+
+const toms_warning = "Tom can't sign in, and so can't answer for now. You can still send the claim."
+
+test "a shearer is warned while their workmate's account is disabled" with test_tabs {
+  play(() => {
+    shed = after_first_run()
+    toms_account = id_of(shed.jo, "tom")
+    shed.jo.send(Server.people.set_disabled(toms_account, true))
+    tab = shed.mere.open_tab("/")
+    fill_in_claim(tab, "4")
+    expect tab.is_visible(toms_warning)
+    tab.click("Send the claim")
+    expect tab.texts(css("article h3")) == [meres_claim]
+
+    tab.click("Claim from Ana in run 1")
+    expect tab.count(css("dialog p.muted")) == 0
+    tab.type("From", "Tom")
+    expect tab.is_visible(toms_warning)
+    shed.jo.send(Server.people.set_disabled(toms_account, false))
+    wait(5s)
+    expect not tab.is_visible(toms_warning)
+  })
+}
