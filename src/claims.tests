@@ -1,7 +1,7 @@
 import calls { Seen }
 import tasks
 import test_tabs { BrowserTab, css }
-import server/scenarios { TestClient, anonymous, wait }
+import server/scenarios { TestClient, anonymous, as_user, wait }
 import ./account { joined }
 import ./fixture {
   Shed, after_first_run, anas_stand, answer, first_run_as_seen, meres_stand, monday, toms_stand,
@@ -425,4 +425,40 @@ test "a shearer is warned while their workmate's account is disabled" with test_
     wait(5s)
     expect not tab.is_visible(toms_warning)
   })
+}
+
+type TomsAccount = working | shut_out | disabled | enabled_again | only_invited | promoted
+
+test "the form warns just when nobody can sign in as the workmate" with test_tabs {
+  state = each(TomsAccount.all)
+  play(() => {
+    shed = after_first_run()
+    (jo, account) = (shed.jo, id_of(shed.jo, "tom"))
+    match state {
+      :working => {}
+      :shut_out => turn_out(jo, "tom")
+      :disabled => jo.send(Server.people.set_disabled(account, true))
+      :enabled_again => for is_disabled in [true, false] {
+        jo.send(Server.people.set_disabled(account, is_disabled))
+      }
+      :only_invited => {
+        turn_out(jo, "tom")
+        jo.send(Server.people.invite("Tom", "thomas@example.com", :shearer))
+        jo.send(Server.sign_ins.let_in(id_of(jo, "thomas"), shed.shearer_ids[toms_stand]))
+      }
+      :promoted => jo.send(Server.people.set_role(account, :contractor))
+    }
+
+    tab = shed.mere.open_tab("/")
+    fill_in_claim(tab, "4")
+    is_warned = tab.count(css("dialog p.muted")) > 0
+    expect is_warned != ["tom", "thomas"].any(name => can_sign_in_as_tom(name))
+  })
+}
+
+fn can_sign_in_as_tom(name: Str) -> Bool {
+  reply = anonymous().post_call(Server.account.sign_in("{name}@example.com", "a-password"))
+  if reply.status() >= 300 { return false }
+  me = as_user(name).with_login(reply).send(Server.account.me())
+  me.is_shearer and me.name == "Tom"
 }
