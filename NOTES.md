@@ -46,7 +46,8 @@ Days from the sample are the one exception to the other rules. They arrive with 
 - While the account that agreed doesn't sign in as the workmate, the claim still waits for the contractor, but can only be turned down or withdrawn. Letting that account back in as the workmate restores its agreement, and disabling it doesn't undo one.
 - Usual pace is the middle count of a shearer's last 20 runs on the same sort of sheep, on earlier dates, leaving out runs of 0. For a real day it leaves out the sample's too.
 - A new rate applies to every day that isn't signed off. Pay is shown by the week, from Monday.
-- A shearer needs no account to have a stand and be paid, but does to claim or answer. No two shearers share an account, or a name, whatever its case and spacing.
+- A shearer needs no account to have a stand and be paid, but does to claim or answer. The claim form warns if the workmate has none, or has one that's disabled or whose invitation hasn't been accepted, and the claim may still be sent.
+- No two shearers share an account, or a name, whatever its case and spacing.
 - A shearer who has left isn't offered a stand, but can still sign in until their account is disabled.
 - The Claims screen has every open claim, and the settled ones from the last seven days of shearing.
 - The sample loads only into an empty gang. Clearing it keeps any of its shearers who have a stand on a real day.

@@ -35,7 +35,7 @@ The first release didn't record which account made a claim or an answer, or who 
 - A day's totals are each stand's counts in its runs, and add up to the farmer's counts.
 - A day's tally is sent with every count that was written on it, as it was written, including those that were rubbed out.
 - A pay sheet has one line for each day of the week on which that shearer had a stand. Each pays their count times their rate for that sort of sheep, which is the saved rate once the day is signed off. The wages add up those lines, under the right name, for everyone who had a stand. Once there's a real day, the sample's have no lines.
-- Changing a shearer's rates, today's or a signed-off day's, makes no difference to what a workmate gets from the tally, the days, the claims, their pay or their own name, or from making or answering a claim. That includes refusals. A shearer is never refused their own pay.
+- Changing a shearer's rates, today's or a signed-off day's, makes no difference to what a workmate gets from the tally, the days, the claims, their pay, their own name or who can't sign in, or from making or answering a claim. That includes refusals. A shearer is never refused their own pay.
 - Someone who has only joined gets no tally, days, claims or pay.
 - Writing up a run, making a claim, answering one and adding a shearer save what was sent. Editing a shearer saves the name and rates that its reply has.
 - A day is only signed off with the date, the sort of sheep and the totals that the call says were shown. A claim is only made on the writing of the run that it names.
@@ -51,6 +51,7 @@ That only a contractor sets someone else's name is checked at each change, and i
 - Usual pace, the lists of days and claims, the sheep shown as in dispute, the order of what was rubbed out, and that the tally sends each claim as it's saved.
 - That the contractor's other changes save just what was asked for.
 - That a fair request is accepted. It's proved that a run takes a fair claim and each approval, but not that the mutations get that far.
+- That the claim form warns just when the workmate can't sign in.
 - That only a contractor can tell someone's email address.
 - Races, lost replies, crashes and restarts.
 

@@ -4,6 +4,7 @@
 import calls { Seen }
 import time
 import server/backend { Now, Tx, User }
+import server/members { Members }
 import server/private_rows { Private }
 import ../share/shed { RunNumber }
 import ../share/stages { Move }
@@ -107,6 +108,22 @@ pub fn tally_keeps_it(
   before = outcome(() => tally.of_day(user, db, now, id))
   change(edit db, secret)
   after = outcome(() => tally.of_day(user, db, now, id))
+  proof_only(identical(before, after))
+}
+
+pub fn locked_out_keeps_it(
+  edit db: State,
+  user: User,
+  secret: Secret,
+  accounts: Members,
+  day_id: Text,
+) -> ProofOnly<Bool> fails nothing {
+  claim result
+
+  if may_know(db, user, secret) { return proof_only(true) }
+  before = outcome(() => tally.locked_out_stands(user, db, accounts, day_id))
+  change(edit db, secret)
+  after = outcome(() => tally.locked_out_stands(user, db, accounts, day_id))
   proof_only(identical(before, after))
 }
 

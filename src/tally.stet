@@ -1,12 +1,14 @@
 // A day's tally, which everyone who has been let in may see. Nothing here depends on anyone's pay.
 import fields
 import server/backend { Now, User }
+import server/members { Members }
 import ../share/shed { RunNumber }
 import ./access
 import ./board { Board, ClaimCard, Shearer }
 import ./days
+import ./dispute { Stand }
 import ./run { HeadCount, RubbedOut, Run, time_to_rub_out }
-import ./state { State }
+import ./state { State, database }
 import ./totals
 
 // One stand in one run. `losing` and `gaining` are what open claims would take from it and give it.
@@ -116,6 +118,24 @@ fn rubbed_out_of(db: State, day_id: Str) -> List<RubbedOutRun> {
 fn shown_rubbed_out(id: Int, run: RubbedOut) -> RubbedOutRun {
   RubbedOut { number, farmer_count, written, written_at, rubbed_out_at } = run
   RubbedOutRun { id, number, farmer_count, written, written_at, rubbed_out_at }
+}
+
+// The stands whose shearers have an account that they can't sign in with. It's apart from `of_day`,
+// since a query that takes the State can't read the accounts.
+export query locked_out(user: User, day_id: Text) -> List<Stand> {
+  locked_out_stands(user, database.state(), database.members(), day_id)
+}
+
+pub fn locked_out_stands(user: User, db: State, accounts: Members, day_id: Str) -> List<Stand> {
+  claim if succeeds { access.is_let_in(db, user) }
+
+  var stands = List<Stand>()
+  for stand, account_id in db.accounts_on(access.day(db, access.viewer(db, user), day_id)) {
+    member = accounts.get(account_id else continue) else continue
+    if member.disabled or member.invited { stands.push(stand) }
+  }
+
+  stands
 }
 
 // ## What the claims mean by being on show

@@ -33,6 +33,7 @@ pub view ClaimForm(tally: Tally, target: Target, on.close) {
   var sheep: Int? = 1
   live written_at = figures.run(tally, @run)?.written_at
   live decision = calls.deciding_on(@written_at)
+  live locked_out = Server.tally.locked_out(tally.id)
 
   <dialog.Dialog aria-label="Claim sheep" on.close={on.close()}>
     <h2>"Claim sheep"</h2>
@@ -77,6 +78,7 @@ pub view ClaimForm(tally: Tally, target: Target, on.close) {
         tally={tally}
         target={Target { run: @run, workmate: @workmate }}
         sheep={@sheep else 0}
+        is_locked_out={@locked_out?.has(@workmate) == true}
       />
       <div>
         <label>"Why are they yours?" <textarea name="reason" rows="2" required></textarea></label>
@@ -86,7 +88,7 @@ pub view ClaimForm(tally: Tally, target: Target, on.close) {
   </dialog.Dialog>
 }
 
-view Preview(tally: Tally, target: Target, sheep: Int) {
+view Preview(tally: Tally, target: Target, sheep: Int, is_locked_out: Bool) {
   run = figures.run(tally, target.run) else return
   me = tally.shearers.first_where(shearer => shearer.is_me) else return
   (mine, theirs) = (run.cells.get(me.stand) else return, run.cells.get(target.workmate) else return)
@@ -100,6 +102,8 @@ view Preview(tally: Tally, target: Target, sheep: Int) {
   />
   if not workmate.has_account {
     <p class="muted">"{workmate.name} has no account yet, and will need one to answer."</p>
+  } else if is_locked_out {
+    <p class="muted">"{workmate.name} can't sign in, and so can't answer for now. You can still send the claim."</p>
   }
   if theirs.losing > 0 or sheep > unclaimed {
     <p class="muted">"You can claim up to {unclaimed} of {workmate.name}'s {theirs.count}."</p>
