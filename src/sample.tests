@@ -1,6 +1,6 @@
 import calls { Seen }
 import test_tabs { css }
-import server/scenarios { TestClient }
+import server/scenarios { TestClient, wait }
 import ../share/shed { Flock }
 import ./account { contractor, joined }
 import ./claims { answer_by_form }
@@ -75,12 +75,18 @@ test "a real shearer can't be given a stand on a sample day" with test_tabs {
   })
 }
 
-test "a phone's first screen says that a day is a sample" with test_tabs {
+test "a phone's first screen says that a day is a sample, and leads to a claim" with test_tabs {
   play(() => {
     tab = let_in_as("mere", load_sample()[0]).open_tab("/")
     tab.resize(390, 700)
     notice = tab.bounding_box(css("p", text: "This day is part of the sample."))
     expect notice.y + notice.height <= tab.bounding_box(css("figure")).y < 600.0
+
+    link = "1 claim is yours to answer"
+    expect tab.bounding_box(link).y < notice.y
+    tab.click(link)
+    wait(2s)
+    expect 0.0 < tab.bounding_box("Agree: Tama claims 4 from Mere").y < 600.0
   })
 }
 

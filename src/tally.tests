@@ -5,6 +5,7 @@ import server/scenarios { TestClient, becomes_true, kill, start, wait }
 import ./account { joined }
 import ./days { at_glenmore }
 import ./fixture { Shed, answer, meres_stand, monday, toms_stand }
+import ./gang { hire }
 import ./main { play }
 import ./claims
 import ./runs
@@ -190,5 +191,36 @@ test "the usual pace covers as many places as the shearer usually fills" with te
 
     tab.click("Day before")
     expect tab.is_visible("After 1 run, Mere and Tom share the top tally, 47.")
+  })
+}
+
+test "the line under the headline counts this day's claims that are yours" with test_tabs {
+  play(() => {
+    shed = monday()
+    friday = shed.jo.send(Server.days.start(shed.shearer_ids, at_glenmore("2027-02-26")))
+    (agreed, _) = (shed.ask(shed.mere, toms_stand, 1), shed.ask(shed.mere, toms_stand, 2))
+    _ = shed.ask(shed.ana, toms_stand, 3)
+    answer(shed.tom, agreed, :agree)
+    (tom, jo, line) = (shed.tom.open_tab("/"), shed.jo.open_tab("/"), css(".your-turn a"))
+    expect tom.texts(line) == ["2 claims are yours to answer"]
+      and tom.attribute(line, "href") == "#claim-1-1"
+    expect jo.texts(line) == ["1 claim is yours to answer"]
+      and jo.attribute(line, "href") == "#claim-1-0"
+    expect shed.mere.open_tab("/").count(line) == 0
+    expect shed.tom.open_tab("/days/{friday}").count(line) == 0
+  })
+}
+
+test "totals and the farmer's counts have a thousands comma" with test_tabs {
+  play(() => {
+    shed = monday()
+    day = shed.jo.send(Server.days.start(shed.shearer_ids + [hire("Kim")], at_glenmore()))
+    for run in 1..=4 { shed.write_up(day, run, [300, 300, 300, 300]) }
+    tab = shed.jo.open_tab("/days/{day}")
+    expect tab.texts(css(".stand .total")) == ["1,200", "1,200", "1,200", "1,200"]
+    expect tab.texts(css(".farmer [role=cell]")) == ["1,200", "1,200", "1,200", "1,200", "4,800"]
+    expect tab.has_text(css(".summary"), "share the top tally, 1,200.")
+    tab.click("Sign off")
+    expect tab.is_visible("Sign off 4,800 sheep at Glenmore?")
   })
 }
