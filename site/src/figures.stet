@@ -45,5 +45,5 @@ pub fn summary(tally: Tally) -> Text {
     tally.runs.size.with_noun("run", "runs")
   }
 
-  "After {progress}, {locale.list(leaders)} {verb} the top tally, {best}."
+  "After {progress}, {locale.list(leaders)} {verb} the top tally, {best.with_commas()}."
 }

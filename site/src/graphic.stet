@@ -60,7 +60,7 @@ view StandRow(tally: Tally, shearer: Shearer, scale: Scale, on.claim: Target) {
         }
       </div>
     }
-    <div class="total" role="cell">"{tally.totals[shearer.stand]}"</div>
+    <div class="total" role="cell">{tally.totals[shearer.stand].with_commas()}</div>
   </div>
 }
 
@@ -110,7 +110,7 @@ view FarmerRow(tally: Tally) {
     for number in 1..=runs_in_a_day {
       <div class="run" role="cell" data-run={number}>
         if figures.run(tally, number) is some(run) {
-          <b>"{run.farmer_count}"</b>
+          <b>{run.farmer_count.with_commas()}</b>
         } else {
           <small>"Not counted"</small>
         }
