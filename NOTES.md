@@ -49,5 +49,6 @@ Days from the sample are the one exception to the other rules. They arrive with 
 - A shearer needs no account to have a stand and be paid, but does to claim or answer. The claim form warns if the workmate has none, or has one that's disabled or whose invitation hasn't been accepted, and the claim may still be sent.
 - No two shearers share an account, or a name, whatever its case and spacing.
 - A shearer who has left isn't offered a stand, but can still sign in until their account is disabled.
+- Under a day's headline, a link counts its claims that are this person's to answer, as the workmate or as the contractor, and leads to the first on the page.
 - The Claims screen has every open claim, and the settled ones from the last seven days of shearing.
 - The sample loads only into an empty gang. Clearing it keeps any of its shearers who have a stand on a real day.

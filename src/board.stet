@@ -35,6 +35,7 @@ pub data ClaimCard {
   has_lapsed: Bool,  // It was agreed to by an account that's no longer the workmate's.
   answers: List<Answer>,
   moves: List<Move>,  // what this person may do next
+  is_my_turn: Bool,
 }
 
 pub type Board {
@@ -77,7 +78,7 @@ pub fn Board.cards(self, now: Moment) -> List<ClaimCard> {
   var cards = List<ClaimCard>()
   for run_number, run in @runs {
     for number, dispute in run.disputes {
-      terms = dispute.terms
+      (terms, moves) = (dispute.terms, dispute.moves_for(@party, @account_ids, now))
       cards.push(ClaimCard {
         id: ClaimId { day_id: @day_id, run: run_number, number },
         date: @day.date,
@@ -91,7 +92,8 @@ pub fn Board.cards(self, now: Moment) -> List<ClaimCard> {
         stage: dispute.stage,
         has_lapsed: dispute.has_lapsed(@account_ids),
         answers: dispute.steps.map(step => @answer(terms, step)),
-        moves: dispute.moves_for(@party, @account_ids, now),
+        moves,
+        is_my_turn: moves.any(move => move is :agree | :turn_down),
       })
     }
   }

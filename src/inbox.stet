@@ -17,8 +17,8 @@ export query list(user: User, db: State, now: Now) -> Inbox {
   recent_days = db.days.all_by(it => it.date).reversed().limit(days_of_settled_claims).keys()
   settled = cards_of(db, user, recent_days, now).filter(card => not card.stage.is_open())
   Inbox {
-    mine: open.filter(is_my_turn),
-    others: open.filter(card => not is_my_turn(card)),
+    mine: open.filter(card => card.is_my_turn),
+    others: open.filter(card => not card.is_my_turn),
     settled: settled.sorted_by(card => card.answers.last()?.at else card.made_at).reversed(),
   }
 }
@@ -28,10 +28,8 @@ export query count(user: User, db: State, now: Now) -> Int {
   claim if not access.is_let_in(db, user) { succeeds and result == 0 }
 
   _ = access.viewer(db, user) catch _ { return 0 }
-  open_cards(db, user, now).count(is_my_turn)
+  open_cards(db, user, now).count(card => card.is_my_turn)
 }
-
-fn is_my_turn(card: ClaimCard) -> Bool { card.moves.any(move => move is :agree | :turn_down) }
 
 fn open_cards(db: State, user: User, now: Moment) -> List<ClaimCard> {
   _ = access.viewer(db, user)

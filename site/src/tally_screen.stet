@@ -2,6 +2,7 @@
 import calls
 import icons { Icon }
 import ../../src/account
+import ../../src/board { ClaimCard }
 import ../../src/tally { Tally }
 import ./claim_form { ClaimForm, Target }
 import ./claim_list { AnswerForm, Answering, ClaimList }
@@ -44,6 +45,7 @@ view DayPage(tally: Tally) {
         if @in_dispute > 0 { ", " <span class="raddle">"{@in_dispute} in dispute"</span> }
       </h1>
       <p class="summary">{figures.summary(tally)}</p>
+      <YourTurn cards={tally.claims.filter(card => card.is_my_turn)}/>
     </div>
     if tally.may_change { <DayTools tally={tally}/> }
     if claim_form.first_target(tally) is some(target) {
@@ -70,6 +72,17 @@ view DayPage(tally: Tally) {
   if @answering is some(answering) {
     <AnswerForm answering={answering} on.close={@answering = none}/>
   }
+}
+
+// On a phone, the claims are several screens below the drawing's top.
+view YourTurn(cards: List<ClaimCard>) {
+  first = cards.first() else return
+
+  <p class="your-turn">
+    <a href="#claim-{first.id.run}-{first.id.number}">
+      "{cards.size.with_noun("claim is", "claims are")} yours to answer"
+    </a>
+  </p>
 }
 
 view Dateline(tally: Tally) {

@@ -37,11 +37,11 @@ pub table verb(move: Move) -> Str {
 // This is for a claim that's still open.
 pub fn next_to_answer(card: ClaimCard) -> Text {
   match card.stage {
-    :with_workmate if card.moves.has(:agree) => "Yours to answer."
+    :with_workmate if card.is_my_turn => "Yours to answer."
     :with_workmate => "{card.workmate.shearer.name} to answer."
-    _ if card.has_lapsed and card.moves.has(:turn_down) => "No longer agreed. Yours to turn down."
+    _ if card.has_lapsed and card.is_my_turn => "No longer agreed. Yours to turn down."
     _ if card.has_lapsed => "No longer agreed. With the contractor."
-    _ if card.moves.has(:approve) => "Agreed. Yours to decide."
+    _ if card.is_my_turn => "Agreed. Yours to decide."
     else => "Agreed. Contractor to decide."
   }
 }
