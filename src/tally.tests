@@ -7,8 +7,10 @@ import ./days { at_glenmore }
 import ./fixture { Shed, answer, meres_stand, monday, toms_stand }
 import ./gang { hire }
 import ./main { play }
+import ./people { id_of }
 import ./claims
 import ./runs
+import ./sign_ins
 
 with scenarios
 
@@ -57,6 +59,24 @@ test "if an approval races a withdrawal, one wins and the tally follows it" {
       won = tasks.map_index(2, i => people[i].post_call(racing[i]).status() < 300)
       expect won[0] != won[1]
       expect first_run(shed) == if won[0] { [44, 48, 31] } else { [40, 52, 31] }
+    })
+  })
+}
+
+test "if an approval races shutting out the account that agreed, sheep move only if it won" {
+  play(() => {
+    simulate(only: [], () => {
+      shed = monday()
+      id = shed.ask(shed.mere, toms_stand, 4)
+      answer(shed.tom, id, :agree)
+      as_tom = Seen.of(some(copy shed.shearer_ids[toms_stand]))
+      racing = [
+        Server.claims.answer(id, :approve, ""),
+        Server.sign_ins.shut_out(id_of(shed.jo, "tom"), as_tom),
+      ]
+      done = tasks.map_index(2, i => shed.jo.post_call(racing[i]).status() < 300)
+      expect done[1] and first_run(shed) == if done[0] { [44, 48, 31] } else { [40, 52, 31] }
+      expect tally_of(shed.jo, shed.day).claims[0].has_lapsed != done[0]
     })
   })
 }
