@@ -242,5 +242,6 @@ test "totals and the farmer's counts have a thousands comma" with test_tabs {
     expect tab.has_text(css(".summary"), "share the top tally, 1,200.")
     tab.click("Sign off")
     expect tab.is_visible("Sign off 4,800 sheep at Glenmore?")
+    expect shed.tom.open_tab("/pay").is_visible("1,200 ewes")
   })
 }

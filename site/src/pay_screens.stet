@@ -51,7 +51,7 @@ view Sheet(title: Str, note: Str, sheet: PaySheet) {
       match field {
         "date" => <a class="row-link" href="/days/{line.day_id}">{day_name(line.date)}</a>
         "farm" => "{line.farm}"
-        "sheep" => "{line.sheep} {line.flock.name}"
+        "sheep" => "{line.sheep.with_commas()} {line.flock.name}"
         "rate" => "{dollars(line.rate)}"
         "pay" => "{dollars(line.pay)}"
         _ if line.gaining + line.losing > 0 => <span class="raddle">
