@@ -33,7 +33,7 @@ The first release didn't record which account made a claim or an answer, or who 
 
 ### For today's queries and mutations
 - A day's totals are each stand's counts in its runs, and add up to the farmer's counts.
-- A day's tally is sent with every count that was written on it, as it was written, including those that were rubbed out.
+- A day's tally is sent with every count that was written on it, as it was written, including the rubbed-out ones that were kept. The first releases kept none.
 - A pay sheet has one line for each day of the week on which that shearer had a stand. Each pays their count times their rate for that sort of sheep, which is the saved rate once the day is signed off. The wages add up those lines, under the right name, for everyone who had a stand. Once there's a real day, the sample's have no lines.
 - Changing a shearer's rates, today's or a signed-off day's, makes no difference to what a workmate gets from the tally, the days, the claims, their pay, their own name or who can't sign in, or from making or answering a claim. That includes refusals. A shearer is never refused their own pay.
 - Someone who has only joined gets no tally, days, claims or pay.

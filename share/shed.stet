@@ -12,8 +12,7 @@ pub type Rate = Dollars where 0.01 <= it <= 100.00, "Enter a rate from 0.01 to 1
 
 pub const max_stands = 12
 
-pub const sample_is_closed =
-  "Only the sample's own shearers can have a stand on a sample day. Start a real day for anyone else."
+pub const sample_is_closed = "Only the sample's own shearers can have a stand on a sample day. Start a real day for anyone else."
 
 // A day has four runs of two hours.
 pub const runs_in_a_day = 4

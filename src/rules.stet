@@ -48,7 +48,8 @@ pub fn stands_stay(before: State, after: State) -> Bool {
 pub fn days_with_runs_stay(before: State, after: State) -> Bool {
   after.days.all_changes(
     before.days,
-    (id, _, _) => after.days.has(id) or (after.runs.count_under(id) == 0 and after.rubbed_out.count_under(id) == 0),
+    (id, _, _) => after.days.has(id)
+      or (after.runs.count_under(id) == 0 and after.rubbed_out.count_under(id) == 0),
   )
 }
 
@@ -200,7 +201,9 @@ pub fn sample_days_take_no_outsiders(before: State, after: State) -> Bool {
   after.days.all_changes(before.days, (_, old_day, new_day) => {
     day = new_day else return true
     not day.is_sample
-      or day.stands.all(id => old_day?.stands.has(id) == true or after.shearers.get(id)?.is_sample == true)
+      or day.stands.all(
+        id => old_day?.stands.has(id) == true or after.shearers.get(id)?.is_sample == true
+      )
   })
 }
 

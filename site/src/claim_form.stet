@@ -103,7 +103,9 @@ view Preview(tally: Tally, target: Target, sheep: Int, is_locked_out: Bool) {
   if not workmate.has_account {
     <p class="muted">"{workmate.name} has no account yet, and will need one to answer."</p>
   } else if is_locked_out {
-    <p class="muted">"{workmate.name} can't sign in, and so can't answer for now. You can still send the claim."</p>
+    <p class="muted">
+      "{workmate.name} can't sign in, and so can't answer for now. You can still send the claim."
+    </p>
   }
   if theirs.losing > 0 or sheep > unclaimed {
     <p class="muted">"You can claim up to {unclaimed} of {workmate.name}'s {theirs.count}."</p>

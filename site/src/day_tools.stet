@@ -64,7 +64,8 @@ view SignOff(tally: Tally, ...button) {
 
   <button
     on.click={
-      question = "Sign off {figures.farmer_total(tally).with_commas()} sheep at {tally.details.farm}?"
+      question =
+        "Sign off {figures.farmer_total(tally).with_commas()} sheep at {tally.details.farm}?"
       detail = "The tally and the pay will be final, and nobody can claim from this day again."
       if await dialog.confirm(question, detail, accept: "Sign it off") {
         await Server.sign_off.sign(tally.id, @decision.seen)

@@ -8,11 +8,14 @@ pub fn run(tally: Tally, number: Int) -> read TallyRun? {
 }
 
 // Whether a run has ever been written up, even if it was then rubbed out.
-pub fn has_counts(tally: Tally) -> Bool { not tally.runs.is_empty() or not tally.rubbed_out.is_empty() }
+pub fn has_counts(tally: Tally) -> Bool {
+  not tally.runs.is_empty() or not tally.rubbed_out.is_empty()
+}
 
 // The other counts that a stand had in a run before it was rubbed out, oldest first and each once.
 pub fn earlier_counts(tally: Tally, number: Int, stand: Int, written: Int) -> List<Int> {
-  counts = tally.rubbed_out.filter(it => it.number == number).filter_map(it => it.written.get(stand))
+  counts =
+    tally.rubbed_out.filter(it => it.number == number).filter_map(it => it.written.get(stand))
   Set.of(counts.map(count => Int(count)).filter(count => count != written)).into_list()
 }
 

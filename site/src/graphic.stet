@@ -87,7 +87,9 @@ view RunCell(tally: Tally, shearer: Shearer, number: RunNumber, cell: Cell, scal
     </div>
   }
   if not @earlier.is_empty() {
-    <small class="earlier">"{locale.list(@earlier.map(count => "{count}"))} before rubbing out"</small>
+    <small class="earlier">
+      "{locale.list(@earlier.map(count => "{count}"))} before rubbing out"
+    </small>
   }
 }
 
