@@ -1,4 +1,5 @@
-// Where a claim can be, and what people can do to it. src/dispute.stet says who may, and when.
+// Where a claim or a recount can be, and what people can do to it. src/dispute.stet and
+// src/recount.stet say who may, and when.
 
 pub type Stage =
   | with_workmate
@@ -12,3 +13,8 @@ pub type Stage =
 pub fn Stage.is_open(self) -> Bool { self is :with_workmate | :with_contractor }
 
 pub type Move = agree | refuse | approve | turn_down | withdraw | strike_out
+
+pub type RecountStage = open | approved | refused | withdrawn
+
+// Several shearers may have to answer a recount, so each answer names the stand that it's for.
+pub type RecountMove = agree(Size) | refuse(Size) | approve | withdraw

@@ -38,7 +38,7 @@ pub data Party {
   is_contractor: Bool,
 }
 
-fn Party.has_been(self, stand: Stand) -> Bool { @stand == stand or @past_stands.has(stand) }
+pub fn Party.has_been(self, stand: Stand) -> Bool { @stand == stand or @past_stands.has(stand) }
 
 // Whether they may be the one who did something for a stand.
 fn Party.may_have_acted(self, author: Author, stand: Stand) -> Bool {
