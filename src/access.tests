@@ -7,7 +7,9 @@ import ../share/shed { Flock }
 import ../share/stages { Move }
 import ./account { contractor, joined }
 import ./days { at_glenmore }
-import ./fixture { answer, first_run_as_seen, monday, monday_as_seen, toms_stand }
+import ./fixture {
+  answer, answer_recount, first_run_as_seen, monday, monday_as_seen, propose, toms_stand,
+}
 import ./gang { hire }
 import ./main { play }
 import ./people { invited }
@@ -28,6 +30,7 @@ test "each route keeps users apart" with scenarios {
     :shared("/_calls/tally/*"),
     :shared("/_calls/inbox/*"),
     :shared("/_calls/claims/*"),
+    :shared("/_calls/recounts/answer"),
   ])
 }
 
@@ -99,7 +102,7 @@ test "no request breaks a rule" (seed: request_search.Seed) with scenarios {
 const only_for_contractors: List<Text> = [
   "/_calls/people/*", "/_calls/gang/*", "/_calls/sign_ins/*", "/_calls/runs/*", "/_calls/pay/wages",
   "/_calls/days/lineup", "/_calls/days/start", "/_calls/days/update", "/_calls/days/add_stand",
-  "/_calls/days/remove", "/_calls/sign_off/*", "/_calls/sample/*",
+  "/_calls/days/remove", "/_calls/sign_off/*", "/_calls/sample/*", "/_calls/recounts/propose",
 ]
 
 const not_for_newcomers = """
@@ -142,6 +145,10 @@ fn set_up_users(name: Str) -> Customer {
 
   answer(mate, shearer.send(asking), :refuse)
   _ = shearer.send(asking)
+  recount = propose(jo, day, 1, [3, 1])
+  answer_recount(mate, recount, :agree(1))
+  answer_recount(jo, recount, :approve)
+  _ = propose(jo, day, 1, [2, 1])
   Customer {
     people: [shearer],
     staff: [copy jo],

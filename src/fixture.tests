@@ -2,12 +2,13 @@
 import calls { Seen }
 import server/scenarios { TestClient }
 import ../share/shed { Flock, RunNumber }
-import ../share/stages { Move }
+import ../share/stages { Move, RecountMove }
 import ./account { contractor }
 import ./claims { ClaimId }
 import ./days { at_glenmore }
 import ./dispute { Sheep, Stand }
 import ./gang { hire }
+import ./recounts { Count, RecountId }
 import ./run { HeadCount }
 import ./runs
 import ./sign_ins { let_in_as }
@@ -83,4 +84,24 @@ pub fn monday_as_seen(totals: List<Int>, flock: Flock = :ewes) -> Seen<Summary> 
 
 pub fn answer(person: TestClient, id: ClaimId, move: Move) {
   person.send(Server.claims.answer(id, move, ""))
+}
+
+// A run's counts as they stand.
+pub fn counts_of(person: TestClient, day: Str, run: RunNumber) -> List<Int> {
+  found = tally_of(person, day).runs.first_where(it => it.number == run) else return []
+  found.cells.map(cell => cell.count)
+}
+
+// Proposes a recount, with a farmer's count to match.
+pub fn propose(person: TestClient, day: Str, run: RunNumber, counts: List<Count>) -> RecountId {
+  seen = Seen.of(counts_of(person, day, run))
+  person.send(Server.recounts.propose(day, run, seen, counts, counts.sum(), "Counted again."))
+}
+
+pub fn Shed.propose(self, run: RunNumber, counts: List<Count>) -> RecountId {
+  propose(@jo, @day, run, counts)
+}
+
+pub fn answer_recount(person: TestClient, id: RecountId, move: RecountMove) {
+  person.send(Server.recounts.answer(id, move, ""))
 }

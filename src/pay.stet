@@ -15,7 +15,8 @@ import ./valid
 // `earlier` and `later` are days in the nearest weeks that had any shearing.
 pub data Week { monday: time.Date, earlier: time.Date?, later: time.Date? }
 
-// `gaining` and `losing` are the sheep that open claims would give them and take from them.
+// `gaining` and `losing` are the sheep that open claims and recounts would give them and take
+// from them.
 pub data PayLine {
   key day_id: Text,
   date: time.Date,

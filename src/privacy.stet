@@ -7,7 +7,7 @@ import server/backend { Now, Tx, User }
 import server/members { Members }
 import server/private_rows { Private }
 import ../share/shed { RunNumber }
-import ../share/stages { Move }
+import ../share/stages { Move, RecountMove }
 import ./access
 import ./account
 import ./claims { ClaimId }
@@ -15,6 +15,7 @@ import ./days
 import ./dispute { Reason, Remark, Sheep, Stand }
 import ./inbox
 import ./pay
+import ./recounts { RecountId }
 import ./roles { Role }
 import ./state { Rates, State }
 import ./tally
@@ -197,6 +198,27 @@ pub fn answering_keeps_it(
   change(edit other, secret)
   first = outcome(() => claims.answer(user, edit one, edit one_tx, id, move, remark))
   second = outcome(() => claims.answer(user, edit other, edit other_tx, id, move, remark))
+  change(edit one, secret)
+  proof_only(identical(first, second) and identical(one, other))
+}
+
+// allow(lost-edit): These are dry runs.
+pub fn answering_a_recount_keeps_it(
+  db: State,
+  user: User,
+  tx: Tx,
+  secret: Secret,
+  id: RecountId,
+  move: RecountMove,
+  remark: Remark,
+) -> ProofOnly<Bool> fails nothing {
+  claim result
+
+  if may_know(db, user, secret) { return proof_only(true) }
+  var one = copy db, other = copy db, one_tx = copy tx, other_tx = copy tx
+  change(edit other, secret)
+  first = outcome(() => recounts.answer(user, edit one, edit one_tx, id, move, remark))
+  second = outcome(() => recounts.answer(user, edit other, edit other_tx, id, move, remark))
   change(edit one, secret)
   proof_only(identical(first, second) and identical(one, other))
 }

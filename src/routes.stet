@@ -9,6 +9,7 @@ import ./gang
 import ./inbox
 import ./pay
 import ./people
+import ./recounts
 import ./reset
 import ./runs
 import ./sample
@@ -33,6 +34,7 @@ pub fn add(edit router: backend.Router) {
   inbox.add_routes(edit router)
   pay.add_routes(edit router)
   people.add_routes(edit router)
+  recounts.add_routes(edit router)
   reset.add_routes(edit router)
   runs.add_routes(edit router)
   sample.add_routes(edit router)

@@ -53,9 +53,13 @@ export mutation rub_out(
     fail calls.invalid("Someone has claimed from this run, so it has to stay as it was written.")
   }
 
+  if not run.recounts.is_empty() {
+    fail calls.invalid("This run has had a recount, so it can't be rubbed out.")
+  }
+
   if tx.now - run.written_at >= time_to_rub_out {
     fail calls.invalid(
-      "A run can only be rubbed out for 15 minutes. Only a claim can change it now."
+      "A run can only be rubbed out for 15 minutes. Only a claim or a recount can change it now."
     )
   }
 

@@ -28,6 +28,10 @@ export mutation sign(_: Staff, edit db: State, day_id: Text, seen: Seen<Summary>
     fail calls.invalid("This day has an open claim, which has to be settled first.")
   }
 
+  if db.has_open_recount(day_id) {
+    fail calls.invalid("This day has an open recount, which has to be settled first.")
+  }
+
   seen.check_unchanged(Summary {
     details: days.details_of(day),
     totals: totals.by_stand(db, day_id),

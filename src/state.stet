@@ -112,6 +112,16 @@ pub fn State.has_open_dispute(self, day_id: Str) -> Bool {
   any number in 1..=runs_in_a_day { @runs.get((day_id, number))?.has_open_dispute() == true }
 }
 
+pub fn State.has_open_recount(self, day_id: Str) -> Bool {
+  // The rules and the code both call this too.
+  claim result == any number: RunNumber {
+    @runs.row((day_id, number)) is some(run)
+      and any recount in run.recounts { recount.stage is :open }
+  }
+
+  any number in 1..=runs_in_a_day { @runs.get((day_id, number))?.has_open_recount() == true }
+}
+
 // Keeps today's rates for a day. Each row is copied whole, so it's private to the same shearer.
 pub fn State.fix_rates(edit self, day_id: Str, shearer_ids: [Text]) {
   claim has_fixed_rates(old self, self, day_id, shearer_ids)

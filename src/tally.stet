@@ -11,12 +11,14 @@ import ./run { HeadCount, RubbedOut, Run, time_to_rub_out }
 import ./state { State, database }
 import ./totals
 
-// One stand in one run. `losing` and `gaining` are what open claims would take from it and give it.
+// One stand in one run. `losing` and `gaining` are what open claims and recounts would take
+// from it and give it.
 pub data Cell { count: Int, written: Int, losing: Int, gaining: Int }
 
 pub data TallyRun {
   key number: RunNumber,
-  farmer_count: Int,
+  farmer_count: Int,  // as recounted
+  farmer_written: Int,
   cells: List<Cell>,  // by stand, without any that was added after this run
   written_at: Moment,
   may_rub_out: Bool,
@@ -87,8 +89,7 @@ export query of_day(user: User, db: State, now: Now, id: Text?) -> Tally? {
 }
 
 fn shown_run(number: RunNumber, run: Run, may_change: Bool, now: Moment) -> TallyRun {
-  claim result.farmer_count == run.farmer_count
-    and result.cells.sum(it => it.count) == run.farmer_count
+  claim result.farmer_count == run.total() and result.cells.sum(it => it.count) == run.total()
   claim every stand, cell in result.cells { cell.count == run.count(stand) }
   claim result.number == number and is_as_written(result, run)
 
@@ -98,10 +99,12 @@ fn shown_run(number: RunNumber, run: Run, may_change: Bool, now: Moment) -> Tall
     cells.push(Cell { count, written, losing: run.losing(stand), gaining: run.gaining(stand) })
   }
 
-  is_fresh = run.disputes.is_empty() and now - run.written_at < time_to_rub_out
+  is_untouched = run.disputes.is_empty() and run.recounts.is_empty()
+  is_fresh = is_untouched and now - run.written_at < time_to_rub_out
   TallyRun {
     number,
-    farmer_count: run.farmer_count,
+    farmer_count: run.total(),
+    farmer_written: run.farmer_count,
     cells,
     written_at: run.written_at,
     may_rub_out: may_change and is_fresh,
@@ -149,7 +152,7 @@ spec fn has_every_run(db: State, day_id: Str, shown: [TallyRun]) -> Bool {
 }
 
 spec fn is_as_written(shown: TallyRun, run: Run) -> Bool {
-  shown.farmer_count == run.farmer_count
+  shown.farmer_written == run.farmer_count
     and shown.cells.size == run.written.size
     and every stand, cell in shown.cells { cell.written == run.written[stand] }
 }

@@ -12,7 +12,7 @@ pub fn runs_of(db: State, day_id: Str) -> List<Run> {
 pub fn for_shed(db: State, day_id: Str) -> Int {
   claim result == farmers_count(db, day_id)
 
-  runs_of(db, day_id).sum(run => run.farmer_count)
+  runs_of(db, day_id).sum(run => run.total())
 }
 
 pub fn for_stand(db: State, day_id: Str, stand: Stand) -> Int {
@@ -30,7 +30,7 @@ pub fn by_stand(db: State, day_id: Str) -> List<Int> {
   runs = runs_of(db, day_id)
   for done, run in runs {
     invariant totals.size == (db.days.row(day_id)?.stands.size else 0)
-    invariant totals.sum() == runs[..done].sum(it => it.farmer_count)
+    invariant totals.sum() == runs[..done].sum(it => it.total())
     invariant every stand, total in totals { total == runs[..done].sum(it => it.count(stand)) }
 
     add_run(edit totals, run)
@@ -40,7 +40,7 @@ pub fn by_stand(db: State, day_id: Str) -> List<Int> {
 }
 
 fn add_run(edit totals: List<Int>, run: Run) {
-  claim totals.size == old totals.size and totals.sum() == (old totals).sum() + run.farmer_count
+  claim totals.size == old totals.size and totals.sum() == (old totals).sum() + run.total()
   claim every stand, total in totals { total == (old totals)[stand] + run.count(stand) }
 
   counts = run.counts()
@@ -62,5 +62,5 @@ pub spec fn shorn(db: State, day_id: Str, stand: Stand) -> Int {
 }
 
 pub spec fn farmers_count(db: State, day_id: Str) -> Int {
-  [1, 2, 3, 4].sum(number => db.runs.row((day_id, number))?.farmer_count else 0)
+  [1, 2, 3, 4].sum(number => db.runs.row((day_id, number))?.total() else 0)
 }

@@ -37,7 +37,7 @@ pub view RunForm(tally: Tally, number: RunNumber, on.close) {
       />
       <p role="status">{comparison(@total, @farmer_count)}</p>
       <p class="muted">
-        "You can rub it out for 15 minutes. After that, only a claim can change it."
+        "You can rub it out for 15 minutes. After that, only a claim or a recount can change it."
       </p>
       <FormButtons label="Put it on the tally" on.cancel={on.close()}/>
     </form>
