@@ -114,7 +114,8 @@ const not_for_newcomers = """
 fn make_each_decision(jo: TestClient, stands: [Text]) {
   day = jo.send(Server.days.start(stands, at_glenmore()))
   jo.send(Server.runs.write_up(day, 1, [2, 3], 5))
-  jo.send(Server.sign_off.sign(day, monday_as_seen([2, 3])))
+  answer_recount(jo, propose(jo, day, 1, [2, 4]), :approve)
+  jo.send(Server.sign_off.sign(day, monday_as_seen([2, 4])))
 
   mistake = jo.send(Server.days.start(stands, at_glenmore()))
   jo.send(Server.runs.write_up(mistake, 1, [2, 3], 5))
@@ -148,6 +149,8 @@ fn set_up_users(name: Str) -> Customer {
   recount = propose(jo, day, 1, [3, 1])
   answer_recount(mate, recount, :agree(1))
   answer_recount(jo, recount, :approve)
+  answer_recount(shearer, propose(jo, day, 1, [2, 1]), :refuse(0))
+  answer_recount(jo, propose(jo, day, 1, [2, 1]), :withdraw)
   _ = propose(jo, day, 1, [2, 1])
   Customer {
     people: [shearer],

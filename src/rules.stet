@@ -1,6 +1,8 @@
 // What each of the rules in state.stet asks of a change to the saved rows.
 import server/saved_state { Tx }
 import ./dispute { Dispute }
+import ./recount { Recount }
+import ./recount_rules
 import ./roles { is_contractor }
 import ./run_rules
 import ./state { State }
@@ -134,11 +136,50 @@ pub fn answers_are_recorded_truly(before: State, after: State, tx: Tx) -> Bool {
   })
 }
 
+// ## Recounts
+
+pub fn recounts_are_proposed_fairly(before: State, after: State, tx: Tx) -> Bool {
+  after.runs.all_changes(before.runs, ((day_id, _), old_run, new_run) => {
+    (some(was), some(now)) = (old_run, new_run) else return true
+    recount_rules.is_proposed_fairly(was, now, before.party_to(day_id, tx.user_id, tx.role), tx.now)
+  })
+}
+
+pub fn recounts_are_answered_fairly(before: State, after: State, tx: Tx) -> Bool {
+  after.runs.all_changes(before.runs, ((day_id, _), old_run, new_run) => {
+    (some(was), some(now)) = (old_run, new_run) else return true
+    recount_rules.is_answered_fairly(was, now, before.party_to(day_id, tx.user_id, tx.role), tx.now)
+  })
+}
+
+// As a recount is approved, each shearer who loses by it has agreed, from their present account.
+pub fn counts_fall_on_the_shearers_word(before: State, after: State) -> Bool {
+  after.runs.all_changes(before.runs, ((day_id, _), old_run, new_run) => {
+    (some(was), some(now)) = (old_run, new_run) else return true
+    every number in 0..min(was.recounts.size, now.recounts.size) {
+      was.recounts[number].stage is :approved
+        or now.recounts[number].stage is not :approved
+        or has_each_losers_word(before, day_id, was.recounts[number])
+    }
+  })
+}
+
+fn has_each_losers_word(db: State, day_id: Str, recount: Recount) -> Bool {
+  every stand in 0..recount.terms.changes.size {
+    recount.terms.changes[stand] >= 0 or recount.steps.any(step => {
+      step.move == :agree(stand)
+        and db.sign_ins.get(step.made_by) is some(shearer_id)
+        and db.days.get(day_id)?.stands.get(stand) == shearer_id
+    })
+  }
+}
+
 // ## Signing off
 
 pub fn signed_days_are_settled(before: State, after: State) -> Bool {
   after.days.all_changes(before.days, (day_id, _, _) => {
-    not after.is_signed_off(day_id) or not after.has_open_dispute(day_id)
+    not after.is_signed_off(day_id)
+      or not (after.has_open_dispute(day_id) or after.has_open_recount(day_id))
   })
 }
 

@@ -7,6 +7,7 @@ import server/store
 import ../share/shed { RunNumber }
 import ./dispute { Dispute, Party, Reason, Stand, Step, Terms }
 import ./recount { Change, Proposal, Recount, RecountStep }
+import ./recount_rules
 import ./run_rules
 
 // The record for two hours is about 200 lambs, so a larger number is a slip of the finger.
@@ -334,6 +335,11 @@ pub fn Run.with_recount_step(
     @recounts.get(number) is some(Recount { terms, .. })
       and result.total() == terms.farmer_count
       and every stand, change in terms.changes { result.count(stand) == @count(stand) + change }
+  }
+
+  // This is what the store's rules ask.
+  claim if succeeds and step.made_by == party.account_id {
+    recount_rules.is_answered_fairly(self, result, party, step.at)
   }
 
   recount = @recounts.get(number) else fail calls.not_found("There's no such recount.")

@@ -94,6 +94,10 @@ test "any story ends with the counts of a tally that's changed by hand" (events:
 }
 
 // A run that no mutation need have made, for the tests of the store's rules.
-pub fn forged(written: List<HeadCount>, disputes: List<Dispute>) -> Run {
-  Run { farmer_count: written.sum(), written, written_at: dawn, disputes }
+pub fn forged(
+  written: List<HeadCount>,
+  disputes: List<Dispute>,
+  recounts: List<Recount> = [],
+) -> Run {
+  Run { farmer_count: written.sum(), written, written_at: dawn, disputes, recounts }
 }

@@ -6,15 +6,16 @@ import ./run { RubbedOut, Run }
 
 pub fn is_written_fairly(before: Run?, after: Run?, party: Party, now: Moment) -> Bool {
   match (before, after) {
-    (none, some(new)) => party.is_contractor and new.disputes.is_empty() and new.written_at == now
-    (some(gone), none) =>
-      party.is_contractor and gone.disputes.is_empty() and now - gone.written_at < 15m
+    (none, some(new)) => party.is_contractor and is_untouched(new) and new.written_at == now
+    (some(gone), none) => party.is_contractor and is_untouched(gone) and now - gone.written_at < 15m
     (some(was), some(new)) => new.written == was.written
       and new.farmer_count == was.farmer_count
       and new.written_at == was.written_at
     (none, none) => true
   }
 }
+
+fn is_untouched(run: Run) -> Bool { run.disputes.is_empty() and run.recounts.is_empty() }
 
 pub fn is_kept_truly(gone: Run, kept: RubbedOut, now: Moment) -> Bool {
   kept.written == gone.written

@@ -64,6 +64,7 @@ fn add_day(edit db: State, id: Str, stands: [Text], sample: SampleDay) {
 
   if is_signed_off {
     if db.has_open_dispute(id) { panic("the sample's earlier days have no claims") }
+    if db.has_open_recount(id) { panic("the sample comes with no recounts") }
     db.fix_rates(id, stands)
     db.days.put(id, Day { ..day, is_signed_off })
   }
@@ -110,7 +111,9 @@ spec fn is_all_sample(db: State) -> Bool {
       day.is_sample
         and is_gang(db, day.stands)
         and (not day.is_signed_off
-          or (not db.has_open_dispute(id) and has_todays_rates(db, id, day)))
+          or (not db.has_open_dispute(id)
+            and not db.has_open_recount(id)
+            and has_todays_rates(db, id, day)))
     }
   }
     and every key: (Text, Text) { not db.final_rates.has(key) or db.is_signed_off(key.0) }

@@ -292,8 +292,26 @@ pub State is saved_state.Stored {
     )
     proved require kept_record
 
+    kept_proposals = tx.keeps_rule(
+      "only a contractor proposes a recount, and it starts with no answers",
+      rules.recounts_are_proposed_fairly(before, after, tx),
+    )
+    proved require kept_proposals
+
+    kept_recounts = tx.keeps_rule(
+      "an open recount only ever gains an answer, from someone who may give it",
+      rules.recounts_are_answered_fairly(before, after, tx),
+    )
+    proved require kept_recounts
+
+    kept_consent = tx.keeps_rule(
+      "a recount lowers a count only on the word of the account that's that shearer's at the time",
+      rules.counts_fall_on_the_shearers_word(before, after),
+    )
+    proved require kept_consent
+
     kept_settled = tx.keeps_rule(
-      "a day isn't signed off with a claim open",
+      "a day isn't signed off with a claim or a recount open",
       rules.signed_days_are_settled(before, after),
     )
     proved require kept_settled

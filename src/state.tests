@@ -2,8 +2,9 @@
 // would notice if a rule were weakened or removed.
 
 import time
-import ../share/stages { Move, Stage }
+import ../share/stages { Move, RecountMove, Stage }
 import ./dispute { Dispute, Sheep, Step, Terms }
+import ./recount { Proposal, Recount, RecountStep }
 import ./run { forged }
 
 // Ann, Bo and Cy are on the three stands of Monday's shed. Jo is the contractor. Ann has a claim
@@ -314,6 +315,106 @@ test "an answer isn't reworded afterwards, even by whoever gave it" {
   expect not may_leave(each("bo", "jo"), 2, [reworded])
 }
 
+// Jo's recount of the third run, which takes two from Bo and gives Ann one.
+fn jos_recount() -> Recount {
+  made_at = Moment.epoch()
+  terms = Proposal {
+    changes: [1, -2, 0],
+    farmer_count: 14,
+    reason: "A slip",
+    made_at,
+    made_by: "jo",
+  }
+
+  Recount { terms }
+}
+
+// The recount once `user_id` has made this move, with a true record of that.
+fn stepped(recount: Recount, user_id: Str, move: RecountMove) -> Recount {
+  step = RecountStep { move, at: Moment.epoch(), remark: "Fair enough.", made_by: user_id }
+  Recount {
+    ..recount,
+    steps: recount.steps + [step],
+    stage: match move {
+      :agree(_) => :open
+      :refuse(_) => :refused
+      :approve => :approved
+      :withdraw => :withdrawn
+    },
+  }
+}
+
+fn bo_agreed() -> Recount { stepped(jos_recount(), "bo", :agree(1)) }
+
+fn with_recounts(recounts: List<Recount>) -> State {
+  var db = sample_state()
+  db.runs.put(("monday", 3), forged([5, 5, 5], [], recounts))
+  db
+}
+
+fn may_recount(before: State, user_id: Str, recounts: List<Recount>) -> Bool {
+  is_allowed_in(before, user_id, db => db.runs.put(("monday", 3), forged([5, 5, 5], [], recounts)))
+}
+
+fn may_step(recount: Recount, user_id: Str, move: RecountMove) -> Bool {
+  may_recount(with_recounts([recount]), user_id, [stepped(recount, user_id, move)])
+}
+
+test "only a contractor proposes a recount, in her own name, and it starts with no answers" {
+  expect may_recount(sample_state(), "jo", [jos_recount()])
+  expect not may_recount(sample_state(), "was-cy", [jos_recount()])
+
+  var anns_own = jos_recount()
+  anns_own.terms.made_by = "ann"
+  expect not may_recount(sample_state(), "ann", [anns_own])
+  ready_made = each(bo_agreed(), Recount { ..jos_recount(), stage: :approved })
+  expect not may_recount(sample_state(), "jo", [ready_made])
+  expect not is_allowed("jo", db => db.runs.put(("monday", 4), forged([5, 5, 5], [], [ready_made])))
+}
+
+test "those who would lose answer a recount once, and a contractor with no stake approves it" {
+  user_id = each("ann", "bo", "cy", "jo", "was-ann", "was-bo", "was-cy")
+  expect may_step(jos_recount(), user_id, each(:agree(1), :refuse(1))) == (user_id == "bo")
+  expect not may_step(jos_recount(), user_id, each(:refuse(0), :refuse(2), :approve))
+  expect not may_step(bo_agreed(), user_id, :refuse(1))
+  expect may_step(bo_agreed(), user_id, :approve) == (user_id is "jo" | "was-cy")
+  expect may_step(bo_agreed(), user_id, :withdraw) == (user_id is not "ann" | "bo" | "cy")
+}
+
+test "a recount lowers a count only on the word of the account that's that shearer's at the time" {
+  var before = with_recounts([bo_agreed()])
+  for name in ["bo", "cy"] { before.end_sign_in(name) }
+  (account_id, name) = each(("bo", "bo"), ("bo", "cy"), ("di", "bo"))
+  before.sign_ins.put(account_id, "shearer-{name}")
+  expect may_recount(before, "jo", [stepped(bo_agreed(), "jo", :approve)])
+    == ((account_id, name) == ("bo", "bo"))
+
+  // His word on an earlier one doesn't count.
+  earlier = stepped(bo_agreed(), "jo", :withdraw)
+  again = with_recounts([earlier, jos_recount()])
+  expect not may_recount(again, "jo", [earlier, stepped(jos_recount(), "jo", :approve)])
+}
+
+test "a recount's terms and answers are never edited or removed, and a settled one stays so" {
+  var withdrawn = stepped(bo_agreed(), "jo", :withdraw)
+  expect not may_step(withdrawn, "jo", :approve)
+  before = with_recounts([withdrawn])
+  expect not may_recount(before, "jo", []) and not may_recount(before, "jo", [bo_agreed()])
+  expect not is_allowed_in(before, "jo", db => rub_out(edit db, 3))
+
+  match each(0..7) {
+    0 => withdrawn.terms.reason = "Another reason"
+    1 => withdrawn.terms.changes = [2, -3, 0]
+    2 => withdrawn.steps[0].remark = "I never said this."
+    3 => withdrawn.steps = [withdrawn.steps[1]]
+    4 => withdrawn.steps[1].made_by = "was-cy"
+    5 => withdrawn.steps[1].at = Moment.epoch() + 1h
+    else => withdrawn.stage = :refused
+  }
+
+  expect not may_recount(with_recounts([bo_agreed()]), "jo", [withdrawn])
+}
+
 test "each count belongs to a stand on a real day" {
   expect not is_allowed("jo", db => db.runs.put(("tuesday", 1), forged([5], [])))
   expect not is_allowed("jo", db => db.runs.put(("monday", 4), forged([5, 5, 5, 5], [])))
@@ -329,6 +430,14 @@ fn sign_off(edit db: State, day_id: Str) {
 test "a day isn't signed off with a claim open" {
   expect is_allowed("jo", db => sign_off(edit db, "tuesday"))
   expect not is_allowed("jo", db => sign_off(edit db, "monday"))
+}
+
+test "nor with a recount open" {
+  is_open = each(false, true)
+  var before =
+    with_recounts([if is_open { bo_agreed() } else { stepped(bo_agreed(), "jo", :approve) }])
+  for number in 1..=2 { before.runs.remove(("monday", number)) }
+  expect is_allowed_in(before, "jo", db => sign_off(edit db, "monday")) != is_open
 }
 
 test "signing off saves the rates that applied then, for every stand" {
