@@ -1,20 +1,22 @@
-// One day's stands and claims, as one person sees them. The tally and the list of claims both draw
-// on this.
+// One day's stands, claims and recounts, as one person sees them. The tally and the list of claims
+// both draw on this.
 import time
 import server/backend { User }
 import ../share/shed { RunNumber, run_numbers }
-import ../share/stages { Move, Stage }
+import ../share/stages { Move, RecountMove, RecountStage, Stage }
 import ./access
 import ./claims { ClaimId }
 import ./day { Day }
 import ./dispute { Author, Party, Stand, Step, Terms }
 import ./pace
+import ./recount { Recount, RecountStep }
+import ./recounts { RecountId }
 import ./run { Run }
 import ./state { State }
 
 pub data Shearer { key stand: Size, name: Text, usual: Int?, is_me: Bool, has_account: Bool }
 
-// One of the two shearers in a claim, with their count in that run as it is now.
+// One of the shearers in a claim or a recount, with their count in that run.
 pub data Side { shearer: Shearer, count: Int }
 
 // A former account is one that acted for a shearer, and no longer signs in as them. It may never
@@ -37,6 +39,37 @@ pub data ClaimCard {
   moves: List<Move>,  // what this person may do next
   is_my_turn: Bool,
 }
+
+// A count that a recount changes. It's as it is now while that's open, and afterwards as it stood.
+pub data Shift { side: Side, change: Int }
+
+// `name` is that of the shearer whom it was given for, or none if it was a contractor's.
+pub data RecountAnswer {
+  move: RecountMove,
+  at: Moment,
+  remark: Text,
+  name: Text?,
+  is_by_former_account: Bool,
+}
+
+pub data RecountCard {
+  key id: RecountId,
+  date: time.Date,
+  farm: Text,
+  shifts: List<Shift>,
+  farmer_before: Int,
+  farmer_after: Int,
+  reason: Text,
+  made_at: Moment,
+  stage: RecountStage,
+  awaited: List<Shearer>,  // who has yet to agree, while it's open
+  answers: List<RecountAnswer>,
+  moves: List<RecountMove>,  // what this person may do next
+  is_my_turn: Bool,
+}
+
+// Either kind of card, for a list that mixes them.
+pub type Matter = dispute(ClaimCard) | recount(RecountCard)
 
 pub type Board {
   day_id: Text,
@@ -109,6 +142,61 @@ fn Board.answer(self, terms: Terms, step: Step) -> Answer {
   }
 
   Answer { move: step.move, at: step.at, remark: step.remark, is_by_former_account }
+}
+
+// Every recount of the day, in the same order.
+pub fn Board.recount_cards(self) -> List<RecountCard> {
+  var cards = List<RecountCard>()
+  for run_number, run in @runs {
+    for number, recount in run.recounts {
+      (id, is_open) =
+        (RecountId { day_id: @day_id, run: run_number, number }, recount.stage is :open)
+      counts = if is_open { run.counts() } else { recount.settled_on }
+      moves = recount.moves_for(@party, @account_ids)
+      cards.push(RecountCard {
+        id,
+        date: @day.date,
+        farm: @day.farm,
+        shifts: @shifts(recount, counts),
+        farmer_before: counts.sum(),
+        farmer_after: recount.terms.farmer_count,
+        reason: recount.terms.reason,
+        made_at: recount.terms.made_at,
+        stage: recount.stage,
+        awaited: if is_open {
+          recount.awaited(@account_ids).map(it => copy @shearers[it])
+        } else {
+          []
+        },
+        answers: recount.steps.map(step => @recount_answer(step)),
+        moves,
+        is_my_turn: moves.any(move => move is :agree(_) | :approve),
+      })
+    }
+  }
+
+  cards
+}
+
+fn Board.shifts(self, recount: Recount, counts: [Int]) -> List<Shift> {
+  var shifts = List<Shift>()
+  for stand, change in recount.terms.changes {
+    if change == 0 { continue }
+    shifts.push(Shift { side: Side { shearer: @shearers[stand], count: counts[stand] }, change })
+  }
+
+  shifts
+}
+
+fn Board.recount_answer(self, step: RecountStep) -> RecountAnswer {
+  RecountStep { move, at, remark, made_by } = step
+  var answer = RecountAnswer { move, at, remark, name: none, is_by_former_account: false }
+  if move is :agree(stand) | :refuse(stand) {
+    answer.name = @shearers[stand].name
+    answer.is_by_former_account = @is_former_account(made_by, stand)
+  }
+
+  answer
 }
 
 fn Board.is_former_account(self, author: Author, stand: Stand) -> Bool {

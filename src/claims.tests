@@ -13,7 +13,6 @@ import ./sign_ins { let_in_as, turn_out }
 import ./tally { tally_of }
 import ./days
 import ./runs
-import ./pay
 
 with scenarios
 
@@ -178,10 +177,6 @@ test "an answer from an account that has been shut out isn't passed off as Tom's
   })
 }
 
-fn wages(shed: Shed) -> List<Text> {
-  shed.jo.send(Server.pay.wages(none)).rows.map(row => "{row.sheep} for {row.pay}")
-}
-
 test "Tom loses no sheep on the word of an account that has been shut out" with test_tabs {
   play(() => {
     shed = after_first_run()
@@ -204,7 +199,7 @@ test "Tom loses no sheep on the word of an account that has been shut out" with 
     again = shed.ask(shed.mere, toms_stand, 4)
     answer(shed.tom, again, :agree)
     answer(jo, again, :approve)
-    expect wages(shed) == ["44 for 88.00", "48 for 120.00", "31 for 54.25"]
+    expect shed.wages() == ["44 for 88.00", "48 for 120.00", "31 for 54.25"]
   })
 }
 

@@ -8,6 +8,7 @@ import ./claims { ClaimId }
 import ./days { at_glenmore }
 import ./dispute { Sheep, Stand }
 import ./gang { hire }
+import ./pay
 import ./recounts { Count, RecountId }
 import ./run { HeadCount }
 import ./runs
@@ -65,11 +66,16 @@ pub fn Shed.rub_out(self, day: Str, run: RunNumber) {
   @jo.send(Server.runs.rub_out(day, run, Seen.of(seen else panic("it's been written up"))))
 }
 
-// Claims sheep in the first run.
-pub fn Shed.ask(self, claimant: TestClient, workmate: Stand, sheep: Sheep) -> ClaimId {
-  seen = first_run_as_seen(@jo, @day)
+pub fn Shed.ask(
+  self,
+  claimant: TestClient,
+  workmate: Stand,
+  sheep: Sheep,
+  run: RunNumber = 1,
+) -> ClaimId {
+  seen = Seen.of(tally_of(@jo, @day).runs.first_where(it => it.number == run)?.written_at)
   claimant.send(
-    Server.claims.make(@day, 1, seen, workmate, sheep, "They went down the wrong chute.")
+    Server.claims.make(@day, run, seen, workmate, sheep, "They went down the wrong chute.")
   )
 }
 
@@ -104,4 +110,8 @@ pub fn Shed.propose(self, run: RunNumber, counts: List<Count>) -> RecountId {
 
 pub fn answer_recount(person: TestClient, id: RecountId, move: RecountMove) {
   person.send(Server.recounts.answer(id, move, ""))
+}
+
+pub fn Shed.wages(self) -> List<Text> {
+  @jo.send(Server.pay.wages(none)).rows.map(row => "{row.sheep} for {row.pay}")
 }

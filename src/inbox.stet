@@ -1,13 +1,13 @@
-// Claims from every day, sorted by whose turn it is.
+// Claims and recounts from every day, sorted by whose turn it is.
 import server/backend { Now, User }
 import ./access
-import ./board { Board, ClaimCard }
+import ./board { Board, Matter }
 import ./state { State }
 
-// The open claims have the oldest first, and the settled ones the newest.
-pub data Inbox { mine: List<ClaimCard>, others: List<ClaimCard>, settled: List<ClaimCard> }
+// The open ones have the oldest first, and the settled ones the newest.
+pub data Inbox { mine: List<Matter>, others: List<Matter>, settled: List<Matter> }
 
-// Older claims are still on their own day's tally.
+// Older ones are still on their own day's tally.
 const days_of_settled_claims = 7
 
 export query list(user: User, db: State, now: Now) -> Inbox {
@@ -15,30 +15,54 @@ export query list(user: User, db: State, now: Now) -> Inbox {
 
   open = open_cards(db, user, now)
   recent_days = db.days.all_by(it => it.date).reversed().limit(days_of_settled_claims).keys()
-  settled = cards_of(db, user, recent_days, now).filter(card => not card.stage.is_open())
+  settled = cards_of(db, user, recent_days, now).filter(card => not is_open(card))
   Inbox {
-    mine: open.filter(card => card.is_my_turn),
-    others: open.filter(card => not card.is_my_turn),
-    settled: settled.sorted_by(card => card.answers.last()?.at else card.made_at).reversed(),
+    mine: open.filter(is_my_turn),
+    others: open.filter(card => not is_my_turn(card)),
+    settled: settled.sorted_by(last_moved_at).reversed(),
   }
 }
 
-// How many claims are waiting for this person. Every screen asks, so it's 0 for a newcomer.
+// How many are waiting for this person. Every screen asks, so it's 0 for a newcomer.
 export query count(user: User, db: State, now: Now) -> Int {
   claim if not access.is_let_in(db, user) { succeeds and result == 0 }
 
   _ = access.viewer(db, user) catch _ { return 0 }
-  open_cards(db, user, now).count(card => card.is_my_turn)
+  open_cards(db, user, now).count(is_my_turn)
 }
 
-fn open_cards(db: State, user: User, now: Moment) -> List<ClaimCard> {
+fn open_cards(db: State, user: User, now: Moment) -> List<Matter> {
   _ = access.viewer(db, user)
   var day_ids = Set<Text>()
   for (day_id, _) in db.runs.all_by(it => it.open).keys() { day_ids.add(day_id) }
   cards = cards_of(db, user, day_ids.into_list(), now)
-  cards.filter(card => card.stage.is_open()).sorted_by(card => card.made_at)
+  cards.filter(is_open).sorted_by(made_at)
 }
 
-fn cards_of(db: State, user: User, day_ids: [Text], now: Moment) -> List<ClaimCard> {
-  day_ids.flat_map(day_id => Board(db, user, day_id).cards(now))
+fn cards_of(db: State, user: User, day_ids: [Text], now: Moment) -> List<Matter> {
+  day_ids.flat_map(day_id => {
+    board = Board(db, user, day_id)
+    board.cards(now).map(card => Matter.dispute(card))
+      + board.recount_cards().map(card => Matter.recount(card))
+  })
+}
+
+table is_open(matter: Matter) -> Bool {
+  :dispute(card) => card.stage.is_open()
+  :recount(card) => card.stage is :open
+}
+
+table is_my_turn(matter: Matter) -> Bool {
+  :dispute(card) => card.is_my_turn
+  :recount(card) => card.is_my_turn
+}
+
+table made_at(matter: Matter) -> Moment {
+  :dispute(card) => card.made_at
+  :recount(card) => card.made_at
+}
+
+table last_moved_at(matter: Matter) -> Moment {
+  :dispute(card) => card.answers.last()?.at else card.made_at
+  :recount(card) => card.answers.last()?.at else card.made_at
 }

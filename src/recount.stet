@@ -79,6 +79,17 @@ fn Recount.next_stage(self, party: Party, account_ids: [Text?], move: RecountMov
   }
 }
 
+// The page offers just these, so it can't disagree with the server.
+pub fn Recount.moves_for(self, party: Party, account_ids: [Text?]) -> List<RecountMove> {
+  var moves = List<RecountMove>()
+  if party.stand is some(stand) { moves = [:agree(stand), :refuse(stand)] }
+  moves.extend([:approve, :withdraw])
+  moves.filter(move => {
+    _ = @next_stage(party, account_ids, move) catch _ { return false }
+    true
+  })
+}
+
 // `counts` are the run's as they stand.
 pub fn Recount.after(
   self,

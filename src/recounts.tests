@@ -10,16 +10,11 @@ import ./main { play }
 import ./people { id_of }
 import ./tally { tally_of }
 import ./claims
-import ./pay
 import ./runs
 import ./sign_ins
 import ./sign_off
 
 with scenarios
-
-fn wages(shed: Shed) -> List<Text> {
-  shed.jo.send(Server.pay.wages(none)).rows.map(row => "{row.sheep} for {row.pay}")
-}
 
 // The first run's counts, and then the farmer's.
 fn first_run(shed: Shed) -> List<Int> {
@@ -85,15 +80,14 @@ test "a count that claims took past 300 can be kept by a recount, but not raised
   play(() => {
     shed = monday()
     shed.write_up(shed.day, 3, [300, 10, 0])
-    seen = Seen.of(some(tally_of(shed.mere, shed.day).runs[2].written_at))
-    claimed = shed.mere.send(Server.claims.make(shed.day, 3, seen, toms_stand, 5, "Mine"))
+    claimed = shed.ask(shed.mere, toms_stand, 5, run: 3)
     answer(shed.tom, claimed, :agree)
     answer(shed.jo, claimed, :approve)
     expect shed.propose(3, [306, 5, 0]) fails e and e.message.contains("more than 300")
     answer_recount(shed.jo, shed.propose(3, [305, 5, 2]), :approve)
     expect counts_of(shed.jo, shed.day, 3) == [305, 5, 2]
     expect tally_of(shed.jo, shed.day).runs[2].farmer_count == 312
-    expect wages(shed) == ["389 for 778.00", "102 for 255.00", "63 for 110.25"]
+    expect shed.wages() == ["389 for 778.00", "102 for 255.00", "63 for 110.25"]
   })
 }
 

@@ -4,7 +4,7 @@ import server/backend { Now, User }
 import server/members { Members }
 import ../share/shed { RunNumber }
 import ./access
-import ./board { Board, ClaimCard, Shearer }
+import ./board { Board, ClaimCard, RecountCard, Shearer }
 import ./days
 import ./dispute { Stand }
 import ./run { HeadCount, RubbedOut, Run, time_to_rub_out }
@@ -45,6 +45,7 @@ pub data Tally {
   runs: List<TallyRun>,
   rubbed_out: List<RubbedOutRun>,  // in the order that they were written
   claims: List<ClaimCard>,
+  recounts: List<RecountCard>,
   earlier_id: Text?,
   later_id: Text?,
   may_change: Bool,
@@ -81,6 +82,7 @@ export query of_day(user: User, db: State, now: Now, id: Text?) -> Tally? {
     runs: board.runs.map((number, run) => shown_run(number, run, may_change, now)),
     rubbed_out: rubbed_out_of(db, day_id),
     claims: board.cards(now),
+    recounts: board.recount_cards(),
     earlier_id: if place > 0 { in_order[place - 1] } else { none },
     later_id: in_order.get(place + 1),
     may_change,

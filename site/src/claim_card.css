@@ -27,7 +27,8 @@ article.open { grid-column: 1 / -1; border-top: 2px solid var(--raddle) }
 .trail li { margin: 0 }
 q { display: block; font: italic 1rem/1.35 var(--font-heading); overflow-wrap: anywhere }
 
-.lapsed { font-size: .875rem }
+.lapsed, .shifts { font-size: .875rem }
+.shifts { font-weight: 700 }
 
 footer { display: flex; flex-wrap: wrap; align-items: center; gap: .5rem }
 footer p { margin: 0 auto 0 0; font: italic 700 1rem var(--font-heading) }

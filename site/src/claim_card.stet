@@ -1,7 +1,7 @@
-// One claim, with both shearers' runs drawn against their usual pace.
+// One claim or recount, with the counts that it would change drawn against their usual pace.
 import widgets/relative_time { RelativeTime }
-import ../../share/stages { Move }
-import ../../src/board { Answer, ClaimCard, Side }
+import ../../share/stages { Move, RecountMove }
+import ../../src/board { Answer, ClaimCard, RecountAnswer, RecountCard, Shift, Side }
 import ./marks { Marks, Scale }
 import ./words
 
@@ -26,7 +26,7 @@ pub view Card(card: ClaimCard, with_day: Bool = false, on.move: Move) {
     }
     <ol class="trail">
       <Entry
-        text="{speaker(card.claimant, card.is_by_former_account)} asked"
+        text="{speaker(card.claimant.shearer.name, card.is_by_former_account)} asked"
         at={card.made_at}
         remark={card.reason}
       />
@@ -61,6 +61,66 @@ pub view Card(card: ClaimCard, with_day: Bool = false, on.move: Move) {
   </article>
 }
 
+pub view Recount(card: RecountCard, with_day: Bool = false, on.move: RecountMove) {
+  live is_open = card.stage is :open
+
+  <article id={if not with_day { "recount-{card.id.run}-{card.id.number}" }} class.open={@is_open}>
+    <hgroup>
+      <h3>{words.recount_title(card)}</h3>
+      <p>
+        if card.farmer_before == card.farmer_after {
+          "Farmer's count stays {card.farmer_after.with_commas()}"
+        } else {
+          "Farmer's count {card.farmer_before.with_commas()} → {card.farmer_after.with_commas()}"
+        }
+        if with_day {
+          " · "
+          <a href="/days/{card.id.day_id}">"{card.farm}, {words.day_name(card.date)}"</a>
+        }
+      </p>
+    </hgroup>
+    if @is_open {
+      <Shifts shifts={card.shifts}/>
+    } else {
+      <p class="shifts">{card.shifts.map(it => before_and_after(it.side, it.change)).join(", ")}</p>
+    }
+    <ol class="trail">
+      <Entry text="The contractor proposed it" at={card.made_at} remark={card.reason}/>
+      for i, answer in card.answers key i {
+        <Entry text={recount_answer_text(answer)} at={answer.at} remark={answer.remark}/>
+      }
+    </ol>
+    <footer>
+      if @is_open {
+        <p class="next">{words.next_on_recount(card)}</p>
+      } else if card.stage is :approved {
+        <p class="outcome">"The run was put right."</p>
+      } else {
+        <p class="outcome">"Nothing changed."</p>
+      }
+      for move in card.moves key words.recount_verb(move) {
+        <button
+          class.primary={move is :agree(_) | :approve}
+          aria-label="{words.recount_verb(move)}: {words.recount_title(card)}"
+          on.click={on.move(move)}
+        >
+          {words.recount_verb(move)}
+        </button>
+      }
+    </footer>
+  </article>
+}
+
+fn recount_answer_text(answer: RecountAnswer) -> Text {
+  who = answer.name.map(name => speaker(name, answer.is_by_former_account)) else "The contractor"
+  match answer.move {
+    :agree(_) => "{who} agreed"
+    :refuse(_) => "{who} refused"
+    :approve => "{who} approved"
+    :withdraw => "{who} withdrew it"
+  }
+}
+
 view Entry(text: Str, at: Moment, remark: Str) {
   <li>
     <b>{text}</b>
@@ -73,35 +133,45 @@ view Entry(text: Str, at: Moment, remark: Str) {
 fn answer_text(card: ClaimCard, answer: Answer) -> Text {
   is_former = answer.is_by_former_account
   match answer.move {
-    :agree => "{speaker(card.workmate, is_former)} agreed"
-    :refuse => "{speaker(card.workmate, is_former)} refused"
-    :withdraw => "{speaker(card.claimant, is_former)} withdrew it"
+    :agree => "{speaker(card.workmate.shearer.name, is_former)} agreed"
+    :refuse => "{speaker(card.workmate.shearer.name, is_former)} refused"
+    :withdraw => "{speaker(card.claimant.shearer.name, is_former)} withdrew it"
     :approve => "The contractor approved"
     :turn_down => "The contractor turned it down"
     :strike_out => "The contractor struck it out, unanswered"
   }
 }
 
-fn speaker(side: Side, is_former_account: Bool) -> Text {
-  name = side.shearer.name
+fn speaker(name: Str, is_former_account: Bool) -> Text {
   if is_former_account { "Someone who no longer signs in as {name}" } else { name }
 }
 
 // What moving `sheep` would do to the two counts.
 pub view Comparison(claimant: Side, workmate: Side, sheep: Int) {
-  live paces = [claimant, workmate].filter_map(side => side.shearer.usual)
-  live scale = Scale.fitting(@paces + [claimant.count + sheep, workmate.count])
+  <Shifts
+    shifts={[Shift { side: claimant, change: sheep }, Shift { side: workmate, change: -sheep }]}
+  />
+}
+
+pub view Shifts(shifts: List<Shift>) {
+  live paces = shifts.filter_map(it => it.side.shearer.usual)
+  live scale = Scale.fitting(@paces + shifts.map(it => it.side.count + max(0, it.change)))
 
   <div class="comparison">
-    <SideOfClaim side={claimant} change={sheep} scale={@scale}/>
-    <SideOfClaim side={workmate} change={-sheep} scale={@scale}/>
+    for i, shift in shifts key i {
+      <SideOfClaim side={shift.side} change={shift.change} scale={@scale}/>
+    }
   </div>
+}
+
+fn before_and_after(side: Side, change: Int) -> Text {
+  "{side.shearer.name} {side.count} → {side.count + change}"
 }
 
 view SideOfClaim(side: Side, change: Int, scale: Scale) {
   <div>
     <p>
-      <b>"{side.shearer.name} {side.count} → {side.count + change}"</b>
+      <b>{before_and_after(side, change)}</b>
       <small>{words.pace(side.shearer.usual)}</small>
     </p>
     <Marks

@@ -1,32 +1,47 @@
-// A list of claims, and the question that's asked before someone answers one.
+// A list of claims and recounts, and the question that's asked before someone answers one.
+import locale
 import widgets/dialog
-import ../../share/stages { Move }
-import ../../src/board { ClaimCard }
+import ../../share/stages { Move, RecountMove }
+import ../../src/board { ClaimCard, Matter, RecountCard }
 import ../../src/claims
-import ./claim_card { Card }
+import ../../src/recounts
+import ./claim_card { Card, Recount }
 import ./layout { FormButtons }
 import ./words
 
-pub data Answering { card: ClaimCard, move: Move }
+pub type Answering = dispute(ClaimCard, Move) | recount(RecountCard, RecountMove)
+
+// The id that a card has on its own day's page.
+pub table anchor(matter: Matter) -> Text {
+  :dispute(card) => "claim-{card.id.run}-{card.id.number}"
+  :recount(card) => "recount-{card.id.run}-{card.id.number}"
+}
+
+table day_of(matter: Matter) -> Text {
+  :dispute(card) => card.id.day_id
+  :recount(card) => card.id.day_id
+}
 
 // The screen draws the AnswerForm, so that it stays, with the server's reason, if the claim leaves
 // this list meanwhile.
-pub view ClaimList(
-  title: Str,
-  cards: List<ClaimCard>,
-  with_day: Bool = false,
-  on.answer: Answering,
-) {
+pub view ClaimList(title: Str, cards: List<Matter>, with_day: Bool = false, on.answer: Answering) {
   if not cards.is_empty() {
     <section class="claims" aria-label={title}>
       <h2>{title}</h2>
       <div>
-        for card in cards {
-          <Card
-            card={card}
-            with_day={with_day}
-            on.move={on.answer(Answering { card, move: value })}
-          />
+        for matter in cards key (day_of(matter), anchor(matter)) {
+          match matter {
+            :dispute(card) => <Card
+              card={card}
+              with_day={with_day}
+              on.move={on.answer(:dispute(card, value))}
+            />
+            :recount(card) => <Recount
+              card={card}
+              with_day={with_day}
+              on.move={on.answer(:recount(card, value))}
+            />
+          }
         }
       </div>
     </section>
@@ -34,25 +49,34 @@ pub view ClaimList(
 }
 
 pub view AnswerForm(answering: Answering, on.close) {
-  live card = answering.card
-  live verb = words.verb(answering.move)
-
-  <dialog.Dialog aria-label="Answer a claim" on.close={on.close()}>
-    <hgroup>
-      <h2>{words.claim_title(@card)}</h2>
-      <p>{consequence(@card, answering.move)}</p>
-    </hgroup>
-    <form
-      key={@card.id}
-      on.submit={
-        await Server.claims.answer(@card.id, answering.move, form)
-        await on.close()
-      }
-    >
-      <label>"Anything to add? (optional)" <textarea name="remark" rows="2"></textarea></label>
-      <FormButtons label={@verb} on.cancel={on.close()}/>
-    </form>
-  </dialog.Dialog>
+  match answering {
+    :dispute(card, move) => <dialog.Dialog aria-label="Answer a claim" on.close={on.close()}>
+      <hgroup><h2>{words.claim_title(card)}</h2><p>{consequence(card, move)}</p></hgroup>
+      <form
+        key={card.id}
+        on.submit={
+          await Server.claims.answer(card.id, move, form)
+          await on.close()
+        }
+      >
+        <label>"Anything to add? (optional)" <textarea name="remark" rows="2"></textarea></label>
+        <FormButtons label={words.verb(move)} on.cancel={on.close()}/>
+      </form>
+    </dialog.Dialog>
+    :recount(card, move) => <dialog.Dialog aria-label="Answer a recount" on.close={on.close()}>
+      <hgroup><h2>{words.recount_title(card)}</h2><p>{recount_consequence(card, move)}</p></hgroup>
+      <form
+        key={card.id}
+        on.submit={
+          await Server.recounts.answer(card.id, move, form)
+          await on.close()
+        }
+      >
+        <label>"Anything to add? (optional)" <textarea name="remark" rows="2"></textarea></label>
+        <FormButtons label={words.recount_verb(move)} on.cancel={on.close()}/>
+      </form>
+    </dialog.Dialog>
+  }
 }
 
 fn consequence(card: ClaimCard, move: Move) -> Text {
@@ -62,5 +86,22 @@ fn consequence(card: ClaimCard, move: Move) -> Text {
     :approve => "This moves {card.sheep} from {workmate}'s count to {claimant}'s, and their pay with it. It's final."
     :refuse => "This ends the claim, and your count stays as it is."
     :turn_down | :strike_out | :withdraw => "This ends the claim, and both counts stay as they are."
+  }
+}
+
+// This gives gains and losses, and not counts, since those stay true if a claim is approved.
+fn recount_consequence(card: RecountCard, move: RecountMove) -> Text {
+  match move {
+    :agree(stand) => {
+      loss = -card.shifts.filter(it => it.side.shearer.stand == stand).sum(it => it.change)
+      "If the recount is then approved, {loss} will come off your count. You can't take this back."
+    }
+    :approve => {
+      changes = card.shifts.map(
+        it => "{it.side.shearer.name} {if it.change < 0 { "loses" } else { "gains" }} {it.change.abs()}"
+      )
+      "{locale.list(changes)}, and their pay follows. The farmer's count will be {card.farmer_after.with_commas()}. It's final."
+    }
+    :refuse(_) | :withdraw => "This ends the whole recount, and every count stays as it is."
   }
 }

@@ -1,7 +1,8 @@
-// Claims from every day, with those that are waiting for this person first.
+// Claims and recounts from every day, with those that are waiting for this person first.
 import ../../src/inbox
 import ./claim_list { AnswerForm, Answering, ClaimList }
 import ./layout { Shell }
+import ./words
 
 view ClaimsScreen() at "/claims" in Shell {
   live claims = await Server.inbox.list()
@@ -13,7 +14,7 @@ view ClaimsScreen() at "/claims" in Shell {
       if @claims.mine.is_empty() {
         "Nothing is waiting for you"
       } else {
-        "{@claims.mine.size.with_noun("claim is", "claims are")} waiting for you"
+        "{words.how_many_are(@claims.mine)} waiting for you"
       }
     </h1>
     <p>

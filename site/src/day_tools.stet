@@ -32,7 +32,9 @@ pub view DayTools(tally: Tally) {
 
   <div class="row">
     for run in tally.runs if run.may_rub_out { <RubOut day_id={tally.id} run={run}/> }
-    if figures.has_counts(tally) and figures.in_dispute(tally) == 0 {
+    if figures.has_counts(tally)
+        and figures.in_dispute(tally) == 0
+        and not figures.has_open_recount(tally) {
       <SignOff tally={tally} class.primary={@unwritten.is_empty()}/>
     }
     if @unwritten.first() is some(number) {

@@ -1,6 +1,7 @@
 // The figures and sentences that the tally's screen works out from a day.
 import locale
 import ../../share/shed { runs_in_a_day }
+import ../../src/board { Matter }
 import ../../src/tally { Tally, TallyRun }
 
 pub fn run(tally: Tally, number: Int) -> read TallyRun? {
@@ -22,6 +23,20 @@ pub fn earlier_counts(tally: Tally, number: Int, stand: Int, written: Int) -> Li
 pub fn farmer_total(tally: Tally) -> Int { tally.runs.sum(it => it.farmer_count) }
 
 pub fn in_dispute(tally: Tally) -> Int { tally.runs.sum(it => it.cells.sum(cell => cell.losing)) }
+
+pub fn has_open_recount(tally: Tally) -> Bool { tally.recounts.any(it => it.stage is :open) }
+
+// The day's open cards, or its settled ones. They go by run, with its recounts before its claims.
+pub fn cards(tally: Tally, is_open: Bool) -> List<Matter> {
+  recounts = tally.recounts.filter(it => (it.stage is :open) == is_open)
+  claims = tally.claims.filter(it => it.stage.is_open() == is_open)
+  (recounts.map(it => Matter.recount(it)) + claims.map(it => Matter.dispute(it))).sorted_by(run_of)
+}
+
+table run_of(matter: Matter) -> Int {
+  :dispute(card) => card.id.run
+  :recount(card) => card.id.run
+}
 
 // How far each thing in the drawing reaches, in sheep.
 pub fn extents(tally: Tally) -> List<Int> {

@@ -50,7 +50,7 @@ pub view Shell(children: view()) in Layout {
   </div>
 }
 
-// `waiting` is how many claims are this person's to answer.
+// `waiting` is how many claims and recounts are this person's to answer.
 view Sections(me: account.Me, waiting: Int) {
   <nav>
     if me.is_contractor or me.is_shearer {

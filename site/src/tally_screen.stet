@@ -2,7 +2,7 @@
 import calls
 import icons { Icon }
 import ../../src/account
-import ../../src/board { ClaimCard }
+import ../../src/board { Matter }
 import ../../src/tally { Tally }
 import ./claim_form { ClaimForm, Target }
 import ./claim_list { AnswerForm, Answering, ClaimList }
@@ -33,6 +33,7 @@ view DayTally(id: Text) at "/days/{id}" in Shell {
 
 view DayPage(tally: Tally) {
   live in_dispute = figures.in_dispute(tally)
+  live open_cards = figures.cards(tally, is_open: true)
   var claiming: Target? = none
   var answering: Answering? = none
 
@@ -45,7 +46,7 @@ view DayPage(tally: Tally) {
         if @in_dispute > 0 { ", " <span class="raddle">"{@in_dispute} in dispute"</span> }
       </h1>
       <p class="summary">{figures.summary(tally)}</p>
-      <YourTurn cards={tally.claims.filter(card => card.is_my_turn)}/>
+      <YourTurn cards={@open_cards.filter(is_my_turn)}/>
     </div>
     if tally.may_change { <DayTools tally={tally}/> }
     if claim_form.first_target(tally) is some(target) {
@@ -55,13 +56,13 @@ view DayPage(tally: Tally) {
   if tally.is_sample { <SampleNotice is_contractor={tally.may_clear_sample}/> }
   <Graphic tally={tally} on.claim={@claiming = value}/>
   <ClaimList
-    title="Open claims"
-    cards={tally.claims.filter(card => card.stage.is_open())}
+    title={if figures.has_open_recount(tally) { "Open claims and recounts" } else { "Open claims" }}
+    cards={@open_cards}
     on.answer={@answering = value}
   />
   <ClaimList
     title="Settled"
-    cards={tally.claims.filter(card => not card.stage.is_open())}
+    cards={figures.cards(tally, is_open: false)}
     on.answer={@answering = value}
   />
   if not tally.rubbed_out.is_empty() { <RubbedOutList tally={tally}/> }
@@ -74,14 +75,17 @@ view DayPage(tally: Tally) {
   }
 }
 
+table is_my_turn(matter: Matter) -> Bool {
+  :dispute(card) => card.is_my_turn
+  :recount(card) => card.is_my_turn
+}
+
 // On a phone, the claims are several screens below the drawing's top.
-view YourTurn(cards: List<ClaimCard>) {
+view YourTurn(cards: List<Matter>) {
   first = cards.first() else return
 
   <p class="your-turn">
-    <a href="#claim-{first.id.run}-{first.id.number}">
-      "{cards.size.with_noun("claim is", "claims are")} yours to answer"
-    </a>
+    <a href="#{claim_list.anchor(first)}">"{words.how_many_are(cards)} yours to answer"</a>
   </p>
 }
 

@@ -1,9 +1,9 @@
-// How the screens write figures, dates and the state of a claim.
+// How the screens write figures, dates and the state of a claim or a recount.
 import locale
 import time
 import ../../share/shed { Dollars }
-import ../../share/stages { Move }
-import ../../src/board { ClaimCard }
+import ../../share/stages { Move, RecountMove }
+import ../../src/board { ClaimCard, Matter, RecountCard }
 
 // A gang is paid in the dollars of wherever it works, so this names no currency.
 pub fn dollars(amount: Dollars) -> Text {
@@ -44,4 +44,38 @@ pub fn next_to_answer(card: ClaimCard) -> Text {
     _ if card.is_my_turn => "Agreed. Yours to decide."
     else => "Agreed. Contractor to decide."
   }
+}
+
+pub fn recount_title(card: RecountCard) -> Text { "Recount of run {card.id.run}" }
+
+pub table recount_verb(move: RecountMove) -> Str {
+  :agree(_)  => "Agree"
+  :refuse(_) => "Refuse"
+  :approve   => "Approve"
+  :withdraw  => "Withdraw"
+}
+
+// This is for a recount that's still open.
+pub fn next_on_recount(card: RecountCard) -> Text {
+  if card.awaited.is_empty() {
+    agreed = if card.answers.is_empty() { "" } else { "Agreed. " }
+    if card.is_my_turn { return "{agreed}Yours to decide." }
+
+    // A contractor can withdraw one that changes her own count, but not approve it.
+    who = if card.moves.has(:withdraw) { "Another contractor" } else { "Contractor" }
+    return "{agreed}{who} to decide."
+  }
+
+  others = card.awaited.filter(it => not it.is_me).map(it => copy it.name)
+  if others.is_empty() { return "Yours to answer." }
+  me: List<Text> = if card.is_my_turn { ["You"] } else { [] }
+  "{locale.list(me + others)} to answer."
+}
+
+// Such as "1 claim is", or "2 claims and 1 recount are".
+pub fn how_many_are(matters: [Matter]) -> Text {
+  recounts = matters.count(it => it is :recount(_))
+  kinds = [(matters.size - recounts, "claim", "claims"), (recounts, "recount", "recounts")]
+  parts = kinds.filter(it => it.0 > 0).map(((count, one, many)) => count.with_noun(one, many))
+  "{locale.list(parts)} {if matters.size == 1 { "is" } else { "are" }}"
 }
