@@ -84,6 +84,17 @@ test "a shearer sees their week, and what the open claims could do to it" with t
   })
 }
 
+test "the pay sheet treats an open recount as it does an open claim" with test_tabs {
+  play(() => {
+    shed = monday()
+    _ = (shed.propose(1, [40, 25, 31]), shed.propose(2, [44, 47, 30]))
+    tab = shed.tom.open_tab("/pay")
+    expect tab.texts(css(".stats dd")) == ["$242.50", "97", "$5.00", "$67.50"]
+    expect rows(tab, 6)
+      == ["Mon, Mar 1, 2027 | Glenmore | 97 ewes | $2.50 | $242.50 | 29 in dispute"]
+  })
+}
+
 test "the contractor sees the whole gang's wages, and each shearer's days" with test_tabs {
   play(() => {
     tab = monday().jo.open_tab("/wages")

@@ -1,15 +1,19 @@
-// Answering a recount from its card.
+// How a recount is shown, and answering it from its card.
 import test_tabs { BrowserTab, css }
-import server/scenarios { TestClient, wait }
+import server/scenarios { TestClient, kill, start, wait }
 import ./claims { answer_by_form }
 import ./days { at_glenmore }
 import ./fixture {
-  Shed, anas_stand, answer, answer_recount, counts_of, monday, propose, toms_stand,
+  Shed, anas_stand, answer, answer_recount, counts_of, meres_stand, monday, monday_as_seen, propose,
+  toms_stand,
 }
 import ./main { play }
+import ./recounts { RecountId }
+import ./pay { earned }
 import ./people { id_of }
+import ./sign_off
 import ./sign_ins { let_in_as, turn_out }
-import ./tally { tally_of }
+import ./tally { in_cell, tally_of }
 
 with scenarios, test_tabs
 
@@ -21,6 +25,74 @@ pub fn badge(person: TestClient) -> Text {
   shown = tab.texts(css(".waiting")).join("")
   tab.close()
   shown
+}
+
+fn farmers_first_run(tab: BrowserTab) -> List<Text> {
+  tab.texts(css(".farmer [data-run='1'] :is(b, small, a)"))
+}
+
+test "a slip that's found the next morning is put right once Tom agrees" {
+  play(() => {
+    shed = monday()
+    wait(22h)
+    id = shed.propose(1, [40, 25, 31])
+    (jo, tom) = (shed.jo.open_tab("/days/{shed.day}"), shed.tom.open_tab("/"))
+    expect jo.texts(css("h1")) == ["242 ewes shorn at Glenmore, 27 in dispute"]
+    expect jo.count(in_cell(toms_stand, 1, ".disputed")) == 27
+      and jo.count(css(".board .disputed, .board .sought")) == 27
+    expect jo.texts(css(".stand .notes a")) == ["Recount takes 27. Tom to answer."]
+    expect farmers_first_run(jo) == ["123", "Recount proposes 96."]
+    expect [shed.tom, shed.jo, shed.mere].map(badge) == ["1", "", ""]
+
+    expect answer_recount(shed.jo, id, :approve) fails e and e.message.contains("agree first")
+    expect shed.jo.send(Server.sign_off.sign(shed.day, monday_as_seen([84, 97, 61]))) fails e
+      and e.message.contains("open recount")
+    expect answer_recount(shed.mere, id, each(:agree(meres_stand), :agree(toms_stand))) fails e
+      and e.kind is :forbidden
+
+    answer_by_form(tom, "Agree", title)
+    wait(5s)
+    expect [shed.tom, shed.jo].map(badge) == ["", "1"]
+    expect jo.texts(css(".stand .total")) == ["84", "97", "61"]
+    expect tom.texts(css(".stand .notes a")) == ["Recount takes 27. Agreed. Contractor to decide."]
+    later = shed.jo.send(Server.days.start(shed.shearer_ids, at_glenmore("2027-03-02")))
+    expect tally_of(shed.jo, later).shearers[toms_stand].usual == 49
+
+    answer_by_form(jo, "Approve", title)
+    expect_put_right(shed, id, later)
+    shed.jo.send(Server.sign_off.sign(shed.day, monday_as_seen([84, 70, 61])))
+    kill()
+    start([])
+    expect_put_right(shed, id, later)
+  })
+}
+
+fn expect_put_right(shed: Shed, id: RecountId, later_day: Str) {
+  expect answer_recount(shed.jo, id, :approve) fails e and e.kind is :invalid
+  tab = shed.tom.open_tab("/days/{shed.day}")
+  expect tab.texts(css("h1")) == ["215 ewes shorn at Glenmore"] and tab.count(css(".notes")) == 0
+  expect tab.texts(css(".stand .total, .farmer .total")) == ["84", "70", "61", "215"]
+  expect tab.texts(in_cell(toms_stand, 1, ".count > *")) == ["25", "written as 52"]
+  expect farmers_first_run(tab) == ["96", "written as 123"]
+  expect tab.texts(css(".shifts")) == ["Tom 52 → 25"]
+  tab.visit("/days/{later_day}")
+  expect tab.texts(css(".who small"))[toms_stand] == "usually 35"
+  expect earned(shed.tom) == 175.00
+}
+
+test "an open recount's card draws each change against that shearer's usual pace" {
+  play(() => {
+    shed = monday()
+    friday = shed.jo.send(Server.days.start(shed.shearer_ids[..2], at_glenmore("2027-02-26")))
+    shed.write_up(friday, 1, [41, 27])
+    id = shed.propose(1, [40, 25, 33])
+    tab = shed.mere.open_tab("/")
+    expect tab.texts(css(".comparison small")) == ["usually 27", "no usual pace yet"]
+    expect [".pace", ".disputed", ".sought"].map(it => tab.count(css("article {it}"))) == [1, 27, 2]
+    answer_recount(shed.jo, id, :withdraw)
+    wait(5s)
+    expect tab.count(css("article svg")) == 0
+  })
 }
 
 test "a recount needs everyone who would lose, and a new one needs them afresh" {
@@ -38,6 +110,13 @@ test "a recount needs everyone who would lose, and a new one needs them afresh" 
     wait(5s)
     expect jo.texts(css(".next")) == ["Tom to answer."] and ana.count(css("article button")) == 0
     expect jo.texts(css("article button")) == ["Withdraw"]
+    expect jo.texts(css(".notes a")) == [
+      "Recount adds 3.",
+      "Recount takes 2. Tom to answer.",
+      "Recount takes 1. Tom to answer.",
+      "Recount proposes 123.",
+    ]
+    expect jo.count(in_cell(meres_stand, 1, ".sought")) == 3
     expect answer_recount(shed.jo, first, :approve) fails e and e.message.contains("agree first")
     answer_by_form(tom, "Refuse", title, "I had 52.")
     expect counts_of(shed.jo, shed.day, 1) == [40, 52, 31]
@@ -73,7 +152,7 @@ test "a recount that nobody loses by goes straight to the contractor" {
     expect [shed.jo, shed.mere, shed.tom, shed.ana].map(badge) == ["1", "", "", ""]
     jo = shed.jo.open_tab("/")
     expect jo.texts(css("h1")) == ["242 ewes shorn at Glenmore"] and not jo.is_visible("Sign off")
-    expect jo.texts(css(".next")) == ["Yours to decide."]
+    expect jo.texts(css(".stand .notes a")) == ["Recount adds 2. Yours to decide."]
     expect shed.ask(shed.mere, anas_stand, 31, run: 2) fails e and e.message.contains("only 30")
 
     answer_by_form(jo, "Withdraw", "Recount of run 2")

@@ -1,7 +1,7 @@
 // The figures and sentences that the tally's screen works out from a day.
 import locale
 import ../../share/shed { runs_in_a_day }
-import ../../src/board { Matter }
+import ../../src/board { Matter, RecountCard }
 import ../../src/tally { Tally, TallyRun }
 
 pub fn run(tally: Tally, number: Int) -> read TallyRun? {
@@ -23,6 +23,10 @@ pub fn earlier_counts(tally: Tally, number: Int, stand: Int, written: Int) -> Li
 pub fn farmer_total(tally: Tally) -> Int { tally.runs.sum(it => it.farmer_count) }
 
 pub fn in_dispute(tally: Tally) -> Int { tally.runs.sum(it => it.cells.sum(cell => cell.losing)) }
+
+pub fn open_recount(tally: Tally, number: Int) -> read RecountCard? {
+  tally.recounts.first_where(it => it.id.run == number and it.stage is :open)
+}
 
 pub fn has_open_recount(tally: Tally) -> Bool { tally.recounts.any(it => it.stage is :open) }
 

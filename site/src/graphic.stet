@@ -1,7 +1,7 @@
 // The day's tally as a newspaper would draw it: a row for each stand, split by run.
 import locale
 import ../../share/shed { RunNumber, run_hours, runs_in_a_day }
-import ../../src/board { ClaimCard, Shearer }
+import ../../src/board { ClaimCard, RecountCard, Shearer }
 import ../../src/tally { Cell, Tally }
 import ./claim_form { Target, claimable_runs }
 import ./figures
@@ -12,7 +12,7 @@ pub view Graphic(tally: Tally, on.claim: Target) {
   live scale = Scale.fitting(figures.extents(tally))
 
   <figure>
-    <Legend/>
+    <Legend has_recount={figures.has_open_recount(tally)}/>
     <div class="board" role="table" aria-label="Sheep by stand and run">
       <div class="heads" role="row">
         <div role="columnheader">"Stand"</div>
@@ -83,6 +83,9 @@ view RunCell(tally: Tally, shearer: Shearer, number: RunNumber, cell: Cell, scal
   />
   if @is_disputed {
     <div class="notes">
+      if figures.open_recount(tally, number) is some(card) {
+        <RecountNote card={card} stand={shearer.stand}/>
+      }
       for card in @open { <Note card={card} stand={shearer.stand}/> }
     </div>
   }
@@ -106,6 +109,19 @@ view Note(card: ClaimCard, stand: Int) {
   }
 }
 
+// Who must answer is noted beside each loss, or beside each gain if there are none.
+view RecountNote(card: RecountCard, stand: Int) {
+  change = card.shifts.first_where(it => it.side.shearer.stand == stand)?.change else return
+
+  <a href="#recount-{card.id.run}-{card.id.number}">
+    "Recount {if change < 0 { "takes" } else { "adds" }} {change.abs()}."
+    if change < 0 or card.shifts.all(it => it.change > 0) {
+      " "
+      <b>{words.next_on_recount(card)}</b>
+    }
+  </a>
+}
+
 view FarmerRow(tally: Tally) {
   <div class="farmer" role="row">
     <div class="who" role="rowheader"><b>"Farmer's count"</b></div>
@@ -113,6 +129,16 @@ view FarmerRow(tally: Tally) {
       <div class="run" role="cell" data-run={number}>
         if figures.run(tally, number) is some(run) {
           <b>{run.farmer_count.with_commas()}</b>
+          if run.farmer_count != run.farmer_written {
+            <small>" written as {run.farmer_written.with_commas()}"</small>
+          }
+          if figures.open_recount(tally, number) is some(card) {
+            <div class="notes">
+              <a href="#recount-{card.id.run}-{card.id.number}">
+                "Recount proposes {card.farmer_after.with_commas()}."
+              </a>
+            </div>
+          }
         } else {
           <small>"Not counted"</small>
         }

@@ -68,10 +68,13 @@ pub view Flourish() {
 }
 
 // Says what the marks mean.
-pub view Legend() {
+pub view Legend(has_recount: Bool) {
   <ul class="legend">
     <li><Sheep class="counted"/>"One sheep"</li>
-    <li><Sheep class="disputed"/>"Claimed by a workmate"</li>
+    <li>
+      <Sheep class="disputed"/>
+      if has_recount { "Claimed, or taken by a recount" } else { "Claimed by a workmate" }
+    </li>
     <li><Sheep class="sought"/>"Where it would go"</li>
     <li><span class="swatch"></span>"Usual pace for a run"</li>
   </ul>
