@@ -4,16 +4,27 @@ import calls { Edit, Seen }
 import test_tabs { BrowserTab, css }
 import server/scenarios { wait }
 import ./days { at_glenmore }
-import ./fixture { Shed, anas_stand, answer, monday, toms_stand }
+import ./fixture { Shed, anas_stand, answer, answer_recount, monday, toms_stand }
 import ./gang { hire }
 import ./main { play }
 import ./people { id_of }
+import ./recount_form { fill_in_recount }
 import ./tally { tally_of }
 import ./claims
 import ./runs
 import ./sign_ins { turn_out }
 
-type Decision = sign_off | remove_day | rub_out | claim_sheep | approve | shut_out
+type Decision =
+  | sign_off
+  | remove_day
+  | rub_out
+  | claim_sheep
+  | approve
+  | shut_out
+  | recount
+  | agree_to_recount
+  | approve_recount
+
 type Change = other_flock | other_date | late_stand | rewritten_run | swapped_accounts
 
 // Whether they'd now be deciding on something other than what they were shown.
@@ -22,6 +33,8 @@ table is_overtaken(decision: Decision, change: Change) -> Bool {
   :sign_off                             | :late_stand                 => true
   :sign_off or :rub_out or :claim_sheep | :rewritten_run              => true
   :approve or :shut_out                 | :swapped_accounts           => true
+  :recount                              | :rewritten_run              => true
+  :agree_to_recount or :approve_recount | :swapped_accounts           => true
   _                                     | _                           => false
 }
 
@@ -55,6 +68,18 @@ fn begin(tab: BrowserTab, decision: Decision) -> Str {
       tab.click("Shut out tom@example.com")
       "Shut out"
     }
+    :recount => {
+      fill_in_recount(tab, 1, [("Ana", "30"), ("Farmer's count", "122")])
+      "Propose the recount"
+    }
+    :agree_to_recount => {
+      tab.click("Agree: Recount of run 2")
+      "Agree"
+    }
+    :approve_recount => {
+      tab.click("Approve: Recount of run 2")
+      "Approve"
+    }
   }
 }
 
@@ -67,6 +92,9 @@ fn has_happened(shed: Shed, day: Str, decision: Decision) -> Bool {
     :claim_sheep => not tally_of(jo, day).claims.is_empty()
     :approve => tally_of(jo, day).claims[0].stage is :approved
     :shut_out => jo.send(Server.sign_ins.list()).any(it => it.shearer_id is none)
+    :recount => not tally_of(jo, day).recounts.is_empty()
+    :agree_to_recount => not tally_of(jo, day).recounts[0].answers.is_empty()
+    :approve_recount => tally_of(jo, day).recounts[0].stage is :approved
   }
 }
 
@@ -100,6 +128,15 @@ fn agree_to_a_claim(shed: Shed) {
   answer(shed.tom, id, :agree)
 }
 
+// Likewise. Tom and Ana would both lose, so that each is still asked once their accounts are
+// swapped.
+fn start_a_recount(shed: Shed, is_agreed: Bool) {
+  id = shed.propose(2, [44, 44, 20])
+  if not is_agreed { return }
+  answer_recount(shed.tom, id, :agree(toms_stand))
+  answer_recount(shed.ana, id, :agree(anas_stand))
+}
+
 test "a decision goes through unless what it's about has changed" with scenarios, test_tabs {
   set_time_limit(5m)
   (decision, change) = (each(Decision.all), each(Change.all))
@@ -107,9 +144,19 @@ test "a decision goes through unless what it's about has changed" with scenarios
   play(() => {
     shed = monday()
     if decision is :approve { agree_to_a_claim(shed) }
+    if decision is :agree_to_recount | :approve_recount {
+      start_a_recount(shed, is_agreed: decision is :approve_recount)
+    }
+
     empty_day = shed.jo.send(Server.days.start(shed.shearer_ids, at_glenmore()))
     day = if decision is :remove_day { empty_day } else { shed.day }
-    tab = (if decision is :claim_sheep { shed.mere } else { shed.jo }).open_tab("/days/{day}")
+    person = match decision {
+      :claim_sheep => shed.mere
+      :agree_to_recount => shed.tom
+      else => shed.jo
+    }
+
+    tab = person.open_tab("/days/{day}")
     button = css("dialog button", text: begin(tab, decision))
     make(shed, day, change)
     if has_page_caught_up { wait(10s) }

@@ -82,7 +82,7 @@ pub view Recount(card: RecountCard, with_day: Bool = false, on.move: RecountMove
     if @is_open {
       <Shifts shifts={card.shifts}/>
     } else {
-      <p class="shifts">{card.shifts.map(it => before_and_after(it.side, it.change)).join(", ")}</p>
+      <p class="shifts">{shifts_text(card.shifts)}</p>
     }
     <ol class="trail">
       <Entry text="The contractor proposed it" at={card.made_at} remark={card.reason}/>
@@ -162,6 +162,10 @@ pub view Shifts(shifts: List<Shift>) {
       <SideOfClaim side={shift.side} change={shift.change} scale={@scale}/>
     }
   </div>
+}
+
+pub fn shifts_text(shifts: [Shift]) -> Text {
+  shifts.map(it => before_and_after(it.side, it.change)).join(", ")
 }
 
 fn before_and_after(side: Side, change: Int) -> Text {

@@ -100,14 +100,19 @@ view Preview(tally: Tally, target: Target, sheep: Int, is_locked_out: Bool) {
     workmate={Side { shearer: workmate, count: theirs.count }}
     sheep={if 0 <= sheep <= unclaimed { sheep } else { 0 }}
   />
-  if not workmate.has_account {
-    <p class="muted">"{workmate.name} has no account yet, and will need one to answer."</p>
-  } else if is_locked_out {
-    <p class="muted">
-      "{workmate.name} can't sign in, and so can't answer for now. You can still send the claim."
-    </p>
-  }
+  <SignInWarning shearer={workmate} is_locked_out={is_locked_out} what="claim"/>
   if theirs.losing > 0 or sheep > unclaimed {
     <p class="muted">"You can claim up to {unclaimed} of {workmate.name}'s {theirs.count}."</p>
+  }
+}
+
+// For someone who would have to answer, if they can't.
+pub view SignInWarning(shearer: Shearer, is_locked_out: Bool, what: Str) {
+  if not shearer.has_account {
+    <p class="muted">"{shearer.name} has no account yet, and will need one to answer."</p>
+  } else if is_locked_out {
+    <p class="muted">
+      "{shearer.name} can't sign in, and so can't answer for now. You can still send the {what}."
+    </p>
   }
 }

@@ -11,9 +11,10 @@ import ../../src/sign_off { Summary }
 import ../../src/tally { Tally, TallyRun }
 import ./day_forms { DayEditor, NewStand }
 import ./figures
+import ./recount_form { RecountForm }
 import ./run_form { RunForm }
 
-type OpenForm = run(RunNumber) | details | new_stand(List<Choice>)
+type OpenForm = run(RunNumber) | recount(RunNumber) | details | new_stand(List<Choice>)
 
 pub view DayTools(tally: Tally) {
   var open: OpenForm? = none
@@ -45,6 +46,9 @@ pub view DayTools(tally: Tally) {
       for i, number in @unwritten if i > 0 key number {
         <MenuItem on.click={@open = :run(number)}>"Skip to run {number}"</MenuItem>
       }
+      for run in tally.runs if figures.open_recount(tally, run.number) is none {
+        <MenuItem on.click={@open = :recount(run.number)}>"Recount run {run.number}"</MenuItem>
+      }
       <MenuItem on.click={@open = :new_stand(await Server.days.lineup())}>"Add a stand"</MenuItem>
       <MenuItem on.click={@open = :details}>"Edit the day"</MenuItem>
       if not figures.has_counts(tally) {
@@ -55,6 +59,7 @@ pub view DayTools(tally: Tally) {
 
   match @open {
     some(:run(number)) => <RunForm tally={tally} number={number} on.close={@open = none}/>
+    some(:recount(number)) => <RecountForm tally={tally} number={number} on.close={@open = none}/>
     some(:details) => <DayEditor tally={tally} on.close={@open = none}/>
     some(:new_stand(lineup)) => <NewStand tally={tally} lineup={lineup} on.close={@open = none}/>
     none => {}

@@ -44,13 +44,13 @@ pub view RunForm(tally: Tally, number: RunNumber, on.close) {
   </dialog.Dialog>
 }
 
-view CountField(label: Str, ...Field) {
+pub view CountField(label: Str, ...Field) {
   <Field label={label} inputmode="numeric" required autocomplete="off" .../>
 }
 
-fn typed(text: Str) -> u16? { u16.of(try text.trim().to_int()) }
+pub fn typed(text: Str) -> u16? { u16.of(try text.trim().to_int()) }
 
-fn comparison(total: Int, farmer_count: u16?) -> Text {
+pub fn comparison(total: Int, farmer_count: u16?) -> Text {
   farmers = Int(farmer_count else return "The stands add up to {total}.")
   if total == farmers {
     return "The stands add up to {total}, which matches the farmer."

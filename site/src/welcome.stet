@@ -28,7 +28,7 @@ pub view SampleNotice(is_contractor: Bool) {
   action clear() {
     skip if running
 
-    detail = "The sample's days go, with any counts and claims that were added to them, and so do its shearers."
+    detail = "The sample's days go, with any counts, claims and recounts that were added to them, and so do its shearers."
     if await dialog.confirm("Clear the sample?", detail, accept: "Clear it", is_destructive: true) {
       await Server.sample.clear()
       router.push("/")

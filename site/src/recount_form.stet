@@ -1,0 +1,86 @@
+// The form in which the contractor proposes a recount of a run.
+import calls
+import widgets/dialog
+import ../../share/shed { RunNumber }
+import ../../src/board { Shift, Side }
+import ../../src/recounts
+import ../../src/tally { Cell, Tally }
+import ./claim_card { shifts_text }
+import ./claim_form { SignInWarning }
+import ./figures
+import ./layout { FormButtons }
+import ./run_form { CountField, comparison, typed }
+
+pub view RecountForm(tally: Tally, number: RunNumber, on.close) {
+  live cells: List<Cell> = figures.run(tally, number)?.cells else []
+  live standing = @cells.map(cell => cell.count)
+  live decision = calls.deciding_on(@standing)
+  live locked_out = Server.tally.locked_out(tally.id)
+
+  // These follow what's typed, and a field that she hasn't touched has the count as it stands.
+  // The form reads the fields themselves.
+  var entered = Map<Int, u16?>()
+  var farmers_entry: Text? = none
+  live counts =
+    List.filled_by(@standing.size, stand => { @entered.get(stand) else u16.of(@standing[stand]) })
+
+  <dialog.Dialog aria-label="Recount a run" on.close={on.close()}>
+    <hgroup>
+      <h2>"Recount run {number}"</h2>
+      <p>"Nothing changes until everyone who would lose sheep has agreed, and it's approved."</p>
+    </hgroup>
+    // allow(unchecked-edit): It's refused if the counts have changed since they were shown.
+    <form
+      key={(tally.id, number)}
+      on.submit={
+        _ = await Server.recounts.propose(tally.id, number, @decision.seen, form)
+        await on.close()
+      }
+    >
+      <div class="stand-fields">
+        for stand, count in @standing key stand {
+          <CountField
+            label={tally.shearers[stand].name}
+            name="counts[{stand}]"
+            value="{count}"
+            on.input={@entered[stand] = typed(value)}
+          />
+        }
+      </div>
+      <CountField
+        label="Farmer's count"
+        name="farmer_count"
+        value="{@standing.sum()}"
+        on.input={@farmers_entry = value}
+      />
+      <p role="status">
+        {comparison(
+          @counts.sum(it => Int(it else 0)),
+          typed(@farmers_entry else "{@standing.sum()}"),
+        )}
+      </p>
+      <div>
+        <label>
+          "Why is it being recounted?" <textarea name="reason" rows="2" required></textarea>
+        </label>
+      </div>
+      <Preview tally={tally} cells={@cells} counts={@counts} locked_out={@locked_out else []}/>
+      <FormButtons label="Propose the recount" on.cancel={on.close()}/>
+    </form>
+  </dialog.Dialog>
+}
+
+// What `counts` would do to the run as it stands, and who couldn't answer.
+view Preview(tally: Tally, cells: List<Cell>, counts: List<u16?>, locked_out: List<Size>) {
+  live shifts = tally.shearers.filter_map(shearer => {
+    (cell, count) = (try cells.get(shearer.stand), try try counts.get(shearer.stand))
+    if count == cell.count { return none }
+    Shift { side: Side { shearer, count: cell.count }, change: Int(count) - cell.count }
+  })
+
+  if not @shifts.is_empty() { <p class="changes"><b>{shifts_text(@shifts)}</b></p> }
+  for shift in @shifts if shift.change < 0 key shift.side.shearer.stand {
+    shearer = shift.side.shearer
+    <SignInWarning shearer={shearer} is_locked_out={locked_out.has(shearer.stand)} what="recount"/>
+  }
+}
