@@ -17,6 +17,9 @@ article.open { grid-column: 1 / -1; border-top: 2px solid var(--raddle) }
   article.open { grid-template-columns: minmax(0, 2fr) minmax(0, 3fr) }
   article.open > * { grid-column: 1 }
   article.open > .comparison { grid-area: 1 / 2 / 4; padding-top: .25rem }
+
+  /* A recount's drawing can be several rows deep, and its words stay together at the top. */
+  article.recount.open { grid-template-rows: auto auto 1fr; align-items: start }
 }
 
 .comparison { display: grid; grid-template-columns: repeat(2, minmax(0, 1fr)); align-content: start; align-items: end; gap: 1.25rem }

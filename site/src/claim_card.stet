@@ -64,7 +64,11 @@ pub view Card(card: ClaimCard, with_day: Bool = false, on.move: Move) {
 pub view Recount(card: RecountCard, with_day: Bool = false, on.move: RecountMove) {
   live is_open = card.stage is :open
 
-  <article id={if not with_day { "recount-{card.id.run}-{card.id.number}" }} class.open={@is_open}>
+  <article
+    id={if not with_day { "recount-{card.id.run}-{card.id.number}" }}
+    class="recount"
+    class.open={@is_open}
+  >
     <hgroup>
       <h3>{words.recount_title(card)}</h3>
       <p>
