@@ -1,9 +1,10 @@
 // What each of the rules in state.stet asks of a change to the saved rows.
 import server/saved_state { Tx }
-import ./dispute { Dispute }
+import ./dispute { Dispute, Stand }
 import ./recount { Recount }
 import ./recount_rules
 import ./roles { is_contractor }
+import ./run { Run }
 import ./run_rules
 import ./state { State }
 
@@ -156,22 +157,27 @@ pub fn recounts_are_answered_fairly(before: State, after: State, tx: Tx) -> Bool
 pub fn counts_fall_on_the_shearers_word(before: State, after: State) -> Bool {
   after.runs.all_changes(before.runs, ((day_id, _), old_run, new_run) => {
     (some(was), some(now)) = (old_run, new_run) else return true
-    every number in 0..min(was.recounts.size, now.recounts.size) {
-      was.recounts[number].stage is :approved
-        or now.recounts[number].stage is not :approved
-        or has_each_losers_word(before, day_id, was.recounts[number])
-    }
+    is_approved_with_consent(before, day_id, was, now)
   })
 }
 
-fn has_each_losers_word(db: State, day_id: Str, recount: Recount) -> Bool {
-  every stand in 0..recount.terms.changes.size {
-    recount.terms.changes[stand] >= 0 or recount.steps.any(step => {
-      step.move == :agree(stand)
-        and db.sign_ins.get(step.made_by) is some(shearer_id)
-        and db.days.get(day_id)?.stands.get(stand) == shearer_id
-    })
+fn is_approved_with_consent(db: State, day_id: Str, before: Run, after: Run) -> Bool {
+  every number in 0..min(before.recounts.size, after.recounts.size) {
+    recount = before.recounts[number]
+    recount.stage is :approved
+      or after.recounts[number].stage is not :approved
+      or every stand in 0..recount.terms.changes.size {
+        recount.terms.changes[stand] >= 0 or has_shearers_word(db, day_id, recount, stand)
+      }
   }
+}
+
+fn has_shearers_word(db: State, day_id: Str, recount: Recount, stand: Stand) -> Bool {
+  recount.steps.any(step => {
+    step.move == :agree(stand)
+      and db.sign_ins.get(step.made_by) is some(shearer_id)
+      and db.days.get(day_id)?.stands.get(stand) == shearer_id
+  })
 }
 
 // ## Signing off

@@ -74,6 +74,8 @@ fn add_day(edit db: State, id: Str, stands: [Text], sample: SampleDay) {
 export mutation clear(_: Staff, edit db: State, edit tx: Tx) {
   remove_days(edit db)
   for id in db.shearers.all().keys() {
+    invariant if valid.is_valid(old db) { valid.is_valid(db) }
+
     is_unused = not db.has_had_stand(id)
     if db.shearers.get(id)?.is_sample == true and is_unused { remove_shearer(edit db, tx, id) }
   }
@@ -81,6 +83,7 @@ export mutation clear(_: Staff, edit db: State, edit tx: Tx) {
 
 fn remove_days(edit db: State) {
   claim has_only_lost_samples(old db, db)
+  claim if valid.is_valid(old db) { valid.is_valid(db) }
 
   for id in db.days.all().keys() {
     invariant has_only_lost_samples(old db, db)
