@@ -4,12 +4,13 @@ import calls { Edit }
 import test_tabs { css }
 import server/scenarios { TestClient, kill, start, wait }
 import ../share/shed { Dollars }
-import ../share/stages { Move, Stage }
+import ../share/stages { Move, RecountMove, RecountStage, Stage }
 import ./claims { ClaimId }
-import ./fixture { Shed, answer, monday, monday_as_seen }
+import ./fixture { Shed, answer, answer_recount, monday, monday_as_seen }
 import ./main { play }
 import ./pay { earned }
 import ./people { id_of }
+import ./recounts { Count, RecountId }
 import ./tally { tally_of }
 import ./gang
 import ./inbox
@@ -19,10 +20,13 @@ import ./sign_off
 type Stand = Int where 0 <= it <= 2
 type Person = Int where 0 <= it <= 2  // Mere, Tom or Ana. Jo comes after them.
 type Sheep = Int where 1 <= it <= 30
+type Shift = Int where -30 <= it <= 10
 
 type Event =
   | ask(Person, Stand, Sheep)
-  | move_on(u8)           // Someone takes one of the steps that they may.
+  | move_on(u8)  // Someone takes one of the steps that they may.
+  | propose([Shift; 3])
+  | move_recount_on(u8)
   | swap(Person, Person)  // Two accounts are each let in as the other's shearer.
   | promote(Person)       // and shut out
   | raise(Stand)
@@ -45,6 +49,12 @@ data Claim {
   is_overdue: Bool = false,
 }
 
+data Recount {
+  shifts: List<Int>,
+  agreements: List<(Int, Int)> = [],  // who gave each, and for which stand
+  stage: RecountStage = :open,
+}
+
 data Book {
   accounts: List<Account> = [
     Account { stand: 0, has_been: [0] },
@@ -53,8 +63,10 @@ data Book {
     Account { stand: none, has_been: [], is_contractor: true },
   ],
   first_run: List<Int> = [40, 52, 31],
+  farmer_count: Int = 123,
   rates: List<Dollars> = [2.00, 2.50, 1.75],
   claims: List<Claim> = [],
+  recounts: List<Recount> = [],
   is_signed_off: Bool = false,
 }
 
@@ -99,6 +111,32 @@ fn Book.record(edit self, person: Int, number: Int, move: Move) {
   }
 }
 
+// How many of a stand's sheep the open claims and recounts ask for.
+fn Book.sought(self, stand: Int) -> Int {
+  @claims.filter(it => it.is_open() and it.workmate == stand).sum(it => it.sheep)
+    + @recounts.filter(it => it.stage is :open).sum(it => max(0, -it.shifts[stand]))
+}
+
+fn Book.is_asked(self, it: Recount, stand: Int) -> Bool {
+  it.shifts[stand] < 0
+    and not it.agreements.any(((person, as)) => as == stand and @accounts[person].stand == stand)
+}
+
+fn Book.may_on_recount(self, person: Int, it: Recount, move: RecountMove) -> Bool {
+  Account { stand, has_been, is_contractor } = @accounts[person]
+  it.stage is :open and match move {
+    :agree(at) | :refuse(at) => stand == at and @is_asked(it, at)
+    :approve => is_contractor
+      and has_been.all(at => it.shifts[at] == 0)
+      and [0, 1, 2].all(at => not @is_asked(it, at))
+    :withdraw => is_contractor
+  }
+}
+
+const recount_moves: List<RecountMove> = [
+  :agree(0), :refuse(0), :agree(1), :refuse(1), :agree(2), :refuse(2), :approve, :withdraw,
+]
+
 fn client(shed: Shed, person: Int) -> TestClient {
   [shed.mere, shed.tom, shed.ana, shed.jo][person]
 }
@@ -119,11 +157,10 @@ fn ask(edit book: Book, shed: Shed, person: Int, workmate: Int, sheep: Sheep) {
     return
   }
 
-  sought = book.claims.filter(it => it.is_open() and it.workmate == workmate).sum(it => it.sheep)
   expect is_made
     == (not book.is_signed_off
       and claimant != workmate
-      and sought + sheep <= book.first_run[workmate]
+      and book.sought(workmate) + sheep <= book.first_run[workmate]
       and book.claims.count(it => it.claimant == claimant) < 10)
   if is_made {
     book.claims.push(Claim { claimant, workmate, sheep, asked_by: person })
@@ -154,6 +191,51 @@ fn move_on(edit book: Book, shed: Shed, pick: Int) {
   book.record(person, number, move)
 }
 
+fn propose(edit book: Book, shed: Shed, shifts: [Shift]) {
+  counts = List.filled_by(3, at => max(0, book.first_run[at] + shifts[at]))
+  is_made = goes_through(() => { _ = shed.propose(1, counts.filter_map(it => Count.of(it))) })
+  expect is_made
+    == (not book.is_signed_off
+      and not book.recounts.any(it => it.stage is :open)
+      and counts != book.first_run
+      and [0, 1, 2].all(at => book.sought(at) <= counts[at] <= max(300, book.first_run[at])))
+  if is_made {
+    book.recounts.push(Recount { shifts: List.filled_by(3, at => counts[at] - book.first_run[at]) })
+  }
+}
+
+// As for a claim, on the latest recount, even if that's settled.
+fn move_recount_on(edit book: Book, shed: Shed, pick: Int) {
+  if book.recounts.is_empty() { return }
+  id = RecountId { day_id: shed.day, run: 1, number: book.recounts.size - 1 }
+  var allowed = List<(Int, RecountMove)>()
+  for person in 0..4 {
+    for move in recount_moves {
+      if book.may_on_recount(person, book.recounts[id.number], move) {
+        allowed.push((person, move))
+      } else {
+        expect not goes_through(() => answer_recount(client(shed, person), id, move))
+      }
+    }
+  }
+
+  if allowed.is_empty() { return }
+  yes = allowed.first_where(((_, move)) => move is :agree(_) | :approve)
+  (person, move) = (if pick % 4 < 3 { yes } else { none }) else allowed[pick / 4 % allowed.size]
+  answer_recount(client(shed, person), id, move)
+  edit it = book.recounts[id.number]
+  match move {
+    :agree(stand) => it.agreements.push((person, stand))
+    :refuse(_) => it.stage = :refused
+    :withdraw => it.stage = :withdrawn
+    :approve => {
+      it.stage = :approved
+      book.farmer_count += it.shifts.sum()
+      for at, shift in it.shifts { book.first_run[at] += shift }
+    }
+  }
+}
+
 fn let_in(edit book: Book, shed: Shed, changes: [(Int, Int?)]) {
   jo = shed.jo
   for (person, _) in changes { turn_out(jo, names[person]) }
@@ -170,6 +252,8 @@ fn take_place(edit book: Book, shed: Shed, event: Event) {
   match event {
     :ask(person, workmate, sheep) => ask(edit book, shed, person, workmate, sheep)
     :move_on(pick) => move_on(edit book, shed, pick)
+    :propose(shifts) => propose(edit book, shed, shifts)
+    :move_recount_on(pick) => move_recount_on(edit book, shed, pick)
     :swap(one, other) => if one != other {
       swapped = [(Int(one), book.accounts[other].stand), (Int(other), book.accounts[one].stand)]
       let_in(edit book, shed, swapped)
@@ -192,7 +276,9 @@ fn take_place(edit book: Book, shed: Shed, event: Event) {
     :sign_off => {
       is_signed =
         goes_through(() => jo.send(Server.sign_off.sign(shed.day, monday_as_seen(book.totals()))))
-      expect is_signed == (not book.is_signed_off and not book.claims.any(it => it.is_open()))
+      is_settled =
+        not book.claims.any(it => it.is_open()) and book.recounts.all(it => it.stage is not :open)
+      expect is_signed == (not book.is_signed_off and is_settled)
       if is_signed { book.is_signed_off = true }
     }
     :crash => {
@@ -216,7 +302,15 @@ fn compare(book: Book, shed: Shed) {
       expect card.moves == Move.all.filter(move => book.may(person, book.claims[number], move))
     }
 
-    expect client(shed, person).send(Server.inbox.count())
+    expect tally.runs[0].farmer_count == book.farmer_count
+    expect tally.runs[0].cells.map(cell => cell.losing) == [0, 1, 2].map(at => book.sought(at))
+    expect tally.recounts.map(card => card.stage) == book.recounts.map(it => it.stage)
+    offers =
+      book.recounts.map(it => recount_moves.filter(move => book.may_on_recount(person, it, move)))
+    expect tally.recounts.map(card => copy card.moves) == offers
+
+    recounts_to_answer = offers.count(moves => moves.any(move => move is :agree(_) | :approve))
+    expect client(shed, person).send(Server.inbox.count()) - recounts_to_answer
       == book.claims.count(it => book.may(person, it, :agree) or book.may(person, it, :turn_down))
   }
 }
@@ -245,20 +339,33 @@ fn compare_cards(book: Book, shed: Shed) {
   }
 }
 
-test "the server agrees with a tally book that's kept by hand" (story: Story)
-    with scenarios, test_tabs {
-  set_time_limit(5m)
+fn play_out(story: [Event]) {
   play(() => {
     shed = monday()
     var book = Book {}
-
-    // These give the story something to argue over.
-    opening: List<Event> = [:ask(0, 1, 30), :move_on(0), :ask(2, 0, 3)]
-    for event in opening + story {
+    for event in story {
       take_place(edit book, shed, event)
       compare(book, shed)
     }
 
     compare_cards(book, shed)
   })
+}
+
+test "the server agrees with a tally book that's kept by hand" (story: Story)
+    with scenarios, test_tabs {
+  set_time_limit(5m)
+
+  // These give the story something to argue over.
+  opening: List<Event> = [:ask(0, 1, 30), :move_on(0), :ask(2, 0, 3)]
+  play_out(opening + story)
+}
+
+test "and with a recount under way beside a claim" (story: Story) with scenarios, test_tabs {
+  set_time_limit(5m)
+  opening: List<Event> = [:ask(0, 1, 30), :move_on(0), :propose([3, -20, -1]), :move_recount_on(0)]
+
+  // These take whatever is open as far as it will go.
+  ending: List<Event> = List.filled(4, :move_recount_on(0))
+  play_out(opening + story + ending)
 }
