@@ -119,6 +119,24 @@ test "the form starts afresh after it's cancelled" {
   })
 }
 
+test "what the form says it would change is what its fields hold, however they were redrawn" {
+  play(() => {
+    shed = monday()
+    tab = shed.jo.open_tab("/")
+    fill_in_recount(tab, 1, [("Tom", "25")])
+    shed.rub_out(shed.day, 1)
+    wait(5s)
+    shed.write_up(shed.day, 1, [40, 52, 31])
+    wait(5s)
+    expect fields(tab) == ["40", "25", "31", "123"]
+    expect tab.texts(css(".changes")) == ["Tom 52 → 25"]
+
+    tab.reload()
+    fill_in_recount(tab, 1, [])
+    expect fields(tab) == ["40", "52", "31", "123"] and tab.count(css(".changes")) == 0
+  })
+}
+
 test "the form warns of someone who can't sign in only if they would lose sheep" {
   play(() => {
     shed = monday()

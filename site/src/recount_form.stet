@@ -19,10 +19,10 @@ pub view RecountForm(tally: Tally, number: RunNumber, on.close) {
 
   // These follow what's typed, and a field that she hasn't touched has the count as it stands.
   // The form reads the fields themselves.
-  var entered = Map<Int, u16?>()
+  var entered = Map<Int, Text>()
   var farmers_entry: Text? = none
-  live counts =
-    List.filled_by(@standing.size, stand => { @entered.get(stand) else u16.of(@standing[stand]) })
+  live entries = List.filled_by(@standing.size, at => @entered.get(at) else "{@standing[at]}")
+  live counts = @entries.map(entry => typed(entry))
 
   <dialog.Dialog aria-label="Recount a run" on.close={on.close()}>
     <hgroup>
@@ -38,12 +38,12 @@ pub view RecountForm(tally: Tally, number: RunNumber, on.close) {
       }
     >
       <div class="stand-fields">
-        for stand, count in @standing key stand {
+        for stand, entry in @entries key stand {
           <CountField
             label={tally.shearers[stand].name}
             name="counts[{stand}]"
-            value="{count}"
-            on.input={@entered[stand] = typed(value)}
+            value={entry}
+            on.input={@entered[stand] = value}
           />
         }
       </div>
