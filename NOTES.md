@@ -52,6 +52,7 @@ Days from the sample are the one exception to the other rules. They arrive with 
 - While the account that agreed doesn't sign in as the workmate, the claim still waits for the contractor, but can only be turned down or withdrawn. Letting that account back in as the workmate restores its agreement, and disabling it doesn't undo one.
 - Until a day is signed off, a contractor may propose a recount of any written run that has none open. She gives a reason, and counts that add up to the farmer's, which may stay the same. At least one stand has to change.
 - A recount is a fixed gain or loss for each stand, whatever claims are approved while it's open, so those can take its result past 300. It can't take sheep that open claims ask for. Those that it would take can't be claimed, and nor can those that it would give, until it's approved.
+- A claim form that's open when a recount is approved shows the new counts and can still be sent, as it can after another claim is approved.
 - Each shearer who would lose by a recount agrees or refuses, in any order, even if they proposed it. An answer can't be taken back, and one refusal ends the recount. While the account that agreed doesn't sign in as that shearer, they're asked again. Disabling it doesn't undo its agreement.
 - Once all who would lose have agreed, a contractor may approve the recount, even its proposer. Any contractor may withdraw an open one. A new recount needs fresh agreements.
 - An open recount is marked in the drawing, the headline and the pay sheet as an open claim is, and the farmer's row notes the proposed count. Its card names people as a claim's does. That shows each changed count before and after, as the run stands while it's open, and afterwards as the run stood when it was settled.

@@ -1,6 +1,6 @@
 # Whose Sheep Were Those
 
-A tally book for a shearing gang. The contractor writes up each run against the farmer's count. A shearer who thinks that some of their sheep went on the wrong stand claims them, the workmate agrees or refuses, and the contractor has the final word. The day is drawn as a newspaper would draw it, with a mark for each sheep, the disputed ones in red, and each shearer's usual pace behind. NOTES.md has the rules.
+A tally book for a shearing gang. The contractor writes up each run against the farmer's count. A shearer who thinks that some of their sheep went on the wrong stand claims them, the workmate agrees or refuses, and the contractor has the final word. If a run was miscounted, the contractor proposes a recount from the day's **⋯** menu, and can approve it once everyone who would lose sheep has agreed. The day is drawn as a newspaper would draw it, with a mark for each sheep, the disputed ones in red, and each shearer's usual pace behind. NOTES.md has the rules.
 
 ## Starting it
 
@@ -15,15 +15,19 @@ A tally book for a shearing gang. The contractor writes up each run against the 
 `stet prove` shows all of this, taking Stet's own libraries on trust, including who they say is calling. A proof says nothing of a call that panics, which saves nothing.
 
 ### For every mutation, including any that's added later
-- The counts in a run add up to the farmer's count, and none is below zero.
-- Open claims never ask a stand for more sheep than it has in that run.
+- The counts in a run add up to the farmer's count as recounted, and none is below zero.
+- Open claims and recounts together never ask a stand for more sheep than it has in that run.
 - A claim is made by the account that's on the stand that would gain. It's approved only after the workmate's account has agreed, and that's never the account that made it. The account that agreed still signs in as the workmate when the claim is approved, if it was recorded.
 - The final word is a contractor's, and never that of an account that signs in as either shearer, or ever did.
 - An approval moves exactly the sheep that were claimed. Asking, agreeing and refusing move none.
 - A claim's terms never change, and a settled claim stays settled.
 - Each step of a claim adds one answer to its record, with that move, the account and the time. No answer is edited or removed.
-- A run's written counts are never edited. A run can only be rubbed out in its first 15 minutes, and before any claim. Its writing is then kept as it was, with the time, and is never edited or removed. Nor is its day removed.
-- A day isn't signed off with a claim open. Signing off saves every stand's rates as they were at that moment, and after that its runs and those rates never change.
+- Only a contractor proposes a recount, and a run has at most one open. It's approved only when each shearer who would lose by it has agreed to that recount, from the account that signs in as them at that moment. No other shearer can answer, and no answer is taken back.
+- Only a contractor approves or withdraws a recount. It's never approved by an account that signs in as a shearer whose count it changes, or ever did.
+- Approving a recount makes exactly the gains and losses that were proposed, and brings the farmer's count to the proposed one. No other step changes a count.
+- A recount's terms never change, and a settled one stays settled. Each step adds one answer to its record, with the account and the time, and none is edited or removed.
+- A run's written counts, the farmer's among them, are never edited. A run can only be rubbed out in its first 15 minutes, and before any claim or recount. Its writing is then kept as it was, with the time, and is never edited or removed. Nor is its day removed.
+- A day isn't signed off with a claim or a recount open. Signing off saves every stand's rates as they were at that moment, and after that its runs and those rates never change.
 - Each row of rates is owned by the shearer that it's kept under. Nobody has two stands on a day, every stand has a shearer and a rate, and an account only signs in as someone who is in the gang.
 - Only a contractor changes the gang, the rates and the days, and nobody chooses which shearer they sign in as.
 
@@ -32,12 +36,13 @@ The sample is the exception. Its days are added with their claims already made, 
 The first release didn't record which account made a claim or an answer, or who had been shut out. So a sign-in that ended under that release isn't known. For its claims and the sample's, any account that's known to have been the shearer counts as the author.
 
 ### For today's queries and mutations
-- A day's totals are each stand's counts in its runs, and add up to the farmer's counts.
+- A day's totals are each stand's counts in its runs, and add up to the farmer's counts as recounted.
 - A day's tally is sent with every count that was written on it, as it was written, including the rubbed-out ones that were kept. The first releases kept none.
 - A pay sheet has one line for each day of the week on which that shearer had a stand. Each pays their count times their rate for that sort of sheep, which is the saved rate once the day is signed off. The wages add up those lines, under the right name, for everyone who had a stand. Once there's a real day, the sample's have no lines.
-- Changing a shearer's rates, today's or a signed-off day's, makes no difference to what a workmate gets from the tally, the days, the claims, their pay, their own name or who can't sign in, or from making or answering a claim. That includes refusals. A shearer is never refused their own pay.
+- Changing a shearer's rates, today's or a signed-off day's, makes no difference to what a workmate gets from the tally, the days, the claims, their pay, their own name or who can't sign in, or from making or answering a claim, or answering a recount. That includes refusals. A shearer is never refused their own pay.
 - Someone who has only joined gets no tally, days, claims or pay.
-- Writing up a run, making a claim, answering one and adding a shearer save what was sent. Editing a shearer saves the name and rates that its reply has.
+- Writing up a run, making a claim, answering a claim or a recount, and adding a shearer save what was sent. Editing a shearer saves the name and rates that its reply has.
+- A recount is only proposed on the counts that the call says were shown, and saves the difference from those. Its counts add up to its farmer's count, change at least one stand, and raise none to more than 300.
 - A day is only signed off with the date, the sort of sheep and the totals that the call says were shown. A claim is only made on the writing of the run that it names.
 
 The proof about rates covers the calls that are listed in src/privacy.stet, and not how long they take. The compiler checks that only the pay sheet and three of the contractor's calls can open a row of rates. Two of those only read, and the third is proved to change nothing but one shearer's details and their private rates. That it puts no rate in those details is only tested.
@@ -46,24 +51,25 @@ The proof about rates covers the calls that are listed in src/privacy.stet, and 
 That only a contractor sets someone else's name is checked at each change, and isn't proved. Rows that another release saved are checked when a new one starts: that rates have the right owners, and that runs, stands, shearers, sign-ins and rates fit together.
 
 ## What's only tested
-- Everything on the page, including the drawing, the wording of a claim's answers and the sums of a pay sheet.
+- Everything on the page, including the drawing, the wording of the answers on a card and the sums of a pay sheet.
 - That the page sends what it showed, that a card doesn't put a shearer's name to another account's answer, and that no two shearers' names are drawn alike.
-- Usual pace, the lists of days and claims, the sheep shown as in dispute, the order of what was rubbed out, and that the tally sends each claim as it's saved.
+- Usual pace, the lists of days, claims and recounts, whose turn it is, the sheep shown as in dispute, the order of what was rubbed out, and that the tally sends each claim and recount as it's saved.
+- The counts before and after on a recount's card.
 - That the contractor's other changes save just what was asked for.
-- That a fair request is accepted. It's proved that a run takes a fair claim and each approval, but not that the mutations get that far.
-- That the claim form warns just when the workmate can't sign in.
+- That a fair request is accepted. It's proved that a run takes a fair claim, each of its approvals and a fair recount, and that a recount takes each fair answer, but not that the mutations get that far.
+- That the forms warn just when someone who would lose sheep can't sign in.
 - That only a contractor can tell someone's email address.
 - Races, lost replies, crashes and restarts.
 
 src/model.tests also plays generated stories against a tally book that's kept by hand. `stet test --scripts` runs it all, and opens the built page in Chromium.
 
 ## Whom it trusts
-The contractor types the counts and says which account is whose. The rules tell accounts apart, and not people, so she could pose as a shearer with a second account, and nothing here would stop her. She would have to approve while that account was still let in as them. Once the real shearer is let back in, the claim's card shows that it wasn't their account. An account that she lets in as a shearer sees that shearer's pay. She can make others contractors, and any of them can then demote or disable the rest.
+The contractor types the counts and says which account is whose. The rules tell accounts apart, and not people, so she could pose as a shearer with a second account, and nothing here would stop her. She would have to approve while that account was still let in as them. Once the real shearer is let back in, the claim's or the recount's card shows that it wasn't their account. A recount that only adds sheep needs no shearer's agreement, and the farmer is never asked. An account that she lets in as a shearer sees that shearer's pay. She can make others contractors, and any of them can then demote or disable the rest.
 
 ## The code
-- src/dispute.stet and src/run.stet are the heart of it: a claim's steps, and a run's counts. `claim` is a word of Stet's, so there a shearer's claim is called a dispute.
+- src/dispute.stet, recount.stet and run.stet are the heart of it: a claim's steps, a recount's, and a run's counts. `claim` is a word of Stet's, so there a shearer's claim is called a dispute.
 - src/state.stet has the saved tables and their rules, and src/access.stet says who may see what.
-- src/rules.stet, run_rules.stet, valid.stet, pay_rules.stet and privacy.stet spell out what's proved.
+- src/rules.stet, run_rules.stet, recount_rules.stet, valid.stet, pay_rules.stet and privacy.stet spell out what's proved.
 - site/src/ is the page. graphic.stet and marks.stet draw the tally.
 
 The page uses Stet's look, data tables, sortable list, dialogs, menus, toasts and icons. The tally isn't an extra/data_table, since it's one drawing on a shared scale, with rows in the order of the stands and a phone layout of its own. Shearers are picked from a plain select and not a combobox, since a gang is a dozen names.
