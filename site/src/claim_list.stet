@@ -97,9 +97,11 @@ fn recount_consequence(card: RecountCard, move: RecountMove) -> Text {
       "If the recount is then approved, {loss} will come off your count. You can't take this back."
     }
     :approve => {
-      changes = card.shifts.map(
-        it => "{it.side.shearer.name} {if it.change < 0 { "loses" } else { "gains" }} {it.change.abs()}"
-      )
+      changes = card.shifts.map(it => {
+        verb = if it.change < 0 { "loses" } else { "gains" }
+        "{it.side.shearer.name} {verb} {it.change.abs()}"
+      })
+
       "{locale.list(changes)}, and their pay follows. The farmer's count will be {card.farmer_after.with_commas()}. It's final."
     }
     :refuse(_) | :withdraw => "This ends the whole recount, and every count stays as it is."
