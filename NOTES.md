@@ -1,7 +1,7 @@
 # Notes
 
 ## Open questions
-None.
+- **Should shearers see what a day has earned the gang?** The ticket doesn't say who sees it, and its cases only show it to the contractor. Shearers don't, since it would break rule 15: they see every count, so when 4 sheep move from Tom to Mere and the figure falls by $2.00, she knows that his rate is $0.50 above hers. To show it to them, that rule would have to go.
 
 ## Rules that must always hold
 
@@ -29,10 +29,12 @@ None.
 
 ### Pay
 14. A shearer's pay is their count times their rate for that sort of sheep. Sheep in dispute are paid to the stand that has them. A day that's signed off is paid at the rates that applied at that moment.
-15. No shearer can find out another's rates or pay.
+15. No shearer can find out another's rates or pay. So only a contractor is sent what a day has earned the gang.
+16. What a week's days have earned adds up to that week's "To pay" under Wages, to the cent.
+17. What a real day has earned never changes once it's signed off.
 
 ### The sample
-16. No shearer from outside the sample is ever given a stand on a sample day. A stand that an earlier release gave stays.
+18. No shearer from outside the sample is ever given a stand on a sample day. A stand that an earlier release gave stays.
 
 Days from the sample are the one exception to the other rules. They arrive with claims already made, and clearing the sample removes them whole. They never become real days, and are left out of everyone's pay as soon as there's a real one. That goes for whatever is written on them later, even once they're signed off.
 
@@ -54,10 +56,14 @@ Days from the sample are the one exception to the other rules. They arrive with 
 - A recount is a fixed gain or loss for each stand, whatever claims are approved while it's open, so those can take its result past 300. It can't take sheep that open claims ask for. Those that it would take can't be claimed, and nor can those that it would give, until it's approved.
 - A claim form that's open when a recount is approved shows the new counts and can still be sent, as it can after another claim is approved.
 - Each shearer who would lose by a recount agrees or refuses, in any order, even if they proposed it. An answer can't be taken back, and one refusal ends the recount. While the account that agreed doesn't sign in as that shearer, they're asked again. Disabling it doesn't undo its agreement.
-- Once all who would lose have agreed, a contractor may approve the recount, even its proposer. Any contractor may withdraw an open one. A new recount needs fresh agreements.
+- Once all who would lose have agreed, a contractor may approve the recount, even its proposer. Any contractor may withdraw an open one. A new recount needs fresh agreements, and a run may have any number.
 - An open recount is marked in the drawing, the headline and the pay sheet as an open claim is, and the farmer's row notes the proposed count. Its card names people as a claim's does. That shows each changed count before and after, as the run stands while it's open, and afterwards as the run stood when it was settled.
 - Usual pace is the middle count of a shearer's last 20 runs on the same sort of sheep, on earlier dates, leaving out runs of 0. For a real day it leaves out the sample's too.
 - A new rate applies to every day that isn't signed off. Pay is shown by the week, from Monday.
+- What a day has earned is the sum of what its stands are paid for it, so open claims and recounts don't alter it. A contractor has it in the list of days, and in a sentence under the day's headline. A day with no sheep, even one written up as all 0, has $0.00 and no sentence.
+- A sample day whose pay no longer counts has no sentence, and a dash in the list, which sorts below $0.00.
+- The list of days flags a day's open claims and open recounts, as in "2 open claims and 1 open recount".
+- A pay sheet's "could add" and "could take" each name what's behind that amount, for that shearer in that week: "Open claims", "Open recounts" or "Open claims and recounts".
 - A shearer needs no account to have a stand and be paid, but does to claim or answer. The forms for a claim and a recount warn if someone who would lose sheep has none, or has one that's disabled or whose invitation hasn't been accepted, and they may still be sent.
 - No two shearers share an account, or a name, whatever its case and spacing.
 - A shearer who has left isn't offered a stand, but can still sign in until their account is disabled.
