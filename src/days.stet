@@ -18,6 +18,7 @@ pub data ListedDay {
   flock: Flock,
   sheep: Int,
   open_claims: Int,
+  open_recounts: Int,
   is_signed_off: Bool,
 }
 
@@ -36,7 +37,8 @@ export query list(user: User, db: State) -> List<ListedDay> {
     Day { date, farm, flock, is_signed_off, .. } = row.value()
     (sheep, runs) = (totals.for_shed(db, row.key()), totals.runs_of(db, row.key()))
     open_claims = runs.sum(run => run.disputes.count(it => it.stage.is_open()))
-    ListedDay { id: row.key(), date, farm, flock, sheep, open_claims, is_signed_off }
+    open_recounts = runs.count(run => run.has_open_recount())
+    ListedDay { id: row.key(), date, farm, flock, sheep, open_claims, open_recounts, is_signed_off }
   })
 }
 

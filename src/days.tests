@@ -1,7 +1,7 @@
 import test_tabs { css }
 import server/scenarios { wait }
 import ./account { contractor, joined }
-import ./fixture { answer, monday, toms_stand }
+import ./fixture { answer, answer_recount, monday, toms_stand }
 import ./gang { hire }
 import ./main { play }
 
@@ -70,6 +70,28 @@ test "the days are listed newest first, with their totals and open claims" with 
         "Mon, Mar 1, 2027 | Glenmore | Ewes | 242 | 1 open claim",
         "Fri, Feb 26, 2027 | Glenmore | Lambs | 0 | Not signed off",
       ]
+  })
+}
+
+test "the list flags an open recount as it does an open claim" with test_tabs {
+  play(() => {
+    shed = monday()
+    first = shed.propose(1, [40, 25, 31])
+    tab = shed.ana.open_tab("/days")
+    expect tab.texts(css("td .raddle")) == ["1 open recount"]
+
+    _ = (shed.ask(shed.mere, toms_stand, 4), shed.ask(shed.ana, toms_stand, 1))
+    wait(5s)
+    expect tab.texts(css("td .raddle")) == ["2 open claims and 1 open recount"]
+
+    second = shed.propose(2, [44, 47, 30])
+    wait(5s)
+    expect tab.texts(css("td .raddle")) == ["2 open claims and 2 open recounts"]
+
+    answer_recount(shed.tom, first, :refuse(toms_stand))
+    answer_recount(shed.jo, second, :approve)
+    wait(5s)
+    expect tab.texts(css("td .raddle")) == ["2 open claims"]
   })
 }
 

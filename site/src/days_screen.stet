@@ -30,9 +30,9 @@ view DaysScreen() at "/days" in Shell {
         "sheep" => "{day.sheep.with_commas()}"
         "flock" => "{day.flock.label}"
         "is_signed_off" if day.is_signed_off => "Signed off"
-        "is_signed_off" if day.open_claims == 0 => "Not signed off"
+        "is_signed_off" if day.open_claims + day.open_recounts == 0 => "Not signed off"
         "is_signed_off" => <span class="raddle">
-          {day.open_claims.with_noun("open claim", "open claims")}
+          {words.how_many_open(day.open_claims, day.open_recounts)}
         </span>
         else => "{@table.cell_text(day, field)}"
       }

@@ -76,6 +76,15 @@ pub fn next_on_recount(card: RecountCard) -> Text {
 pub fn how_many_are(matters: [Matter]) -> Text {
   recounts = matters.count(it => it is :recount(_))
   kinds = [(matters.size - recounts, "claim", "claims"), (recounts, "recount", "recounts")]
-  parts = kinds.filter(it => it.0 > 0).map(((count, one, many)) => count.with_noun(one, many))
-  "{locale.list(parts)} {if matters.size == 1 { "is" } else { "are" }}"
+  "{how_many(kinds)} {if matters.size == 1 { "is" } else { "are" }}"
+}
+
+// Such as "1 open recount", or "2 open claims and 1 open recount".
+pub fn how_many_open(claims: Int, recounts: Int) -> Text {
+  how_many([(claims, "open claim", "open claims"), (recounts, "open recount", "open recounts")])
+}
+
+// Each kind is a count, with its noun for one and for many. Those with none are left out.
+fn how_many(kinds: [(Int, Str, Str)]) -> Text {
+  locale.list(kinds.filter(it => it.0 > 0).map(((count, one, many)) => count.with_noun(one, many)))
 }
