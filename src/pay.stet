@@ -15,8 +15,10 @@ import ./valid
 // `earlier` and `later` are days in the nearest weeks that had any shearing.
 pub data Week { monday: time.Date, earlier: time.Date?, later: time.Date? }
 
-// `gaining` and `losing` are the sheep that open claims and recounts would give them and take
-// from them.
+// A number of sheep that open claims and recounts would move, and how many of those are recounts'.
+pub data AtStake { sheep: Int, by_recounts: Int }
+
+// `gaining` and `losing` are what those would give them and take from them.
 pub data PayLine {
   key day_id: Text,
   date: time.Date,
@@ -25,8 +27,8 @@ pub data PayLine {
   sheep: Int,
   rate: Dollars,
   pay: Dollars,
-  gaining: Int,
-  losing: Int,
+  gaining: AtStake,
+  losing: AtStake,
   is_final: Bool,
 }
 
@@ -203,8 +205,14 @@ fn line(db: State, viewer: Viewer, shearer_id: Str, day_id: Str, day: Day) -> Pa
     sheep,
     rate,
     pay: rate * sheep,
-    gaining: runs.sum(run => run.gaining(stand)),
-    losing: runs.sum(run => run.losing(stand)),
+    gaining: AtStake {
+      sheep: runs.sum(run => run.gaining(stand)),
+      by_recounts: runs.sum(run => run.gaining_by_recount(stand)),
+    },
+    losing: AtStake {
+      sheep: runs.sum(run => run.losing(stand)),
+      by_recounts: runs.sum(run => run.losing_by_recount(stand)),
+    },
     is_final: day.is_signed_off,
   }
 }

@@ -2,7 +2,7 @@ import test_tabs { BrowserTab, css }
 import server/scenarios { TestClient, wait }
 import ./account { joined }
 import ./days { at_glenmore }
-import ./fixture { answer, meres_stand, monday, toms_stand }
+import ./fixture { answer, answer_recount, meres_stand, monday, propose, toms_stand }
 import ./main { play }
 
 with scenarios
@@ -92,6 +92,41 @@ test "the pay sheet treats an open recount as it does an open claim" with test_t
     expect tab.texts(css(".stats dd")) == ["$242.50", "97", "$5.00", "$67.50"]
     expect rows(tab, 6)
       == ["Mon, Mar 1, 2027 | Glenmore | 97 ewes | $2.50 | $242.50 | 29 in dispute"]
+  })
+}
+
+// What a shearer's pay sheet says that open claims and recounts could do.
+pub fn at_stake(shearer: TestClient) -> List<Text> {
+  tab = shearer.open_tab("/pay")
+  shown = tab.texts(css(".stats :is(dt, dd)"))[4..].chunks(2).map(pair => pair.join(" "))
+  tab.close()
+  shown
+}
+
+test "each of a pay sheet's labels names what's behind its own amount" with test_tabs {
+  play(() => {
+    shed = monday()
+    (cut, _) = (shed.propose(1, [43, 25, 31]), shed.ask(shed.tom, meres_stand, 1))
+    expect at_stake(shed.tom) == ["Open claims could add $2.50", "Open recounts could take $67.50"]
+    expect at_stake(shed.mere) == ["Open recounts could add $6.00", "Open claims could take $2.00"]
+    expect at_stake(shed.ana).is_empty()
+
+    _ = shed.ask(shed.mere, toms_stand, 4, run: 2)
+    expect at_stake(shed.tom)[1] == "Open claims and recounts could take $77.50"
+    expect at_stake(shed.mere)[0] == "Open claims and recounts could add $14.00"
+
+    answer_recount(shed.tom, cut, :refuse(toms_stand))
+    expect at_stake(shed.tom) == ["Open claims could add $2.50", "Open claims could take $10.00"]
+  })
+}
+
+test "a label covers every day of the week" with test_tabs {
+  play(() => {
+    shed = monday()
+    lambs = shed.jo.send(Server.days.start(shed.shearer_ids, at_glenmore(flock: :lambs)))
+    shed.write_up(lambs, 1, [60, 70, 50])
+    _ = (shed.ask(shed.mere, toms_stand, 4), propose(shed.jo, lambs, 1, [60, 60, 50]))
+    expect at_stake(shed.tom) == ["Open claims and recounts could take $33.00"]
   })
 }
 

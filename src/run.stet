@@ -157,7 +157,14 @@ pub fn Run.losing(self, stand: Stand) -> Int {
 }
 
 pub fn Run.gaining(self, stand: Stand) -> Int {
-  @disputes.sum(it => it.asked_by(stand)) + @recounts.sum(it => it.offered_to(stand))
+  @disputes.sum(it => it.asked_by(stand)) + @gaining_by_recount(stand)
+}
+
+// The open recount's part in each of those.
+pub fn Run.losing_by_recount(self, stand: Stand) -> Int { held_from(@recounts, stand) }
+
+pub fn Run.gaining_by_recount(self, stand: Stand) -> Int {
+  @recounts.sum(it => it.offered_to(stand))
 }
 
 // How many of a stand's sheep no claim or recount is asking for.

@@ -2,7 +2,7 @@
 import icons { Icon }
 import time
 import extra/data_table
-import ../../src/pay { PaySheet, Week }
+import ../../src/pay { AtStake, PaySheet, Week }
 import ./layout { Shell }
 import ./words { day_name, dollars }
 
@@ -23,8 +23,8 @@ view TheirPay(id: Text, week: time.Date? = none) at "/wages/{id}" in Shell {
 }
 
 view Sheet(title: Str, note: Str, sheet: PaySheet) {
-  live could_gain = sheet.lines.sum(line => line.rate * line.gaining)
-  live could_lose = sheet.lines.sum(line => line.rate * line.losing)
+  live could_gain = sheet.lines.sum(line => line.rate * line.gaining.sheep)
+  live could_lose = sheet.lines.sum(line => line.rate * line.losing.sheep)
   live columns = [
     data_table.column("date", "Day"),
     data_table.column("farm", "Farm"),
@@ -40,10 +40,16 @@ view Sheet(title: Str, note: Str, sheet: PaySheet) {
     <div><dt>"Earned"</dt><dd>{dollars(sheet.lines.sum(line => line.pay))}</dd></div>
     <div><dt>"Sheep shorn"</dt><dd>{sheet.lines.sum(line => line.sheep).with_commas()}</dd></div>
     if @could_gain > 0.00 {
-      <div><dt>"Open claims could add"</dt><dd class="raddle">{dollars(@could_gain)}</dd></div>
+      <div>
+        <dt>"{what_is_open(sheet.lines.map(line => line.gaining))} could add"</dt>
+        <dd class="raddle">{dollars(@could_gain)}</dd>
+      </div>
     }
     if @could_lose > 0.00 {
-      <div><dt>"Open claims could take"</dt><dd class="raddle">{dollars(@could_lose)}</dd></div>
+      <div>
+        <dt>"{what_is_open(sheet.lines.map(line => line.losing))} could take"</dt>
+        <dd class="raddle">{dollars(@could_lose)}</dd>
+      </div>
     }
   </dl>
   <data_table.Table table={@table} label={title} empty="No days on a stand this week.">
@@ -54,8 +60,8 @@ view Sheet(title: Str, note: Str, sheet: PaySheet) {
         "sheep" => "{line.sheep.with_commas()} {line.flock.name}"
         "rate" => "{dollars(line.rate)}"
         "pay" => "{dollars(line.pay)}"
-        _ if line.gaining + line.losing > 0 => <span class="raddle">
-          "{line.gaining + line.losing} in dispute"
+        _ if line.gaining.sheep + line.losing.sheep > 0 => <span class="raddle">
+          "{line.gaining.sheep + line.losing.sheep} in dispute"
         </span>
         else => "{standing(line.is_final)}"
       }
@@ -105,6 +111,13 @@ view Heading(title: Str, note: Str, week: Week) {
       <a class="button ghost" href="?week={date}">"Later"<Icon name={icons.chevron_right}/></a>
     }
   </header>
+}
+
+// Names what's behind an amount that could be added or taken.
+fn what_is_open(stakes: [AtStake]) -> Str {
+  if stakes.all(it => it.by_recounts == 0) { return "Open claims" }
+  if stakes.all(it => it.by_recounts == it.sheep) { return "Open recounts" }
+  "Open claims and recounts"
 }
 
 fn standing(is_final: Bool) -> Str {
