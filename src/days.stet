@@ -3,9 +3,10 @@ import calls { Edit, Seen }
 import fields
 import time
 import server/backend { Staff, Tx, User }
-import ../share/shed { Flock, max_stands, sample_is_closed }
-import ./access
+import ../share/shed { Dollars, Flock, max_stands, sample_is_closed }
+import ./access { Viewer }
 import ./day { Day, FarmName }
+import ./earnings
 import ./state { Shearer, State }
 import ./totals
 
@@ -17,6 +18,7 @@ pub data ListedDay {
   farm: Text,
   flock: Flock,
   sheep: Int,
+  earned: Dollars?,  // none for a shearer, or if the day's pay doesn't count
   open_claims: Int,
   open_recounts: Int,
   is_signed_off: Bool,
@@ -32,14 +34,23 @@ pub fn details_of(day: Day) -> Details {
 export query list(user: User, db: State) -> List<ListedDay> {
   claim if succeeds { access.is_let_in(db, user) }
 
-  _ = access.viewer(db, user)
-  db.days.all_by(it => it.date).reversed().map(row => {
-    Day { date, farm, flock, is_signed_off, .. } = row.value()
-    (sheep, runs) = (totals.for_shed(db, row.key()), totals.runs_of(db, row.key()))
-    open_claims = runs.sum(run => run.disputes.count(it => it.stage.is_open()))
-    open_recounts = runs.count(run => run.has_open_recount())
-    ListedDay { id: row.key(), date, farm, flock, sheep, open_claims, open_recounts, is_signed_off }
-  })
+  viewer = access.viewer(db, user)
+  db.days.all_by(it => it.date).reversed().map(row => listed(db, viewer, row.key(), row.value()))
+}
+
+fn listed(db: State, viewer: Viewer, id: Str, day: Day) -> ListedDay {
+  runs = totals.runs_of(db, id)
+  ListedDay {
+    id,
+    date: day.date,
+    farm: day.farm,
+    flock: day.flock,
+    sheep: totals.for_shed(db, id),
+    earned: earnings.of_day(db, viewer, id, day),
+    open_claims: runs.sum(run => run.disputes.count(it => it.stage.is_open())),
+    open_recounts: runs.count(run => run.has_open_recount()),
+    is_signed_off: day.is_signed_off,
+  }
 }
 
 pub data Choice { key id: Text, name: Text, is_on_board: Bool, is_sample: Bool }

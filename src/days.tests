@@ -73,6 +73,19 @@ test "the days are listed newest first, with their totals and open claims" with 
   })
 }
 
+test "the list can be sorted and searched" with test_tabs {
+  play(() => {
+    shed = monday()
+    _ = shed.jo.send(Server.days.start(shed.shearer_ids, at_glenmore("2027-02-26", :lambs)))
+    tab = shed.jo.open_tab("/days")
+    tab.click(each("Day", "Shorn"))
+    expect tab.texts(css("td:nth-child(3)")) == ["Lambs", "Ewes"]
+    tab.type(css("input[type=search]"), "ewes")
+    wait(1s)
+    expect tab.texts(css("td:nth-child(4)")) == ["242"]
+  })
+}
+
 test "the list flags an open recount as it does an open claim" with test_tabs {
   play(() => {
     shed = monday()

@@ -13,6 +13,7 @@ import server/http
 import server/private_rows
 import server/saved_state
 import ./access
+import ./earnings
 import ./gang
 import ./pay
 import ./people
@@ -23,9 +24,10 @@ import ./state { database }
 // Only access.open_private can look inside a shearer's rates.
 claim never uses private_rows.read_as except [access.open_private]
 
-// These are the only exports that have it do so. All but pay.sheet are for the contractor, and
-// privacy.stet proves that one keeps a workmate's rates out of its reply.
-claim never uses access.open_private except [pay.sheet, pay.wages, gang.list, gang.update]
+// Only these have it do so. All but pay.sheet are for the contractor, and privacy.stet proves that
+// one keeps a workmate's rates out of its reply. earnings.of_day gives anyone else nothing.
+claim never uses access.open_private
+  except [pay.sheet, pay.wages, gang.list, gang.update, earnings.of_day]
 
 fn main() {
   system.private_file_modes()  // so that this machine's other users can't read what it saves

@@ -152,7 +152,7 @@ fn paid_days(db: State) -> List<(Text, Day)> {
     }
   }
 
-  has_real_day = every_day.any(((_, day)) => not day.is_sample)
+  has_real_day = db.has_real_day()
   every_day.filter(((_, day)) => not (day.is_sample and has_real_day))
 }
 

@@ -95,6 +95,14 @@ pub fn State.has_had_stand(self, shearer_id: Str) -> Bool {
   @days.all().values().any(day => day.stands.has(shearer_id))
 }
 
+pub fn State.has_real_day(self) -> Bool {
+  for row in @days.all() {
+    if not row.value().is_sample { return true }
+  }
+
+  false
+}
+
 pub fn State.is_signed_off(self, day_id: Str) -> Bool { @days.get(day_id)?.is_signed_off == true }
 
 // Whether a run has ever been written up, even if it was then rubbed out.

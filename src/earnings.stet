@@ -1,0 +1,21 @@
+// What a day has earned the gang. Only a contractor gets it. A shearer sees every count, so they
+// could work out a workmate's rate from the figure, or from how it moves when sheep do.
+import ../share/shed { Dollars }
+import ./access { Viewer }
+import ./day { Day }
+import ./state { State }
+import ./totals
+
+// Returns none for a shearer, and for a sample day whose pay no longer counts.
+pub fn of_day(db: State, viewer: Viewer, day_id: Str, day: Day) -> Dollars? {
+  if not viewer.is_contractor or (day.is_sample and db.has_real_day()) { return none }
+
+  var earned: Dollars = 0.00
+  for stand, sheep in totals.by_stand(db, day_id) {
+    rates =
+      access.rates_on(db, viewer, day.stands[stand], day_id) else panic("every stand has a rate")
+    earned += rates.for_flock(day.flock) * sheep
+  }
+
+  earned
+}

@@ -1,0 +1,120 @@
+import calls { Edit }
+import test_tabs { BrowserTab, css }
+import time
+import server/scenarios { TestClient, wait }
+import ./account { contractor }
+import ./days { at_glenmore }
+import ./fixture { answer, answer_recount, monday, toms_stand }
+import ./gang { hire }
+import ./main { play }
+import ./pay { at_stake }
+import ./people { id_of }
+import ./sample { load_sample }
+
+with scenarios, test_tabs
+
+// Each row's Shorn, Earned and Standing, once the list has caught up.
+fn rows(tab: BrowserTab) -> List<Text> {
+  wait(5s)
+  tab.texts(css("tbody td")).chunks(6).map(row => row[3..].join(" | "))
+}
+
+fn column(tab: BrowserTab) -> List<Text> {
+  wait(5s)
+  tab.texts(css("tbody td:nth-child(5)"))
+}
+
+test "open claims and recounts don't alter the figure, and approved ones do" {
+  play(() => {
+    shed = monday()
+    tab = shed.jo.open_tab("/days")
+    expect tab.texts(css("th")) == ["Day", "Farm", "Sort", "Shorn", "Earned", "Standing"]
+    recount = shed.propose(1, [40, 25, 31])
+    expect rows(tab) == ["242 | $517.25 | 1 open recount"]
+    expect at_stake(shed.tom) == ["Open recounts could take $67.50"]
+
+    id = shed.ask(shed.mere, toms_stand, 4)
+    expect rows(tab) == ["242 | $517.25 | 1 open claim and 1 open recount"]
+    expect at_stake(shed.tom) == ["Open claims and recounts could take $77.50"]
+    expect at_stake(shed.mere) == ["Open claims could add $8.00"]
+
+    answer_recount(shed.tom, recount, :agree(toms_stand))
+    answer_recount(shed.jo, recount, :approve)
+    expect rows(tab) == ["215 | $449.75 | 1 open claim"]
+
+    answer(shed.tom, id, :agree)
+    answer(shed.jo, id, :approve)
+    expect rows(tab) == ["215 | $447.75 | Not signed off"]
+  })
+}
+
+test "the figure follows a late stand, a run that's rubbed out and a change of sheep" {
+  play(() => {
+    shed = monday()
+    tab = shed.jo.open_tab("/days")
+    shed.jo.send(Server.days.add_stand(shed.day, hire("Kim", 2.20)))
+    expect column(tab) == ["$517.25"]
+    shed.write_up(shed.day, 3, [10, 10, 10, 20])
+    expect column(tab) == ["$623.75"]
+    shed.rub_out(shed.day, 3)
+    expect column(tab) == ["$517.25"]
+    _ = shed.jo.send(
+      Server.days.update(shed.day, Edit.of(at_glenmore(), at_glenmore(flock: :lambs)))
+    )
+    expect column(tab) == ["$468.85"]
+  })
+}
+
+test "the list sorts by the amount, and not by how it's written" {
+  play(() => {
+    shed = monday()
+    _ = shed.jo.send(Server.days.start(shed.shearer_ids, at_glenmore()))
+    big = shed.jo.send(Server.days.start(shed.shearer_ids, at_glenmore()))
+    shed.write_up(big, 1, [168, 194, 122])
+    tab = shed.jo.open_tab("/days")
+    tab.click("Earned")
+    expect column(tab) == ["$0.00", "$517.25", "$1,034.50"]
+    tab.click("Earned")
+    expect column(tab) == ["$1,034.50", "$517.25", "$0.00"]
+  })
+}
+
+fn to_pay(jo: TestClient, week_of: time.Date) -> Dollars {
+  jo.send(Server.pay.wages(week_of)).rows.sum(row => row.pay)
+}
+
+test "the sample's days add up to their weeks' wages, until a real day leaves them a dash" {
+  play(() => {
+    (ids, jo) = (load_sample(), contractor())
+    sample = jo.send(Server.days.list())
+    expect sample.any(day => day.is_signed_off) and sample.any(day => not day.is_signed_off)
+    expect Set.of(sample.map(day => day.date.monday())).size == 2
+    for day in sample {
+      week = sample.filter(it => it.date.monday() == day.date.monday())
+      expect week.sum(it => it.earned else panic("each has a figure"))
+        == to_pay(jo, day.date)
+        > 0.00
+    }
+
+    tab = jo.open_tab("/days")
+    _ = jo.send(Server.days.start(ids, at_glenmore()))
+    dashes: List<Text> = List.filled(sample.size, "—")
+    tab.click("Earned")
+    expect column(tab) == dashes + ["$0.00"]
+    tab.click("Earned")
+    expect column(tab) == ["$0.00"] + dashes
+  })
+}
+
+test "a shearer's list has no figure, unless they're made a contractor" {
+  play(() => {
+    shed = monday()
+    expect shed.mere.send(Server.days.list()).map(day => day.earned) == [none]
+    tab = shed.mere.open_tab("/days")
+    expect tab.texts(css("th")) == ["Day", "Farm", "Sort", "Shorn", "Standing"]
+
+    shed.jo.send(Server.people.set_role(id_of(shed.jo, "mere"), :contractor))
+    tab.reload()
+    expect column(tab) == ["$517.25"]
+  })
+}
