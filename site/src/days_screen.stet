@@ -24,7 +24,7 @@ view DaysScreen() at "/days" in Shell {
     data_table.column("day.flock", "Sort"),
     data_table.column("day.sheep", "Shorn"),
     data_table.column("earned_order", "Earned", searchable: false),
-    data_table.column("day.is_signed_off", "Standing"),
+    data_table.column("day.is_signed_off", "Standing", cell_class: "wrap"),
   ].filter(column => @me.is_contractor or column.field != "earned_order")
   live table = data_table.table(@all_days.map(row_for), row => row.day.id, @columns)
 
