@@ -1,15 +1,18 @@
 import calls { Edit }
 import test_tabs { BrowserTab, css }
 import time
-import server/scenarios { TestClient, wait }
+import server/scenarios { TestClient, kill, start, wait }
+import ../share/shed { Rate }
 import ./account { contractor }
 import ./days { at_glenmore }
-import ./fixture { answer, answer_recount, monday, toms_stand }
+import ./fixture { Shed, answer, answer_recount, monday, monday_as_seen, toms_stand }
 import ./gang { hire }
 import ./main { play }
 import ./pay { at_stake }
 import ./people { id_of }
 import ./sample { load_sample }
+import ./sign_off
+import ./tally { tally_of }
 
 with scenarios, test_tabs
 
@@ -22,6 +25,29 @@ fn rows(tab: BrowserTab) -> List<Text> {
 fn column(tab: BrowserTab) -> List<Text> {
   wait(5s)
   tab.texts(css("tbody td:nth-child(5)"))
+}
+
+fn sentence(tab: BrowserTab) -> List<Text> {
+  wait(5s)
+  tab.texts(css(".earned"))
+}
+
+test "her open tally follows a claim once it's approved" {
+  play(() => {
+    shed = monday()
+    (list, tally) = (shed.jo.open_tab("/days"), shed.jo.open_tab("/"))
+    expect rows(list) == ["242 | $517.25 | Not signed off"]
+    expect sentence(tally) == ["The gang has earned $517.25 so far."]
+
+    id = shed.ask(shed.mere, toms_stand, 4)
+    answer(shed.tom, id, :agree)
+    expect sentence(tally) == ["The gang has earned $517.25 so far."]
+
+    answer(shed.jo, id, :approve)
+    expect sentence(tally) == ["The gang has earned $515.25 so far."]
+    expect tally.texts(css("h1")) == ["242 ewes shorn at Glenmore"]
+    expect rows(list) == ["242 | $515.25 | Not signed off"]
+  })
 }
 
 test "open claims and recounts don't alter the figure, and approved ones do" {
@@ -45,6 +71,52 @@ test "open claims and recounts don't alter the figure, and approved ones do" {
     answer(shed.tom, id, :agree)
     answer(shed.jo, id, :approve)
     expect rows(tab) == ["215 | $447.75 | Not signed off"]
+  })
+}
+
+fn set_toms_rate(shed: Shed, ewes: Rate) {
+  tom = copy shed.jo.send(Server.gang.list())[toms_stand]
+  change = Edit.of(tom.details, gang.Details { ..tom.details, ewes })
+  _ = shed.jo.send(Server.gang.update(tom.id, change))
+}
+
+test "the figure follows a new rate until the day is signed off, and then stays" {
+  play(() => {
+    shed = monday()
+    tab = shed.jo.open_tab("/days/{shed.day}")
+    set_toms_rate(shed, 3.00)
+    expect sentence(tab) == ["The gang has earned $565.75 so far."]
+    shed.jo.send(Server.sign_off.sign(shed.day, monday_as_seen([84, 97, 61])))
+    expect sentence(tab) == ["The gang earned $565.75."]
+    set_toms_rate(shed, 3.50)
+    expect sentence(tab) == ["The gang earned $565.75."]
+    kill()
+    start([])
+    tab.reload()
+    expect sentence(tab) == ["The gang earned $565.75."]
+
+    lambs = shed.jo.send(Server.days.start(shed.shearer_ids, at_glenmore(flock: :lambs)))
+    shed.write_up(lambs, 1, [60, 70, 50])
+    tab.visit("/days")
+    expect column(tab) == ["$346.50", "$565.75"]
+    tab.visit("/wages")
+    expect tab.texts(css(".stats dd"))[0] == "$912.25"
+  })
+}
+
+test "a day with no sheep has $0.00 in the list, and no sentence" {
+  play(() => {
+    shed = monday()
+    day = shed.jo.send(Server.days.start(shed.shearer_ids, at_glenmore()))
+    (list, tally) = (shed.jo.open_tab("/days"), shed.jo.open_tab("/days/{day}"))
+    expect column(list) == ["$0.00", "$517.25"] and sentence(tally).is_empty()
+    shed.write_up(day, 1, [40, 52, 31])
+    expect column(list) == ["$264.25", "$517.25"]
+    expect sentence(tally) == ["The gang has earned $264.25 so far."]
+    shed.rub_out(day, 1)
+    expect column(list) == ["$0.00", "$517.25"] and sentence(tally).is_empty()
+    shed.write_up(day, 1, [0, 0, 0])
+    expect column(list) == ["$0.00", "$517.25"] and sentence(tally).is_empty()
   })
 }
 
@@ -96,8 +168,15 @@ test "the sample's days add up to their weeks' wages, until a real day leaves th
         > 0.00
     }
 
-    tab = jo.open_tab("/days")
+    tab = jo.open_tab("/")
+    expect sentence(tab).size == 1
     _ = jo.send(Server.days.start(ids, at_glenmore()))
+    for day in sample {
+      tab.visit("/days/{day.id}")
+      expect tab.has_text(css("h1"), day.farm) and sentence(tab).is_empty()
+    }
+
+    tab.visit("/days")
     dashes: List<Text> = List.filled(sample.size, "—")
     tab.click("Earned")
     expect column(tab) == dashes + ["$0.00"]
@@ -106,11 +185,14 @@ test "the sample's days add up to their weeks' wages, until a real day leaves th
   })
 }
 
-test "a shearer's list has no figure, unless they're made a contractor" {
+test "a shearer isn't sent the figure, unless they're made a contractor" {
   play(() => {
     shed = monday()
     expect shed.mere.send(Server.days.list()).map(day => day.earned) == [none]
-    tab = shed.mere.open_tab("/days")
+    expect tally_of(shed.mere, shed.day).earned is none
+    tab = shed.mere.open_tab("/")
+    expect tab.texts(css("h1")) == ["242 ewes shorn at Glenmore"] and sentence(tab).is_empty()
+    tab.visit("/days")
     expect tab.texts(css("th")) == ["Day", "Farm", "Sort", "Shorn", "Standing"]
 
     shed.jo.send(Server.people.set_role(id_of(shed.jo, "mere"), :contractor))

@@ -1,12 +1,14 @@
-// A day's tally, which everyone who has been let in may see. Nothing here depends on anyone's pay.
+// A day's tally, which everyone who has been let in may see. Only a contractor's depends on
+// anyone's pay.
 import fields
 import server/backend { Now, User }
 import server/members { Members }
-import ../share/shed { RunNumber }
+import ../share/shed { Dollars, RunNumber }
 import ./access
 import ./board { Board, ClaimCard, RecountCard, Shearer }
 import ./days
 import ./dispute { Stand }
+import ./earnings
 import ./run { HeadCount, RubbedOut, Run, time_to_rub_out }
 import ./state { State, database }
 import ./totals
@@ -42,6 +44,7 @@ pub data Tally {
   is_sample: Bool,
   shearers: List<Shearer>,
   totals: List<Int>,  // by stand
+  earned: Dollars?,   // none for a shearer, or if the day's pay doesn't count
   runs: List<TallyRun>,
   rubbed_out: List<RubbedOutRun>,  // in the order that they were written
   claims: List<ClaimCard>,
@@ -79,6 +82,7 @@ export query of_day(user: User, db: State, now: Now, id: Text?) -> Tally? {
     is_sample: board.day.is_sample,
     shearers: board.shearers,
     totals: totals.by_stand(db, day_id),
+    earned: earnings.of_day(db, viewer, day_id, board.day),
     runs: board.runs.map((number, run) => shown_run(number, run, may_change, now)),
     rubbed_out: rubbed_out_of(db, day_id),
     claims: board.cards(now),

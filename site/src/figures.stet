@@ -3,6 +3,7 @@ import locale
 import ../../share/shed { runs_in_a_day }
 import ../../src/board { Matter, RecountCard }
 import ../../src/tally { Tally, TallyRun }
+import ./words { dollars }
 
 pub fn run(tally: Tally, number: Int) -> read TallyRun? {
   tally.runs.first_where(it => it.number == number)
@@ -68,4 +69,12 @@ pub fn summary(tally: Tally) -> Text {
   }
 
   "After {progress}, {locale.list(leaders)} {verb} the top tally, {best.with_commas()}."
+}
+
+// Returns none if the day has no sheep, or no figure that this person is sent.
+pub fn earnings(tally: Tally) -> Text? {
+  if farmer_total(tally) == 0 { return none }
+  amount = dollars(try tally.earned)
+  if tally.is_signed_off { return "The gang earned {amount}." }
+  "The gang has earned {amount} so far."
 }

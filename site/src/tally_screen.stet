@@ -46,6 +46,7 @@ view DayPage(tally: Tally) {
         if @in_dispute > 0 { ", " <span class="raddle">"{@in_dispute} in dispute"</span> }
       </h1>
       <p class="summary">{figures.summary(tally)}</p>
+      if figures.earnings(tally) is some(sentence) { <p class="earned">{sentence}</p> }
       <YourTurn cards={@open_cards.filter(is_my_turn)}/>
     </div>
     if tally.may_change { <DayTools tally={tally}/> }
