@@ -16,6 +16,7 @@ import ./gang
 import ./inbox
 import ./sign_ins { turn_out }
 import ./sign_off
+import ./days
 
 type Stand = Int where 0 <= it <= 2
 type Person = Int where 0 <= it <= 2  // Mere, Tom or Ana. Jo comes after them.
@@ -292,10 +293,23 @@ fn compare(book: Book, shed: Shed) {
   pay: List<Dollars> = List.filled_by(3, stand => book.rates[stand] * book.totals()[stand])
   expect shed.jo.send(Server.pay.wages(none)).rows.map(row => row.pay) == pay
   for person, account in book.accounts {
-    if account.stand is some(stand) { expect earned(client(shed, person)) == pay[stand] }
+    if account.stand is some(stand) {
+      expect earned(client(shed, person)) == pay[stand]
+      line = copy client(shed, person).send(Server.pay.sheet(none, none)).lines[0]
+      shift = book.recounts.filter(it => it.stage is :open).sum(it => it.shifts[stand])
+      expect (line.gaining.by_recounts, line.losing.by_recounts) == (max(0, shift), max(0, -shift))
+    }
+
     if account.stand is none and not account.is_contractor { continue }
     tally = tally_of(client(shed, person), shed.day)
     expect tally.totals == book.totals()
+
+    figure = if account.is_contractor { some(pay.sum()) } else { none }
+    listed = copy client(shed, person).send(Server.days.list())[0]
+    expect tally.earned == figure and listed.earned == figure
+    expect listed.open_claims == book.claims.count(it => it.is_open())
+    expect listed.open_recounts == book.recounts.count(it => it.stage is :open)
+
     expect tally.runs[0].cells.map(cell => cell.count) == book.first_run
     expect tally.claims.map(card => card.stage) == book.claims.map(it => it.stage)
     for number, card in tally.claims {
