@@ -7,8 +7,11 @@ import ../share/shed { Dollars, Flock, max_stands, sample_is_closed }
 import ./access { Viewer }
 import ./day { Day, FarmName }
 import ./earnings
+import ./pay_rules
+import ./roles
 import ./state { Shearer, State }
 import ./totals
+import ./valid
 
 pub data Details { date: time.Date, farm: FarmName, flock: Flock }
 
@@ -33,12 +36,31 @@ pub fn details_of(day: Day) -> Details {
 // The newest day is first.
 export query list(user: User, db: State) -> List<ListedDay> {
   claim if succeeds { access.is_let_in(db, user) }
+  claim if succeeds and roles.is_contractor(user.role) and valid.is_valid(db) {
+    pay_rules.has_every_figure(db, result)
+  }
 
   viewer = access.viewer(db, user)
-  db.days.all_by(it => it.date).reversed().map(row => listed(db, viewer, row.key(), row.value()))
+  newest_first(db).map(((id, day)) => listed(db, viewer, id, day))
+}
+
+// This sorts them itself, since a proof can't tell that the index by date has every day.
+fn newest_first(db: State) -> List<(Text, Day)> {
+  claim result.all_distinct(entry => entry.0)
+  claim every (id, day) in result { db.days.row(id) == day }
+  claim every id: Text {
+    not db.days.has(id) or any entry in result { entry.0 == id }
+  }
+
+  db.days.all().to_list().sorted_by(((_, day)) => day.date).reversed()
 }
 
 fn listed(db: State, viewer: Viewer, id: Str, day: Day) -> ListedDay {
+  claim result.id == id and result.date == day.date
+  claim if viewer.is_contractor and valid.is_valid(db) and db.days.row(id) == day {
+    pay_rules.is_days_figure(db, id, result.earned)
+  }
+
   runs = totals.runs_of(db, id)
   ListedDay {
     id,

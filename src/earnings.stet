@@ -3,15 +3,26 @@
 import ../share/shed { Dollars }
 import ./access { Viewer }
 import ./day { Day }
+import ./pay_rules
 import ./state { State }
 import ./totals
+import ./valid
 
 // Returns none for a shearer, and for a sample day whose pay no longer counts.
 pub fn of_day(db: State, viewer: Viewer, day_id: Str, day: Day) -> Dollars? {
+  claim viewer.is_contractor or result is none
+  claim if viewer.is_contractor and valid.is_valid(db) and db.days.row(day_id) == day {
+    pay_rules.is_days_figure(db, day_id, result)
+  }
+
   if not viewer.is_contractor or (day.is_sample and db.has_real_day()) { return none }
 
   var earned: Dollars = 0.00
   for stand, sheep in totals.by_stand(db, day_id) {
+    invariant if valid.is_valid(db) and db.days.row(day_id) == day {
+      earned.units == day.stands[..stand].sum(id => pay_rules.cents_owed(db, id, day_id))
+    }
+
     rates =
       access.rates_on(db, viewer, day.stands[stand], day_id) else panic("every stand has a rate")
     earned += rates.for_flock(day.flock) * sheep

@@ -14,6 +14,7 @@ import server/private_rows
 import server/saved_state
 import ./access
 import ./earnings
+import ./earnings_proofs
 import ./gang
 import ./pay
 import ./people
@@ -26,8 +27,13 @@ claim never uses private_rows.read_as except [access.open_private]
 
 // Only these have it do so. All but pay.sheet are for the contractor, and privacy.stet proves that
 // one keeps a workmate's rates out of its reply. earnings.of_day gives anyone else nothing.
-claim never uses access.open_private
-  except [pay.sheet, pay.wages, gang.list, gang.update, earnings.of_day]
+claim never uses access.open_private except [
+  pay.sheet,
+  pay.wages,
+  gang.list,
+  gang.update,
+  earnings.of_day,
+]
 
 fn main() {
   system.private_file_modes()  // so that this machine's other users can't read what it saves

@@ -1,8 +1,10 @@
-// What a shearer is owed, for the claims in pay.stet. This says it over again from the saved rows,
-// without calling the code that works it out. None of it runs.
+// What a shearer is owed, for the claims in pay.stet and earnings.stet. This says it over again
+// from the saved rows, without calling the code that works it out. None of it runs.
 import time
 import server/private_rows
+import ../share/shed { Dollars, RunNumber }
 import ./day { Day }
+import ./days { ListedDay }
 import ./pay { PayLine, Wage }
 import ./state { State }
 import ./totals
@@ -87,6 +89,33 @@ pub spec fn is_days_pay(db: State, shearer_id: Str, line: PayLine) -> Bool {
     and line.pay.units == line.rate.units * line.sheep
 }
 
+// Every day is listed once, with its date and its figure.
+pub spec fn has_every_figure(db: State, listed: [ListedDay]) -> Bool {
+  every day in listed {
+    db.days.row(day.id)?.date == day.date and is_days_figure(db, day.id, day.earned)
+  }
+    and listed.all_distinct(day => day.id)
+    and every id: Text {
+      not db.days.has(id) or any day in listed { day.id == id }
+    }
+}
+
+// A day's figure is the sum of what its stands are paid for it. It has none unless its pay counts.
+pub spec fn is_days_figure(db: State, day_id: Str, figure: Dollars?) -> Bool {
+  db.days.row(day_id) is some(day)
+    and if is_paid(db, day) {
+      figure?.units == day.stands.sum(id => cents_owed(db, id, day_id))
+    } else {
+      figure is none
+    }
+}
+
+pub spec fn cents_owed(db: State, shearer_id: Str, day_id: Str) -> Int {
+  day = db.days.row(day_id) else return 0
+  stand = day.stands.find(shearer_id) else return 0
+  (cents_a_head(db, shearer_id, day_id, day) else 0) * totals.shorn(db, day_id, stand)
+}
+
 // A day that's signed off is paid at the rates that were saved with it, and any other at today's.
 spec fn cents_a_head(db: State, shearer_id: Str, day_id: Str, day: Day) -> Int? {
   stored = try if day.is_signed_off {
@@ -101,4 +130,22 @@ spec fn cents_a_head(db: State, shearer_id: Str, day_id: Str, day: Day) -> Int? 
     :hoggets => rates.hoggets.units
     :lambs => rates.lambs.units
   }
+}
+
+// A change leaves alone every row that a real, signed-off day's pay is worked out from.
+pub spec fn keeps_final_rows(before: State, after: State) -> Bool {
+  every id: Text {
+    not is_final(before, id) or after.days.row(id) == before.days.row(id)
+  }
+    and every key: (Text, RunNumber) {
+      not is_final(before, key.0) or identical(after.runs.row(key), before.runs.row(key))
+    }
+    and every key: (Text, Text) {
+      not is_final(before, key.0)
+        or identical(after.final_rates.row(key), before.final_rates.row(key))
+    }
+}
+
+pub spec fn is_final(db: State, day_id: Str) -> Bool {
+  db.days.row(day_id) is some(day) and day.is_signed_off and not day.is_sample
 }

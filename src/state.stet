@@ -7,6 +7,7 @@ import server/store
 import ../share/shed { Flock, Rate, RunNumber, runs_in_a_day }
 import ./day { Day, DayIndexes }
 import ./dispute { Party }
+import ./pay_rules
 import ./roles { Role, is_contractor }
 import ./rules
 import ./run { RubbedOut, Run, RunIndexes }
@@ -96,6 +97,8 @@ pub fn State.has_had_stand(self, shearer_id: Str) -> Bool {
 }
 
 pub fn State.has_real_day(self) -> Bool {
+  claim result == any id: Text { @days.row(id)?.is_sample == false }
+
   for row in @days.all() {
     if not row.value().is_sample { return true }
   }
@@ -336,6 +339,7 @@ pub State is saved_state.Stored {
 
     if not tx.skips_proof {
       proved require if valid.is_valid(before) { valid.is_valid(after) }
+      proved require pay_rules.keeps_final_rows(before, after)
     }
   }
 

@@ -9,9 +9,12 @@ import ./board { Board, ClaimCard, RecountCard, Shearer }
 import ./days
 import ./dispute { Stand }
 import ./earnings
+import ./pay_rules
+import ./roles
 import ./run { HeadCount, RubbedOut, Run, time_to_rub_out }
 import ./state { State, database }
 import ./totals
+import ./valid
 
 // One stand in one run. `losing` and `gaining` are what open claims and recounts would take
 // from it and give it.
@@ -62,6 +65,10 @@ export query of_day(user: User, db: State, now: Now, id: Text?) -> Tally? {
     (id is none or id == tally.id)
       and tally.totals.sum() == totals.farmers_count(db, tally.id)
       and every stand, total in tally.totals { total == totals.shorn(db, tally.id, stand) }
+  }
+
+  claim if succeeds and result is some(tally) and roles.is_contractor(user.role) {
+    not valid.is_valid(db) or pay_rules.is_days_figure(db, tally.id, tally.earned)
   }
 
   // Every count that was written on the day is sent as it was written, rubbed out or not.
