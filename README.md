@@ -1,6 +1,6 @@
 # Whose Sheep Were Those
 
-A tally book for a shearing gang. The contractor writes up each run against the farmer's count. A shearer who thinks that some of their sheep went on the wrong stand claims them, the workmate agrees or refuses, and the contractor has the final word. If a run was miscounted, the contractor proposes a recount from the day's **⋯** menu, and can approve it once everyone who would lose sheep has agreed. The day is drawn as a newspaper would draw it, with a mark for each sheep, the disputed ones in red, and each shearer's usual pace behind. NOTES.md has the rules.
+A tally book for a shearing gang. The contractor writes up each run against the farmer's count. A shearer who thinks that some of their sheep went on the wrong stand claims them, the workmate agrees or refuses, and the contractor has the final word. If a run was miscounted, the contractor proposes a recount from the day's **⋯** menu, and can approve it once everyone who would lose sheep has agreed. The day is drawn as a newspaper would draw it, with a mark for each sheep, the disputed ones in red, and each shearer's usual pace behind. The contractor also sees what each day has earned the gang. Shearers don't, since they could work out one another's rates from it. NOTES.md has the rules.
 
 ## Starting it
 
@@ -27,7 +27,7 @@ A tally book for a shearing gang. The contractor writes up each run against the 
 - Approving a recount makes exactly the gains and losses that were proposed, and brings the farmer's count to the proposed one. No other step changes a count.
 - A recount's terms never change, and a settled one stays settled. Each step adds one answer to its record, with the account and the time, and none is edited or removed.
 - A run's written counts, the farmer's among them, are never edited. A run can only be rubbed out in its first 15 minutes, and before any claim or recount. Its writing is then kept as it was, with the time, and is never edited or removed. Nor is its day removed.
-- A day isn't signed off with a claim or a recount open. Signing off saves every stand's rates as they were at that moment, and after that its runs and those rates never change.
+- A day isn't signed off with a claim or a recount open. Signing off saves every stand's rates as they were at that moment, and after that its runs and those rates never change. So nor does what it has earned.
 - Each row of rates is owned by the shearer that it's kept under. Nobody has two stands on a day, every stand has a shearer and a rate, and an account only signs in as someone who is in the gang.
 - Only a contractor changes the gang, the rates and the days, and nobody chooses which shearer they sign in as.
 
@@ -39,21 +39,22 @@ The first release didn't record which account made a claim or an answer, or who 
 - A day's totals are each stand's counts in its runs, and add up to the farmer's counts as recounted.
 - A day's tally is sent with every count that was written on it, as it was written, including the rubbed-out ones that were kept. The first releases kept none.
 - A pay sheet has one line for each day of the week on which that shearer had a stand. Each pays their count times their rate for that sort of sheep, which is the saved rate once the day is signed off. The wages add up those lines, under the right name, for everyone who had a stand. Once there's a real day, the sample's have no lines.
+- A contractor's list of days has every day once. There and on its tally, a day's figure is the sum of what its stands are paid for it, and a sample day has none once there's a real day. The figures for a week's days add up to that week's wages, to the cent.
 - Changing a shearer's rates, today's or a signed-off day's, makes no difference to what a workmate gets from the tally, the days, the claims, their pay, their own name or who can't sign in, or from making or answering a claim, or answering a recount. That includes refusals. A shearer is never refused their own pay.
 - Someone who has only joined gets no tally, days, claims or pay.
 - Writing up a run, making a claim, answering a claim or a recount, and adding a shearer save what was sent. Editing a shearer saves the name and rates that its reply has.
 - A recount is only proposed on the counts that the call says were shown, and saves the difference from those. Its counts add up to its farmer's count, change at least one stand, and raise none to more than 300.
 - A day is only signed off with the date, the sort of sheep and the totals that the call says were shown. A claim is only made on the writing of the run that it names.
 
-The proof about rates covers the calls that are listed in src/privacy.stet, and not how long they take. The compiler checks that only the pay sheet and three of the contractor's calls can open a row of rates. Two of those only read, and the third is proved to change nothing but one shearer's details and their private rates. That it puts no rate in those details is only tested.
+The proof about rates covers the calls that are listed in src/privacy.stet, and not how long they take. The compiler checks that only the pay sheet, a day's figure and three of the contractor's calls can open a row of rates. The figure is proved to be none for anyone but a contractor. Two of those calls only read, and the third is proved to change nothing but one shearer's details and their private rates. That it puts no rate in those details is only tested.
 
 ## What's checked as it runs
 That only a contractor sets someone else's name is checked at each change, and isn't proved. Rows that another release saved are checked when a new one starts: that rates have the right owners, and that runs, stands, shearers, sign-ins and rates fit together.
 
 ## What's only tested
-- Everything on the page, including the drawing, the wording of the answers on a card and the sums of a pay sheet.
+- Everything on the page, including the drawing, the wording of the answers on a card, the sums and labels of a pay sheet, the sum under "To pay", and how a day's figure is worded and sorted.
 - That the page sends what it showed, that a card doesn't put a shearer's name to another account's answer, and that no two shearers' names are drawn alike.
-- Usual pace, the lists of days, claims and recounts, whose turn it is, the sheep shown as in dispute, the order of what was rubbed out, and that the tally sends each claim and recount as it's saved.
+- Usual pace, the rest of the list of days, the lists of claims and recounts, whose turn it is, the sheep shown as in dispute and how many of them are a recount's, the order of what was rubbed out, and that the tally sends each claim and recount as it's saved.
 - The counts before and after on a recount's card.
 - That the contractor's other changes save just what was asked for.
 - That a fair request is accepted. It's proved that a run takes a fair claim, each of its approvals and a fair recount, and that a recount takes each fair answer, but not that the mutations get that far.
@@ -69,7 +70,7 @@ The contractor types the counts and says which account is whose. The rules tell 
 ## The code
 - src/dispute.stet, recount.stet and run.stet are the heart of it: a claim's steps, a recount's, and a run's counts. `claim` is a word of Stet's, so there a shearer's claim is called a dispute.
 - src/state.stet has the saved tables and their rules, and src/access.stet says who may see what.
-- src/rules.stet, run_rules.stet, recount_rules.stet, valid.stet, pay_rules.stet and privacy.stet spell out what's proved.
+- src/rules.stet, run_rules.stet, recount_rules.stet, valid.stet, pay_rules.stet, earnings_proofs.stet and privacy.stet spell out what's proved.
 - site/src/ is the page. graphic.stet and marks.stet draw the tally.
 
 The page uses Stet's look, data tables, sortable list, dialogs, menus, toasts and icons. The tally isn't an extra/data_table, since it's one drawing on a shared scale, with rows in the order of the stands and a phone layout of its own. Shearers are picked from a plain select and not a combobox, since a gang is a dozen names.
