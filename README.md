@@ -12,9 +12,9 @@ A tally book for a shearing gang. The contractor writes up each run against the 
 4. Under **Gang**, say which shearer each account is. In the sample, Mere has a claim to answer.
 
 ## What's proved
-`stet prove` shows all of this, taking Stet's own libraries on trust, including who they say is calling. A proof says nothing of a call that panics, which saves nothing.
+`stet prove` shows all of this, taking Stet's own libraries on trust, including who they say is calling. A proof says nothing of a request that crashes, which saves nothing. These rules are about the server, and the page is only tested.
 
-### For every mutation, including any that's added later
+### For every change to the tally book, including any that's added later
 - The counts in a run add up to the farmer's count as recounted, and none is below zero.
 - Open claims and recounts together never ask a stand for more sheep than it has in that run.
 - A claim is made by the account that's on the stand that would gain. It's approved only after the workmate's account has agreed, and that's never the account that made it. The account that agreed still signs in as the workmate when the claim is approved, if it was recorded.
@@ -28,36 +28,39 @@ A tally book for a shearing gang. The contractor writes up each run against the 
 - A recount's terms never change, and a settled one stays settled. Each step adds one answer to its record, with the account and the time, and none is edited or removed.
 - A run's written counts, the farmer's among them, are never edited. A run can only be rubbed out in its first 15 minutes, and before any claim or recount. Its writing is then kept as it was, with the time, and is never edited or removed. Nor is its day removed.
 - A day isn't signed off with a claim or a recount open. Signing off saves every stand's rates as they were at that moment, and after that its runs and those rates never change. So nor does what it has earned.
-- Each row of rates is owned by the shearer that it's kept under. Nobody has two stands on a day, every stand has a shearer and a rate, and an account only signs in as someone who is in the gang.
+- Every stand has a shearer and a rate, and is never handed to someone else. Nobody has two stands on a day, each shearer's rates are saved as their own, and an account only signs in as someone who is in the gang.
 - Only a contractor changes the gang, the rates and the days, and nobody chooses which shearer they sign in as.
 
 The sample is the exception. Its days are added with their claims already made, and can be removed whole. It's proved that they only come into an empty gang, that no day or shearer changes from sample to real or back, and that only the sample's shearers are given a stand on its days.
 
 The first release didn't record which account made a claim or an answer, or who had been shut out. So a sign-in that ended under that release isn't known. For its claims and the sample's, any account that's known to have been the shearer counts as the author.
 
-### For today's queries and mutations
-- A day's totals are each stand's counts in its runs, and add up to the farmer's counts as recounted.
+### For the requests that the server takes today
+- A day's totals are each stand's counts in its runs, and add up to the farmer's counts as recounted. That each stand is sent with the right shearer's name is only tested.
 - A day's tally is sent with every count that was written on it, as it was written, including the rubbed-out ones that were kept. The first releases kept none.
 - A pay sheet has one line for each day of the week on which that shearer had a stand. Each pays their count times their rate for that sort of sheep, which is the saved rate once the day is signed off. The wages add up those lines, under the right name, for everyone who had a stand. Once there's a real day, the sample's have no lines.
 - A contractor's list of days has every day once. There and on its tally, a day's figure is the sum of what its stands are paid for it, and a sample day has none once there's a real day. The figures for a week's days add up to that week's wages, to the cent.
-- Changing a shearer's rates, today's or a signed-off day's, makes no difference to what a workmate gets from the tally, the days, the claims, their pay, their own name or who can't sign in, or from making or answering a claim, or answering a recount. That includes refusals. A shearer is never refused their own pay.
+- Nothing that the tally book sends a shearer depends on a workmate's saved rates, whether today's or a signed-off day's. That includes refusals. A shearer is never sent a day's figure, and is never refused their own pay.
 - Someone who has only joined gets no tally, days, claims or pay.
-- Writing up a run, making a claim, answering a claim or a recount, and adding a shearer save what was sent. Editing a shearer saves the name and rates that its reply has.
-- A recount is only proposed on the counts that the call says were shown, and saves the difference from those. Its counts add up to its farmer's count, change at least one stand, and raise none to more than 300.
-- A day is only signed off with the date, the sort of sheep and the totals that the call says were shown. A claim is only made on the writing of the run that it names.
+- Writing up a run, making a claim, answering a claim or a recount, and adding a shearer save what was sent. Editing a shearer changes nobody else, and the name and rates that come back are the ones saved. That those are what was typed is only tested.
+- A recount is only proposed if the run still has the counts that the contractor was shown, and saves the difference from those. Its counts add up to its farmer's count, change at least one stand, and raise none to more than 300.
+- A claim is only made if its run hasn't been rubbed out since the shearer was shown it.
+- A day is only signed off with the date, the sort of sheep and the totals that the contractor was shown. Its rates aren't compared, so if one has just changed, the day is signed off at a different figure from the one that she saw.
 
-The proof about rates covers the calls that are listed in src/privacy.stet, and not how long they take. The compiler checks that only the pay sheet, a day's figure and three of the contractor's calls can open a row of rates. The figure is proved to be none for anyone but a contractor. Two of those calls only read, and the third is proved to change nothing but one shearer's details and their private rates. That it puts no rate in those details is only tested.
+Those last three take the page's word for what it showed.
+
+The proof that rates are private covers the requests in src/privacy.stet: the tally, the days, the claims, the pay sheet, a person's own name, who can't sign in, making a claim, and answering a claim or a recount. It doesn't cover how long they take. Only the pay sheet, the wages, a day's figure, and listing or editing the gang can read a rate, which the compiler checks. That nothing the contractor does copies a rate or a figure to where shearers can see it is only tested.
 
 ## What's checked as it runs
 That only a contractor sets someone else's name is checked at each change, and isn't proved. Rows that another release saved are checked when a new one starts: that rates have the right owners, and that runs, stands, shearers, sign-ins and rates fit together.
 
 ## What's only tested
 - Everything on the page, including the drawing, the wording of the answers on a card, the sums and labels of a pay sheet, the sum under "To pay", and how a day's figure is worded and sorted.
-- That the page sends what it showed, that a card doesn't put a shearer's name to another account's answer, and that no two shearers' names are drawn alike.
-- Usual pace, the rest of the list of days, the lists of claims and recounts, whose turn it is, the sheep shown as in dispute and how many of them are a recount's, the order of what was rubbed out, and that the tally sends each claim and recount as it's saved.
+- That the page sends what it showed, that a card doesn't put a shearer's name to another account's answer, and that no two shearers' names differ only in case or spacing.
+- Usual pace, which week the pay screens open on and link to, the rest of the list of days, the lists of claims and recounts, whose turn it is, the sheep shown as in dispute and how many of them are a recount's, the order of what was rubbed out, and that the tally sends each claim and recount as it's saved.
 - The counts before and after on a recount's card.
 - That the contractor's other changes save just what was asked for.
-- That a fair request is accepted. It's proved that a run takes a fair claim, each of its approvals and a fair recount, and that a recount takes each fair answer, but not that the mutations get that far.
+- That a fair request is accepted. It's proved that a run takes a fair claim, each of its approvals and a fair recount, and that a recount takes each fair answer, but not that the server's other checks let them through.
 - That the forms warn just when someone who would lose sheep can't sign in.
 - That only a contractor can tell someone's email address.
 - Races, lost replies, crashes and restarts.
