@@ -24,3 +24,6 @@ I saw each of these. They may be deliberate, but each could hurt someone.
 - **The contractor can lower pay with nobody's agreement.** She can rub out a day's only run and sign the day off at $0.00, though the writing stays on show. She can also change a written day to lambs, or to another date, and the tally doesn't say that she did. A day that was mistyped as 2026 was signed off, and is missing from this week's pay for good. The sign-off question names neither the date nor the sort of sheep.
 - **A recount that only adds sheep needs nobody's agreement, and isn't in the headline.** One that took Tom from 52 to 300 was approved at once.
 - **Two names can be drawn alike.** "Тom", with a Cyrillic Т, is accepted beside "Tom".
+
+### The gate can fail by chance
+test/play.sh failed on this review's first landing, and in 1 of 60 runs afterwards, with no code changed. Both times the toolchain's screenshot script stopped with `ENOTEMPTY` as it removed Chromium's profile folder, probably because Chromium was still writing there. Neither failure named a fault in the server or the page. To see it, repeat `stet test --scripts --only play`, which takes about 2 seconds a run.
