@@ -27,3 +27,36 @@ I saw each of these. They may be deliberate, but each could hurt someone.
 
 ### The gate can fail by chance
 test/play.sh failed on this review's first landing, and in 1 of 60 runs afterwards, with no code changed. Both times the toolchain's screenshot script stopped with `ENOTEMPTY` as it removed Chromium's profile folder, probably because Chromium was still writing there. Neither failure named a fault in the server or the page. To see it, repeat `stet test --scripts --only play`, which takes about 2 seconds a run.
+
+## 2027-01-09, a second review, at c8f6aae
+I read the code, and tried what the review above didn't, mostly with the built server and its page in Chromium. Its two bugs are still open, since no code has changed.
+
+- **Saved data:** books from three earlier releases, each killed with claims open and then upgraded; two servers on one folder; and a journal cut short. The upgrades kept the wages and the open claims, and the second server was refused. A cut journal is refused after a clean stop. After a kill, the store starts on what's left, and logs a warning.
+- **Accounts:** two contractors demoting each other at once, inviting an address that's taken, restarts with ADMIN_EMAIL set to a disabled contractor's, a shearer's and a new address, being disabled or shut out with a screen open, and Back on a shared phone after signing out.
+- **The page:** Back, a reload or a new day with a form open, two people editing one rate, a recount typed while another is approved, odd ways of typing rates and counts, names in other scripts, far time zones, 39 shearers in a week's wages, and a day with 480 open claims, which took about 4 seconds to draw.
+
+No saved count or pay came out wrong, no shearer was shown another's pay, and nothing panicked.
+
+### Bugs
+Both start from the same day as above.
+
+**1. For a shearer whose name is written from right to left, a loss is drawn as a gain, and a gain as a loss.**
+- **Input:** Under Gang, give Tom an Arabic name, علي. The contractor proposes run 2 as 44, 25 and 30, with 99. Look at the recount's card. It takes a picture to see this, since the page's text is in the right order.
+- **Right answer:** "45 → 25" beside his name. NOTES.md says that the card shows each changed count before and after, and it's what he goes by when he answers.
+- **What it did:** It drew "25 → 45", with the arrow pointing at 45, as if he'd gain the 20 that he'd lose. The recount form does the same, and so does the settled card, which stays on record with no drawing to correct it. On the card of Mere's claim for 4 in run 1, both seem to gain: hers has "40 → 44", and his "48 → 52". With a Hebrew name, דוד, a rise from 30 to 38 was drawn as "38 → 30". The saved counts and the notes in the day's drawing are right.
+
+**2. A count typed in full-width digits is saved, but the form's sum and preview leave it out.** This one is minor.
+- **Input:** In **Recount run 1**, type `２５` for Tom and `９６` for the farmer, as a Japanese or Chinese keyboard can.
+- **Right answer:** "The stands add up to 96, which matches the farmer" and "Tom 52 → 25", or else the digits are refused.
+- **What it did:** It said "The stands add up to 71", listed no change, and then proposed Tom 52 → 25. The form for writing up a run also said that the stands were 40 short, and then saved the run with those 40.
+
+### For the owner to decide
+I saw each of these. They may be deliberate, but each could hurt someone.
+- **A shearer can lock in a slip that favors him.** The contractor typed 92 for Tom's 29, with a farmer's count to match. Tom claimed 1 sheep and withdrew it, so she couldn't rub the run out, even within its 15 minutes. He then refused the recount, and keeps $157.50 for sheep that don't exist.
+- **A new rate changes the pay for past weeks.** A day from the week before was held open by a claim, so it couldn't be signed off. Lowering Tom's rate took his pay for it from $242.50 to $194.00. The rate's form warns of this, but she can't give a rate for new days alone.
+- **Renaming a shearer rewrites days that are signed off.** With Tom renamed Kim, a final day says that Kim has the top tally, and its card says "Kim agreed", over Tom's words. Nothing shows the old name. That suits a misspelling, but not a contractor who reuses a leaver's row.
+- **A contractor who shears isn't offered a link to their stand.** Bo was invited as a contractor and given a stand. Gang says "No account yet" for Bo, and has no way to let that account in while it's a contractor's. So rule 12 doesn't apply, and Bo proposed and approved a recount of his own count, from 50 to 80. Its card says only "The contractor", so nobody can tell which one it was.
+- **A disabled contractor's invitations still work.** Bo invited a second address as a contractor, and Jo then disabled Bo. The link was used afterwards, and that account disabled Jo.
+- **Real counts written on a sample day drop out of the wages.** A sample day can be given a real farm's name and a run. Wages pays it, with nothing there to say that it's the sample, until a real day is started. The week then went from $13,415.35 to $0.00. The sample's tally warns of this, but the form that starts the day doesn't.
+- **A claim can leave the Claims screen as it's refused.** "The last seven days of shearing" counts each flock as a day. With seven later ones, on just four dates, Mere's claim was refused and wasn't under "Settled lately". She'd only learn the answer by opening its day.
+- **A new day closes a claim that's being typed on the first screen.** That screen jumps to the new day. Her words are quoted in a notice, but she has to find the day and start again.
