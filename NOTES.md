@@ -9,6 +9,7 @@
 - **Someone who has only joined** sees nothing of the gang until the contractor says which shearer they are.
 - **A shearer** sees everyone's counts, usual pace, claims and recounts, but only their own rates and pay. They claim sheep for their own stand, withdraw their own claims, and answer the claims and recounts that would lower their own count.
 - **The contractor** sees everything. Only she keeps the gang, the rates and the days, writes up runs, proposes and withdraws recounts, gives the final word and signs a day off. She can't claim or agree for a shearer, or overrule one who refuses.
+- **A contractor who is disabled or made a shearer** leaves no way back in. No invitation that they sent can be accepted from then on, unless it's from a release that didn't record senders.
 
 ### The tally
 1. The stands in a run always add up to the farmer's count as recounted. Claims only move sheep between stands.
@@ -66,6 +67,7 @@ Days from the sample are the one exception to the other rules. They arrive with 
 - A pay sheet's "could add" and "could take" each name what's behind that amount, for that shearer in that week: "Open claims", "Open recounts" or "Open claims and recounts".
 - A shearer needs no account to have a stand and be paid, but does to claim or answer. The forms for a claim and a recount warn if someone who would lose sheep has none, or has one that's disabled or whose invitation hasn't been accepted, and they may still be sent.
 - No two shearers share an account, or a name, whatever its case and spacing.
+- An invitation belongs to whoever sent it last. Asking for a forgotten password doesn't change that, and nor does giving the invited account another role. When its sender is disabled or made a shearer, it ends as if it had been deleted under Accounts, and enabling or promoting them doesn't bring it back.
 - A shearer who has left isn't offered a stand, but can still sign in until their account is disabled.
 - Under a day's headline, a link counts its claims that are this person's to answer, as the workmate or as the contractor, and its recounts that they can now agree to or approve. It leads to the first on the page. The badge on Claims counts the same, for every day.
 - The Claims screen has every open claim and recount, and the settled ones from the last seven days of shearing.

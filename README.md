@@ -52,7 +52,7 @@ Those last three take the page's word for what it showed.
 The proof that rates are private covers the requests in src/privacy.stet: the tally, the days, the claims, the pay sheet, a person's own name, who can't sign in, making a claim, and answering a claim or a recount. It doesn't cover how long they take. Only the pay sheet, the wages, a day's figure, and listing or editing the gang can read a rate, which the compiler checks. That nothing the contractor does copies a rate or a figure to where shearers can see it is only tested.
 
 ## What's checked as it runs
-That only a contractor sets someone else's name is checked at each change, and isn't proved. Rows that another release saved are checked when a new one starts: that rates have the right owners, and that runs, stands, shearers, sign-ins and rates fit together.
+These are checked at each change, and aren't proved: that only a contractor sets someone else's name, and that an invitation is only open while its recorded sender is a contractor who can sign in. Rows that another release saved are checked when a new one starts: that rates have the right owners, and that runs, stands, shearers, sign-ins and rates fit together.
 
 ## What's only tested
 - Everything on the page, including the drawing, the wording of the answers on a card, the sums and labels of a pay sheet, the sum under "To pay", and how a day's figure is worded and sorted.
@@ -63,12 +63,17 @@ That only a contractor sets someone else's name is checked at each change, and i
 - That a fair request is accepted. It's proved that a run takes a fair claim, each of its approvals and a fair recount, and that a recount takes each fair answer, but not that the server's other checks let them through.
 - That the forms warn just when someone who would lose sheep can't sign in.
 - That only a contractor can tell someone's email address.
+- That each invitation's sender is recorded, that one which has ended can't be used, and that no others end with it.
 - Races, lost replies, crashes and restarts.
 
 src/model.tests also plays generated stories against a tally book that's kept by hand. `stet test --scripts` runs it all, and opens the built page in Chromium.
 
 ## Whom it trusts
 The contractor types the counts and says which account is whose. The rules tell accounts apart, and not people, so she could pose as a shearer with a second account, and nothing here would stop her. She would have to approve while that account was still let in as them. Once the real shearer is let back in, the claim's or the recount's card shows that it wasn't their account. A recount that only adds sheep needs no shearer's agreement, and the farmer is never asked. An account that she lets in as a shearer sees that shearer's pay. She can make others contractors, and any of them can then demote or disable the rest.
+
+When a contractor is disabled or made a shearer, the invitations that they sent last and that haven't been accepted end. That has two limits, so look through **Accounts** when you remove one:
+- Accounts that have already accepted stay as they are, even a contractor's.
+- Invitations that were sent under an earlier release, which didn't record their senders, stay too. Delete those by hand.
 
 ## The code
 - src/dispute.stet, recount.stet and run.stet are the heart of it: a claim's steps, a recount's, and a run's counts. `claim` is a word of Stet's, so there a shearer's claim is called a dispute.

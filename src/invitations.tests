@@ -73,6 +73,7 @@ test "a contractor's invitations end for good when he's disabled or demoted" wit
 
     expect not accept(cys) and not accept(dis)
     expect office.count(css("main li")) == 3 and listed(jo) == ["jo", "bo", "ed"]
+    office.close()
     expect not is_sent_a_new_link("cy") and not is_sent_a_new_link("di")
     expect is_sent_a_new_link("jo") and accept(eds)
 

@@ -1,4 +1,5 @@
 // What each of the rules in state.stet asks of a change to the saved rows.
+import server/members { Members }
 import server/saved_state { Tx }
 import ./dispute { Dispute, Stand }
 import ./recount { Recount }
@@ -7,6 +8,24 @@ import ./roles { is_contractor }
 import ./run { Run }
 import ./run_rules
 import ./state { State }
+
+// ## Invitations
+
+pub fn senders_are_recorded_truly(before: State, after: State, tx: Tx) -> Bool {
+  after.invited_by.all_changes(before.invited_by, (id, _, sender_id) => {
+    if sender_id is none { tx.members.get(id)?.invited != true } else { sender_id == tx.user_id }
+  })
+}
+
+// This reads every row, since a rule isn't told which accounts have changed.
+pub fn invitations_end_with_their_senders(db: State, accounts: Members) -> Bool {
+  db.invited_by.all().to_list().all(((id, sender_id)) => {
+    accounts.get(id)?.invited != true
+      or (accounts.get(sender_id) is some(sender)
+        and is_contractor(sender.role)
+        and not sender.disabled)
+  })
+}
 
 // ## The gang and the days
 

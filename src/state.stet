@@ -44,6 +44,9 @@ pub type State {
   pub names: store.Table<Text, UserName> = store.Table(),  // by account
   pub shearers: store.Table<Text, Shearer> = store.Table(),
 
+  // The account that last invited each account. Earlier releases didn't record that.
+  pub invited_by: store.Table<Text, Text> = store.Table(),
+
   // The id of the shearer that each account signs in as.
   pub sign_ins: store.Table<Text, Text, store.InMemory, SignInIndexes> = store.Table(),
 
@@ -206,6 +209,7 @@ pub State is saved_state.Stored {
     State {
       names,
       shearers: _,
+      invited_by: _,
       sign_ins: _,
       past_sign_ins: _,
       rates: _,
@@ -219,6 +223,16 @@ pub State is saved_state.Stored {
     tx.guard_rule(
       "only the contractor can name someone else",
       only_own_name or is_contractor(tx.role),
+    )
+
+    tx.guard_rule(
+      "an invitation is saved as its sender's, and stays so while it's open",
+      rules.senders_are_recorded_truly(before, after, tx),
+    )
+
+    tx.guard_rule(
+      "an invitation is only open while its sender is a contractor who can sign in",
+      rules.invitations_end_with_their_senders(after, tx.members),
     )
 
     kept_books = tx.keeps_rule(

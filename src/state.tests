@@ -93,6 +93,38 @@ test "only the contractor can name someone else" {
   expect not is_allowed("bo", db => db.names.put("ann", "Ann"))
 }
 
+// Returns whether the rules let Jo save Cy's open invitation as that of Bo, who is left like this.
+fn may_stay_open(role: Role, is_disabled: Bool) -> Bool {
+  var db = sample_state(), tx = saved_state.fake_tx("jo", Moment.epoch(), Role.contractor.rank())
+  bo = members.add_account(edit tx, "bo@example.com", members.no_password(), database)
+  cy = members.add_account(edit tx, "cy@example.com", members.no_password(), database)
+  members.set_role(edit tx, bo.id, role.rank(), members.allowed_by_app(), database)
+  if is_disabled {
+    members.disable(edit tx, bo.id, members.allowed_by_app(), database)
+  }
+
+  db.invited_by.put(cy.id, bo.id)
+  saved_state.run_rules(db, db, edit tx)
+  tx.broken_rule is none
+}
+
+test "an invitation is only open while its sender is a contractor who can sign in" {
+  expect may_stay_open(:contractor, is_disabled: false)
+  expect not may_stay_open(:contractor, is_disabled: true)
+  expect not may_stay_open(:shearer, is_disabled: false)
+}
+
+test "an invitation is saved as its sender's, and stays so while it's open" {
+  expect is_allowed("jo", db => db.invited_by.put("di", "jo"))
+  expect not is_allowed("jo", db => db.invited_by.put("di", "was-bo"))
+
+  var db = sample_state(), tx = saved_state.fake_tx("jo", Moment.epoch(), Role.contractor.rank())
+  di = members.add_account(edit tx, "di@example.com", members.no_password(), database)
+  db.invited_by.put(di.id, "jo")
+  saved_state.run_rules(db, sample_state(), edit tx)
+  expect tx.broken_rule is not none
+}
+
 test "only the contractor keeps the gang and its rates" {
   expect is_allowed("jo", db => db.shearers.put("di", Shearer { name: "Di" }))
   expect not is_allowed("ann", db => db.shearers.put("di", Shearer { name: "Di" }))
