@@ -2,11 +2,11 @@ import calls { Edit }
 import test_tabs { BrowserTab, css }
 import time
 import server/scenarios { TestClient, kill, start, wait }
-import ../share/shed { Rate }
+import ../share/shed { Dollars }
 import ./account { contractor }
 import ./days { at_glenmore }
 import ./fixture { Shed, answer, answer_recount, monday, monday_as_seen, toms_stand }
-import ./gang { hire }
+import ./gang { hire, set_rate }
 import ./main { play }
 import ./pay { at_stake }
 import ./people { id_of }
@@ -74,21 +74,15 @@ test "open claims and recounts don't alter the figure, and approved ones do" {
   })
 }
 
-fn set_toms_rate(shed: Shed, ewes: Rate) {
-  tom = copy shed.jo.send(Server.gang.list())[toms_stand]
-  change = Edit.of(tom.details, gang.Details { ..tom.details, ewes })
-  _ = shed.jo.send(Server.gang.update(tom.id, change))
-}
-
 test "the figure follows a new rate until the day is signed off, and then stays" {
   play(() => {
     shed = monday()
     tab = shed.jo.open_tab("/days/{shed.day}")
-    set_toms_rate(shed, 3.00)
+    set_rate(shed.jo, "Tom", 3.00)
     expect sentence(tab) == ["The gang has earned $565.75 so far."]
     shed.jo.send(Server.sign_off.sign(shed.day, monday_as_seen([84, 97, 61])))
     expect sentence(tab) == ["The gang earned $565.75."]
-    set_toms_rate(shed, 3.50)
+    set_rate(shed.jo, "Tom", 3.50)
     expect sentence(tab) == ["The gang earned $565.75."]
     kill()
     start([])

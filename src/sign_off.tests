@@ -1,11 +1,12 @@
 import calls { Edit }
-import test_tabs { css }
+import test_tabs { BrowserTab, css }
 import server/scenarios { wait }
 import ./days { at_glenmore }
 import ./fixture { Shed, answer, monday, monday_as_seen, toms_stand }
-import ./gang { hire }
+import ./gang { hire, set_rate }
 import ./main { play }
 import ./pay { earned }
+import ./people { invited }
 import ./runs
 import ./tally { tally_of }
 
@@ -92,5 +93,68 @@ test "a day isn't signed off at the rate for a flock that she wasn't shown" with
     tab.click("Sign off")
     tab.click("Sign it off")
     expect tally_of(shed.jo, shed.day).is_signed_off
+  })
+}
+
+// ## When the pay changes while she's being asked
+
+// Presses Sign off, and returns the question.
+fn ask(tab: BrowserTab) -> List<Text> {
+  tab.click("Sign off")
+  tab.texts(css("dialog h2, dialog p"))
+}
+
+// Returns whether the day is then signed off.
+fn confirm(shed: Shed, tab: BrowserTab) -> Bool {
+  tab.click("Sign it off")
+  tab.set_network(:ok)
+  wait(20s)
+  tally_of(shed.jo, shed.day).is_signed_off
+}
+
+const is_final = "The tally and the pay will be final, and nobody can claim from this day again."
+
+test "a day isn't signed off at a rate that was raised while she was asked" with test_tabs {
+  has_signal = each(true, false)
+  play(() => {
+    (shed, (bo, _)) = (monday(), invited("bo", :contractor))
+    tab = shed.jo.open_tab("/")
+    question = ask(tab)
+    if not has_signal { tab.set_network(:offline) }
+    set_rate(bo, "Tom", 3.00)
+    wait(5s)
+    expect not confirm(shed, tab)
+    expect question == [
+      "Sign off 242 ewes at Glenmore on Mon, Mar 1, 2027?",
+      "The gang has earned $517.25. {is_final}",
+    ]
+
+    expect ask(tab)[1] == "The gang has earned $565.75. {is_final}"
+    expect confirm(shed, tab) and tab.is_visible("The gang earned $565.75.")
+  })
+}
+
+test "nor at other rates that come to the same figure" with test_tabs {
+  play(() => {
+    (shed, (bo, _)) = (monday(), invited("bo", :contractor))
+    tab = shed.jo.open_tab("/")
+    _ = ask(tab)
+    set_rate(bo, "Mere", 2.97)
+    set_rate(bo, "Tom", 1.66)
+    wait(5s)
+    expect tally_of(bo, shed.day).earned == 517.25
+    expect not confirm(shed, tab)
+  })
+}
+
+test "new rates that leave the day's pay alone don't stop her" with test_tabs {
+  play(() => {
+    (shed, (bo, _), _) = (monday(), invited("bo", :contractor), hire("Kim"))
+    tab = shed.jo.open_tab("/")
+    _ = ask(tab)
+    set_rate(bo, "Tom", 3.00, flock: :lambs)
+    set_rate(bo, "Kim", 3.00)
+    wait(5s)
+    expect confirm(shed, tab) and tab.is_visible("The gang earned $517.25.")
   })
 }
