@@ -8,7 +8,7 @@ import ../share/stages { Move }
 import ./account { contractor, joined }
 import ./days { at_glenmore }
 import ./fixture {
-  answer, answer_recount, first_run_as_seen, monday, monday_as_seen, propose, toms_stand,
+  answer, answer_recount, first_run_as_seen, monday, propose, sign_day, toms_stand,
 }
 import ./gang { hire }
 import ./main { play }
@@ -17,7 +17,6 @@ import ./sign_ins { let_in_as }
 import ./tally { tally_of }
 import ./runs
 import ./claims
-import ./sign_off
 
 // This fails if a shearer can see another's pay or use what's only for the contractor, or if a
 // newcomer can see anything. It finds each export by itself. The gang shares the tally and claims.
@@ -89,7 +88,7 @@ test "nor the rates that were saved for him when a day was signed off" with scen
     id = shed.ask(shed.mere, toms_stand, 4)
     answer(shed.tom, id, :agree)
     answer(jo, id, :approve)
-    jo.send(Server.sign_off.sign(shed.day, monday_as_seen([88, 93, 61], flock: flock)))
+    sign_day(jo, shed.day, [88, 93, 61], flock: flock)
   })
 }
 
@@ -115,7 +114,7 @@ fn make_each_decision(jo: TestClient, stands: [Text]) {
   day = jo.send(Server.days.start(stands, at_glenmore()))
   jo.send(Server.runs.write_up(day, 1, [2, 3], 5))
   answer_recount(jo, propose(jo, day, 1, [2, 4]), :approve)
-  jo.send(Server.sign_off.sign(day, monday_as_seen([2, 4])))
+  sign_day(jo, day, [2, 4])
 
   mistake = jo.send(Server.days.start(stands, at_glenmore()))
   jo.send(Server.runs.write_up(mistake, 1, [2, 3], 5))

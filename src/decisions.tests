@@ -5,7 +5,7 @@ import test_tabs { BrowserTab, css }
 import server/scenarios { wait }
 import ./days { at_glenmore }
 import ./fixture { Shed, anas_stand, answer, answer_recount, monday, toms_stand }
-import ./gang { hire }
+import ./gang { hire, set_rate }
 import ./main { play }
 import ./people { id_of }
 import ./recount_form { fill_in_recount }
@@ -25,12 +25,12 @@ type Decision =
   | agree_to_recount
   | approve_recount
 
-type Change = other_flock | other_date | late_stand | rewritten_run | swapped_accounts
+type Change = other_flock | other_date | late_stand | new_rate | rewritten_run | swapped_accounts
 
 // Whether they'd now be deciding on something other than what they were shown.
 table is_overtaken(decision: Decision, change: Change) -> Bool {
   :sign_off or :remove_day              | :other_flock or :other_date => true
-  :sign_off                             | :late_stand                 => true
+  :sign_off                             | :late_stand or :new_rate    => true
   :sign_off or :rub_out or :claim_sheep | :rewritten_run              => true
   :approve or :shut_out                 | :swapped_accounts           => true
   :recount                              | :rewritten_run              => true
@@ -104,6 +104,7 @@ fn make(shed: Shed, day: Str, change: Change) {
     :other_flock => edit_day(shed, day, at_glenmore(flock: :lambs))
     :other_date => edit_day(shed, day, at_glenmore("2027-02-28"))
     :late_stand => jo.send(Server.days.add_stand(day, hire("Wiri")))
+    :new_rate => set_rate(jo, "Ana", 17.50)
     :rewritten_run => {
       written_at = tally_of(jo, shed.day).runs[0].written_at
       jo.send(Server.runs.rub_out(shed.day, 1, Seen.of(written_at)))

@@ -5,13 +5,12 @@ import server/scenarios { TestClient, kill, start, wait }
 import ../share/shed { Dollars }
 import ./account { contractor }
 import ./days { at_glenmore }
-import ./fixture { Shed, answer, answer_recount, monday, monday_as_seen, toms_stand }
+import ./fixture { Shed, answer, answer_recount, monday, sign_day, toms_stand }
 import ./gang { hire, set_rate }
 import ./main { play }
 import ./pay { at_stake }
 import ./people { id_of }
 import ./sample { load_sample }
-import ./sign_off
 import ./tally { tally_of }
 
 with scenarios, test_tabs
@@ -80,7 +79,7 @@ test "the figure follows a new rate until the day is signed off, and then stays"
     tab = shed.jo.open_tab("/days/{shed.day}")
     set_rate(shed.jo, "Tom", 3.00)
     expect sentence(tab) == ["The gang has earned $565.75 so far."]
-    shed.jo.send(Server.sign_off.sign(shed.day, monday_as_seen([84, 97, 61])))
+    sign_day(shed.jo, shed.day, [84, 97, 61])
     expect sentence(tab) == ["The gang earned $565.75."]
     set_rate(shed.jo, "Tom", 3.50)
     expect sentence(tab) == ["The gang earned $565.75."]

@@ -88,6 +88,12 @@ pub fn monday_as_seen(totals: List<Int>, flock: Flock = :ewes) -> Seen<Summary> 
   Seen.of(Summary { details: at_glenmore(flock: flock), totals })
 }
 
+// Signs off a Monday at these totals, and at the pay that it has now.
+pub fn sign_day(jo: TestClient, day: Str, totals: List<Int>, flock: Flock = :ewes) {
+  pay = Seen.of(tally_of(jo, day).pay)
+  jo.send(Server.sign_off.sign(day, monday_as_seen(totals, flock: flock), pay))
+}
+
 pub fn answer(person: TestClient, id: ClaimId, move: Move) {
   person.send(Server.claims.answer(id, move, ""))
 }

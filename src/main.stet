@@ -26,13 +26,13 @@ import ./state { database }
 claim never uses private_rows.read_as except [access.open_private]
 
 // Only these have it do so. All but pay.sheet are for the contractor, and privacy.stet proves that
-// one keeps a workmate's rates out of its reply. earnings.of_day gives anyone else nothing.
+// one keeps a workmate's rates out of its reply. earnings.by_stand gives anyone else nothing.
 claim never uses access.open_private except [
   pay.sheet,
   pay.wages,
   gang.list,
   gang.update,
-  earnings.of_day,
+  earnings.by_stand,
 ]
 
 fn main() {

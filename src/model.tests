@@ -1,6 +1,6 @@
 // Plays generated stories on the server and on a tally book that's kept by hand. The book is
 // written from NOTES.md, and uses none of the server's code.
-import calls { Edit }
+import calls { Edit, Seen }
 import test_tabs { css }
 import server/scenarios { TestClient, kill, start, wait }
 import ../share/shed { Dollars }
@@ -75,6 +75,7 @@ const names: [Str] = ["mere", "tom", "ana"]
 const second_run = [44, 45, 30]
 
 fn Book.totals(self) -> List<Int> { List.filled_by(3, at => @first_run[at] + second_run[at]) }
+fn Book.pay(self) -> List<Dollars> { List.filled_by(3, at => @rates[at] * @totals()[at]) }
 fn Claim.is_open(self) -> Bool { @stage is :with_workmate | :with_contractor }
 
 fn Book.may(self, person: Int, it: Claim, move: Move) -> Bool {
@@ -275,8 +276,8 @@ fn take_place(edit book: Book, shed: Shed, event: Event) {
       for edit it in book.claims { it.is_overdue = true }
     }
     :sign_off => {
-      is_signed =
-        goes_through(() => jo.send(Server.sign_off.sign(shed.day, monday_as_seen(book.totals()))))
+      (seen, pay) = (monday_as_seen(book.totals()), Seen.of(some(book.pay())))
+      is_signed = goes_through(() => jo.send(Server.sign_off.sign(shed.day, seen, pay)))
       is_settled =
         not book.claims.any(it => it.is_open()) and book.recounts.all(it => it.stage is not :open)
       expect is_signed == (not book.is_signed_off and is_settled)
@@ -290,7 +291,7 @@ fn take_place(edit book: Book, shed: Shed, event: Event) {
 }
 
 fn compare(book: Book, shed: Shed) {
-  pay: List<Dollars> = List.filled_by(3, stand => book.rates[stand] * book.totals()[stand])
+  pay = book.pay()
   expect shed.jo.send(Server.pay.wages(none)).rows.map(row => row.pay) == pay
   for person, account in book.accounts {
     if account.stand is some(stand) {
@@ -307,6 +308,7 @@ fn compare(book: Book, shed: Shed) {
     figure = if account.is_contractor { some(pay.sum()) } else { none }
     listed = copy client(shed, person).send(Server.days.list())[0]
     expect tally.earned == figure and listed.earned == figure
+    expect tally.pay == if account.is_contractor { some(copy pay) } else { none }
     expect listed.open_claims == book.claims.count(it => it.is_open())
     expect listed.open_recounts == book.recounts.count(it => it.stage is :open)
 

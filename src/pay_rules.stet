@@ -110,6 +110,18 @@ pub spec fn is_days_figure(db: State, day_id: Str, figure: Dollars?) -> Bool {
     }
 }
 
+// Likewise, but with an amount for each stand.
+pub spec fn is_pay_by_stand(db: State, day_id: Str, pay: List<Dollars>?) -> Bool {
+  db.days.row(day_id) is some(day)
+    and if is_paid(db, day) {
+      pay is some(amounts) and amounts.size == day.stands.size and every stand, amount in amounts {
+        amount.units == cents_owed(db, day.stands[stand], day_id)
+      }
+    } else {
+      pay is none
+    }
+}
+
 pub spec fn cents_owed(db: State, shearer_id: Str, day_id: Str) -> Int {
   day = db.days.row(day_id) else return 0
   stand = day.stands.find(shearer_id) else return 0

@@ -4,14 +4,13 @@ import server/scenarios { TestClient, kill, start, wait }
 import ./claims { answer_by_form }
 import ./days { at_glenmore }
 import ./fixture {
-  Shed, anas_stand, answer, answer_recount, counts_of, meres_stand, monday, monday_as_seen, propose,
+  Shed, anas_stand, answer, answer_recount, counts_of, meres_stand, monday, propose, sign_day,
   toms_stand,
 }
 import ./main { play }
 import ./recounts { RecountId }
 import ./pay { earned }
 import ./people { id_of }
-import ./sign_off
 import ./sign_ins { let_in_as, turn_out }
 import ./tally { in_cell, tally_of }
 
@@ -45,8 +44,7 @@ test "a slip that's found the next morning is put right once Tom agrees" {
     expect [shed.tom, shed.jo, shed.mere].map(badge) == ["1", "", ""]
 
     expect answer_recount(shed.jo, id, :approve) fails e and e.message.contains("agree first")
-    expect shed.jo.send(Server.sign_off.sign(shed.day, monday_as_seen([84, 97, 61]))) fails e
-      and e.message.contains("open recount")
+    expect sign_day(shed.jo, shed.day, [84, 97, 61]) fails e and e.message.contains("open recount")
     expect answer_recount(shed.mere, id, each(:agree(meres_stand), :agree(toms_stand))) fails e
       and e.kind is :forbidden
 
@@ -60,7 +58,7 @@ test "a slip that's found the next morning is put right once Tom agrees" {
 
     answer_by_form(jo, "Approve", title)
     expect_put_right(shed, id, later)
-    shed.jo.send(Server.sign_off.sign(shed.day, monday_as_seen([84, 70, 61])))
+    sign_day(shed.jo, shed.day, [84, 70, 61])
     kill()
     start([])
     expect_put_right(shed, id, later)

@@ -4,7 +4,7 @@ import server/scenarios { anonymous, kill, start, wait }
 import ./account { joined }
 import ./fixture {
   Shed, anas_stand, answer, answer_recount, counts_of, first_run_as_seen, meres_stand, monday,
-  monday_as_seen, toms_stand,
+  monday_as_seen, sign_day, toms_stand,
 }
 import ./main { play }
 import ./people { id_of }
@@ -52,7 +52,7 @@ test "a recount that isn't fair is refused, and saves nothing" {
     answer(jo, claimed, :approve)
     expect jo.send(fair) fails e and e.code == "changed_elsewhere"
 
-    jo.send(Server.sign_off.sign(shed.day, monday_as_seen([85, 97, 60])))
+    sign_day(jo, shed.day, [85, 97, 60])
     expect shed.propose(1, [41, 50, 30]) fails e and e.message.contains("signed off")
     expect first_run(shed) == [41, 52, 30, 123]
   })
@@ -95,7 +95,8 @@ test "an open recount stops signing off, and any recount stops rubbing out" {
   play(() => {
     shed = monday()
     id = shed.propose(2, [44, 45, 32])
-    signing = Server.sign_off.sign(shed.day, monday_as_seen([84, 97, 61]))
+    pay = Seen.of(tally_of(shed.jo, shed.day).pay)
+    signing = Server.sign_off.sign(shed.day, monday_as_seen([84, 97, 61]), pay)
     expect shed.jo.send(signing) fails e and e.message.contains("open recount")
     answer_recount(shed.jo, id, :withdraw)
     expect tally_of(shed.jo, shed.day).runs.map(run => run.may_rub_out) == [true, false]

@@ -5,9 +5,7 @@ import test_tabs { BrowserTab, css }
 import server/scenarios { kill, start, wait }
 import ../share/shed { RunNumber }
 import ./days { at_glenmore }
-import ./fixture {
-  Shed, after_first_run, anas_stand, answer, meres_stand, monday_as_seen, toms_stand,
-}
+import ./fixture { Shed, after_first_run, anas_stand, answer, meres_stand, sign_day, toms_stand }
 import ./gang { hire }
 import ./main { play }
 import ./pay { earned }
@@ -15,7 +13,6 @@ import ./people { invited }
 import ./run { HeadCount }
 import ./claims
 import ./runs
-import ./sign_off
 import ./tally { in_cell, tally_of }
 
 with scenarios
@@ -42,7 +39,7 @@ test "a run that's rubbed out and written again a week later stays on show" with
 
     wait(168h)
     shed.write_up(shed.day, 2, [80, 9, 30])
-    shed.jo.send(Server.sign_off.sign(shed.day, monday_as_seen([120, 61, 61])))
+    sign_day(shed.jo, shed.day, [120, 61, 61])
     kill()
     start([])
     later = shed.tom.open_tab("/")
@@ -94,7 +91,7 @@ test "a day whose only run was rubbed out stays, and can be signed off" with tes
       == ["Mere 0.00", "Tom 0.00", "Ana 0.00"]
 
     empty = shed.jo.send(Server.days.start(shed.shearer_ids, at_glenmore()))
-    expect shed.jo.send(Server.sign_off.sign(empty, monday_as_seen([0, 0, 0]))) fails e
+    expect sign_day(shed.jo, empty, [0, 0, 0]) fails e
       and e.message == "This day has no counts to sign off."
     shed.jo.send(Server.days.remove(empty, Seen.of(at_glenmore())))
   })

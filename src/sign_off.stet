@@ -1,17 +1,27 @@
 // Signing off a day, which makes its tally and its pay final.
 import calls { Seen }
 import server/backend { Staff }
+import ../share/shed { Dollars }
 import ./access
 import ./day { Day }
 import ./days
+import ./pay_rules
 import ./state { State }
 import ./totals
+import ./valid
 
 // What the contractor puts her name to. The sort of sheep decides the rate, and the date decides
 // which week pays it.
 pub data Summary { details: days.Details, totals: List<Int> }
 
-export mutation sign(_: Staff, edit db: State, day_id: Text, seen: Seen<Summary>) {
+// `pay` is what each stand was to be paid for the day when she was asked.
+export mutation sign(
+  _: Staff,
+  edit db: State,
+  day_id: Text,
+  seen: Seen<Summary>,
+  pay: Seen<List<Dollars>?>,
+) {
   // What becomes final is what she saw.
   spec shown = seen.value
   claim if succeeds {
@@ -21,6 +31,8 @@ export mutation sign(_: Staff, edit db: State, day_id: Text, seen: Seen<Summary>
       and signed.stands.size == shown.totals.size
       and every stand, total in shown.totals { total == totals.shorn(db, day_id, stand) }
   }
+
+  claim if succeeds and valid.is_valid(old db) { pay_rules.is_pay_by_stand(db, day_id, pay.value) }
 
   day = access.open_day(db, day_id)
   if not db.has_counts(day_id) { fail calls.invalid("This day has no counts to sign off.") }

@@ -2,7 +2,7 @@ import calls { Edit }
 import test_tabs { BrowserTab, css }
 import server/scenarios { wait }
 import ./days { at_glenmore }
-import ./fixture { Shed, answer, monday, monday_as_seen, toms_stand }
+import ./fixture { Shed, answer, monday, monday_as_seen, sign_day, toms_stand }
 import ./gang { hire, set_rate }
 import ./main { play }
 import ./pay { earned }
@@ -12,9 +12,7 @@ import ./tally { tally_of }
 
 with scenarios
 
-fn sign_as_written(shed: Shed) {
-  shed.jo.send(Server.sign_off.sign(shed.day, monday_as_seen([84, 97, 61])))
-}
+fn sign_as_written(shed: Shed) { sign_day(shed.jo, shed.day, [84, 97, 61]) }
 
 test "a day isn't signed off with a claim open, or on totals that have since moved" {
   play(() => {
@@ -26,7 +24,8 @@ test "a day isn't signed off with a claim open, or on totals that have since mov
     answer(shed.jo, id, :approve)
     expect sign_as_written(shed) fails e and e.code == "changed_elsewhere"
 
-    signing = Server.sign_off.sign(shed.day, monday_as_seen([88, 93, 61]))
+    pay = Seen.of(tally_of(shed.jo, shed.day).pay)
+    signing = Server.sign_off.sign(shed.day, monday_as_seen([88, 93, 61]), pay)
     expect shed.mere.send(signing) fails e and e.kind is :forbidden
     shed.jo.send(signing)
   })

@@ -46,8 +46,9 @@ pub data Tally {
   is_signed_off: Bool,
   is_sample: Bool,
   shearers: List<Shearer>,
-  totals: List<Int>,  // by stand
-  earned: Dollars?,   // none for a shearer, or if the day's pay doesn't count
+  totals: List<Int>,    // by stand
+  earned: Dollars?,     // none for a shearer, or if the day's pay doesn't count
+  pay: List<Dollars>?,  // by stand, and likewise
   runs: List<TallyRun>,
   rubbed_out: List<RubbedOutRun>,  // in the order that they were written
   claims: List<ClaimCard>,
@@ -68,7 +69,9 @@ export query of_day(user: User, db: State, now: Now, id: Text?) -> Tally? {
   }
 
   claim if succeeds and result is some(tally) and roles.is_contractor(user.role) {
-    not valid.is_valid(db) or pay_rules.is_days_figure(db, tally.id, tally.earned)
+    not valid.is_valid(db)
+      or (pay_rules.is_days_figure(db, tally.id, tally.earned)
+        and pay_rules.is_pay_by_stand(db, tally.id, tally.pay))
   }
 
   // Every count that was written on the day is sent as it was written, rubbed out or not.
@@ -90,6 +93,7 @@ export query of_day(user: User, db: State, now: Now, id: Text?) -> Tally? {
     shearers: board.shearers,
     totals: totals.by_stand(db, day_id),
     earned: earnings.of_day(db, viewer, day_id, board.day),
+    pay: earnings.by_stand(db, viewer, day_id, board.day),
     runs: board.runs.map((number, run) => shown_run(number, run, may_change, now)),
     rubbed_out: rubbed_out_of(db, day_id),
     claims: board.cards(now),

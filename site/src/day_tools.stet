@@ -1,5 +1,5 @@
 // What the contractor can do to a day that hasn't been signed off.
-import calls
+import calls { Seen }
 import icons { Icon }
 import router
 import widgets/dialog
@@ -74,8 +74,11 @@ view SignOff(tally: Tally, ...button) {
       question =
         "Sign off {figures.farmer_total(tally).with_commas()} sheep at {tally.details.farm}?"
       detail = "The tally and the pay will be final, and nobody can claim from this day again."
+
+      // allow(unchecked-edit): This is taken as she's asked, so no later refresh can change it.
+      pay = Seen.of(tally.pay)
       if await dialog.confirm(question, detail, accept: "Sign it off") {
-        await Server.sign_off.sign(tally.id, @decision.seen)
+        await Server.sign_off.sign(tally.id, @decision.seen, pay)
       }
     }
     ...
