@@ -33,9 +33,10 @@
 15. No shearer can find out another's rates or pay. So only a contractor is sent what a day has earned the gang.
 16. What a week's days have earned adds up to that week's "To pay" under Wages, to the cent.
 17. What a real day has earned never changes once it's signed off.
+18. A day is only signed off at the pay that each stand had for it when the contractor was asked.
 
 ### The sample
-18. No shearer from outside the sample is ever given a stand on a sample day. A stand that an earlier release gave stays.
+19. No shearer from outside the sample is ever given a stand on a sample day. A stand that an earlier release gave stays.
 
 Days from the sample are the one exception to the other rules. They arrive with claims already made, and clearing the sample removes them whole. They never become real days, and are left out of everyone's pay as soon as there's a real one. That goes for whatever is written on them later, even once they're signed off.
 
@@ -48,6 +49,7 @@ Days from the sample are the one exception to the other rules. They arrive with 
 - The contractor may rub a run out, but only for 15 minutes, and only if it has had no claim or recount, even one that was withdrawn. After that, only claims and recounts change it.
 - A run that's rubbed out can be written again at any later time, with any counts, and then has another 15 minutes. Its day lists each rubbed-out writing, in the order that they were written. Where a stand's written count differs from one of those, the drawing notes each earlier figure once.
 - Shearers may claim until the contractor signs the day off. She may do that as soon as no claim or recount is open, and can't undo it.
+- The question before signing off names the number and sort of sheep, the farm, the date, and the figure if the day has one, even $0.00. She's refused if any stand's pay for the day differs by the time that she confirms, even if the figure doesn't. A new rate that leaves that pay alone, or that the question already counted, doesn't stop her.
 - A refusal ends a claim, and the shearer may claim again. If the workmate hasn't answered after 48 hours, the contractor may strike the claim out.
 - A contractor who has a stand may still write up their own count, set their own rate and sign the day off.
 - A shearer may withdraw their claim until the contractor has decided. A workmate can't take back an answer.

@@ -40,16 +40,16 @@ The first release didn't record which account made a claim or an answer, or who 
 - A day's tally is sent with every count that was written on it, as it was written, including the rubbed-out ones that were kept. The first releases kept none.
 - A pay sheet has one line for each day of the week on which that shearer had a stand. Each pays their count times their rate for that sort of sheep, which is the saved rate once the day is signed off. The wages add up those lines, under the right name, for everyone who had a stand. Once there's a real day, the sample's have no lines.
 - A contractor's list of days has every day once. There and on its tally, a day's figure is the sum of what its stands are paid for it, and a sample day has none once there's a real day. The figures for a week's days add up to that week's wages, to the cent.
-- Nothing that the tally book sends a shearer depends on a workmate's saved rates, whether today's or a signed-off day's. That includes refusals. A shearer is never sent a day's figure, and is never refused their own pay.
+- Nothing that the tally book sends a shearer depends on a workmate's saved rates, whether today's or a signed-off day's. That includes refusals. A shearer is never sent a day's figure or its pay by stand, and is never refused their own pay.
 - Someone who has only joined gets no tally, days, claims or pay.
 - Writing up a run, making a claim, answering a claim or a recount, and adding a shearer save what was sent. Editing a shearer changes nobody else, and the name and rates that come back are the ones saved. That those are what was typed is only tested.
 - A recount is only proposed if the run still has the counts that the contractor was shown, and saves the difference from those. Its counts add up to its farmer's count, change at least one stand, and raise none to more than 300.
 - A claim is only made if its run hasn't been rubbed out since the shearer was shown it.
-- A day is only signed off with the date, the sort of sheep and the totals that the contractor was shown. Its rates aren't compared, so if one has just changed, the day is signed off at a different figure from the one that she saw.
+- A day is only signed off with the date, the sort of sheep and the totals that the contractor was shown, and each stand is then owed just what it was when she was asked. A contractor's tally is sent with those amounts.
 
 Those last three take the page's word for what it showed.
 
-The proof that rates are private covers the requests in src/privacy.stet: the tally, the days, the claims, the pay sheet, a person's own name, who can't sign in, making a claim, and answering a claim or a recount. It doesn't cover how long they take. Only the pay sheet, the wages, a day's figure, and listing or editing the gang can read a rate, which the compiler checks. That nothing the contractor does copies a rate or a figure to where shearers can see it is only tested.
+The proof that rates are private covers the requests in src/privacy.stet: the tally, the days, the claims, the pay sheet, a person's own name, who can't sign in, making a claim, and answering a claim or a recount. It doesn't cover how long they take. Only the pay sheet, the wages, a day's pay by stand, and listing or editing the gang can read a rate, which the compiler checks. That nothing the contractor does copies a rate or a figure to where shearers can see it is only tested.
 
 ## What's checked as it runs
 These are checked at each change, and aren't proved: that only a contractor sets someone else's name, and that an invitation is only open while its recorded sender is a contractor who can sign in. Rows that another release saved are checked when a new one starts: that rates have the right owners, and that runs, stands, shearers, sign-ins and rates fit together.

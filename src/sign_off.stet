@@ -5,6 +5,7 @@ import ../share/shed { Dollars }
 import ./access
 import ./day { Day }
 import ./days
+import ./earnings
 import ./pay_rules
 import ./state { State }
 import ./totals
@@ -16,7 +17,7 @@ pub data Summary { details: days.Details, totals: List<Int> }
 
 // `pay` is what each stand was to be paid for the day when she was asked.
 export mutation sign(
-  _: Staff,
+  staff: Staff,
   edit db: State,
   day_id: Text,
   seen: Seen<Summary>,
@@ -48,6 +49,8 @@ export mutation sign(
     details: days.details_of(day),
     totals: totals.by_stand(db, day_id),
   })
+
+  pay.check_unchanged(earnings.by_stand(db, access.as_contractor(staff), day_id, day))
 
   db.fix_rates(day_id, day.stands)
   db.days.put(day_id, Day { ..day, is_signed_off: true })

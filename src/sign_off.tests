@@ -1,6 +1,7 @@
 import calls { Edit }
 import test_tabs { BrowserTab, css }
 import server/scenarios { wait }
+import ./account { contractor }
 import ./days { at_glenmore }
 import ./fixture { Shed, answer, monday, monday_as_seen, sign_day, toms_stand }
 import ./gang { hire, set_rate }
@@ -8,6 +9,7 @@ import ./main { play }
 import ./pay { earned }
 import ./people { invited }
 import ./runs
+import ./sample { load_sample }
 import ./tally { tally_of }
 
 with scenarios
@@ -155,5 +157,47 @@ test "new rates that leave the day's pay alone don't stop her" with test_tabs {
     set_rate(bo, "Kim", 3.00)
     wait(5s)
     expect confirm(shed, tab) and tab.is_visible("The gang earned $517.25.")
+  })
+}
+
+test "nor does a new rate for a stand with no sheep, or one from before she's asked"
+    with test_tabs {
+  play(() => {
+    shed = monday()
+    shed.jo.send(Server.days.add_stand(shed.day, hire("Kim")))
+    tab = shed.jo.open_tab("/")
+    set_rate(shed.jo, "Tom", 3.00)
+    wait(5s)
+    expect ask(tab)[1] == "The gang has earned $565.75. {is_final}"
+    set_rate(shed.jo, "Kim", 3.00)
+    wait(5s)
+    expect confirm(shed, tab) and tab.is_visible("The gang earned $565.75.")
+  })
+}
+
+test "she's told when every run has been rubbed out and the day would pay nothing" with test_tabs {
+  play(() => {
+    shed = monday()
+    for run in 1..=2 { shed.rub_out(shed.day, run) }
+    expect ask(shed.jo.open_tab("/"))[1] == "The gang has earned $0.00. {is_final}"
+  })
+}
+
+test "a sample day's question has no figure once its pay doesn't count" with test_tabs {
+  play(() => {
+    (ids, jo) = (load_sample(), contractor())
+    day = jo.send(Server.days.list())
+        .first_where(it => not it.is_signed_off and it.open_claims == 0)
+      else panic("the sample has a day that's ready to sign off")
+    tab = jo.open_tab("/days/{day.id}")
+    expect ask(tab)[1].starts_with("The gang has earned $")
+    _ = jo.send(Server.days.start(ids, at_glenmore()))
+    tab.click("Sign it off")
+    wait(5s)
+    expect not tally_of(jo, day.id).is_signed_off
+
+    expect ask(tab)[1] == is_final
+    tab.click("Sign it off")
+    expect tally_of(jo, day.id).is_signed_off
   })
 }

@@ -241,7 +241,7 @@ test "totals and the farmer's counts have a thousands comma" with test_tabs {
     expect tab.texts(css(".farmer [role=cell]")) == ["1,200", "1,200", "1,200", "1,200", "4,800"]
     expect tab.has_text(css(".summary"), "share the top tally, 1,200.")
     tab.click("Sign off")
-    expect tab.is_visible("Sign off 4,800 sheep at Glenmore?")
+    expect tab.is_visible("Sign off 4,800 ewes at Glenmore on Mon, Mar 1, 2027?")
     expect shed.tom.open_tab("/pay").is_visible("1,200 ewes")
   })
 }

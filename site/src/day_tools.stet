@@ -13,6 +13,7 @@ import ./day_forms { DayEditor, NewStand }
 import ./figures
 import ./recount_form { RecountForm }
 import ./run_form { RunForm }
+import ./words { day_name, dollars }
 
 type OpenForm = run(RunNumber) | recount(RunNumber) | details | new_stand(List<Choice>)
 
@@ -71,9 +72,12 @@ view SignOff(tally: Tally, ...button) {
 
   <button
     on.click={
-      question =
-        "Sign off {figures.farmer_total(tally).with_commas()} sheep at {tally.details.farm}?"
-      detail = "The tally and the pay will be final, and nobody can claim from this day again."
+      (farm, flock) = (tally.details.farm, tally.details.flock)
+      sheep = "{figures.farmer_total(tally).with_commas()} {flock.name}"
+      question = "Sign off {sheep} at {farm} on {day_name(tally.details.date)}?"
+      figure = tally.earned.map(amount => "The gang has earned {dollars(amount)}. ") else ""
+      detail =
+        "{figure}The tally and the pay will be final, and nobody can claim from this day again."
 
       // allow(unchecked-edit): This is taken as she's asked, so no later refresh can change it.
       pay = Seen.of(tally.pay)
