@@ -20,6 +20,10 @@ fn edit_shearer(staff: TestClient, name: Str, make_edit: fn(edit Details)) {
   _ = staff.send(Server.gang.update(member.id, Edit.of(member.details, details)))
 }
 
+pub fn rename(staff: TestClient, name: Str, to: ShearerName) {
+  edit_shearer(staff, name, details => { details.name = to })
+}
+
 pub fn set_rate(staff: TestClient, name: Str, rate: Rate, flock: Flock = :ewes) {
   edit_shearer(staff, name, details => match flock {
     :ewes => details.ewes = rate

@@ -86,7 +86,7 @@ pub view Recount(card: RecountCard, with_day: Bool = false, on.move: RecountMove
     if @is_open {
       <Shifts shifts={card.shifts}/>
     } else {
-      <p class="shifts">{shifts_text(card.shifts)}</p>
+      <p class="shifts"><ShiftList shifts={card.shifts}/></p>
     }
     <ol class="trail">
       <Entry text="The contractor proposed it" at={card.made_at} remark={card.reason}/>
@@ -168,18 +168,31 @@ pub view Shifts(shifts: List<Shift>) {
   </div>
 }
 
-pub fn shifts_text(shifts: [Shift]) -> Text {
-  shifts.map(it => before_and_after(it.side, it.change)).join(", ")
+// The same in words alone.
+pub view ShiftList(shifts: List<Shift>) {
+  for i, shift in shifts key i {
+    if i > 0 { " " }
+    <span class="shift">
+      <BeforeAndAfter side={shift.side} change={shift.change}/>
+      if i < shifts.size - 1 { "," }
+    </span>
+  }
 }
 
-fn before_and_after(side: Side, change: Int) -> Text {
-  "{side.shearer.name} {side.count} → {side.count + change}"
+view BeforeAndAfter(side: Side, change: Int) {
+  <span class="whose">"{side.shearer.name}"</span>
+  " "
+  <span class="from-to">
+    <span>"{side.count}"</span>
+    " → "
+    <span>"{side.count + change}"</span>
+  </span>
 }
 
 view SideOfClaim(side: Side, change: Int, scale: Scale) {
   <div>
     <p>
-      <b>{before_and_after(side, change)}</b>
+      <b><BeforeAndAfter side={side} change={change}/></b>
       <small>{words.pace(side.shearer.usual)}</small>
     </p>
     <Marks

@@ -5,7 +5,7 @@ import ../../share/shed { RunNumber }
 import ../../src/board { Shift, Side }
 import ../../src/recounts
 import ../../src/tally { Cell, Tally }
-import ./claim_card { shifts_text }
+import ./claim_card { ShiftList }
 import ./claim_form { SignInWarning }
 import ./figures
 import ./layout { FormButtons }
@@ -78,7 +78,7 @@ view Preview(tally: Tally, cells: List<Cell>, counts: List<u16?>, locked_out: Li
     Shift { side: Side { shearer, count: cell.count }, change: Int(count) - cell.count }
   })
 
-  if not @shifts.is_empty() { <p class="changes"><b>{shifts_text(@shifts)}</b></p> }
+  if not @shifts.is_empty() { <p class="changes"><b><ShiftList shifts={@shifts}/></b></p> }
   for shift in @shifts if shift.change < 0 key shift.side.shearer.stand {
     shearer = shift.side.shearer
     <SignInWarning shearer={shearer} is_locked_out={locked_out.has(shearer.stand)} what="recount"/>
