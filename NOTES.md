@@ -40,6 +40,9 @@
 
 Days from the sample are the one exception to the other rules. They arrive with claims already made, and clearing the sample removes them whole. They never become real days, and are left out of everyone's pay as soon as there's a real one. That goes for whatever is written on them later, even once they're signed off.
 
+### Names
+20. Whatever a shearer is called, a loss is drawn as a loss: the count before is left of the arrow, and the count after is right of it, beside their name. No name of a shearer, a farm or an account reorders the words or figures around it.
+
 ## Other rules
 - A day is at one farm, on ewes, hoggets or lambs, with up to 12 stands and four runs. Moving to another farm or flock starts another day, which may have the same date.
 - A day can't be dated later than it is anywhere on Earth. It can be removed until a run has been written up, and signed off from then on, even if every run has been rubbed out.

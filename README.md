@@ -59,6 +59,7 @@ These are checked at each change, and aren't proved: that only a contractor sets
 - That the page sends what it showed, that a card doesn't put a shearer's name to another account's answer, and that no two shearers' names differ only in case or spacing.
 - Usual pace, which week the pay screens open on and link to, the rest of the list of days, the lists of claims and recounts, whose turn it is, the sheep shown as in dispute and how many of them are a recount's, the order of what was rubbed out, and that the tally sends each claim and recount as it's saved.
 - The counts before and after on a recount's card.
+- That a name that's written from right to left doesn't reorder what's around it. The counts on forms and cards are measured in Chromium, and the rest is checked in each screen's text.
 - That the contractor's other changes save just what was asked for.
 - That a fair request is accepted. It's proved that a run takes a fair claim, each of its approvals and a fair recount, and that a recount takes each fair answer, but not that the server's other checks let them through.
 - That the forms warn just when someone who would lose sheep can't sign in.
@@ -79,7 +80,7 @@ When a contractor is disabled or made a shearer, the invitations that they sent 
 - src/dispute.stet, recount.stet and run.stet are the heart of it: a claim's steps, a recount's, and a run's counts. `claim` is a word of Stet's, so there a shearer's claim is called a dispute.
 - src/state.stet has the saved tables and their rules, and src/access.stet says who may see what.
 - src/rules.stet, run_rules.stet, recount_rules.stet, valid.stet, pay_rules.stet, earnings_proofs.stet and privacy.stet spell out what's proved.
-- site/src/ is the page. graphic.stet and marks.stet draw the tally.
+- site/src/ is the page. graphic.stet and marks.stet draw the tally. A name goes into a sentence through share/names.stet.
 
 The page uses Stet's look, data tables, sortable list, dialogs, menus, toasts and icons. The tally isn't an extra/data_table, since it's one drawing on a shared scale, with rows in the order of the stands and a phone layout of its own. Shearers are picked from a plain select and not a combobox, since a gang is a dozen names.
 

@@ -2,6 +2,7 @@
 // both draw on this.
 import time
 import server/backend { User }
+import ../share/names { Name }
 import ../share/shed { RunNumber, run_numbers }
 import ../share/stages { Move, RecountMove, RecountStage, Stage }
 import ./access
@@ -14,7 +15,7 @@ import ./recounts { RecountId }
 import ./run { Run }
 import ./state { State }
 
-pub data Shearer { key stand: Size, name: Text, usual: Int?, is_me: Bool, has_account: Bool }
+pub data Shearer { key stand: Size, name: Name, usual: Int?, is_me: Bool, has_account: Bool }
 
 // One of the shearers in a claim or a recount, with their count in that run.
 pub data Side { shearer: Shearer, count: Int }
@@ -26,7 +27,7 @@ pub data Answer { move: Move, at: Moment, remark: Text, is_by_former_account: Bo
 pub data ClaimCard {
   key id: ClaimId,
   date: time.Date,
-  farm: Text,
+  farm: Name,
   claimant: Side,
   workmate: Side,
   sheep: Int,
@@ -48,14 +49,14 @@ pub data RecountAnswer {
   move: RecountMove,
   at: Moment,
   remark: Text,
-  name: Text?,
+  name: Name?,
   is_by_former_account: Bool,
 }
 
 pub data RecountCard {
   key id: RecountId,
   date: time.Date,
-  farm: Text,
+  farm: Name,
   shifts: List<Shift>,
   farmer_before: Int,
   farmer_after: Int,
@@ -92,7 +93,7 @@ pub fn Board.new(db: State, user: User, day_id: Str) -> Board {
   for stand, id in day.stands {
     shearers.push(Shearer {
       stand,
-      name: db.shearer_name(id),
+      name: Name { typed: db.shearer_name(id) },
       usual: pace.usual(db, id, day),
       is_me: party.stand == stand,
       has_account: account_ids[stand] is not none,
@@ -115,7 +116,7 @@ pub fn Board.cards(self, now: Moment) -> List<ClaimCard> {
       cards.push(ClaimCard {
         id: ClaimId { day_id: @day_id, run: run_number, number },
         date: @day.date,
-        farm: @day.farm,
+        farm: Name { typed: @day.farm },
         claimant: @side(run, terms.claimant),
         workmate: @side(run, terms.workmate),
         sheep: terms.sheep,
@@ -156,7 +157,7 @@ pub fn Board.recount_cards(self) -> List<RecountCard> {
       cards.push(RecountCard {
         id,
         date: @day.date,
-        farm: @day.farm,
+        farm: Name { typed: @day.farm },
         shifts: @shifts(recount, counts),
         farmer_before: counts.sum(),
         farmer_after: recount.terms.farmer_count,

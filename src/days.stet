@@ -3,6 +3,7 @@ import calls { Edit, Seen }
 import fields
 import time
 import server/backend { Staff, Tx, User }
+import ../share/names { isolated }
 import ../share/shed { Dollars, Flock, max_stands, sample_is_closed }
 import ./access { Viewer }
 import ./day { Day, FarmName }
@@ -156,6 +157,8 @@ fn check_stands(db: State, stands: [Text]) {
 
   for stand, id in stands {
     shearer = db.shearers.get(id) else fail calls.invalid("Choose shearers from the gang.")
-    if stands[..stand].has(id) { fail calls.invalid("{shearer.name} already has a stand.") }
+    if stands[..stand].has(id) {
+      fail calls.invalid("{isolated(shearer.name)} already has a stand.")
+    }
   }
 }

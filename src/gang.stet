@@ -4,6 +4,7 @@ import fields
 import unicode
 import server/backend { Staff, Tx }
 import server/private_rows { Private }
+import ../share/names { isolated }
 import ../share/shed { Rate }
 import ./access { Viewer }
 import ./state { Rates, Shearer, ShearerName, State }
@@ -70,7 +71,10 @@ spec fn has_saved(before: State, after: State, id: Str, details: Details) -> Boo
 fn check_name_is_free(db: State, id: Str, name: Str) {
   for row in db.shearers.all() {
     if row.key() != id and as_drawn(row.value().name) == as_drawn(name) {
-      fail calls.invalid("There's already a {name} in the gang. Add an initial.", field: "name")
+      fail calls.invalid(
+        "There's already a {isolated(name)} in the gang. Add an initial.",
+        field: "name",
+      )
     }
   }
 }

@@ -3,6 +3,7 @@
 import calls { Edit }
 import test_tabs { BrowserTab, css }
 import server/scenarios { wait }
+import ../share/names { isolated }
 import ./days { at_glenmore }
 import ./fixture { Shed, anas_stand, answer, answer_recount, meres_stand, monday, toms_stand }
 import ./gang { hire, rename }
@@ -101,6 +102,17 @@ fn exposed(text: Str) -> Int {
 
   expect depth == 0
   count
+}
+
+const awkward_chars: [Str] = [
+  "ע", "A", "7", " ", "\u{202c}", "\u{202e}", "\u{2066}", "\u{2067}", "\u{2068}", "\u{2069}",
+  "\u{1c}", "\u{85}", "\u{2029}",
+]
+
+test "whatever a name has in it, it stays inside its isolate" (picks: List<u8>) {
+  name = picks.map(pick => awkward_chars[pick % awkward_chars.size]).join("")
+  expect exposed("{isolated(name)}{letter}") == 1
+  expect isolated(name).split_text("{letter}").size == name.split_text("{letter}").size
 }
 
 // A name that's the whole of a label or an option has nothing beside it to reorder.

@@ -2,6 +2,7 @@
 // who they are.
 import calls { Seen }
 import server/backend { Staff, Tx }
+import ../share/names { isolated }
 import ./account
 import ./roles
 import ./state { database, State }
@@ -26,7 +27,7 @@ export mutation let_in(_: Staff, edit db: State, edit tx: Tx, account_id: Text, 
   shearer = db.shearers.get(shearer_id) else fail calls.invalid("Choose someone from the gang.")
   if db.sign_ins.has(account_id) { fail calls.invalid("They've already been let in.") }
   if db.account_of(shearer_id) is not none {
-    fail calls.invalid("Someone already signs in as {shearer.name}.")
+    fail calls.invalid("Someone already signs in as {isolated(shearer.name)}.")
   }
 
   db.sign_ins.insert(account_id, shearer_id)

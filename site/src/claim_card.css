@@ -33,6 +33,10 @@ q { display: block; font: italic 1rem/1.35 var(--font-heading); overflow-wrap: a
 .lapsed, .shifts { font-size: .875rem }
 .shifts { font-weight: 700 }
 
+/* A line breaks between shearers if it can, and never at an arrow. */
+.shift { display: inline-block }
+.from-to { white-space: nowrap }
+
 footer { display: flex; flex-wrap: wrap; align-items: center; gap: .5rem }
 footer p { margin: 0 auto 0 0; font: italic 700 1rem var(--font-heading) }
 .next { color: var(--raddle) }

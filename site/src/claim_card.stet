@@ -1,5 +1,6 @@
 // One claim or recount, with the counts that it would change drawn against their usual pace.
 import widgets/relative_time { RelativeTime }
+import ../../share/names { Name }
 import ../../share/stages { Move, RecountMove }
 import ../../src/board { Answer, ClaimCard, RecountAnswer, RecountCard, Shift, Side }
 import ./marks { Marks, Scale }
@@ -146,8 +147,8 @@ fn answer_text(card: ClaimCard, answer: Answer) -> Text {
   }
 }
 
-fn speaker(name: Str, is_former_account: Bool) -> Text {
-  if is_former_account { "Someone who no longer signs in as {name}" } else { name }
+fn speaker(name: Name, is_former_account: Bool) -> Text {
+  if is_former_account { "Someone who no longer signs in as {name}" } else { "{name}" }
 }
 
 // What moving `sheep` would do to the two counts.

@@ -102,7 +102,7 @@ pub view DayEditor(tally: Tally, on.close) {
 pub view NewStand(tally: Tally, lineup: List<Choice>, on.close) {
   live spare = lineup.filter(choice => {
     (choice.is_sample or not tally.is_sample)
-      and not tally.shearers.any(it => it.name == choice.name)
+      and not tally.shearers.any(it => it.name.typed == choice.name)
   })
 
   <dialog.Dialog aria-label="Another stand" on.close={on.close()}>

@@ -4,6 +4,7 @@ import icons { Icon }
 import router
 import widgets/dialog
 import widgets/menus { Menu, MenuItem }
+import ../../share/names { isolated }
 import ../../share/shed { RunNumber, run_numbers }
 import ../../src/days { Choice }
 import ../../src/runs
@@ -25,7 +26,7 @@ pub view DayTools(tally: Tally) {
   action remove_day() {
     skip if running
 
-    question = "Remove this day at {tally.details.farm}?"
+    question = "Remove this day at {isolated(tally.details.farm)}?"
     if await dialog.confirm(question, accept: "Remove", is_destructive: true) {
       await Server.days.remove(tally.id, @removal.seen)
       router.push("/days")
@@ -72,7 +73,7 @@ view SignOff(tally: Tally, ...button) {
 
   <button
     on.click={
-      (farm, flock) = (tally.details.farm, tally.details.flock)
+      (farm, flock) = (isolated(tally.details.farm), tally.details.flock)
       sheep = "{figures.farmer_total(tally).with_commas()} {flock.name}"
       question = "Sign off {sheep} at {farm} on {day_name(tally.details.date)}?"
       figure = tally.earned.map(amount => "The gang has earned {dollars(amount)}. ") else ""

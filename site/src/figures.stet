@@ -1,5 +1,6 @@
 // The figures and sentences that the tally's screen works out from a day.
 import locale
+import ../../share/names { isolated }
 import ../../share/shed { runs_in_a_day }
 import ../../src/board { Matter, RecountCard }
 import ../../src/tally { Tally, TallyRun }
@@ -50,7 +51,7 @@ pub fn extents(tally: Tally) -> List<Int> {
 }
 
 pub fn headline(tally: Tally) -> Text {
-  (flock, farm) = (tally.details.flock, tally.details.farm)
+  (flock, farm) = (tally.details.flock, isolated(tally.details.farm))
   if tally.runs.is_empty() and not tally.is_signed_off { return "{flock.label} to shear at {farm}" }
   "{farmer_total(tally).with_commas()} {flock.name} shorn at {farm}"
 }
@@ -60,7 +61,7 @@ pub fn summary(tally: Tally) -> Text {
   if not has_counts(tally) { return "The first run hasn't been counted out yet." }
   if tally.runs.is_empty() { return "Every count that was written has been rubbed out." }
   best = tally.totals.max() else 0
-  leaders = tally.shearers.filter(it => tally.totals[it.stand] == best).map(it => copy it.name)
+  leaders = tally.shearers.filter(it => tally.totals[it.stand] == best).map(it => "{it.name}")
   verb = if leaders.size == 1 { "has" } else { "share" }
   progress = if tally.runs.size == runs_in_a_day {
     "all four runs"

@@ -2,6 +2,7 @@
 import editing { Draft }
 import extra/data_table
 import widgets/dialog
+import ../../share/names { isolated }
 import ../../share/shed { Rate }
 import ../../src/gang { Details, GangMember }
 import ../../src/sign_ins
@@ -40,9 +41,9 @@ view GangScreen() at "/gang" in Shell {
       Details { name, ewes, hoggets, lambs, has_left } = member.details
       match field {
         "details.name" => if has_left {
-          <span class="muted">"{name} (has left)"</span>
+          <span class="muted">"{isolated(name)} (has left)"</span>
         } else {
-          {name}
+          {isolated(name)}
         }
         "details.ewes" => "{dollars(ewes)}"
         "details.hoggets" => "{dollars(hoggets)}"
@@ -84,7 +85,7 @@ view ShearerEditor(member: GangMember, on.close) {
   var draft = Draft.of(member.details)
 
   <dialog.Dialog aria-label="Edit a shearer" on.close={on.close()}>
-    <h2>{member.details.name}</h2>
+    <h2>{isolated(member.details.name)}</h2>
     <form
       edits={edit @draft}
       key={member.id}

@@ -39,7 +39,7 @@ view StandRow(tally: Tally, shearer: Shearer, scale: Scale, on.claim: Target) {
     <div class="who" role="rowheader">
       <span class="place">"{shearer.stand + 1}"</span>
       <b>
-        {shearer.name} if shearer.is_me { <i>" (you)"</i> }
+        "{shearer.name}" if shearer.is_me { <i>" (you)"</i> }
       </b>
       <small>{words.pace(shearer.usual)}</small>
     </div>
@@ -51,7 +51,7 @@ view StandRow(tally: Tally, shearer: Shearer, scale: Scale, on.claim: Target) {
           if @claimable.has(number) and counted.count > counted.losing {
             <button
               class="link"
-              aria-label="Claim from {shearer.name} in run {number}"
+              aria-label="Claim from {shearer.name.typed} in run {number}"
               on.click={on.claim(Target { run: number, workmate: shearer.stand })}
             >
               "Claim"

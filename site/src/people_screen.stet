@@ -1,6 +1,7 @@
 // The contractor's list of accounts. For anyone else the query is refused, and they get the error
 // page.
 import widgets/dialog
+import ../../share/names { isolated }
 import ../../src/people { Person }
 import ../../src/roles { Role }
 import ./layout { Field, Shell }
@@ -39,7 +40,7 @@ view PeopleScreen() at "/people" in Shell {
 view PersonRow(person: Person) {
   <li tabindex="-1">
     <div>
-      "{person.name} ({person.email})"
+      "{isolated(person.name)} ({isolated(person.email)})"
       <small>
         {person.role.name}
         if person.is_invited { ", invited" }
@@ -76,7 +77,7 @@ view PersonRow(person: Person) {
 
 // Pay that has been seen can't be unseen, so a promotion is asked about first.
 fn give_role(person: Person, role: Role) {
-  question = "Make {person.name} a contractor?"
+  question = "Make {isolated(person.name)} a contractor?"
   detail = "They'll see everyone's pay, and can give the final word on claims."
   if role is :contractor and not await dialog.confirm(question, detail, accept: "Promote") {
     return

@@ -40,7 +40,7 @@ pub view RecountForm(tally: Tally, number: RunNumber, on.close) {
       <div class="stand-fields">
         for stand, entry in @entries key stand {
           <CountField
-            label={tally.shearers[stand].name}
+            label={tally.shearers[stand].name.typed}
             name="counts[{stand}]"
             value={entry}
             on.input={@entered[stand] = value}
@@ -78,7 +78,9 @@ view Preview(tally: Tally, cells: List<Cell>, counts: List<u16?>, locked_out: Li
     Shift { side: Side { shearer, count: cell.count }, change: Int(count) - cell.count }
   })
 
-  if not @shifts.is_empty() { <p class="changes"><b><ShiftList shifts={@shifts}/></b></p> }
+  if not @shifts.is_empty() {
+    <p class="changes"><b><ShiftList shifts={@shifts}/></b></p>
+  }
   for shift in @shifts if shift.change < 0 key shift.side.shearer.stand {
     shearer = shift.side.shearer
     <SignInWarning shearer={shearer} is_locked_out={locked_out.has(shearer.stand)} what="recount"/>

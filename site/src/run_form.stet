@@ -1,5 +1,6 @@
 // The form in which the contractor writes up a run.
 import widgets/dialog
+import ../../share/names { isolated }
 import ../../share/shed { RunNumber, run_hours }
 import ../../src/runs
 import ../../src/tally { Tally }
@@ -12,7 +13,9 @@ pub view RunForm(tally: Tally, number: RunNumber, on.close) {
   live total = @counts.values().sum(count => Int(count))
 
   <dialog.Dialog aria-label="Write up a run" on.close={on.close()}>
-    <hgroup><h2>"Run {number}"</h2><p>"{run_hours(number)} at {tally.details.farm}"</p></hgroup>
+    <hgroup>
+      <h2>"Run {number}"</h2><p>"{run_hours(number)} at {isolated(tally.details.farm)}"</p>
+    </hgroup>
     // allow(unchecked-edit): The server refuses a run that has already been written up.
     <form
       key={(tally.id, number)}
@@ -24,7 +27,7 @@ pub view RunForm(tally: Tally, number: RunNumber, on.close) {
       <div class="stand-fields">
         for shearer in tally.shearers {
           <CountField
-            label={shearer.name}
+            label={shearer.name.typed}
             name="counts"
             on.input={@counts[shearer.stand] = typed(value) else 0}
           />

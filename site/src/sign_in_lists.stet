@@ -1,6 +1,7 @@
 // The parts of the gang's screen that say which account is which shearer.
 import calls { Seen }
 import widgets/dialog
+import ../../share/names { isolated }
 import ../../src/gang { GangMember }
 import ../../src/sign_ins { SignIn }
 
@@ -25,7 +26,7 @@ pub view Newcomers(accounts: List<SignIn>, gang: List<GangMember>) {
 
 view Newcomer(newcomer: SignIn, choices: List<GangMember>) {
   <li>
-    <div>{newcomer.name} <small>{newcomer.email}</small></div>
+    <div>{isolated(newcomer.name)} <small>{isolated(newcomer.email)}</small></div>
     <form class="row let-in" on.submit={await Server.sign_ins.let_in(newcomer.account_id, form)}>
       <select name="shearer_id" aria-label="Who is {newcomer.email}?" required>
         <option value="">"Which shearer?"</option>
@@ -39,12 +40,12 @@ view Newcomer(newcomer: SignIn, choices: List<GangMember>) {
 // The account that a shearer signs in with, if they have one.
 pub view SignsInAs(member: GangMember, accounts: List<SignIn>) {
   if accounts.first_where(it => it.shearer_id == member.id) is some(account) {
-    "{account.email} "
+    "{isolated(account.email)} "
     <button
       class="link muted"
       aria-label="Shut out {account.email}"
       on.click={
-        question = "Stop {account.email} signing in as {member.details.name}?"
+        question = "Stop {isolated(account.email)} signing in as {isolated(member.details.name)}?"
         if await dialog.confirm(question, accept: "Shut out", is_destructive: true) {
           // allow(unchecked-edit): The question has just named this account and this shearer.
           await Server.sign_ins.shut_out(account.account_id, Seen.of(account.shearer_id))

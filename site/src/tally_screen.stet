@@ -1,6 +1,7 @@
 // A day's tally. The latest one is the first screen.
 import calls
 import icons { Icon }
+import ../../share/names { isolated }
 import ../../src/account
 import ../../src/board { Matter }
 import ../../src/tally { Tally }
@@ -37,7 +38,7 @@ view DayPage(tally: Tally) {
   var claiming: Target? = none
   var answering: Answering? = none
 
-  <title>"{tally.details.farm}, {words.day_name(tally.details.date)}"</title>
+  <title>"{isolated(tally.details.farm)}, {words.day_name(tally.details.date)}"</title>
   <div class="story">
     <div>
       <Dateline tally={tally}/>

@@ -66,7 +66,7 @@ pub fn next_on_recount(card: RecountCard) -> Text {
     return "{agreed}{who} to decide."
   }
 
-  others = card.awaited.filter(it => not it.is_me).map(it => copy it.name)
+  others = card.awaited.filter(it => not it.is_me).map(it => "{it.name}")
   if others.is_empty() { return "Yours to answer." }
   me: List<Text> = if card.is_my_turn { ["You"] } else { [] }
   "{locale.list(me + others)} to answer."
