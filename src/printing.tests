@@ -1,7 +1,9 @@
 // What comes out on paper. A tally gets pinned up in the shed, where every shearer can read it.
 import test_tabs { BrowserTab, css }
 import server/scenarios { wait }
-import ./fixture { monday, sign_day, toms_stand }
+import ../share/shed { Rate }
+import ./fixture { Shed, answer, monday, sign_day, toms_stand }
+import ./gang { set_rate }
 import ./main { play }
 
 with scenarios, test_tabs
@@ -40,4 +42,38 @@ test "the wages, a pay sheet and the list of days are printed with theirs" {
     tab.visit("/days")
     expect printed(tab, "tbody td").has("$517.25")
   })
+}
+
+type Occasion = quiet | with_cards | signing_off | writing_up | rubbing_out | signed_off
+
+// Her tally on paper. An open dialog is printed in place of the page.
+fn printout(shed: Shed, occasion: Occasion) -> List<Text> {
+  if occasion is :with_cards {
+    settled = shed.ask(shed.mere, toms_stand, 4)
+    answer(shed.tom, settled, :agree)
+    answer(shed.jo, settled, :approve)
+    _ = (shed.ask(shed.ana, toms_stand, 2), shed.propose(2, [44, 25, 30]))
+  }
+
+  if occasion is :signed_off { sign_day(shed.jo, shed.day, [84, 97, 61]) }
+  tab = shed.jo.open_tab("/")
+  if occasion is :signing_off { tab.click("Sign off") }
+  if occasion is :writing_up { tab.click("Write up run 3") }
+  if occasion is :rubbing_out { tab.click("Rub out run 2") }
+  printed(tab) + [tab.title()]
+}
+
+test "whenever her tally is printed, nothing on it depends on a rate" {
+  set_time_limit(2m)
+  occasion = each(Occasion.all)
+  var printouts = List<List<Text>>()
+  for toms_rate in [Rate(2.50), 3.17] {
+    play(() => {
+      shed = monday()
+      set_rate(shed.jo, "Tom", toms_rate)
+      printouts.push(printout(shed, occasion))
+    })
+  }
+
+  expect printouts[0] == printouts[1] and not has_money(printouts[0])
 }
