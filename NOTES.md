@@ -1,7 +1,7 @@
 # Notes
 
 ## Open questions
-- **Should shearers see what a day has earned the gang?** The ticket doesn't say who sees it, and its cases only show it to the contractor. Shearers don't, since it would break rule 15: they see every count, so when 4 sheep move from Tom to Mere and the figure falls by $2.00, she knows that his rate is $0.50 above hers. To show it to them, that rule would have to go.
+None.
 
 ## Rules that must always hold
 
@@ -30,7 +30,7 @@
 
 ### Pay
 14. A shearer's pay is their count times their rate for that sort of sheep. Sheep in dispute are paid to the stand that has them. A day that's signed off is paid at the rates that applied at that moment.
-15. No shearer can find out another's rates or pay. So only a contractor is sent what a day has earned the gang.
+15. No shearer can find out another's rates or pay. So only a contractor is sent what a day has earned the gang, and a printed tally has no money on it, signed off or not.
 16. What a week's days have earned adds up to that week's "To pay" under Wages, to the cent.
 17. What a real day has earned never changes once it's signed off.
 18. A day is only signed off at the pay that each stand had for it when the contractor was asked.
@@ -67,6 +67,7 @@ Days from the sample are the one exception to the other rules. They arrive with 
 - Usual pace is the middle count of a shearer's last 20 runs on the same sort of sheep, on earlier dates, leaving out runs of 0. For a real day it leaves out the sample's too.
 - A new rate applies to every day that isn't signed off. Pay is shown by the week, from Monday.
 - What a day has earned is the sum of what its stands are paid for it, so open claims and recounts don't alter it. A contractor has it in the list of days, and in a sentence under the day's headline. A day with no sheep, even one written up as all 0, has $0.00 and no sentence.
+- If the tally is printed with the question before signing off open, only that question's heading is printed, without the figure.
 - A sample day whose pay no longer counts has no sentence, and a dash in the list, which sorts below $0.00.
 - The list of days flags a day's open claims and open recounts, as in "2 open claims and 1 open recount".
 - A pay sheet's "could add" and "could take" each name what's behind that amount, for that shearer in that week: "Open claims", "Open recounts" or "Open claims and recounts".

@@ -1,6 +1,6 @@
 # Whose Sheep Were Those
 
-A tally book for a shearing gang. The contractor writes up each run against the farmer's count. A shearer who thinks that some of their sheep went on the wrong stand claims them, the workmate agrees or refuses, and the contractor has the final word. If a run was miscounted, the contractor proposes a recount from the day's **⋯** menu, and can approve it once everyone who would lose sheep has agreed. The day is drawn as a newspaper would draw it, with a mark for each sheep, the disputed ones in red, and each shearer's usual pace behind. The contractor also sees what each day has earned the gang. Shearers don't, since they could work out one another's rates from it. NOTES.md has the rules.
+A tally book for a shearing gang. The contractor writes up each run against the farmer's count. A shearer who thinks that some of their sheep went on the wrong stand claims them, the workmate agrees or refuses, and the contractor has the final word. If a run was miscounted, the contractor proposes a recount from the day's **⋯** menu, and can approve it once everyone who would lose sheep has agreed. The day is drawn as a newspaper would draw it, with a mark for each sheep, the disputed ones in red, and each shearer's usual pace behind. The contractor also sees what each day has earned the gang. Shearers don't, since they could work out one another's rates from it, and it's left off a printed tally. NOTES.md has the rules.
 
 ## Starting it
 
@@ -58,6 +58,7 @@ These are checked at each change, and aren't proved: that only a contractor sets
 - Everything on the page, including the drawing, the wording of the answers on a card, the sums and labels of a pay sheet, the sum under "To pay", and how a day's figure is worded and sorted.
 - That the page sends what it showed, that a card doesn't put a shearer's name to another account's answer, and that no two shearers' names differ only in case or spacing.
 - Usual pace, which week the pay screens open on and link to, the rest of the list of days, the lists of claims and recounts, whose turn it is, the sheep shown as in dispute and how many of them are a recount's, the order of what was rubbed out, and that the tally sends each claim and recount as it's saved.
+- That a printed tally has no money on it.
 - The counts before and after on a recount's card.
 - That a name that's written from right to left doesn't reorder what's around it. The counts on forms and cards are measured in Chromium, and the rest is checked in each screen's text.
 - That the contractor's other changes save just what was asked for.

@@ -47,6 +47,9 @@ form.short { max-width: 26rem }
 .lineup label { flex: 1 }
 .list .let-in { flex: none; width: auto }
 
+/* An open question is printed in place of the tally, and the one before signing off has its figure. */
+@media print { body:has(.sign-off[aria-busy]) dialog.confirm > p { display: none } }
+
 /* The lists of claims, and of what was rubbed out */
 section.claims, section.rubbed-out { border-top: 0; padding-top: .5rem }
 .claims > h2, .rubbed-out > h2 { font: 700 .8125rem var(--font-sans); letter-spacing: .06em; text-transform: uppercase }

@@ -72,6 +72,7 @@ view SignOff(tally: Tally, ...button) {
   live decision = calls.deciding_on(Summary { details: tally.details, totals: tally.totals })
 
   <button
+    class="sign-off"
     on.click={
       (farm, flock) = (isolated(tally.details.farm), tally.details.flock)
       sheep = "{figures.farmer_total(tally).with_commas()} {flock.name}"
