@@ -457,3 +457,28 @@ fn can_sign_in_as_tom(name: Str) -> Bool {
   me = as_user(name).with_login(reply).send(Server.account.me())
   me.is_shearer and me.name == "Tom"
 }
+
+// ## Claiming again
+
+const has_lapsed = "This can't be approved, since whoever agreed no longer signs in as Tom."
+const may_claim_again = "Once it's turned down or withdrawn, Mere can claim again."
+
+test "a card stops saying that she can claim again once she's made her tenth" with test_tabs {
+  play(() => {
+    shed = monday()
+    for _ in 0..8 {
+      answer(shed.mere, shed.ask(shed.mere, toms_stand, 1), :withdraw)
+    }
+
+    answer(shed.tom, shed.ask(shed.mere, toms_stand, 1), :agree)
+    turn_out(shed.jo, "tom")
+    tabs = [shed.mere.open_tab("/"), shed.jo.open_tab("/claims")]
+    for tab in tabs {
+      expect tab.texts(css(".lapsed")) == ["{has_lapsed} {may_claim_again}"]
+    }
+
+    _ = shed.ask(shed.mere, anas_stand, 1)
+    wait(5s)
+    for tab in tabs { expect tab.texts(css(".lapsed")) == [has_lapsed] }
+  })
+}
