@@ -482,3 +482,35 @@ test "a card stops saying that she can claim again once she's made her tenth" wi
     for tab in tabs { expect tab.texts(css(".lapsed")) == [has_lapsed] }
   })
 }
+
+// Only her own claims on that run count toward her limit.
+test "she's promised another claim just when the server would take one" with test_tabs {
+  set_time_limit(2m)
+  (made, has_others) = (each(1, 9, 10), each(false, true))
+  play(() => {
+    shed = monday()
+    id = shed.ask(shed.mere, toms_stand, 1)
+    for _ in 1..made {
+      answer(shed.ana, shed.ask(shed.mere, anas_stand, 1), :refuse)
+    }
+
+    if has_others {
+      _ = (shed.ask(shed.ana, toms_stand, 1), shed.ask(shed.mere, toms_stand, 1, run: 2))
+    }
+
+    answer(shed.tom, id, :agree)
+    turn_out(shed.jo, "tom")
+    is_on_card = shed.mere.open_tab("/").has_text(css("main"), "claim again")
+    is_in_refusal = is_refused_with("claim again", () => answer(shed.jo, id, :approve))
+
+    answer(shed.jo, id, :turn_down)
+    is_taken = not is_refused_with("the limit", () => { _ = shed.ask(shed.mere, toms_stand, 1) })
+    expect is_taken == (made < 10)
+    expect (is_on_card, is_in_refusal) == (is_taken, is_taken)
+  })
+}
+
+fn is_refused_with(words: Str, call: fn() fails calls.CallError) -> Bool {
+  call() catch refusal { return refusal.message.contains(words) }
+  false
+}
