@@ -53,11 +53,11 @@ Days from the sample are the one exception to the other rules. They arrive with 
 - A run that's rubbed out can be written again at any later time, with any counts, and then has another 15 minutes. Its day lists each rubbed-out writing, in the order that they were written. Where a stand's written count differs from one of those, the drawing notes each earlier figure once.
 - Shearers may claim until the contractor signs the day off. She may do that as soon as no claim or recount is open, and can't undo it.
 - The question before signing off names the number and sort of sheep, the farm, the date, and the figure if the day has one, even $0.00. She's refused if any stand's pay for the day differs by the time that she confirms, even if the figure doesn't. A new rate that leaves that pay alone, or that the question already counted, doesn't stop her.
-- A refusal ends a claim, and the shearer may claim again. If the workmate hasn't answered after 48 hours, the contractor may strike the claim out.
+- A refusal ends a claim, and the shearer may claim again, up to their limit. If the workmate hasn't answered after 48 hours, the contractor may strike the claim out.
 - A contractor who has a stand may still write up their own count, set their own rate and sign the day off.
 - A shearer may withdraw their claim until the contractor has decided. A workmate can't take back an answer.
 - A claim's card names a shearer only for what their present account did. Otherwise it says "Someone who no longer signs in as Tom". That's the only warning if the asker has been shut out, and their claim can still be approved.
-- While the account that agreed doesn't sign in as the workmate, the claim still waits for the contractor, but can only be turned down or withdrawn. Letting that account back in as the workmate restores its agreement, and disabling it doesn't undo one.
+- While the account that agreed doesn't sign in as the workmate, the claim still waits for the contractor, but can only be turned down or withdrawn. Its card, and the refusal to approve it, say that the shearer can claim again unless they've made their 10 on that run. Letting that account back in as the workmate restores its agreement, and disabling it doesn't undo one.
 - Until a day is signed off, a contractor may propose a recount of any written run that has none open. She gives a reason, and counts that add up to the farmer's, which may stay the same. At least one stand has to change.
 - A recount is a fixed gain or loss for each stand, whatever claims are approved while it's open, so those can take its result past 300. It can't take sheep that open claims ask for. Those that it would take can't be claimed, and nor can those that it would give, until it's approved.
 - A claim form that's open when a recount is approved shows the new counts and can still be sent, as it can after another claim is approved.

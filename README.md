@@ -55,7 +55,7 @@ The proof that rates are private covers the requests in src/privacy.stet: the ta
 These are checked at each change, and aren't proved: that only a contractor sets someone else's name, and that an invitation is only open while its recorded sender is a contractor who can sign in. Rows that another release saved are checked when a new one starts: that rates have the right owners, and that runs, stands, shearers, sign-ins and rates fit together.
 
 ## What's only tested
-- Everything on the page, including the drawing, the wording of the answers on a card, the sums and labels of a pay sheet, the sum under "To pay", and how a day's figure is worded and sorted.
+- Everything on the page, including the drawing, the wording of the answers on a card, when it says that a shearer can claim again, the sums and labels of a pay sheet, the sum under "To pay", and how a day's figure is worded and sorted.
 - That the page sends what it showed, that a card doesn't put a shearer's name to another account's answer, and that no two shearers' names differ only in case or spacing.
 - Usual pace, which week the pay screens open on and link to, the rest of the list of days, the lists of claims and recounts, whose turn it is, the sheep shown as in dispute and how many of them are a recount's, the order of what was rubbed out, and that the tally sends each claim and recount as it's saved.
 - That a printed tally has no money on it.

@@ -36,6 +36,7 @@ pub data ClaimCard {
   is_by_former_account: Bool,
   stage: Stage,
   has_lapsed: Bool,  // It was agreed to by an account that's no longer the workmate's.
+  may_claim_again: Bool,  // The claimant hasn't reached the limit for this run.
   answers: List<Answer>,
   moves: List<Move>,  // what this person may do next
   is_my_turn: Bool,
@@ -125,6 +126,7 @@ pub fn Board.cards(self, now: Moment) -> List<ClaimCard> {
         is_by_former_account: @is_former_account(terms.made_by, terms.claimant),
         stage: dispute.stage,
         has_lapsed: dispute.has_lapsed(@account_ids),
+        may_claim_again: run.has_claims_left(terms.claimant),
         answers: dispute.steps.map(step => @answer(terms, step)),
         moves,
         is_my_turn: moves.any(move => move is :agree | :turn_down),

@@ -110,8 +110,8 @@ fn Dispute.next_stage(self, party: Party, account_ids: [Text?], move: Move, now:
 
   if move is :approve and @has_lapsed(account_ids) {
     fail calls.invalid(
-      "Whoever agreed no longer signs in as the workmate, so this can't be approved. Turn it down, and the shearer can claim again."
-    )
+      "Whoever agreed no longer signs in as the workmate, so this can't be approved."
+    ).with_code("lapsed")
   }
 
   next

@@ -173,6 +173,10 @@ pub fn Run.unclaimed(self, stand: Stand) -> Int { @count(stand) - @losing(stand)
 pub fn Run.has_open_dispute(self) -> Bool { @disputes.any(it => it.stage.is_open()) }
 pub fn Run.has_open_recount(self) -> Bool { @recounts.any(it => it.stage is :open) }
 
+pub fn Run.has_claims_left(self, claimant: Stand) -> Bool {
+  @disputes.count(it => it.terms.claimant == claimant) < max_claims_each
+}
+
 pub fn Run.with_dispute(self, terms: Terms) -> Run {
   spec earlier = @disputes.count(it => it.terms.claimant == terms.claimant)
   claim succeeds
@@ -187,7 +191,7 @@ pub fn Run.with_dispute(self, terms: Terms) -> Run {
 
   if terms.claimant >= @written.size { fail calls.invalid("You weren't on a stand in that run.") }
   if terms.workmate >= @written.size { fail calls.invalid("They weren't on a stand in that run.") }
-  if @disputes.count(it => it.terms.claimant == terms.claimant) >= max_claims_each {
+  if not @has_claims_left(terms.claimant) {
     fail calls.invalid("You've made {max_claims_each} claims on this run, which is the limit.")
   }
 
@@ -237,7 +241,11 @@ pub fn Run.with_step(self, number: Size, party: Party, account_ids: [Text?], ste
 
   dispute = @disputes.get(number) else fail calls.not_found("There's no such claim.")
   var disputes = copy @disputes
-  disputes[number] = dispute.after(party, account_ids, step)
+  disputes[number] = dispute.after(party, account_ids, step) catch refusal {
+    if refusal.code != "lapsed" or not @has_claims_left(dispute.terms.claimant) { fail refusal }
+    fail calls.invalid("{refusal.message} Turn it down, and the shearer can claim again.")
+  }
+
   Run { ..self, disputes }
 }
 

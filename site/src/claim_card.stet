@@ -37,8 +37,10 @@ pub view Card(card: ClaimCard, with_day: Bool = false, on.move: Move) {
     </ol>
     if card.has_lapsed {
       <p class="lapsed">
-        "This can't be approved, since whoever agreed no longer signs in as {card.workmate.shearer.name}. "
-        "Once it's turned down or withdrawn, {card.claimant.shearer.name} can claim again."
+        "This can't be approved, since whoever agreed no longer signs in as {card.workmate.shearer.name}."
+        if card.may_claim_again {
+          " Once it's turned down or withdrawn, {card.claimant.shearer.name} can claim again."
+        }
       </p>
     }
     <footer>
