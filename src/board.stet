@@ -35,7 +35,7 @@ pub data ClaimCard {
   made_at: Moment,
   is_by_former_account: Bool,
   stage: Stage,
-  has_lapsed: Bool,  // It was agreed to by an account that's no longer the workmate's.
+  has_lapsed: Bool,       // It was agreed to by an account that's no longer the workmate's.
   may_claim_again: Bool,  // The claimant hasn't reached the limit for this run.
   answers: List<Answer>,
   moves: List<Move>,  // what this person may do next
