@@ -9,7 +9,7 @@ None.
 - **Someone who has only joined** sees nothing of the gang until the contractor says which shearer they are.
 - **A shearer** sees everyone's counts, usual pace, claims and recounts, but only their own rates and pay. They claim sheep for their own stand, withdraw their own claims, and answer the claims and recounts that would lower their own count.
 - **The contractor** sees everything. Only she keeps the gang, the rates and the days, writes up runs, proposes and withdraws recounts, gives the final word and signs a day off. She can't claim or agree for a shearer, or overrule one who refuses.
-- **A contractor who is disabled or made a shearer** leaves no way back in. No invitation that they sent can be accepted from then on, unless it's from a release that didn't record senders.
+- **An invitation** can't be accepted once its sender has been disabled or made a shearer, unless it's from a release that didn't record senders.
 
 ### The tally
 1. The stands in a run always add up to the farmer's count as recounted. Claims only move sheep between stands.

@@ -124,7 +124,7 @@ test "a day isn't signed off at a rate that was raised while she was asked" with
     if not has_signal { tab.set_network(:offline) }
     set_rate(bo, "Tom", 3.00)
     wait(5s)
-    expect not confirm(shed, tab)
+    expect not confirm(shed, tab) and tab.has_text(css("body"), "has changed since you saw it")
     expect question == [
       "Sign off 242 ewes at Glenmore on Mon, Mar 1, 2027?",
       "The gang has earned $517.25. {is_final}",
