@@ -48,7 +48,10 @@ form.short { max-width: 26rem }
 .list .let-in { flex: none; width: auto }
 
 /* An open question is printed in place of the tally, and the one before signing off has its figure. */
-@media print { body:has(.sign-off[aria-busy]) dialog.confirm > p { display: none } }
+@media print {
+  body:has(.sign-off[aria-busy]) { --detail-display: none }
+  dialog.confirm > p { display: var(--detail-display, block) }
+}
 
 /* The lists of claims, and of what was rubbed out */
 section.claims, section.rubbed-out { border-top: 0; padding-top: .5rem }
