@@ -5,18 +5,17 @@ import server/scenarios { TestClient, anonymous }
 import server/two_worlds
 import ../share/shed { Flock }
 import ../share/stages { Move }
-import ./account { contractor, joined }
-import ./days { at_glenmore }
-import ./fixture {
-  answer, answer_recount, first_run_as_seen, monday, propose, sign_day, toms_stand,
-}
-import ./gang { hire }
-import ./main { play }
-import ./people { invited }
-import ./sign_ins { let_in_as }
-import ./tally { tally_of }
-import ./runs
 import ./claims
+import ./days
+import ./gang
+import ./helpers/accounts { contractor, invited, joined, let_in_as }
+import ./helpers/fixture { monday, toms_stand }
+import ./helpers/requests {
+  answer, answer_recount, at_glenmore, first_run_as_seen, hire, propose, sign_day, tally_of,
+}
+import ./main { play }
+import ./people
+import ./runs
 
 // This fails if a shearer can see another's pay or use what's only for the contractor, or if a
 // newcomer can see anything. It finds each export by itself. The gang shares the tally and claims.

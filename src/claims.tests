@@ -2,17 +2,16 @@ import calls { Seen }
 import tasks
 import test_tabs { BrowserTab, css }
 import server/scenarios { TestClient, anonymous, as_user, wait }
-import ./account { joined }
-import ./fixture {
-  Shed, after_first_run, anas_stand, answer, first_run_as_seen, meres_stand, monday, toms_stand,
-}
-import ./gang { hire }
-import ./main { play }
-import ./people { id_of }
-import ./sign_ins { let_in_as, turn_out }
-import ./tally { tally_of }
+import ./account
 import ./days
+import ./helpers/accounts { id_of, joined, let_in_as, turn_out }
+import ./helpers/fixture { after_first_run, anas_stand, meres_stand, monday, toms_stand }
+import ./helpers/requests { answer, first_run_as_seen, hire, tally_of }
+import ./helpers/screens { answer_by_form }
+import ./main { play }
+import ./people
 import ./runs
+import ./sign_ins
 
 with scenarios
 
@@ -243,12 +242,6 @@ fn fill_in_claim(tab: BrowserTab, sheep: Str) {
   tab.type("From", "Tom")
   tab.type("How many", sheep)
   tab.type("Why are they yours?", "My gate was open.")
-}
-
-pub fn answer_by_form(tab: BrowserTab, verb: Str, title: Str, remark: Str = "") {
-  tab.click("{verb}: {title}")
-  tab.type("Anything to add? (optional)", remark)
-  tab.click(css("dialog button", text: verb))
 }
 
 test "a claim goes from the shearer to the workmate to the contractor" with test_tabs {

@@ -1,16 +1,11 @@
 import test_tabs { css }
 import server/scenarios { wait }
-import ./account { contractor, joined }
-import ./fixture { answer, answer_recount, monday, toms_stand }
-import ./gang { hire }
+import ./helpers/accounts { contractor, joined }
+import ./helpers/fixture { monday, toms_stand }
+import ./helpers/requests { answer, answer_recount, at_glenmore, hire }
 import ./main { play }
 
 with scenarios
-
-// A scene starts on Monday 2027-03-01.
-pub fn at_glenmore(date: Str = "2027-03-01", flock: Flock = :ewes) -> Details {
-  Details { date: time.Date.parse(date) else panic("that's a date"), farm: "Glenmore", flock }
-}
 
 test "a new day offers the last day's stands, and then the rest of the gang" {
   play(() => {

@@ -3,16 +3,15 @@
 import calls { Edit, Seen }
 import test_tabs { BrowserTab, css }
 import server/scenarios { wait }
-import ./days { at_glenmore }
-import ./fixture { Shed, anas_stand, answer, answer_recount, monday, toms_stand }
-import ./gang { hire, set_rate }
-import ./main { play }
-import ./people { id_of }
-import ./recount_form { fill_in_recount }
-import ./tally { tally_of }
 import ./claims
+import ./days
+import ./helpers/accounts { id_of, turn_out }
+import ./helpers/fixture { Shed, anas_stand, monday, toms_stand }
+import ./helpers/requests { answer, answer_recount, at_glenmore, hire, set_rate, tally_of }
+import ./helpers/screens { fill_in_recount }
+import ./main { play }
 import ./runs
-import ./sign_ins { turn_out }
+import ./sign_ins
 
 type Decision =
   | sign_off

@@ -3,15 +3,16 @@ import test_tabs { BrowserTab, css }
 import time
 import server/scenarios { TestClient, kill, start, wait }
 import ../share/shed { Dollars }
-import ./account { contractor }
-import ./days { at_glenmore }
-import ./fixture { Shed, answer, answer_recount, monday, sign_day, toms_stand }
-import ./gang { hire, set_rate }
+import ./days
+import ./helpers/accounts { contractor, id_of }
+import ./helpers/fixture { monday, toms_stand }
+import ./helpers/requests {
+  answer, answer_recount, at_glenmore, hire, load_sample, set_rate, sign_day, tally_of,
+}
+import ./helpers/screens { at_stake }
 import ./main { play }
-import ./pay { at_stake }
-import ./people { id_of }
-import ./sample { load_sample }
-import ./tally { tally_of }
+import ./pay
+import ./people
 
 with scenarios, test_tabs
 

@@ -1,36 +1,10 @@
 import test_tabs { BrowserTab, css }
-import server/scenarios { TestClient }
-import ../share/shed { Flock }
-import ./account { contractor, joined }
+import server/scenarios
+import ./helpers/accounts { contractor, joined }
+import ./helpers/requests { hire }
 import ./main { play }
 
 with scenarios
-
-// Hoggets and lambs are 10 and 20 cents cheaper than ewes.
-pub fn hire(name: Str, ewes: Rate = 2.00) -> Text {
-  details = Details { name, ewes, hoggets: ewes - 0.10, lambs: ewes - 0.20 }
-  contractor().send(Server.gang.add(details))
-}
-
-fn edit_shearer(staff: TestClient, name: Str, make_edit: fn(edit Details)) {
-  member = staff.send(Server.gang.list()).first_where(it => it.details.name == name)
-    else panic("they're in the gang")
-  var details = copy member.details
-  make_edit(edit details)
-  _ = staff.send(Server.gang.update(member.id, Edit.of(member.details, details)))
-}
-
-pub fn rename(staff: TestClient, name: Str, to: ShearerName) {
-  edit_shearer(staff, name, details => { details.name = to })
-}
-
-pub fn set_rate(staff: TestClient, name: Str, rate: Rate, flock: Flock = :ewes) {
-  edit_shearer(staff, name, details => match flock {
-    :ewes => details.ewes = rate
-    :hoggets => details.hoggets = rate
-    :lambs => details.lambs = rate
-  })
-}
 
 fn add_by_form(tab: BrowserTab, name: Str, lambs: Str) {
   tab.click("Add a shearer")

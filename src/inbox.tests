@@ -1,9 +1,10 @@
 import test_tabs { BrowserTab, css }
 import server/scenarios { wait }
-import ./account { joined }
-import ./claims { answer_by_form }
-import ./days { at_glenmore }
-import ./fixture { anas_stand, answer, meres_stand, monday, toms_stand }
+import ./days
+import ./helpers/accounts { joined }
+import ./helpers/fixture { anas_stand, meres_stand, monday, toms_stand }
+import ./helpers/requests { answer, at_glenmore }
+import ./helpers/screens { answer_by_form }
 import ./main { play }
 
 with scenarios

@@ -3,13 +3,14 @@ import calls
 import tasks
 import test_tabs { css }
 import server/scenarios { TestClient, anonymous, checkpoint, kill, start, wait }
-import ./account { contractor, mailed_code, signed_in }
-import ./gang { hire }
+import ./account
+import ./helpers/accounts { contractor, id_of, invited, let_in_as, mailed_code, signed_in }
+import ./helpers/requests { hire }
 import ./main { play }
-import ./people { id_of, invited }
+import ./people
 import ./reset
 import ./roles { Role }
-import ./sign_ins { let_in_as }
+import ./sign_ins
 
 with scenarios
 

@@ -6,17 +6,18 @@ import server/scenarios { TestClient, kill, start, wait }
 import ../share/shed { Dollars }
 import ../share/stages { Move, RecountMove, RecountStage, Stage }
 import ./claims { ClaimId }
-import ./fixture { Shed, answer, answer_recount, monday, monday_as_seen }
-import ./main { play }
-import ./pay { earned }
-import ./people { id_of }
-import ./recounts { Count, RecountId }
-import ./tally { tally_of }
-import ./gang
-import ./inbox
-import ./sign_ins { turn_out }
-import ./sign_off
 import ./days
+import ./gang
+import ./helpers/accounts { id_of, turn_out }
+import ./helpers/fixture { Shed, monday }
+import ./helpers/requests { answer, answer_recount, earned, monday_as_seen, tally_of }
+import ./inbox
+import ./main { play }
+import ./pay
+import ./people
+import ./recounts { Count, RecountId }
+import ./sign_ins
+import ./sign_off
 
 type Stand = Int where 0 <= it <= 2
 type Person = Int where 0 <= it <= 2  // Mere, Tom or Ana. Jo comes after them.

@@ -1,15 +1,13 @@
 import test_tabs { BrowserTab, css }
-import server/scenarios { TestClient, wait }
-import ./account { joined }
-import ./days { at_glenmore }
-import ./fixture { answer, answer_recount, meres_stand, monday, propose, toms_stand }
+import server/scenarios { wait }
+import ./days
+import ./helpers/accounts { joined }
+import ./helpers/fixture { meres_stand, monday, toms_stand }
+import ./helpers/requests { answer, answer_recount, at_glenmore, earned, propose }
+import ./helpers/screens { at_stake }
 import ./main { play }
 
 with scenarios
-
-pub fn earned(shearer: TestClient) -> Dollars {
-  shearer.send(Server.pay.sheet(none, none)).lines.sum(line => line.pay)
-}
 
 fn rows(tab: BrowserTab, columns: Int) -> List<Text> {
   tab.texts(css("tbody td")).chunks(columns).map(row => row.join(" | "))
@@ -93,14 +91,6 @@ test "the pay sheet treats an open recount as it does an open claim" with test_t
     expect rows(tab, 6)
       == ["Mon, Mar 1, 2027 | Glenmore | 97 ewes | $2.50 | $242.50 | 29 in dispute"]
   })
-}
-
-// What a shearer's pay sheet says that open claims and recounts could do.
-pub fn at_stake(shearer: TestClient) -> List<Text> {
-  tab = shearer.open_tab("/pay")
-  shown = tab.texts(css(".stats :is(dt, dd)"))[4..].chunks(2).map(pair => pair.join(" "))
-  tab.close()
-  shown
 }
 
 test "each of a pay sheet's labels names what's behind its own amount" with test_tabs {

@@ -1,20 +1,13 @@
 // What comes out on paper. A tally gets pinned up in the shed, where every shearer can read it.
-import test_tabs { BrowserTab, css }
-import server/scenarios { wait }
+import test_tabs { css }
+import server/scenarios
 import ../share/shed { Rate }
-import ./fixture { Shed, answer, monday, sign_day, toms_stand }
-import ./gang { set_rate }
+import ./helpers/fixture { Shed, monday, toms_stand }
+import ./helpers/requests { answer, set_rate, sign_day }
+import ./helpers/screens { printed }
 import ./main { play }
 
 with scenarios, test_tabs
-
-fn printed(tab: BrowserTab, selector: Str = "body") -> List<Text> {
-  wait(5s)
-  tab.set_printing(true)
-  texts = tab.texts(css(selector))
-  tab.set_printing(false)
-  texts
-}
 
 fn has_money(texts: [Text]) -> Bool { texts.any(text => text.has('$')) }
 

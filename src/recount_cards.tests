@@ -1,30 +1,20 @@
 // How a recount is shown, and answering it from its card.
 import test_tabs { BrowserTab, css }
-import server/scenarios { TestClient, kill, start, wait }
-import ./claims { answer_by_form }
-import ./days { at_glenmore }
-import ./fixture {
-  Shed, anas_stand, answer, answer_recount, counts_of, meres_stand, monday, propose, sign_day,
-  toms_stand,
+import server/scenarios { kill, start, wait }
+import ./days
+import ./helpers/accounts { id_of, let_in_as, turn_out }
+import ./helpers/fixture { Shed, anas_stand, meres_stand, monday, toms_stand }
+import ./helpers/requests {
+  answer, answer_recount, at_glenmore, counts_of, earned, propose, sign_day, tally_of,
 }
+import ./helpers/screens { answer_by_form, badge, in_cell }
 import ./main { play }
+import ./people
 import ./recounts { RecountId }
-import ./pay { earned }
-import ./people { id_of }
-import ./sign_ins { let_in_as, turn_out }
-import ./tally { in_cell, tally_of }
 
 with scenarios, test_tabs
 
 const title = "Recount of run 1"
-
-// The badge on Claims, or "" if there's none.
-pub fn badge(person: TestClient) -> Text {
-  tab = person.open_tab("/claims")
-  shown = tab.texts(css(".waiting")).join("")
-  tab.close()
-  shown
-}
 
 fn farmers_first_run(tab: BrowserTab) -> List<Text> {
   tab.texts(css(".farmer [data-run='1'] :is(b, small, a)"))

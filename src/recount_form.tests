@@ -1,25 +1,18 @@
 // Proposing a recount through the page.
 import test_tabs { BrowserTab, css }
 import server/scenarios { wait }
-import ./account { contractor }
-import ./fixture { answer, monday, toms_stand }
-import ./gang { hire }
-import ./main { play }
-import ./people { id_of }
-import ./sample { load_sample }
-import ./tally { tally_of }
 import ./days
+import ./helpers/accounts { contractor, id_of }
+import ./helpers/fixture { monday, toms_stand }
+import ./helpers/requests { answer, hire, load_sample, tally_of }
+import ./helpers/screens { fill_in_recount }
+import ./main { play }
+import ./people
+import ./tally
 
 with scenarios, test_tabs
 
 const send = "Propose the recount"
-
-pub fn fill_in_recount(tab: BrowserTab, run: Int, counts: [(Str, Str)]) {
-  tab.click("More for this day")
-  tab.click("Recount run {run}")
-  for (field, count) in counts { tab.type(field, count) }
-  tab.type("Why is it being recounted?", "I misread the clicker.")
-}
 
 fn fields(tab: BrowserTab) -> List<Text> {
   ["Mere", "Tom", "Ana", "Farmer's count"].map(name => tab.value(name))

@@ -1,15 +1,13 @@
 import calls { Seen }
 import tasks
-import server/scenarios { anonymous, kill, start, wait }
-import ./account { joined }
-import ./fixture {
-  Shed, anas_stand, answer, answer_recount, counts_of, first_run_as_seen, meres_stand, monday,
-  monday_as_seen, sign_day, toms_stand,
+import server/scenarios { anonymous }
+import ./claims
+import ./helpers/accounts { id_of, joined }
+import ./helpers/fixture { Shed, anas_stand, meres_stand, monday, toms_stand }
+import ./helpers/requests {
+  answer, answer_recount, counts_of, first_run_as_seen, monday_as_seen, sign_day, tally_of,
 }
 import ./main { play }
-import ./people { id_of }
-import ./tally { tally_of }
-import ./claims
 import ./runs
 import ./sign_ins
 import ./sign_off

@@ -4,14 +4,15 @@ import calls { Edit }
 import test_tabs { BrowserTab, css }
 import server/scenarios { wait }
 import ../share/names { isolated }
-import ./days { at_glenmore }
-import ./fixture { Shed, anas_stand, answer, answer_recount, meres_stand, monday, toms_stand }
-import ./gang { hire, rename }
+import ./days
+import ./helpers/accounts { id_of, turn_out }
+import ./helpers/fixture { Shed, anas_stand, meres_stand, monday, toms_stand }
+import ./helpers/requests { answer, answer_recount, at_glenmore, hire, rename }
+import ./helpers/screens { fill_in_recount }
 import ./main { play }
-import ./people { id_of }
-import ./recount_form { fill_in_recount }
+import ./people
 import ./recounts { RecountId }
-import ./sign_ins { turn_out }
+import ./sign_ins
 
 with scenarios, test_tabs
 

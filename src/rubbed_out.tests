@@ -4,16 +4,16 @@ import tasks
 import test_tabs { BrowserTab, css }
 import server/scenarios { kill, start, wait }
 import ../share/shed { RunNumber }
-import ./days { at_glenmore }
-import ./fixture { Shed, after_first_run, anas_stand, answer, meres_stand, sign_day, toms_stand }
-import ./gang { hire }
-import ./main { play }
-import ./pay { earned }
-import ./people { invited }
-import ./run { HeadCount }
 import ./claims
+import ./days
+import ./helpers/accounts { invited }
+import ./helpers/fixture { after_first_run, anas_stand, meres_stand, toms_stand }
+import ./helpers/requests { answer, at_glenmore, earned, hire, sign_day, tally_of }
+import ./helpers/screens { in_cell }
+import ./main { play }
+import ./pay
+import ./run { HeadCount }
 import ./runs
-import ./tally { in_cell, tally_of }
 
 with scenarios
 

@@ -1,8 +1,9 @@
 import test_tabs { css }
 import server/scenarios
-import ./fixture { monday, toms_stand }
+import ./days
+import ./helpers/fixture { monday }
+import ./helpers/requests { at_glenmore }
 import ./main { play }
-import ./days { at_glenmore }
 
 with scenarios
 

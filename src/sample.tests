@@ -2,28 +2,20 @@ import calls { Seen }
 import test_tabs { css }
 import server/scenarios { TestClient, wait }
 import ../share/shed { Flock }
-import ./account { contractor, joined }
-import ./claims { answer_by_form }
-import ./days { at_glenmore }
-import ./fixture { monday }
+import ./days
 import ./gang
+import ./helpers/accounts { contractor, joined, let_in_as }
+import ./helpers/fixture { monday }
+import ./helpers/requests { at_glenmore, earned, hire, load_sample, tally_of }
+import ./helpers/screens { answer_by_form, in_cell }
 import ./main { play }
-import ./sign_ins { let_in_as }
-import ./tally { in_cell, tally_of }
-import ./pay { earned }
+import ./pay
 import ./run { HeadCount }
 import ./runs
 
 with scenarios
 
 const today = time.Date { year: 2027, month: 3, day: 1 }
-
-// Loads the sample, and returns its shearers' ids by stand.
-pub fn load_sample() -> List<Text> {
-  jo = contractor()
-  jo.send(Server.sample.load(today))
-  jo.send(Server.gang.list()).map(member => copy member.id)
-}
 
 test "the sample has claims that can be taken the rest of the way" with test_tabs {
   play(() => {
@@ -55,7 +47,7 @@ test "only the contractor loads the sample, and never over a real gang" {
 
 test "a real shearer can't be given a stand on a sample day" with test_tabs {
   play(() => {
-    (ids, jo, kim) = (load_sample(), contractor(), gang.hire("Kim", 2.50))
+    (ids, jo, kim) = (load_sample(), contractor(), hire("Kim", 2.50))
     tab = jo.open_tab("/")
     tab.click("More for this day")
     tab.click("Add a stand")
@@ -93,7 +85,7 @@ test "a phone's first screen says that a day is a sample, and leads to a claim" 
 test "clearing the sample keeps real days, and whoever shore on them" {
   play(() => {
     (ids, jo) = (load_sample(), contractor())
-    _ = gang.hire("Wiri")
+    _ = hire("Wiri")
     real = jo.send(Server.days.start([ids[1]], at_glenmore()))
     jo.send(Server.sample.clear())
     expect jo.send(Server.days.list()).map(day => copy day.id) == [real]
@@ -124,7 +116,7 @@ test "nobody is paid for the sample's sheep along with real ones, or judged by i
     mere = let_in_as("mere", ids[0])
     expect earned(mere) == 416.50
 
-    real = jo.send(Server.days.start([ids[0], gang.hire("Wiri", 2.00)], at_glenmore()))
+    real = jo.send(Server.days.start([ids[0], hire("Wiri", 2.00)], at_glenmore()))
     jo.send(Server.runs.write_up(real, 1, [10, 10], 20))
     expect jo.send(Server.pay.wages(none)).rows.map(row => "{row.name} {row.pay}")
       == ["Mere 24.50", "Wiri 20.00"]
@@ -162,7 +154,7 @@ test "once there's a real day, clearing the sample changes no pay or pace" (real
   set_time_limit(2m)
   play(() => {
     (ids, jo) = (load_sample(), contractor())
-    stands: List<Text> = [ids[0], gang.hire("Wiri")]
+    stands: List<Text> = [ids[0], hire("Wiri")]
     var day_ids = List<Text>()
     for RealDay { days_ago, flock, meres, wiris } in real {
       date = today.plus_days(-days_ago) else panic("that's a date")

@@ -1,25 +1,11 @@
 import test_tabs { css }
-import server/scenarios { TestClient, becomes_true }
-import ./account { contractor, joined }
+import server/scenarios { becomes_true }
+import ./helpers/accounts { contractor, id_of, invited, joined, let_in_as }
+import ./helpers/requests { hire }
 import ./main { play }
-import ./people { id_of, invited }
-import ./gang { hire }
+import ./people
 
 with scenarios
-
-// Has someone join, and lets them in as this shearer.
-pub fn let_in_as(name: Str, shearer_id: Str) -> TestClient {
-  (newcomer, jo) = (joined(name), contractor())
-  jo.send(Server.sign_ins.let_in(id_of(jo, name), shearer_id))
-  newcomer
-}
-
-// Shuts someone out, as whichever shearer they sign in as.
-pub fn turn_out(jo: TestClient, name: Str) {
-  id = id_of(jo, name)
-  shearer_id = jo.send(Server.sign_ins.list()).first_where(it => it.account_id == id)?.shearer_id
-  jo.send(Server.sign_ins.shut_out(id, Seen.of(shearer_id)))
-}
 
 test "a newcomer waits until the contractor says who they are" with test_tabs {
   play(() => {

@@ -1,16 +1,15 @@
 import calls { Edit }
 import test_tabs { BrowserTab, css }
 import server/scenarios { wait }
-import ./account { contractor }
-import ./days { at_glenmore }
-import ./fixture { Shed, answer, monday, monday_as_seen, sign_day, toms_stand }
-import ./gang { hire, set_rate }
+import ./gang
+import ./helpers/accounts { contractor, invited }
+import ./helpers/fixture { Shed, monday, toms_stand }
+import ./helpers/requests {
+  answer, at_glenmore, earned, hire, load_sample, monday_as_seen, set_rate, sign_day, tally_of,
+}
 import ./main { play }
-import ./pay { earned }
-import ./people { invited }
+import ./pay
 import ./runs
-import ./sample { load_sample }
-import ./tally { tally_of }
 
 with scenarios
 

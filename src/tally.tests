@@ -1,22 +1,17 @@
 import calls { Seen }
 import tasks
 import test_tabs { css }
-import server/scenarios { TestClient, becomes_true, kill, start, wait }
-import ./account { joined }
-import ./days { at_glenmore }
-import ./fixture { Shed, answer, meres_stand, monday, toms_stand }
-import ./gang { hire }
-import ./main { play }
-import ./people { id_of }
+import server/scenarios { becomes_true, kill, start, wait }
 import ./claims
+import ./helpers/accounts { id_of, joined }
+import ./helpers/fixture { Shed, meres_stand, monday, toms_stand }
+import ./helpers/requests { answer, at_glenmore, hire, tally_of }
+import ./helpers/screens { in_cell }
+import ./main { play }
 import ./runs
 import ./sign_ins
 
 with scenarios
-
-pub fn tally_of(person: TestClient, day: Str) -> Tally {
-  person.send(Server.tally.of_day(Text(day))) else panic("it has an id")
-}
 
 fn first_run(shed: Shed) -> List<Int> {
   tally_of(shed.ana, shed.day).runs[0].cells.map(cell => cell.count)
@@ -144,11 +139,6 @@ test "the latest day goes by its date, and a newcomer can't see it" {
 }
 
 // ## Through the page
-
-// Selects part of one stand's run. The first row is the headings, and the first cell is the name.
-pub fn in_cell(stand: Int, run: Int, part: Str) -> Text {
-  css(".board > :nth-child({stand + 2}) > :nth-child({run + 1}) {part}")
-}
 
 test "the graphic has a mark for each sheep, and totals that match the farmer's" with test_tabs {
   play(() => {

@@ -1,20 +1,16 @@
 // The shed that most scenes start from.
 import calls { Seen }
 import server/scenarios { TestClient }
-import ../share/shed { Flock, RunNumber }
-import ../share/stages { Move, RecountMove }
-import ./account { contractor }
-import ./claims { ClaimId }
-import ./days { at_glenmore }
-import ./dispute { Sheep, Stand }
-import ./gang { hire }
-import ./pay
-import ./recounts { Count, RecountId }
-import ./run { HeadCount }
-import ./runs
-import ./sign_ins { let_in_as }
-import ./sign_off { Summary }
-import ./tally { tally_of }
+import ../../share/shed { RunNumber }
+import ../claims { ClaimId }
+import ../days
+import ../dispute { Sheep, Stand }
+import ../pay
+import ../recounts { Count, RecountId }
+import ../run { HeadCount }
+import ../runs
+import ./accounts { contractor, let_in_as }
+import ./requests { at_glenmore, hire, propose, tally_of }
 
 pub const meres_stand = 0
 pub const toms_stand = 1
@@ -79,43 +75,8 @@ pub fn Shed.ask(
   )
 }
 
-pub fn first_run_as_seen(person: TestClient, day: Str) -> Seen<Moment?> {
-  Seen.of(some(tally_of(person, day).runs[0].written_at))
-}
-
-// Monday as the contractor sees it when she signs it off.
-pub fn monday_as_seen(totals: List<Int>, flock: Flock = :ewes) -> Seen<Summary> {
-  Seen.of(Summary { details: at_glenmore(flock: flock), totals })
-}
-
-// Signs off a Monday at these totals, and at the pay that it has now.
-pub fn sign_day(jo: TestClient, day: Str, totals: List<Int>, flock: Flock = :ewes) {
-  pay = Seen.of(tally_of(jo, day).pay)
-  jo.send(Server.sign_off.sign(day, monday_as_seen(totals, flock: flock), pay))
-}
-
-pub fn answer(person: TestClient, id: ClaimId, move: Move) {
-  person.send(Server.claims.answer(id, move, ""))
-}
-
-// A run's counts as they stand.
-pub fn counts_of(person: TestClient, day: Str, run: RunNumber) -> List<Int> {
-  found = tally_of(person, day).runs.first_where(it => it.number == run) else return []
-  found.cells.map(cell => cell.count)
-}
-
-// Proposes a recount, with a farmer's count to match.
-pub fn propose(person: TestClient, day: Str, run: RunNumber, counts: List<Count>) -> RecountId {
-  seen = Seen.of(counts_of(person, day, run))
-  person.send(Server.recounts.propose(day, run, seen, counts, counts.sum(), "Counted again."))
-}
-
 pub fn Shed.propose(self, run: RunNumber, counts: List<Count>) -> RecountId {
   propose(@jo, @day, run, counts)
-}
-
-pub fn answer_recount(person: TestClient, id: RecountId, move: RecountMove) {
-  person.send(Server.recounts.answer(id, move, ""))
 }
 
 pub fn Shed.wages(self) -> List<Text> {

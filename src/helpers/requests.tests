@@ -1,0 +1,105 @@
+// What people ask of the server, for any gang and any day.
+import calls { Edit, Seen }
+import time
+import server/scenarios { TestClient }
+import ../../share/shed { Dollars, Flock, Rate, RunNumber }
+import ../../share/stages { Move, RecountMove }
+import ../claims { ClaimId }
+import ../days
+import ../gang
+import ../pay
+import ../recounts { Count, RecountId }
+import ../sample
+import ../sign_off { Summary }
+import ../state { ShearerName }
+import ../tally { Tally }
+import ./accounts { contractor }
+
+// ## The gang
+
+// Hoggets and lambs are 10 and 20 cents cheaper than ewes.
+pub fn hire(name: Str, ewes: Rate = 2.00) -> Text {
+  details = gang.Details { name, ewes, hoggets: ewes - 0.10, lambs: ewes - 0.20 }
+  contractor().send(Server.gang.add(details))
+}
+
+fn edit_shearer(staff: TestClient, name: Str, make_edit: fn(edit gang.Details)) {
+  member = staff.send(Server.gang.list()).first_where(it => it.details.name == name)
+    else panic("they're in the gang")
+  var details = copy member.details
+  make_edit(edit details)
+  _ = staff.send(Server.gang.update(member.id, Edit.of(member.details, details)))
+}
+
+pub fn rename(staff: TestClient, name: Str, to: ShearerName) {
+  edit_shearer(staff, name, details => { details.name = to })
+}
+
+pub fn set_rate(staff: TestClient, name: Str, rate: Rate, flock: Flock = :ewes) {
+  edit_shearer(staff, name, details => match flock {
+    :ewes => details.ewes = rate
+    :hoggets => details.hoggets = rate
+    :lambs => details.lambs = rate
+  })
+}
+
+// Loads the sample, and returns its shearers' ids by stand.
+pub fn load_sample() -> List<Text> {
+  jo = contractor()
+  jo.send(Server.sample.load(at_glenmore().date))
+  jo.send(Server.gang.list()).map(member => copy member.id)
+}
+
+// ## Days and runs
+
+// A scene starts on Monday 2027-03-01.
+pub fn at_glenmore(date: Str = "2027-03-01", flock: Flock = :ewes) -> days.Details {
+  days.Details { date: time.Date.parse(date) else panic("that's a date"), farm: "Glenmore", flock }
+}
+
+pub fn tally_of(person: TestClient, day: Str) -> Tally {
+  person.send(Server.tally.of_day(Text(day))) else panic("it has an id")
+}
+
+// A run's counts as they stand.
+pub fn counts_of(person: TestClient, day: Str, run: RunNumber) -> List<Int> {
+  found = tally_of(person, day).runs.first_where(it => it.number == run) else return []
+  found.cells.map(cell => cell.count)
+}
+
+pub fn first_run_as_seen(person: TestClient, day: Str) -> Seen<Moment?> {
+  Seen.of(some(tally_of(person, day).runs[0].written_at))
+}
+
+// ## Claims and recounts
+
+pub fn answer(person: TestClient, id: ClaimId, move: Move) {
+  person.send(Server.claims.answer(id, move, ""))
+}
+
+// Proposes a recount, with a farmer's count to match.
+pub fn propose(person: TestClient, day: Str, run: RunNumber, counts: List<Count>) -> RecountId {
+  seen = Seen.of(counts_of(person, day, run))
+  person.send(Server.recounts.propose(day, run, seen, counts, counts.sum(), "Counted again."))
+}
+
+pub fn answer_recount(person: TestClient, id: RecountId, move: RecountMove) {
+  person.send(Server.recounts.answer(id, move, ""))
+}
+
+// ## Pay
+
+pub fn earned(shearer: TestClient) -> Dollars {
+  shearer.send(Server.pay.sheet(none, none)).lines.sum(line => line.pay)
+}
+
+// Monday as the contractor sees it when she signs it off.
+pub fn monday_as_seen(totals: List<Int>, flock: Flock = :ewes) -> Seen<Summary> {
+  Seen.of(Summary { details: at_glenmore(flock: flock), totals })
+}
+
+// Signs off a Monday at these totals, and at the pay that it has now.
+pub fn sign_day(jo: TestClient, day: Str, totals: List<Int>, flock: Flock = :ewes) {
+  pay = Seen.of(tally_of(jo, day).pay)
+  jo.send(Server.sign_off.sign(day, monday_as_seen(totals, flock: flock), pay))
+}
