@@ -1,4 +1,4 @@
-import calls { Edit, Seen }
+import calls { Seen }
 import server/access_test { Customer }
 import server/request_search
 import server/scenarios { TestClient, anonymous }
@@ -7,11 +7,11 @@ import ../share/shed { Flock }
 import ../share/stages { Move }
 import ./claims
 import ./days
-import ./gang
 import ./helpers/accounts { contractor, invited, joined, let_in_as }
 import ./helpers/fixture { monday, toms_stand }
 import ./helpers/requests {
-  answer, answer_recount, at_glenmore, first_run_as_seen, hire, propose, sign_day, tally_of,
+  answer, answer_recount, at_glenmore, edit_day, editing_shearer, hire, propose, rubbing_out,
+  run_as_seen, sign_day,
 }
 import ./main { play }
 import ./people
@@ -51,19 +51,16 @@ test "nothing that Mere reads or does tells her Tom's rate" with scenarios {
   set_time_limit(5m)
   two_worlds.run(play, worlds => {
     shed = monday()
-    tom = copy shed.jo.send(Server.gang.list())[toms_stand]
-    (low, high) =
-      (gang.Details { ..tom.details, ewes: 3.00 }, gang.Details { ..tom.details, ewes: 4.00 })
+    low = editing_shearer(shed.jo, "Tom", tom => { tom.ewes = 3.00 })
+    high = editing_shearer(shed.jo, "Tom", tom => { tom.ewes = 4.00 })
     _ = worlds.secretly_either(
       owner: shed.jo,
       outsiders: [shed.mere, anonymous()],
-      () => shed.jo.post_call(Server.gang.update(tom.id, Edit.of(tom.details, low))),
-      () => shed.jo.post_call(Server.gang.update(tom.id, Edit.of(tom.details, high))),
+      () => shed.jo.post_call(low),
+      () => shed.jo.post_call(high),
     )
 
-    id = shed.ask(shed.mere, toms_stand, 4)
-    answer(shed.tom, id, :agree)
-    answer(shed.jo, id, :approve)
+    shed.agree_and_approve(shed.tom, shed.ask(shed.mere, toms_stand, 4))
   })
 }
 
@@ -73,20 +70,22 @@ test "nor the rates that were saved for him when a day was signed off" with scen
   two_worlds.run(play, worlds => {
     shed = monday()
     jo = shed.jo
-    _ = jo.send(Server.days.update(shed.day, Edit.of(at_glenmore(), at_glenmore(flock: flock))))
-    tom = copy jo.send(Server.gang.list())[toms_stand]
-    low = gang.Details { ..tom.details, ewes: 1.10, hoggets: 1.20, lambs: 1.30 }
-    high = gang.Details { ..tom.details, ewes: 4.10, hoggets: 4.20, lambs: 4.30 }
+    edit_day(jo, shed.day, at_glenmore(flock: flock))
+    low = editing_shearer(jo, "Tom", tom => {
+      (tom.ewes, tom.hoggets, tom.lambs) = (1.10, 1.20, 1.30)
+    })
+
+    high =
+      editing_shearer(jo, "Tom", tom => { (tom.ewes, tom.hoggets, tom.lambs) = (4.10, 4.20, 4.30) })
+
     _ = worlds.secretly_either(
       owner: jo,
       outsiders: [shed.mere, anonymous()],
-      () => jo.post_call(Server.gang.update(tom.id, Edit.of(tom.details, low))),
-      () => jo.post_call(Server.gang.update(tom.id, Edit.of(tom.details, high))),
+      () => jo.post_call(low),
+      () => jo.post_call(high),
     )
 
-    id = shed.ask(shed.mere, toms_stand, 4)
-    answer(shed.tom, id, :agree)
-    answer(jo, id, :approve)
+    shed.agree_and_approve(shed.tom, shed.ask(shed.mere, toms_stand, 4))
     sign_day(jo, shed.day, [88, 93, 61], flock: flock)
   })
 }
@@ -117,7 +116,7 @@ fn make_each_decision(jo: TestClient, stands: [Text]) {
 
   mistake = jo.send(Server.days.start(stands, at_glenmore()))
   jo.send(Server.runs.write_up(mistake, 1, [2, 3], 5))
-  jo.send(Server.runs.rub_out(mistake, 1, Seen.of(tally_of(jo, mistake).runs[0].written_at)))
+  jo.send(rubbing_out(jo, mistake, 1))
 
   empty = jo.send(Server.days.start(stands, at_glenmore()))
   jo.send(Server.days.remove(empty, Seen.of(at_glenmore())))
@@ -134,7 +133,7 @@ fn set_up_users(name: Str) -> Customer {
   make_each_decision(jo, stands)
   day = jo.send(Server.days.start(stands, at_glenmore()))
   jo.send(Server.runs.write_up(day, 1, [2, 3], 5))
-  asking = Server.claims.make(day, 1, first_run_as_seen(shearer, day), 1, 1, "Mine")
+  asking = Server.claims.make(day, 1, run_as_seen(shearer, day, 1), 1, 1, "Mine")
   answer(shearer, shearer.send(asking), :withdraw)
   for verdict in [Move.approve, :turn_down] {
     id = shearer.send(asking)

@@ -6,11 +6,10 @@ import ./account
 import ./days
 import ./helpers/accounts { id_of, joined, let_in_as, turn_out }
 import ./helpers/fixture { after_first_run, anas_stand, meres_stand, monday, toms_stand }
-import ./helpers/requests { answer, first_run_as_seen, hire, tally_of }
+import ./helpers/requests { answer, hire, run_as_seen, tally_of }
 import ./helpers/screens { answer_by_form }
 import ./main { play }
 import ./people
-import ./runs
 import ./sign_ins
 
 with scenarios
@@ -81,7 +80,7 @@ test "the contractor can strike out a claim only once it's been ignored for 48 h
 test "of two shearers who race for the same sheep, only one gets to claim them" {
   play(() => {
     shed = monday()
-    (rivals, seen) = ([shed.mere, shed.tom], first_run_as_seen(shed.mere, shed.day))
+    (rivals, seen) = ([shed.mere, shed.tom], run_as_seen(shed.mere, shed.day, 1))
     asking = Server.claims.make(shed.day, 1, seen, anas_stand, 20, "Mine")
     replies = tasks.map_index(2, i => rivals[i].post_call(asking))
     expect replies.count(reply => reply.status() == 200) == 1
@@ -145,9 +144,7 @@ test "an account that's let in as the workmate can't agree to its own claim" wit
     // The two accounts had been mixed up. Now that they're put right, a new claim goes through.
     jo.send(Server.sign_ins.let_in(id_of(jo, "tom"), shed.shearer_ids[meres_stand]))
     answer(shed.tom, id, :withdraw)
-    again = shed.ask(shed.tom, toms_stand, 3)
-    answer(shed.mere, again, :agree)
-    answer(jo, again, :approve)
+    shed.agree_and_approve(shed.mere, shed.ask(shed.tom, toms_stand, 3))
     expect tally_of(jo, shed.day).totals == [87, 94, 61]
   })
 }
@@ -195,9 +192,7 @@ test "Tom loses no sheep on the word of an account that has been shut out" with 
     expect tab.texts(css("article button")) == ["Turn down"] and tab.texts(css(".waiting")) == ["1"]
     expect tab.is_visible("1 claim is waiting for you")
     answer_by_form(tab, "Turn down", meres_claim)
-    again = shed.ask(shed.mere, toms_stand, 4)
-    answer(shed.tom, again, :agree)
-    answer(jo, again, :approve)
+    shed.agree_and_approve(shed.tom, shed.ask(shed.mere, toms_stand, 4))
     expect shed.wages() == ["44 for 88.00", "48 for 120.00", "31 for 54.25"]
   })
 }
@@ -349,8 +344,7 @@ test "a claim isn't sent unawares on a run that has just been put right" with te
     shed = monday()
     tab = shed.mere.open_tab("/")
     fill_in_claim(tab, "4")
-    written_at = tally_of(shed.jo, shed.day).runs[0].written_at
-    shed.jo.send(Server.runs.rub_out(shed.day, 1, Seen.of(written_at)))
+    shed.rub_out(shed.day, 1)
     wait(5s)
     expect tab.texts(css("dialog option")).has("Run 1 (rubbed out)")
     shed.write_up(shed.day, 1, [44, 48, 31])

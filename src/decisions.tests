@@ -1,16 +1,15 @@
 // Someone starts on a decision, another person changes the shed, and the first then presses the
 // button. Add a Decision for each new button that deletes or decides.
-import calls { Edit, Seen }
 import test_tabs { BrowserTab, css }
 import server/scenarios { wait }
-import ./claims
 import ./days
 import ./helpers/accounts { id_of, turn_out }
 import ./helpers/fixture { Shed, anas_stand, monday, toms_stand }
-import ./helpers/requests { answer, answer_recount, at_glenmore, hire, set_rate, tally_of }
+import ./helpers/requests {
+  answer, answer_recount, at_glenmore, edit_day, hire, set_rate, tally_of,
+}
 import ./helpers/screens { fill_in_recount }
 import ./main { play }
-import ./runs
 import ./sign_ins
 
 type Decision =
@@ -100,13 +99,12 @@ fn has_happened(shed: Shed, day: Str, decision: Decision) -> Bool {
 fn make(shed: Shed, day: Str, change: Change) {
   jo = shed.jo
   match change {
-    :other_flock => edit_day(shed, day, at_glenmore(flock: :lambs))
-    :other_date => edit_day(shed, day, at_glenmore("2027-02-28"))
+    :other_flock => edit_day(jo, day, at_glenmore(flock: :lambs))
+    :other_date => edit_day(jo, day, at_glenmore("2027-02-28"))
     :late_stand => jo.send(Server.days.add_stand(day, hire("Wiri")))
     :new_rate => set_rate(jo, "Ana", 17.50)
     :rewritten_run => {
-      written_at = tally_of(jo, shed.day).runs[0].written_at
-      jo.send(Server.runs.rub_out(shed.day, 1, Seen.of(written_at)))
+      shed.rub_out(shed.day, 1)
       shed.write_up(shed.day, 1, [44, 48, 31])
     }
     :swapped_accounts => {
@@ -117,15 +115,9 @@ fn make(shed: Shed, day: Str, change: Change) {
   }
 }
 
-fn edit_day(shed: Shed, day: Str, details: days.Details) {
-  _ = shed.jo.send(Server.days.update(day, Edit.of(at_glenmore(), details)))
-}
-
 // It's in the second run, so that the first can still be rubbed out.
 fn agree_to_a_claim(shed: Shed) {
-  seen = Seen.of(some(tally_of(shed.mere, shed.day).runs[1].written_at))
-  id = shed.mere.send(Server.claims.make(shed.day, 2, seen, toms_stand, 4, "Mine"))
-  answer(shed.tom, id, :agree)
+  answer(shed.tom, shed.ask(shed.mere, toms_stand, 4, run: 2), :agree)
 }
 
 // Likewise. Tom and Ana would both lose, so that each is still asked once their accounts are

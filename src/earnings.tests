@@ -1,4 +1,3 @@
-import calls { Edit }
 import test_tabs { BrowserTab, css }
 import time
 import server/scenarios { TestClient, kill, start, wait }
@@ -7,7 +6,7 @@ import ./days
 import ./helpers/accounts { contractor, id_of }
 import ./helpers/fixture { monday, toms_stand }
 import ./helpers/requests {
-  answer, answer_recount, at_glenmore, hire, load_sample, set_rate, sign_day, tally_of,
+  answer, at_glenmore, edit_day, hire, load_sample, set_rate, sign_day, tally_of,
 }
 import ./helpers/screens { at_stake }
 import ./main { play }
@@ -64,12 +63,10 @@ test "open claims and recounts don't alter the figure, and approved ones do" {
     expect at_stake(shed.tom) == ["Open claims and recounts could take $77.50"]
     expect at_stake(shed.mere) == ["Open claims could add $8.00"]
 
-    answer_recount(shed.tom, recount, :agree(toms_stand))
-    answer_recount(shed.jo, recount, :approve)
+    shed.agree_and_approve_recount(recount)
     expect rows(tab) == ["215 | $449.75 | 1 open claim"]
 
-    answer(shed.tom, id, :agree)
-    answer(shed.jo, id, :approve)
+    shed.agree_and_approve(shed.tom, id)
     expect rows(tab) == ["215 | $447.75 | Not signed off"]
   })
 }
@@ -124,9 +121,7 @@ test "the figure follows a late stand, a run that's rubbed out and a change of s
     expect column(tab) == ["$623.75"]
     shed.rub_out(shed.day, 3)
     expect column(tab) == ["$517.25"]
-    _ = shed.jo.send(
-      Server.days.update(shed.day, Edit.of(at_glenmore(), at_glenmore(flock: :lambs)))
-    )
+    edit_day(shed.jo, shed.day, at_glenmore(flock: :lambs))
     expect column(tab) == ["$468.85"]
   })
 }

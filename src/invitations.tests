@@ -1,5 +1,4 @@
 // What becomes of a contractor's invitations once they're disabled or made a shearer.
-import calls
 import tasks
 import test_tabs { css }
 import server/scenarios { TestClient, anonymous, checkpoint, kill, start, wait }

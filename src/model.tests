@@ -1,16 +1,17 @@
 // Plays generated stories on the server and on a tally book that's kept by hand. The book is
 // written from NOTES.md, and uses none of the server's code.
-import calls { Edit, Seen }
+import calls { Seen }
 import test_tabs { css }
 import server/scenarios { TestClient, kill, start, wait }
 import ../share/shed { Dollars }
 import ../share/stages { Move, RecountMove, RecountStage, Stage }
 import ./claims { ClaimId }
 import ./days
-import ./gang
 import ./helpers/accounts { id_of, turn_out }
 import ./helpers/fixture { Shed, monday }
-import ./helpers/requests { answer, answer_recount, earned, monday_as_seen, tally_of }
+import ./helpers/requests {
+  answer, answer_recount, earned, editing_shearer, monday_as_seen, tally_of,
+}
 import ./inbox
 import ./main { play }
 import ./pay
@@ -73,6 +74,7 @@ data Book {
 }
 
 const names: [Str] = ["mere", "tom", "ana"]
+const shearers: [Str] = ["Mere", "Tom", "Ana"]
 const second_run = [44, 45, 30]
 
 fn Book.totals(self) -> List<Int> { List.filled_by(3, at => @first_run[at] + second_run[at]) }
@@ -267,9 +269,7 @@ fn take_place(edit book: Book, shed: Shed, event: Event) {
       let_in(edit book, shed, [(person, none)])
     }
     :raise(stand) => {
-      member = copy jo.send(Server.gang.list())[stand]
-      raised = gang.Details { ..member.details, ewes: member.details.ewes + 0.05 }
-      _ = jo.send(Server.gang.update(member.id, Edit.of(member.details, raised)))
+      _ = jo.send(editing_shearer(jo, shearers[stand], details => { details.ewes += 0.05 }))
       if not book.is_signed_off { book.rates[stand] += 0.05 }
     }
     :two_days_pass => {
@@ -334,7 +334,7 @@ fn compare(book: Book, shed: Shed) {
 
 // A shearer's name only goes on what was done by the account that's theirs today.
 fn Book.name_for(self, person: Int, stand: Int) -> Text {
-  name = ["Mere", "Tom", "Ana"][stand]
+  name = shearers[stand]
   if @accounts[person].stand == stand { name } else { "Someone who no longer signs in as {name}" }
 }
 

@@ -3,7 +3,7 @@ import test_tabs { css }
 import server/scenarios
 import ../share/shed { Rate }
 import ./helpers/fixture { Shed, monday, toms_stand }
-import ./helpers/requests { answer, set_rate, sign_day }
+import ./helpers/requests { set_rate, sign_day }
 import ./helpers/screens { printed }
 import ./main { play }
 
@@ -42,9 +42,7 @@ type Occasion = quiet | with_cards | signing_off | writing_up | rubbing_out | si
 // Her tally on paper. An open dialog is printed in place of the page.
 fn printout(shed: Shed, occasion: Occasion) -> List<Text> {
   if occasion is :with_cards {
-    settled = shed.ask(shed.mere, toms_stand, 4)
-    answer(shed.tom, settled, :agree)
-    answer(shed.jo, settled, :approve)
+    shed.agree_and_approve(shed.tom, shed.ask(shed.mere, toms_stand, 4))
     _ = (shed.ask(shed.ana, toms_stand, 2), shed.propose(2, [44, 25, 30]))
   }
 

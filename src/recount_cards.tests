@@ -5,7 +5,7 @@ import ./days
 import ./helpers/accounts { id_of, let_in_as, turn_out }
 import ./helpers/fixture { Shed, anas_stand, meres_stand, monday, toms_stand }
 import ./helpers/requests {
-  answer, answer_recount, at_glenmore, counts_of, earned, propose, sign_day, tally_of,
+  answer_recount, at_glenmore, counts_of, earned, propose, sign_day, tally_of,
 }
 import ./helpers/screens { answer_by_form, badge, in_cell }
 import ./main { play }
@@ -168,8 +168,7 @@ test "claims go on while a recount is open, and its card follows them until it's
       and tom.texts(css(".waiting")) == ["2"]
     expect shed.ask(shed.ana, toms_stand, 1) fails e and e.message.contains("only 0")
 
-    answer(shed.tom, claimed, :agree)
-    answer(shed.jo, claimed, :approve)
+    shed.agree_and_approve(shed.tom, claimed)
     wait(5s)
     expect tom.texts(css(".count b")) == ["70", "44", "22", "45", "31", "30"]
     expect tom.texts(css(".comparison b")) == ["Tom 22 → 0"]
@@ -180,9 +179,7 @@ test "claims go on while a recount is open, and its card follows them until it's
     expect counts_of(shed.jo, shed.day, 1) == [70, 0, 31]
       and tally_of(shed.jo, shed.day).runs[0].farmer_count == 101
 
-    back = shed.ask(shed.tom, anas_stand, 5)
-    answer(shed.ana, back, :agree)
-    answer(shed.jo, back, :approve)
+    shed.agree_and_approve(shed.ana, shed.ask(shed.tom, anas_stand, 5))
     wait(5s)
     expect tom.texts(css(".shifts")) == ["Tom 22 → 0"]
     expect tom.texts(css("#recount-1-0 hgroup p")) == ["Farmer's count 123 → 101"]

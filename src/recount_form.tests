@@ -21,9 +21,7 @@ fn fields(tab: BrowserTab) -> List<Text> {
 test "the form starts from the counts after claims, and says while they don't add up" {
   play(() => {
     shed = monday()
-    claimed = shed.ask(shed.mere, toms_stand, 4)
-    answer(shed.tom, claimed, :agree)
-    answer(shed.jo, claimed, :approve)
+    shed.agree_and_approve(shed.tom, shed.ask(shed.mere, toms_stand, 4))
     tab = shed.jo.open_tab("/")
     fill_in_recount(tab, 1, [])
     expect fields(tab) == ["44", "48", "31", "123"]

@@ -5,7 +5,7 @@ import ./claims
 import ./helpers/accounts { id_of, joined }
 import ./helpers/fixture { Shed, anas_stand, meres_stand, monday, toms_stand }
 import ./helpers/requests {
-  answer, answer_recount, counts_of, first_run_as_seen, monday_as_seen, sign_day, tally_of,
+  answer_recount, counts_of, monday_as_seen, run_as_seen, sign_day, tally_of,
 }
 import ./main { play }
 import ./runs
@@ -45,9 +45,7 @@ test "a recount that isn't fair is refused, and saves nothing" {
     expect jo.send(fair) fails e and e.message == "This run already has an open recount."
     answer_recount(jo, id, :withdraw)
 
-    claimed = shed.ask(shed.mere, anas_stand, 1)
-    answer(shed.ana, claimed, :agree)
-    answer(jo, claimed, :approve)
+    shed.agree_and_approve(shed.ana, shed.ask(shed.mere, anas_stand, 1))
     expect jo.send(fair) fails e and e.code == "changed_elsewhere"
 
     sign_day(jo, shed.day, [85, 97, 60])
@@ -78,9 +76,7 @@ test "a count that claims took past 300 can be kept by a recount, but not raised
   play(() => {
     shed = monday()
     shed.write_up(shed.day, 3, [300, 10, 0])
-    claimed = shed.ask(shed.mere, toms_stand, 5, run: 3)
-    answer(shed.tom, claimed, :agree)
-    answer(shed.jo, claimed, :approve)
+    shed.agree_and_approve(shed.tom, shed.ask(shed.mere, toms_stand, 5, run: 3))
     expect shed.propose(3, [306, 5, 0]) fails e and e.message.contains("more than 300")
     answer_recount(shed.jo, shed.propose(3, [305, 5, 2]), :approve)
     expect counts_of(shed.jo, shed.day, 3) == [305, 5, 2]
@@ -147,7 +143,7 @@ test "if a recount and a claim race for the same sheep, only one gets to ask for
   play(() => {
     simulate(only: [], () => {
       shed = monday()
-      (counts, written_at) = (counts_of(shed.jo, shed.day, 1), first_run_as_seen(shed.jo, shed.day))
+      (counts, written_at) = (counts_of(shed.jo, shed.day, 1), run_as_seen(shed.jo, shed.day, 1))
       recount = Server.recounts.propose(shed.day, 1, Seen.of(counts), [40, 25, 31], 96, "A slip")
       asking = Server.claims.make(shed.day, 1, written_at, toms_stand, 30, "Mine")
       won = tasks.map_index(2, i => {

@@ -7,7 +7,7 @@ import ../share/names { isolated }
 import ./days
 import ./helpers/accounts { id_of, turn_out }
 import ./helpers/fixture { Shed, anas_stand, meres_stand, monday, toms_stand }
-import ./helpers/requests { answer, answer_recount, at_glenmore, hire, rename }
+import ./helpers/requests { answer, answer_recount, at_farm, edit_day, hire, rename }
 import ./helpers/screens { fill_in_recount }
 import ./main { play }
 import ./people
@@ -32,9 +32,7 @@ fn as_drawn(tab: BrowserTab, within: Str) -> List<Text> {
 fn without_marks(text: Str) -> Text { text.replace("\u{2068}", "").replace("\u{2069}", "") }
 
 fn approve_recount(shed: Shed) {
-  id = RecountId { day_id: shed.day, run: 2, number: 0 }
-  answer_recount(shed.tom, id, :agree(toms_stand))
-  answer_recount(shed.jo, id, :approve)
+  shed.agree_and_approve_recount(RecountId { day_id: shed.day, run: 2, number: 0 })
 }
 
 test "a recount's loss is drawn as a loss, in its form and on its card" {
@@ -134,16 +132,14 @@ fn busy_shed(name: Str) -> Shed {
   shed = monday()
   jo = shed.jo
   for i, was in ["Mere", "Tom", "Ana"] { rename(jo, was, "{name}{i}") }
-  farm = days.Details { ..at_glenmore(), farm: "{name}" }
-  _ = jo.send(Server.days.update(shed.day, Edit.of(at_glenmore(), farm)))
+  edit_day(jo, shed.day, at_farm(name))
   _ = hire("{name}3")
   jo.send(Server.people.invite("{name}", "kim@example.com", :shearer))
 
   shed.rub_out(shed.day, 2)
   shed.write_up(shed.day, 2, [57, 45, 30])
-  (approved, agreed) = (shed.ask(shed.mere, toms_stand, 4), shed.ask(shed.mere, toms_stand, 1))
-  for id in [approved, agreed] { answer(shed.tom, id, :agree) }
-  answer(jo, approved, :approve)
+  shed.agree_and_approve(shed.tom, shed.ask(shed.mere, toms_stand, 4))
+  answer(shed.tom, shed.ask(shed.mere, toms_stand, 1), :agree)
   answer(shed.ana, shed.ask(shed.mere, anas_stand, 2), :agree)
   _ = shed.ask(shed.tom, meres_stand, 3)
   answer_recount(shed.tom, shed.propose(2, [57, 40, 35]), :refuse(toms_stand))
@@ -174,9 +170,7 @@ test "no name can reorder what's around it on the contractor's screens" {
     check_dialog(tab, [css("#recount-1-0 .primary")])
     check_dialog(tab, ["Write up run 3"])
 
-    day = shed.jo.send(Server.days.start(shed.shearer_ids, at_glenmore()))
-    farm = days.Details { ..at_glenmore(), farm: "{name}" }
-    _ = shed.jo.send(Server.days.update(day, Edit.of(at_glenmore(), farm)))
+    day = shed.jo.send(Server.days.start(shed.shearer_ids, at_farm(name)))
     tab.visit("/days/{day}")
     check_dialog(tab, ["More for this day", "Remove the day"])
     shed.write_up(day, 1, [5, 5, 5])

@@ -4,16 +4,14 @@ import tasks
 import test_tabs { BrowserTab, css }
 import server/scenarios { kill, start, wait }
 import ../share/shed { RunNumber }
-import ./claims
 import ./days
 import ./helpers/accounts { invited }
 import ./helpers/fixture { after_first_run, anas_stand, meres_stand, toms_stand }
-import ./helpers/requests { answer, at_glenmore, earned, hire, sign_day, tally_of }
+import ./helpers/requests { at_glenmore, earned, hire, rubbing_out, sign_day, tally_of }
 import ./helpers/screens { in_cell }
 import ./main { play }
 import ./pay
 import ./run { HeadCount }
-import ./runs
 
 with scenarios
 
@@ -113,10 +111,7 @@ test "a rubbed-out run sets nobody's pace, and a note goes by what was written" 
 
     // A claim then moves Ana off the 30 that she was always written as.
     shed.write_up(shed.day, 2, [43, 46, 30])
-    seen = Seen.of(some(tally_of(shed.tom, shed.day).runs[1].written_at))
-    id = shed.tom.send(Server.claims.make(shed.day, 2, seen, anas_stand, 1, "Mine"))
-    answer(shed.ana, id, :agree)
-    answer(shed.jo, id, :approve)
+    shed.agree_and_approve(shed.ana, shed.ask(shed.tom, anas_stand, 1, run: 2))
     tab = shed.ana.open_tab("/days/{shed.day}")
     expect notes(tab, toms_stand) == ["45 and 47 before rubbing out"]
     expect notes(tab, anas_stand).is_empty() and tab.count(css(".earlier")) == 2
@@ -126,11 +121,8 @@ test "a rubbed-out run sets nobody's pace, and a note goes by what was written" 
 test "of two who rub out the same run at once, one does, and it's kept once" {
   play(() => {
     shed = after_first_run()
-    written_at = tally_of(shed.jo, shed.day).runs[0].written_at
-    (contractors, rubbing) = (
-      [shed.jo, invited("bo", :contractor).0],
-      Server.runs.rub_out(shed.day, 1, Seen.of(written_at)),
-    )
+    contractors = [shed.jo, invited("bo", :contractor).0]
+    rubbing = rubbing_out(shed.jo, shed.day, 1)
     done = tasks.map_index(2, i => contractors[i].post_call(rubbing).status() < 300)
     expect done[0] != done[1] and tally_of(shed.tom, shed.day).rubbed_out.size == 1
   })

@@ -1,4 +1,3 @@
-import calls { Seen }
 import test_tabs { css }
 import server/scenarios { TestClient, wait }
 import ../share/shed { Flock }
@@ -6,7 +5,7 @@ import ./days
 import ./gang
 import ./helpers/accounts { contractor, joined, let_in_as }
 import ./helpers/fixture { monday }
-import ./helpers/requests { at_glenmore, earned, hire, load_sample, tally_of }
+import ./helpers/requests { at_glenmore, earned, hire, load_sample, rubbing_out, tally_of }
 import ./helpers/screens { answer_by_form, in_cell }
 import ./main { play }
 import ./pay
@@ -100,8 +99,7 @@ test "clearing the sample takes what was rubbed out of its days, and not of real
     real = jo.send(Server.days.start(ids, at_glenmore()))
     for day in [sample_day, real] {
       jo.send(Server.runs.write_up(day, 4, [1, 2, 3, 4, 5], 15))
-      written_at = tally_of(jo, day).runs.last()?.written_at else never
-      jo.send(Server.runs.rub_out(day, 4, Seen.of(written_at)))
+      jo.send(rubbing_out(jo, day, 4))
     }
 
     jo.send(Server.sample.clear())

@@ -1,11 +1,10 @@
-import calls { Edit }
 import test_tabs { BrowserTab, css }
 import server/scenarios { wait }
-import ./gang
 import ./helpers/accounts { contractor, invited }
 import ./helpers/fixture { Shed, monday, toms_stand }
 import ./helpers/requests {
-  answer, at_glenmore, earned, hire, load_sample, monday_as_seen, set_rate, sign_day, tally_of,
+  answer, at_glenmore, earned, edit_day, hire, load_sample, monday_as_seen, rubbing_out, set_rate,
+  sign_day, tally_of,
 }
 import ./main { play }
 import ./pay
@@ -35,15 +34,13 @@ test "a day isn't signed off with a claim open, or on totals that have since mov
 test "nothing about a day can change once it's signed off" {
   play(() => {
     (shed, late) = (monday(), hire("Wiri"))
-    written_at = tally_of(shed.jo, shed.day).runs[0].written_at
     sign_as_written(shed)
     expect shed.ask(shed.mere, toms_stand, 4) fails e and e.message.contains("signed off")
-    to_lambs = Edit.of(at_glenmore(), at_glenmore(flock: :lambs))
-    expect shed.jo.send(Server.days.update(shed.day, to_lambs)) fails e
+    expect edit_day(shed.jo, shed.day, at_glenmore(flock: :lambs)) fails e
       and e.message.contains("signed off")
     for change in [
       Server.runs.write_up(shed.day, 3, [1, 1, 1], 3),
-      Server.runs.rub_out(shed.day, 1, Seen.of(written_at)),
+      rubbing_out(shed.jo, shed.day, 1),
       Server.days.add_stand(shed.day, late),
       Server.days.remove(shed.day, Seen.of(at_glenmore())),
     ] {
@@ -57,9 +54,7 @@ test "a new rate changes the pay for an open day, and not for one that's signed 
     shed = monday()
     sign_as_written(shed)
     shed.write_up(shed.jo.send(Server.days.start(shed.shearer_ids, at_glenmore())), 1, [0, 10, 0])
-    tom = copy shed.jo.send(Server.gang.list())[toms_stand]
-    raise = Edit.of(tom.details, gang.Details { ..tom.details, ewes: 3.00 })
-    _ = shed.jo.send(Server.gang.update(tom.id, raise))
+    set_rate(shed.jo, "Tom", 3.00)
     expect earned(shed.tom) == 272.50  // 97 at $2.50, and 10 at $3.00
     expect shed.tom.send(Server.pay.sheet(none, none)).lines.map(it => it.is_final) == [true, false]
     wage = copy shed.jo.send(Server.pay.wages(none)).rows[toms_stand]
@@ -84,8 +79,7 @@ test "a day isn't signed off at the rate for a flock that she wasn't shown" with
     shed = monday()
     tab = shed.jo.open_tab("/")
     tab.click("Sign off")
-    to_lambs = Edit.of(at_glenmore(), at_glenmore(flock: :lambs))
-    _ = shed.jo.send(Server.days.update(shed.day, to_lambs))
+    edit_day(shed.jo, shed.day, at_glenmore(flock: :lambs))
     tab.click("Sign it off")
     expect not tally_of(shed.jo, shed.day).is_signed_off
 

@@ -5,10 +5,9 @@ import server/scenarios { becomes_true, kill, start, wait }
 import ./claims
 import ./helpers/accounts { id_of, joined }
 import ./helpers/fixture { Shed, meres_stand, monday, toms_stand }
-import ./helpers/requests { answer, at_glenmore, hire, tally_of }
+import ./helpers/requests { answer, at_glenmore, hire, rubbing_out, tally_of }
 import ./helpers/screens { in_cell }
 import ./main { play }
-import ./runs
 import ./sign_ins
 
 with scenarios
@@ -80,23 +79,19 @@ test "a run can be rubbed out for 15 minutes, unless it's been claimed from" {
   play(() => {
     shed = monday()
     _ = shed.ask(shed.mere, toms_stand, 4)
-    runs = copy tally_of(shed.jo, shed.day).runs
-    expect runs.map(run => run.may_rub_out) == [false, true]
-    expect shed.jo.send(Server.runs.rub_out(shed.day, 1, Seen.of(runs[0].written_at))) fails e
-      and e.message.contains("Someone has claimed")
+    expect tally_of(shed.jo, shed.day).runs.map(run => run.may_rub_out) == [false, true]
+    expect shed.rub_out(shed.day, 1) fails e and e.message.contains("Someone has claimed")
 
-    rubbing_out = Server.runs.rub_out(shed.day, 2, Seen.of(runs[1].written_at))
-    expect shed.tom.send(rubbing_out) fails e and e.kind is :forbidden
+    rubbing = rubbing_out(shed.jo, shed.day, 2)
+    expect shed.tom.send(rubbing) fails e and e.kind is :forbidden
     wait(14m)
-    shed.jo.send(rubbing_out)
+    shed.jo.send(rubbing)
     shed.write_up(shed.day, 2, [45, 44, 30])
-    expect shed.jo.send(rubbing_out) fails e and e.code == "changed_elsewhere"
+    expect shed.jo.send(rubbing) fails e and e.code == "changed_elsewhere"
 
     wait(15m)
-    rewritten = copy tally_of(shed.jo, shed.day).runs[1]
-    expect not rewritten.may_rub_out
-    expect shed.jo.send(Server.runs.rub_out(shed.day, 2, Seen.of(rewritten.written_at))) fails e
-      and e.message.contains("15 minutes")
+    expect not tally_of(shed.jo, shed.day).runs[1].may_rub_out
+    expect shed.rub_out(shed.day, 2) fails e and e.message.contains("15 minutes")
   })
 }
 

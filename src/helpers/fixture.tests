@@ -1,5 +1,4 @@
 // The shed that most scenes start from.
-import calls { Seen }
 import server/scenarios { TestClient }
 import ../../share/shed { RunNumber }
 import ../claims { ClaimId }
@@ -10,7 +9,7 @@ import ../recounts { Count, RecountId }
 import ../run { HeadCount }
 import ../runs
 import ./accounts { contractor, let_in_as }
-import ./requests { at_glenmore, hire, propose, tally_of }
+import ./requests { answer, answer_recount, at_glenmore, hire, propose, rubbing_out, run_as_seen }
 
 pub const meres_stand = 0
 pub const toms_stand = 1
@@ -57,10 +56,7 @@ pub fn Shed.write_up(self, day: Str, run: RunNumber, counts: List<HeadCount>) {
   @jo.send(Server.runs.write_up(day, run, counts, counts.sum()))
 }
 
-pub fn Shed.rub_out(self, day: Str, run: RunNumber) {
-  seen = tally_of(@jo, day).runs.first_where(it => it.number == run)?.written_at
-  @jo.send(Server.runs.rub_out(day, run, Seen.of(seen else panic("it's been written up"))))
-}
+pub fn Shed.rub_out(self, day: Str, run: RunNumber) { @jo.send(rubbing_out(@jo, day, run)) }
 
 pub fn Shed.ask(
   self,
@@ -69,14 +65,26 @@ pub fn Shed.ask(
   sheep: Sheep,
   run: RunNumber = 1,
 ) -> ClaimId {
-  seen = Seen.of(tally_of(@jo, @day).runs.first_where(it => it.number == run)?.written_at)
+  seen = run_as_seen(@jo, @day, run)
   claimant.send(
     Server.claims.make(@day, run, seen, workmate, sheep, "They went down the wrong chute.")
   )
 }
 
+// The workmate agrees, and then Jo approves.
+pub fn Shed.agree_and_approve(self, workmate: TestClient, id: ClaimId) {
+  answer(workmate, id, :agree)
+  answer(@jo, id, :approve)
+}
+
 pub fn Shed.propose(self, run: RunNumber, counts: List<Count>) -> RecountId {
   propose(@jo, @day, run, counts)
+}
+
+// For a recount that only Tom loses by. He agrees, and then Jo approves.
+pub fn Shed.agree_and_approve_recount(self, id: RecountId) {
+  answer_recount(@tom, id, :agree(toms_stand))
+  answer_recount(@jo, id, :approve)
 }
 
 pub fn Shed.wages(self) -> List<Text> {

@@ -1,5 +1,5 @@
 // What people ask of the server, for any gang and any day.
-import calls { Edit, Seen }
+import calls { Edit, ExportCall, Seen }
 import time
 import server/scenarios { TestClient }
 import ../../share/shed { Dollars, Flock, Rate, RunNumber }
@@ -9,6 +9,7 @@ import ../days
 import ../gang
 import ../pay
 import ../recounts { Count, RecountId }
+import ../runs
 import ../sample
 import ../sign_off { Summary }
 import ../state { ShearerName }
@@ -23,24 +24,29 @@ pub fn hire(name: Str, ewes: Rate = 2.00) -> Text {
   contractor().send(Server.gang.add(details))
 }
 
-fn edit_shearer(staff: TestClient, name: Str, make_edit: fn(edit gang.Details)) {
+// The call that makes this edit to a shearer as they're saved now.
+pub fn editing_shearer(
+  staff: TestClient,
+  name: Str,
+  make_edit: fn(edit gang.Details),
+) -> ExportCall<gang.Details> {
   member = staff.send(Server.gang.list()).first_where(it => it.details.name == name)
     else panic("they're in the gang")
   var details = copy member.details
   make_edit(edit details)
-  _ = staff.send(Server.gang.update(member.id, Edit.of(member.details, details)))
+  Server.gang.update(member.id, Edit.of(member.details, details))
 }
 
 pub fn rename(staff: TestClient, name: Str, to: ShearerName) {
-  edit_shearer(staff, name, details => { details.name = to })
+  _ = staff.send(editing_shearer(staff, name, details => { details.name = to }))
 }
 
 pub fn set_rate(staff: TestClient, name: Str, rate: Rate, flock: Flock = :ewes) {
-  edit_shearer(staff, name, details => match flock {
+  _ = staff.send(editing_shearer(staff, name, details => match flock {
     :ewes => details.ewes = rate
     :hoggets => details.hoggets = rate
     :lambs => details.lambs = rate
-  })
+  }))
 }
 
 // Loads the sample, and returns its shearers' ids by stand.
@@ -57,6 +63,13 @@ pub fn at_glenmore(date: Str = "2027-03-01", flock: Flock = :ewes) -> days.Detai
   days.Details { date: time.Date.parse(date) else panic("that's a date"), farm: "Glenmore", flock }
 }
 
+pub fn at_farm(farm: Str) -> days.Details { days.Details { ..at_glenmore(), farm: "{farm}" } }
+
+// Changes a day that's still as `at_glenmore()` gives it.
+pub fn edit_day(jo: TestClient, day: Str, details: days.Details) {
+  _ = jo.send(Server.days.update(day, Edit.of(at_glenmore(), details)))
+}
+
 pub fn tally_of(person: TestClient, day: Str) -> Tally {
   person.send(Server.tally.of_day(Text(day))) else panic("it has an id")
 }
@@ -67,8 +80,15 @@ pub fn counts_of(person: TestClient, day: Str, run: RunNumber) -> List<Int> {
   found.cells.map(cell => cell.count)
 }
 
-pub fn first_run_as_seen(person: TestClient, day: Str) -> Seen<Moment?> {
-  Seen.of(some(tally_of(person, day).runs[0].written_at))
+// What a claim names of the run that it's made from.
+pub fn run_as_seen(person: TestClient, day: Str, run: RunNumber) -> Seen<Moment?> {
+  Seen.of(tally_of(person, day).runs.first_where(it => it.number == run)?.written_at)
+}
+
+// The call that rubs out a run as it's written now. A test may send it later, or as someone else.
+pub fn rubbing_out(person: TestClient, day: Str, run: RunNumber) -> ExportCall<()> {
+  written_at = run_as_seen(person, day, run).value else panic("it's been written up")
+  Server.runs.rub_out(day, run, Seen.of(written_at))
 }
 
 // ## Claims and recounts
