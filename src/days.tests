@@ -3,6 +3,7 @@ import server/scenarios { wait }
 import ./helpers/accounts { contractor, joined }
 import ./helpers/fixture { monday, toms_stand }
 import ./helpers/requests { answer, answer_recount, at_glenmore, hire }
+import ./helpers/screens { table_rows }
 import ./main { play }
 
 with scenarios
@@ -60,11 +61,10 @@ test "the days are listed newest first, with their totals and open claims" with 
     _ = shed.jo.send(Server.days.start(shed.shearer_ids, at_glenmore("2027-02-26", :lambs)))
     _ = shed.ask(shed.mere, toms_stand, 4)
     answer(shed.tom, shed.ask(shed.ana, toms_stand, 1), :refuse)
-    expect shed.ana.open_tab("/days").texts(css("tbody td")).chunks(5).map(row => row.join(" | "))
-      == [
-        "Mon, Mar 1, 2027 | Glenmore | Ewes | 242 | 1 open claim",
-        "Fri, Feb 26, 2027 | Glenmore | Lambs | 0 | Not signed off",
-      ]
+    expect table_rows(shed.ana.open_tab("/days")) == [
+      "Mon, Mar 1, 2027 | Glenmore | Ewes | 242 | 1 open claim",
+      "Fri, Feb 26, 2027 | Glenmore | Lambs | 0 | Not signed off",
+    ]
   })
 }
 
@@ -74,10 +74,10 @@ test "the list can be sorted and searched" with test_tabs {
     _ = shed.jo.send(Server.days.start(shed.shearer_ids, at_glenmore("2027-02-26", :lambs)))
     tab = shed.jo.open_tab("/days")
     tab.click(each("Day", "Shorn"))
-    expect tab.texts(css("td:nth-child(3)")) == ["Lambs", "Ewes"]
+    expect table_rows(tab, ["Sort"]) == ["Lambs", "Ewes"]
     tab.type(css("input[type=search]"), "ewes")
     wait(1s)
-    expect tab.texts(css("td:nth-child(4)")) == ["242"]
+    expect table_rows(tab, ["Shorn"]) == ["242"]
   })
 }
 

@@ -8,22 +8,22 @@ import ./helpers/fixture { monday, toms_stand }
 import ./helpers/requests {
   answer, at_glenmore, edit_day, hire, load_sample, set_rate, sign_day, tally_of,
 }
-import ./helpers/screens { at_stake }
+import ./helpers/screens { at_stake, table_rows }
 import ./main { play }
 import ./pay
 import ./people
 
 with scenarios, test_tabs
 
-// Each row's Shorn, Earned and Standing, once the list has caught up.
+// These three wait for the screen to catch up.
 fn rows(tab: BrowserTab) -> List<Text> {
   wait(5s)
-  tab.texts(css("tbody td")).chunks(6).map(row => row[3..].join(" | "))
+  table_rows(tab, ["Shorn", "Earned", "Standing"])
 }
 
 fn column(tab: BrowserTab) -> List<Text> {
   wait(5s)
-  tab.texts(css("tbody td:nth-child(5)"))
+  table_rows(tab, ["Earned"])
 }
 
 fn sentence(tab: BrowserTab) -> List<Text> {

@@ -1,7 +1,8 @@
-import test_tabs { BrowserTab, css }
+import test_tabs { BrowserTab }
 import server/scenarios
 import ./helpers/accounts { contractor, joined }
 import ./helpers/requests { hire }
+import ./helpers/screens { table_rows }
 import ./main { play }
 
 with scenarios
@@ -19,13 +20,12 @@ test "the contractor adds a shearer with their rates, and changes one" with test
   play(() => {
     tab = contractor().open_tab("/gang")
     add_by_form(tab, "Mere", "2")
-    expect tab.texts(css("tbody td"))
-      == ["Mere", "$2.50", "$2.35", "$2.00", "No account yet", "Edit"]
+    expect table_rows(tab) == ["Mere | $2.50 | $2.35 | $2.00 | No account yet | Edit"]
     tab.click("Edit Mere")
     tab.type("Per lamb", "2.10")
     tab.click("Has left the gang")
     tab.click("Save")
-    expect tab.texts(css("tbody td"))[..4] == ["Mere (has left)", "$2.50", "$2.35", "$2.10"]
+    expect table_rows(tab) == ["Mere (has left) | $2.50 | $2.35 | $2.10 | No account yet | Edit"]
   })
 }
 

@@ -1,17 +1,13 @@
-import test_tabs { BrowserTab, css }
+import test_tabs { css }
 import server/scenarios { wait }
 import ./days
 import ./helpers/accounts { joined }
 import ./helpers/fixture { meres_stand, monday, toms_stand }
 import ./helpers/requests { answer, answer_recount, at_glenmore, earned, propose }
-import ./helpers/screens { at_stake }
+import ./helpers/screens { at_stake, table_rows }
 import ./main { play }
 
 with scenarios
-
-fn rows(tab: BrowserTab, columns: Int) -> List<Text> {
-  tab.texts(css("tbody td")).chunks(columns).map(row => row.join(" | "))
-}
 
 test "pay follows the sheep at each shearer's own rate, once a claim is approved" {
   play(() => {
@@ -73,7 +69,7 @@ test "a shearer sees their week, and what the open claims could do to it" with t
     expect tab.texts(css(".stats dd")) == ["$25.00", "10"]
     tab.click("Earlier")
     expect tab.texts(css(".stats dd")) == ["$265.50", "107", "$2.50", "$10.00"]
-    expect rows(tab, 6) == [
+    expect table_rows(tab) == [
       "Mon, Mar 1, 2027 | Glenmore | 97 ewes | $2.50 | $242.50 | 5 in dispute",
       "Sun, Mar 7, 2027 | Glenmore | 10 lambs | $2.30 | $23.00 | May still change",
     ]
@@ -88,7 +84,7 @@ test "the pay sheet treats an open recount as it does an open claim" with test_t
     _ = (shed.propose(1, [40, 25, 31]), shed.propose(2, [44, 47, 30]))
     tab = shed.tom.open_tab("/pay")
     expect tab.texts(css(".stats dd")) == ["$242.50", "97", "$5.00", "$67.50"]
-    expect rows(tab, 6)
+    expect table_rows(tab)
       == ["Mon, Mar 1, 2027 | Glenmore | 97 ewes | $2.50 | $242.50 | 29 in dispute"]
   })
 }
@@ -124,7 +120,7 @@ test "the contractor sees the whole gang's wages, and each shearer's days" with 
   play(() => {
     tab = monday().jo.open_tab("/wages")
     expect tab.texts(css(".stats dd")) == ["$517.25", "242"]
-    expect rows(tab, 5) == [
+    expect table_rows(tab) == [
       "Mere | 1 | 84 | $168.00 | May still change",
       "Tom | 1 | 97 | $242.50 | May still change",
       "Ana | 1 | 61 | $106.75 | May still change",

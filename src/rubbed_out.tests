@@ -8,17 +8,12 @@ import ./days
 import ./helpers/accounts { invited }
 import ./helpers/fixture { after_first_run, anas_stand, meres_stand, toms_stand }
 import ./helpers/requests { at_glenmore, earned, hire, rubbing_out, sign_day, tally_of }
-import ./helpers/screens { in_cell }
+import ./helpers/screens { in_cell, table_rows }
 import ./main { play }
 import ./pay
 import ./run { HeadCount }
 
 with scenarios
-
-// The run, the counts, the farmer's count, and when it was written and rubbed out.
-fn writings(tab: BrowserTab) -> List<Text> {
-  tab.texts(css(".rubbed-out tbody td")).chunks(5).map(row => row.join(" | "))
-}
 
 fn notes(tab: BrowserTab, stand: Int) -> List<Text> { tab.texts(in_cell(stand, 2, ".earlier")) }
 
@@ -28,11 +23,13 @@ test "a run that's rubbed out and written again a week later stays on show" with
     shed.write_up(shed.day, 2, [44, 45, 30])
     wait(5m)
     shed.rub_out(shed.day, 2)
+
+    // The run, the counts, the farmer's count, and when it was written and rubbed out.
     kept: List<Text> = [
       "Run 2 | Mere 44, Tom 45, Ana 30 | 119 | Mar 1, 2027, 9:00 AM | Mar 1, 2027, 9:05 AM",
     ]
     tab = shed.tom.open_tab("/")
-    expect writings(tab) == kept and tab.texts(css(".stand .total")) == ["40", "52", "31"]
+    expect table_rows(tab) == kept and tab.texts(css(".stand .total")) == ["40", "52", "31"]
     tab.close()
 
     wait(168h)
@@ -41,7 +38,7 @@ test "a run that's rubbed out and written again a week later stays on show" with
     kill()
     start([])
     later = shed.tom.open_tab("/")
-    expect writings(later) == kept
+    expect table_rows(later) == kept
     expect notes(later, meres_stand) == ["44 before rubbing out"]
       and notes(later, toms_stand) == ["45 before rubbing out"]
       and notes(later, anas_stand).is_empty()
@@ -61,7 +58,7 @@ test "each writing is kept with the stands that it had" with test_tabs {
     shed.rub_out(shed.day, 2)
     shed.write_up(shed.day, 2, [44, 45, 30, 20])
     tab = shed.ana.open_tab("/")
-    expect writings(tab) == [
+    expect table_rows(tab) == [
       "Run 2 | Mere 44, Tom 45, Ana 30 | 119 | Mar 1, 2027, 9:00 AM | Mar 1, 2027, 9:00 AM",
       "Run 2 | Mere 44, Tom 54, Ana 30, Kim 20 | 148 | Mar 1, 2027, 9:01 AM | Mar 1, 2027, 9:01 AM",
     ]

@@ -4,6 +4,15 @@ import server/scenarios { TestClient, wait }
 
 // ## Reading
 
+// Each row of the screen's table, such as "Tom | 1 | 97". `columns` picks some by their headings.
+pub fn table_rows(tab: BrowserTab, columns: [Str] = []) -> List<Text> {
+  headings = tab.texts(css("thead th"))
+  places = columns.map(name => headings.find(name) else panic("no column is headed {name}"))
+  tab.texts(css("tbody td")).chunks(headings.size).map(row => {
+    if columns.is_empty() { row.join(" | ") } else { places.map(at => copy row[at]).join(" | ") }
+  })
+}
+
 // Selects part of one stand's run. The first row is the headings, and the first cell is the name.
 pub fn in_cell(stand: Int, run: Int, part: Str) -> Text {
   css(".board > :nth-child({stand + 2}) > :nth-child({run + 1}) {part}")
