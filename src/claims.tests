@@ -1,12 +1,12 @@
 import calls { Seen }
 import tasks
 import test_tabs { BrowserTab, css }
-import server/scenarios { TestClient, anonymous, as_user, wait }
+import server/scenarios { TestClient, anonymous, as_user, kill, start, wait }
 import ./account
 import ./days
 import ./helpers/accounts { id_of, joined, let_in_as, turn_out }
 import ./helpers/fixture { after_first_run, anas_stand, meres_stand, monday, toms_stand }
-import ./helpers/requests { answer, hire, run_as_seen, tally_of }
+import ./helpers/requests { answer, counts_of, hire, run_as_seen, tally_of }
 import ./helpers/screens { answer_by_form }
 import ./main { play }
 import ./people
@@ -77,6 +77,34 @@ test "the contractor can strike out a claim only once it's been ignored for 48 h
   })
 }
 
+// ## Races and crashes
+
+test "sheep move once both have approved, and stay moved after a restart" {
+  play(() => {
+    shed = monday()
+    id = shed.ask(shed.mere, toms_stand, 4)
+    answer(shed.tom, id, :agree)
+    expect counts_of(shed.ana, shed.day, 1) == [40, 52, 31]
+    answer(shed.jo, id, :approve)
+    kill()
+    start([])
+    expect counts_of(shed.ana, shed.day, 1) == [44, 48, 31]
+    expect answer(shed.jo, id, :approve) fails e and e.message.contains("already been approved")
+  })
+}
+
+test "an approval moves the sheep once, even if the server crashes or its disk fails" {
+  play(() => {
+    shed = monday()
+    id = shed.ask(shed.mere, toms_stand, 4)
+    answer(shed.tom, id, :agree)
+    same_call = shed.jo.with_header("idempotency-key", "final-word")
+    _ = simulate(() => same_call.post_call(Server.claims.answer(id, :approve, "")))
+    answer(same_call, id, :approve)
+    expect counts_of(shed.ana, shed.day, 1) == [44, 48, 31]
+  })
+}
+
 test "of two shearers who race for the same sheep, only one gets to claim them" {
   play(() => {
     shed = monday()
@@ -85,6 +113,40 @@ test "of two shearers who race for the same sheep, only one gets to claim them" 
     replies = tasks.map_index(2, i => rivals[i].post_call(asking))
     expect replies.count(reply => reply.status() == 200) == 1
     expect replies.count(reply => reply.contains("only 11 that nobody is claiming")) == 1
+  })
+}
+
+test "if an approval races a withdrawal, one wins and the tally follows it" {
+  play(() => {
+    simulate(only: [], () => {
+      shed = monday()
+      id = shed.ask(shed.mere, toms_stand, 4)
+      answer(shed.tom, id, :agree)
+      people = [shed.jo, shed.mere]
+      racing = [Server.claims.answer(id, :approve, ""), Server.claims.answer(id, :withdraw, "")]
+      won = tasks.map_index(2, i => people[i].post_call(racing[i]).status() < 300)
+      expect won[0] != won[1]
+      expect counts_of(shed.ana, shed.day, 1) == if won[0] { [44, 48, 31] } else { [40, 52, 31] }
+    })
+  })
+}
+
+test "if an approval races shutting out the account that agreed, sheep move only if it won" {
+  play(() => {
+    simulate(only: [], () => {
+      shed = monday()
+      id = shed.ask(shed.mere, toms_stand, 4)
+      answer(shed.tom, id, :agree)
+      as_tom = Seen.of(some(copy shed.shearer_ids[toms_stand]))
+      racing = [
+        Server.claims.answer(id, :approve, ""),
+        Server.sign_ins.shut_out(id_of(shed.jo, "tom"), as_tom),
+      ]
+      done = tasks.map_index(2, i => shed.jo.post_call(racing[i]).status() < 300)
+      expect done[1]
+        and counts_of(shed.ana, shed.day, 1) == if done[0] { [44, 48, 31] } else { [40, 52, 31] }
+      expect tally_of(shed.jo, shed.day).claims[0].has_lapsed != done[0]
+    })
   })
 }
 

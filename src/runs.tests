@@ -1,8 +1,8 @@
 import test_tabs { css }
-import server/scenarios
+import server/scenarios { wait }
 import ./days
-import ./helpers/fixture { monday }
-import ./helpers/requests { at_glenmore }
+import ./helpers/fixture { monday, toms_stand }
+import ./helpers/requests { at_glenmore, rubbing_out, tally_of }
 import ./main { play }
 
 with scenarios
@@ -18,6 +18,26 @@ test "a run is written up once, by the contractor, and has to match the farmer's
       and e.message == "Run 1 has already been written up."
     expect shed.mere.send(Server.runs.write_up(shed.day, 3, [9, 0, 0], 9)) fails e
       and e.kind is :forbidden
+  })
+}
+
+test "a run can be rubbed out for 15 minutes, unless it's been claimed from" {
+  play(() => {
+    shed = monday()
+    _ = shed.ask(shed.mere, toms_stand, 4)
+    expect tally_of(shed.jo, shed.day).runs.map(run => run.may_rub_out) == [false, true]
+    expect shed.rub_out(shed.day, 1) fails e and e.message.contains("Someone has claimed")
+
+    rubbing = rubbing_out(shed.jo, shed.day, 2)
+    expect shed.tom.send(rubbing) fails e and e.kind is :forbidden
+    wait(14m)
+    shed.jo.send(rubbing)
+    shed.write_up(shed.day, 2, [45, 44, 30])
+    expect shed.jo.send(rubbing) fails e and e.code == "changed_elsewhere"
+
+    wait(15m)
+    expect not tally_of(shed.jo, shed.day).runs[1].may_rub_out
+    expect shed.rub_out(shed.day, 2) fails e and e.message.contains("15 minutes")
   })
 }
 

@@ -1,99 +1,12 @@
-import calls { Seen }
-import tasks
 import test_tabs { css }
-import server/scenarios { becomes_true, kill, start, wait }
-import ./claims
-import ./helpers/accounts { id_of, joined }
-import ./helpers/fixture { Shed, meres_stand, monday, toms_stand }
-import ./helpers/requests { answer, at_glenmore, hire, rubbing_out, tally_of }
+import server/scenarios { becomes_true }
+import ./helpers/accounts { joined }
+import ./helpers/fixture { meres_stand, monday, toms_stand }
+import ./helpers/requests { answer, at_glenmore, hire, tally_of }
 import ./helpers/screens { in_cell }
 import ./main { play }
-import ./sign_ins
 
 with scenarios
-
-fn first_run(shed: Shed) -> List<Int> {
-  tally_of(shed.ana, shed.day).runs[0].cells.map(cell => cell.count)
-}
-
-test "sheep move once both have approved, and stay moved after a restart" {
-  play(() => {
-    shed = monday()
-    id = shed.ask(shed.mere, toms_stand, 4)
-    answer(shed.tom, id, :agree)
-    expect first_run(shed) == [40, 52, 31]
-    answer(shed.jo, id, :approve)
-    kill()
-    start([])
-    expect first_run(shed) == [44, 48, 31]
-    expect answer(shed.jo, id, :approve) fails e and e.message.contains("already been approved")
-  })
-}
-
-test "an approval moves the sheep once, even if the server crashes or its disk fails" {
-  play(() => {
-    shed = monday()
-    id = shed.ask(shed.mere, toms_stand, 4)
-    answer(shed.tom, id, :agree)
-    same_call = shed.jo.with_header("idempotency-key", "final-word")
-    _ = simulate(() => same_call.post_call(Server.claims.answer(id, :approve, "")))
-    answer(same_call, id, :approve)
-    expect first_run(shed) == [44, 48, 31]
-  })
-}
-
-test "if an approval races a withdrawal, one wins and the tally follows it" {
-  play(() => {
-    simulate(only: [], () => {
-      shed = monday()
-      id = shed.ask(shed.mere, toms_stand, 4)
-      answer(shed.tom, id, :agree)
-      people = [shed.jo, shed.mere]
-      racing = [Server.claims.answer(id, :approve, ""), Server.claims.answer(id, :withdraw, "")]
-      won = tasks.map_index(2, i => people[i].post_call(racing[i]).status() < 300)
-      expect won[0] != won[1]
-      expect first_run(shed) == if won[0] { [44, 48, 31] } else { [40, 52, 31] }
-    })
-  })
-}
-
-test "if an approval races shutting out the account that agreed, sheep move only if it won" {
-  play(() => {
-    simulate(only: [], () => {
-      shed = monday()
-      id = shed.ask(shed.mere, toms_stand, 4)
-      answer(shed.tom, id, :agree)
-      as_tom = Seen.of(some(copy shed.shearer_ids[toms_stand]))
-      racing = [
-        Server.claims.answer(id, :approve, ""),
-        Server.sign_ins.shut_out(id_of(shed.jo, "tom"), as_tom),
-      ]
-      done = tasks.map_index(2, i => shed.jo.post_call(racing[i]).status() < 300)
-      expect done[1] and first_run(shed) == if done[0] { [44, 48, 31] } else { [40, 52, 31] }
-      expect tally_of(shed.jo, shed.day).claims[0].has_lapsed != done[0]
-    })
-  })
-}
-
-test "a run can be rubbed out for 15 minutes, unless it's been claimed from" {
-  play(() => {
-    shed = monday()
-    _ = shed.ask(shed.mere, toms_stand, 4)
-    expect tally_of(shed.jo, shed.day).runs.map(run => run.may_rub_out) == [false, true]
-    expect shed.rub_out(shed.day, 1) fails e and e.message.contains("Someone has claimed")
-
-    rubbing = rubbing_out(shed.jo, shed.day, 2)
-    expect shed.tom.send(rubbing) fails e and e.kind is :forbidden
-    wait(14m)
-    shed.jo.send(rubbing)
-    shed.write_up(shed.day, 2, [45, 44, 30])
-    expect shed.jo.send(rubbing) fails e and e.code == "changed_elsewhere"
-
-    wait(15m)
-    expect not tally_of(shed.jo, shed.day).runs[1].may_rub_out
-    expect shed.rub_out(shed.day, 2) fails e and e.message.contains("15 minutes")
-  })
-}
 
 test "usual pace goes by a shearer's own earlier runs on the same sort of sheep" {
   play(() => {
