@@ -64,7 +64,7 @@ test "nothing that Mere reads or does tells her Tom's rate" with scenarios {
   })
 }
 
-test "nor the rates that were saved for him when a day was signed off" with scenarios {
+test "nothing tells Mere the rates that were saved for Tom at signing off" with scenarios {
   set_time_limit(5m)
   flock = each(Flock.ewes, :hoggets, :lambs)
   two_worlds.run(play, worlds => {

@@ -326,7 +326,7 @@ test "a claim goes from the shearer to the workmate to the contractor" with test
   })
 }
 
-test "a refusal by either of them leaves the tally alone" with test_tabs {
+test "a refusal by the workmate or the contractor leaves the tally alone" with test_tabs {
   play(() => {
     shed = monday()
     id = shed.ask(shed.mere, toms_stand, 4)
@@ -512,7 +512,7 @@ fn can_sign_in_as_tom(name: Str) -> Bool {
 const has_lapsed = "This can't be approved, since whoever agreed no longer signs in as Tom."
 const may_claim_again = "Once it's turned down or withdrawn, Mere can claim again."
 
-test "a card stops saying that she can claim again once she's made her tenth" with test_tabs {
+test "a card stops saying that Mere can claim again once she's made her tenth" with test_tabs {
   play(() => {
     shed = monday()
     for _ in 0..8 {
@@ -533,7 +533,7 @@ test "a card stops saying that she can claim again once she's made her tenth" wi
 }
 
 // Only her own claims on that run count toward her limit.
-test "she's promised another claim just when the server would take one" with test_tabs {
+test "a shearer is promised another claim just when the server would take one" with test_tabs {
   set_time_limit(2m)
   (made, has_others) = (each(1, 9, 10), each(false, true))
   play(() => {

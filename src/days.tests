@@ -68,7 +68,7 @@ test "the days are listed newest first, with their totals and open claims" with 
   })
 }
 
-test "the list can be sorted and searched" with test_tabs {
+test "the list of days can be sorted and searched" with test_tabs {
   play(() => {
     shed = monday()
     _ = shed.jo.send(Server.days.start(shed.shearer_ids, at_glenmore("2027-02-26", :lambs)))
@@ -81,7 +81,7 @@ test "the list can be sorted and searched" with test_tabs {
   })
 }
 
-test "the list flags an open recount as it does an open claim" with test_tabs {
+test "the list of days flags an open recount as it does an open claim" with test_tabs {
   play(() => {
     shed = monday()
     first = shed.propose(1, [40, 25, 31])

@@ -30,7 +30,7 @@ test "a contractor who is part of a claim can't decide it" {
   expect moves(:with_contractor, Party { ..workmate, is_contractor: true }).is_empty()
 }
 
-test "nor can one who used to be either of its shearers" {
+test "a contractor who used to be either of a claim's shearers can't decide it" {
   former = Party { ..contractor, past_stands: [2, each(0, 1)] }
   expect moves(each(:with_workmate, :with_contractor), former, 100h).is_empty()
   expect moves(:with_contractor, Party { ..contractor, past_stands: [2] }) == [:approve, :turn_down]

@@ -31,7 +31,7 @@ fn sentence(tab: BrowserTab) -> List<Text> {
   tab.texts(css(".earned"))
 }
 
-test "her open tally follows a claim once it's approved" {
+test "the figure on an open tally follows a claim once it's approved" {
   play(() => {
     shed = monday()
     (list, tally) = (shed.jo.open_tab("/days"), shed.jo.open_tab("/"))
@@ -126,7 +126,7 @@ test "the figure follows a late stand, a run that's rubbed out and a change of s
   })
 }
 
-test "the list sorts by the amount, and not by how it's written" {
+test "the list of days sorts by the amount earned, and not by how it's written" {
   play(() => {
     shed = monday()
     _ = shed.jo.send(Server.days.start(shed.shearer_ids, at_glenmore()))

@@ -378,7 +378,8 @@ test "the server agrees with a tally book that's kept by hand" (story: Story)
   play_out(opening + story)
 }
 
-test "and with a recount under way beside a claim" (story: Story) with scenarios, test_tabs {
+test "the server agrees with the hand-kept book while a recount and a claim are open" (story: Story)
+    with scenarios, test_tabs {
   set_time_limit(5m)
   opening: List<Event> = [:ask(0, 1, 30), :move_on(0), :propose([3, -20, -1]), :move_recount_on(0)]
 

@@ -106,7 +106,7 @@ test "each of a pay sheet's labels names what's behind its own amount" with test
   })
 }
 
-test "a label covers every day of the week" with test_tabs {
+test "a pay sheet's label covers every day of the week" with test_tabs {
   play(() => {
     shed = monday()
     lambs = shed.jo.send(Server.days.start(shed.shearer_ids, at_glenmore(flock: :lambs)))

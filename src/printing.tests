@@ -25,7 +25,7 @@ test "the contractor's tally is printed with every count, and no money" {
   })
 }
 
-test "the wages, a pay sheet and the list of days are printed with theirs" {
+test "the wages, a pay sheet and the list of days are printed with their money" {
   play(() => {
     shed = monday()
     tab = shed.jo.open_tab("/wages")
@@ -54,7 +54,7 @@ fn printout(shed: Shed, occasion: Occasion) -> List<Text> {
   printed(tab) + [tab.title()]
 }
 
-test "whenever her tally is printed, nothing on it depends on a rate" {
+test "whenever the contractor's tally is printed, nothing on it depends on a rate" {
   set_time_limit(2m)
   occasion = each(Occasion.all)
   var printouts = List<List<Text>>()

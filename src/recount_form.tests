@@ -97,7 +97,7 @@ test "a shearer who came late has no field for the runs before that" {
   })
 }
 
-test "the form starts afresh after it's cancelled" {
+test "the recount form starts afresh after it's cancelled" {
   play(() => {
     tab = monday().jo.open_tab("/")
     fill_in_recount(tab, 1, [("Tom", "25")])

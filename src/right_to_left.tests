@@ -35,7 +35,7 @@ fn approve_recount(shed: Shed) {
   shed.agree_and_approve_recount(RecountId { day_id: shed.day, run: 2, number: 0 })
 }
 
-test "a recount's loss is drawn as a loss, in its form and on its card" {
+test "a recount's form and card draw a loss as a loss for a right-to-left name" {
   play(() => {
     shed = monday()
     rename(shed.jo, "Tom", ali)
@@ -49,7 +49,7 @@ test "a recount's loss is drawn as a loss, in its form and on its card" {
   })
 }
 
-test "so is a claim's" {
+test "a claim's form and card draw a loss as a loss for a right-to-left name" {
   play(() => {
     shed = monday()
     rename(shed.jo, "Tom", ali)
@@ -63,7 +63,7 @@ test "so is a claim's" {
   })
 }
 
-test "two such names each keep their own counts, on a phone too" {
+test "two right-to-left names each keep their own counts, on a phone too" {
   width = each(1280, 390)
   play(() => {
     shed = monday()
@@ -183,7 +183,7 @@ test "no name can reorder what's around it on the contractor's screens" {
   })
 }
 
-test "nor on a shearer's" {
+test "no name can reorder what's around it on a shearer's screens" {
   set_time_limit(2m)
   name = each(awkward_names)
   play(() => {
@@ -201,7 +201,7 @@ test "nor on a shearer's" {
   })
 }
 
-test "nor in a refusal" {
+test "no name can reorder what's around it in a refusal" {
   name = each(awkward_names)
   play(() => {
     shed = busy_shed(name)

@@ -128,7 +128,7 @@ test "a day isn't signed off at a rate that was raised while she was asked" with
   })
 }
 
-test "nor at other rates that come to the same figure" with test_tabs {
+test "a day isn't signed off at new rates that come to the same figure" with test_tabs {
   play(() => {
     (shed, (bo, _)) = (monday(), invited("bo", :contractor))
     tab = shed.jo.open_tab("/")
@@ -141,7 +141,7 @@ test "nor at other rates that come to the same figure" with test_tabs {
   })
 }
 
-test "new rates that leave the day's pay alone don't stop her" with test_tabs {
+test "new rates that leave the day's pay alone don't stop a sign-off" with test_tabs {
   play(() => {
     (shed, (bo, _), _) = (monday(), invited("bo", :contractor), hire("Kim"))
     tab = shed.jo.open_tab("/")
@@ -153,7 +153,7 @@ test "new rates that leave the day's pay alone don't stop her" with test_tabs {
   })
 }
 
-test "nor does a new rate for a stand with no sheep, or one from before she's asked"
+test "a sign-off isn't stopped by a rate from before the question, or for a stand with no sheep"
     with test_tabs {
   play(() => {
     shed = monday()
@@ -168,7 +168,7 @@ test "nor does a new rate for a stand with no sheep, or one from before she's as
   })
 }
 
-test "she's told when every run has been rubbed out and the day would pay nothing" with test_tabs {
+test "the question before signing off says $0.00 if every run has been rubbed out" with test_tabs {
   play(() => {
     shed = monday()
     for run in 1..=2 { shed.rub_out(shed.day, run) }

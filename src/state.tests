@@ -464,7 +464,7 @@ test "a day isn't signed off with a claim open" {
   expect not is_allowed("jo", db => sign_off(edit db, "monday"))
 }
 
-test "nor with a recount open" {
+test "a day isn't signed off with a recount open" {
   is_open = each(false, true)
   var before =
     with_recounts([if is_open { bo_agreed() } else { stepped(bo_agreed(), "jo", :approve) }])
