@@ -532,6 +532,24 @@ test "a card stops saying that Mere can claim again once she's made her tenth" w
   })
 }
 
+test "the refusal to approve says that Mere can claim again, unless it's her tenth" with test_tabs {
+  (withdrawn, advice) = each((8, " Turn it down, and the shearer can claim again."), (9, ""))
+  play(() => {
+    shed = monday()
+    for _ in 0..withdrawn {
+      answer(shed.mere, shed.ask(shed.mere, toms_stand, 1), :withdraw)
+    }
+
+    answer(shed.tom, shed.ask(shed.mere, toms_stand, 4), :agree)
+    tab = shed.jo.open_tab("/")
+    tab.click("Approve: {meres_claim}")
+    turn_out(shed.jo, "tom")
+    tab.click(css("dialog button", text: "Approve"))
+    expect tab.texts(css(".form-error"))
+      == ["Whoever agreed no longer signs in as the workmate, so this can't be approved.{advice}"]
+  })
+}
+
 // Only her own claims on that run count toward her limit.
 test "a shearer is promised another claim just when the server would take one" with test_tabs {
   set_time_limit(2m)

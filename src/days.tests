@@ -2,7 +2,7 @@ import test_tabs { css }
 import server/scenarios { wait }
 import ./helpers/accounts { contractor, joined }
 import ./helpers/fixture { monday, toms_stand }
-import ./helpers/requests { answer, answer_recount, at_glenmore, hire }
+import ./helpers/requests { answer, answer_recount, at_glenmore, editing_shearer, hire }
 import ./helpers/screens { table_rows }
 import ./main { play }
 
@@ -114,6 +114,24 @@ test "a shearer who arrives late gets a stand, with nothing in the earlier runs"
     shed.write_up(shed.day, 3, [1, 2, 3, 20])
     wait(5s)
     expect tab.texts(css(".stand .total")) == ["85", "99", "64", "20"]
+  })
+}
+
+test "a stand is only offered to a spare shearer, and a thirteenth is refused" with test_tabs {
+  play(() => {
+    shed = monday()
+    for stand in 4..=12 {
+      shed.jo.send(Server.days.add_stand(shed.day, hire("Shearer {stand}")))
+    }
+
+    _ = (hire("Wiri"), hire("Lou"))
+    _ = shed.jo.send(editing_shearer(shed.jo, "Lou", lou => { lou.has_left = true }))
+    tab = shed.jo.open_tab("/")
+    tab.click("More for this day")
+    tab.click("Add a stand")
+    expect tab.texts(css("dialog option")) == ["Wiri"]
+    tab.click("Add the stand")
+    expect tab.is_visible("A shed can have up to 12 stands.")
   })
 }
 

@@ -3,7 +3,7 @@ import server/scenarios { wait }
 import ./days
 import ./helpers/accounts { joined }
 import ./helpers/fixture { anas_stand, meres_stand, monday, toms_stand }
-import ./helpers/requests { answer, at_glenmore }
+import ./helpers/requests { answer, answer_recount, at_glenmore }
 import ./helpers/screens { answer_by_form }
 import ./main { play }
 
@@ -47,6 +47,29 @@ test "an open claim is listed however old its day is, and can then be struck out
     expect tab.texts(css("article button")) == ["Strike out"]
     answer_by_form(tab, "Strike out", "Mere claims 4 from Tom")
     expect shed.tom.send(Server.inbox.count()) == 0
+  })
+}
+
+test "settled cards are listed newest first, until seven more days have started" with test_tabs {
+  play(() => {
+    shed = monday()
+    (claimed, recount) = (shed.ask(shed.mere, toms_stand, 4), shed.propose(2, [44, 40, 30]))
+    answer_recount(shed.tom, recount, :refuse(toms_stand))
+    wait(1m)
+    answer(shed.tom, claimed, :refuse)
+    for _ in 0..6 {
+      _ = shed.jo.send(Server.days.start(shed.shearer_ids, at_glenmore()))
+    }
+
+    both: List<Text> = ["Mere claimed 4 from Tom", "Recount of run 2"]
+    tab = shed.mere.open_tab("/claims")
+    expect titles(tab, "Settled lately") == both
+
+    _ = shed.jo.send(Server.days.start(shed.shearer_ids, at_glenmore()))
+    wait(5s)
+    expect titles(tab, "Settled lately").is_empty()
+    tab.visit("/days/{shed.day}")
+    expect titles(tab, "Settled") == both
   })
 }
 

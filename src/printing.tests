@@ -25,6 +25,23 @@ test "the contractor's tally is printed with every count, and no money" {
   })
 }
 
+test "the question before signing off is printed without its detail, and others with theirs" {
+  play(() => {
+    tab = monday().jo.open_tab("/")
+    tab.click("Sign off")
+    expect printed(tab, "dialog :is(h2, p)")
+      == ["Sign off 242 ewes at Glenmore on Mon, Mar 1, 2027?"]
+    expect not has_money(printed(tab))
+
+    tab.click("Cancel")
+    tab.click("Rub out run 2")
+    expect printed(tab, "dialog :is(h2, p)") == [
+      "Rub out run 2, and write it again?",
+      "What was written will no longer count, but everyone will still see it.",
+    ]
+  })
+}
+
 test "the wages, a pay sheet and the list of days are printed with their money" {
   play(() => {
     shed = monday()

@@ -256,3 +256,48 @@ test "an open recount is listed among the claims by its age, however old its day
     expect tom.texts(css(".your-turn a")) == ["1 recount is yours to answer"]
   })
 }
+
+test "a day's cards go by run, and both of a card's notes in the drawing lead to it" {
+  play(() => {
+    shed = monday()
+    _ = (shed.ask(shed.mere, toms_stand, 4, run: 2), shed.ask(shed.ana, meres_stand, 2))
+    _ = (shed.propose(2, [44, 40, 30]), shed.ask(shed.mere, anas_stand, 1))
+    tab = shed.tom.open_tab("/")
+    expect tab.texts(css("h1")) == ["242 ewes shorn at Glenmore, 12 in dispute"]
+    expect tab.texts(css("article h3")) == [
+      "Ana claims 2 from Mere",
+      "Mere claims 1 from Ana",
+      "Recount of run 2",
+      "Mere claims 4 from Tom",
+    ]
+
+    notes = [1, 2, 3, 4].map(place => {
+      id = tab.attribute(css("article:nth-child({place})"), "id") else panic("each has an id")
+      tab.texts(css(".notes a[href='#{id}']"))
+    })
+
+    expect notes == [
+      ["Ana claims 2. Mere to answer.", "Asks Mere for 2."],
+      ["Asks Ana for 1.", "Mere claims 1. Ana to answer."],
+      ["Recount takes 5. Yours to answer.", "Recount proposes 114."],
+      ["Asks Tom for 4.", "Mere claims 4. Yours to answer."],
+    ]
+  })
+}
+
+test "an answer to a recount that has been withdrawn is explained, and its words aren't lost" {
+  play(() => {
+    shed = monday()
+    id = shed.propose(2, [44, 40, 30])
+    tab = shed.tom.open_tab("/claims")
+    tab.click("Refuse: Recount of run 2")
+    tab.type("Anything to add? (optional)", "I had 45.")
+    answer_recount(shed.jo, id, :withdraw)
+    wait(10s)
+    tab.click(css("dialog button", text: "Refuse"))
+    expect tab.has_text(css("dialog"), "This recount has already been withdrawn.")
+    expect tab.value("Anything to add? (optional)") == "I had 45."
+    expect tab.texts(css(".trail b"))
+      == ["The contractor proposed it", "The contractor withdrew it"]
+  })
+}

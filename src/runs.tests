@@ -70,6 +70,28 @@ test "the contractor writes up a run, and is told while it doesn't add up" with 
   })
 }
 
+test "the contractor skips to a later run, and is still offered the one before" with test_tabs {
+  play(() => {
+    tab = monday().jo.open_tab("/")
+    tab.click("More for this day")
+    tab.click("Skip to run 4")
+    for (field, count) in [("Mere", "10"), ("Tom", "12"), ("Ana", "8"), ("Farmer's count", "29")] {
+      tab.type(field, count)
+    }
+
+    expect tab.is_visible("The stands add up to 30, which is 1 more than the farmer.")
+    tab.type("Farmer's count", "30")
+    tab.click("Put it on the tally")
+    expect tab.texts(css("h1, .summary, .earned")) == [
+      "272 ewes shorn at Glenmore",
+      "After 3 runs, Tom has the top tally, 109.",
+      "The gang has earned $581.25 so far.",
+    ]
+    expect tab.texts(css(".farmer [role=cell]")) == ["123", "119", "Not counted", "30", "272"]
+    expect tab.is_visible("Write up run 3")
+  })
+}
+
 test "the contractor rubs out a run, and a shearer isn't offered her tools" with test_tabs {
   play(() => {
     shed = monday()

@@ -3,8 +3,8 @@ import server/scenarios { wait }
 import ./helpers/accounts { contractor, invited }
 import ./helpers/fixture { Shed, monday, toms_stand }
 import ./helpers/requests {
-  answer, at_glenmore, earned, edit_day, hire, load_sample, monday_as_seen, rubbing_out, set_rate,
-  sign_day, tally_of,
+  answer, at_farm, at_glenmore, earned, edit_day, hire, load_sample, monday_as_seen, rubbing_out,
+  set_rate, sign_day, tally_of,
 }
 import ./main { play }
 import ./pay
@@ -90,7 +90,7 @@ test "a day isn't signed off at the rate for a flock that she wasn't shown" with
   })
 }
 
-// ## When the pay changes while she's being asked
+// ## When the day or its pay changes while she's being asked
 
 // Presses Sign off, and returns the question.
 fn ask(tab: BrowserTab) -> List<Text> {
@@ -125,6 +125,47 @@ test "a day isn't signed off at a rate that was raised while she was asked" with
 
     expect ask(tab)[1] == "The gang has earned $565.75. {is_final}"
     expect confirm(shed, tab) and tab.is_visible("The gang earned $565.75.")
+  })
+}
+
+test "a day isn't signed off at a farm that was changed while she was asked" with test_tabs {
+  play(() => {
+    shed = monday()
+    tab = shed.jo.open_tab("/")
+    _ = ask(tab)
+    edit_day(shed.jo, shed.day, at_farm("Ben Nevis"))
+    expect not confirm(shed, tab)
+    expect ask(tab) == [
+      "Sign off 242 ewes at Ben Nevis on Mon, Mar 1, 2027?",
+      "The gang has earned $517.25. {is_final}",
+    ]
+  })
+}
+
+test "a run that's written while her tally is open stops her first sign-off" with test_tabs {
+  play(() => {
+    shed = monday()
+    tab = shed.jo.open_tab("/")
+    shed.write_up(shed.day, 3, [1, 1, 1])
+    wait(5s)
+    expect ask(tab)[0] == "Sign off 245 ewes at Glenmore on Mon, Mar 1, 2027?"
+    expect not confirm(shed, tab)
+    _ = ask(tab)
+    expect confirm(shed, tab)
+  })
+}
+
+test "a rate that's changed and put back while she's asked doesn't stop a sign-off" with test_tabs {
+  play(() => {
+    shed = monday()
+    tab = shed.jo.open_tab("/")
+    _ = ask(tab)
+    for rate in [shed.Rate(3.00), 2.50] {
+      set_rate(shed.jo, "Tom", rate)
+      wait(5s)
+    }
+
+    expect confirm(shed, tab)
   })
 }
 
