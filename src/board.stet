@@ -1,77 +1,18 @@
 // One day's stands, claims and recounts, as one person sees them. The tally and the list of claims
 // both draw on this.
-import time
 import server/backend { User }
+import ../share/cards {
+  Answer, ClaimCard, ClaimId, RecountAnswer, RecountCard, RecountId, Shearer, Shift, Side,
+}
 import ../share/names { Name }
 import ../share/shed { RunNumber, run_numbers }
-import ../share/stages { Move, RecountMove, RecountStage, Stage }
 import ./access
-import ./claims { ClaimId }
 import ./day { Day }
 import ./dispute { Author, Party, Stand, Step, Terms }
 import ./pace
 import ./recount { Recount, RecountStep }
-import ./recounts { RecountId }
 import ./run { Run }
 import ./state { State }
-
-pub data Shearer { key stand: Size, name: Name, usual: Int?, is_me: Bool, has_account: Bool }
-
-// One of the shearers in a claim or a recount, with their count in that run.
-pub data Side { shearer: Shearer, count: Int }
-
-// A former account is one that acted for a shearer, and no longer signs in as them. It may never
-// have been theirs, so the page doesn't put their name to what it did.
-pub data Answer { move: Move, at: Moment, remark: Text, is_by_former_account: Bool }
-
-pub data ClaimCard {
-  key id: ClaimId,
-  date: time.Date,
-  farm: Name,
-  claimant: Side,
-  workmate: Side,
-  sheep: Int,
-  reason: Text,
-  made_at: Moment,
-  is_by_former_account: Bool,
-  stage: Stage,
-  has_lapsed: Bool,       // It was agreed to by an account that's no longer the workmate's.
-  may_claim_again: Bool,  // The claimant hasn't reached the limit for this run.
-  answers: List<Answer>,
-  moves: List<Move>,  // what this person may do next
-  is_my_turn: Bool,
-}
-
-// A count that a recount changes. It's as it is now while that's open, and afterwards as it stood.
-pub data Shift { side: Side, change: Int }
-
-// `name` is that of the shearer whom it was given for, or none if it was a contractor's.
-pub data RecountAnswer {
-  move: RecountMove,
-  at: Moment,
-  remark: Text,
-  name: Name?,
-  is_by_former_account: Bool,
-}
-
-pub data RecountCard {
-  key id: RecountId,
-  date: time.Date,
-  farm: Name,
-  shifts: List<Shift>,
-  farmer_before: Int,
-  farmer_after: Int,
-  reason: Text,
-  made_at: Moment,
-  stage: RecountStage,
-  awaited: List<Shearer>,  // who has yet to agree, while it's open
-  answers: List<RecountAnswer>,
-  moves: List<RecountMove>,  // what this person may do next
-  is_my_turn: Bool,
-}
-
-// Either kind of card, for a list that mixes them.
-pub type Matter = dispute(ClaimCard) | recount(RecountCard)
 
 pub type Board {
   day_id: Text,
@@ -109,7 +50,7 @@ pub fn Board.new(db: State, user: User, day_id: Str) -> Board {
 }
 
 // Every claim of the day, by run and then in the order that they were made.
-pub fn Board.cards(self, now: Moment) -> List<ClaimCard> {
+pub fn Board.claim_cards(self, now: Moment) -> List<ClaimCard> {
   var cards = List<ClaimCard>()
   for run_number, run in @runs {
     for number, dispute in run.disputes {

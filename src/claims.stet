@@ -1,14 +1,12 @@
 // Making a claim, and each step that follows. dispute.stet and run.stet decide what's allowed.
 import calls { Seen }
 import server/backend { Tx, User }
+import ../share/cards { ClaimId }
 import ../share/shed { RunNumber }
 import ../share/stages { Move }
 import ./access
 import ./dispute { Dispute, Reason, Remark, Sheep, Stand, Step, Terms }
 import ./state { State }
-
-// `number` is the claim's place in its run's list.
-pub data ClaimId { day_id: Text, run: RunNumber, number: Size }
 
 // `written_at` is that of the run that they saw, or none if it had been rubbed out. One that has
 // since been written again may already give them these sheep.

@@ -3,9 +3,9 @@
 import calls { Seen }
 import test_tabs { css }
 import server/scenarios { TestClient, kill, start, wait }
+import ../share/cards { ClaimId, RecountId }
 import ../share/shed { Dollars }
 import ../share/stages { Move, RecountMove, RecountStage, Stage }
-import ./claims { ClaimId }
 import ./days
 import ./helpers/accounts { id_of, turn_out }
 import ./helpers/fixture { Shed, monday }
@@ -16,7 +16,7 @@ import ./inbox
 import ./main { play }
 import ./pay
 import ./people
-import ./recounts { Count, RecountId }
+import ./recounts { Count }
 import ./sign_ins
 import ./sign_off
 

@@ -6,16 +6,17 @@ import time
 import server/backend { Now, Tx, User }
 import server/members { Members }
 import server/private_rows { Private }
+import ../share/cards { ClaimId, RecountId }
 import ../share/shed { RunNumber }
 import ../share/stages { Move, RecountMove }
 import ./access
 import ./account
-import ./claims { ClaimId }
+import ./claims
 import ./days
 import ./dispute { Reason, Remark, Sheep, Stand }
 import ./inbox
 import ./pay
-import ./recounts { RecountId }
+import ./recounts
 import ./roles { Role }
 import ./state { Rates, State }
 import ./tally

@@ -1,6 +1,7 @@
 // How a recount is shown, and answering it from its card.
 import test_tabs { BrowserTab, css }
 import server/scenarios { kill, start, wait }
+import ../share/cards { RecountId }
 import ./days
 import ./helpers/accounts { id_of, let_in_as, turn_out }
 import ./helpers/fixture { Shed, anas_stand, meres_stand, monday, toms_stand }
@@ -10,7 +11,6 @@ import ./helpers/requests {
 import ./helpers/screens { answer_by_form, badge, in_cell }
 import ./main { play }
 import ./people
-import ./recounts { RecountId }
 
 with scenarios, test_tabs
 

@@ -1,6 +1,7 @@
 // Proposing a recount, and each step that follows. recount.stet and run.stet decide what's allowed.
 import calls { Seen }
 import server/backend { Staff, Tx, User }
+import ../share/cards { RecountId }
 import ../share/shed { RunNumber }
 import ../share/stages { RecountMove }
 import ./access
@@ -8,9 +9,6 @@ import ./dispute { Reason, Remark }
 import ./recount { Recount, RecountStep }
 import ./runs { FarmerCount }
 import ./state { State }
-
-// `number` is the recount's place in its run's list.
-pub data RecountId { day_id: Text, run: RunNumber, number: Size }
 
 // Claims can take a count past 300, and a recount may leave it there.
 pub type Count = Int where 0 <= it, "Enter a count of 0 or more."

@@ -3,6 +3,7 @@
 import calls { Edit }
 import test_tabs { BrowserTab, css }
 import server/scenarios { wait }
+import ../share/cards { RecountId }
 import ../share/names { isolated }
 import ./days
 import ./helpers/accounts { id_of, turn_out }
@@ -11,7 +12,6 @@ import ./helpers/requests { answer, answer_recount, at_farm, edit_day, hire, ren
 import ./helpers/screens { fill_in_recount }
 import ./main { play }
 import ./people
-import ./recounts { RecountId }
 import ./sign_ins
 
 with scenarios, test_tabs

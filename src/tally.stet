@@ -3,9 +3,10 @@
 import fields
 import server/backend { Now, User }
 import server/members { Members }
+import ../share/cards { ClaimCard, RecountCard, Shearer }
 import ../share/shed { Dollars, RunNumber }
 import ./access
-import ./board { Board, ClaimCard, RecountCard, Shearer }
+import ./board { Board }
 import ./days
 import ./dispute { Stand }
 import ./earnings
@@ -96,7 +97,7 @@ export query of_day(user: User, db: State, now: Now, id: Text?) -> Tally? {
     pay: earnings.by_stand(db, viewer, day_id, board.day),
     runs: board.runs.map((number, run) => shown_run(number, run, may_change, now)),
     rubbed_out: rubbed_out_of(db, day_id),
-    claims: board.cards(now),
+    claims: board.claim_cards(now),
     recounts: board.recount_cards(),
     earlier_id: if place > 0 { in_order[place - 1] } else { none },
     later_id: in_order.get(place + 1),

@@ -1,17 +1,17 @@
 // One claim or recount, with the counts that it would change drawn against their usual pace.
 import widgets/relative_time { RelativeTime }
+import ../../share/cards { Answer, ClaimCard, RecountAnswer, RecountCard, Shift, Side }
 import ../../share/names { Name }
 import ../../share/stages { Move, RecountMove }
-import ../../src/board { Answer, ClaimCard, RecountAnswer, RecountCard, Shift, Side }
 import ./marks { Marks, Scale }
 import ./words
 
 // `with_day` is for a list that mixes days.
-pub view Card(card: ClaimCard, with_day: Bool = false, on.move: Move) {
+pub view Claim(card: ClaimCard, with_day: Bool = false, on.move: Move) {
   live is_open = card.stage.is_open()
 
   // The notes in a day's drawing link to this id.
-  <article id={if not with_day { "claim-{card.id.run}-{card.id.number}" }} class.open={@is_open}>
+  <article id={if not with_day { card.id.anchor() }} class.open={@is_open}>
     <hgroup>
       <h3>{words.claim_title(card)}</h3>
       <p>
@@ -67,11 +67,7 @@ pub view Card(card: ClaimCard, with_day: Bool = false, on.move: Move) {
 pub view Recount(card: RecountCard, with_day: Bool = false, on.move: RecountMove) {
   live is_open = card.stage is :open
 
-  <article
-    id={if not with_day { "recount-{card.id.run}-{card.id.number}" }}
-    class="recount"
-    class.open={@is_open}
-  >
+  <article id={if not with_day { card.id.anchor() }} class="recount" class.open={@is_open}>
     <hgroup>
       <h3>{words.recount_title(card)}</h3>
       <p>

@@ -2,8 +2,8 @@
 import calls
 import widgets/dialog
 import widgets/toasts
+import ../../share/cards { Shearer, Side }
 import ../../share/shed { RunNumber, run_hours }
-import ../../src/board { Shearer, Side }
 import ../../src/claims
 import ../../src/tally { Tally, TallyRun }
 import ./claim_card { Comparison }

@@ -1,37 +1,26 @@
 // A list of claims and recounts, and the question that's asked before someone answers one.
 import locale
 import widgets/dialog
+import ../../share/cards { Card, ClaimCard, RecountCard }
 import ../../share/stages { Move, RecountMove }
-import ../../src/board { ClaimCard, Matter, RecountCard }
 import ../../src/claims
 import ../../src/recounts
-import ./claim_card { Card, Recount }
+import ./claim_card { Claim, Recount }
 import ./layout { FormButtons }
 import ./words
 
 pub type Answering = dispute(ClaimCard, Move) | recount(RecountCard, RecountMove)
 
-// The id that a card has on its own day's page.
-pub table anchor(matter: Matter) -> Text {
-  :dispute(card) => "claim-{card.id.run}-{card.id.number}"
-  :recount(card) => "recount-{card.id.run}-{card.id.number}"
-}
-
-table day_of(matter: Matter) -> Text {
-  :dispute(card) => card.id.day_id
-  :recount(card) => card.id.day_id
-}
-
 // The screen draws the AnswerForm, so that it stays, with the server's reason, if the claim leaves
 // this list meanwhile.
-pub view ClaimList(title: Str, cards: List<Matter>, with_day: Bool = false, on.answer: Answering) {
+pub view ClaimList(title: Str, cards: List<Card>, with_day: Bool = false, on.answer: Answering) {
   if not cards.is_empty() {
     <section class="claims" aria-label={title}>
       <h2>{title}</h2>
       <div>
-        for matter in cards key (day_of(matter), anchor(matter)) {
-          match matter {
-            :dispute(card) => <Card
+        for listed in cards key (listed.day_id(), listed.anchor()) {
+          match listed {
+            :dispute(card) => <Claim
               card={card}
               with_day={with_day}
               on.move={on.answer(:dispute(card, value))}

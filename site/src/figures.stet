@@ -1,8 +1,8 @@
 // The figures and sentences that the tally's screen works out from a day.
 import locale
+import ../../share/cards { Card, RecountCard }
 import ../../share/names { isolated }
 import ../../share/shed { runs_in_a_day }
-import ../../src/board { Matter, RecountCard }
 import ../../src/tally { Tally, TallyRun }
 import ./words { dollars }
 
@@ -33,15 +33,11 @@ pub fn open_recount(tally: Tally, number: Int) -> read RecountCard? {
 pub fn has_open_recount(tally: Tally) -> Bool { tally.recounts.any(it => it.stage is :open) }
 
 // The day's open cards, or its settled ones. They go by run, with its recounts before its claims.
-pub fn cards(tally: Tally, is_open: Bool) -> List<Matter> {
+pub fn cards(tally: Tally, is_open: Bool) -> List<Card> {
   recounts = tally.recounts.filter(it => (it.stage is :open) == is_open)
   claims = tally.claims.filter(it => it.stage.is_open() == is_open)
-  (recounts.map(it => Matter.recount(it)) + claims.map(it => Matter.dispute(it))).sorted_by(run_of)
-}
-
-table run_of(matter: Matter) -> Int {
-  :dispute(card) => card.id.run
-  :recount(card) => card.id.run
+  both = recounts.map(it => Card.recount(it)) + claims.map(it => Card.dispute(it))
+  both.sorted_by(card => card.run())
 }
 
 // How far each thing in the drawing reaches, in sheep.

@@ -1,7 +1,7 @@
 // The day's tally as a newspaper would draw it: a row for each stand, split by run.
 import locale
+import ../../share/cards { ClaimCard, RecountCard, Shearer }
 import ../../share/shed { RunNumber, run_hours, runs_in_a_day }
-import ../../src/board { ClaimCard, RecountCard, Shearer }
 import ../../src/tally { Cell, Tally }
 import ./claim_form { Target, claimable_runs }
 import ./figures
@@ -98,14 +98,12 @@ view RunCell(tally: Tally, shearer: Shearer, number: RunNumber, cell: Cell, scal
 
 view Note(card: ClaimCard, stand: Int) {
   if card.workmate.shearer.stand == stand {
-    <a href="#claim-{card.id.run}-{card.id.number}">
+    <a href="#{card.id.anchor()}">
       "{card.claimant.shearer.name} claims {card.sheep}. "
       <b>{words.next_to_answer(card)}</b>
     </a>
   } else if card.claimant.shearer.stand == stand {
-    <a href="#claim-{card.id.run}-{card.id.number}">
-      "Asks {card.workmate.shearer.name} for {card.sheep}."
-    </a>
+    <a href="#{card.id.anchor()}">"Asks {card.workmate.shearer.name} for {card.sheep}."</a>
   }
 }
 
@@ -113,7 +111,7 @@ view Note(card: ClaimCard, stand: Int) {
 view RecountNote(card: RecountCard, stand: Int) {
   change = card.shifts.first_where(it => it.side.shearer.stand == stand)?.change else return
 
-  <a href="#recount-{card.id.run}-{card.id.number}">
+  <a href="#{card.id.anchor()}">
     "Recount {if change < 0 { "takes" } else { "adds" }} {change.abs()}."
     if change < 0 or card.shifts.all(it => it.change > 0) {
       " "
@@ -134,7 +132,7 @@ view FarmerRow(tally: Tally) {
           }
           if figures.open_recount(tally, number) is some(card) {
             <div class="notes">
-              <a href="#recount-{card.id.run}-{card.id.number}">
+              <a href="#{card.id.anchor()}">
                 "Recount proposes {card.farmer_after.with_commas()}."
               </a>
             </div>

@@ -1,8 +1,8 @@
 // The form in which the contractor proposes a recount of a run.
 import calls
 import widgets/dialog
+import ../../share/cards { Shift, Side }
 import ../../share/shed { RunNumber }
-import ../../src/board { Shift, Side }
 import ../../src/recounts
 import ../../src/tally { Cell, Tally }
 import ./claim_card { ShiftList }

@@ -1,9 +1,9 @@
 // A day's tally. The latest one is the first screen.
 import calls
 import icons { Icon }
+import ../../share/cards { Card }
 import ../../share/names { isolated }
 import ../../src/account
-import ../../src/board { Matter }
 import ../../src/tally { Tally }
 import ./claim_form { ClaimForm, Target }
 import ./claim_list { AnswerForm, Answering, ClaimList }
@@ -48,7 +48,7 @@ view DayPage(tally: Tally) {
       </h1>
       <p class="summary">{figures.summary(tally)}</p>
       if figures.earnings(tally) is some(sentence) { <p class="earned">{sentence}</p> }
-      <YourTurn cards={@open_cards.filter(is_my_turn)}/>
+      <YourTurn cards={@open_cards.filter(card => card.is_my_turn())}/>
     </div>
     if tally.may_change { <DayTools tally={tally}/> }
     if claim_form.first_target(tally) is some(target) {
@@ -77,17 +77,12 @@ view DayPage(tally: Tally) {
   }
 }
 
-table is_my_turn(matter: Matter) -> Bool {
-  :dispute(card) => card.is_my_turn
-  :recount(card) => card.is_my_turn
-}
-
 // On a phone, the claims are several screens below the drawing's top.
-view YourTurn(cards: List<Matter>) {
+view YourTurn(cards: List<Card>) {
   first = cards.first() else return
 
   <p class="your-turn">
-    <a href="#{claim_list.anchor(first)}">"{words.how_many_are(cards)} yours to answer"</a>
+    <a href="#{first.anchor()}">"{words.how_many_are(cards)} yours to answer"</a>
   </p>
 }
 

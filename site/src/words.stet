@@ -1,9 +1,9 @@
 // How the screens write figures, dates and the state of a claim or a recount.
 import locale
 import time
+import ../../share/cards { Card, ClaimCard, RecountCard }
 import ../../share/shed { Dollars }
 import ../../share/stages { Move, RecountMove }
-import ../../src/board { ClaimCard, Matter, RecountCard }
 
 // A gang is paid in the dollars of wherever it works, so this names no currency.
 pub fn dollars(amount: Dollars) -> Text {
@@ -73,10 +73,10 @@ pub fn next_on_recount(card: RecountCard) -> Text {
 }
 
 // Such as "1 claim is", or "2 claims and 1 recount are".
-pub fn how_many_are(matters: [Matter]) -> Text {
-  recounts = matters.count(it => it is :recount(_))
-  kinds = [(matters.size - recounts, "claim", "claims"), (recounts, "recount", "recounts")]
-  "{how_many(kinds)} {if matters.size == 1 { "is" } else { "are" }}"
+pub fn how_many_are(cards: [Card]) -> Text {
+  recounts = cards.count(it => it is :recount(_))
+  kinds = [(cards.size - recounts, "claim", "claims"), (recounts, "recount", "recounts")]
+  "{how_many(kinds)} {if cards.size == 1 { "is" } else { "are" }}"
 }
 
 // Such as "1 open recount", or "2 open claims and 1 open recount".

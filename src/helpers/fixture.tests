@@ -1,11 +1,12 @@
 // The shed that most scenes start from.
 import server/scenarios { TestClient }
+import ../../share/cards { ClaimId, RecountId }
 import ../../share/shed { RunNumber }
-import ../claims { ClaimId }
+import ../claims
 import ../days
 import ../dispute { Sheep, Stand }
 import ../pay
-import ../recounts { Count, RecountId }
+import ../recounts { Count }
 import ../run { HeadCount }
 import ../runs
 import ./accounts { contractor, let_in_as }

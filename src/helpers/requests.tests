@@ -2,13 +2,14 @@
 import calls { Edit, ExportCall, Seen }
 import time
 import server/scenarios { TestClient }
+import ../../share/cards { ClaimId, RecountId }
 import ../../share/shed { Dollars, Flock, Rate, RunNumber }
 import ../../share/stages { Move, RecountMove }
-import ../claims { ClaimId }
+import ../claims
 import ../days
 import ../gang
 import ../pay
-import ../recounts { Count, RecountId }
+import ../recounts { Count }
 import ../runs
 import ../sample
 import ../sign_off { Summary }
