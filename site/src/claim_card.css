@@ -16,15 +16,11 @@ article.open { grid-column: 1 / -1; border-top: 2px solid var(--raddle) }
 @media (min-width: 52rem) {
   article.open { grid-template-columns: minmax(0, 2fr) minmax(0, 3fr) }
   article.open > * { grid-column: 1 }
-  article.open > .comparison { grid-area: 1 / 2 / 4; padding-top: .25rem }
+  article.open > :global(.comparison) { grid-area: 1 / 2 / 4; padding-top: .25rem }
 
   /* A recount's drawing can be several rows deep, and its words stay together at the top. */
   article.recount.open { grid-template-rows: auto auto 1fr; align-items: start }
 }
-
-.comparison { display: grid; grid-template-columns: repeat(2, minmax(0, 1fr)); align-content: start; align-items: end; gap: 1.25rem }
-.comparison p { display: grid; margin: 0 0 .25rem; font-size: .875rem; line-height: 1.3 }
-.comparison small { font-size: .75rem; color: var(--muted-foreground) }
 
 .trail { display: grid; gap: .375rem; padding: 0; list-style: none; font-size: .8125rem }
 .trail li { margin: 0 }
@@ -32,10 +28,6 @@ q { display: block; font: italic 1rem/1.35 var(--font-heading); overflow-wrap: a
 
 .lapsed, .shifts { font-size: .875rem }
 .shifts { font-weight: 700 }
-
-/* A line breaks between shearers if it can, and never at an arrow. */
-.shift { display: inline-block }
-.from-to { white-space: nowrap }
 
 footer { display: flex; flex-wrap: wrap; align-items: center; gap: .5rem }
 footer p { margin: 0 auto 0 0; font: italic 700 1rem var(--font-heading) }

@@ -1,9 +1,9 @@
 // One claim or recount, with the counts that it would change drawn against their usual pace.
 import widgets/relative_time { RelativeTime }
-import ../../share/cards { Answer, ClaimCard, RecountAnswer, RecountCard, Shift, Side }
+import ../../share/cards { Answer, ClaimCard, RecountAnswer, RecountCard }
 import ../../share/names { Name }
 import ../../share/stages { Move, RecountMove }
-import ./marks { Marks, Scale }
+import ./shifts { ShiftDrawing, ShiftList }
 import ./words
 
 // `with_day` is for a list that mixes days.
@@ -23,7 +23,7 @@ pub view Claim(card: ClaimCard, with_day: Bool = false, on.move: Move) {
       </p>
     </hgroup>
     if @is_open {
-      <Comparison claimant={card.claimant} workmate={card.workmate} sheep={card.sheep}/>
+      <ShiftDrawing shifts={shifts.of_claim(card.claimant, card.workmate, card.sheep)}/>
     }
     <ol class="trail">
       <Entry
@@ -83,7 +83,7 @@ pub view Recount(card: RecountCard, with_day: Bool = false, on.move: RecountMove
       </p>
     </hgroup>
     if @is_open {
-      <Shifts shifts={card.shifts}/>
+      <ShiftDrawing shifts={card.shifts}/>
     } else {
       <p class="shifts"><ShiftList shifts={card.shifts}/></p>
     }
@@ -147,59 +147,4 @@ fn answer_text(card: ClaimCard, answer: Answer) -> Text {
 
 fn speaker(name: Name, is_former_account: Bool) -> Text {
   if is_former_account { "Someone who no longer signs in as {name}" } else { "{name}" }
-}
-
-// What moving `sheep` would do to the two counts.
-pub view Comparison(claimant: Side, workmate: Side, sheep: Int) {
-  <Shifts
-    shifts={[Shift { side: claimant, change: sheep }, Shift { side: workmate, change: -sheep }]}
-  />
-}
-
-pub view Shifts(shifts: List<Shift>) {
-  live paces = shifts.filter_map(it => it.side.shearer.usual)
-  live scale = Scale.fitting(@paces + shifts.map(it => it.side.count + max(0, it.change)))
-
-  <div class="comparison">
-    for i, shift in shifts key i {
-      <SideOfClaim side={shift.side} change={shift.change} scale={@scale}/>
-    }
-  </div>
-}
-
-// The same in words alone.
-pub view ShiftList(shifts: List<Shift>) {
-  for i, shift in shifts key i {
-    if i > 0 { " " }
-    <span class="shift">
-      <BeforeAndAfter side={shift.side} change={shift.change}/>
-      if i < shifts.size - 1 { "," }
-    </span>
-  }
-}
-
-view BeforeAndAfter(side: Side, change: Int) {
-  <span class="whose">"{side.shearer.name}"</span>
-  " "
-  <span class="from-to">
-    <span>"{side.count}"</span>
-    " → "
-    <span>"{side.count + change}"</span>
-  </span>
-}
-
-view SideOfClaim(side: Side, change: Int, scale: Scale) {
-  <div>
-    <p>
-      <b><BeforeAndAfter side={side} change={change}/></b>
-      <small>{words.pace(side.shearer.usual)}</small>
-    </p>
-    <Marks
-      count={side.count}
-      losing={max(0, -change)}
-      gaining={max(0, change)}
-      usual={side.shearer.usual}
-      scale={scale}
-    />
-  </div>
 }

@@ -2,13 +2,14 @@
 import calls
 import widgets/dialog
 import widgets/toasts
-import ../../share/cards { Shearer, Side }
+import ../../share/cards { Side }
 import ../../share/shed { RunNumber, run_hours }
 import ../../src/claims
 import ../../src/tally { Tally, TallyRun }
-import ./claim_card { Comparison }
 import ./figures
 import ./layout { Field, FormButtons }
+import ./shifts { ShiftDrawing }
+import ./sign_in_warning { SignInWarning }
 
 // Where the form starts.
 pub data Target { run: RunNumber, workmate: Size }
@@ -94,25 +95,15 @@ view Preview(tally: Tally, target: Target, sheep: Int, is_locked_out: Bool) {
   (mine, theirs) = (run.cells.get(me.stand) else return, run.cells.get(target.workmate) else return)
   workmate = tally.shearers[target.workmate]
   unclaimed = theirs.count - theirs.losing
+  asked = shifts.of_claim(
+    Side { shearer: me, count: mine.count },
+    Side { shearer: workmate, count: theirs.count },
+    if 0 <= sheep <= unclaimed { sheep } else { 0 },
+  )
 
-  <Comparison
-    claimant={Side { shearer: me, count: mine.count }}
-    workmate={Side { shearer: workmate, count: theirs.count }}
-    sheep={if 0 <= sheep <= unclaimed { sheep } else { 0 }}
-  />
+  <ShiftDrawing shifts={asked}/>
   <SignInWarning shearer={workmate} is_locked_out={is_locked_out} what="claim"/>
   if theirs.losing > 0 or sheep > unclaimed {
     <p class="muted">"You can claim up to {unclaimed} of {workmate.name}'s {theirs.count}."</p>
-  }
-}
-
-// For someone who would have to answer, if they can't.
-pub view SignInWarning(shearer: Shearer, is_locked_out: Bool, what: Str) {
-  if not shearer.has_account {
-    <p class="muted">"{shearer.name} has no account yet, and will need one to answer."</p>
-  } else if is_locked_out {
-    <p class="muted">
-      "{shearer.name} can't sign in, and so can't answer for now. You can still send the {what}."
-    </p>
   }
 }

@@ -5,11 +5,11 @@ import ../../share/cards { Shift, Side }
 import ../../share/shed { RunNumber }
 import ../../src/recounts
 import ../../src/tally { Cell, Tally }
-import ./claim_card { ShiftList }
-import ./claim_form { SignInWarning }
+import ./count_fields { CountField, parse_count, sum_against_farmer }
 import ./figures
 import ./layout { FormButtons }
-import ./run_form { CountField, comparison, typed }
+import ./shifts { ShiftList }
+import ./sign_in_warning { SignInWarning }
 
 pub view RecountForm(tally: Tally, number: RunNumber, on.close) {
   live cells: List<Cell> = figures.run(tally, number)?.cells else []
@@ -22,7 +22,7 @@ pub view RecountForm(tally: Tally, number: RunNumber, on.close) {
   var entered = Map<Int, Text>()
   var farmers_entry: Text? = none
   live entries = List.filled_by(@standing.size, at => @entered.get(at) else "{@standing[at]}")
-  live counts = @entries.map(entry => typed(entry))
+  live counts = @entries.map(entry => parse_count(entry))
 
   <dialog.Dialog aria-label="Recount a run" on.close={on.close()}>
     <hgroup>
@@ -54,9 +54,9 @@ pub view RecountForm(tally: Tally, number: RunNumber, on.close) {
         on.input={@farmers_entry = value}
       />
       <p role="status">
-        {comparison(
+        {sum_against_farmer(
           @counts.sum(it => Int(it else 0)),
-          typed(@farmers_entry else "{@standing.sum()}"),
+          parse_count(@farmers_entry else "{@standing.sum()}"),
         )}
       </p>
       <div>

@@ -4,7 +4,8 @@ import ../../share/names { isolated }
 import ../../share/shed { RunNumber, run_hours }
 import ../../src/runs
 import ../../src/tally { Tally }
-import ./layout { Field, FormButtons }
+import ./count_fields { CountField, parse_count, sum_against_farmer }
+import ./layout { FormButtons }
 
 pub view RunForm(tally: Tally, number: RunNumber, on.close) {
   // These follow what's typed, for the running total. The form reads the fields themselves.
@@ -29,36 +30,20 @@ pub view RunForm(tally: Tally, number: RunNumber, on.close) {
           <CountField
             label={shearer.name.typed}
             name="counts"
-            on.input={@counts[shearer.stand] = typed(value) else 0}
+            on.input={@counts[shearer.stand] = parse_count(value) else 0}
           />
         }
       </div>
       <CountField
         label="Farmer's count"
         name="farmer_count"
-        on.input={@farmer_count = typed(value)}
+        on.input={@farmer_count = parse_count(value)}
       />
-      <p role="status">{comparison(@total, @farmer_count)}</p>
+      <p role="status">{sum_against_farmer(@total, @farmer_count)}</p>
       <p class="muted">
         "You can rub it out for 15 minutes. After that, only a claim or a recount can change it."
       </p>
       <FormButtons label="Put it on the tally" on.cancel={on.close()}/>
     </form>
   </dialog.Dialog>
-}
-
-pub view CountField(label: Str, ...Field) {
-  <Field label={label} inputmode="numeric" required autocomplete="off" .../>
-}
-
-pub fn typed(text: Str) -> u16? { u16.of(try text.trim().to_int()) }
-
-pub fn comparison(total: Int, farmer_count: u16?) -> Text {
-  farmers = Int(farmer_count else return "The stands add up to {total}.")
-  if total == farmers {
-    return "The stands add up to {total}, which matches the farmer."
-  }
-
-  direction = if total > farmers { "more" } else { "fewer" }
-  "The stands add up to {total}, which is {(total - farmers).abs()} {direction} than the farmer."
 }
