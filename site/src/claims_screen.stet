@@ -1,6 +1,7 @@
 // Claims and recounts from every day, with those that are waiting for this person first.
 import ../../src/inbox
-import ./claim_list { AnswerForm, Answering, ClaimList }
+import ./answer_form { AnswerForm, Answering }
+import ./card_list { CardList }
 import ./layout { Shell }
 import ./words
 
@@ -21,14 +22,14 @@ view ClaimsScreen() at "/claims" in Shell {
       "Sheep move once the shearer who would lose them has agreed, and the contractor has approved."
     </p>
   </hgroup>
-  <ClaimList title="Your turn" cards={@claims.mine} with_day={true} on.answer={@answering = value}/>
-  <ClaimList
+  <CardList title="Your turn" cards={@claims.mine} with_day={true} on.answer={@answering = value}/>
+  <CardList
     title="Waiting for others"
     cards={@claims.others}
     with_day={true}
     on.answer={@answering = value}
   />
-  <ClaimList
+  <CardList
     title="Settled lately"
     cards={@claims.settled}
     with_day={true}

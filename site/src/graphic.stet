@@ -100,7 +100,7 @@ view Note(card: ClaimCard, stand: Int) {
   if card.workmate.shearer.stand == stand {
     <a href="#{card.id.anchor()}">
       "{card.claimant.shearer.name} claims {card.sheep}. "
-      <b>{words.next_to_answer(card)}</b>
+      <b>{words.next_on_claim(card)}</b>
     </a>
   } else if card.claimant.shearer.stand == stand {
     <a href="#{card.id.anchor()}">"Asks {card.workmate.shearer.name} for {card.sheep}."</a>

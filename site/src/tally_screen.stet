@@ -5,8 +5,9 @@ import ../../share/cards { Card }
 import ../../share/names { isolated }
 import ../../src/account
 import ../../src/tally { Tally }
+import ./answer_form { AnswerForm, Answering }
+import ./card_list { CardList }
 import ./claim_form { ClaimForm, Target }
-import ./claim_list { AnswerForm, Answering, ClaimList }
 import ./day_tools { DayTools }
 import ./figures
 import ./graphic { Graphic }
@@ -57,12 +58,12 @@ view DayPage(tally: Tally) {
   </div>
   if tally.is_sample { <SampleNotice is_contractor={tally.may_clear_sample}/> }
   <Graphic tally={tally} on.claim={@claiming = value}/>
-  <ClaimList
+  <CardList
     title={if figures.has_open_recount(tally) { "Open claims and recounts" } else { "Open claims" }}
     cards={@open_cards}
     on.answer={@answering = value}
   />
-  <ClaimList
+  <CardList
     title="Settled"
     cards={figures.cards(tally, is_open: false)}
     on.answer={@answering = value}

@@ -25,7 +25,7 @@ pub fn claim_title(card: ClaimCard) -> Text {
   "{card.claimant.shearer.name} {verb} {card.sheep} from {card.workmate.shearer.name}"
 }
 
-pub table verb(move: Move) -> Str {
+pub table claim_verb(move: Move) -> Str {
   :agree      => "Agree"
   :refuse     => "Refuse"
   :approve    => "Approve"
@@ -35,7 +35,7 @@ pub table verb(move: Move) -> Str {
 }
 
 // This is for a claim that's still open.
-pub fn next_to_answer(card: ClaimCard) -> Text {
+pub fn next_on_claim(card: ClaimCard) -> Text {
   match card.stage {
     :with_workmate if card.is_my_turn => "Yours to answer."
     :with_workmate => "{card.workmate.shearer.name} to answer."

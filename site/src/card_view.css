@@ -7,7 +7,7 @@ article {
   break-inside: avoid;
   scroll-margin-top: 5rem;
 }
-article > * { margin: 0 }
+article > :global(*) { margin: 0 }
 h3 { margin: 0; font: 700 1.25rem/1.2 var(--font-heading) }
 hgroup p { font-size: .8125rem }
 
