@@ -1,19 +1,28 @@
 // How a name goes into a sentence. A browser draws figures that follow an Arabic or a Hebrew name
 // from right to left too, which would turn "45 → 25" into "25 → 45".
-import json { Json }
 
-// A name that's isolated whenever it's put in a string. `typed` is for a label that's only spoken,
-// or that has nothing else in it.
-pub data Name { typed: Text }
+// The name of a shearer, a farm or an account, or an account's address. The server sends each to
+// be shown as a Name, which isolates itself in any string. Only saved rows, and what a form edits,
+// hold one as plain text. `raw` is for a label that's only spoken, or that has nothing else in it.
+pub data Name { raw: Text }
 
-pub Name is Json
+pub fn Name.new(raw: Text) -> Name { Name { raw } }
 
 pub Name is Shown {
-  fn text(self) -> Text { isolated(@typed) }
+  fn text(self) -> Text { isolated(@raw) }
+}
+
+// So it's sent as a plain text, and a table sorts and searches it as one.
+pub Name is StandIn {
+  As = Text
+  is_lossless = true
+
+  fn stand_in(self) -> Text { @raw }
+  fn from_stand_in(take raw: Text) -> Name? { Name { raw } }
 }
 
 // Puts a name between invisible marks that keep its direction to itself, if it needs them.
-pub fn isolated(name: Str) -> Text {
+fn isolated(name: Str) -> Text {
   var inside = "", needs_marks = false
   for c in name.chars {
     kind = kind_of(c)

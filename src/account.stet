@@ -2,21 +2,22 @@
 import calls
 import server/backend { Password, Session, User }
 import ../share/joining { anyone_may_join }
+import ../share/names { Name }
 import ./account_mail
 import ./roles
 import ./state { database, State }
 
 pub type UserName = state.UserName
 
-pub fn name_of(db: State, user_id: Str) -> Text { db.names.get(user_id) else "" }
+pub fn name_of(db: State, user_id: Str) -> Name { Name(db.names.get(user_id) else "") }
 
 // Someone who is neither the contractor nor a shearer is still waiting to be let in.
-pub data Me { name: Text, is_contractor: Bool, is_shearer: Bool }
+pub data Me { name: Name, is_contractor: Bool, is_shearer: Bool }
 
 export query me(user: User, db: State) -> Me {
   shearer = if db.sign_ins.get(user.id) is some(id) { db.shearers.get(id) } else { none }
   Me {
-    name: shearer?.name else name_of(db, user.id),
+    name: shearer.map(it => Name(it.name)) else name_of(db, user.id),
     is_contractor: roles.is_contractor(user.role),
     is_shearer: shearer is not none,
   }

@@ -35,7 +35,7 @@ pub fn Board.new(db: State, user: User, day_id: Str) -> Board {
   for stand, id in day.stands {
     shearers.push(Shearer {
       stand,
-      name: Name { typed: db.shearer_name(id) },
+      name: db.shearer_name(id),
       usual: pace.usual(db, id, day),
       is_me: party.stand == stand,
       has_account: account_ids[stand] is not none,
@@ -58,7 +58,7 @@ pub fn Board.claim_cards(self, now: Moment) -> List<ClaimCard> {
       cards.push(ClaimCard {
         id: ClaimId { day_id: @day_id, run: run_number, number },
         date: @day.date,
-        farm: Name { typed: @day.farm },
+        farm: Name(@day.farm),
         claimant: @side(run, terms.claimant),
         workmate: @side(run, terms.workmate),
         sheep: terms.sheep,
@@ -100,7 +100,7 @@ pub fn Board.recount_cards(self) -> List<RecountCard> {
       cards.push(RecountCard {
         id,
         date: @day.date,
-        farm: Name { typed: @day.farm },
+        farm: Name(@day.farm),
         shifts: @shifts(recount, counts),
         farmer_before: counts.sum(),
         farmer_after: recount.terms.farmer_count,

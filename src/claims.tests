@@ -504,7 +504,7 @@ fn can_sign_in_as_tom(name: Str) -> Bool {
   reply = anonymous().post_call(Server.account.sign_in("{name}@example.com", "a-password"))
   if reply.status() >= 300 { return false }
   me = as_user(name).with_login(reply).send(Server.account.me())
-  me.is_shearer and me.name == "Tom"
+  me.is_shearer and me.name.raw == "Tom"
 }
 
 // ## Claiming again

@@ -3,7 +3,7 @@ import calls { Edit, Seen }
 import fields
 import time
 import server/backend { Staff, Tx, User }
-import ../share/names { isolated }
+import ../share/names { Name }
 import ../share/shed { Dollars, Flock, max_stands, sample_is_closed }
 import ./access { Viewer }
 import ./day { Day, FarmName }
@@ -14,12 +14,13 @@ import ./state { Shearer, State }
 import ./totals
 import ./valid
 
+// What the forms edit.
 pub data Details { date: time.Date, farm: FarmName, flock: Flock }
 
 pub data ListedDay {
   key id: Text,
   date: time.Date,
-  farm: Text,
+  farm: Name,
   flock: Flock,
   sheep: Int,
   earned: Dollars?,  // none for a shearer, or if the day's pay doesn't count
@@ -66,7 +67,7 @@ fn listed(db: State, viewer: Viewer, id: Str, day: Day) -> ListedDay {
   ListedDay {
     id,
     date: day.date,
-    farm: day.farm,
+    farm: Name(day.farm),
     flock: day.flock,
     sheep: totals.for_shed(db, id),
     earned: earnings.of_day(db, viewer, id, day),
@@ -76,7 +77,7 @@ fn listed(db: State, viewer: Viewer, id: Str, day: Day) -> ListedDay {
   }
 }
 
-pub data Choice { key id: Text, name: Text, is_on_board: Bool, is_sample: Bool }
+pub data Choice { key id: Text, name: Name, is_on_board: Bool, is_sample: Bool }
 
 // Who could be given a stand. The last day's shearers come first, on the stands that they had.
 export query lineup(_: Staff, db: State) -> List<Choice> {
@@ -86,7 +87,7 @@ export query lineup(_: Staff, db: State) -> List<Choice> {
   for row in db.shearers.all() {
     (id, Shearer { name, has_left, is_sample }) = (row.key(), row.value())
     if has_left { continue }
-    choices.push(Choice { id, name, is_on_board: last_stands.has(id), is_sample })
+    choices.push(Choice { id, name: Name(name), is_on_board: last_stands.has(id), is_sample })
   }
 
   choices.sorted_by(choice => last_stands.find(choice.id) else last_stands.size)
@@ -158,7 +159,7 @@ fn check_stands(db: State, stands: [Text]) {
   for stand, id in stands {
     shearer = db.shearers.get(id) else fail calls.invalid("Choose shearers from the gang.")
     if stands[..stand].has(id) {
-      fail calls.invalid("{isolated(shearer.name)} already has a stand.")
+      fail calls.invalid("{Name(shearer.name)} already has a stand.")
     }
   }
 }

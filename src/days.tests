@@ -14,7 +14,7 @@ test "a new day offers the last day's stands, and then the rest of the gang" {
     expect jo.send(Server.days.lineup()).all(choice => choice.is_on_board)
     _ = jo.send(Server.days.start([tom, mere], at_glenmore()))
     _ = jo.send(Server.days.start([mere], at_glenmore("2027-02-01")))
-    expect jo.send(Server.days.lineup()).map(choice => (choice.name, choice.is_on_board))
+    expect jo.send(Server.days.lineup()).map(choice => (choice.name.raw, choice.is_on_board))
       == [("Tom", true), ("Mere", true), ("Ana", false)]
   })
 }

@@ -162,7 +162,7 @@ test "the sample's days add up to their weeks' wages, until a real day leaves th
     _ = jo.send(Server.days.start(ids, at_glenmore()))
     for day in sample {
       tab.visit("/days/{day.id}")
-      expect tab.has_text(css("h1"), day.farm) and sentence(tab).is_empty()
+      expect tab.has_text(css("h1"), day.farm.raw) and sentence(tab).is_empty()
     }
 
     tab.visit("/days")

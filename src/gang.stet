@@ -4,11 +4,12 @@ import fields
 import unicode
 import server/backend { Staff, Tx }
 import server/private_rows { Private }
-import ../share/names { isolated }
+import ../share/names { Name }
 import ../share/shed { Rate }
 import ./access { Viewer }
 import ./state { Rates, Shearer, ShearerName, State }
 
+// What the forms edit.
 pub data Details {
   name: ShearerName,
   ewes: Rate,
@@ -17,13 +18,23 @@ pub data Details {
   has_left: Bool = false,
 }
 
-pub data GangMember { key id: Text, details: Details }
+pub data GangMember {
+  key id: Text,
+  name: Name,
+  ewes: Rate,
+  hoggets: Rate,
+  lambs: Rate,
+  has_left: Bool,
+}
 
 pub GangMember is fields.Fields
 
 export query list(staff: Staff, db: State) -> List<GangMember> {
   viewer = access.as_contractor(staff)
-  db.shearers.all().keys().map(id => GangMember { id, details: details_of(db, viewer, id) })
+  db.shearers.all().keys().map(id => {
+    Details { name, ewes, hoggets, lambs, has_left } = details_of(db, viewer, id)
+    GangMember { id, name: Name(name), ewes, hoggets, lambs, has_left }
+  })
 }
 
 export mutation add(_: Staff, edit db: State, edit tx: Tx, details: Details) -> Text {
@@ -72,7 +83,7 @@ fn check_name_is_free(db: State, id: Str, name: Str) {
   for row in db.shearers.all() {
     if row.key() != id and as_drawn(row.value().name) == as_drawn(name) {
       fail calls.invalid(
-        "There's already a {isolated(name)} in the gang. Add an initial.",
+        "There's already a {Name(name)} in the gang. Add an initial.",
         field: "name",
       )
     }

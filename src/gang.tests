@@ -51,7 +51,7 @@ test "a slip of the space bar doesn't make a second Tom B" {
 test "nobody else can read or change the gang" {
   play(() => {
     (id, ann) = (hire("Ann"), joined("ann"))
-    details = copy contractor().send(Server.gang.list())[0].details
+    details = Details { name: "Ann", ewes: 2.00, hoggets: 1.90, lambs: 1.80 }
     expect ann.send(Server.gang.list()) fails e and e.kind is :forbidden
     expect ann.send(Server.gang.add(details)) fails e and e.kind is :forbidden
     expect ann.send(Server.gang.update(id, Edit.of(details, details))) fails e

@@ -55,7 +55,7 @@ fn is_sent_a_new_link(name: Str) -> Bool {
 }
 
 fn listed(jo: TestClient) -> List<Text> {
-  jo.send(Server.people.list()).map(person => Text(person.email.cut('@').0))
+  jo.send(Server.people.list()).map(person => Text(person.email.raw.cut('@').0))
 }
 
 test "a contractor's invitations end for good when he's disabled or demoted" with test_tabs {
@@ -91,7 +91,7 @@ test "an invitation that's been accepted stays, and so does one that Jo has sent
     _ = invite(bo, "di")
     dis = invite(jo, "di")
     remove(jo, bo_id, removal)
-    expect signed_in("cy").send(Server.account.me()).name == "cy"
+    expect signed_in("cy").send(Server.account.me()).name.raw == "cy"
     expect accept(dis)
   })
 }
@@ -102,7 +102,7 @@ test "an invitation that ends frees the shearer that it was for" {
     _ = invite(bo, "cy")
     bo.send(Server.sign_ins.let_in(id_of(bo, "cy"), mere))
     remove(jo, bo_id, :disabling)
-    expect let_in_as("cy", mere).send(Server.account.me()).name == "Mere"
+    expect let_in_as("cy", mere).send(Server.account.me()).name.raw == "Mere"
   })
 }
 
@@ -201,7 +201,7 @@ fn take_place(edit roll: Roll, jo: TestClient, event: Event) {
 fn compare(roll: Roll, jo: TestClient) {
   everyone = jo.send(Server.people.list())
   for name in cast {
-    found = everyone.first_where(it => it.email == "{name}@example.com")
+    found = everyone.first_where(it => it.email.raw == "{name}@example.com")
     expect found.map(it => (it.role, it.is_invited, it.is_disabled))
       == roll.accounts.get(name).map(it => (it.role, it.sender is not none, it.is_disabled))
   }

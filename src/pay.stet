@@ -4,6 +4,7 @@ import calls
 import fields
 import time
 import server/backend { Now, Staff, User }
+import ../share/names { Name }
 import ../share/shed { Dollars, Flock }
 import ./access { Viewer }
 import ./day { Day }
@@ -22,7 +23,7 @@ pub data AtStake { sheep: Int, by_recounts: Int }
 pub data PayLine {
   key day_id: Text,
   date: time.Date,
-  farm: Text,
+  farm: Name,
   flock: Flock,
   sheep: Int,
   rate: Dollars,
@@ -34,7 +35,7 @@ pub data PayLine {
 
 pub PayLine is fields.Fields
 
-pub data PaySheet { name: Text, week: Week, lines: List<PayLine> }
+pub data PaySheet { name: Name, week: Week, lines: List<PayLine> }
 
 // With no `shearer_id` it's the user's own, and with no `week_of` it's the latest week.
 export query sheet(
@@ -48,7 +49,7 @@ export query sheet(
   claim if succeeds and week_of is some(date) { result.week.monday == date.monday() }
   claim if succeeds {
     (if shearer_id is none { db.sign_ins.row(user.id) } else { shearer_id }) is some(payee)
-      and result.name == db.shearers.row(payee)?.name
+      and result.name.raw == db.shearers.row(payee)?.name
       and pay_rules.is_weeks_pay(db, payee, result.week.monday, result.lines)
   }
 
@@ -73,7 +74,7 @@ export query sheet(
 
 pub data Wage {
   key shearer_id: Text,
-  name: Text,
+  name: Name,
   days: Int,
   sheep: Int,
   pay: Dollars,
@@ -200,7 +201,7 @@ fn line(db: State, viewer: Viewer, shearer_id: Str, day_id: Str, day: Day) -> Pa
   PayLine {
     day_id,
     date: day.date,
-    farm: day.farm,
+    farm: Name(day.farm),
     flock: day.flock,
     sheep,
     rate,

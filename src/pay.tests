@@ -45,7 +45,7 @@ test "a shearer can't get a workmate's pay, even for a week with nothing in it" 
     expect shed.mere.send(toms) fails e and e.message == "You can only see your own pay."
     expect joined("mal").send(toms) fails e and e.kind is :forbidden
     expect shed.mere.send(Server.pay.wages(none)) fails e and e.kind is :forbidden
-    expect shed.jo.send(toms).name == "Tom" and shed.tom.send(toms).name == "Tom"
+    expect shed.jo.send(toms).name.raw == "Tom" and shed.tom.send(toms).name.raw == "Tom"
   })
 }
 

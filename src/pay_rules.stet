@@ -38,7 +38,7 @@ pub spec fn is_weeks_wages(db: State, monday: time.Date, rows: [Wage]) -> Bool {
 }
 
 pub spec fn is_wage(db: State, monday: time.Date, row: Wage) -> Bool {
-  row.name == db.shearers.row(row.shearer_id)?.name and any lines: List<PayLine> {
+  row.name.raw == db.shearers.row(row.shearer_id)?.name and any lines: List<PayLine> {
     is_weeks_pay(db, row.shearer_id, monday, lines) and adds_up(lines, row)
   }
 }

@@ -7,6 +7,7 @@ import calls
 import server/backend { After, Staff, Tx }
 import server/members
 import server/password_reset
+import ../share/names { Name }
 import ./account
 import ./account { UserName }
 import ./account_mail
@@ -28,8 +29,8 @@ pub fn add_first_contractor() {
 
 pub data Person {
   key id: Text,
-  name: Text,
-  email: Text,
+  name: Name,
+  email: Name,
   role: Role,
   is_invited: Bool,
   is_disabled: Bool,
@@ -40,7 +41,7 @@ export query list(staff: Staff) -> List<Person> {
   database.members().list().items.map(member => Person {
     id: member.id,
     name: account.name_of(database.state(), member.id),
-    email: member.name,
+    email: Name(member.name),
     role: roles.with_rank(member.role),
     is_invited: member.invited,
     is_disabled: member.disabled,

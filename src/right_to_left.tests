@@ -4,7 +4,7 @@ import calls { Edit }
 import test_tabs { BrowserTab, css }
 import server/scenarios { wait }
 import ../share/cards { RecountId }
-import ../share/names { isolated }
+import ../share/names { Name }
 import ./days
 import ./helpers/accounts { id_of, turn_out }
 import ./helpers/fixture { Shed, anas_stand, meres_stand, monday, toms_stand }
@@ -110,8 +110,8 @@ const awkward_chars: [Str] = [
 
 test "whatever a name has in it, it stays inside its isolate" (picks: List<u8>) {
   name = picks.map(pick => awkward_chars[pick % awkward_chars.size]).join("")
-  expect exposed("{isolated(name)}{letter}") == 1
-  expect isolated(name).split_text("{letter}").size == name.split_text("{letter}").size
+  expect exposed("{Name(name)}{letter}") == 1
+  expect "{Name(name)}".split_text("{letter}").size == name.split_text("{letter}").size
 }
 
 // A name that's the whole of a label or an option has nothing beside it to reorder.

@@ -88,7 +88,7 @@ test "clearing the sample keeps real days, and whoever shore on them" {
     real = jo.send(Server.days.start([ids[1]], at_glenmore()))
     jo.send(Server.sample.clear())
     expect jo.send(Server.days.list()).map(day => copy day.id) == [real]
-    expect jo.send(Server.gang.list()).map(member => copy member.details.name) == ["Tama", "Wiri"]
+    expect jo.send(Server.gang.list()).map(member => copy member.name.raw) == ["Tama", "Wiri"]
   })
 }
 

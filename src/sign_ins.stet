@@ -2,12 +2,12 @@
 // who they are.
 import calls { Seen }
 import server/backend { Staff, Tx }
-import ../share/names { isolated }
+import ../share/names { Name }
 import ./account
 import ./roles
 import ./state { database, State }
 
-pub data SignIn { key account_id: Text, name: Text, email: Text, shearer_id: Text? }
+pub data SignIn { key account_id: Text, name: Name, email: Name, shearer_id: Text? }
 
 // The accounts that are a shearer's, or are waiting to be.
 export query list(_: Staff) -> List<SignIn> {
@@ -17,7 +17,7 @@ export query list(_: Staff) -> List<SignIn> {
     is_waiting = not member.disabled and not roles.is_contractor(member.role)
     if shearer_id is none and not is_waiting { return none }
     name = account.name_of(db, member.id)
-    SignIn { account_id: member.id, name, email: member.name, shearer_id }
+    SignIn { account_id: member.id, name, email: Name(member.name), shearer_id }
   })
 }
 
@@ -27,7 +27,7 @@ export mutation let_in(_: Staff, edit db: State, edit tx: Tx, account_id: Text, 
   shearer = db.shearers.get(shearer_id) else fail calls.invalid("Choose someone from the gang.")
   if db.sign_ins.has(account_id) { fail calls.invalid("They've already been let in.") }
   if db.account_of(shearer_id) is not none {
-    fail calls.invalid("Someone already signs in as {isolated(shearer.name)}.")
+    fail calls.invalid("Someone already signs in as {Name(shearer.name)}.")
   }
 
   db.sign_ins.insert(account_id, shearer_id)

@@ -53,6 +53,6 @@ test "withdrawing an invitation frees the shearer that it was for" {
     jo.send(Server.people.invite("Mere", "typo@example.com", :shearer))
     jo.send(Server.sign_ins.let_in(id_of(jo, "typo"), mere))
     jo.send(Server.people.withdraw(id_of(jo, "typo")))
-    expect let_in_as("mere", mere).send(Server.account.me()).name == "Mere"
+    expect let_in_as("mere", mere).send(Server.account.me()).name.raw == "Mere"
   })
 }

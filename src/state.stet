@@ -4,6 +4,7 @@ import server/members
 import server/private_rows { Private }
 import server/saved_state
 import server/store
+import ../share/names { Name }
 import ../share/shed { Flock, Rate, RunNumber, runs_in_a_day }
 import ./day { Day, DayIndexes }
 import ./dispute { Party }
@@ -69,8 +70,8 @@ pub type State {
 
 pub State is store.Tables
 
-pub fn State.shearer_name(self, id: Str) -> Text {
-  @shearers.get(id)?.name else panic("a shearer who has had a stand is never removed")
+pub fn State.shearer_name(self, id: Str) -> Name {
+  Name(@shearers.get(id)?.name else panic("a shearer who has had a stand is never removed"))
 }
 
 pub fn State.account_of(self, shearer_id: Str) -> Text? {

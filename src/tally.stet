@@ -1,13 +1,14 @@
 // A day's tally, which everyone who has been let in may see. Only a contractor's depends on
 // anyone's pay.
 import fields
+import time
 import server/backend { Now, User }
 import server/members { Members }
 import ../share/cards { ClaimCard, RecountCard, Shearer }
-import ../share/shed { Dollars, RunNumber }
+import ../share/names { Name }
+import ../share/shed { Dollars, Flock, RunNumber }
 import ./access
 import ./board { Board }
-import ./days
 import ./dispute { Stand }
 import ./earnings
 import ./pay_rules
@@ -43,7 +44,9 @@ pub RubbedOutRun is fields.Fields
 
 pub data Tally {
   id: Text,
-  details: days.Details,
+  date: time.Date,
+  farm: Name,
+  flock: Flock,
   is_signed_off: Bool,
   is_sample: Bool,
   shearers: List<Shearer>,
@@ -88,7 +91,9 @@ export query of_day(user: User, db: State, now: Now, id: Text?) -> Tally? {
   may_change = viewer.is_contractor and not board.day.is_signed_off
   Tally {
     id: day_id,
-    details: days.details_of(board.day),
+    date: board.day.date,
+    farm: Name(board.day.farm),
+    flock: board.day.flock,
     is_signed_off: board.day.is_signed_off,
     is_sample: board.day.is_sample,
     shearers: board.shearers,

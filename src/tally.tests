@@ -1,5 +1,6 @@
 import test_tabs { css }
 import server/scenarios { becomes_true }
+import ./days
 import ./helpers/accounts { joined }
 import ./helpers/fixture { meres_stand, monday, toms_stand }
 import ./helpers/requests { answer, at_glenmore, hire, tally_of }

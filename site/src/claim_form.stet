@@ -61,7 +61,7 @@ pub view ClaimForm(tally: Tally, target: Target, on.close) {
           "From"
           <select value={edit @workmate}>
             for shearer in tally.shearers if not shearer.is_me {
-              <option value={shearer.stand}>{shearer.name.typed}</option>
+              <option value={shearer.stand}>{shearer.name.raw}</option>
             }
           </select>
         </label>

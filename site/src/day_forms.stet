@@ -12,6 +12,11 @@ import ./layout { Field, FormButtons }
 
 pub fn today() -> time.Date { locale.local_date(Clock.now()) else time.date(Clock.now()) }
 
+// The day as its form edits it.
+pub fn details_of(tally: Tally) -> Details {
+  Details { date: tally.date, farm: tally.farm.raw, flock: tally.flock }
+}
+
 pub view StartDayButton() {
   var lineup: List<Choice>? = none
 
@@ -56,7 +61,7 @@ view NewDay(lineup: List<Choice>, on.close) {
       <Sortable
         items={@choices}
         id={choice => choice.id}
-        name={choice => choice.name}
+        name={choice => choice.name.raw}
         label="Stands"
         class="lineup"
         on.move={value.apply(edit @choices, choice => choice.id)}
@@ -68,7 +73,7 @@ view NewDay(lineup: List<Choice>, on.close) {
               checked={choice.is_on_board}
               on.change={set_on_board(choice.id, checked)}
             />
-            {choice.name}
+            {choice.name.raw}
           </label>
           <small class="muted">
             if @stands.find(choice.id) is some(stand) { "Stand {stand + 1}" } else { "Away" }
@@ -81,7 +86,7 @@ view NewDay(lineup: List<Choice>, on.close) {
 }
 
 pub view DayEditor(tally: Tally, on.close) {
-  var draft = Draft.of(tally.details)
+  var draft = Draft.of(details_of(tally))
 
   <dialog.Dialog aria-label="Edit this day" on.close={on.close()}>
     <h2>"Edit this day"</h2>
@@ -102,7 +107,7 @@ pub view DayEditor(tally: Tally, on.close) {
 pub view NewStand(tally: Tally, lineup: List<Choice>, on.close) {
   live spare = lineup.filter(choice => {
     (choice.is_sample or not tally.is_sample)
-      and not tally.shearers.any(it => it.name.typed == choice.name)
+      and not tally.shearers.any(it => it.name == choice.name)
   })
 
   <dialog.Dialog aria-label="Another stand" on.close={on.close()}>
@@ -116,7 +121,7 @@ pub view NewStand(tally: Tally, lineup: List<Choice>, on.close) {
       <label>
         "Shearer"
         <select name="shearer_id" required>
-          for choice in @spare { <option value={choice.id}>{choice.name}</option> }
+          for choice in @spare { <option value={choice.id}>{choice.name.raw}</option> }
         </select>
       </label>
       if tally.is_sample {

@@ -4,13 +4,12 @@ import icons { Icon }
 import router
 import widgets/dialog
 import widgets/menus { Menu, MenuItem }
-import ../../share/names { isolated }
 import ../../share/shed { RunNumber, run_numbers }
 import ../../src/days { Choice }
 import ../../src/runs
 import ../../src/sign_off { Summary }
 import ../../src/tally { Tally, TallyRun }
-import ./day_forms { DayEditor, NewStand }
+import ./day_forms { DayEditor, NewStand, details_of }
 import ./figures
 import ./recount_form { RecountForm }
 import ./run_form { RunForm }
@@ -21,12 +20,12 @@ type OpenForm = run(RunNumber) | recount(RunNumber) | details | new_stand(List<C
 pub view DayTools(tally: Tally) {
   var open: OpenForm? = none
   live unwritten = run_numbers.filter(number => figures.run(tally, number) is none)
-  live removal = calls.deciding_on(tally.details)
+  live removal = calls.deciding_on(details_of(tally))
 
   action remove_day() {
     skip if running
 
-    question = "Remove this day at {isolated(tally.details.farm)}?"
+    question = "Remove this day at {tally.farm}?"
     if await dialog.confirm(question, accept: "Remove", is_destructive: true) {
       await Server.days.remove(tally.id, @removal.seen)
       router.push("/days")
@@ -69,14 +68,13 @@ pub view DayTools(tally: Tally) {
 }
 
 view SignOff(tally: Tally, ...button) {
-  live decision = calls.deciding_on(Summary { details: tally.details, totals: tally.totals })
+  live decision = calls.deciding_on(Summary { details: details_of(tally), totals: tally.totals })
 
   <button
     class="sign-off"
     on.click={
-      (farm, flock) = (isolated(tally.details.farm), tally.details.flock)
-      sheep = "{figures.farmer_total(tally).with_commas()} {flock.name}"
-      question = "Sign off {sheep} at {farm} on {day_name(tally.details.date)}?"
+      sheep = "{figures.farmer_total(tally).with_commas()} {tally.flock.name}"
+      question = "Sign off {sheep} at {tally.farm} on {day_name(tally.date)}?"
       figure = tally.earned.map(amount => "The gang has earned {dollars(amount)}. ") else ""
       detail =
         "{figure}The tally and the pay will be final, and nobody can claim from this day again."

@@ -1,7 +1,6 @@
 // Every day of shearing.
 import fields
 import extra/data_table { DataTable }
-import ../../share/names { isolated }
 import ../../src/account
 import ../../src/days { ListedDay }
 import ./day_forms { StartDayButton }
@@ -39,7 +38,7 @@ view DaysScreen() at "/days" in Shell {
       day = row.day
       match field {
         "day.date" => <a class="row-link" href="/days/{day.id}">{day_name(day.date)}</a>
-        "day.farm" => "{isolated(day.farm)}"
+        "day.farm" => "{day.farm}"
         "day.sheep" => "{day.sheep.with_commas()}"
         "day.flock" => "{day.flock.label}"
         "earned_order" => "{day.earned.map(dollars) else "—"}"

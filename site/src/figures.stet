@@ -1,7 +1,6 @@
 // The figures and sentences that the tally's screen works out from a day.
 import locale
 import ../../share/cards { Card, RecountCard }
-import ../../share/names { isolated }
 import ../../share/shed { runs_in_a_day }
 import ../../src/tally { Tally, TallyRun }
 import ./words { dollars }
@@ -47,7 +46,7 @@ pub fn extents(tally: Tally) -> List<Int> {
 }
 
 pub fn headline(tally: Tally) -> Text {
-  (flock, farm) = (tally.details.flock, isolated(tally.details.farm))
+  Tally { flock, farm, .. } = tally
   if tally.runs.is_empty() and not tally.is_signed_off { return "{flock.label} to shear at {farm}" }
   "{farmer_total(tally).with_commas()} {flock.name} shorn at {farm}"
 }

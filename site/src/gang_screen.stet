@@ -2,7 +2,6 @@
 import editing { Draft }
 import extra/data_table
 import widgets/dialog
-import ../../share/names { isolated }
 import ../../share/shed { Rate }
 import ../../src/gang { Details, GangMember }
 import ../../src/sign_ins
@@ -17,10 +16,10 @@ view GangScreen() at "/gang" in Shell {
   var editing_id: Text? = none
 
   live columns = [
-    data_table.column("details.name", "Shearer"),
-    data_table.column("details.ewes", "Ewes"),
-    data_table.column("details.hoggets", "Hoggets"),
-    data_table.column("details.lambs", "Lambs"),
+    data_table.column("name", "Shearer"),
+    data_table.column("ewes", "Ewes"),
+    data_table.column("hoggets", "Hoggets"),
+    data_table.column("lambs", "Lambs"),
     data_table.column("account", "Signs in as", width: 320, cell_class: "wrap", has_data: false),
     data_table.actions_column("Edit", width: 72),
   ]
@@ -38,18 +37,22 @@ view GangScreen() at "/gang" in Shell {
   <Newcomers accounts={@accounts} gang={@members}/>
   <data_table.Table table={@table} label="The gang" empty="There's nobody in the gang yet.">
     view cell(member, field) {
-      Details { name, ewes, hoggets, lambs, has_left } = member.details
+      GangMember { name, ewes, hoggets, lambs, has_left, .. } = member
       match field {
-        "details.name" => if has_left {
-          <span class="muted">"{isolated(name)} (has left)"</span>
+        "name" => if has_left {
+          <span class="muted">"{name} (has left)"</span>
         } else {
-          {isolated(name)}
+          "{name}"
         }
-        "details.ewes" => "{dollars(ewes)}"
-        "details.hoggets" => "{dollars(hoggets)}"
-        "details.lambs" => "{dollars(lambs)}"
+        "ewes" => "{dollars(ewes)}"
+        "hoggets" => "{dollars(hoggets)}"
+        "lambs" => "{dollars(lambs)}"
         "account" => <SignsInAs member={member} accounts={@accounts}/>
-        else => <button class="small" aria-label="Edit {name}" on.click={@editing_id = member.id}>
+        else => <button
+          class="small"
+          aria-label="Edit {name.raw}"
+          on.click={@editing_id = member.id}
+        >
           "Edit"
         </button>
       }
@@ -81,11 +84,16 @@ view NewShearer(on.close) {
   </dialog.Dialog>
 }
 
+fn details_of(member: GangMember) -> Details {
+  GangMember { name, ewes, hoggets, lambs, has_left, .. } = member
+  Details { name: name.raw, ewes, hoggets, lambs, has_left }
+}
+
 view ShearerEditor(member: GangMember, on.close) {
-  var draft = Draft.of(member.details)
+  var draft = Draft.of(details_of(member))
 
   <dialog.Dialog aria-label="Edit a shearer" on.close={on.close()}>
-    <h2>{isolated(member.details.name)}</h2>
+    <h2>"{member.name}"</h2>
     <form
       edits={edit @draft}
       key={member.id}

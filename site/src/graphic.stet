@@ -27,7 +27,7 @@ pub view Graphic(tally: Tally, on.claim: Target) {
       <FarmerRow tally={tally}/>
     </div>
     <figcaption>
-      "Usual pace is the middle count of a shearer's last 20 runs on {tally.details.flock.name}, before this day."
+      "Usual pace is the middle count of a shearer's last 20 runs on {tally.flock.name}, before this day."
     </figcaption>
   </figure>
 }
@@ -51,7 +51,7 @@ view StandRow(tally: Tally, shearer: Shearer, scale: Scale, on.claim: Target) {
           if @claimable.has(number) and counted.count > counted.losing {
             <button
               class="link"
-              aria-label="Claim from {shearer.name.typed} in run {number}"
+              aria-label="Claim from {shearer.name.raw} in run {number}"
               on.click={on.claim(Target { run: number, workmate: shearer.stand })}
             >
               "Claim"

@@ -3,7 +3,6 @@ import icons { Icon }
 import router
 import widgets/dialog
 import widgets/toasts
-import ../../share/names { isolated }
 import ../../src/account
 import ../../src/inbox
 import ./marks { Sheep, SheepShape }
@@ -42,7 +41,7 @@ pub view Shell(children: view()) in Layout {
       <div class="row">
         <a href="/account" class="button ghost small" aria-label="Your account">
           <Icon name={icons.user_round}/>
-          <span class="my-name">{isolated(@me.name)}</span>
+          <span class="my-name">"{@me.name}"</span>
         </a>
         <button class="ghost small" on.click={Server.sign_out("/")}>"Sign out"</button>
       </div>

@@ -2,7 +2,6 @@
 import icons { Icon }
 import time
 import extra/data_table
-import ../../share/names { isolated }
 import ../../src/pay { AtStake, PaySheet, Week }
 import ./layout { Shell }
 import ./words { day_name, dollars }
@@ -17,8 +16,8 @@ view TheirPay(id: Text, week: time.Date? = none) at "/wages/{id}" in Shell {
   live sheet = await Server.pay.sheet(id, week)
 
   <Sheet
-    title="{isolated(@sheet.name)}'s pay"
-    note="Only you and {isolated(@sheet.name)} can see this."
+    title="{@sheet.name}'s pay"
+    note="Only you and {@sheet.name} can see this."
     sheet={@sheet}
   />
 }
@@ -57,7 +56,7 @@ view Sheet(title: Str, note: Str, sheet: PaySheet) {
     view cell(line, field) {
       match field {
         "date" => <a class="row-link" href="/days/{line.day_id}">{day_name(line.date)}</a>
-        "farm" => "{isolated(line.farm)}"
+        "farm" => "{line.farm}"
         "sheep" => "{line.sheep.with_commas()} {line.flock.name}"
         "rate" => "{dollars(line.rate)}"
         "pay" => "{dollars(line.pay)}"
@@ -90,7 +89,7 @@ view WagesScreen(week: time.Date? = none) at "/wages" in Shell {
     view cell(row, field) {
       match field {
         "name" => <a class="row-link" href="/wages/{row.shearer_id}?week={@wages.week.monday}">
-          {isolated(row.name)}
+          "{row.name}"
         </a>
         "sheep" => "{row.sheep.with_commas()}"
         "pay" => "{dollars(row.pay)}"

@@ -1,7 +1,6 @@
 // The contractor's list of accounts. For anyone else the query is refused, and they get the error
 // page.
 import widgets/dialog
-import ../../share/names { isolated }
 import ../../src/people { Person }
 import ../../src/roles { Role }
 import ./layout { Field, Shell }
@@ -40,7 +39,7 @@ view PeopleScreen() at "/people" in Shell {
 view PersonRow(person: Person) {
   <li tabindex="-1">
     <div>
-      "{isolated(person.name)} ({isolated(person.email)})"
+      "{person.name} ({person.email})"
       <small>
         {person.role.name}
         if person.is_invited { ", invited" }
@@ -50,7 +49,7 @@ view PersonRow(person: Person) {
     if person.may_change {
       for role in Role.all.filter(it => it != person.role) key role {
         <button
-          aria-label="Make {person.email} {role.name}"
+          aria-label="Make {person.email.raw} {role.name}"
           on.click={await give_role(person, role)}
         >
           "Make {role.name}"
@@ -58,14 +57,14 @@ view PersonRow(person: Person) {
       }
       verb = if person.is_disabled { "Enable" } else { "Disable" }
       <button
-        aria-label="{verb} {person.email}"
+        aria-label="{verb} {person.email.raw}"
         on.click={await Server.people.set_disabled(person.id, not person.is_disabled)}
       >
         {verb}
       </button>
       if person.is_invited {
         <button
-          aria-label="Delete {person.email}"
+          aria-label="Delete {person.email.raw}"
           on.click={await Server.people.withdraw(person.id)}
         >
           "Delete"
@@ -77,7 +76,7 @@ view PersonRow(person: Person) {
 
 // Pay that has been seen can't be unseen, so a promotion is asked about first.
 fn give_role(person: Person, role: Role) {
-  question = "Make {isolated(person.name)} a contractor?"
+  question = "Make {person.name} a contractor?"
   detail = "They'll see everyone's pay, and can give the final word on claims."
   if role is :contractor and not await dialog.confirm(question, detail, accept: "Promote") {
     return

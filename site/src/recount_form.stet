@@ -40,7 +40,7 @@ pub view RecountForm(tally: Tally, number: RunNumber, on.close) {
       <div class="stand-fields">
         for stand, entry in @entries key stand {
           <CountField
-            label={tally.shearers[stand].name.typed}
+            label={tally.shearers[stand].name.raw}
             name="counts[{stand}]"
             value={entry}
             on.input={@entered[stand] = value}

@@ -1,6 +1,5 @@
 // The form in which the contractor writes up a run.
 import widgets/dialog
-import ../../share/names { isolated }
 import ../../share/shed { RunNumber, run_hours }
 import ../../src/runs
 import ../../src/tally { Tally }
@@ -15,7 +14,7 @@ pub view RunForm(tally: Tally, number: RunNumber, on.close) {
 
   <dialog.Dialog aria-label="Write up a run" on.close={on.close()}>
     <hgroup>
-      <h2>"Run {number}"</h2><p>"{run_hours(number)} at {isolated(tally.details.farm)}"</p>
+      <h2>"Run {number}"</h2><p>"{run_hours(number)} at {tally.farm}"</p>
     </hgroup>
     // allow(unchecked-edit): The server refuses a run that has already been written up.
     <form
@@ -28,7 +27,7 @@ pub view RunForm(tally: Tally, number: RunNumber, on.close) {
       <div class="stand-fields">
         for shearer in tally.shearers {
           <CountField
-            label={shearer.name.typed}
+            label={shearer.name.raw}
             name="counts"
             on.input={@counts[shearer.stand] = parse_count(value) else 0}
           />

@@ -1,7 +1,6 @@
 // The parts of the gang's screen that say which account is which shearer.
 import calls { Seen }
 import widgets/dialog
-import ../../share/names { isolated }
 import ../../src/gang { GangMember }
 import ../../src/sign_ins { SignIn }
 
@@ -26,13 +25,13 @@ pub view Newcomers(accounts: List<SignIn>, gang: List<GangMember>) {
 
 view Newcomer(newcomer: SignIn, choices: List<GangMember>) {
   <li>
-    <div>{isolated(newcomer.name)} <small>{isolated(newcomer.email)}</small></div>
+    <div>"{newcomer.name}" <small>"{newcomer.email}"</small></div>
     <form class="row let-in" on.submit={await Server.sign_ins.let_in(newcomer.account_id, form)}>
-      <select name="shearer_id" aria-label="Who is {newcomer.email}?" required>
+      <select name="shearer_id" aria-label="Who is {newcomer.email.raw}?" required>
         <option value="">"Which shearer?"</option>
-        for member in choices { <option value={member.id}>{member.details.name}</option> }
+        for member in choices { <option value={member.id}>{member.name.raw}</option> }
       </select>
-      <button aria-label="Let {newcomer.email} in">"Let in"</button>
+      <button aria-label="Let {newcomer.email.raw} in">"Let in"</button>
     </form>
   </li>
 }
@@ -40,12 +39,12 @@ view Newcomer(newcomer: SignIn, choices: List<GangMember>) {
 // The account that a shearer signs in with, if they have one.
 pub view SignsInAs(member: GangMember, accounts: List<SignIn>) {
   if accounts.first_where(it => it.shearer_id == member.id) is some(account) {
-    "{isolated(account.email)} "
+    "{account.email} "
     <button
       class="link muted"
-      aria-label="Shut out {account.email}"
+      aria-label="Shut out {account.email.raw}"
       on.click={
-        question = "Stop {isolated(account.email)} signing in as {isolated(member.details.name)}?"
+        question = "Stop {account.email} signing in as {member.name}?"
         if await dialog.confirm(question, accept: "Shut out", is_destructive: true) {
           // allow(unchecked-edit): The question has just named this account and this shearer.
           await Server.sign_ins.shut_out(account.account_id, Seen.of(account.shearer_id))

@@ -2,7 +2,6 @@
 import calls
 import icons { Icon }
 import ../../share/cards { Card }
-import ../../share/names { isolated }
 import ../../src/account
 import ../../src/tally { Tally }
 import ./answer_form { AnswerForm, Answering }
@@ -39,7 +38,7 @@ view DayPage(tally: Tally) {
   var claiming: Target? = none
   var answering: Answering? = none
 
-  <title>"{isolated(tally.details.farm)}, {words.day_name(tally.details.date)}"</title>
+  <title>"{tally.farm}, {words.day_name(tally.date)}"</title>
   <div class="story">
     <div>
       <Dateline tally={tally}/>
@@ -89,7 +88,7 @@ view YourTurn(cards: List<Card>) {
 
 view Dateline(tally: Tally) {
   <div class="dateline">
-    <span>{words.day_name(tally.details.date)}</span>
+    <span>{words.day_name(tally.date)}</span>
     if tally.is_signed_off { <span class="badge">"Signed off"</span> }
     if tally.earlier_id is some(id) {
       <a href="/days/{id}"><Icon name={icons.chevron_left}/>"Day before"</a>

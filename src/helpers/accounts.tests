@@ -51,7 +51,8 @@ pub fn mailed_code(name: Str, since: Checkpoint) -> Text {
 
 pub fn id_of(staff: TestClient, name: Str) -> Text {
   everyone = staff.send(Server.people.list())
-  copy (everyone.first_where(it => it.email == "{name}@example.com") else panic("not listed")).id
+  copy (everyone.first_where(it => it.email.raw == "{name}@example.com")
+    else panic("not listed")).id
 }
 
 // Has someone join, and lets them in as this shearer.

@@ -31,11 +31,13 @@ pub fn editing_shearer(
   name: Str,
   make_edit: fn(edit gang.Details),
 ) -> ExportCall<gang.Details> {
-  member = staff.send(Server.gang.list()).first_where(it => it.details.name == name)
+  member = staff.send(Server.gang.list()).first_where(it => it.name.raw == name)
     else panic("they're in the gang")
-  var details = copy member.details
+  gang.GangMember { id, ewes, hoggets, lambs, has_left, .. } = member
+  saved = gang.Details { name, ewes, hoggets, lambs, has_left }
+  var details = copy saved
   make_edit(edit details)
-  Server.gang.update(member.id, Edit.of(member.details, details))
+  Server.gang.update(id, Edit.of(saved, details))
 }
 
 pub fn rename(staff: TestClient, name: Str, to: ShearerName) {
