@@ -10,6 +10,9 @@ pub table Flock | label: Str {
 pub type Dollars = Decimal(2)
 pub type Rate = Dollars where 0.01 <= it <= 100.00, "Enter a rate from 0.01 to 100.00."
 
+// What a day has earned the gang, from what each of its stands is paid.
+pub fn days_figure(pay_by_stand: List<Dollars>?) -> Dollars? { (try pay_by_stand).sum() }
+
 pub const max_stands = 12
 
 pub const sample_is_closed = "Only the sample's own shearers can have a stand on a sample day. Start a real day for anyone else."

@@ -178,7 +178,7 @@ test "a shearer isn't sent the figure, unless they're made a contractor" {
   play(() => {
     shed = monday()
     expect shed.mere.send(Server.days.list()).map(day => day.earned) == [none]
-    expect tally_of(shed.mere, shed.day).earned is none
+    expect tally_of(shed.mere, shed.day).pay is none
     tab = shed.mere.open_tab("/")
     expect tab.texts(css("h1")) == ["242 ewes shorn at Glenmore"] and sentence(tab).is_empty()
     tab.visit("/days")

@@ -4,7 +4,7 @@ import calls { Seen }
 import test_tabs { css }
 import server/scenarios { TestClient, kill, start, wait }
 import ../share/cards { ClaimId, RecountId }
-import ../share/shed { Dollars }
+import ../share/shed { Dollars, days_figure }
 import ../share/stages { Move, RecountMove, RecountStage, Stage }
 import ./days
 import ./helpers/accounts { id_of, turn_out }
@@ -308,7 +308,7 @@ fn compare(book: Book, shed: Shed) {
 
     figure = if account.is_contractor { some(pay.sum()) } else { none }
     listed = copy client(shed, person).send(Server.days.list())[0]
-    expect tally.earned == figure and listed.earned == figure
+    expect days_figure(tally.pay) == figure and listed.earned == figure
     expect tally.pay == if account.is_contractor { some(copy pay) } else { none }
     expect listed.open_claims == book.claims.count(it => it.is_open())
     expect listed.open_recounts == book.recounts.count(it => it.stage is :open)

@@ -8,6 +8,7 @@ import ../share/names { Name }
 import ../share/shed { Dollars, Flock }
 import ./access { Viewer }
 import ./day { Day }
+import ./earnings
 import ./pay_rules
 import ./state { State }
 import ./totals
@@ -136,7 +137,6 @@ pub fn days_in_week(db: State, monday: time.Date) -> List<(Text, Day)> {
   days.sorted_by(((_, day)) => day.date)
 }
 
-// The sample has pay to look at, but only until there are real sheep for it to be mixed up with.
 fn paid_days(db: State) -> List<(Text, Day)> {
   claim result.all_distinct(entry => entry.0)
   claim every (id, day) in result { db.days.row(id) == day and pay_rules.is_paid(db, day) }
@@ -153,8 +153,7 @@ fn paid_days(db: State) -> List<(Text, Day)> {
     }
   }
 
-  has_real_day = db.has_real_day()
-  every_day.filter(((_, day)) => not (day.is_sample and has_real_day))
+  every_day.filter(((_, day)) => earnings.is_paid(db, day))
 }
 
 fn lines(db: State, viewer: Viewer, shearer_id: Str, days: [(Text, Day)]) -> List<PayLine> {
@@ -197,15 +196,15 @@ fn line(db: State, viewer: Viewer, shearer_id: Str, day_id: Str, day: Day) -> Pa
 
   stand = day.stands.find(shearer_id) else panic("these are the days that they had a stand")
   (sheep, runs) = (totals.for_stand(db, day_id, stand), totals.runs_of(db, day_id))
-  rate = (try access.rates_on(db, viewer, shearer_id, day_id)).for_flock(day.flock)
+  paid = try earnings.for_stand(db, viewer, shearer_id, day_id, day.flock, sheep)
   PayLine {
     day_id,
     date: day.date,
     farm: Name(day.farm),
     flock: day.flock,
     sheep,
-    rate,
-    pay: rate * sheep,
+    rate: paid.rate,
+    pay: paid.amount,
     gaining: AtStake {
       sheep: runs.sum(run => run.gaining(stand)),
       by_recounts: runs.sum(run => run.gaining_by_recount(stand)),

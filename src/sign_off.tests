@@ -1,5 +1,6 @@
 import test_tabs { BrowserTab, css }
 import server/scenarios { wait }
+import ../share/shed { Rate, days_figure }
 import ./helpers/accounts { contractor, invited }
 import ./helpers/fixture { Shed, monday, toms_stand }
 import ./helpers/requests {
@@ -177,7 +178,7 @@ test "a day isn't signed off at new rates that come to the same figure" with tes
     set_rate(bo, "Mere", 2.97)
     set_rate(bo, "Tom", 1.66)
     wait(5s)
-    expect tally_of(bo, shed.day).earned == 517.25
+    expect days_figure(tally_of(bo, shed.day).pay) == 517.25
     expect not confirm(shed, tab)
   })
 }

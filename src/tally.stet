@@ -6,7 +6,7 @@ import server/backend { Now, User }
 import server/members { Members }
 import ../share/cards { ClaimCard, RecountCard, Shearer }
 import ../share/names { Name }
-import ../share/shed { Dollars, Flock, RunNumber }
+import ../share/shed { Dollars, Flock, RunNumber, days_figure }
 import ./access
 import ./board { Board }
 import ./dispute { Stand }
@@ -51,8 +51,7 @@ pub data Tally {
   is_sample: Bool,
   shearers: List<Shearer>,
   totals: List<Int>,    // by stand
-  earned: Dollars?,     // none for a shearer, or if the day's pay doesn't count
-  pay: List<Dollars>?,  // by stand, and likewise
+  pay: List<Dollars>?,  // by stand, and none for a shearer or if the day's pay doesn't count
   runs: List<TallyRun>,
   rubbed_out: List<RubbedOutRun>,  // in the order that they were written
   claims: List<ClaimCard>,
@@ -74,7 +73,7 @@ export query of_day(user: User, db: State, now: Now, id: Text?) -> Tally? {
 
   claim if succeeds and result is some(tally) and roles.is_contractor(user.role) {
     not valid.is_valid(db)
-      or (pay_rules.is_days_figure(db, tally.id, tally.earned)
+      or (pay_rules.is_days_figure(db, tally.id, days_figure(tally.pay))
         and pay_rules.is_pay_by_stand(db, tally.id, tally.pay))
   }
 
@@ -98,7 +97,6 @@ export query of_day(user: User, db: State, now: Now, id: Text?) -> Tally? {
     is_sample: board.day.is_sample,
     shearers: board.shearers,
     totals: totals.by_stand(db, day_id),
-    earned: earnings.of_day(db, viewer, day_id, board.day),
     pay: earnings.by_stand(db, viewer, day_id, board.day),
     runs: board.runs.map((number, run) => shown_run(number, run, may_change, now)),
     rubbed_out: rubbed_out_of(db, day_id),

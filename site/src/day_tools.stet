@@ -4,7 +4,7 @@ import icons { Icon }
 import router
 import widgets/dialog
 import widgets/menus { Menu, MenuItem }
-import ../../share/shed { RunNumber, run_numbers }
+import ../../share/shed { RunNumber, days_figure, run_numbers }
 import ../../src/days { Choice }
 import ../../src/runs
 import ../../src/sign_off { Summary }
@@ -75,7 +75,7 @@ view SignOff(tally: Tally, ...button) {
     on.click={
       sheep = "{figures.farmer_total(tally).with_commas()} {tally.flock.name}"
       question = "Sign off {sheep} at {tally.farm} on {day_name(tally.date)}?"
-      figure = tally.earned.map(amount => "The gang has earned {dollars(amount)}. ") else ""
+      figure = days_figure(tally.pay).map(amount => "The gang has earned {dollars(amount)}. ") else ""
       detail =
         "{figure}The tally and the pay will be final, and nobody can claim from this day again."
 

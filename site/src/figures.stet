@@ -1,7 +1,7 @@
 // The figures and sentences that the tally's screen works out from a day.
 import locale
 import ../../share/cards { Card, RecountCard }
-import ../../share/shed { runs_in_a_day }
+import ../../share/shed { days_figure, runs_in_a_day }
 import ../../src/tally { Tally, TallyRun }
 import ./words { dollars }
 
@@ -70,7 +70,7 @@ pub fn summary(tally: Tally) -> Text {
 // Returns none if the day has no sheep, or no figure that this person is sent.
 pub fn earnings(tally: Tally) -> Text? {
   if farmer_total(tally) == 0 { return none }
-  amount = dollars(try tally.earned)
+  amount = dollars(try days_figure(tally.pay))
   if tally.is_signed_off { return "The gang earned {amount}." }
   "The gang has earned {amount} so far."
 }
