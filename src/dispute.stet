@@ -101,7 +101,15 @@ fn Dispute.objection_to(self, party: Party, move: Move) -> Str? {
   }
 }
 
-fn Dispute.next_stage(self, party: Party, account_ids: [Text?], move: Move, now: Moment) -> Stage {
+// `may_claim_again` only changes how a refusal is worded.
+fn Dispute.next_stage(
+  self,
+  party: Party,
+  account_ids: [Text?],
+  move: Move,
+  now: Moment,
+  may_claim_again: Bool = false,
+) -> Stage {
   if @objection_to(party, move) is some(objection) { fail calls.forbidden(objection) }
   next = stage_after(@stage, move) else fail calls.invalid(explanation(@stage))
   if move is :strike_out and now - @terms.made_at < time_to_answer {
@@ -109,9 +117,10 @@ fn Dispute.next_stage(self, party: Party, account_ids: [Text?], move: Move, now:
   }
 
   if move is :approve and @has_lapsed(account_ids) {
+    advice = if may_claim_again { " Turn it down, and the shearer can claim again." } else { "" }
     fail calls.invalid(
-      "Whoever agreed no longer signs in as the workmate, so this can't be approved."
-    ).with_code("lapsed")
+      "Whoever agreed no longer signs in as the workmate, so this can't be approved.{advice}"
+    )
   }
 
   next
@@ -125,7 +134,13 @@ pub fn Dispute.moves_for(self, party: Party, account_ids: [Text?], now: Moment) 
   })
 }
 
-pub fn Dispute.after(self, party: Party, account_ids: [Text?], step: Step) -> Dispute {
+pub fn Dispute.after(
+  self,
+  party: Party,
+  account_ids: [Text?],
+  step: Step,
+  may_claim_again: Bool,
+) -> Dispute {
   spec claimant = @terms.claimant
   spec workmate = @terms.workmate
   spec made_by = @terms.made_by
@@ -172,7 +187,7 @@ pub fn Dispute.after(self, party: Party, account_ids: [Text?], step: Step) -> Di
   claim if succeeds and made_by == party.account_id { result.stage is :withdrawn }
   claim if has_agreed and @stage is not :with_workmate { fails }
 
-  stage = @next_stage(party, account_ids, step.move, step.at)
+  stage = @next_stage(party, account_ids, step.move, step.at, may_claim_again)
   Dispute { terms: @terms, stage, steps: @steps + [step] }
 }
 

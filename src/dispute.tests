@@ -43,13 +43,8 @@ test "whoever asked can't answer as the workmate, and whoever answered can't wit
   ann_as_bo = Party { ..claimant, stand: 1, past_stands: [0] }
   expect asked.moves_for(ann_as_bo, account_ids, now).is_empty()
 
-  agreed = asked.after(workmate, account_ids, Step {
-    move: :agree,
-    at: now,
-    remark: "",
-    made_by: each(some("bo"), none),
-  })
-
+  agreeing = Step { move: :agree, at: now, remark: "", made_by: each(some("bo"), none) }
+  agreed = asked.after(workmate, account_ids, agreeing, may_claim_again: true)
   bo_as_ann = Party { ..workmate, stand: 0, past_stands: [1] }
   expect agreed.moves_for(bo_as_ann, account_ids, now).is_empty()
   expect agreed.moves_for(Party { ..claimant, account_id: "ann's new one" }, account_ids, now)

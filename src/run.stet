@@ -241,11 +241,8 @@ pub fn Run.with_step(self, number: Size, party: Party, account_ids: [Text?], ste
 
   dispute = @disputes.get(number) else fail calls.not_found("There's no such claim.")
   var disputes = copy @disputes
-  disputes[number] = dispute.after(party, account_ids, step) catch refusal {
-    if refusal.code != "lapsed" or not @has_claims_left(dispute.terms.claimant) { fail refusal }
-    fail calls.invalid("{refusal.message} Turn it down, and the shearer can claim again.")
-  }
-
+  may_claim_again = @has_claims_left(dispute.terms.claimant)
+  disputes[number] = dispute.after(party, account_ids, step, may_claim_again)
   Run { ..self, disputes }
 }
 

@@ -75,7 +75,8 @@ view SignOff(tally: Tally, ...button) {
     on.click={
       sheep = "{figures.farmer_total(tally).with_commas()} {tally.flock.name}"
       question = "Sign off {sheep} at {tally.farm} on {day_name(tally.date)}?"
-      figure = days_figure(tally.pay).map(amount => "The gang has earned {dollars(amount)}. ") else ""
+      figure =
+        days_figure(tally.pay).map(amount => "The gang has earned {dollars(amount)}. ") else ""
       detail =
         "{figure}The tally and the pay will be final, and nobody can claim from this day again."
 
