@@ -47,8 +47,14 @@ form.short { max-width: 26rem }
 .lineup label { flex: 1 }
 .list .let-in { flex: none; width: auto }
 
-/* An open question is printed in place of the tally, and the one before signing off has its figure. */
+/* A printed tally may be pinned up in the shed, where the day's figure would give rates away. */
 @media print {
+  .earned { display: none }
+
+  /* An open question is printed in place of the tally, and the one before signing off has the
+     figure in its detail. Every question is drawn in the same dialog, so that one is told by its
+     button, which Stet marks aria-busy while it waits for the answer. The variable carries that to
+     the dialog, since one selector for both has Chromium restyle much of the page at most changes. */
   body:has(.sign-off[aria-busy]) { --detail-display: none }
   dialog.confirm > p { display: var(--detail-display, block) }
 }

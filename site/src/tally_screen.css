@@ -10,6 +10,3 @@
 .dateline a:hover { color: var(--foreground) }
 
 @media print { .dateline a, .your-turn { display: none } }
-
-/* A printed tally may be pinned up in the shed, where the figure would give rates away. */
-@media print { .earned { display: none } }
