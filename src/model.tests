@@ -9,16 +9,14 @@ import ../share/stages { Move, RecountMove, RecountStage, Stage }
 import ./days
 import ./helpers/accounts { id_of, turn_out }
 import ./helpers/fixture { Shed, monday }
-import ./helpers/requests {
-  answer, answer_recount, earned, editing_shearer, monday_as_seen, tally_of,
-}
+import ./helpers/requests { answer, answer_recount, at_glenmore, earned, editing_shearer, tally_of }
 import ./inbox
 import ./main { play }
 import ./pay
 import ./people
 import ./recounts { Count }
 import ./sign_ins
-import ./sign_off
+import ./sign_off { Summary }
 
 type Stand = Int where 0 <= it <= 2
 type Person = Int where 0 <= it <= 2  // Mere, Tom or Ana. Jo comes after them.
@@ -277,8 +275,8 @@ fn take_place(edit book: Book, shed: Shed, event: Event) {
       for edit it in book.claims { it.is_overdue = true }
     }
     :sign_off => {
-      (seen, pay) = (monday_as_seen(book.totals()), Seen.of(some(book.pay())))
-      is_signed = goes_through(() => jo.send(Server.sign_off.sign(shed.day, seen, pay)))
+      seen = Seen.of(Summary { details: at_glenmore(), totals: book.totals(), pay: book.pay() })
+      is_signed = goes_through(() => jo.send(Server.sign_off.sign(shed.day, seen)))
       is_settled =
         not book.claims.any(it => it.is_open()) and book.recounts.all(it => it.stage is not :open)
       expect is_signed == (not book.is_signed_off and is_settled)

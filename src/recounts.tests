@@ -5,12 +5,11 @@ import ./claims
 import ./helpers/accounts { id_of, joined }
 import ./helpers/fixture { Shed, anas_stand, meres_stand, monday, toms_stand }
 import ./helpers/requests {
-  answer_recount, counts_of, monday_as_seen, run_as_seen, sign_day, tally_of,
+  answer_recount, counts_of, run_as_seen, sign_day, signing_off, tally_of,
 }
 import ./main { play }
 import ./runs
 import ./sign_ins
-import ./sign_off
 
 with scenarios
 
@@ -89,8 +88,7 @@ test "an open recount stops signing off, and any recount stops rubbing out" {
   play(() => {
     shed = monday()
     id = shed.propose(2, [44, 45, 32])
-    pay = Seen.of(tally_of(shed.jo, shed.day).pay)
-    signing = Server.sign_off.sign(shed.day, monday_as_seen([84, 97, 61]), pay)
+    signing = signing_off(shed.jo, shed.day, [84, 97, 61])
     expect shed.jo.send(signing) fails e and e.message.contains("open recount")
     answer_recount(shed.jo, id, :withdraw)
     expect tally_of(shed.jo, shed.day).runs.map(run => run.may_rub_out) == [true, false]

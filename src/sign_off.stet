@@ -13,16 +13,13 @@ import ./valid
 
 // What the contractor puts her name to. The sort of sheep decides the rate, and the date decides
 // which week pays it.
-pub data Summary { details: days.Details, totals: List<Int> }
+pub data Summary {
+  details: days.Details,
+  totals: List<Int>,    // by stand
+  pay: List<Dollars>?,  // by stand, and none if the day's pay doesn't count
+}
 
-// `pay` is what each stand was to be paid for the day when she was asked.
-export mutation sign(
-  staff: Staff,
-  edit db: State,
-  day_id: Text,
-  seen: Seen<Summary>,
-  pay: Seen<List<Dollars>?>,
-) {
+export mutation sign(staff: Staff, edit db: State, day_id: Text, seen: Seen<Summary>) {
   // What becomes final is what she saw.
   spec shown = seen.value
   claim if succeeds {
@@ -33,7 +30,7 @@ export mutation sign(
       and every stand, total in shown.totals { total == totals.shorn(db, day_id, stand) }
   }
 
-  claim if succeeds and valid.is_valid(old db) { pay_rules.is_pay_by_stand(db, day_id, pay.value) }
+  claim if succeeds and valid.is_valid(old db) { pay_rules.is_pay_by_stand(db, day_id, shown.pay) }
 
   day = access.open_day(db, day_id)
   if not db.has_counts(day_id) { fail calls.invalid("This day has no counts to sign off.") }
@@ -48,9 +45,8 @@ export mutation sign(
   seen.check_unchanged(Summary {
     details: days.details_of(day),
     totals: totals.by_stand(db, day_id),
+    pay: earnings.by_stand(db, access.as_contractor(staff), day_id, day),
   })
-
-  pay.check_unchanged(earnings.by_stand(db, access.as_contractor(staff), day_id, day))
 
   db.fix_rates(day_id, day.stands)
   db.days.put(day_id, Day { ..day, is_signed_off: true })

@@ -1,11 +1,11 @@
 import test_tabs { BrowserTab, css }
 import server/scenarios { wait }
-import ../share/shed { Rate, days_figure }
+import ../share/shed { days_figure }
 import ./helpers/accounts { contractor, invited }
 import ./helpers/fixture { Shed, monday, toms_stand }
 import ./helpers/requests {
-  answer, at_farm, at_glenmore, earned, edit_day, hire, load_sample, monday_as_seen, rubbing_out,
-  set_rate, sign_day, tally_of,
+  answer, at_farm, at_glenmore, earned, edit_day, hire, load_sample, rubbing_out, set_rate,
+  sign_day, signing_off, tally_of,
 }
 import ./main { play }
 import ./pay
@@ -25,8 +25,7 @@ test "a day isn't signed off with a claim open, or on totals that have since mov
     answer(shed.jo, id, :approve)
     expect sign_as_written(shed) fails e and e.code == "changed_elsewhere"
 
-    pay = Seen.of(tally_of(shed.jo, shed.day).pay)
-    signing = Server.sign_off.sign(shed.day, monday_as_seen([88, 93, 61]), pay)
+    signing = signing_off(shed.jo, shed.day, [88, 93, 61])
     expect shed.mere.send(signing) fails e and e.kind is :forbidden
     shed.jo.send(signing)
   })

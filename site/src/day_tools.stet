@@ -1,10 +1,10 @@
 // What the contractor can do to a day that hasn't been signed off.
-import calls { Seen }
+import calls
 import icons { Icon }
 import router
 import widgets/dialog
 import widgets/menus { Menu, MenuItem }
-import ../../share/shed { RunNumber, days_figure, run_numbers }
+import ../../share/shed { Dollars, RunNumber, days_figure, run_numbers }
 import ../../src/days { Choice }
 import ../../src/runs
 import ../../src/sign_off { Summary }
@@ -68,7 +68,11 @@ pub view DayTools(tally: Tally) {
 }
 
 view SignOff(tally: Tally, ...button) {
-  live decision = calls.deciding_on(Summary { details: details_of(tally), totals: tally.totals })
+  // The pay is taken as she's asked, and doesn't follow the tally. So a new rate that the question
+  // has already counted doesn't stop her, and the server refuses a later one.
+  var pay: List<Dollars>? = none
+  live decision =
+    calls.deciding_on(Summary { details: details_of(tally), totals: tally.totals, pay: @pay })
 
   <button
     class="sign-off"
@@ -79,11 +83,9 @@ view SignOff(tally: Tally, ...button) {
         days_figure(tally.pay).map(amount => "The gang has earned {dollars(amount)}. ") else ""
       detail =
         "{figure}The tally and the pay will be final, and nobody can claim from this day again."
-
-      // allow(unchecked-edit): This is taken as she's asked, so no later refresh can change it.
-      pay = Seen.of(tally.pay)
+      @pay = tally.pay
       if await dialog.confirm(question, detail, accept: "Sign it off") {
-        await Server.sign_off.sign(tally.id, @decision.seen, pay)
+        await Server.sign_off.sign(tally.id, @decision.seen)
       }
     }
     ...

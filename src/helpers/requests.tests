@@ -116,13 +116,17 @@ pub fn earned(shearer: TestClient) -> Dollars {
   shearer.send(Server.pay.sheet(none, none)).lines.sum(line => line.pay)
 }
 
-// Monday as the contractor sees it when she signs it off.
-pub fn monday_as_seen(totals: List<Int>, flock: Flock = :ewes) -> Seen<Summary> {
-  Seen.of(Summary { details: at_glenmore(flock: flock), totals })
+// The call that signs off a Monday at these totals, and at the pay that it has now.
+pub fn signing_off(
+  jo: TestClient,
+  day: Str,
+  totals: List<Int>,
+  flock: Flock = :ewes,
+) -> ExportCall<()> {
+  seen = Summary { details: at_glenmore(flock: flock), totals, pay: tally_of(jo, day).pay }
+  Server.sign_off.sign(day, Seen.of(seen))
 }
 
-// Signs off a Monday at these totals, and at the pay that it has now.
 pub fn sign_day(jo: TestClient, day: Str, totals: List<Int>, flock: Flock = :ewes) {
-  pay = Seen.of(tally_of(jo, day).pay)
-  jo.send(Server.sign_off.sign(day, monday_as_seen(totals, flock: flock), pay))
+  jo.send(signing_off(jo, day, totals, flock: flock))
 }
