@@ -1,4 +1,4 @@
-// What each of the rules in state.stet asks of a change to the saved rows.
+// What each of the rules in state.stet asks of a change to the saved rows, in the same order.
 import server/members { Members }
 import server/saved_state { Tx }
 import ./dispute { Dispute, Stand }
@@ -9,7 +9,12 @@ import ./run { Run }
 import ./run_rules
 import ./state { State }
 
-// ## Invitations
+// ## Accounts
+
+pub fn only_a_contractor_names_others(before: State, after: State, tx: Tx) -> Bool {
+  is_contractor(tx.role)
+    or after.names.all_changes(before.names, (account_id, _, _) => account_id == tx.user_id)
+}
 
 pub fn senders_are_recorded_truly(before: State, after: State, tx: Tx) -> Bool {
   after.invited_by.all_changes(before.invited_by, (id, _, sender_id) => {
@@ -27,17 +32,6 @@ pub fn invitations_end_with_their_senders(db: State, accounts: Members) -> Bool 
   })
 }
 
-// ## The gang and the days
-
-pub fn contractor_keeps_the_books(before: State, after: State, tx: Tx) -> Bool {
-  is_contractor(tx.role)
-    or (after.shearers.all_changes(before.shearers, (_, _, _) => false)
-      and after.rates.all_changes(before.rates, (_, _, _) => false)
-      and after.final_rates.all_changes(before.final_rates, (_, _, _) => false)
-      and after.past_sign_ins.all_changes(before.past_sign_ins, (_, _, _) => false)
-      and after.days.all_changes(before.days, (_, _, _) => false))
-}
-
 pub fn nobody_lets_themselves_in(before: State, after: State, tx: Tx) -> Bool {
   after.sign_ins.all_changes(before.sign_ins, (account_id, _, _) => {
     is_contractor(tx.role) and account_id != tx.user_id
@@ -52,12 +46,15 @@ pub fn sign_ins_are_remembered(before: State, after: State) -> Bool {
   }) and after.past_sign_ins.all_changes(before.past_sign_ins, (_, _, kept) => kept is not none)
 }
 
-pub fn rates_are_owned(before: State, after: State) -> Bool {
-  after.rates.all_changes(before.rates, (id, _, rates) => rates is none or rates?.owner == id)
-    and after.final_rates.all_changes(
-      before.final_rates,
-      ((_, id), _, rates) => rates is none or rates?.owner == id,
-    )
+// ## The gang and the days
+
+pub fn contractor_keeps_the_books(before: State, after: State, tx: Tx) -> Bool {
+  is_contractor(tx.role)
+    or (after.shearers.all_changes(before.shearers, (_, _, _) => false)
+      and after.rates.all_changes(before.rates, (_, _, _) => false)
+      and after.final_rates.all_changes(before.final_rates, (_, _, _) => false)
+      and after.past_sign_ins.all_changes(before.past_sign_ins, (_, _, _) => false)
+      and after.days.all_changes(before.days, (_, _, _) => false))
 }
 
 pub fn stands_stay(before: State, after: State) -> Bool {
@@ -67,23 +64,7 @@ pub fn stands_stay(before: State, after: State) -> Bool {
   })
 }
 
-pub fn days_with_runs_stay(before: State, after: State) -> Bool {
-  after.days.all_changes(
-    before.days,
-    (id, _, _) => after.days.has(id)
-      or (after.runs.count_under(id) == 0 and after.rubbed_out.count_under(id) == 0),
-  )
-}
-
-// ## Runs and claims
-
-pub fn runs_fit_their_days(before: State, after: State) -> Bool {
-  after.runs.all_changes(before.runs, ((day_id, _), old_run, new_run) => {
-    run = new_run else return true
-    if old_run?.written.size == run.written.size { return true }
-    after.days.get(day_id) is some(day) and run.written.size <= day.stands.size
-  })
-}
+// ## Runs
 
 pub fn runs_are_written_fairly(before: State, after: State, tx: Tx) -> Bool {
   after.runs.all_changes(before.runs, ((day_id, _), old_run, new_run) => {
@@ -114,6 +95,8 @@ pub fn rubbed_out_runs_are_true(before: State, after: State, tx: Tx) -> Bool {
     }
   })
 }
+
+// ## Claims
 
 pub fn claims_are_made_fairly(before: State, after: State, tx: Tx) -> Bool {
   after.runs.all_changes(before.runs, ((day_id, _), old_run, new_run) => {
@@ -208,15 +191,6 @@ pub fn signed_days_are_settled(before: State, after: State) -> Bool {
   })
 }
 
-pub fn signed_days_stay(before: State, after: State) -> Bool {
-  after.days.all_changes(before.days, (id, _, _) => may_change(before, after, id))
-    and after.runs.all_changes(before.runs, ((id, _), _, _) => may_change(before, after, id))
-    and after.final_rates.all_changes(
-      before.final_rates,
-      ((id, _), _, _) => may_change(before, after, id),
-    )
-}
-
 // Signing off saves each stand's rates as they were at that moment, and nothing else saves any.
 pub fn rates_are_fixed_at_signing(before: State, after: State) -> Bool {
   after.days.all_changes(before.days, (day_id, _, new_day) => {
@@ -238,19 +212,20 @@ fn is_signed_now(before: State, after: State, day_id: Str) -> Bool {
   after.is_signed_off(day_id) and not before.is_signed_off(day_id)
 }
 
+pub fn signed_days_stay(before: State, after: State) -> Bool {
+  after.days.all_changes(before.days, (id, _, _) => may_change(before, after, id))
+    and after.runs.all_changes(before.runs, ((id, _), _, _) => may_change(before, after, id))
+    and after.final_rates.all_changes(
+      before.final_rates,
+      ((id, _), _, _) => may_change(before, after, id),
+    )
+}
+
 fn may_change(before: State, after: State, day_id: Str) -> Bool {
   not before.is_signed_off(day_id) or swaps_sample(before, after, day_id)
 }
 
 // ## The sample
-
-// Whether this change adds or removes a whole day of the sample, which comes with its claims made.
-fn swaps_sample(before: State, after: State, day_id: Str) -> Bool {
-  match (before.days.get(day_id), after.days.get(day_id)) {
-    (none, some(day)) | (some(day), none) => day.is_sample
-    else => false
-  }
-}
 
 // The other rules let the sample off, so this keeps real days from getting in or out that way.
 pub fn sample_stays_apart(before: State, after: State) -> Bool {
@@ -280,4 +255,38 @@ pub fn sample_shearers_stay_apart(before: State, after: State) -> Bool {
     (none, some(new)) => not new.is_sample or before.shearers.size() == 0
     else => true
   })
+}
+
+// Whether this change adds or removes a whole day of the sample, which comes with its claims made.
+fn swaps_sample(before: State, after: State, day_id: Str) -> Bool {
+  match (before.days.get(day_id), after.days.get(day_id)) {
+    (none, some(day)) | (some(day), none) => day.is_sample
+    else => false
+  }
+}
+
+// ## Invariants
+
+pub fn runs_fit_their_days(before: State, after: State) -> Bool {
+  after.runs.all_changes(before.runs, ((day_id, _), old_run, new_run) => {
+    run = new_run else return true
+    if old_run?.written.size == run.written.size { return true }
+    after.days.get(day_id) is some(day) and run.written.size <= day.stands.size
+  })
+}
+
+pub fn days_with_runs_stay(before: State, after: State) -> Bool {
+  after.days.all_changes(
+    before.days,
+    (id, _, _) => after.days.has(id)
+      or (after.runs.count_under(id) == 0 and after.rubbed_out.count_under(id) == 0),
+  )
+}
+
+pub fn rates_are_owned(before: State, after: State) -> Bool {
+  after.rates.all_changes(before.rates, (id, _, rates) => rates is none or rates?.owner == id)
+    and after.final_rates.all_changes(
+      before.final_rates,
+      ((_, id), _, rates) => rates is none or rates?.owner == id,
+    )
 }

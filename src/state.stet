@@ -204,11 +204,11 @@ pub State is saved_state.Stored {
   staff_role = Role.contractor.rank()
 
   // This runs after every change, whichever mutation, job or sign-up made it. If a rule is broken,
-  // nothing is saved. Each `proved require` has `stet prove` show that no mutation can break one.
+  // nothing is saved.
   fn rules(before: State, after: State, edit tx: saved_state.Tx) {
     // A new table won't compile until it's listed here, as a reminder to give it a rule.
     State {
-      names,
+      names: _,
       shearers: _,
       invited_by: _,
       sign_ins: _,
@@ -220,138 +220,16 @@ pub State is saved_state.Stored {
       rubbed_out: _,
     } = after
 
-    only_own_name = names.all_changes(before.names, (member_id, _, _) => member_id == tx.user_id)
-    tx.guard_rule(
-      "only the contractor can name someone else",
-      only_own_name or is_contractor(tx.role),
-    )
+    check_accounts(before, after, edit tx)
+    check_gang_and_days(before, after, edit tx)
+    check_runs(before, after, edit tx)
+    check_claims(before, after, edit tx)
+    check_recounts(before, after, edit tx)
+    check_signing_off(before, after, edit tx)
+    check_sample(before, after, edit tx)
 
-    tx.guard_rule(
-      "an invitation is saved as its sender's, and stays so while it's open",
-      rules.senders_are_recorded_truly(before, after, tx),
-    )
-
-    tx.guard_rule(
-      "an invitation is only open while its sender is a contractor who can sign in",
-      rules.invitations_end_with_their_senders(after, tx.members),
-    )
-
-    kept_books = tx.keeps_rule(
-      "only the contractor keeps the gang, its rates and the days",
-      rules.contractor_keeps_the_books(before, after, tx),
-    )
-    proved require kept_books
-
-    kept_sign_ins = tx.keeps_rule(
-      "nobody chooses which shearer they sign in as",
-      rules.nobody_lets_themselves_in(before, after, tx),
-    )
-    proved require kept_sign_ins
-
-    kept_past = tx.keeps_rule(
-      "it's never forgotten who an account has signed in as",
-      rules.sign_ins_are_remembered(before, after),
-    )
-    proved require kept_past
-
-    kept_apart = tx.keeps_rule(
-      "the sample only comes into an empty gang, and no day joins it or leaves it",
-      rules.sample_stays_apart(before, after),
-    )
-    proved require kept_apart
-
-    kept_outsiders_off = tx.keeps_rule(
-      "only the sample's shearers are given a stand on its days",
-      rules.sample_days_take_no_outsiders(before, after),
-    )
-    proved require kept_outsiders_off
-
-    kept_gangs_apart = tx.keeps_rule(
-      "no shearer joins the sample or leaves it",
-      rules.sample_shearers_stay_apart(before, after),
-    )
-    proved require kept_gangs_apart
-
-    kept_stands =
-      tx.keeps_rule("a stand is never handed to someone else", rules.stands_stay(before, after))
-    proved require kept_stands
-
-    kept_counts = tx.keeps_rule(
-      "the contractor writes up a run, and it then stays",
-      rules.runs_are_written_fairly(before, after, tx),
-    )
-    proved require kept_counts
-
-    kept_writings = tx.keeps_rule(
-      "a run that's rubbed out is kept as it was written",
-      rules.rubbed_out_runs_are_kept(before, after, tx),
-    )
-    proved require kept_writings
-
-    kept_rubbed_out = tx.keeps_rule(
-      "what was rubbed out is never invented, edited or removed",
-      rules.rubbed_out_runs_are_true(before, after, tx),
-    )
-    proved require kept_rubbed_out
-
-    kept_claims = tx.keeps_rule(
-      "a shearer only claims for their own stand",
-      rules.claims_are_made_fairly(before, after, tx),
-    )
-    proved require kept_claims
-
-    kept_order = tx.keeps_rule(
-      "the workmate answers, and then the contractor",
-      rules.claims_are_answered_fairly(before, after, tx),
-    )
-    proved require kept_order
-
-    kept_word = tx.keeps_rule(
-      "sheep move only on the word of the account that's the workmate's at the time",
-      rules.sheep_move_on_the_workmates_word(before, after),
-    )
-    proved require kept_word
-
-    kept_record = tx.keeps_rule(
-      "a claim's answers say who did what, and when",
-      rules.answers_are_recorded_truly(before, after, tx),
-    )
-    proved require kept_record
-
-    kept_proposals = tx.keeps_rule(
-      "only a contractor proposes a recount, and it starts with no answers",
-      rules.recounts_are_proposed_fairly(before, after, tx),
-    )
-    proved require kept_proposals
-
-    kept_recounts = tx.keeps_rule(
-      "an open recount only ever gains an answer, from someone who may give it",
-      rules.recounts_are_answered_fairly(before, after, tx),
-    )
-    proved require kept_recounts
-
-    kept_consent = tx.keeps_rule(
-      "a recount lowers a count only on the word of the account that's that shearer's at the time",
-      rules.counts_fall_on_the_shearers_word(before, after),
-    )
-    proved require kept_consent
-
-    kept_settled = tx.keeps_rule(
-      "a day isn't signed off with a claim or a recount open",
-      rules.signed_days_are_settled(before, after),
-    )
-    proved require kept_settled
-
-    kept_rates = tx.keeps_rule(
-      "signing off saves the rates that applied then, for every stand",
-      rules.rates_are_fixed_at_signing(before, after),
-    )
-    proved require kept_rates
-
-    kept_final =
-      tx.keeps_rule("a day that's signed off never changes", rules.signed_days_stay(before, after))
-    proved require kept_final
-
+    // The tests break rules on purpose, in changes that skip the proofs. `keeps_rule` allows for
+    // those by itself, and these two have to say so. package.stet lets no mutation skip them.
     if not tx.skips_proof {
       proved require if valid.is_valid(before) { valid.is_valid(after) }
       proved require pay_rules.keeps_final_rows(before, after)
@@ -360,17 +238,17 @@ pub State is saved_state.Stored {
 
   // These are also tested on all of the rows when a new release starts.
   fn invariants(before: State, after: State, edit checks: saved_state.Checks) {
-    kept_runs = checks.keeps_rule(
+    runs_fit_their_days = checks.keeps_rule(
       "each count belongs to a stand on a real day",
       rules.runs_fit_their_days(before, after),
     )
-    proved require kept_runs
+    proved require runs_fit_their_days
 
-    kept_days = checks.keeps_rule(
+    days_with_runs_stay = checks.keeps_rule(
       "a day that has counts isn't removed",
       rules.days_with_runs_stay(before, after),
     )
-    proved require kept_days
+    proved require days_with_runs_stay
 
     // That no mutation makes a state invalid is proved at the end of `rules`.
     checks.guard_rule(
@@ -385,4 +263,153 @@ pub State is saved_state.Stored {
       valid.is_valid(after)
     }
   }
+}
+
+// ## The rules for each change
+// rules.stet has the same groups, in the same order. A `guard_rule` is checked as the server runs.
+// So is a `keeps_rule`, and its `proved require` has `stet prove` show that no mutation breaks it.
+
+fn check_accounts(before: State, after: State, edit tx: saved_state.Tx) {
+  tx.guard_rule(
+    "only the contractor can name someone else",
+    rules.only_a_contractor_names_others(before, after, tx),
+  )
+
+  tx.guard_rule(
+    "an invitation is saved as its sender's, and stays so while it's open",
+    rules.senders_are_recorded_truly(before, after, tx),
+  )
+
+  tx.guard_rule(
+    "an invitation is only open while its sender is a contractor who can sign in",
+    rules.invitations_end_with_their_senders(after, tx.members),
+  )
+
+  nobody_lets_themselves_in = tx.keeps_rule(
+    "nobody chooses which shearer they sign in as",
+    rules.nobody_lets_themselves_in(before, after, tx),
+  )
+  proved require nobody_lets_themselves_in
+
+  sign_ins_are_remembered = tx.keeps_rule(
+    "it's never forgotten who an account has signed in as",
+    rules.sign_ins_are_remembered(before, after),
+  )
+  proved require sign_ins_are_remembered
+}
+
+fn check_gang_and_days(before: State, after: State, edit tx: saved_state.Tx) {
+  contractor_keeps_the_books = tx.keeps_rule(
+    "only the contractor keeps the gang, its rates and the days",
+    rules.contractor_keeps_the_books(before, after, tx),
+  )
+  proved require contractor_keeps_the_books
+
+  stands_stay =
+    tx.keeps_rule("a stand is never handed to someone else", rules.stands_stay(before, after))
+  proved require stands_stay
+}
+
+fn check_runs(before: State, after: State, edit tx: saved_state.Tx) {
+  runs_are_written_fairly = tx.keeps_rule(
+    "the contractor writes up a run, and it then stays",
+    rules.runs_are_written_fairly(before, after, tx),
+  )
+  proved require runs_are_written_fairly
+
+  rubbed_out_runs_are_kept = tx.keeps_rule(
+    "a run that's rubbed out is kept as it was written",
+    rules.rubbed_out_runs_are_kept(before, after, tx),
+  )
+  proved require rubbed_out_runs_are_kept
+
+  rubbed_out_runs_are_true = tx.keeps_rule(
+    "what was rubbed out is never invented, edited or removed",
+    rules.rubbed_out_runs_are_true(before, after, tx),
+  )
+  proved require rubbed_out_runs_are_true
+}
+
+fn check_claims(before: State, after: State, edit tx: saved_state.Tx) {
+  claims_are_made_fairly = tx.keeps_rule(
+    "a shearer only claims for their own stand",
+    rules.claims_are_made_fairly(before, after, tx),
+  )
+  proved require claims_are_made_fairly
+
+  claims_are_answered_fairly = tx.keeps_rule(
+    "the workmate answers, and then the contractor",
+    rules.claims_are_answered_fairly(before, after, tx),
+  )
+  proved require claims_are_answered_fairly
+
+  sheep_move_on_the_workmates_word = tx.keeps_rule(
+    "sheep move only on the word of the account that's the workmate's at the time",
+    rules.sheep_move_on_the_workmates_word(before, after),
+  )
+  proved require sheep_move_on_the_workmates_word
+
+  answers_are_recorded_truly = tx.keeps_rule(
+    "a claim's answers say who did what, and when",
+    rules.answers_are_recorded_truly(before, after, tx),
+  )
+  proved require answers_are_recorded_truly
+}
+
+fn check_recounts(before: State, after: State, edit tx: saved_state.Tx) {
+  recounts_are_proposed_fairly = tx.keeps_rule(
+    "only a contractor proposes a recount, and it starts with no answers",
+    rules.recounts_are_proposed_fairly(before, after, tx),
+  )
+  proved require recounts_are_proposed_fairly
+
+  recounts_are_answered_fairly = tx.keeps_rule(
+    "an open recount only ever gains an answer, from someone who may give it",
+    rules.recounts_are_answered_fairly(before, after, tx),
+  )
+  proved require recounts_are_answered_fairly
+
+  counts_fall_on_the_shearers_word = tx.keeps_rule(
+    "a recount lowers a count only on the word of the account that's that shearer's at the time",
+    rules.counts_fall_on_the_shearers_word(before, after),
+  )
+  proved require counts_fall_on_the_shearers_word
+}
+
+fn check_signing_off(before: State, after: State, edit tx: saved_state.Tx) {
+  signed_days_are_settled = tx.keeps_rule(
+    "a day isn't signed off with a claim or a recount open",
+    rules.signed_days_are_settled(before, after),
+  )
+  proved require signed_days_are_settled
+
+  rates_are_fixed_at_signing = tx.keeps_rule(
+    "signing off saves the rates that applied then, for every stand",
+    rules.rates_are_fixed_at_signing(before, after),
+  )
+  proved require rates_are_fixed_at_signing
+
+  signed_days_stay =
+    tx.keeps_rule("a day that's signed off never changes", rules.signed_days_stay(before, after))
+  proved require signed_days_stay
+}
+
+fn check_sample(before: State, after: State, edit tx: saved_state.Tx) {
+  sample_stays_apart = tx.keeps_rule(
+    "the sample only comes into an empty gang, and no day joins it or leaves it",
+    rules.sample_stays_apart(before, after),
+  )
+  proved require sample_stays_apart
+
+  sample_days_take_no_outsiders = tx.keeps_rule(
+    "only the sample's shearers are given a stand on its days",
+    rules.sample_days_take_no_outsiders(before, after),
+  )
+  proved require sample_days_take_no_outsiders
+
+  sample_shearers_stay_apart = tx.keeps_rule(
+    "no shearer joins the sample or leaves it",
+    rules.sample_shearers_stay_apart(before, after),
+  )
+  proved require sample_shearers_stay_apart
 }

@@ -10,7 +10,7 @@ import ./run { forged }
 // Ann, Bo and Cy are on the three stands of Monday's shed. Jo is the contractor. Ann has a claim
 // that Bo has yet to answer in the first run, and one that he has agreed to in the second. Friday
 // is signed off. Three other contractors, such as "was-ann", each used to sign in as a shearer.
-fn sample_state() -> State {
+fn usual_state() -> State {
   var db = State {}
   for name in ["ann", "bo", "cy"] {
     db.shearers.put("shearer-{name}", Shearer { name: "Someone" })
@@ -72,7 +72,7 @@ fn day_with(names: [Str]) -> Day {
 
 // Returns whether the rules let `user_id` make this edit.
 fn is_allowed(user_id: Str, at: Duration = 0s, make_edit: fn(edit State)) -> Bool {
-  is_allowed_in(sample_state(), user_id, at, make_edit)
+  is_allowed_in(usual_state(), user_id, at, make_edit)
 }
 
 fn is_allowed_in(
@@ -95,7 +95,7 @@ test "only the contractor can name someone else" {
 
 // Returns whether the rules let Jo save Cy's open invitation as that of Bo, who is left like this.
 fn may_stay_open(role: Role, is_disabled: Bool) -> Bool {
-  var db = sample_state(), tx = saved_state.fake_tx("jo", Moment.epoch(), Role.contractor.rank())
+  var db = usual_state(), tx = saved_state.fake_tx("jo", Moment.epoch(), Role.contractor.rank())
   bo = members.add_account(edit tx, "bo@example.com", members.no_password(), database)
   cy = members.add_account(edit tx, "cy@example.com", members.no_password(), database)
   members.set_role(edit tx, bo.id, role.rank(), members.allowed_by_app(), database)
@@ -118,10 +118,10 @@ test "an invitation is saved as its sender's, and stays so while it's open" {
   expect is_allowed("jo", db => db.invited_by.put("di", "jo"))
   expect not is_allowed("jo", db => db.invited_by.put("di", "was-bo"))
 
-  var db = sample_state(), tx = saved_state.fake_tx("jo", Moment.epoch(), Role.contractor.rank())
+  var db = usual_state(), tx = saved_state.fake_tx("jo", Moment.epoch(), Role.contractor.rank())
   di = members.add_account(edit tx, "di@example.com", members.no_password(), database)
   db.invited_by.put(di.id, "jo")
-  saved_state.run_rules(db, sample_state(), edit tx)
+  saved_state.run_rules(db, usual_state(), edit tx)
   expect tx.broken_rule is not none
 }
 
@@ -143,7 +143,7 @@ test "rates belong to the shearer that they're kept under" {
 }
 
 test "a release doesn't start on rows that disagree" {
-  var db = sample_state()
+  var db = usual_state()
   expect valid.rows_agree(db)
   match each(0..8) {
     0 => db.rates.put("shearer-ann", rates_of("bo", 2.00))
@@ -240,7 +240,7 @@ test "a run that's rubbed out is kept as it was written" {
 test "what was rubbed out is never invented, edited or removed, and keeps its day" {
   expect not is_allowed("jo", db => db.rubbed_out.put(("monday", 0), as_rubbed_out(each(3, 4))))
 
-  var before = sample_state()
+  var before = usual_state()
   before.days.put("tuesday", day_with(["ann", "bo", "cy"]))
   expect is_allowed_in(before, "jo", db => db.days.remove("tuesday"))
   key = ("tuesday", 0)
@@ -278,7 +278,7 @@ test "nobody gives the final word on a claim that they've been part of" {
 }
 
 test "whoever made a claim can't answer it, even as the workmate" {
-  var swapped = sample_state(), asked = anns(:with_workmate)
+  var swapped = usual_state(), asked = anns(:with_workmate)
   asked.terms.made_by = each(some("ann"), none)
   swapped.runs.put(("monday", 1), forged([5, 5, 5], [asked]))
   for name in ["ann", "bo"] { swapped.end_sign_in(name) }
@@ -290,7 +290,7 @@ test "whoever made a claim can't answer it, even as the workmate" {
 }
 
 test "whoever agreed to a claim can't withdraw it, even as the claimant" {
-  var swapped = sample_state(), saved = agreed()
+  var swapped = usual_state(), saved = agreed()
   saved.steps[0].made_by = each(some("bo"), none)
   swapped.runs.put(("monday", 2), forged([5, 5, 5], [saved]))
   for name in ["ann", "bo"] { swapped.end_sign_in(name) }
@@ -302,7 +302,7 @@ test "whoever agreed to a claim can't withdraw it, even as the claimant" {
 }
 
 test "sheep move only on the word of the account that's the workmate's at the time" {
-  var before = sample_state(), saved = agreed()
+  var before = usual_state(), saved = agreed()
   is_recorded = each(false, true)
   if not is_recorded { saved.steps[0].made_by = none }
   before.runs.put(("monday", 2), forged([5, 5, 5], [saved]))
@@ -379,7 +379,7 @@ fn stepped(recount: Recount, user_id: Str, move: RecountMove) -> Recount {
 fn bo_agreed() -> Recount { stepped(jos_recount(), "bo", :agree(1)) }
 
 fn with_recounts(recounts: List<Recount>) -> State {
-  var db = sample_state()
+  var db = usual_state()
   db.runs.put(("monday", 3), forged([5, 5, 5], [], recounts))
   db
 }
@@ -393,14 +393,14 @@ fn may_step(recount: Recount, user_id: Str, move: RecountMove) -> Bool {
 }
 
 test "only a contractor proposes a recount, in her own name, and it starts with no answers" {
-  expect may_recount(sample_state(), "jo", [jos_recount()])
-  expect not may_recount(sample_state(), "was-cy", [jos_recount()])
+  expect may_recount(usual_state(), "jo", [jos_recount()])
+  expect not may_recount(usual_state(), "was-cy", [jos_recount()])
 
   var anns_own = jos_recount()
   anns_own.terms.made_by = "ann"
-  expect not may_recount(sample_state(), "ann", [anns_own])
+  expect not may_recount(usual_state(), "ann", [anns_own])
   ready_made = each(bo_agreed(), Recount { ..jos_recount(), stage: :approved })
-  expect not may_recount(sample_state(), "jo", [ready_made])
+  expect not may_recount(usual_state(), "jo", [ready_made])
   expect not is_allowed("jo", db => db.runs.put(("monday", 4), forged([5, 5, 5], [], [ready_made])))
 }
 
@@ -524,13 +524,13 @@ test "only a sample day may come with its claims made, and only into an empty ga
 
 test "a real day never becomes a sample, nor a sample day real" {
   is_sample = each(false, true)
-  var before = sample_state()
+  var before = usual_state()
   add_settled_day(edit before, is_sample)
   expect not is_allowed_in(before, "jo", db => add_settled_day(edit db, not is_sample))
 }
 
 test "only the sample's shearers are given a stand on its days, and earlier stands stay" {
-  var before = sample_state()
+  var before = usual_state()
   add_settled_day(edit before, is_sample: true)
   is_sample = each(false, true)
   before.shearers.put("shearer-cy", Shearer { name: "Someone", is_sample })
@@ -542,7 +542,7 @@ test "only the sample's shearers are given a stand on its days, and earlier stan
 }
 
 test "no shearer joins the sample or leaves it" {
-  var before = sample_state()
+  var before = usual_state()
   before.shearers.put("shearer-cy", Shearer { name: "Someone", is_sample: true })
   (name, is_sample) = each(("ann", true), ("cy", false), ("di", true))
   marked = Shearer { name: "Someone", is_sample }
