@@ -15,8 +15,8 @@ None.
 
 ### The tally
 7. The stands in a run always add up to the farmer's count as recounted.
-8. Only the contractor's approval changes a count, and it does so once. A claim then moves exactly the sheep that were claimed, from one stand to the other. A recount changes the stands and the farmer's count together, by just the gains and losses that were proposed. One that ends in any other way leaves the tally alone.
-9. No count is lowered until its shearer has agreed to that very claim or recount, as that shearer. The account that agreed has to be theirs at the moment of approval, if one was recorded.
+8. A claim or a recount changes nothing until the contractor approves it, and then does so once. A claim moves exactly the sheep that were claimed, from one stand to the other. A recount changes the stands and the farmer's count together, by just the gains and losses that were proposed. One that ends in any other way leaves the tally alone.
+9. Neither is approved until each shearer who would lose sheep has agreed to that very claim or recount, as that shearer. The account that agreed has to be theirs at the moment of approval, if one was recorded.
 10. Open claims and recounts together never ask a stand for more sheep than it has in that run, so no count goes below zero.
 11. What a claim or a recount asks for never changes, it's never removed, and a settled one is never reopened. Each answer goes on its record, with who gave it and when, and is never edited or taken back. So a run that has had either is never rubbed out.
 12. A count that's been written stays on show, unchanged, even if its run is rubbed out or recounted, and that includes the farmer's. Rubbed-out counts never count toward totals, pay or pace.

@@ -1,5 +1,5 @@
 // Plays generated stories on the server and on a tally book that's kept by hand. The book is
-// written from NOTES.md, and uses none of the server's code.
+// written from NOTES.md and README.md, and uses none of the server's code.
 import calls { Seen }
 import test_tabs { css }
 import server/scenarios { TestClient, kill, start, wait }

@@ -1,9 +1,9 @@
-import test_tabs { css }
-import server/scenarios { TestClient, wait }
+import test_tabs { BrowserTab, css, open_tab }
+import server/scenarios { TestClient, checkpoint, wait }
 import ../share/shed { Flock }
 import ./days
 import ./gang
-import ./helpers/accounts { contractor, joined, let_in_as }
+import ./helpers/accounts { contractor, joined, let_in_as, mailed_code }
 import ./helpers/fixture { monday }
 import ./helpers/requests { at_glenmore, earned, hire, load_sample, rubbing_out, tally_of }
 import ./helpers/screens { answer_by_form, in_cell }
@@ -33,6 +33,40 @@ test "the sample has claims that can be taken the rest of the way" with test_tab
     expect jo.is_visible("The tally book is empty")
       and contractor().send(Server.gang.list()).is_empty()
   })
+}
+
+test "the example in README.md settles a claim, with the counts that it gives" with test_tabs {
+  play(() => {
+    jo = contractor().open_tab("/")
+    jo.click("Load the sample")
+    expect example_counts(jo) == ["60", "170", "46", "149", "223", "676"]
+
+    (mere, since) = (open_tab("/", browser: "private"), checkpoint())
+    mere.click("Create an account")
+    mere.type("Email", "mere@example.com")
+    mere.type("Name", "Mere")
+    mere.type("Password", "wool-and-raddle")
+    mere.click("Join")
+    mere.type("Code", mailed_code("mere", since))
+    mere.click("Join")
+    expect mere.is_visible("Waiting to be let in")
+
+    jo.click("Gang")
+    jo.type("Who is mere@example.com?", "Mere")
+    jo.click("Let mere@example.com in")
+    wait(5s)
+    answer_by_form(mere, "Agree", "Tama claims 4 from Mere")
+    expect example_counts(mere) == ["60", "170", "46", "149", "223", "676"]
+    jo.click("Tally")
+    answer_by_form(jo, "Approve", "Tama claims 4 from Mere")
+    expect example_counts(jo) == ["56", "166", "50", "153", "223", "676"]
+  })
+}
+
+// Run 3 and the day's total, for Mere, Tama and the farmer.
+fn example_counts(tab: BrowserTab) -> List<Text> {
+  stands = tab.texts(css(".stand :is([data-run='3'] .count b, .total)"))
+  stands[..4] + tab.texts(css(".farmer :is([data-run='3'] b, .total)"))
 }
 
 test "only the contractor loads the sample, and never over a real gang" {
