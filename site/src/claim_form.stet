@@ -3,7 +3,7 @@ import calls
 import widgets/dialog
 import widgets/toasts
 import ../../share/cards { Side }
-import ../../share/shed { RunNumber, run_hours }
+import ../../share/shed { RunNumber }
 import ../../src/claims
 import ../../src/tally { Tally, TallyRun }
 import ./figures

@@ -1,5 +1,4 @@
 // A day's tally. The latest one is the first screen.
-import calls
 import icons { Icon }
 import ../../share/cards { Card }
 import ../../src/account
