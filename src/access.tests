@@ -11,11 +11,12 @@ import ./helpers/accounts { contractor, invited, joined, let_in_as }
 import ./helpers/fixture { monday, toms_stand }
 import ./helpers/requests {
   answer, answer_recount, at_glenmore, edit_day, editing_shearer, hire, propose, rubbing_out,
-  run_as_seen, sign_day,
+  run_as_seen, set_rate, sign_day,
 }
 import ./main { play }
 import ./people
 import ./runs
+import ./recounts
 
 // This fails if a shearer can see another's pay or use what's only for the contractor, or if a
 // newcomer can see anything. It finds each export by itself. The gang shares the tally and claims.
@@ -44,6 +45,9 @@ test "only the contractor can tell what someone's email address is" with scenari
       () => jo.post_call(Server.people.invite("Ann", "ann@example.com", :shearer)),
       () => jo.post_call(Server.people.invite("Ann", "amy@example.com", :shearer)),
     )
+
+    // two_worlds can't make up arguments for this one.
+    _ = bo.post_call(Server.recounts.propose("a day", 1, Seen.of<List<Int>>([1]), [2], 2, "A slip"))
   })
 }
 
@@ -117,6 +121,7 @@ fn make_each_decision(jo: TestClient, stands: [Text]) {
   mistake = jo.send(Server.days.start(stands, at_glenmore()))
   jo.send(Server.runs.write_up(mistake, 1, [2, 3], 5))
   jo.send(rubbing_out(jo, mistake, 1))
+  edit_day(jo, mistake, at_glenmore(flock: :lambs))
 
   empty = jo.send(Server.days.start(stands, at_glenmore()))
   jo.send(Server.days.remove(empty, Seen.of(at_glenmore())))
@@ -131,6 +136,7 @@ fn set_up_users(name: Str) -> Customer {
   stands: List<Text> = [hire(name), hire("mate of {name}")]
   (shearer, mate) = (let_in_as(name, stands[0]), let_in_as("mate-{name}", stands[1]))
   make_each_decision(jo, stands)
+  set_rate(jo, name, 2.10)
   day = jo.send(Server.days.start(stands, at_glenmore()))
   jo.send(Server.runs.write_up(day, 1, [2, 3], 5))
   asking = Server.claims.make(day, 1, run_as_seen(shearer, day, 1), 1, 1, "Mine")
